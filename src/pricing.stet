@@ -1,6 +1,7 @@
 // What an order costs, delivered, under one seller's terms.
 import json { Json }
 import ./amounts { Count, Subtotal, Won }
+import ./coupons { Basket, Choice, Coupon, Label, Savings }
 
 pub type Price = Int where 1 <= it <= 1_000_000_000
 pub type Stock = Int where 0 <= it <= 1_000_000_000
@@ -11,19 +12,30 @@ pub data Shipping is Json {
   free_from: Won? = none,           // Shipping is free if the goods cost at least this.
 }
 
-// All that a seller posts about an offer. The price and the stock are in packs.
-pub data Terms is Json { price: Price, pack_size: Count, stock: Stock, shipping: Shipping }
+pub type Coupons = List<Coupon> where it.size <= 20
 
-// What a shopper wants, in the product's units.
-pub data Order { quantity: Count }
+// All that a seller posts about an offer. The price and the stock are in packs.
+pub data Terms is Json {
+  price: Price,
+  pack_size: Count,
+  stock: Stock,
+  shipping: Shipping,
+  coupons: Coupons = [],
+}
+
+// What a shopper wants, in the product's units, and the cards and memberships that they have.
+pub data Order { quantity: Count, perks: List<Label> = [] }
 
 pub type Units = Int where 1 <= it <= 20_000
 pub type Total = Int where 0 <= it <= 20_000_000_000_000
 
 // `units` is how many arrive, which is more than were ordered if the last pack isn't all needed.
-pub data Bill { packs: Count, units: Units, goods: Subtotal, shipping: Subtotal }
+pub data Bill { packs: Count, units: Units, goods: Subtotal, shipping: Subtotal, savings: Savings }
+  where savings.on_goods <= goods and savings.on_shipping <= shipping
 
-pub fn Bill.total(self) -> Total { @goods + @shipping }
+pub fn Bill.goods_paid(self) -> Subtotal { @goods - @savings.on_goods }
+pub fn Bill.shipping_paid(self) -> Subtotal { @shipping - @savings.on_shipping }
+pub fn Bill.total(self) -> Total { @goods_paid() + @shipping_paid() }
 
 // How many containers of this size it takes to hold the items.
 fn containers(items: Count, size: Count) -> Count {
@@ -49,8 +61,20 @@ fn Shipping.charge(self, packs: Count, goods: Subtotal) -> Subtotal {
   containers(packs, @packs_per_parcel else packs) * @fee
 }
 
+spec fn has_best_coupons(bill: Bill, offered: [Coupon], order: Order, at: Moment) -> Bool {
+  Bill { packs, goods, shipping, .. } = bill
+  basket = Basket { packs, goods, shipping, perks: order.perks, at }
+  coupons.is_allowed(offered, bill.savings.choice, basket)
+    and bill.total() == coupons.cost(offered, bill.savings.choice, basket)
+    and every other: Choice {
+      if coupons.is_allowed(offered, other, basket) {
+        bill.total() <= coupons.cost(offered, other, basket)
+      }
+    }
+}
+
 // Returns none if the seller hasn't enough in stock.
-pub fn quote(terms: Terms, order: Order) -> Bill? {
+pub fn quote(terms: Terms, order: Order, at: Moment) -> Bill? {
   claim never panics
   claim (result is not none) == can_fill(terms, order)
   claim if result is some(bill) {
@@ -58,11 +82,14 @@ pub fn quote(terms: Terms, order: Order) -> Bill? {
       and order.quantity <= bill.units < order.quantity + terms.pack_size
       and bill.goods == bill.packs * terms.price
       and bill.shipping == shipping_due(terms.shipping, bill.packs, bill.goods)
+      and has_best_coupons(bill, terms.coupons, order, at)
   }
 
   packs = containers(order.quantity, terms.pack_size)
   if packs > terms.stock { return none }
   goods = packs * terms.price
   shipping = terms.shipping.charge(packs, goods)
-  Bill { packs, units: packs * terms.pack_size, goods, shipping }
+  basket = Basket { packs, goods, shipping, perks: order.perks, at }
+  savings = coupons.best_savings(terms.coupons, basket)
+  Bill { packs, units: packs * terms.pack_size, goods, shipping, savings }
 }
