@@ -10,11 +10,13 @@ import server/members
 import server/saved_state
 import ./accounts
 import ./catalog
+import ./posting
 import ./state { database, moderator_role }
 
 fn add_routes(edit router: http.Router<Text>) {
   accounts.add_routes(edit router)
   catalog.add_routes(edit router)
+  posting.add_routes(edit router)
   router.health("/healthz", () => true)
 }
 

@@ -1,7 +1,11 @@
 // These tests run the real server on a simulated network, disk and clock.
+import json
+import tasks
 import server/access_test { Customer }
 import server/request_search
-import server/scenarios { Reply, TestClient, anonymous, as_user, day, kill, start, wait }
+import server/scenarios {
+  Reply, TestClient, anonymous, as_user, day, kill, move_clock, start, stored_rows, wait,
+}
 
 with scenarios
 
@@ -42,14 +46,118 @@ test "moderators add products, and anyone can page through them after a crash" {
   })
 }
 
+// Posts all of an offer's terms, with 100 packs in stock.
+fn post_offer(seller: TestClient, product: Str, price: Int, fee: Int = 0, pack_size: Int = 1) {
+  body = json.object()
+    .put("price", price)
+    .put("pack_size", pack_size)
+    .put("stock", 100)
+    .object("shipping", json.object().put("fee", fee))
+
+  expect seller.put("{product}/offer", body.finish()).status() == 200
+}
+
+fn change(seller: TestClient, product: Str, patch: Str) {
+  expect seller.patch("{product}/offer", patch).status() == 200
+}
+
+test "a seller changes part of an offer, and posting the same terms again adds nothing" {
+  with_server(() => {
+    (product, ann) = (add_product(), sign_up("ann"))
+    post_offer(ann, product, 5_900, fee: 3_000)
+    since = ann.get("{product}/offer").text_at("since")
+    wait(1h)
+    post_offer(ann, product, 5_900, fee: 3_000)
+    expect ann.get("{product}/offer").text_at("since") == since
+
+    change(ann, product, `{"shipping":{"free_from":30000}}`)
+    offer = ann.get("{product}/offer")
+    expect offer.int_at("terms.price") == 5_900 and offer.text_at("since") != since
+    expect offer.json_at("terms.shipping") == `{"fee":3000,"free_from":30000}`
+    expect stored_rows("revisions").size == 2
+  })
+}
+
+test "bad terms are refused" {
+  with_server(() => {
+    (product, ann) = (add_product(), sign_up("ann"))
+    expect ann.patch("{product}/offer", `{"price":1}`).status() == 404
+    terms = `{"price":1,"pack_size":1,"stock":1,"shipping":{"fee":0}}`
+    expect ann.put("/products/nothing/offer", terms).status() == 404
+    expect anonymous().put("{product}/offer", terms).status() == 401
+
+    post_offer(ann, product, 5_900)
+    coupon = `{"code":"A","kind":"cart","off":{"won":1}}`
+    for patch in [
+      `{"price":0}`,
+      `{"price":99.5}`,
+      `{"price":1000000001}`,
+      `{"pack_size":0}`,
+      `{"stock":-1}`,
+      `{"since":"2020-01-01T00:00:00Z"}`,
+      `{"coupons":[{"code":"A","kind":"cart","off":{"percent":101}}]}`,
+      "\{\"coupons\":[{coupon},{coupon}]}",
+    ] {
+      expect ann.patch("{product}/offer", patch).status() == 400
+    }
+  })
+}
+
+test "changes that arrive together are all kept" {
+  with_server(() => {
+    (product, ann) = (add_product(), sign_up("ann"))
+    post_offer(ann, product, 5_900)
+    patches = [`{"price":4900}`, `{"stock":7}`, `{"pack_size":6}`]
+    _ = simulate(only: [], () => tasks.map_index(3, i => change(ann, product, patches[i])))
+    expect ann.get("{product}/offer").json_at("terms")
+      == `{"price":4900,"pack_size":6,"stock":7,"shipping":{"fee":0},"coupons":[]}`
+  })
+}
+
+test "whatever fails, an acknowledged change is kept, and a retry doesn't save it twice" {
+  with_server(() => {
+    (product, ann) = (add_product(), sign_up("ann"))
+    post_offer(ann, product, 5_900)
+    reply = simulate(() => ann.patch("{product}/offer", `{"price":4900}`))
+    if reply.end is :status(200) {
+      expect ann.get("{product}/offer").int_at("terms.price") == 4_900
+    }
+
+    change(ann, product, `{"price":4900}`)
+    expect stored_rows("revisions").size == 2
+  })
+}
+
+test "the last change wins even if the clock was set back" {
+  with_server(() => {
+    (product, ann) = (add_product(), sign_up("ann"))
+    post_offer(ann, product, 5_900)
+    move_clock(-1h)
+    change(ann, product, `{"price":4900}`)
+    expect ann.get("{product}/offer").int_at("terms.price") == 4_900
+  })
+}
+
 fn set_up_seller(name: Str) -> Customer {
-  _ = add_product()
-  Customer { people: [sign_up(name)], staff: [log_in("mod")], staff_only: ["POST /products"] }
+  (product, seller, spare) = (add_product(), sign_up(name), log_in(name))
+  post_offer(seller, product, 5_900, fee: 3_000)
+  change(seller, product, `{"coupons":[{"code":"A","kind":"cart","off":{"percent":10}}]}`)
+  Customer {
+    people: [seller],
+    staff: [log_in("mod")],
+    staff_only: ["POST /products"],
+    leavers: [(spare, spare.new_request("POST", "/logout", ""))],
+  }
 }
 
 test "no seller can change another's data, or use a moderator's routes" {
   set_time_limit(5m)
-  access_test.run(with_server, set_up_seller, [:shared("GET /products")])
+
+  // The catalog is everyone's, and any seller may offer any product in it.
+  access_test.run(with_server, set_up_seller, [
+    :shared("GET /products"),
+    :shared_input("/products/:product/offer", "product"),
+  ])
 }
 
 // This sends thousands of generated requests, and fails if one breaks a rule in state.stet, causes

@@ -12,7 +12,12 @@ pub data Shipping is Json {
   free_from: Won? = none,           // Shipping is free if the goods cost at least this.
 }
 
-pub type Coupons = List<Coupon> where it.size <= 20
+pub type Coupons = List<Coupon>
+  where it.size <= 20 and has_distinct_codes(it), "must be at most 20, each with its own code"
+
+fn has_distinct_codes(list: [Coupon]) -> Bool {
+  list.all(coupon => list.count(other => other.code == coupon.code) == 1)
+}
 
 // All that a seller posts about an offer. The price and the stock are in packs.
 pub data Terms is Json {

@@ -1,6 +1,7 @@
 // The stored data, and the rules that every change to it follows. All of it is public to read.
 import server/saved_state { Tx }
 import server/store
+import ./pricing { Terms }
 
 pub const moderator_role = 1
 
@@ -9,8 +10,37 @@ pub type Name = Text where not it.is_blank() and it.char_count() <= 200
 // An entry in the catalog. Quantities and pack sizes count its `unit`, such as "bottle".
 pub data Product { name: Name, unit: Name }
 
-pub type State { pub products: store.Table<Text, Product> = store.Table() }
+// A seller has one offer of a product, whatever its pack size, so relisting can't shed a history.
+// The seller's name is copied here, since it never changes.
+pub data Offer { seller_name: Text }
+
+// A product's id, a seller's id, and the moment from which some terms applied.
+pub type RevisionKey = (Text, Text, Moment)
+
+pub data RevisionIndexes { by_seller: store.Index<(Text, Moment)> }
+
+pub RevisionIndexes is store.Indexes<RevisionKey, Terms> {
+  fn add_keys(edit self, key: RevisionKey, _terms: Terms) { @by_seller.add((key.1, key.2)) }
+}
+
+pub type State {
+  pub products: store.Table<Text, Product> = store.Table(),
+  pub offers: store.Table<(Text, Text), Offer> = store.Table(),  // by product and seller
+  pub revisions: store.Table<RevisionKey, Terms, store.InMemory, RevisionIndexes> = store.Table(),
+}
+
 pub State is store.Tables
+
+// An offer's terms from `at` until its next revision.
+pub data Revision { at: Moment, terms: Terms }
+
+pub fn State.latest(self, product: Str, seller: Str) -> Revision? {
+  for row in @revisions.all().under((product, seller)).reversed() {
+    return Revision { at: row.key().2, terms: row.value() }
+  }
+
+  none
+}
 
 pub const database = saved_state.Database<State>.new()
 
@@ -19,9 +49,24 @@ pub State is saved_state.Stored {
 
   fn rules(before: State, after: State, edit tx: Tx) {
     // A new table won't compile until it's listed here.
-    State { products } = after
+    State { products, offers, revisions } = after
 
     by_moderator = products.all_changes(before.products, (_, _, _) => tx.role >= moderator_role)
     tx.guard_rule("only a moderator changes the catalog", by_moderator)
+
+    own_offers = offers.all_changes(before.offers, ((_, seller), was, _) => {
+      was is none and seller == tx.user_id
+    })
+
+    kept_own_offers = tx.keeps_rule("a seller can only add offers, and only their own", own_offers)
+    proved require kept_own_offers
+
+    only_added = revisions.all_changes(before.revisions, ((_, seller, at), was, _) => {
+      was is none and seller == tx.user_id and at >= tx.now
+    })
+
+    kept_history =
+      tx.keeps_rule("only its seller adds to a history, and never in the past", only_added)
+    proved require kept_history
   }
 }

@@ -1,10 +1,17 @@
 // These tests break each rule in `State.rules` on purpose. The routes never do, so nothing else
 // would notice if a rule were weakened or removed.
+import ./pricing
 
 const now = Moment.from_seconds(1_000)
 
+const terms = Terms { price: 100, pack_size: 1, stock: 1, shipping: pricing.Shipping { fee: 0 } }
+const posted = now - 1s
+
+// Whether the rules let `user_id` make this edit to a State in which Ann sells water.
 fn is_allowed(user_id: Str, make_edit: fn(edit State), role: Int = 0) -> Bool {
-  before = State {}
+  var before = State {}
+  before.offers.insert(("water", "ann"), Offer { seller_name: "Ann" })
+  before.revisions.insert(("water", "ann", posted), terms)
   var after = copy before, tx = saved_state.fake_tx(user_id, now, role)
   make_edit(edit after)
   saved_state.run_rules(before, after, edit tx)
@@ -15,4 +22,21 @@ test "only a moderator changes the catalog" {
   tea = Product { name: "Tea", unit: "bag" }
   expect is_allowed("mod", state => state.products.insert("tea", tea), role: moderator_role)
   expect not is_allowed("ann", state => state.products.insert("tea", tea))
+}
+
+test "a seller can only add offers, and only their own" {
+  offer = Offer { seller_name: "Bo" }
+  expect is_allowed("bo", state => state.offers.insert(("water", "bo"), offer))
+  expect not is_allowed("ann", state => state.offers.insert(("water", "bo"), offer))
+  expect not is_allowed("ann", state => state.offers.remove(("water", "ann")))
+}
+
+test "only its seller adds to a history, and never in the past" {
+  expect is_allowed("ann", state => state.revisions.insert(("water", "ann", now), terms))
+  expect not is_allowed("bo", state => state.revisions.insert(("water", "ann", now), terms))
+  expect not is_allowed("ann", state => state.revisions.insert(("water", "ann", now - 1ms), terms))
+  expect not is_allowed("ann", state => state.revisions.remove(("water", "ann", posted)))
+
+  dearer = Terms { ..terms, price: 200 }
+  expect not is_allowed("ann", state => state.revisions.put(("water", "ann", posted), dearer))
 }
