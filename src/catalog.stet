@@ -4,13 +4,12 @@ import json { Json }
 import server/http { Anyone, Created, Reply, Request, Response, Staff }
 import server/verbs { Verbs }
 import ./state { database, Name, Product }
+import ./views { PageSize }
 
 pub fn add_routes(edit router: http.Router<Text>) {
   router.write("POST /products", create)
   router.read("GET /products", list)
 }
-
-pub type PageSize = Int where 1 <= it <= 200
 
 data NewProduct is Json { name: Name, unit: Name }
 data ProductView is Json { id: Text, name: Text, unit: Text }

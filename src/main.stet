@@ -11,12 +11,14 @@ import server/saved_state
 import ./accounts
 import ./catalog
 import ./posting
+import ./shopping
 import ./state { database, moderator_role }
 
 fn add_routes(edit router: http.Router<Text>) {
   accounts.add_routes(edit router)
   catalog.add_routes(edit router)
   posting.add_routes(edit router)
+  shopping.add_routes(edit router)
   router.health("/healthz", () => true)
 }
 

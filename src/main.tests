@@ -138,6 +138,52 @@ test "the last change wins even if the clock was set back" {
   })
 }
 
+// The seller and the delivered price of the lowest offer.
+fn lowest(product: Str, query: Str = "") -> (Text, Int) {
+  reply = anonymous().get("{product}/offers?{query}")
+  (reply.text_at("lowest.seller.name"), reply.int_at("lowest.bill.delivered"))
+}
+
+test "the lowest offer depends on shipping, the quantity and the stock" {
+  with_server(() => {
+    (product, ann, bo) = (add_product(), sign_up("ann"), sign_up("bo"))
+    expect anonymous().get("{product}/offers").json_at("lowest") == "null"
+    post_offer(ann, product, 1_000, fee: 3_000)
+    post_offer(bo, product, 7_000, pack_size: 6)
+    expect lowest(product) == ("ann", 4_000)
+    expect lowest(product, "quantity=6") == ("bo", 7_000)
+    expect lowest(product, "quantity=7") == ("ann", 10_000)
+    expect lowest(product, "quantity=101") == ("bo", 119_000)
+
+    second = anonymous().get("{product}/offers?offset=1&limit=1")
+    expect second.int_at("count") == 2 and second.text_at("offers.0.seller.name") == "bo"
+    expect anonymous().get("{product}/offers?offset=3").int_at("offers.size") == 0
+
+    change(ann, product, `{"stock":0}`)
+    expect lowest(product) == ("bo", 7_000)
+    expect anonymous().get("{product}/offers?quantity=0").status() == 400
+    expect anonymous().get("/products/nothing/offers").status() == 404
+  })
+}
+
+test "a coupon counts for those who can use it, until it ends" {
+  with_server(() => {
+    (product, ann, bo) = (add_product(), sign_up("ann"), sign_up("bo"))
+    post_offer(ann, product, 10_000)
+    post_offer(bo, product, 9_500)
+    change(ann, product, """
+      \{"coupons": [\{"code": "CARD", "kind": "cart", "off": \{"percent": 10},
+        "requires": "card", "ends_at": "2027-03-02T00:00:00+09:00"}]}
+      """)
+
+    expect lowest(product) == ("bo", 9_500)
+    expect lowest(product, "perk=club&perk=card") == ("ann", 9_000)
+    expect anonymous().get("{product}/offers?perk=card").json_at("lowest.coupons") == `["CARD"]`
+    wait(6h)  // It's now just past midnight in Korea.
+    expect lowest(product, "perk=card") == ("bo", 9_500)
+  })
+}
+
 fn set_up_seller(name: Str) -> Customer {
   (product, seller, spare) = (add_product(), sign_up(name), log_in(name))
   post_offer(seller, product, 5_900, fee: 3_000)
@@ -153,9 +199,10 @@ fn set_up_seller(name: Str) -> Customer {
 test "no seller can change another's data, or use a moderator's routes" {
   set_time_limit(5m)
 
-  // The catalog is everyone's, and any seller may offer any product in it.
+  // The catalog and its prices are public, and any seller may offer any product.
   access_test.run(with_server, set_up_seller, [
     :shared("GET /products"),
+    :shared("GET /products/:product/offers"),
     :shared_input("/products/:product/offer", "product"),
   ])
 }

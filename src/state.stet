@@ -31,6 +31,10 @@ pub type State {
 
 pub State is store.Tables
 
+pub fn State.sellers(self, product: Str) -> List<Text> {
+  @offers.all().under(product).map(row => copy row.key().1)
+}
+
 // An offer's terms from `at` until its next revision.
 pub data Revision { at: Moment, terms: Terms }
 

@@ -1,0 +1,39 @@
+// The parts of requests and replies that several routes share.
+import json { Json }
+import ./coupons { Label }
+import ./pricing { Bill }
+import ./state { State }
+
+pub type PageSize = Int where 1 <= it <= 200
+pub type Perks = List<Label> where it.size <= 20
+
+pub data SellerView is Json { id: Text, name: Text }
+
+pub fn seller_view(state: State, product: Str, seller: Str) -> SellerView {
+  offer = state.offers.get((product, seller)) else panic("an offer is never removed")
+  SellerView { id: seller, name: offer.seller_name }
+}
+
+pub data BillView is Json {
+  delivered: Int,
+  packs: Int,
+  units: Int,
+  goods: Int,
+  shipping: Int,
+  coupon_savings: Int,
+}
+
+pub fn bill_view(bill: Bill) -> BillView {
+  claim result.delivered == bill.total()
+  claim result.delivered == result.goods + result.shipping - result.coupon_savings
+
+  Bill { packs, units, goods, shipping, savings } = bill
+  BillView {
+    delivered: bill.total(),
+    packs,
+    units,
+    goods,
+    shipping,
+    coupon_savings: savings.total(),
+  }
+}
