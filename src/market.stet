@@ -5,7 +5,7 @@ import ./pricing { Bill, Order, Terms }
 pub data Ranked { seller: Size, bill: Bill }
 
 // The offers that can fill the order, cheapest first. Those that tie keep their order.
-pub fn rank(offers: [Terms], order: Order, at: Moment) -> List<Ranked> {
+pub fn rank(offers: [Frozen<Terms>], order: Order, at: Moment) -> List<Ranked> {
   claim every entry in result {
     entry.seller < offers.size and pricing.quote(offers[entry.seller], order, at) == entry.bill
   }

@@ -5,7 +5,8 @@ import server/http { Request, Response, SignedIn }
 import server/saved_state { Tx }
 import server/verbs { Verbs }
 import ./pricing { Terms }
-import ./state { database, Offer, Revision, State }
+import ./state { database, Offer, State }
+import ./timeline { Revision }
 
 pub fn add_routes(edit router: http.Router<Text>) {
   router.read("GET /products/:product/offer", show)
@@ -55,7 +56,7 @@ fn patch(
 fn revise(edit state: State, tx: Tx, product: Str, terms: Terms) -> Revision {
   var at: Moment = tx.now, sells_out = false
   if state.latest(product, tx.user_id) is some(latest) {
-    if latest.terms == terms { return latest }
+    if latest.terms.value == terms { return latest }
 
     // Revisions stay in order when two share a millisecond, or the clock is set back.
     at = max(at, latest.at + 1ms)
@@ -67,8 +68,9 @@ fn revise(edit state: State, tx: Tx, product: Str, terms: Terms) -> Revision {
     fail error.new(429, "You've posted too many changes in the last day.", code: "too_many_changes")
   }
 
-  state.revisions.insert((product, tx.user_id, at), terms)
-  Revision { at, terms }
+  revision = Revision { at, terms: Frozen.of(terms) }
+  state.revisions.insert((product, tx.user_id, at), revision.terms)
+  revision
 }
 
 fn is_at_quota(state: State, product: Str, seller: Str, now: Moment) -> Bool {

@@ -12,18 +12,21 @@ test "past an offer's quota, it can only sell out until a day has passed" {
   }
 
   expect revise(edit state, tx, "water", terms) fails error.Error { status: 429, .. }
-  expect revise(edit state, tx, "tea", terms).terms == terms
+  expect revise(edit state, tx, "tea", terms).terms.value == terms
   expect revise(edit state, tx, "water", Terms { ..terms, stock: 0 }).terms.stock == 0
   expect revise(edit state, tx, "water", terms) fails error.Error { status: 429, .. }
-  expect revise(edit state, saved_state.fake_tx("ann", start + 25h), "water", terms).terms == terms
+  expect revise(edit state, saved_state.fake_tx("ann", start + 25h), "water", terms).terms.value
+    == terms
 }
 
 test "a seller's quota covers all of their offers, and nobody else's" {
   var state = State {}
-  for product in 1..50_000 { state.revisions.insert(("{product}", "ann", start), terms) }
+  for product in 1..50_000 {
+    state.revisions.insert(("{product}", "ann", start), Frozen.of(terms))
+  }
 
   expect not is_at_quota(state, "water", "ann", start)
-  state.revisions.insert(("tea", "ann", start), terms)
+  state.revisions.insert(("tea", "ann", start), Frozen.of(terms))
   expect is_at_quota(state, "water", "ann", start)
   expect not is_at_quota(state, "water", "bo", start)
 }

@@ -2,6 +2,7 @@
 import server/saved_state { Tx }
 import server/store
 import ./pricing { Terms }
+import ./timeline { Revision }
 
 pub const moderator_role = 1
 
@@ -19,14 +20,17 @@ pub type RevisionKey = (Text, Text, Moment)
 
 pub data RevisionIndexes { by_seller: store.Index<(Text, Moment)> }
 
-pub RevisionIndexes is store.Indexes<RevisionKey, Terms> {
-  fn add_keys(edit self, key: RevisionKey, _terms: Terms) { @by_seller.add((key.1, key.2)) }
+pub RevisionIndexes is store.Indexes<RevisionKey, Frozen<Terms>> {
+  fn add_keys(edit self, key: RevisionKey, _terms: Frozen<Terms>) { @by_seller.add((key.1, key.2)) }
 }
 
 pub type State {
   pub products: store.Table<Text, Product> = store.Table(),
   pub offers: store.Table<(Text, Text), Offer> = store.Table(),  // by product and seller
-  pub revisions: store.Table<RevisionKey, Terms, store.InMemory, RevisionIndexes> = store.Table(),
+
+  // The terms are Frozen so that reading a long history doesn't copy its coupons.
+  pub revisions: store.Table<RevisionKey, Frozen<Terms>, store.InMemory, RevisionIndexes> =
+    store.Table(),
 }
 
 pub State is store.Tables
@@ -34,9 +38,6 @@ pub State is store.Tables
 pub fn State.sellers(self, product: Str) -> List<Text> {
   @offers.all().under(product).map(row => copy row.key().1)
 }
-
-// An offer's terms from `at` until its next revision.
-pub data Revision { at: Moment, terms: Terms }
 
 pub fn State.latest(self, product: Str, seller: Str) -> Revision? {
   for row in @revisions.all().under((product, seller)).reversed() {

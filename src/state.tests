@@ -3,15 +3,17 @@
 import ./pricing
 
 const now = Moment.from_seconds(1_000)
-
-const terms = Terms { price: 100, pack_size: 1, stock: 1, shipping: pricing.Shipping { fee: 0 } }
 const posted = now - 1s
+
+fn terms(price: pricing.Price = 100) -> Frozen<Terms> {
+  Frozen.of(Terms { price, pack_size: 1, stock: 1, shipping: pricing.Shipping { fee: 0 } })
+}
 
 // Whether the rules let `user_id` make this edit to a State in which Ann sells water.
 fn is_allowed(user_id: Str, make_edit: fn(edit State), role: Int = 0) -> Bool {
   var before = State {}
   before.offers.insert(("water", "ann"), Offer { seller_name: "Ann" })
-  before.revisions.insert(("water", "ann", posted), terms)
+  before.revisions.insert(("water", "ann", posted), terms())
   var after = copy before, tx = saved_state.fake_tx(user_id, now, role)
   make_edit(edit after)
   saved_state.run_rules(before, after, edit tx)
@@ -32,11 +34,13 @@ test "a seller can only add offers, and only their own" {
 }
 
 test "only its seller adds to a history, and never in the past" {
-  expect is_allowed("ann", state => state.revisions.insert(("water", "ann", now), terms))
-  expect not is_allowed("bo", state => state.revisions.insert(("water", "ann", now), terms))
-  expect not is_allowed("ann", state => state.revisions.insert(("water", "ann", now - 1ms), terms))
+  expect is_allowed("ann", state => state.revisions.insert(("water", "ann", now), terms()))
+  expect not is_allowed("bo", state => state.revisions.insert(("water", "ann", now), terms()))
+  expect not is_allowed(
+    "ann",
+    state => state.revisions.insert(("water", "ann", now - 1ms), terms()),
+  )
   expect not is_allowed("ann", state => state.revisions.remove(("water", "ann", posted)))
 
-  dearer = Terms { ..terms, price: 200 }
-  expect not is_allowed("ann", state => state.revisions.put(("water", "ann", posted), dearer))
+  expect not is_allowed("ann", state => state.revisions.put(("water", "ann", posted), terms(200)))
 }
