@@ -184,6 +184,46 @@ test "a coupon counts for those who can use it, until it ends" {
   })
 }
 
+fn delivered_prices(history: Reply) -> List<Int> {
+  List.filled_by(history.int_at("periods.size"), i => history.int_at("periods.{i}.bill.delivered"))
+}
+
+test "the history follows the lowest offer, and one that's out of stock sets no low" {
+  with_server(() => {
+    (product, ann, bo) = (add_product(), sign_up("ann"), sign_up("bo"))
+    expect anonymous().get("{product}/history").json_at("low") == "null"
+    post_offer(ann, product, 10_000, fee: 2_500)
+    wait(1h)
+    post_offer(bo, product, 12_000)
+    wait(1h)
+    change(bo, product, `{"price":100,"stock":0}`)
+    wait(1h)
+    change(ann, product, `{"price":11000}`)
+
+    all = anonymous().get("{product}/history")
+    expect delivered_prices(all) == [12_500, 12_000, 12_500, 13_500]
+    expect all.int_at("low.bill.delivered") == 12_000 and all.text_at("low.seller.name") == "bo"
+    expect all.text_at("low.at") == all.text_at("periods.1.from")
+
+    anns =
+      anonymous().get("{product}/history?quantity=2&seller={all.text_at("periods.0.seller.id")}")
+    expect delivered_prices(anns) == [22_500, 24_500]
+
+    recent = anonymous().get("{product}/history?from=2027-03-01T11:30:00Z&to=2999-01-01T00:00:00Z")
+    expect delivered_prices(recent) == [12_500, 13_500]
+    expect recent.int_at("low.bill.delivered") == 12_500
+    expect recent.is_time_near("periods.1.to", 0s)
+
+    latest = anonymous().get("{product}/history?limit=2")
+    rest = anonymous().get("{product}/history?limit=2&to={latest.text_at("earlier")}")
+    expect delivered_prices(rest) + delivered_prices(latest) == delivered_prices(all)
+    expect latest.json_at("low") == all.json_at("low") and rest.json_at("earlier") == "null"
+
+    expect anonymous().get("{product}/history?seller=nobody").status() == 404
+    expect anonymous().get("{product}/history?to=1969-01-01T00:00:00Z").status() == 400
+  })
+}
+
 fn set_up_seller(name: Str) -> Customer {
   (product, seller, spare) = (add_product(), sign_up(name), log_in(name))
   post_offer(seller, product, 5_900, fee: 3_000)
@@ -203,6 +243,7 @@ test "no seller can change another's data, or use a moderator's routes" {
   access_test.run(with_server, set_up_seller, [
     :shared("GET /products"),
     :shared("GET /products/:product/offers"),
+    :shared("GET /products/:product/history"),
     :shared_input("/products/:product/offer", "product"),
   ])
 }

@@ -1,5 +1,6 @@
 // Comparing sellers.
 import ./pricing { Bill, Order, Terms }
+import ./timeline { Period, Revision, Span }
 
 // `seller` is a position in the list of offers.
 pub data Ranked { seller: Size, bill: Bill }
@@ -29,4 +30,84 @@ pub fn rank(offers: [Frozen<Terms>], order: Order, at: Moment) -> List<Ranked> {
 
   ranked.sort_by(entry => entry.bill.total())
   ranked
+}
+
+// A period of the seller at this position in the list of histories.
+pub data Offered { seller: Size, period: Period }
+
+// `lowest` follows the cheapest offer over time, and has a gap wherever nobody could fill the
+// order.
+pub data History { low: Offered?, lowest: List<Offered> }
+
+pub fn history(sellers: [List<Revision>], order: Order, within: Span) -> History {
+  claim if result.low is some(low) { is_genuine(sellers, order, low) }
+  claim every revisions in sellers {
+    every period in timeline.periods(revisions, order, within) {
+      result.low is some(low) and low.period.bill.total() <= period.bill.total()
+    }
+  }
+
+  var all = List<Offered>()
+  for seller, revisions in sellers {
+    invariant every seen in sellers[..seller] {
+      every period in timeline.periods(seen, order, within) {
+        any offered in all { offered.period == period }
+      }
+    }
+
+    all.append(timeline.periods(revisions, order, within).map(period => Offered { seller, period }))
+  }
+
+  // Among equal lows, this is the first that was reached.
+  low = all.min_by(offered => (offered.period.bill.total(), offered.period.span.from))
+  History { low, lowest: lowest_over_time(all) }
+}
+
+spec fn is_genuine(sellers: [List<Revision>], order: Order, offered: Offered) -> Bool {
+  Period { span, bill } = offered.period
+  offered.seller < sellers.size
+    and timeline.was_payable(sellers[offered.seller], order, span.from, bill)
+}
+
+// Ties go to the earlier seller, as in `rank`.
+fn is_cheaper(a: Offered, b: Offered) -> Bool {
+  (a.period.bill.total(), a.seller) < (b.period.bill.total(), b.seller)
+}
+
+// Sweeps forward in time, keeping the periods that have begun in a heap with the cheapest on top.
+fn lowest_over_time(take waiting: List<Offered>) -> List<Offered> {
+  waiting.sort_by(offered => offered.period.span.from)
+  var lowest = List<Offered>(), begun = Heap<Offered>()
+  for index, offered in waiting {
+    begun.push(offered, is_cheaper)
+    var at = offered.period.span.from
+    next_start = waiting.get(index + 1)?.period.span.from
+    while next_start != at {
+      cheapest = copy (begun.peek() else break)
+      end = cheapest.period.span.to
+      if end <= at {
+        begun.pop(is_cheaper)
+        continue
+      }
+
+      to = min(end, next_start else end)
+      append(edit lowest, cheapest, Span { from: at, to })
+      at = to
+    }
+  }
+
+  lowest
+}
+
+// Adds the part of a period that's in `span`, joining it to the last if it only carries that on.
+fn append(edit lowest: List<Offered>, offered: Offered, span: Span) {
+  Offered { seller, period } = offered
+  if lowest.last() is some(last)
+      and last.seller == seller
+      and last.period.bill == period.bill
+      and last.period.span.to == span.from {
+    lowest[lowest.size - 1].period.span.to = span.to
+  } else {
+    lowest.push(Offered { seller, period: Period { span, bill: period.bill } })
+  }
 }

@@ -7,10 +7,12 @@ import ./amounts { Count }
 import ./market
 import ./pricing { Order }
 import ./state { database }
+import ./timeline { Span }
 import ./views { BillView, PageSize, Perks, SellerView }
 
 pub fn add_routes(edit router: http.Router<Text>) {
   router.read("GET /products/:product/offers", list_offers)
+  router.with(views.long_read, group => group.read("GET /products/:product/history", show_history))
 }
 
 data OffersQuery is http.Query {
@@ -47,6 +49,57 @@ fn list_offers(_: Anyone, request: Request, product: Str, query: OffersQuery) ->
       lowest: ranked.first(),
       count: ranked.size,
       offers: page,
+    }
+  })
+}
+
+type HistorySize = Int where 1 <= it <= 5_000
+
+data HistoryQuery is http.Query {
+  quantity: Count = 1,
+  perk: Perks = [],
+  seller: Text? = none,
+  from: Moment = Moment.epoch(),
+  to: Moment? = none,
+  limit: HistorySize = 500,
+}
+
+data PeriodView is Json { from: Moment, to: Moment, seller: SellerView, bill: BillView }
+data LowView is Json { at: Moment, seller: SellerView, bill: BillView }
+
+// `periods` are the latest, oldest first. If there are more, `earlier` is the `to` that gets them.
+data HistoryView { quantity: Int, low: LowView?, periods: List<PeriodView>, earlier: Moment? }
+HistoryView is Json { writes_null = true }
+
+fn show_history(_: Anyone, request: Request, product: Str, query: HistoryQuery) -> HistoryView {
+  if query.to is some(to) and to < query.from { fail error.bad_request("`to` is before `from`.") }
+  (order, present) = (Order { quantity: query.quantity, perks: query.perk }, views.present())
+  span = Span { from: query.from, to: min(query.to else present.to, present.to) }
+  database.read(request, state => {
+    if not state.products.has(product) { fail error.not_found() }
+    var sellers = state.sellers(product)
+    if query.seller is some(wanted) {
+      sellers.retain(seller => seller == wanted)
+      if sellers.is_empty() { fail error.not_found() }
+    }
+
+    revisions = sellers.map(seller => state.revisions_during(product, seller, span))
+    history = market.history(revisions, order, span)
+    shown = history.lowest.last_items(query.limit)
+    HistoryView {
+      quantity: order.quantity,
+      low: history.low.map(low => LowView {
+        at: low.period.span.from,
+        seller: views.seller_view(state, product, sellers[low.seller]),
+        bill: views.bill_view(low.period.bill),
+      }),
+      periods: shown.map(offered => PeriodView {
+        from: offered.period.span.from,
+        to: offered.period.span.to,
+        seller: views.seller_view(state, product, sellers[offered.seller]),
+        bill: views.bill_view(offered.period.bill),
+      }),
+      earlier: if shown.size < history.lowest.size { shown[0].period.span.from } else { none },
     }
   })
 }

@@ -2,7 +2,7 @@
 import server/saved_state { Tx }
 import server/store
 import ./pricing { Terms }
-import ./timeline { Revision }
+import ./timeline { Revision, Span }
 
 pub const moderator_role = 1
 
@@ -45,6 +45,22 @@ pub fn State.latest(self, product: Str, seller: Str) -> Revision? {
   }
 
   none
+}
+
+// The revisions that were in force at some time in the span, oldest first.
+pub fn State.revisions_during(self, product: Str, seller: Str, span: Span) -> List<Revision> {
+  var found = List<Revision>()
+  for row in @revisions.all()
+      .under((product, seller))
+      .before((product, seller, span.to))
+      .reversed() {
+    at = row.key().2
+    found.push(Revision { at, terms: row.value() })
+    if at <= span.from { break }
+  }
+
+  found.reverse()
+  found
 }
 
 pub const database = saved_state.Database<State>.new()

@@ -1,11 +1,22 @@
 // The parts of requests and replies that several routes share.
 import json { Json }
+import server/http
 import ./coupons { Label }
 import ./pricing { Bill }
 import ./state { State }
+import ./timeline { Span }
 
 pub type PageSize = Int where 1 <= it <= 200
 pub type Perks = List<Label> where it.size <= 20
+
+// For the routes that work through histories, which may be years long.
+pub const long_read = http.Options { slow: :cut, memory: 1 << 30 }
+
+// The current millisecond, which is the last that can have a revision in it.
+pub fn present() -> Span {
+  from = Clock.now().round_down(1ms)
+  Span { from, to: from + 1ms }
+}
 
 pub data SellerView is Json { id: Text, name: Text }
 
