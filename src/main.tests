@@ -224,6 +224,26 @@ test "the history follows the lowest offer, and one that's out of stock sets no 
   })
 }
 
+test "a seller's usual price goes by time in stock over 30 days, and not by posts" {
+  with_server(() => {
+    (product, ann) = (add_product(), sign_up("ann"))
+    post_offer(ann, product, 10_000)
+    move_clock(day * 5)
+    for stock in 1..=20 {
+      change(ann, product, json.object().put("price", 20_000).put("stock", stock).finish())
+      move_clock(1h)
+    }
+
+    change(ann, product, `{"stock":0}`)
+    move_clock(day * 20)
+    expect anonymous().get("{product}/history").int_at("usual") == 10_000
+    move_clock(day * 9)
+    expect anonymous().get("{product}/history").int_at("usual") == 20_000
+    move_clock(day * 2)
+    expect anonymous().get("{product}/history").json_at("usual") == "null"
+  })
+}
+
 fn set_up_seller(name: Str) -> Customer {
   (product, seller, spare) = (add_product(), sign_up(name), log_in(name))
   post_offer(seller, product, 5_900, fee: 3_000)

@@ -8,6 +8,7 @@ import ./market
 import ./pricing { Order }
 import ./state { database }
 import ./timeline { Span }
+import ./usual
 import ./views { BillView, PageSize, Perks, SellerView }
 
 pub fn add_routes(edit router: http.Router<Text>) {
@@ -67,8 +68,16 @@ data HistoryQuery is http.Query {
 data PeriodView is Json { from: Moment, to: Moment, seller: SellerView, bill: BillView }
 data LowView is Json { at: Moment, seller: SellerView, bill: BillView }
 
+// `usual` is for the span's last 30 days.
 // `periods` are the latest, oldest first. If there are more, `earlier` is the `to` that gets them.
-data HistoryView { quantity: Int, low: LowView?, periods: List<PeriodView>, earlier: Moment? }
+data HistoryView {
+  quantity: Int,
+  low: LowView?,
+  usual: Int?,
+  periods: List<PeriodView>,
+  earlier: Moment?,
+}
+
 HistoryView is Json { writes_null = true }
 
 fn show_history(_: Anyone, request: Request, product: Str, query: HistoryQuery) -> HistoryView {
@@ -85,6 +94,8 @@ fn show_history(_: Anyone, request: Request, product: Str, query: HistoryQuery) 
 
     revisions = sellers.map(seller => state.revisions_during(product, seller, span))
     history = market.history(revisions, order, span)
+    periods = history.lowest.map(offered => offered.period)
+    recent = usual.spells(periods, usual.window_before(span.to), bill => bill.total())
     shown = history.lowest.last_items(query.limit)
     HistoryView {
       quantity: order.quantity,
@@ -93,6 +104,7 @@ fn show_history(_: Anyone, request: Request, product: Str, query: HistoryQuery) 
         seller: views.seller_view(state, product, sellers[low.seller]),
         bill: views.bill_view(low.period.bill),
       }),
+      usual: usual.median(recent),
       periods: shown.map(offered => PeriodView {
         from: offered.period.span.from,
         to: offered.period.span.to,
