@@ -57,6 +57,9 @@ fn next_coupon_change(terms: Terms, span: Span) -> Moment {
 // them, and a change that leaves the bill as it was doesn't start a new one.
 pub fn periods(revisions: [Revision], order: Order, within: Span) -> List<Period> {
   claim every period in result { was_payable(revisions, order, period.span.from, period.bill) }
+  claim every period in result {
+    within.from <= period.span.from < period.span.to <= within.to
+  }
 
   var found = List<Period>()
   for index, revision in revisions {

@@ -1,0 +1,67 @@
+import ./pricing { Terms }
+import ./stories { offer, sold_out, with_coupon }
+
+fn verdict(
+  posts: [(Int, Terms)],
+  claimed: Percent,
+  quantity: Count = 1,
+  today: Int = 100,
+) -> Verdict {
+  banner = stories.banner(claimed)
+  judge(stories.revisions(posts), Order { quantity }, banner, stories.present_on(today)).verdict
+}
+
+test "a discount is real, overstated or fake by what it saves, to the nearest percent" {
+  expect verdict([(0, offer(10_000)), (100, offer(8_050))], 20) == :real
+  expect verdict([(0, offer(10_000)), (100, offer(8_051))], 20) == :overstated
+  expect verdict([(0, offer(10_000)), (100, offer(9_999))], 1) == :overstated
+  expect verdict([(0, offer(10_000))], 1) == :fake
+  expect verdict([(0, with_coupon(offer(10_000), 100))], 100) == :fake
+}
+
+test "a price that was raised for the sale isn't the usual one" {
+  expect verdict([(0, offer(10_000)), (90, offer(20_000)), (100, offer(10_000))], 50) == :fake
+}
+
+test "nor is one that nobody could buy at" {
+  expect verdict([(0, offer(10_000)), (78, sold_out(20_000)), (100, offer(10_000))], 50) == :fake
+}
+
+test "nor is one from more than 30 days before" {
+  expect verdict([(0, offer(20_000)), (85, offer(10_000))], 50) == :fake
+  expect verdict([(0, offer(20_000)), (86, offer(10_000))], 50) == :real
+}
+
+test "shipping and coupons count on both sides" {
+  posts = [(0, offer(10_000)), (100, offer(7_000, fee: 3_000))]
+  expect verdict(posts, 30) == :fake
+  expect verdict(posts, 30, quantity: 10) == :overstated
+  expect verdict([(0, offer(10_000)), (100, with_coupon(offer(10_000), 30))], 30) == :real
+  expect verdict([(0, with_coupon(offer(10_000), 30)), (100, offer(7_000))], 30) == :fake
+}
+
+test "a change of pack size isn't a discount" {
+  smaller = [(0, offer(12_000, pack_size: 12)), (100, offer(10_000, pack_size: 10))]
+  larger = [(0, offer(6_000, pack_size: 6)), (100, offer(10_000, pack_size: 10))]
+  quantity = each(1, 10, 11, 12, 60)
+  expect verdict(smaller, 10, quantity) == :fake
+  expect verdict(larger, 10, quantity) == :fake
+}
+
+test "a usual price needs seven days in stock" {
+  expect verdict([(100, offer(5_000))], 50) == :unproven
+  expect verdict([(94, offer(10_000)), (100, offer(5_000))], 50) == :unproven
+  expect verdict([(93, offer(10_000)), (100, offer(5_000))], 50) == :real
+}
+
+test "a running sale is judged by its price now, and a past one by its usual price" {
+  late_cut = [(0, offer(10_000)), (109, offer(5_000))]
+  expect verdict(late_cut, 50, today: 108) == :fake
+  expect verdict(late_cut, 50, today: 109) == :real
+  expect verdict(late_cut, 50, today: 110) == :fake
+
+  gone = [(0, offer(10_000)), (100, offer(5_000)), (101, sold_out(5_000))]
+  expect verdict(gone, 50, today: 105) == :unavailable
+  expect verdict(gone, 50, today: 200) == :real
+  expect verdict([(0, offer(10_000)), (100, sold_out(5_000))], 50, today: 200) == :unavailable
+}
