@@ -11,6 +11,7 @@ import server/saved_state
 import ./accounts
 import ./catalog
 import ./posting
+import ./sales
 import ./shopping
 import ./state { database, moderator_role }
 
@@ -19,6 +20,7 @@ fn add_routes(edit router: http.Router<Text>) {
   catalog.add_routes(edit router)
   posting.add_routes(edit router)
   shopping.add_routes(edit router)
+  sales.add_routes(edit router)
   router.health("/healthz", () => true)
 }
 

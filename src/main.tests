@@ -244,10 +244,78 @@ test "a seller's usual price goes by time in stock over 30 days, and not by post
   })
 }
 
+// The sale ends on 1 May 2027, which is 61 days after a scene starts.
+fn announce(seller: TestClient, product: Str, percent_off: Int) -> Reply {
+  body = json.object().put("percent_off", percent_off).put("ends_at", "2027-05-01T09:00:00Z")
+  seller.post("{product}/sales", body.finish())
+}
+
+test "shoppers get a verdict on each sale, for their own order, even once it's over" {
+  with_server(() => {
+    (product, ann, bo) = (add_product(), sign_up("ann"), sign_up("bo"))
+    post_offer(ann, product, 10_000, pack_size: 6)
+    post_offer(bo, product, 10_000, pack_size: 6)
+    move_clock(day * 20)
+    change(ann, product, `{"price":8000}`)
+    change(bo, product, `{"price":7000,"shipping":{"fee":3000}}`)
+    anns = "/sales/{announce(ann, product, 20).text_at("id")}"
+    bos = "/sales/{announce(bo, product, 30).text_at("id")}"
+
+    real = anonymous().get(anns)
+    expect real.text_at("verdict") == "real" and real.int_at("quantity") == 6
+    expect real.int_at("usual") == 10_000 and real.int_at("bill.delivered") == 8_000
+    expect anonymous().get(bos).text_at("verdict") == "fake"
+    expect anonymous().get("{bos}?quantity=601").text_at("verdict") == "unavailable"
+
+    first = anonymous().get("{product}/sales?quantity=12&limit=1")
+    expect first.text_at("sales.0.verdict") == "overstated"
+    expect first.int_at("sales.0.percent_saved") == 15
+    second = anonymous().get("{product}/sales?cursor={first.text_at("next")}")
+    expect second.int_at("sales.size") == 1 and second.text_at("sales.0.sale.seller.name") == "ann"
+
+    move_clock(day)
+    change(bo, product, `{"shipping":{"fee":0}}`)
+    expect ann.post("{bos}/end", "").status() == 403
+    expect bo.post("{bos}/end", "").status() == 200
+    kill()
+    start([])
+    over = anonymous().get(bos)
+    expect over.text_at("verdict") == "fake" and over.json_at("is_running") == "false"
+    expect bo.post("{bos}/end", "").text_at("ends_at") == over.text_at("sale.ends_at")
+  })
+}
+
+test "a sale needs an offer and a near end, and an offer runs one at a time, up to 20 a day" {
+  with_server(() => {
+    (product, ann) = (add_product(), sign_up("ann"))
+    expect announce(ann, product, 10).status() == 404
+    post_offer(ann, product, 10_000)
+    expect announce(ann, product, 0).status() == 400
+    for ends_at in ["2027-03-01T08:00:00Z", "2027-05-31T09:00:00Z", "9999-01-01T00:00:00Z"] {
+      body = json.object().put("percent_off", 10).put("ends_at", ends_at).finish()
+      expect ann.post("{product}/sales", body).status() == 400
+    }
+
+    for _ in 0..20 {
+      id = announce(ann, product, 10).text_at("id")
+      expect announce(ann, product, 10).status() == 409
+      expect ann.post("/sales/{id}/end", "").status() == 200
+      wait(1s)
+    }
+
+    expect announce(ann, product, 10).status() == 429
+    move_clock(day)
+    statuses =
+      simulate(only: [], () => tasks.map_index(2, _ => announce(ann, product, 10).status()))
+    expect statuses.sorted() == [201, 409]
+  })
+}
+
 fn set_up_seller(name: Str) -> Customer {
   (product, seller, spare) = (add_product(), sign_up(name), log_in(name))
   post_offer(seller, product, 5_900, fee: 3_000)
   change(seller, product, `{"coupons":[{"code":"A","kind":"cart","off":{"percent":10}}]}`)
+  expect announce(seller, product, 10).status() == 201
   Customer {
     people: [seller],
     staff: [log_in("mod")],
@@ -264,7 +332,10 @@ test "no seller can change another's data, or use a moderator's routes" {
     :shared("GET /products"),
     :shared("GET /products/:product/offers"),
     :shared("GET /products/:product/history"),
+    :shared("GET /products/:product/sales"),
+    :shared("GET /sales/:id"),
     :shared_input("/products/:product/offer", "product"),
+    :shared_input("POST /products/:product/sales", "product"),
   ])
 }
 

@@ -3,6 +3,7 @@ import server/saved_state { Tx }
 import server/store
 import ./pricing { Terms }
 import ./timeline { Revision, Span }
+import ./verdicts { Banner }
 
 pub const moderator_role = 1
 
@@ -24,9 +25,20 @@ pub RevisionIndexes is store.Indexes<RevisionKey, Frozen<Terms>> {
   fn add_keys(edit self, key: RevisionKey, _terms: Frozen<Terms>) { @by_seller.add((key.1, key.2)) }
 }
 
+pub data Sale { product: Text, seller: Text, banner: Banner }
+pub data SaleIndexes { by_product: store.Index<Text>, by_offer: store.Index<(Text, Text, Moment)> }
+
+pub SaleIndexes is store.Indexes<Text, Sale> {
+  fn add_keys(edit self, _id: Text, sale: Sale) {
+    @by_product.add(sale.product)
+    @by_offer.add((sale.product, sale.seller, sale.banner.starts_at))
+  }
+}
+
 pub type State {
   pub products: store.Table<Text, Product> = store.Table(),
   pub offers: store.Table<(Text, Text), Offer> = store.Table(),  // by product and seller
+  pub sales: store.Table<Text, Sale, store.InMemory, SaleIndexes> = store.Table(),
 
   // The terms are Frozen so that reading a long history doesn't copy its coupons.
   pub revisions: store.Table<RevisionKey, Frozen<Terms>, store.InMemory, RevisionIndexes> =
@@ -70,7 +82,7 @@ pub State is saved_state.Stored {
 
   fn rules(before: State, after: State, edit tx: Tx) {
     // A new table won't compile until it's listed here.
-    State { products, offers, revisions } = after
+    State { products, offers, sales, revisions } = after
 
     by_moderator = products.all_changes(before.products, (_, _, _) => tx.role >= moderator_role)
     tx.guard_rule("only a moderator changes the catalog", by_moderator)
@@ -89,5 +101,23 @@ pub State is saved_state.Stored {
     kept_history =
       tx.keeps_rule("only its seller adds to a history, and never in the past", only_added)
     proved require kept_history
+
+    on_record = sales.all_changes(before.sales, (_, was, is_now) => {
+      is_now is some(sale) and may_save_sale(was, sale, tx.user_id, tx.now)
+    })
+
+    kept_sales = tx.keeps_rule("a seller can only start their own sale, or cut it short", on_record)
+    proved require kept_sales
   }
+}
+
+fn may_save_sale(was: Sale?, sale: Sale, user_id: Str, now: Moment) -> Bool {
+  earlier = was else return sale.seller == user_id and sale.banner.starts_at == now
+  if sale == earlier { return true }
+
+  ends_at = sale.banner.ends_at
+  sale.seller == user_id
+    and now <= ends_at < earlier.banner.ends_at
+    and earlier
+      == Sale { ..sale, banner: Banner { ..sale.banner, ends_at: earlier.banner.ends_at } }
 }

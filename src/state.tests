@@ -1,5 +1,6 @@
 // These tests break each rule in `State.rules` on purpose. The routes never do, so nothing else
 // would notice if a rule were weakened or removed.
+import ./amounts
 import ./pricing
 
 const now = Moment.from_seconds(1_000)
@@ -9,11 +10,20 @@ fn terms(price: pricing.Price = 100) -> Frozen<Terms> {
   Frozen.of(Terms { price, pack_size: 1, stock: 1, shipping: pricing.Shipping { fee: 0 } })
 }
 
-// Whether the rules let `user_id` make this edit to a State in which Ann sells water.
+fn sale(starts_at: Moment, ends_at: Moment, percent_off: amounts.Percent = 50) -> Sale {
+  Sale {
+    product: "water",
+    seller: "ann",
+    banner: Banner { percent_off, pack_size: 1, starts_at, ends_at },
+  }
+}
+
+// Whether the rules let `user_id` make this edit to a State in which Ann has water on sale.
 fn is_allowed(user_id: Str, make_edit: fn(edit State), role: Int = 0) -> Bool {
   var before = State {}
   before.offers.insert(("water", "ann"), Offer { seller_name: "Ann" })
   before.revisions.insert(("water", "ann", posted), terms())
+  before.sales.insert("running", sale(posted, now + 1h))
   var after = copy before, tx = saved_state.fake_tx(user_id, now, role)
   make_edit(edit after)
   saved_state.run_rules(before, after, edit tx)
@@ -43,4 +53,17 @@ test "only its seller adds to a history, and never in the past" {
   expect not is_allowed("ann", state => state.revisions.remove(("water", "ann", posted)))
 
   expect not is_allowed("ann", state => state.revisions.put(("water", "ann", posted), terms(200)))
+}
+
+test "a seller can only start their own sale, or cut it short" {
+  expect is_allowed("ann", state => state.sales.insert("new", sale(now, now + 1h)))
+  expect not is_allowed("bo", state => state.sales.insert("new", sale(now, now + 1h)))
+  expect not is_allowed("ann", state => state.sales.insert("new", sale(posted, now + 1h)))
+
+  expect is_allowed("ann", state => state.sales.put("running", sale(posted, now)))
+  expect not is_allowed("bo", state => state.sales.put("running", sale(posted, now)))
+  expect not is_allowed("ann", state => state.sales.put("running", sale(posted, now - 1ms)))
+  expect not is_allowed("ann", state => state.sales.put("running", sale(posted, now + 2h)))
+  expect not is_allowed("ann", state => state.sales.put("running", sale(posted, now, 10)))
+  expect not is_allowed("ann", state => state.sales.remove("running"))
 }

@@ -22,8 +22,10 @@ const least_history = 168h  // 7 days
 
 pub data Judgement { verdict: Verdict, bill: Bill? = none, usual: Total? = none }
 
+pub fn Judgement.percent_saved(self) -> Int? { percent_saved(try @usual, (try @bill).total()) }
+
 // The saving, rounded to the nearest percent as a banner's is.
-pub fn percent_saved(before: Total, paid: Total) -> Int {
+fn percent_saved(before: Total, paid: Total) -> Int {
   if paid >= before { 0 } else { (200 * (before - paid) + before) / (2 * before) }
 }
 

@@ -3,7 +3,7 @@ import json { Json }
 import server/http
 import ./coupons { Label }
 import ./pricing { Bill }
-import ./state { State }
+import ./state { Sale, State }
 import ./timeline { Span }
 
 pub type PageSize = Int where 1 <= it <= 200
@@ -46,5 +46,25 @@ pub fn bill_view(bill: Bill) -> BillView {
     goods,
     shipping,
     coupon_savings: savings.total(),
+  }
+}
+
+pub data SaleView is Json {
+  id: Text,
+  product: Text,
+  seller: SellerView,
+  percent_off: Int,
+  starts_at: Moment,
+  ends_at: Moment,
+}
+
+pub fn sale_view(state: State, id: Str, sale: Sale) -> SaleView {
+  SaleView {
+    id,
+    product: sale.product,
+    seller: seller_view(state, sale.product, sale.seller),
+    percent_off: sale.banner.percent_off,
+    starts_at: sale.banner.starts_at,
+    ends_at: sale.banner.ends_at,
   }
 }

@@ -1,0 +1,142 @@
+// The routes by which sellers advertise discounts, and shoppers get verdicts on them.
+import error
+import json { Json }
+import server/http { Anyone, Created, Reply, Request, Response, SignedIn }
+import server/verbs { Verbs }
+import ./amounts { Count, Percent }
+import ./pricing { Order }
+import ./state { database, Sale, State }
+import ./timeline { Span }
+import ./usual
+import ./verdicts { Banner }
+import ./views { BillView, Perks, SaleView }
+
+pub fn add_routes(edit router: http.Router<Text>) {
+  router.write("POST /products/:product/sales", announce)
+  router.write("POST /sales/:id/end", end)
+  router.with(views.long_read, group => {
+    group.read("GET /sales/:id", show)
+    group.read("GET /products/:product/sales", list)
+  })
+}
+
+const longest_sale = 2_160h  // 90 days
+const daily_sales_per_offer = 20
+
+data NewSale is Json { percent_off: Percent, ends_at: Moment }
+
+fn announce(caller: SignedIn<Text>, request: Request, product: Str, new: NewSale) -> Response {
+  database.write(request, caller, (state, tx) => {
+    pack_size = error.found(state.latest(product, tx.user_id)).terms.pack_size
+    if not (tx.now < new.ends_at <= tx.now + longest_sale) {
+      fail error.with_field(
+        error.bad_request("A sale has to end within the next 90 days."),
+        "ends_at",
+      )
+    }
+
+    check_room_for_sale(state, product, tx.user_id, tx.now)
+    banner = Banner {
+      percent_off: new.percent_off,
+      pack_size,
+      starts_at: tx.now,
+      ends_at: new.ends_at,
+    }
+
+    (id, sale) = (tx.new_id(), Sale { product, seller: tx.user_id, banner })
+    state.sales.insert(id, sale)
+    Created(views.sale_view(state, id, sale)).respond()
+  })
+}
+
+fn check_room_for_sale(state: State, product: Str, seller: Str, now: Moment) {
+  last = state.sales.all_by(it => it.by_offer).under((product, seller)).reversed().limit(1).values()
+  if last.any(sale => now < sale.banner.ends_at) {
+    fail error.conflict("This offer already has a sale running.", code: "sale_running")
+  }
+
+  recent = state.sales
+    .all_by(it => it.by_offer)
+    .under((product, seller))
+    .after((product, seller, now - 24h))
+  if recent.count() >= daily_sales_per_offer {
+    fail error.new(
+      429,
+      "This offer has had too many sales in the last day.",
+      code: "too_many_sales",
+    )
+  }
+}
+
+// The sale stays on record, with its verdict. Ending one that's over changes nothing.
+fn end(caller: SignedIn<Text>, request: Request, id: Str) -> Response {
+  database.write(request, caller, (state, tx) => {
+    var sale = error.found(state.sales.get(id))
+    if sale.seller != tx.user_id { fail error.forbidden() }
+    sale.banner.ends_at = min(sale.banner.ends_at, max(tx.now, sale.banner.starts_at + 1ms))
+    state.sales.put(id, sale)
+    http.json_of(200, views.sale_view(state, id, sale))
+  })
+}
+
+// Without a quantity, each sale is judged for one of the packs that it advertised.
+data Shopper is http.Query { quantity: Count? = none, perk: Perks = [] }
+
+data VerdictView {
+  sale: SaleView,
+  is_running: Bool,
+  quantity: Int,
+  verdict: Text,
+  bill: BillView?,
+  usual: Int?,
+  percent_saved: Int?,
+}
+
+VerdictView is Json { writes_null = true }
+
+fn verdict_view(state: State, id: Str, sale: Sale, shopper: Shopper, present: Span) -> VerdictView {
+  Sale { product, seller, banner } = sale
+  order = Order { quantity: shopper.quantity else banner.pack_size, perks: shopper.perk }
+  needed = Span { from: banner.starts_at - usual.window, to: banner.ends_at }
+  judged = verdicts.judge(state.revisions_during(product, seller, needed), order, banner, present)
+  VerdictView {
+    sale: views.sale_view(state, id, sale),
+    is_running: present.from < banner.ends_at,
+    quantity: order.quantity,
+    verdict: judged.verdict.name,
+    bill: judged.bill.map(bill => views.bill_view(bill)),
+    usual: judged.usual,
+    percent_saved: judged.percent_saved(),
+  }
+}
+
+fn show(_: Anyone, request: Request, id: Str, shopper: Shopper) -> VerdictView {
+  present = views.present()
+  database.read(request, state => {
+    verdict_view(state, id, error.found(state.sales.get(id)), shopper, present)
+  })
+}
+
+type SalesPerPage = Int where 1 <= it <= 50
+data PageQuery is http.Query { cursor: Text = "", limit: SalesPerPage = 20 }
+data SalesPage { sales: List<VerdictView>, next: Text? }
+SalesPage is Json { writes_null = true }
+
+fn list(
+  _: Anyone,
+  request: Request,
+  product: Str,
+  shopper: Shopper,
+  query: PageQuery,
+) -> SalesPage {
+  present = views.present()
+  database.read(request, state => {
+    if not state.products.has(product) { fail error.not_found() }
+    newest_first = state.sales.all_with_key(it => it.by_product, product).reversed()
+    page = newest_first.page(query.cursor, query.limit, (id, sale) => {
+      verdict_view(state, id, sale, shopper, present)
+    })
+
+    SalesPage { sales: page.items, next: page.next }
+  })
+}
