@@ -1,0 +1,76 @@
+import ./coupons { Coupon }
+import ./pricing { Terms }
+import ./stories { day, offer, sold_out, with_coupon }
+
+fn raise(posts: [(Int, Terms)]) -> Raise? {
+  find_raise(stories.revisions(posts), stories.banner(50))
+}
+
+fn shift(posts: [(Int, Terms)], quantity: Count = 1) -> Shift? {
+  find_shift(
+    stories.revisions(posts),
+    Order { quantity },
+    stories.banner(50),
+    stories.present_on(200),
+  )
+}
+
+test "an honest sale isn't flagged, nor is going back to the usual price" {
+  posts = [
+    (0, offer(10_000)),
+    (90, offer(9_000)),
+    (92, offer(10_000)),
+    (100, offer(5_000)),
+    (109, offer(10_000)),
+  ]
+  expect raise(posts) is none and shift(posts) is none
+  expect raise([]) is none and shift([]) is none
+}
+
+test "a raise of 5% or more is flagged, from 14 days before a sale until it ends" {
+  expect raise([(0, offer(10_000)), (86, offer(10_500)), (100, offer(9_000))])
+    == Raise { at: day(86), usual_price: 10_000, raised_price: 10_500 }
+  expect raise([(0, offer(10_000)), (86, offer(10_499))]) is none
+  expect raise([(0, offer(10_000)), (85, offer(20_000))]) is none
+  expect raise([(0, offer(10_000)), (109, offer(20_000))]) is not none
+  expect raise([(0, offer(10_000)), (110, offer(20_000))]) is none
+}
+
+test "a raise can't hide behind a coupon, an empty shelf or a smaller pack" {
+  hidden = each(with_coupon(offer(20_000), 50), sold_out(20_000))
+  expect raise([(0, offer(10_000)), (100, hidden)])?.raised_price == 20_000
+  expect raise([(0, offer(10_000, pack_size: 2)), (99, offer(10_000))])?.usual_price == 5_000
+}
+
+test "a raise can't hide in small steps, or in a short history" {
+  steps = [(0, offer(10_000)), (90, offer(10_300)), (95, offer(10_600))]
+  expect raise(steps)?.at == day(95)
+  expect raise([(88, offer(10_000)), (90, offer(20_000))])?.usual_price == 10_000
+
+  decoy = [(86, offer(20_000)), (87, offer(20_001)), (88, offer(10_000)), (99, offer(20_000))]
+  expect raise(decoy)?.usual_price == 10_000
+}
+
+test "shipping that takes back half of the cut is flagged" {
+  expect shift([(0, offer(10_000, fee: 500)), (100, offer(6_000, fee: 2_500))]) == Shift {
+    at: day(100),
+    usual_goods: 10_000,
+    goods: 6_000,
+    usual_shipping: 500,
+    shipping: 2_500,
+  }
+
+  expect shift([(0, offer(10_000, fee: 500)), (100, offer(6_000, fee: 2_499))]) is none
+  expect shift([(0, offer(10_000)), (100, offer(10_000, fee: 3_000))]) is none
+  expect shift([(0, offer(10_000)), (100, offer(7_000, fee: 3_000))], quantity: 3) is none
+}
+
+test "it's flagged whether shipping rose before the sale, during it or by losing a coupon" {
+  expect shift([(0, offer(10_000)), (95, offer(7_000, fee: 3_000))])?.at == day(100)
+  expect shift([(0, offer(10_000)), (100, offer(7_000)), (105, offer(7_000, fee: 3_000))])?.at
+    == day(105)
+
+  free = Coupon { code: "FREE", kind: :shipping, off: :percent(100) }
+  before = Terms { ..offer(10_000, fee: 3_000), coupons: [free] }
+  expect shift([(0, before), (100, offer(7_000, fee: 3_000))])?.usual_shipping == 0
+}
