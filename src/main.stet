@@ -10,6 +10,7 @@ import server/members
 import server/saved_state
 import ./accounts
 import ./catalog
+import ./moderation
 import ./posting
 import ./sales
 import ./shopping
@@ -21,6 +22,7 @@ fn add_routes(edit router: http.Router<Text>) {
   posting.add_routes(edit router)
   shopping.add_routes(edit router)
   sales.add_routes(edit router)
+  moderation.add_routes(edit router)
   router.health("/healthz", () => true)
 }
 

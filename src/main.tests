@@ -311,6 +311,33 @@ test "a sale needs an offer and a near end, and an offer runs one at a time, up 
   })
 }
 
+test "moderators alone see who rigged a sale, even once it's over" {
+  with_server(() => {
+    (product, ann, bo, cy) = (add_product(), sign_up("ann"), sign_up("bo"), sign_up("cy"))
+    for seller in [ann, bo, cy] { post_offer(seller, product, 10_000) }
+    move_clock(day * 20)
+    change(bo, product, `{"price":20000}`)
+    move_clock(day * 3)
+    change(ann, product, `{"price":7000}`)
+    change(bo, product, `{"price":14000}`)
+    change(cy, product, `{"price":7000,"shipping":{"fee":3000}}`)
+    for seller in [ann, bo, cy] { expect announce(seller, product, 30).status() == 201 }
+    expect anonymous().get("/flags").status() == 401
+    expect bo.get("/flags").status() == 403
+
+    move_clock(each(0s, day * 365))
+    moderator = log_in("mod")
+    found = moderator.get("/flags")
+    expect found.int_at("flags.size") == 2 and found.json_at("next") == "null"
+    expect found.text_at("flags.0.sale.seller.name") == "cy"
+    expect found.int_at("flags.0.shipping_shift.shipping") == 3_000
+    expect found.json_at("flags.0.raise") == "null"
+    expect found.text_at("flags.1.sale.seller.name") == "bo"
+    expect found.int_at("flags.1.raise.raised_price") == 20_000
+    expect moderator.get("/flags?quantity=10").int_at("flags.size") == 1
+  })
+}
+
 fn set_up_seller(name: Str) -> Customer {
   (product, seller, spare) = (add_product(), sign_up(name), log_in(name))
   post_offer(seller, product, 5_900, fee: 3_000)
@@ -319,7 +346,7 @@ fn set_up_seller(name: Str) -> Customer {
   Customer {
     people: [seller],
     staff: [log_in("mod")],
-    staff_only: ["POST /products"],
+    staff_only: ["POST /products", "GET /flags"],
     leavers: [(spare, spare.new_request("POST", "/logout", ""))],
   }
 }

@@ -1,0 +1,59 @@
+// The route by which moderators find sellers who rigged a sale.
+import json { Json }
+import server/http { Request, Staff }
+import server/verbs { Verbs }
+import ./amounts { Count }
+import ./flags { Raise, Shift }
+import ./pricing { Order }
+import ./state { database, State }
+import ./timeline { Span }
+import ./views { PageSize, SaleView }
+
+pub fn add_routes(edit router: http.Router<Text>) {
+  router.with(views.long_read, group => group.read("GET /flags", list))
+}
+
+// A page stops after it has read about this many rows, even if it has found nothing yet.
+const rows_per_page = 500_000
+
+// Without a quantity, shipping is checked for one of the packs that each sale advertised.
+data FlagsQuery is http.Query {
+  quantity: Count? = none,
+  cursor: Text? = none,
+  limit: PageSize = 50,
+}
+
+data FlagView { sale: SaleView, raise: Raise?, shipping_shift: Shift? }
+FlagView is Json { writes_null = true }
+
+data FlagsPage { flags: List<FlagView> = [], next: Text? = none }
+FlagsPage is Json { writes_null = true }
+
+fn list(_: Staff<Text>, request: Request, query: FlagsQuery) -> FlagsPage {
+  present = views.present()
+  database.read(request, state => flagged_sales(state, query, present, rows_per_page))
+}
+
+// Goes through the sales from the newest. The cursor is the id of the last one that was looked at.
+fn flagged_sales(state: State, query: FlagsQuery, present: Span, max_rows: Int) -> FlagsPage {
+  var found = List<FlagView>(), rows_read = 0, last_seen: Text? = none
+  for row in state.sales.all().before(query.cursor).reversed() {
+    if found.size == query.limit or rows_read >= max_rows {
+      return FlagsPage { flags: found, next: last_seen }
+    }
+
+    (id, sale) = (row.key(), row.value())
+    revisions = state.revisions_during(sale.product, sale.seller, flags.needed_span(sale.banner))
+    order = Order { quantity: query.quantity else sale.banner.pack_size }
+    raise = flags.find_raise(revisions, sale.banner)
+    shipping_shift = flags.find_shift(revisions, order, sale.banner, present)
+    if raise is not none or shipping_shift is not none {
+      found.push(FlagView { sale: views.sale_view(state, id, sale), raise, shipping_shift })
+    }
+
+    rows_read += 1 + revisions.size
+    last_seen = id
+  }
+
+  FlagsPage { flags: found }
+}
