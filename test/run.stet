@@ -1,13 +1,29 @@
-// Checks the built server, for what a simulation can't show: real sockets, files and speed.
+// Checks the built server, for what a simulation can't show: real sockets and files, with
+// the largest amounts, and sellers who use a whole day's quota with as many coupons as they may.
 import exec
 import json { Json }
 import settings
+import tasks
 import web
 
 data Login is Json { name: Text, password: Text }
 data Session is Json { token: Text }
 data Created is Json { id: Text }
-data Products is Json { products: List<Created> }
+data Off { won: Int }
+data Coupon { code: Text, kind: Text, off: Off, stacks: Bool, requires: Text }
+data Shipping { fee: Int, packs_per_parcel: Int }
+
+data Terms is Json {
+  price: Int,
+  pack_size: Int,
+  stock: Int,
+  shipping: Shipping,
+  coupons: List<Coupon>,
+}
+
+const sellers = 8
+const daily_changes = 500
+const largest = 1_000_000_000
 
 // Starts the server, and waits until it says that it's ready.
 fn start() -> exec.Child {
@@ -36,17 +52,71 @@ fn signed_in(url: Url, path: Url, name: Str) -> web.Client {
   api
 }
 
+fn perk(number: Int) -> Text { number.zero_pad(64) }
+
+// Each coupon needs a perk of its own. The best three take 19, 20 and 18 won off.
+fn largest_terms(price: Int) -> Terms {
+  coupons = List.filled_by(20, i => {
+    kind = ["item", "cart", "shipping"][i % 3]
+    Coupon { code: perk(i), kind, off: Off { won: i + 1 }, stacks: true, requires: perk(i) }
+  })
+
+  shipping = Shipping { fee: largest, packs_per_parcel: 1 }
+  Terms { price, pack_size: 1, stock: largest, shipping, coupons }
+}
+
+// Raises the price by steps to the largest, less `number` won, and then announces a sale.
+fn sell(url: Url, product: Str, number: Int) {
+  seller = signed_in(url, "/join", "seller{number}")
+  for step in reverse 0..daily_changes {
+    body = json.encode(largest_terms(largest - number - step * 1_000_000))
+    _ = seller.request("/products/{product}/offer", web.Request {
+      method: "PUT",
+      body: :json(body),
+    })
+  }
+
+  sale = json.object().put("percent_off", 50).put("ends_at", Clock.now() + 1h).finish()
+  _ = seller.post_json<Created>("/products/{product}/sales", sale)
+}
+
+fn check(what: Literal, holds: Bool) {
+  if not holds { panic("wrong: {what}") }
+}
+
 fn main() {
   url = settings.url("URL") else panic("URL isn't set")
   var server = start()
-  moderator = signed_in(url, "/login", "mod")
-  product = moderator.post_json<Created>("/products", `{"name":"Water","unit":"bottle"}`)
+  api = signed_in(url, "/login", "mod")
+  product = api.post_json<Created>("/products", `{"name":"Water","unit":"bottle"}`).id
+  _ = tasks.map_index(sellers, number => sell(url, product, number))
 
   _ = exec.stop(server, :kill, 0s)
   server = start()
-  if moderator.get_json<Products>("/products").products != [product] {
-    panic("the product is lost")
-  }
+
+  cheapest = (2 * largest - (sellers - 1)) * 10_000
+  offers = json.parse(
+    api.get(
+      "/products/{product}/offers?quantity=10000&perk={perk(17)}&perk={perk(18)}&perk={perk(19)}"
+    ).body
+  )
+  check("the lowest offer", offers.at("lowest").at("bill").at("delivered").int() == cheapest - 57)
+
+  history = json.parse(api.get("/products/{product}/history?quantity=10000&limit=5000").body)
+  low = history.at("low").at("bill").at("delivered").int()
+  check("the historic low", low == cheapest - (daily_changes - 1) * 1_000_000 * 10_000)
+
+  sales = json.parse(api.get("/products/{product}/sales?quantity=10000").body)
+  check(
+    "a new seller's verdict",
+    sales.at("sales").item(sellers - 1).at("verdict").text() == "unproven",
+  )
+
+  flags = json.parse(api.get("/flags").body)
+  check(
+    "the last flag",
+    flags.at("flags").item(sellers - 1).at("raise").at("raised_price").int() > largest - sellers,
+  )
 
   if exec.stop(server, :term, 10s) is not :exited(0) { panic("the server didn't stop cleanly") }
 }
