@@ -92,10 +92,17 @@ pub fn judge(revisions: [Revision], order: Order, banner: Banner, present: Span)
       and usual.is_usual(earlier_prices(revisions, order, banner, bill.units), before)
   }
 
-  claim (result.verdict == :real)
-    == (result.bill is some(bill)
-      and result.usual is some(before)
-      and saves(before, bill.total(), banner.percent_off))
+  claim (result.verdict == :unavailable) == (result.bill is none)
+  claim if result.bill is some(bill) {
+    known = earlier_prices(revisions, order, banner, bill.units).sum(spell => spell.micros)
+    (result.usual is none) == (known < 7 * 86_400_000_000)
+      and (result.verdict == :unproven) == (result.usual is none)
+  }
+
+  claim if result.bill is some(bill) and result.usual is some(before) {
+    (result.verdict == :real) == saves(before, bill.total(), banner.percent_off)
+      and (result.verdict == :fake) == (bill.total() >= before)
+  }
 
   bill = sale_bill(revisions, order, banner, present)
     else return Judgement { verdict: :unavailable }
