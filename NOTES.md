@@ -7,8 +7,9 @@ SPEC.md is a brief, so these were decided here. The owner may want other answers
 - **What is "just before a sale"?** The 14 days before it, and a raise is 5% or more.
 - **Is "20% off" true if it's 20% off the goods and the shipping fee stays?** No. A banner is held
   against the whole bill, so that one is overstated, and the verdict gives the true percentage.
+- **Is moving a price into shipping flagged without a sale?** No. Both flags belong to a sale.
 - **Who may sell?** Anyone who signs up. Nobody can correct or remove a price once it's posted, so a
-  mistyped or dishonest one stays in the history, and can be the historic low.
+  mistyped or dishonest one stays in the history, and can be the historic low however briefly it stood.
 
 ## Rules that must always hold
 1. The delivered price is what I'd pay, to the won: goods and shipping, less the best coupons that I
@@ -16,6 +17,36 @@ SPEC.md is a brief, so these were decided here. The owner may want other answers
 2. A price never counts on a coupon that I couldn't use, or on two that don't combine.
 3. The lowest offer is really the lowest, and an offer that was out of stock never sets a low.
 4. A seller's usual price depends on how long each price lasted, however often it was posted.
-5. A discount is never called real unless I'd save that much on what I could have paid before.
+5. A discount is never called real unless I'd save that much, to the nearest percent, on what I
+   could usually have paid before.
 6. Nobody can rewrite or backdate a history or a banner, or post in another seller's name.
 7. Only moderators see who has been flagged.
+
+## Other rules
+- A seller has one offer of a product, with one pack size at a time. To withdraw it, they set its stock
+  to 0. Accounts and products can't be renamed or deleted, and a seller's account name is public.
+- A change applies from when it arrives, and at least a millisecond after the offer's last one. Posting
+  the same terms again saves nothing. A PATCH replaces the whole list of coupons.
+- A shopper buys whole packs from one seller, and no more of them than the quantity needs, even if more
+  would earn a coupon or free shipping.
+- An item coupon comes off the order's goods once, and a cart coupon off what's left. Percentages are
+  rounded down to the won, and what a coupon can't use is lost.
+- `min_spend` and `free_from` look at the goods before any coupon.
+- A coupon is valid from `starts_at` until just before `ends_at`, so never if those are out of order.
+- Among equal offers, the seller who joined first leads. Among equal lows, the earliest is shown.
+- A history's low is for the span that's asked for, which by default is all of it. Its usual price is
+  for that span's last 30 days. If time is split evenly between two prices, the lower is the usual one.
+- The quantity is 1 by default. For a sale it's one pack, of the size when the banner went up.
+- A running sale is judged by its price now, and a finished one by its own median price while in stock.
+- If an earlier price bought more units than the sale does, a verdict counts only their share of it.
+- A raise is measured on the label's price per unit, whatever the coupons and the stock. It's held
+  against the usual label price before the first rise or before the sale, whichever is lower, and a
+  raise during the sale counts too.
+- A shipping shift is any time in a sale when dearer shipping took back at least half of the cut in the
+  goods, both after coupons that need no perk.
+- A page of flags may be short or empty and still have a `next`, if it had many rows to read.
+- An offer runs one sale at a time, of up to 90 days.
+- In any 24 hours, an offer may have 500 changes and 20 sales, and a seller 50,000 changes. Past that
+  they get 429, but a change that sells an offer out is always taken.
+- Amounts go up to 1,000,000,000 won, quantities and pack sizes to 10,000, and an offer's coupons and a
+  shopper's perks to 20.
