@@ -305,6 +305,14 @@ test "a sale needs an offer and a near end, and an offer runs one at a time, up 
 
     expect announce(ann, product, 10).status() == 429
     move_clock(day)
+    expect announce(ann, product, 10).status() == 201
+  })
+}
+
+test "of two sales that are announced at once, only one starts" {
+  with_server(() => {
+    (product, ann) = (add_product(), sign_up("ann"))
+    post_offer(ann, product, 10_000)
     statuses =
       simulate(only: [], () => tasks.map_index(2, _ => announce(ann, product, 10).status()))
     expect statuses.sorted() == [201, 409]
