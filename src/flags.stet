@@ -17,6 +17,10 @@ pub fn needed_span(banner: Banner) -> Span {
 // The price on the label, for a pack of this size. Coupons and stock are left out, since a seller
 // can raise the label behind a coupon, or while sold out, and then advertise against it.
 fn label_price(revision: Revision, pack_size: Count) -> Total {
+  claim 0
+    <= revision.terms.price * pack_size - result * revision.terms.pack_size
+    < revision.terms.pack_size
+
   revision.terms.price * pack_size / revision.terms.pack_size
 }
 
