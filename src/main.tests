@@ -346,6 +346,123 @@ test "moderators alone see who rigged a sale, even once it's over" {
   })
 }
 
+test "a verdict goes by all of the 30 days before the sale, and no more" {
+  with_server(() => {
+    (product, ann, bo) = (add_product(), sign_up("ann"), sign_up("bo"))
+    for seller in [ann, bo] { post_offer(seller, product, 10_000) }
+    move_clock(day * 10)  // The 30 days start here, and only Ann has stock for their first 2 hours.
+    change(bo, product, `{"stock":0}`)
+    move_clock(2h)
+    change(ann, product, `{"stock":0}`)
+    move_clock(day * 23 - 1h)                // Both then have stock for an hour short of a week.
+    sellers = [log_in("bo"), log_in("ann")]  // Their sessions have expired.
+    for seller in sellers { post_offer(seller, product, 20_000) }
+    move_clock(day * 7 - 1h)
+    for seller in sellers {
+      change(seller, product, `{"price":10000}`)
+      expect announce(seller, product, 50).status() == 201
+    }
+
+    move_clock(each(0s, day * 365))
+    found = anonymous().get("{product}/sales")
+    expect found.text_at("sales.0.verdict") == "real" and found.int_at("sales.0.usual") == 20_000
+    expect found.text_at("sales.1.verdict") == "unproven"
+  })
+}
+
+test "a raise is held against all of the 30 days before it" {
+  with_server(() => {
+    (product, ann) = (add_product(), sign_up("ann"))
+    post_offer(ann, product, 10_000)
+    move_clock(day * 10 + 3h)  // 8,000 would be usual before the raise, but for these 3 hours.
+    change(ann, product, `{"price":9000}`)
+    move_clock(day * 15 - 2h)
+    change(ann, product, `{"price":8000}`)
+    move_clock(day * 15 - 1h)
+    change(log_in("ann"), product, `{"price":20000}`)
+    move_clock(day * 14 - 1h)
+    expect announce(log_in("ann"), product, 10).status() == 201
+    expect log_in("mod").get("/flags").int_at("flags.0.raise.usual_price") == 9_000
+  })
+}
+
+const card_coupon =
+  `{"coupons":[{"code":"CARD","kind":"cart","off":{"percent":10},"requires":"card"}]}`
+
+test "a shopper's perks count in a history, and on both sides of a verdict" {
+  with_server(() => {
+    (product, ann) = (add_product(), sign_up("ann"))
+    post_offer(ann, product, 10_000)
+    change(ann, product, card_coupon)
+    move_clock(day * 20)
+    change(ann, product, `{"price":8000}`)
+    id = announce(ann, product, 20).text_at("id")
+    move_clock(1h)
+
+    (perks, usual, now) = each(("perk=club", 10_000, 8_000), ("perk=club&perk=card", 9_000, 7_200))
+    history = anonymous().get("{product}/history?{perks}")
+    expect delivered_prices(history).last_items(2) == [usual, now]
+    expect history.int_at("usual") == usual and history.int_at("low.bill.delivered") == now
+
+    verdict = anonymous().get("/sales/{id}?{perks}")
+    expect verdict.int_at("usual") == usual and verdict.int_at("bill.delivered") == now
+    expect anonymous().get("{product}/sales?{perks}").json_at("sales.0") == verdict.body
+  })
+}
+
+test "every reply shows the same lines of a bill" {
+  with_server(() => {
+    (product, ann) = (add_product(), sign_up("ann"))
+    post_offer(ann, product, 5_900, fee: 3_000, pack_size: 6)
+    change(ann, product, card_coupon)
+    expect announce(ann, product, 10).status() == 201
+    move_clock(1h)
+
+    bill =
+      `{"delivered":13620,"packs":2,"units":12,"goods":11800,"shipping":3000,"coupon_savings":1180}`
+    for (route, at) in [
+      ("offers", "lowest.bill"),
+      ("offers", "offers.0.bill"),
+      ("history", "low.bill"),
+      ("history", "periods.1.bill"),
+      ("sales", "sales.0.bill"),
+    ] {
+      expect anonymous().get("{product}/{route}?quantity=7&perk=card").json_at(at) == bill
+    }
+  })
+}
+
+test "a sale is running until its end" {
+  with_server(() => {
+    (product, ann) = (add_product(), sign_up("ann"))
+    post_offer(ann, product, 10_000)
+    sale = "/sales/{announce(ann, product, 10).text_at("id")}"
+    expect anonymous().get(sale).json_at("is_running") == "true"
+    move_clock(day * 61 - 1h)
+    expect anonymous().get(sale).json_at("is_running") == "true"
+    move_clock(1h)
+    expect anonymous().get(sale).json_at("is_running") == "false"
+    expect anonymous().get("/sales/nothing").status() == 404
+    expect anonymous().get("/products/nothing/sales").status() == 404
+  })
+}
+
+test "a shift is looked for in one of the packs that a sale advertised" {
+  with_server(() => {
+    (product, ann) = (add_product(), sign_up("ann"))
+    post_offer(ann, product, 12_000, pack_size: 6)
+    move_clock(day * 20)
+    change(ann, product, `{"price":9000,"shipping":{"fee":1500}}`)
+    expect announce(ann, product, 25).status() == 201
+
+    moderator = log_in("mod")
+    found = moderator.get("/flags")
+    expect found.int_at("flags.0.shipping_shift.usual_goods") == 12_000
+    expect found.int_at("flags.0.shipping_shift.goods") == 9_000
+    expect moderator.get("/flags?quantity=1").int_at("flags.0.shipping_shift.goods") == 1_500
+  })
+}
+
 fn set_up_seller(name: Str) -> Customer {
   (product, seller, spare) = (add_product(), sign_up(name), log_in(name))
   post_offer(seller, product, 5_900, fee: 3_000)
