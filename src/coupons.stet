@@ -1,4 +1,6 @@
 // Which coupons a shopper may use together, and the choice of them that saves the most.
+part proofs/coupons
+
 import json { Json }
 import ./amounts { Count, Percent, Subtotal, Won }
 
@@ -201,6 +203,21 @@ pub fn best_savings(coupons: [Coupon], basket: Basket) -> Savings {
   }
 
   best
+}
+
+// The coupon neither starts nor ends between these moments.
+pub spec fn is_steady(coupon: Coupon, from: Moment, to: Moment) -> Bool {
+  not (coupon.starts_at is some(start) and from < start < to)
+    and not (coupon.ends_at is some(end) and from < end < to)
+}
+
+// Until a coupon starts or ends, the very same ones are chosen.
+pub proof fn savings_are_steady(coupons: [Coupon], basket: Basket, later: Moment, to: Moment) {
+  require basket.at <= later < to
+  require every coupon in coupons { is_steady(coupon, basket.at, to) }
+  claim best_savings(coupons, Basket { ..basket, at: later }) == best_savings(coupons, basket)
+
+  same_savings(coupons, Basket { ..basket, at: later }, basket)
 }
 
 pub fn Choice.codes(self, coupons: [Coupon]) -> List<Text> {

@@ -83,6 +83,7 @@ fn goods_for(order: Order, bill: Bill) -> Total {
 // Finds a time in the sale so far at which the goods cost less than usual, and dearer shipping took
 // back at least half of that. Of several, it's the first with the dearest shipping.
 pub fn find_shift(revisions: [Revision], order: Order, banner: Banner, present: Span) -> Shift? {
+  proved require timeline.is_in_order(revisions)
   claim if result is some(shift) {
     shift.goods < shift.usual_goods and shift.shipping > shift.usual_shipping
   }

@@ -40,19 +40,35 @@ pub data Offered { seller: Size, period: Period }
 pub data History { low: Offered?, lowest: List<Offered> }
 
 pub fn history(sellers: [List<Revision>], order: Order, within: Span) -> History {
-  claim if result.low is some(low) { is_genuine(sellers, order, low) }
+  proved require every revisions in sellers { timeline.is_in_order(revisions) }
+  claim if result.low is some(low) {
+    is_genuine(sellers, order, low) and within.has(low.period.span.from)
+  }
+
+  // No seller ever charged less in the span, or as little any earlier.
   claim every revisions in sellers {
-    every period in timeline.periods(revisions, order, within) {
-      result.low is some(low) and low.period.bill.total() <= period.bill.total()
+    every at: Moment {
+      if within.has(at) and timeline.bill_at(revisions, order, at) is some(bill) {
+        result.low is some(low)
+          and (low.period.bill.total(), low.period.span.from) <= (bill.total(), at)
+      }
     }
   }
 
   var all = List<Offered>()
   for seller, revisions in sellers {
     invariant every seen in sellers[..seller] {
-      every period in timeline.periods(seen, order, within) {
-        any offered in all { offered.period == period }
+      every at: Moment {
+        if within.has(at) and timeline.bill_at(seen, order, at) is some(bill) {
+          any offered in all {
+            offered.period.bill == bill and offered.period.span.from <= at
+          }
+        }
       }
+    }
+
+    invariant every offered in all {
+      is_genuine(sellers, order, offered) and within.has(offered.period.span.from)
     }
 
     all.append(timeline.periods(revisions, order, within).map(period => Offered { seller, period }))

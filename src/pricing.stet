@@ -98,3 +98,15 @@ pub fn quote(terms: Terms, order: Order, at: Moment) -> Bill? {
   savings = coupons.best_savings(terms.coupons, basket)
   Bill { packs, units: packs * terms.pack_size, goods, shipping, savings }
 }
+
+// A bill stays the same until one of the coupons starts or ends.
+pub proof fn quote_is_steady(terms: Terms, order: Order, from: Moment, at: Moment, to: Moment) {
+  require from <= at < to
+  require every coupon in terms.coupons { coupons.is_steady(coupon, from, to) }
+  claim quote(terms, order, at) == quote(terms, order, from)
+
+  if quote(terms, order, from) is some(Bill { packs, goods, shipping, .. }) {
+    basket = Basket { packs, goods, shipping, perks: order.perks, at: from }
+    coupons.savings_are_steady(terms.coupons, basket, at, to)
+  }
+}

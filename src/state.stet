@@ -61,11 +61,23 @@ pub fn State.latest(self, product: Str, seller: Str) -> Revision? {
 
 // The revisions that were in force at some time in the span, oldest first.
 pub fn State.revisions_during(self, product: Str, seller: Str, span: Span) -> List<Revision> {
+  claim timeline.is_in_order(result)
+
   var found = List<Revision>()
   for row in @revisions.all()
       .under((product, seller))
       .before((product, seller, span.to))
       .reversed() {
+    invariant every j in 0..found.size {
+      every i in 0..j { found[j].at < found[i].at }
+    }
+
+    invariant every at: Moment {
+      if _rest.rows_left().has((product, seller, at)) {
+        every revision in found { at < revision.at }
+      }
+    }
+
     at = row.key().2
     found.push(Revision { at, terms: row.value() })
     if at <= span.from { break }

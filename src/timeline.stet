@@ -1,4 +1,5 @@
 // One offer's delivered price over time.
+import ./coupons
 import ./pricing { Bill, Order, Terms }
 
 // It includes `from`, and not `to`. It's empty unless `from` is the earlier.
@@ -9,6 +10,8 @@ pub fn Span.overlap(self, other: Span) -> Span {
 }
 
 pub fn Span.is_empty(self) -> Bool { @to <= @from }
+
+pub spec fn Span.has(self, at: Moment) -> Bool { @from <= at < @to }
 
 // An offer's terms from `at` until its next revision. Lists of these are in order of time.
 pub data Revision { at: Moment, terms: Frozen<Terms> }
@@ -39,10 +42,61 @@ pub spec fn was_payable(revisions: [Revision], order: Order, at: Moment, bill: B
   }
 }
 
+pub spec fn is_in_order(revisions: [Revision]) -> Bool {
+  every j in 0..revisions.size {
+    every i in 0..j { revisions[i].at < revisions[j].at }
+  }
+}
+
+// The last terms that the seller had posted by this moment.
+pub spec fn terms_at(revisions: [Revision], at: Moment) -> Frozen<Terms>? {
+  revisions.last_where(revision => revision.at <= at)?.terms
+}
+
+// What a shopper who ordered at this moment would have paid, or none if they couldn't order.
+pub spec fn bill_at(revisions: [Revision], order: Order, at: Moment) -> Bill? {
+  pricing.quote(try terms_at(revisions, at), order, at)
+}
+
+// Each period comes after the one before, and inside the span.
+pub spec fn are_laid_out(found: [Period], within: Span) -> Bool {
+  every j in 0..found.size {
+    within.from <= found[j].span.from < found[j].span.to <= within.to
+      and every i in 0..j { found[i].span.to <= found[j].span.from }
+  }
+}
+
+// This was the bill at every moment of the period.
+pub spec fn is_true(period: Period, revisions: [Revision], order: Order) -> Bool {
+  every at: Moment {
+    if period.span.has(at) { bill_at(revisions, order, at) == period.bill }
+  }
+}
+
+// Every moment of the span at which the order could be placed is in a period.
+pub spec fn miss_nothing(
+  found: [Period],
+  revisions: [Revision],
+  order: Order,
+  within: Span,
+) -> Bool {
+  every at: Moment {
+    if within.has(at) and bill_at(revisions, order, at) is not none {
+      any period in found { period.span.has(at) }
+    }
+  }
+}
+
+proof fn in_force(revisions: [Revision], index: Size, at: Moment) {
+  require is_in_order(revisions) and is_in_force(revisions, index, at)
+  claim terms_at(revisions, at) == revisions[index].terms
+}
+
 // The first moment after `span.from` at which a coupon starts or ends, or else the span's end.
 fn next_coupon_change(terms: Terms, span: Span) -> Moment {
   require span.from < span.to
   claim span.from < result <= span.to
+  claim every coupon in terms.coupons { coupons.is_steady(coupon, span.from, result) }
 
   var next = span.to
   for coupon in terms.coupons {
@@ -56,17 +110,45 @@ fn next_coupon_change(terms: Terms, span: Span) -> Moment {
 // The periods in which the order could be placed, oldest first. Time out of stock is a gap between
 // them, and a change that leaves the bill as it was doesn't start a new one.
 pub fn periods(revisions: [Revision], order: Order, within: Span) -> List<Period> {
+  proved require is_in_order(revisions)
+  claim are_laid_out(result, within)
   claim every period in result { was_payable(revisions, order, period.span.from, period.bill) }
-  claim every period in result {
-    within.from <= period.span.from < period.span.to <= within.to
-  }
+  claim every period in result { is_true(period, revisions, order) }
+  claim miss_nothing(result, revisions, order, within)
 
   var found = List<Period>()
   for index, revision in revisions {
+    invariant are_laid_out(found, done_before(revisions, index, within))
+    invariant every period in found { is_true(period, revisions, order) }
+    invariant miss_nothing(found, revisions, order, done_before(revisions, index, within))
+
     var rest = span_of(revisions, index, within)
+    prove every at: Moment {
+      if rest.has(at) { terms_at(revisions, at) == revision.terms }
+    } by {
+      in_force(revisions, index, at)
+    }
+
+    spec whole = rest
     while not rest.is_empty() {
+      invariant whole.from <= rest.from
+        and rest.to == whole.to
+        and (rest.from <= rest.to or rest == whole)
+      invariant are_laid_out(found, Span { from: within.from, to: min(rest.from, within.to) })
+      invariant every period in found { is_true(period, revisions, order) }
+      invariant miss_nothing(found, revisions, order, Span {
+        from: within.from,
+        to: min(rest.from, within.to),
+      })
+
       bill = pricing.quote(revision.terms, order, rest.from) else break
       to = next_coupon_change(revision.terms, rest)
+      prove every at: Moment {
+        if rest.from <= at < to { bill_at(revisions, order, at) == bill }
+      } by {
+        pricing.quote_is_steady(revision.terms, order, rest.from, at, to)
+      }
+
       if found.last() is some(last) and last.span.to == rest.from and last.bill == bill {
         found[found.size - 1].span.to = to
       } else {
@@ -78,4 +160,9 @@ pub fn periods(revisions: [Revision], order: Order, within: Span) -> List<Period
   }
 
   found
+}
+
+// The part of the span that's before this revision.
+spec fn done_before(revisions: [Revision], index: Size, within: Span) -> Span {
+  Span { from: within.from, to: min(revisions.get(index)?.at else within.to, within.to) }
 }

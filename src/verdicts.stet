@@ -58,6 +58,8 @@ fn earlier_prices(
   banner: Banner,
   units: Units,
 ) -> List<Spell> {
+  proved require timeline.is_in_order(revisions)
+
   window = usual.window_before(banner.starts_at)
   periods = timeline.periods(revisions, order, window)
   usual.spells(periods, window, bill => share_for(units, bill.total(), bill.units))
@@ -66,6 +68,7 @@ fn earlier_prices(
 // A running sale is judged by what it costs now. One that's over is judged by its own usual bill,
 // so that a cut in its last minute doesn't clear it.
 fn sale_bill(revisions: [Revision], order: Order, banner: Banner, present: Span) -> Bill? {
+  proved require timeline.is_in_order(revisions)
   claim if result is some(bill) {
     any at: Moment {
       timeline.was_payable(revisions, order, at, bill)
@@ -86,6 +89,7 @@ fn sale_bill(revisions: [Revision], order: Order, banner: Banner, present: Span)
 
 // `revisions` have to cover the banner, and the 30 days before it.
 pub fn judge(revisions: [Revision], order: Order, banner: Banner, present: Span) -> Judgement {
+  proved require timeline.is_in_order(revisions)
   claim result.bill == sale_bill(revisions, order, banner, present)
   claim if result.usual is some(before) {
     result.bill is some(bill)
