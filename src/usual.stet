@@ -1,6 +1,8 @@
 // A usual price is the median by time: the lowest price at or under which half of the time was
 // spent. Unlike a mean, it's a price that was really asked, and a short spike or dip doesn't move
 // it.
+part proofs/usual
+
 import ./pricing { Bill, Total }
 import ./timeline { Period, Span }
 
@@ -20,6 +22,12 @@ pub fn spell(price: Total, span: Span) -> Spell? {
 // The time that the periods spent within a span, each with the amount that `price` reads from its
 // bill.
 pub fn spells(periods: [Period], within: Span, price: fn(Bill) -> Total) -> List<Spell> {
+  claim if timeline.are_laid_out(periods, within) {
+    result.size == periods.size and every i, period in periods {
+      result[i].price == price(period.bill) and result[i].micros == length(period.span)
+    }
+  }
+
   periods.filter_map(period => spell(price(period.bill), period.span.overlap(within)))
 }
 
@@ -30,6 +38,44 @@ spec fn time_at_or_under(lasted: [Spell], price: Int) -> Int {
 pub spec fn is_usual(lasted: [Spell], price: Int) -> Bool {
   whole = lasted.sum(each => each.micros)
   2 * time_at_or_under(lasted, price - 1) < whole <= 2 * time_at_or_under(lasted, price)
+}
+
+// The rest of the claims go by a price at each moment, which is none while there's nothing to buy.
+// They count every microsecond once, and so know nothing of posts, periods or spells.
+
+spec fn length(span: Span) -> Int { max(span.to.micros() - span.from.micros(), 0) }
+
+// How many microseconds of the span had a price, which was at most `limit` if there is one.
+spec fn time_within(span: Span, price_at: fn(Moment) -> Int?, limit: Int?) -> Int {
+  decreases length(span)
+  claim result >= 0
+
+  if span.to <= span.from { return 0 }
+  last = span.to - 1us
+  time_within(Span { from: span.from, to: last }, price_at, limit)
+    + if is_within(price_at(last), limit) { 1 } else { 0 }
+}
+
+spec fn is_within(price: Int?, limit: Int?) -> Bool {
+  price is some(won) and won <= (limit else won)
+}
+
+pub spec fn time_priced(span: Span, price_at: fn(Moment) -> Int?) -> Int {
+  time_within(span, price_at, none)
+}
+
+// The price was lower than this for under half of the time, and no higher for at least half.
+pub spec fn was_usual(span: Span, price_at: fn(Moment) -> Int?, price: Int) -> Bool {
+  2 * time_within(span, price_at, price - 1)
+    < time_priced(span, price_at)
+    <= 2 * time_within(span, price_at, price)
+}
+
+// The spells add up to the time that was spent at each price.
+pub spec fn account_for(lasted: [Spell], span: Span, price_at: fn(Moment) -> Int?) -> Bool {
+  lasted.sum(each => each.micros) == time_priced(span, price_at) and every limit: Int {
+    time_at_or_under(lasted, limit) == time_within(span, price_at, limit)
+  }
 }
 
 // Returns none if there are no spells.

@@ -26,6 +26,12 @@ pub fn Judgement.percent_saved(self) -> Int? { percent_saved(try @usual, (try @b
 
 // The saving, rounded to the nearest percent as a banner's is.
 fn percent_saved(before: Total, paid: Total) -> Int {
+  claim if paid >= before {
+    result == 0
+  } else {
+    (2 * result - 1) * before <= 200 * (before - paid) < (2 * result + 1) * before
+  }
+
   if paid >= before { 0 } else { (200 * (before - paid) + before) / (2 * before) }
 }
 
@@ -51,6 +57,84 @@ pub fn share_for(units: Units, amount: Total, bought: Units) -> Total {
   amount * min(units, bought) / bought
 }
 
+// The rules, as the claims know them. They go by what a shopper would have paid at each moment,
+// and use none of the code below.
+
+pub spec fn month_before(at: Moment) -> Span { Span { from: at - 30 * 24h, to: at } }
+
+spec fn cost_at(revisions: [Revision], order: Order, at: Moment) -> Int? {
+  timeline.bill_at(revisions, order, at)?.total()
+}
+
+// The same, but of a bill that bought more than `units`, only their share.
+spec fn worth_at(revisions: [Revision], order: Order, units: Units, at: Moment) -> Int? {
+  bill = try timeline.bill_at(revisions, order, at)
+  if bill.units <= units { bill.total() } else { bill.total() * units / bill.units }
+}
+
+spec fn judged_span(banner: Banner, present: Span) -> Span {
+  if present.from < banner.ends_at {
+    present
+  } else {
+    Span { from: banner.starts_at, to: banner.ends_at }
+  }
+}
+
+// The bill was due at this moment, and no earlier one in the span came to the same.
+spec fn is_first(bill: Bill, revisions: [Revision], order: Order, span: Span, at: Moment) -> Bool {
+  span.has(at) and timeline.bill_at(revisions, order, at) == bill and every earlier: Moment {
+    if span.from <= earlier < at { cost_at(revisions, order, earlier) != bill.total() }
+  }
+}
+
+// It's the first bill at the span's usual price, or none if the order could never be placed.
+spec fn is_usual_bill(found: Bill?, revisions: [Revision], order: Order, span: Span) -> Bool {
+  if found is some(bill) {
+    usual.was_usual(span, at => cost_at(revisions, order, at), bill.total())
+      and any at: Moment { is_first(bill, revisions, order, span, at) }
+  } else {
+    every at: Moment {
+      if span.has(at) { timeline.bill_at(revisions, order, at) is none }
+    }
+  }
+}
+
+// It's the usual price of the month, or none if that had under 7 days in stock.
+spec fn is_usual_price(
+  found: Total?,
+  revisions: [Revision],
+  order: Order,
+  units: Units,
+  month: Span,
+) -> Bool {
+  in_stock = usual.time_priced(month, at => worth_at(revisions, order, units, at))
+  before = found else return in_stock < 7 * 86_400_000_000
+  in_stock >= 7 * 86_400_000_000
+    and usual.was_usual(month, at => worth_at(revisions, order, units, at), before)
+}
+
+spec fn verdict_for(bill: Bill?, usual_price: Total?, percent_off: Percent) -> Verdict {
+  paid = bill?.total() else return :unavailable
+  before = usual_price else return :unproven
+  if saves(before, paid, percent_off) { :real } else if paid < before { :overstated } else { :fake }
+}
+
+pub spec fn is_fair(
+  judged: Judgement,
+  revisions: [Revision],
+  order: Order,
+  banner: Banner,
+  present: Span,
+) -> Bool {
+  is_usual_bill(judged.bill, revisions, order, judged_span(banner, present))
+    and judged.verdict == verdict_for(judged.bill, judged.usual, banner.percent_off)
+    and if judged.bill is some(bill) {
+      is_usual_price(judged.usual, revisions, order, bill.units, month_before(banner.starts_at))
+    } else {
+      judged.usual is none
+    }
+}
+
 // What the order cost in the 30 days before the banner went up.
 fn earlier_prices(
   revisions: [Revision],
@@ -59,16 +143,24 @@ fn earlier_prices(
   units: Units,
 ) -> List<Spell> {
   proved require timeline.is_in_order(revisions)
+  claim usual.account_for(
+    result,
+    month_before(banner.starts_at),
+    at => worth_at(revisions, order, units, at),
+  )
 
   window = usual.window_before(banner.starts_at)
   periods = timeline.periods(revisions, order, window)
-  usual.spells(periods, window, bill => share_for(units, bill.total(), bill.units))
+  lasted = usual.spells(periods, window, bill => share_for(units, bill.total(), bill.units))
+  proof usual.add_periods(lasted, periods, window, at => worth_at(revisions, order, units, at))
+  lasted
 }
 
 // A running sale is judged by what it costs now. One that's over is judged by its own usual bill,
 // so that a cut in its last minute doesn't clear it.
 fn sale_bill(revisions: [Revision], order: Order, banner: Banner, present: Span) -> Bill? {
   proved require timeline.is_in_order(revisions)
+  claim is_usual_bill(result, revisions, order, judged_span(banner, present))
   claim if result is some(bill) {
     any at: Moment {
       timeline.was_payable(revisions, order, at, bill)
@@ -82,27 +174,19 @@ fn sale_bill(revisions: [Revision], order: Order, banner: Banner, present: Span)
 
   span = if present.from < banner.ends_at { present } else { banner.span() }
   periods = timeline.periods(revisions, order, span)
-  price = try usual.median(usual.spells(periods, span, bill => bill.total()))
+  lasted = usual.spells(periods, span, bill => bill.total())
+  proof usual.add_periods(lasted, periods, span, at => cost_at(revisions, order, at))
+  price = try usual.median(lasted)
   period = periods.first_where(each => each.bill.total() == price)
-  (period else panic("a median is one of the prices")).bill
+    else panic("a median is one of the prices")
+  prove is_first(period.bill, revisions, order, span, period.span.from)
+  period.bill
 }
 
 // `revisions` have to cover the banner, and the 30 days before it.
 pub fn judge(revisions: [Revision], order: Order, banner: Banner, present: Span) -> Judgement {
   proved require timeline.is_in_order(revisions)
-  claim result.bill == sale_bill(revisions, order, banner, present)
-  claim if result.usual is some(before) {
-    result.bill is some(bill)
-      and usual.is_usual(earlier_prices(revisions, order, banner, bill.units), before)
-  }
-
-  claim (result.verdict == :unavailable) == (result.bill is none)
-  claim if result.bill is some(bill) {
-    known = earlier_prices(revisions, order, banner, bill.units).sum(spell => spell.micros)
-    (result.usual is none) == (known < 7 * 86_400_000_000)
-      and (result.verdict == :unproven) == (result.usual is none)
-  }
-
+  claim is_fair(result, revisions, order, banner, present)
   claim if result.bill is some(bill) and result.usual is some(before) {
     (result.verdict == :real) == saves(before, bill.total(), banner.percent_off)
       and (result.verdict == :fake) == (bill.total() >= before)

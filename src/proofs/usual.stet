@@ -1,0 +1,148 @@
+// From spells to the time that was spent at each price, microsecond by microsecond.
+part of usual
+
+// Time at one price, or with none, counts all together or not at all.
+proof fn steady_time(
+  from: Moment,
+  added: Span,
+  price_at: fn(Moment) -> Int?,
+  price: Int?,
+  limit: Int?,
+) {
+  require from <= added.from <= added.to
+  require every at: Moment {
+    if added.has(at) { price_at(at) == price }
+  }
+
+  decreases length(added)
+  claim time_within(Span { from, to: added.to }, price_at, limit)
+    == time_within(Span { from, to: added.from }, price_at, limit)
+      + if is_within(price, limit) { length(added) } else { 0 }
+
+  if added.from < added.to {
+    prove added.has(added.to - 1us)
+    steady_time(from, Span { from: added.from, to: added.to - 1us }, price_at, price, limit)
+  }
+}
+
+pub proof fn add_gap(lasted: [Spell], from: Moment, gap: Span, price_at: fn(Moment) -> Int?) {
+  require from <= gap.from <= gap.to and account_for(lasted, Span { from, to: gap.from }, price_at)
+  require every at: Moment {
+    if gap.has(at) { price_at(at) is none }
+  }
+
+  claim account_for(lasted, Span { from, to: gap.to }, price_at)
+
+  steady_time(from, gap, price_at, none, none)
+  prove every limit: Int {
+    time_at_or_under(lasted, limit) == time_within(Span { from, to: gap.to }, price_at, limit)
+  } by {
+    steady_time(from, gap, price_at, none, limit)
+  }
+}
+
+pub proof fn add_spell(
+  lasted: [Spell],
+  next: Spell,
+  from: Moment,
+  span: Span,
+  price_at: fn(Moment) -> Int?,
+) {
+  require from <= span.from and account_for(lasted, Span { from, to: span.from }, price_at)
+  require next.micros == length(span)
+  require every at: Moment {
+    if span.has(at) { price_at(at) == next.price }
+  }
+
+  claim account_for(lasted + [next], Span { from, to: span.to }, price_at)
+
+  steady_time(from, span, price_at, next.price, none)
+  prove every limit: Int {
+    time_at_or_under(lasted + [next], limit)
+      == time_within(Span { from, to: span.to }, price_at, limit)
+  } by {
+    steady_time(from, span, price_at, next.price, limit)
+  }
+}
+
+// A spell for each period accounts for the span, if there was no price outside the periods.
+pub proof fn add_periods(
+  lasted: [Spell],
+  periods: [Period],
+  within: Span,
+  price_at: fn(Moment) -> Int?,
+) {
+  require timeline.are_laid_out(periods, within) and lasted.size == periods.size
+  require every i, period in periods {
+    lasted[i].micros == length(period.span) and every at: Moment {
+      if period.span.has(at) { price_at(at) == lasted[i].price }
+    }
+  }
+
+  require every at: Moment {
+    if within.has(at) and price_at(at) is not none {
+      any period in periods { period.span.has(at) }
+    }
+  }
+
+  decreases periods.size
+  claim account_for(lasted, within, price_at)
+
+  from = within.from
+  if periods.size > 0 {
+    n = periods.size - 1
+    last = periods[n].span
+    add_periods(lasted[..n], periods[..n], Span { from, to: last.from }, price_at)
+    add_spell(lasted[..n], lasted[n], from, last, price_at)
+    prove lasted[..n] + [lasted[n]] == lasted
+    add_gap(lasted, from, Span { from: last.to, to: within.to }, price_at)
+  } else if from < within.to {
+    add_gap(lasted, from, within, price_at)
+  }
+}
+
+// A span has only one usual price, which depends on nothing but the price at each of its moments.
+pub proof fn same_prices(span: Span, a: fn(Moment) -> Int?, b: fn(Moment) -> Int?) {
+  require every at: Moment {
+    if span.has(at) { a(at) == b(at) }
+  }
+
+  claim time_priced(span, a) == time_priced(span, b)
+  claim every price: Total { was_usual(span, a, price) == was_usual(span, b, price) }
+
+  prove every limit: Int? { time_within(span, a, limit) == time_within(span, b, limit) } by {
+    same_time(span, a, b, limit)
+  }
+}
+
+proof fn same_time(span: Span, a: fn(Moment) -> Int?, b: fn(Moment) -> Int?, limit: Int?) {
+  require every at: Moment {
+    if span.has(at) { a(at) == b(at) }
+  }
+
+  decreases length(span)
+  claim time_within(span, a, limit) == time_within(span, b, limit)
+
+  if span.from < span.to {
+    prove span.has(span.to - 1us)
+    same_time(Span { from: span.from, to: span.to - 1us }, a, b, limit)
+  }
+}
+
+pub proof fn only_one_is_usual(span: Span, price_at: fn(Moment) -> Int?, a: Int, b: Int) {
+  require was_usual(span, price_at, a) and was_usual(span, price_at, b)
+  claim a == b
+
+  if a < b { higher_limit(span, price_at, a, b - 1) }
+  if b < a { higher_limit(span, price_at, b, a - 1) }
+}
+
+proof fn higher_limit(span: Span, price_at: fn(Moment) -> Int?, low: Int, high: Int) {
+  require low <= high
+  decreases length(span)
+  claim time_within(span, price_at, low) <= time_within(span, price_at, high)
+
+  if span.from < span.to {
+    higher_limit(Span { from: span.from, to: span.to - 1us }, price_at, low, high)
+  }
+}
