@@ -1,11 +1,13 @@
 // The two tricks that moderators hear about: raising a price just before a sale, and moving a
 // sale's cut into shipping.
+part proofs/flags
+
 import json { Json }
 import ./amounts { Count }
 import ./pricing { Bill, Order, Total }
 import ./timeline { Revision, Span }
 import ./usual
-import ./verdicts { Banner }
+import ./verdicts { Banner, month_before }
 
 const lead_up = 336h  // 14 days
 
@@ -25,20 +27,95 @@ fn label_price(revision: Revision, pack_size: Count) -> Total {
 }
 
 fn usual_label_price(revisions: [Revision], pack_size: Count, at: Moment) -> Total? {
+  proved require timeline.is_in_order(revisions)
+  claim every price: Int {
+    was_usual_label(revisions, pack_size, at, price) == (result == price)
+  }
+
   var spells = List<usual.Spell>()
+  proof before_first_label(revisions, pack_size, month_before(at))
   for index, revision in revisions {
+    invariant usual.account_for(
+      spells,
+      timeline.done_before(revisions, index, month_before(at)),
+      moment => label_at(revisions, pack_size, moment),
+    )
+
     span = timeline.span_of(revisions, index, usual.window_before(at))
+    proof next_label(spells, revisions, index, pack_size, month_before(at))
     spells.push(usual.spell(label_price(revision, pack_size), span) else continue)
   }
 
+  proof usual.median_by_time(
+    spells,
+    month_before(at),
+    moment => label_at(revisions, pack_size, moment),
+  )
   usual.median(spells)
 }
 
 pub data Raise is Json { at: Moment, usual_price: Int, raised_price: Int }
 
+// What a raise is, as the claims know it. This goes by the label at each moment, and not by posts.
+
+spec fn label_at(revisions: [Revision], pack_size: Count, at: Moment) -> Int? {
+  terms = try timeline.terms_at(revisions, at)
+  terms.price * pack_size / terms.pack_size
+}
+
+spec fn was_usual_label(revisions: [Revision], pack_size: Count, at: Moment, price: Int) -> Bool {
+  usual.was_usual(month_before(at), moment => label_at(revisions, pack_size, moment), price)
+}
+
+// The price that the label went up to at this moment, if that's in a sale or the 14 days before it.
+spec fn rise_at(revisions: [Revision], banner: Banner, at: Moment) -> Int? {
+  was = try label_at(revisions, banner.pack_size, at - 1us)
+  price = try label_at(revisions, banner.pack_size, at)
+  if banner.starts_at - 14 * 24h <= at < banner.ends_at and price > was { price } else { none }
+}
+
+spec fn is_first_rise(revisions: [Revision], banner: Banner, first: Moment) -> Bool {
+  rise_at(revisions, banner, first) is not none and every at: Moment {
+    if rise_at(revisions, banner, at) is not none { first <= at }
+  }
+}
+
+// No rise went higher, or as high any earlier.
+spec fn is_peak(revisions: [Revision], banner: Banner, peak: Moment, highest: Int) -> Bool {
+  rise_at(revisions, banner, peak) == highest and every at: Moment {
+    if rise_at(revisions, banner, at) is some(price) {
+      price < highest or (price == highest and peak <= at)
+    }
+  }
+}
+
+// It's the lower of the usual label prices before the first rise and before the sale.
+spec fn is_baseline(revisions: [Revision], banner: Banner, first: Moment, price: Int) -> Bool {
+  (size, start, early) = (banner.pack_size, banner.starts_at, min(first, banner.starts_at))
+  (was_usual_label(revisions, size, early, price) or was_usual_label(revisions, size, start, price))
+    and every other: Int {
+      if was_usual_label(revisions, size, early, other)
+          or was_usual_label(revisions, size, start, other) {
+        price <= other
+      }
+    }
+}
+
+pub spec fn is_raise(raise: Raise, revisions: [Revision], banner: Banner) -> Bool {
+  is_peak(revisions, banner, raise.at, raise.raised_price)
+    and 100 * raise.raised_price >= 105 * raise.usual_price
+    and any first: Moment {
+      is_first_rise(revisions, banner, first)
+        and is_baseline(revisions, banner, first, raise.usual_price)
+    }
+}
+
 // Finds a label price 5% or more over the usual one, reached in the lead-up to a sale. The sale
 // itself is watched too, or a seller could put up the banner first.
 pub fn find_raise(revisions: [Revision], banner: Banner) -> Raise? {
+  proved require timeline.is_in_order(revisions)
+  claim every raise: Raise { is_raise(raise, revisions, banner) == (result == raise) }
+
   // A seller who never put their price up isn't accused of it.
   claim if result is not none {
     any i in 1..revisions.size {
@@ -48,9 +125,43 @@ pub fn find_raise(revisions: [Revision], banner: Banner) -> Raise? {
     }
   }
 
+  // One who put it 5% over what was usual before the sale is, whatever else they did.
+  claim every at: Moment {
+    every before: Int {
+      if was_usual_label(revisions, banner.pack_size, banner.starts_at, before)
+          and rise_at(revisions, banner, at) is some(price)
+          and 100 * price >= 105 * before {
+        result is not none
+      }
+    }
+  }
+
   size = banner.pack_size
+  proof rises_are_posts(revisions, banner)
   var first: Moment? = none, peak: (Total, Moment)? = none
   for i in 1..revisions.size {
+    invariant (first is none) == (peak is none)
+    invariant if first is some(moment) {
+      any j in 1..i {
+        revisions[j].at == moment and posted_rise(revisions, banner, j) is not none
+      }
+    }
+
+    invariant if peak is some((highest, moment)) {
+      any j in 1..i {
+        revisions[j].at == moment and posted_rise(revisions, banner, j) == highest
+      }
+    }
+
+    invariant every j in 1..i {
+      if posted_rise(revisions, banner, j) is some(rise) {
+        first is some(earliest)
+          and earliest <= revisions[j].at
+          and peak is some((highest, moment))
+          and (rise < highest or (rise == highest and moment <= revisions[j].at))
+      }
+    }
+
     (at, price) = (revisions[i].at, label_price(revisions[i], size))
     is_watched = banner.starts_at - lead_up <= at < banner.ends_at
     if not is_watched or price <= label_price(revisions[i - 1], size) { continue }
@@ -61,8 +172,11 @@ pub fn find_raise(revisions: [Revision], banner: Banner) -> Raise? {
   // In a short history, the raised price may be the usual one by the time of the sale. So this also
   // looks at what was usual before the first rise.
   (raised_price, at) = try peak
+  prove is_peak(revisions, banner, at, raised_price)
+  prove first is some(earliest) and is_first_rise(revisions, banner, earliest)
   moments = [min(try first, banner.starts_at), banner.starts_at]
   usual_price = try moments.filter_map(moment => usual_label_price(revisions, size, moment)).min()
+  prove first is some(earliest) and is_baseline(revisions, banner, earliest, usual_price)
   if 100 * raised_price < 105 * usual_price { return none }
   Raise { at, usual_price, raised_price }
 }

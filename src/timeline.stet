@@ -87,7 +87,7 @@ pub spec fn miss_nothing(
   }
 }
 
-proof fn in_force(revisions: [Revision], index: Size, at: Moment) {
+pub proof fn in_force(revisions: [Revision], index: Size, at: Moment) {
   require is_in_order(revisions) and is_in_force(revisions, index, at)
   claim terms_at(revisions, at) == revisions[index].terms
 }
@@ -163,6 +163,6 @@ pub fn periods(revisions: [Revision], order: Order, within: Span) -> List<Period
 }
 
 // The part of the span that's before this revision.
-spec fn done_before(revisions: [Revision], index: Size, within: Span) -> Span {
+pub spec fn done_before(revisions: [Revision], index: Size, within: Span) -> Span {
   Span { from: within.from, to: min(revisions.get(index)?.at else within.to, within.to) }
 }

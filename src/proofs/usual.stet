@@ -108,7 +108,7 @@ pub proof fn same_prices(span: Span, a: fn(Moment) -> Int?, b: fn(Moment) -> Int
   }
 
   claim time_priced(span, a) == time_priced(span, b)
-  claim every price: Total { was_usual(span, a, price) == was_usual(span, b, price) }
+  claim every price: Int { was_usual(span, a, price) == was_usual(span, b, price) }
 
   prove every limit: Int? { time_within(span, a, limit) == time_within(span, b, limit) } by {
     same_time(span, a, b, limit)
@@ -144,5 +144,21 @@ proof fn higher_limit(span: Span, price_at: fn(Moment) -> Int?, low: Int, high: 
 
   if span.from < span.to {
     higher_limit(Span { from: span.from, to: span.to - 1us }, price_at, low, high)
+  }
+}
+
+// The median of spells that account for a span is its one usual price, if it has any.
+pub proof fn median_by_time(lasted: [Spell], span: Span, price_at: fn(Moment) -> Int?) {
+  require account_for(lasted, span, price_at)
+  claim every price: Int {
+    was_usual(span, price_at, price) == (median(lasted) == price)
+  }
+
+  if median(lasted) is some(found) {
+    prove every price: Int {
+      if was_usual(span, price_at, price) { price == found }
+    } by {
+      only_one_is_usual(span, price_at, price, found)
+    }
   }
 }
