@@ -194,25 +194,92 @@ fn goods_for(order: Order, bill: Bill) -> Total {
   verdicts.share_for(order.quantity, bill.goods_paid(), bill.units)
 }
 
+// What a shift is, as the claims know it. This goes by the bill at each moment.
+
+spec fn goods_at(revisions: [Revision], order: Order, at: Moment) -> Int? {
+  bill = try timeline.bill_at(revisions, order, at)
+  (bill.goods - bill.savings.on_goods) * min(order.quantity, bill.units) / bill.units
+}
+
+spec fn shipping_at(revisions: [Revision], order: Order, at: Moment) -> Int? {
+  bill = try timeline.bill_at(revisions, order, at)
+  bill.shipping - bill.savings.on_shipping
+}
+
+// Its amounts are true, it's in the sale so far, and shipping took back at least half of a cut.
+pub spec fn is_shift(
+  shift: Shift,
+  revisions: [Revision],
+  order: Order,
+  banner: Banner,
+  present: Span,
+) -> Bool {
+  month = month_before(banner.starts_at)
+  usual.was_usual(month, at => goods_at(revisions, order, at), shift.usual_goods)
+    and usual.was_usual(month, at => shipping_at(revisions, order, at), shift.usual_shipping)
+    and banner.starts_at <= shift.at < min(banner.ends_at, present.to)
+    and goods_at(revisions, order, shift.at) == shift.goods
+    and shipping_at(revisions, order, shift.at) == shift.shipping
+    and shift.goods < shift.usual_goods
+    and 2 * (shift.shipping - shift.usual_shipping) >= shift.usual_goods - shift.goods
+}
+
+// It's the first shift with the dearest shipping, or none if there was no shift.
+pub spec fn is_worst_shift(
+  found: Shift?,
+  revisions: [Revision],
+  order: Order,
+  banner: Banner,
+  present: Span,
+) -> Bool {
+  (if found is some(worst) { is_shift(worst, revisions, order, banner, present) } else { true })
+    and every shift: Shift {
+      if is_shift(shift, revisions, order, banner, present) {
+        found is some(worst) and (shift.shipping, worst.at) <= (worst.shipping, shift.at)
+      }
+    }
+}
+
 // Finds a time in the sale so far at which the goods cost less than usual, and dearer shipping took
 // back at least half of that. Of several, it's the first with the dearest shipping.
 pub fn find_shift(revisions: [Revision], order: Order, banner: Banner, present: Span) -> Shift? {
   proved require timeline.is_in_order(revisions)
+  claim is_worst_shift(result, revisions, order, banner, present)
   claim if result is some(shift) {
     shift.goods < shift.usual_goods and shift.shipping > shift.usual_shipping
   }
 
   window = usual.window_before(banner.starts_at)
   earlier = timeline.periods(revisions, order, window)
-  usual_goods = try usual.median(usual.spells(earlier, window, bill => goods_for(order, bill)))
-  usual_shipping = try usual.median(usual.spells(earlier, window, bill => bill.shipping_paid()))
+  goods_spells = usual.spells(earlier, window, bill => goods_for(order, bill))
+  shipping_spells = usual.spells(earlier, window, bill => bill.shipping_paid())
+  proof usual.add_periods(goods_spells, earlier, window, at => goods_at(revisions, order, at))
+  proof usual.median_by_time(goods_spells, window, at => goods_at(revisions, order, at))
+  proof usual.add_periods(shipping_spells, earlier, window, at => shipping_at(revisions, order, at))
+  proof usual.median_by_time(shipping_spells, window, at => shipping_at(revisions, order, at))
+  usual_goods = try usual.median(goods_spells)
+  usual_shipping = try usual.median(shipping_spells)
 
   var worst: Shift? = none
   so_far = Span { from: banner.starts_at, to: min(banner.ends_at, present.to) }
-  for period in timeline.periods(revisions, order, so_far) {
+  during = timeline.periods(revisions, order, so_far)
+  for index, period in during {
+    invariant if worst is some(shift) {
+      is_shift(shift, revisions, order, banner, present)
+        and any seen in during[..index] { seen.span.from == shift.at }
+    }
+
+    invariant every seen in during[..index] {
+      every shift: Shift {
+        if seen.span.has(shift.at) and is_shift(shift, revisions, order, banner, present) {
+          worst is some(found) and (shift.shipping, found.at) <= (found.shipping, shift.at)
+        }
+      }
+    }
+
     (goods, shipping) = (goods_for(order, period.bill), period.bill.shipping_paid())
-    is_shift = 0 < usual_goods - goods <= 2 * (shipping - usual_shipping)
-    if is_shift and shipping > (worst?.shipping else 0) {
+    takes_back = 0 < usual_goods - goods <= 2 * (shipping - usual_shipping)
+    if takes_back and shipping > (worst?.shipping else 0) {
       worst = Shift { at: period.span.from, usual_goods, goods, usual_shipping, shipping }
     }
   }

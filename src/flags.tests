@@ -74,3 +74,16 @@ test "it's flagged whether shipping rose before the sale, during it or by losing
   before = Terms { ..offer(10_000, fee: 3_000), coupons: [free] }
   expect shift([(0, before), (100, offer(7_000, fee: 3_000))])?.usual_shipping == 0
 }
+
+test "of several shifts, the first with the dearest shipping is shown" {
+  posts = [
+    (0, offer(10_000)),
+    (100, offer(7_000, fee: 2_000)),
+    (102, offer(7_000, fee: 3_000)),
+    (104, offer(6_000, fee: 3_000)),
+    (106, offer(7_000, fee: 2_500)),
+    (110, offer(7_000, fee: 9_000)),
+  ]
+
+  expect shift(posts)?.at == day(102)
+}
