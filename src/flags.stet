@@ -286,3 +286,43 @@ pub fn find_shift(revisions: [Revision], order: Order, banner: Banner, present: 
 
   worst
 }
+
+// The labels are the same at each moment from 30 days before the lead-up until the sale's end.
+pub spec fn label_alike(a: [Revision], b: [Revision], banner: Banner) -> Bool {
+  every at: Moment {
+    if banner.starts_at - 44 * 24h <= at < banner.ends_at {
+      label_at(a, banner.pack_size, at) == label_at(b, banner.pack_size, at)
+    }
+  }
+}
+
+pub proof fn same_labels_same_raise(a: [Revision], b: [Revision], banner: Banner) {
+  require timeline.is_in_order(a) and timeline.is_in_order(b) and label_alike(a, b, banner)
+  claim find_raise(a, banner) == find_raise(b, banner)
+
+  if find_raise(a, banner) is some(raise) { raise_carries_over(raise, a, b, banner) }
+  if find_raise(b, banner) is some(raise) { raise_carries_over(raise, b, a, banner) }
+}
+
+pub proof fn same_bills_same_shift(
+  a: [Revision],
+  b: [Revision],
+  order: Order,
+  banner: Banner,
+  present: Span,
+) {
+  require timeline.is_in_order(a) and timeline.is_in_order(b)
+  require timeline.bill_alike(a, b, order, month_before(banner.starts_at))
+  require timeline.bill_alike(a, b, order, banner.span())
+  claim find_shift(a, order, banner, present) == find_shift(b, order, banner, present)
+
+  same_worst_shift(
+    find_shift(a, order, banner, present),
+    find_shift(b, order, banner, present),
+    a,
+    b,
+    order,
+    banner,
+    present,
+  )
+}

@@ -58,6 +58,13 @@ pub spec fn bill_at(revisions: [Revision], order: Order, at: Moment) -> Bill? {
   pricing.quote(try terms_at(revisions, at), order, at)
 }
 
+// At each moment of the span, a shopper would have had the same bill under either history.
+pub spec fn bill_alike(a: [Revision], b: [Revision], order: Order, span: Span) -> Bool {
+  every at: Moment {
+    if span.has(at) { bill_at(a, order, at) == bill_at(b, order, at) }
+  }
+}
+
 // Each period comes after the one before, and inside the span.
 pub spec fn are_laid_out(found: [Period], within: Span) -> Bool {
   every j in 0..found.size {

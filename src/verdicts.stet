@@ -1,4 +1,6 @@
 // Judging an advertised discount against what its seller's shoppers could have paid before.
+part proofs/verdicts
+
 import ./amounts { Count, Percent }
 import ./pricing { Bill, Order, Total, Units }
 import ./timeline { Revision, Span }
@@ -72,7 +74,7 @@ spec fn worth_at(revisions: [Revision], order: Order, units: Units, at: Moment) 
   if bill.units <= units { bill.total() } else { bill.total() * units / bill.units }
 }
 
-spec fn judged_span(banner: Banner, present: Span) -> Span {
+pub spec fn judged_span(banner: Banner, present: Span) -> Span {
   if present.from < banner.ends_at {
     present
   } else {
@@ -201,4 +203,32 @@ pub fn judge(revisions: [Revision], order: Order, banner: Banner, present: Span)
 
   before = usual.median(earlier) else panic("a week of history has a price")
   Judgement { verdict: grade(before, bill.total(), banner.percent_off), bill, usual: before }
+}
+
+// A verdict depends only on what the order would have cost at each moment that it looks at.
+pub proof fn same_bills_same_verdict(
+  a: [Revision],
+  b: [Revision],
+  order: Order,
+  banner: Banner,
+  present: Span,
+) {
+  require timeline.is_in_order(a) and timeline.is_in_order(b)
+  require timeline.bill_alike(a, b, order, month_before(banner.starts_at))
+  require timeline.bill_alike(a, b, order, judged_span(banner, present))
+  claim judge(a, order, banner, present) == judge(b, order, banner, present)
+
+  (of_a, of_b) = (judge(a, order, banner, present), judge(b, order, banner, present))
+  same_usual_bill(of_a.bill, of_b.bill, a, b, order, judged_span(banner, present))
+  if of_a.bill is some(bill) {
+    same_usual_price(
+      of_a.usual,
+      of_b.usual,
+      a,
+      b,
+      order,
+      bill.units,
+      month_before(banner.starts_at),
+    )
+  }
 }

@@ -86,3 +86,60 @@ proof fn rises_are_posts(revisions: [Revision], banner: Banner) {
     timeline.in_force(revisions, i - 1, revisions[i].at - 1us)
   }
 }
+
+proof fn raise_carries_over(raise: Raise, a: [Revision], b: [Revision], banner: Banner) {
+  require label_alike(a, b, banner) and is_raise(raise, a, banner)
+  claim is_raise(raise, b, banner)
+
+  size = banner.pack_size
+  prove every at: Moment { rise_at(a, banner, at) == rise_at(b, banner, at) }
+  prove every first: Moment {
+    if is_first_rise(a, banner, first) and is_baseline(a, banner, first, raise.usual_price) {
+      is_first_rise(b, banner, first) and is_baseline(b, banner, first, raise.usual_price)
+    }
+  } by {
+    usual.same_prices(
+      month_before(min(first, banner.starts_at)),
+      at => label_at(a, size, at),
+      at => label_at(b, size, at),
+    )
+    usual.same_prices(
+      month_before(banner.starts_at),
+      at => label_at(a, size, at),
+      at => label_at(b, size, at),
+    )
+  }
+}
+
+proof fn same_worst_shift(
+  of_a: Shift?,
+  of_b: Shift?,
+  a: [Revision],
+  b: [Revision],
+  order: Order,
+  banner: Banner,
+  present: Span,
+) {
+  require timeline.bill_alike(a, b, order, month_before(banner.starts_at))
+  require timeline.bill_alike(a, b, order, banner.span())
+  require is_worst_shift(of_a, a, order, banner, present)
+    and is_worst_shift(of_b, b, order, banner, present)
+  claim of_a == of_b
+
+  month = month_before(banner.starts_at)
+  usual.same_prices(month, at => goods_at(a, order, at), at => goods_at(b, order, at))
+  usual.same_prices(month, at => shipping_at(a, order, at), at => shipping_at(b, order, at))
+  prove every shift: Shift {
+    is_shift(shift, a, order, banner, present) == is_shift(shift, b, order, banner, present)
+  }
+
+  if of_a is some(x) and of_b is some(y) {
+    usual.only_one_is_usual(month, at => goods_at(a, order, at), x.usual_goods, y.usual_goods)
+    usual.only_one_is_usual(
+      month,
+      at => shipping_at(a, order, at),
+      x.usual_shipping,
+      y.usual_shipping,
+    )
+  }
+}

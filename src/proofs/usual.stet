@@ -101,7 +101,7 @@ pub proof fn add_periods(
   }
 }
 
-// A span has only one usual price, which depends on nothing but the price at each of its moments.
+// What was usual in a span depends on nothing but the price at each of its moments.
 pub proof fn same_prices(span: Span, a: fn(Moment) -> Int?, b: fn(Moment) -> Int?) {
   require every at: Moment {
     if span.has(at) { a(at) == b(at) }
@@ -110,8 +110,10 @@ pub proof fn same_prices(span: Span, a: fn(Moment) -> Int?, b: fn(Moment) -> Int
   claim time_priced(span, a) == time_priced(span, b)
   claim every price: Int { was_usual(span, a, price) == was_usual(span, b, price) }
 
-  prove every limit: Int? { time_within(span, a, limit) == time_within(span, b, limit) } by {
-    same_time(span, a, b, limit)
+  same_time(span, a, b, none)
+  prove every price: Int { was_usual(span, a, price) == was_usual(span, b, price) } by {
+    same_time(span, a, b, price - 1)
+    same_time(span, a, b, price)
   }
 }
 

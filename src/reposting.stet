@@ -1,0 +1,79 @@
+// Proves that a seller gains nothing by posting often. Nothing here is run.
+import ./flags
+import ./pricing { Order, Terms }
+import ./timeline { Revision, Span }
+import ./verdicts { Banner }
+
+// The terms are the same, but perhaps for a change of stock that makes no difference to the order.
+spec fn are_alike(a: Terms, b: Terms, order: Order) -> Bool {
+  a == Terms { ..b, stock: a.stock } and pricing.can_fill(a, order) == pricing.can_fill(b, order)
+}
+
+// `more` is `fewer` with one more post, at this index, which repeats the one before it.
+spec fn has_repost(more: [Revision], fewer: [Revision], index: Size, order: Order) -> Bool {
+  0 < index < more.size
+    and fewer == more.without(index)
+    and are_alike(more[index].terms, more[index - 1].terms, order)
+}
+
+// A judgement holds the usual price, as well as the verdict and its bill.
+pub proof fn a_repost_changes_nothing(
+  more: [Revision],
+  fewer: [Revision],
+  index: Size,
+  order: Order,
+  banner: Banner,
+  present: Span,
+) {
+  require timeline.is_in_order(more) and timeline.is_in_order(fewer)
+  require has_repost(more, fewer, index, order)
+  claim verdicts.judge(more, order, banner, present)
+    == verdicts.judge(fewer, order, banner, present)
+  claim flags.find_raise(more, banner) == flags.find_raise(fewer, banner)
+  claim flags.find_shift(more, order, banner, present)
+    == flags.find_shift(fewer, order, banner, present)
+
+  prove every at: Moment { look_alike(more, fewer, order, at) } by {
+    repost_is_unseen(more, fewer, index, order, at)
+  }
+
+  prove every at: Moment {
+    timeline.bill_at(more, order, at) == timeline.bill_at(fewer, order, at)
+  } by {
+    same_bill(more, fewer, order, at)
+  }
+
+  verdicts.same_bills_same_verdict(more, fewer, order, banner, present)
+  flags.same_labels_same_raise(more, fewer, banner)
+  flags.same_bills_same_shift(more, fewer, order, banner, present)
+}
+
+spec fn look_alike(a: [Revision], b: [Revision], order: Order, at: Moment) -> Bool {
+  match (timeline.terms_at(a, at), timeline.terms_at(b, at)) {
+    (some(x), some(y)) => are_alike(x, y, order)
+    (none, none) => true
+    else => false
+  }
+}
+
+proof fn repost_is_unseen(
+  more: [Revision],
+  fewer: [Revision],
+  index: Size,
+  order: Order,
+  at: Moment,
+) {
+  require timeline.is_in_order(more) and timeline.is_in_order(fewer)
+  require has_repost(more, fewer, index, order)
+  claim look_alike(more, fewer, order, at)
+
+  if more.find_last_where(revision => revision.at <= at) is some(last) {
+    timeline.in_force(more, last, at)
+    timeline.in_force(fewer, if last < index { last } else { last - 1 }, at)
+  }
+}
+
+proof fn same_bill(a: [Revision], b: [Revision], order: Order, at: Moment) {
+  require look_alike(a, b, order, at)
+  claim timeline.bill_at(a, order, at) == timeline.bill_at(b, order, at)
+}
