@@ -5,8 +5,8 @@ import server/verbs { Verbs }
 import ./amounts { Count }
 import ./flags { Raise, Shift }
 import ./pricing { Order }
-import ./state { database, State }
-import ./timeline { Span }
+import ./state { database, Sale, State }
+import ./timeline { Revision, Span }
 import ./views { PageSize, SaleView }
 
 pub fn add_routes(edit router: http.Router<Text>) {
@@ -43,17 +43,47 @@ fn flagged_sales(state: State, query: FlagsQuery, present: Span, max_rows: Int) 
     }
 
     (id, sale) = (row.key(), row.value())
-    revisions = state.revisions_during(sale.product, sale.seller, flags.needed_span(sale.banner))
-    order = Order { quantity: query.quantity else sale.banner.pack_size }
-    raise = flags.find_raise(revisions, sale.banner)
-    shipping_shift = flags.find_shift(revisions, order, sale.banner, present)
+    Findings { raise, shipping_shift, revisions_read } =
+      examine(state, sale, query.quantity, present)
     if raise is not none or shipping_shift is not none {
       found.push(FlagView { sale: views.sale_view(state, id, sale), raise, shipping_shift })
     }
 
-    rows_read += 1 + revisions.size
+    rows_read += 1 + revisions_read
     last_seen = id
   }
 
   FlagsPage { flags: found }
+}
+
+data Findings { raise: Raise?, shipping_shift: Shift?, revisions_read: Size }
+
+fn examine(state: State, sale: Sale, quantity: Count?, present: Span) -> Findings {
+  // They're the flags that the seller's whole history gives.
+  spec asked = Order { quantity: quantity else sale.banner.pack_size, perks: [] }
+  claim every whole: List<Revision> {
+    if state.is_history(whole, sale.product, sale.seller)
+        and flags.find_raise(whole, sale.banner) returns raise
+        and flags.find_shift(whole, asked, sale.banner, present) returns shift {
+      result.raise == raise and result.shipping_shift == shift
+    }
+  }
+
+  Sale { product, seller, banner } = sale
+  revisions = state.revisions_during(product, seller, flags.needed_span(banner))
+  order = Order { quantity: quantity else banner.pack_size }
+  raise = flags.find_raise(revisions, banner)
+  shipping_shift = flags.find_shift(revisions, order, banner, present)
+  prove every whole: List<Revision> {
+    if state.is_history(whole, product, seller)
+        and flags.find_raise(whole, banner) returns whole_raise
+        and flags.find_shift(whole, order, banner, present) returns whole_shift {
+      whole_raise == raise and whole_shift == shipping_shift
+    }
+  } by {
+    flags.same_labels_same_raise(revisions, whole, banner)
+    flags.same_bills_same_shift(revisions, whole, order, banner, present)
+  }
+
+  Findings { raise, shipping_shift, revisions_read: revisions.size }
 }

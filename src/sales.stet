@@ -6,8 +6,7 @@ import server/verbs { Verbs }
 import ./amounts { Count, Percent }
 import ./pricing { Order }
 import ./state { database, Sale, State }
-import ./timeline { Span }
-import ./usual
+import ./timeline { Revision, Span }
 import ./verdicts { Banner }
 import ./views { BillView, Perks, SaleView }
 
@@ -95,10 +94,32 @@ data VerdictView {
 VerdictView is Json { writes_null = true }
 
 fn verdict_view(state: State, id: Str, sale: Sale, shopper: Shopper, present: Span) -> VerdictView {
+  // It's the verdict that the seller's whole history gives, for this shopper's order.
+  spec asked = Order { quantity: shopper.quantity else sale.banner.pack_size, perks: shopper.perk }
+  claim result.quantity == asked.quantity
+  claim every whole: List<Revision> {
+    if state.is_history(whole, sale.product, sale.seller)
+        and verdicts.judge(whole, asked, sale.banner, present) returns fair {
+      result.verdict == fair.verdict.name
+        and result.bill == fair.bill.map(bill => views.bill_view(bill))
+        and result.usual == fair.usual
+        and result.percent_saved == fair.percent_saved()
+    }
+  }
+
   Sale { product, seller, banner } = sale
   order = Order { quantity: shopper.quantity else banner.pack_size, perks: shopper.perk }
-  needed = Span { from: banner.starts_at - usual.window, to: banner.ends_at }
-  judged = verdicts.judge(state.revisions_during(product, seller, needed), order, banner, present)
+  revisions = state.revisions_during(product, seller, verdicts.needed_span(banner, present))
+  judged = verdicts.judge(revisions, order, banner, present)
+  prove every whole: List<Revision> {
+    if state.is_history(whole, product, seller)
+        and verdicts.judge(whole, order, banner, present) returns fair {
+      fair == judged
+    }
+  } by {
+    verdicts.same_bills_same_verdict(revisions, whole, order, banner, present)
+  }
+
   VerdictView {
     sale: views.sale_view(state, id, sale),
     is_running: present.from < banner.ends_at,

@@ -1,4 +1,6 @@
 // The stored data, and the rules that every change to it follows. All of it is public to read.
+part proofs/state
+
 import server/saved_state { Tx }
 import server/store
 import ./pricing { Terms }
@@ -59,9 +61,34 @@ pub fn State.latest(self, product: Str, seller: Str) -> Revision? {
   none
 }
 
+// The terms that the seller posted at exactly this moment.
+spec fn State.posted(self, product: Str, seller: Str, at: Moment) -> Frozen<Terms>? {
+  @revisions.row((product, seller, at))
+}
+
+// These are all of an offer's stored revisions, oldest first.
+pub spec fn State.is_history(self, whole: [Revision], product: Str, seller: Str) -> Bool {
+  timeline.is_in_order(whole)
+    and (every revision in whole { @posted(product, seller, revision.at) == revision.terms })
+    and every at: Moment {
+      if @posted(product, seller, at) is not none {
+        any revision in whole { revision.at == at }
+      }
+    }
+}
+
 // The revisions that were in force at some time in the span, oldest first.
 pub fn State.revisions_during(self, product: Str, seller: Str, span: Span) -> List<Revision> {
   claim timeline.is_in_order(result)
+  claim every whole: List<Revision> {
+    if @is_history(whole, product, seller) { timeline.terms_alike(result, whole, span) }
+  }
+
+  prove every at: Moment {
+    if at < span.to { is_before((product, seller, at), (product, seller, span.to)) }
+  } by {
+    keys_go_by_time(product, seller, at, span.to)
+  }
 
   var found = List<Revision>()
   for row in @revisions.all()
@@ -78,12 +105,28 @@ pub fn State.revisions_during(self, product: Str, seller: Str, span: Span) -> Li
       }
     }
 
+    invariant every revision in found { @posted(product, seller, revision.at) == revision.terms }
+    invariant every at: Moment {
+      if at < span.to
+          and is_before((product, seller, at), (product, seller, span.to))
+          and @posted(product, seller, at) is not none {
+        _rest.rows_left().has((product, seller, at)) or any revision in found { revision.at == at }
+      }
+    }
+
     at = row.key().2
     found.push(Revision { at, terms: row.value() })
     if at <= span.from { break }
   }
 
   found.reverse()
+  prove @covers(found, product, seller, span)
+  prove every whole: List<Revision> {
+    if @is_history(whole, product, seller) { timeline.terms_alike(found, whole, span) }
+  } by {
+    covering_is_enough(self, found, whole, product, seller, span)
+  }
+
   found
 }
 

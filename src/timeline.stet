@@ -58,6 +58,13 @@ pub spec fn bill_at(revisions: [Revision], order: Order, at: Moment) -> Bill? {
   pricing.quote(try terms_at(revisions, at), order, at)
 }
 
+// At each moment of the span, the same terms were in force under either history.
+pub spec fn terms_alike(a: [Revision], b: [Revision], span: Span) -> Bool {
+  every at: Moment {
+    if span.has(at) { identical(terms_at(a, at), terms_at(b, at)) }
+  }
+}
+
 // At each moment of the span, a shopper would have had the same bill under either history.
 pub spec fn bill_alike(a: [Revision], b: [Revision], order: Order, span: Span) -> Bool {
   every at: Moment {

@@ -185,7 +185,14 @@ fn sale_bill(revisions: [Revision], order: Order, banner: Banner, present: Span)
   period.bill
 }
 
-// `revisions` have to cover the banner, and the 30 days before it.
+// The sale and the 30 days before it. A running sale's present is outside those only if the clock
+// was set back, or if the sale ends within this millisecond.
+pub fn needed_span(banner: Banner, present: Span) -> Span {
+  to = if present.from < banner.ends_at { max(banner.ends_at, present.to) } else { banner.ends_at }
+  Span { from: min(banner.starts_at - usual.window, present.from), to }
+}
+
+// `revisions` have to cover `needed_span`.
 pub fn judge(revisions: [Revision], order: Order, banner: Banner, present: Span) -> Judgement {
   proved require timeline.is_in_order(revisions)
   claim is_fair(result, revisions, order, banner, present)
