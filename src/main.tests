@@ -166,6 +166,21 @@ test "the lowest offer depends on shipping, the quantity and the stock" {
   })
 }
 
+test "among equal offers, the seller who joined first leads" {
+  with_server(() => {
+    names = ["di", "ann", "cy", "bo"]
+    (product, sellers) = (add_product(), List.filled_by(names.size, i => sign_up(names[i])))
+    for seller in reverse sellers { post_offer(seller, product, 10_000) }
+    offers = anonymous().get("{product}/offers")
+    for i, name in names { expect offers.text_at("offers.{i}.seller.name") == name }
+
+    wait(1s)
+    history = anonymous().get("{product}/history")
+    expect history.text_at("periods.{history.int_at("periods.size") - 1}.seller.name") == "di"
+    expect history.text_at("low.seller.name") == "bo"  // Among equal lows, the earliest is shown.
+  })
+}
+
 test "a coupon counts for those who can use it, until it ends" {
   with_server(() => {
     (product, ann, bo) = (add_product(), sign_up("ann"), sign_up("bo"))

@@ -17,12 +17,35 @@ pub fn rank(offers: [Frozen<Terms>], order: Order, at: Moment) -> List<Ranked> {
     }
   }
 
+  // Each offer that can fill the order is listed once, by its price and then by its position.
+  claim every seller, terms in offers {
+    if pricing.can_fill(terms, order) {
+      any entry in result { entry.seller == seller }
+    }
+  }
+
+  claim every j in 0..result.size {
+    every i in 0..j {
+      (result[i].bill.total(), result[i].seller) < (result[j].bill.total(), result[j].seller)
+    }
+  }
+
   var ranked = List<Ranked>()
   for seller, terms in offers {
     invariant every seen in offers[..seller] {
       if pricing.quote(seen, order, at) is some(bill) {
         any entry in ranked { entry.bill == bill }
       }
+    }
+
+    invariant every earlier in 0..seller {
+      if pricing.can_fill(offers[earlier], order) {
+        any entry in ranked { entry.seller == earlier }
+      }
+    }
+
+    invariant every j in 0..ranked.size {
+      ranked[j].seller < seller and every i in 0..j { ranked[i].seller < ranked[j].seller }
     }
 
     if pricing.quote(terms, order, at) is some(bill) { ranked.push(Ranked { seller, bill }) }

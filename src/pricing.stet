@@ -69,7 +69,7 @@ fn Shipping.charge(self, packs: Count, goods: Subtotal) -> Subtotal {
 spec fn has_best_coupons(bill: Bill, offered: [Coupon], order: Order, at: Moment) -> Bool {
   Bill { packs, goods, shipping, .. } = bill
   basket = Basket { packs, goods, shipping, perks: order.perks, at }
-  coupons.is_allowed(offered, bill.savings.choice, basket)
+  coupons.is_right(offered, bill.savings, basket)
     and bill.total() == coupons.cost(offered, bill.savings.choice, basket)
     and every other: Choice {
       if coupons.is_allowed(offered, other, basket) {

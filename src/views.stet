@@ -37,6 +37,8 @@ pub data BillView is Json {
 pub fn bill_view(bill: Bill) -> BillView {
   claim result.delivered == bill.total()
   claim result.delivered == result.goods + result.shipping - result.coupon_savings
+  claim result.packs == bill.packs and result.units == bill.units
+  claim result.goods == bill.goods and result.shipping == bill.shipping
 
   Bill { packs, units, goods, shipping, savings } = bill
   BillView {
