@@ -1,4 +1,6 @@
 // Comparing sellers.
+part proofs/market
+
 import ./pricing { Bill, Order, Terms }
 import ./timeline { Period, Revision, Span }
 
@@ -78,6 +80,8 @@ pub fn history(sellers: [List<Revision>], order: Order, within: Span) -> History
     }
   }
 
+  claim follows_the_cheapest(result.lowest, sellers, order, within)
+
   var all = List<Offered>()
   for seller, revisions in sellers {
     invariant every seen in sellers[..seller] {
@@ -94,18 +98,66 @@ pub fn history(sellers: [List<Revision>], order: Order, within: Span) -> History
       is_genuine(sellers, order, offered) and within.has(offered.period.span.from)
     }
 
+    invariant every offered in all { is_true_within(offered, sellers, order, within) }
+    invariant every earlier in 0..seller {
+      has_periods_of(all, sellers[earlier], earlier, order, within)
+    }
+
     all.append(timeline.periods(revisions, order, within).map(period => Offered { seller, period }))
   }
 
   // Among equal lows, this is the first that was reached.
   low = all.min_by(offered => (offered.period.bill.total(), offered.period.span.from))
-  History { low, lowest: lowest_over_time(all) }
+  spec swept = all
+  lowest = lowest_over_time(all)
+  proof sweep_is_right(lowest, swept, sellers, order, within)
+  History { low, lowest }
 }
 
 spec fn is_genuine(sellers: [List<Revision>], order: Order, offered: Offered) -> Bool {
   Period { span, bill } = offered.period
   offered.seller < sellers.size
     and timeline.was_payable(sellers[offered.seller], order, span.from, bill)
+}
+
+// This was that seller's bill at this moment. Any other seller was dearer, or as dear and later.
+spec fn was_cheapest(shown: Offered, sellers: [List<Revision>], order: Order, at: Moment) -> Bool {
+  shown.seller < sellers.size
+    and timeline.bill_at(sellers[shown.seller], order, at) == shown.period.bill
+    and every seller, revisions in sellers {
+      if timeline.bill_at(revisions, order, at) is some(bill) {
+        (shown.period.bill.total(), shown.seller) <= (bill.total(), seller)
+      }
+    }
+}
+
+spec fn are_in_order(lowest: [Offered]) -> Bool {
+  every j in 0..lowest.size {
+    lowest[j].period.span.from < lowest[j].period.span.to
+      and every i in 0..j { lowest[i].period.span.to <= lowest[j].period.span.from }
+  }
+}
+
+// The periods show the cheapest seller at every moment of the span that had any, and at no other.
+pub spec fn follows_the_cheapest(
+  lowest: [Offered],
+  sellers: [List<Revision>],
+  order: Order,
+  within: Span,
+) -> Bool {
+  are_in_order(lowest)
+    and (every shown in lowest {
+      every at: Moment {
+        if shown.period.span.has(at) { within.has(at) and was_cheapest(shown, sellers, order, at) }
+      }
+    })
+    and every revisions in sellers {
+      every at: Moment {
+        if within.has(at) and timeline.bill_at(revisions, order, at) is not none {
+          any shown in lowest { shown.period.span.has(at) }
+        }
+      }
+    }
 }
 
 // Ties go to the earlier seller, as in `rank`.
@@ -115,13 +167,43 @@ fn is_cheaper(a: Offered, b: Offered) -> Bool {
 
 // Sweeps forward in time, keeping the periods that have begun in a heap with the cheapest on top.
 fn lowest_over_time(take waiting: List<Offered>) -> List<Offered> {
+  claim are_in_order(result) and are_cheapest(result, old waiting)
+  claim miss_nothing_before(result, old waiting, none)
+
   waiting.sort_by(offered => offered.period.span.from)
   var lowest = List<Offered>(), begun = Heap<Offered>()
   for index, offered in waiting {
+    invariant are_in_order(lowest) and end_by(lowest, start_of(waiting, index))
+    invariant are_cheapest(lowest, waiting)
+    invariant miss_nothing_before(lowest, waiting, start_of(waiting, index))
+    invariant is_heap(begun.items(), is_cheaper)
+    invariant every each in begun.items() {
+      any i in 0..index { waiting[i] == each }
+    }
+
+    invariant if start_of(waiting, index) is some(start) {
+      every i in 0..index {
+        waiting[i].period.span.to <= start or begun.items().has(waiting[i])
+      }
+    }
+
     begun.push(offered, is_cheaper)
     var at = offered.period.span.from
     next_start = waiting.get(index + 1)?.period.span.from
     while next_start != at {
+      invariant offered.period.span.from <= at <= (next_start else at)
+      invariant are_in_order(lowest) and end_by(lowest, at)
+      invariant are_cheapest(lowest, waiting)
+      invariant miss_nothing_before(lowest, waiting, at)
+      invariant is_heap(begun.items(), is_cheaper)
+      invariant every each in begun.items() {
+        any i in 0..index + 1 { waiting[i] == each }
+      }
+
+      invariant every i in 0..index + 1 {
+        waiting[i].period.span.to <= at or begun.items().has(waiting[i])
+      }
+
       cheapest = copy (begun.peek() else break)
       end = cheapest.period.span.to
       if end <= at {
@@ -130,6 +212,11 @@ fn lowest_over_time(take waiting: List<Offered>) -> List<Offered> {
       }
 
       to = min(end, next_start else end)
+      prove every each in begun.items() { not is_cheaper(each, cheapest) }
+      prove every moment: Moment {
+        if at <= moment < to { is_cheapest_at(cheapest, waiting, moment) }
+      }
+
       append(edit lowest, cheapest, Span { from: at, to })
       at = to
     }
