@@ -1,8 +1,9 @@
 // Comparing sellers.
 part proofs/market
 
-import ./pricing { Bill, Order, Terms }
+import ./pricing { Bill, Order, Terms, Total }
 import ./timeline { Period, Revision, Span }
+import ./usual
 
 // `seller` is a position in the list of offers.
 pub data Ranked { seller: Size, bill: Bill }
@@ -61,8 +62,8 @@ pub fn rank(offers: [Frozen<Terms>], order: Order, at: Moment) -> List<Ranked> {
 pub data Offered { seller: Size, period: Period }
 
 // `lowest` follows the cheapest offer over time, and has a gap wherever nobody could fill the
-// order.
-pub data History { low: Offered?, lowest: List<Offered> }
+// order. `usual` is its usual price in the span's last 30 days.
+pub data History { low: Offered?, lowest: List<Offered>, usual: Total? }
 
 pub fn history(sellers: [List<Revision>], order: Order, within: Span) -> History {
   proved require every revisions in sellers { timeline.is_in_order(revisions) }
@@ -81,6 +82,9 @@ pub fn history(sellers: [List<Revision>], order: Order, within: Span) -> History
   }
 
   claim follows_the_cheapest(result.lowest, sellers, order, within)
+  claim every price: Int {
+    was_usual(sellers, order, within, price) == (result.usual == price)
+  }
 
   var all = List<Offered>()
   for seller, revisions in sellers {
@@ -111,7 +115,67 @@ pub fn history(sellers: [List<Revision>], order: Order, within: Span) -> History
   spec swept = all
   lowest = lowest_over_time(all)
   proof sweep_is_right(lowest, swept, sellers, order, within)
-  History { low, lowest }
+  month = usual.window_before(within.to).overlap(within)
+  recent = periods_in(lowest, month)
+  lasted = usual.spells(recent, month, bill => bill.total())
+  proof lowest_prices_are_shown(lowest, sellers, order, within)
+  proof usual.add_periods(lasted, recent, month, at => lowest_price_at(sellers, order, at))
+  proof usual.median_by_time(lasted, month, at => lowest_price_at(sellers, order, at))
+  History { low, lowest, usual: usual.median(lasted) }
+}
+
+// The parts of these periods that are in the span.
+fn periods_in(lowest: [Offered], within: Span) -> List<Period> {
+  proved require are_in_order(lowest)
+  claim timeline.are_laid_out(result, within) and are_parts_of(result, lowest, within)
+
+  var parts = List<Period>()
+  for index, shown in lowest {
+    invariant timeline.are_laid_out(parts, within) and are_parts_of(parts, lowest[..index], within)
+
+    span = shown.period.span.overlap(within)
+    if not span.is_empty() { parts.push(Period { span, bill: shown.period.bill }) }
+  }
+
+  parts
+}
+
+spec fn lowest_price_at(sellers: [List<Revision>], order: Order, at: Moment) -> Int? {
+  sellers.filter_map(revisions => timeline.bill_at(revisions, order, at)?.total()).min()
+}
+
+spec fn last_month(within: Span) -> Span {
+  Span { from: max(within.from, within.to - 30 * 24h), to: within.to }
+}
+
+spec fn was_usual(sellers: [List<Revision>], order: Order, within: Span, price: Int) -> Bool {
+  usual.was_usual(last_month(within), at => lowest_price_at(sellers, order, at), price)
+}
+
+// A history's usual price depends only on what each seller would have charged at each moment.
+pub proof fn same_bills_same_usual(
+  a: [List<Revision>],
+  b: [List<Revision>],
+  order: Order,
+  within: Span,
+) {
+  require every revisions in a { timeline.is_in_order(revisions) }
+  require every revisions in b { timeline.is_in_order(revisions) }
+  require a.size == b.size
+    and every i in 0..a.size { timeline.bill_alike(a[i], b[i], order, within) }
+  claim history(a, order, within).usual == history(b, order, within).usual
+
+  usual.same_prices(
+    last_month(within),
+    at => lowest_price_at(a, order, at),
+    at => lowest_price_at(b, order, at),
+  )
+  prove every price: Int {
+    was_usual(a, order, within, price) == was_usual(b, order, within, price)
+  }
+
+  if history(a, order, within).usual is some(price) { prove was_usual(a, order, within, price) }
+  if history(b, order, within).usual is some(price) { prove was_usual(b, order, within, price) }
 }
 
 spec fn is_genuine(sellers: [List<Revision>], order: Order, offered: Offered) -> Bool {

@@ -2,7 +2,6 @@
 // coupons. The numbers are small so that prices tie and conditions are met at their edges.
 import ./coupons { Coupon, Kind }
 import ./pricing { Shipping }
-import ./usual
 
 const last_second = 40
 
@@ -135,6 +134,5 @@ test "a history agrees with the model at every second" (
   expect found.low.map(low => (Int(low.period.bill.total()), low.period.span.from.seconds()))
     == paid.first()
 
-  spells = usual.spells(found.lowest.map(each => each.period), span, bill => bill.total())
-  expect usual.median(spells) == paid.get((paid.size - 1) / 2)?.0
+  expect found.usual == paid.get((paid.size - 1) / 2)?.0
 }

@@ -1,5 +1,6 @@
 // Proves that a seller gains nothing by posting often. Nothing here is run.
 import ./flags
+import ./market
 import ./pricing { Order, Terms }
 import ./timeline { Revision, Span }
 import ./verdicts { Banner }
@@ -46,6 +47,31 @@ pub proof fn a_repost_changes_nothing(
   verdicts.same_bills_same_verdict(more, fewer, order, banner, present)
   flags.same_labels_same_raise(more, fewer, banner)
   flags.same_bills_same_shift(more, fewer, order, banner, present)
+}
+
+// Nor does it change the usual price in a history, of that seller alone or of them all.
+pub proof fn a_repost_changes_no_history(
+  more: [List<Revision>],
+  fewer: [List<Revision>],
+  seller: Size,
+  index: Size,
+  order: Order,
+  within: Span,
+) {
+  require every revisions in more { timeline.is_in_order(revisions) }
+  require every revisions in fewer { timeline.is_in_order(revisions) }
+  require seller < more.size == fewer.size and has_repost(more[seller], fewer[seller], index, order)
+  require every other in 0..more.size { other == seller or identical(more[other], fewer[other]) }
+  claim market.history(more, order, within).usual == market.history(fewer, order, within).usual
+
+  prove every at: Moment {
+    timeline.bill_at(more[seller], order, at) == timeline.bill_at(fewer[seller], order, at)
+  } by {
+    repost_is_unseen(more[seller], fewer[seller], index, order, at)
+    same_bill(more[seller], fewer[seller], order, at)
+  }
+
+  market.same_bills_same_usual(more, fewer, order, within)
 }
 
 spec fn look_alike(a: [Revision], b: [Revision], order: Order, at: Moment) -> Bool {

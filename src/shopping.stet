@@ -8,7 +8,6 @@ import ./market
 import ./pricing { Order }
 import ./state { database }
 import ./timeline { Span }
-import ./usual
 import ./views { BillView, PageSize, Perks, SellerView }
 
 pub fn add_routes(edit router: http.Router<Text>) {
@@ -94,8 +93,6 @@ fn show_history(_: Anyone, request: Request, product: Str, query: HistoryQuery) 
 
     revisions = sellers.map(seller => state.revisions_during(product, seller, span))
     history = market.history(revisions, order, span)
-    periods = history.lowest.map(offered => offered.period)
-    recent = usual.spells(periods, usual.window_before(span.to), bill => bill.total())
     shown = history.lowest.last_items(query.limit)
     HistoryView {
       quantity: order.quantity,
@@ -104,7 +101,7 @@ fn show_history(_: Anyone, request: Request, product: Str, query: HistoryQuery) 
         seller: views.seller_view(state, product, sellers[low.seller]),
         bill: views.bill_view(low.period.bill),
       }),
-      usual: usual.median(recent),
+      usual: history.usual,
       periods: shown.map(offered => PeriodView {
         from: offered.period.span.from,
         to: offered.period.span.to,

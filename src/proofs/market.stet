@@ -84,3 +84,37 @@ proof fn sweep_is_right(
     and miss_nothing_before(lowest, all, none)
   claim follows_the_cheapest(lowest, sellers, order, within)
 }
+
+spec fn are_parts_of(parts: [Period], lowest: [Offered], within: Span) -> Bool {
+  (every part in parts {
+    any shown in lowest {
+      part.bill == shown.period.bill and part.span == shown.period.span.overlap(within)
+    }
+  })
+    and every shown in lowest {
+      shown.period.span.overlap(within).is_empty()
+        or any part in parts { part.span == shown.period.span.overlap(within) }
+    }
+}
+
+proof fn lowest_prices_are_shown(
+  lowest: [Offered],
+  sellers: [List<Revision>],
+  order: Order,
+  within: Span,
+) {
+  require follows_the_cheapest(lowest, sellers, order, within)
+  claim every shown in lowest {
+    every at: Moment {
+      if shown.period.span.has(at) {
+        lowest_price_at(sellers, order, at) == shown.period.bill.total()
+      }
+    }
+  }
+
+  claim every at: Moment {
+    if within.has(at) and lowest_price_at(sellers, order, at) is not none {
+      any shown in lowest { shown.period.span.has(at) }
+    }
+  }
+}
