@@ -6,8 +6,8 @@ import server/verbs { Verbs }
 import ./amounts { Count }
 import ./market
 import ./pricing { Order }
-import ./state { database }
-import ./timeline { Span }
+import ./state { database, State }
+import ./timeline { Revision, Span }
 import ./views { BillView, PageSize, Perks, SellerView }
 
 pub fn add_routes(edit router: http.Router<Text>) {
@@ -29,28 +29,50 @@ OffersView is Json { writes_null = true }
 // The lowest offer isn't stored, since it differs by quantity and perks, and changes without any
 // post when a coupon starts or ends.
 fn list_offers(_: Anyone, request: Request, product: Str, query: OffersQuery) -> OffersView {
-  (order, now) = (Order { quantity: query.quantity, perks: query.perk }, Clock.now())
+  now = Clock.now()
   database.read(request, state => {
     if not state.products.has(product) { fail error.not_found() }
-    sellers = state.sellers(product)
-    offers = sellers.map(seller => {
-      (state.latest(product, seller) else panic("an offer is saved with its first terms")).terms
-    })
-
-    ranked = market.rank(offers, order, now).map(entry => OfferView {
-      seller: views.seller_view(state, product, sellers[entry.seller]),
-      bill: views.bill_view(entry.bill),
-      coupons: entry.bill.savings.choice.codes(offers[entry.seller].coupons),
-    })
-
-    page = ranked[min(query.offset, ranked.size)..].first_items(query.limit)
-    OffersView {
-      quantity: order.quantity,
-      lowest: ranked.first(),
-      count: ranked.size,
-      offers: page,
-    }
+    offers_view(state, product, query, now)
   })
+}
+
+fn offers_view(state: State, product: Str, query: OffersQuery, now: Moment) -> OffersView {
+  spec asked = Order { quantity: query.quantity, perks: query.perk }
+
+  // The lowest offer is what its seller's latest terms would charge this shopper.
+  claim if result.lowest is some(lowest) {
+    any latest: Revision {
+      state.is_latest(latest, product, lowest.seller.id)
+        and pricing.quote(latest.terms, asked, now) is some(bill)
+        and lowest.bill == views.bill_view(bill)
+    }
+  }
+
+  // No seller of the product would charge less.
+  claim every seller: Text {
+    every latest: Revision {
+      if state.sells(product, seller)
+          and state.is_latest(latest, product, seller)
+          and pricing.quote(latest.terms, asked, now) is some(bill) {
+        result.lowest is some(lowest) and lowest.bill.delivered <= bill.total()
+      }
+    }
+  }
+
+  order = Order { quantity: query.quantity, perks: query.perk }
+  sellers = state.sellers(product)
+  offers = sellers.map(seller => {
+    (state.latest(product, seller) else panic("an offer is saved with its first terms")).terms
+  })
+
+  ranked = market.rank(offers, order, now).map(entry => OfferView {
+    seller: views.seller_view(state, product, sellers[entry.seller]),
+    bill: views.bill_view(entry.bill),
+    coupons: entry.bill.savings.choice.codes(offers[entry.seller].coupons),
+  })
+
+  page = ranked[min(query.offset, ranked.size)..].first_items(query.limit)
+  OffersView { quantity: order.quantity, lowest: ranked.first(), count: ranked.size, offers: page }
 }
 
 type HistorySize = Int where 1 <= it <= 5_000

@@ -49,11 +49,30 @@ pub type State {
 
 pub State is store.Tables
 
+pub spec fn State.sells(self, product: Str, seller: Str) -> Bool {
+  @offers.row((product, seller)) is not none
+}
+
 pub fn State.sellers(self, product: Str) -> List<Text> {
-  @offers.all().under(product).map(row => copy row.key().1)
+  claim every seller: Text { result.has(seller) == @sells(product, seller) }
+
+  @offers.all().under(product).keys().map(key => copy key.1)
+}
+
+// This is the last revision that the seller posted.
+pub spec fn State.is_latest(self, revision: Revision, product: Str, seller: Str) -> Bool {
+  identical(@posted(product, seller, revision.at), some(revision.terms)) and every at: Moment {
+    if @posted(product, seller, at) is not none { at <= revision.at }
+  }
 }
 
 pub fn State.latest(self, product: Str, seller: Str) -> Revision? {
+  claim if result is some(revision) {
+    @is_latest(revision, product, seller)
+  } else {
+    every at: Moment { @posted(product, seller, at) is none }
+  }
+
   for row in @revisions.all().under((product, seller)).reversed() {
     return Revision { at: row.key().2, terms: row.value() }
   }
