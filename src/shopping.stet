@@ -103,34 +103,120 @@ HistoryView is Json { writes_null = true }
 
 fn show_history(_: Anyone, request: Request, product: Str, query: HistoryQuery) -> HistoryView {
   if query.to is some(to) and to < query.from { fail error.bad_request("`to` is before `from`.") }
-  (order, present) = (Order { quantity: query.quantity, perks: query.perk }, views.present())
-  span = Span { from: query.from, to: min(query.to else present.to, present.to) }
+  present = views.present()
   database.read(request, state => {
     if not state.products.has(product) { fail error.not_found() }
-    var sellers = state.sellers(product)
-    if query.seller is some(wanted) {
-      sellers.retain(seller => seller == wanted)
-      if sellers.is_empty() { fail error.not_found() }
+    if query.seller is some(seller) and not state.offers.has((product, seller)) {
+      fail error.not_found()
     }
 
-    revisions = sellers.map(seller => state.revisions_during(product, seller, span))
-    history = market.history(revisions, order, span)
-    shown = history.lowest.last_items(query.limit)
-    HistoryView {
-      quantity: order.quantity,
-      low: history.low.map(low => LowView {
-        at: low.period.span.from,
-        seller: views.seller_view(state, product, sellers[low.seller]),
-        bill: views.bill_view(low.period.bill),
-      }),
-      usual: history.usual,
-      periods: shown.map(offered => PeriodView {
-        from: offered.period.span.from,
-        to: offered.period.span.to,
-        seller: views.seller_view(state, product, sellers[offered.seller]),
-        bill: views.bill_view(offered.period.bill),
-      }),
-      earlier: if shown.size < history.lowest.size { shown[0].period.span.from } else { none },
-    }
+    history_view(state, product, query, present)
   })
+}
+
+// The sellers that a history is of: the one that's asked for, or else all of the product's.
+fn compared(state: State, product: Str, wanted: Text?) -> List<Text> {
+  claim every seller: Text {
+    result.has(seller) == (state.sells(product, seller) and (wanted is none or wanted == seller))
+  }
+
+  state.sellers(product).filter(seller => wanted is none or wanted == seller)
+}
+
+// These are the whole stored histories of those sellers.
+spec fn are_histories(
+  wholes: [List<Revision>],
+  state: State,
+  product: Str,
+  sellers: [Text],
+) -> Bool {
+  wholes.size == sellers.size
+    and every i, seller in sellers { state.is_history(wholes[i], product, seller) }
+}
+
+// At this moment the named seller charged this bill.
+spec fn charged(
+  wholes: [List<Revision>],
+  sellers: [Text],
+  seller: SellerView,
+  shown: BillView,
+  order: Order,
+  at: Moment,
+) -> Bool {
+  any i, whole in wholes {
+    sellers.get(i) == seller.id
+      and timeline.bill_at(whole, order, at) is some(bill)
+      and shown == views.bill_view(bill)
+  }
+}
+
+fn history_view(state: State, product: Str, query: HistoryQuery, present: Span) -> HistoryView {
+  spec asked = Order { quantity: query.quantity, perks: query.perk }
+  spec so_far = Span { from: query.from, to: min(query.to else present.to, present.to) }
+  spec ids = compared(state, product, query.seller)
+
+  // The low was really charged, and nobody charged this shopper less at any moment of the span.
+  claim every wholes: List<List<Revision>> {
+    if are_histories(wholes, state, product, ids) and result.low is some(low) {
+      so_far.has(low.at) and charged(wholes, ids, low.seller, low.bill, asked, low.at)
+    }
+  }
+
+  claim every wholes: List<List<Revision>> {
+    every whole in wholes {
+      every at: Moment {
+        if are_histories(wholes, state, product, ids)
+            and so_far.has(at)
+            and timeline.bill_at(whole, asked, at) is some(bill) {
+          result.low is some(low) and low.bill.delivered <= bill.total()
+        }
+      }
+    }
+  }
+
+  // The usual price is the one that the whole histories give.
+  claim every wholes: List<List<Revision>> {
+    if are_histories(wholes, state, product, ids)
+        and market.history(wholes, asked, so_far) returns full {
+      result.usual == full.usual
+    }
+  }
+
+  order = Order { quantity: query.quantity, perks: query.perk }
+  span = Span { from: query.from, to: min(query.to else present.to, present.to) }
+  sellers = compared(state, product, query.seller)
+  revisions = sellers.map(seller => state.revisions_during(product, seller, span))
+  history = market.history(revisions, order, span)
+  prove every wholes: List<List<Revision>> {
+    if are_histories(wholes, state, product, sellers) {
+      every i in 0..sellers.size { timeline.bill_alike(revisions[i], wholes[i], order, span) }
+    }
+  }
+
+  prove every wholes: List<List<Revision>> {
+    if are_histories(wholes, state, product, sellers)
+        and market.history(wholes, order, span) returns full {
+      history.usual == full.usual
+    }
+  } by {
+    market.same_bills_same_usual(revisions, wholes, order, span)
+  }
+
+  shown = history.lowest.last_items(query.limit)
+  HistoryView {
+    quantity: order.quantity,
+    low: history.low.map(low => LowView {
+      at: low.period.span.from,
+      seller: views.seller_view(state, product, sellers[low.seller]),
+      bill: views.bill_view(low.period.bill),
+    }),
+    usual: history.usual,
+    periods: shown.map(offered => PeriodView {
+      from: offered.period.span.from,
+      to: offered.period.span.to,
+      seller: views.seller_view(state, product, sellers[offered.seller]),
+      bill: views.bill_view(offered.period.bill),
+    }),
+    earlier: if shown.size < history.lowest.size { shown[0].period.span.from } else { none },
+  }
 }
