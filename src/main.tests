@@ -478,6 +478,22 @@ test "a shift is looked for in one of the packs that a sale advertised" {
   })
 }
 
+test "a seller can't become a moderator by asking, or by taking a name that's later given to one" {
+  with_server(() => {
+    asking = anonymous().post("/join", "name=ann&password=ann+password&role=1", :form)
+    expect as_user("ann").with_login(asking).get("/flags").status() == 403
+
+    _ = sign_up("bo")
+    kill()
+    start(["MODERATOR_NAME=bo", "MODERATOR_PASSWORD=bo password"])
+    expect log_in("bo").get("/flags").status() == 403
+
+    kill()
+    start(["MODERATOR_NAME=cy", "MODERATOR_PASSWORD=cy password"])
+    for name in ["mod", "cy"] { expect log_in(name).get("/flags").status() == 200 }
+  })
+}
+
 fn set_up_seller(name: Str) -> Customer {
   (product, seller, spare) = (add_product(), sign_up(name), log_in(name))
   post_offer(seller, product, 5_900, fee: 3_000)

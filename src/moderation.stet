@@ -10,6 +10,8 @@ import ./timeline { Revision, Span }
 import ./views { PageSize, SaleView }
 
 pub fn add_routes(edit router: http.Router<Text>) {
+  claim before http.Router.adds(_, route, _) { route.entry is :staff }
+
   router.with(views.long_read, group => group.read("GET /flags", list))
 }
 
