@@ -54,6 +54,18 @@ fn patch(
 
 // Makes these the caller's terms, and returns the revision that's then in force.
 fn revise(edit state: State, tx: Tx, product: Str, terms: Terms) -> Revision {
+  claim if succeeds {
+    result.terms.value == terms and state.is_latest(result, product, tx.user_id)
+  }
+
+  // Only a quota turns a post away, and never one that sells an offer out.
+  claim if fails { is_at_quota(old state, product, tx.user_id, tx.now) }
+  claim if (old state).latest(product, tx.user_id) is some(was)
+      and was.terms.stock > 0
+      and terms.stock == 0 {
+    succeeds
+  }
+
   var at: Moment = tx.now, sells_out = false
   if state.latest(product, tx.user_id) is some(latest) {
     if latest.terms.value == terms { return latest }

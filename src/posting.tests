@@ -15,6 +15,7 @@ test "past an offer's quota, it can only sell out until a day has passed" {
   expect revise(edit state, tx, "tea", terms).terms.value == terms
   expect revise(edit state, tx, "water", Terms { ..terms, stock: 0 }).terms.stock == 0
   expect revise(edit state, tx, "water", terms) fails error.Error { status: 429, .. }
+  expect is_at_quota(state, "water", "ann", start + 24h - 1ms)
   expect revise(edit state, saved_state.fake_tx("ann", start + 25h), "water", terms).terms.value
     == terms
 }
@@ -29,4 +30,6 @@ test "a seller's quota covers all of their offers, and nobody else's" {
   state.revisions.insert(("tea", "ann", start), Frozen.of(terms))
   expect is_at_quota(state, "water", "ann", start)
   expect not is_at_quota(state, "water", "bo", start)
+  expect is_at_quota(state, "water", "ann", start + 24h - 1ms)
+  expect not is_at_quota(state, "water", "ann", start + 25h)
 }

@@ -23,6 +23,7 @@ fn is_allowed(user_id: Str, make_edit: fn(edit State), role: Int = 0) -> Bool {
   var before = State {}
   before.offers.insert(("water", "ann"), Offer { seller_name: "Ann" })
   before.revisions.insert(("water", "ann", posted), terms())
+  before.revisions.insert(("water", "ann", now + 1ms), terms())  // A burst of posts runs ahead.
   before.sales.insert("running", sale(posted, now + 1h))
   var after = copy before, tx = saved_state.fake_tx(user_id, now, role)
   make_edit(edit after)
@@ -53,6 +54,9 @@ test "only its seller adds to a history, and never in the past" {
   expect not is_allowed("ann", state => state.revisions.remove(("water", "ann", posted)))
 
   expect not is_allowed("ann", state => state.revisions.put(("water", "ann", posted), terms(200)))
+  ahead: RevisionKey = ("water", "ann", now + 1ms)
+  expect not is_allowed("ann", state => state.revisions.put(ahead, terms(200)))
+  expect not is_allowed("ann", state => state.revisions.remove(ahead))
 }
 
 test "a seller can only start their own sale, or cut it short" {
