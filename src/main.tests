@@ -157,6 +157,8 @@ test "the lowest offer depends on shipping, the quantity and the stock" {
 
     second = anonymous().get("{product}/offers?offset=1&limit=1")
     expect second.int_at("count") == 2 and second.text_at("offers.0.seller.name") == "bo"
+    expect anonymous().get("{product}/offers?limit=1").int_at("offers.size") == 1
+    expect anonymous().get("{product}/offers?quantity=7").int_at("quantity") == 7
     expect anonymous().get("{product}/offers?offset=3").int_at("offers.size") == 0
 
     change(ann, product, `{"stock":0}`)
@@ -219,10 +221,14 @@ test "the history follows the lowest offer, and one that's out of stock sets no 
     expect delivered_prices(all) == [12_500, 12_000, 12_500, 13_500]
     expect all.int_at("low.bill.delivered") == 12_000 and all.text_at("low.seller.name") == "bo"
     expect all.text_at("low.at") == all.text_at("periods.1.from")
+    for i, name in ["ann", "bo", "ann"] {
+      expect all.text_at("periods.{i}.seller.name") == name
+      expect all.text_at("periods.{i}.to") == all.text_at("periods.{i + 1}.from")
+    }
 
     anns =
       anonymous().get("{product}/history?quantity=2&seller={all.text_at("periods.0.seller.id")}")
-    expect delivered_prices(anns) == [22_500, 24_500]
+    expect delivered_prices(anns) == [22_500, 24_500] and anns.int_at("quantity") == 2
 
     recent = anonymous().get("{product}/history?from=2027-03-01T11:30:00Z&to=2999-01-01T00:00:00Z")
     expect delivered_prices(recent) == [12_500, 13_500]
@@ -319,8 +325,27 @@ test "a sale needs an offer and a near end, and an offer runs one at a time, up 
     }
 
     expect announce(ann, product, 10).status() == 429
-    move_clock(day)
+    move_clock(23h)
+    expect announce(ann, product, 10).status() == 429
+    move_clock(1h)
     expect announce(ann, product, 10).status() == 201
+  })
+}
+
+test "a banner of nearly 90 days is shown as it was announced, under its own product alone" {
+  with_server(() => {
+    (product, other, ann) = (add_product(), add_product(), sign_up("ann"))
+    for path in [product, other] { post_offer(ann, path, 10_000, pack_size: 6) }
+    banner = ann.post("{product}/sales", `{"percent_off":35,"ends_at":"2027-05-30T09:00:00Z"}`)
+    expect banner.int_at("percent_off") == 35 and banner.is_time_near("starts_at", 0s)
+    expect banner.text_at("ends_at") == "2027-05-30T09:00:00.000Z"
+    expect "/products/{banner.text_at("product")}" == product
+
+    expect anonymous().get("{product}/sales").json_at("sales.0.sale") == banner.body
+    expect anonymous().get("{other}/sales").int_at("sales.size") == 0
+    expect ann.post("{other}/sales", `{"percent_off":35,"ends_at":"2027-05-30T10:00:00Z"}`).status()
+      == 400
+    expect announce(ann, other, 10).status() == 201
   })
 }
 

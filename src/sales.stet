@@ -97,6 +97,7 @@ fn verdict_view(state: State, id: Str, sale: Sale, shopper: Shopper, present: Sp
   // It's the verdict that the seller's whole history gives, for this shopper's order.
   spec asked = Order { quantity: shopper.quantity else sale.banner.pack_size, perks: shopper.perk }
   claim result.quantity == asked.quantity
+    and result.is_running == (present.from < sale.banner.ends_at)
   claim every whole: List<Revision> {
     if state.is_history(whole, sale.product, sale.seller)
         and verdicts.judge(whole, asked, sale.banner, present) returns fair {

@@ -174,6 +174,21 @@ fn history_view(state: State, product: Str, query: HistoryQuery, present: Span) 
     }
   }
 
+  // Each period's bill is what its seller charged all through it, and nobody charged less then.
+  claim every wholes: List<List<Revision>> {
+    every period in result.periods {
+      every at: Moment {
+        if are_histories(wholes, state, product, ids) and period.from <= at < period.to {
+          charged(wholes, ids, period.seller, period.bill, asked, at) and every whole in wholes {
+            if timeline.bill_at(whole, asked, at) is some(bill) {
+              period.bill.delivered <= bill.total()
+            }
+          }
+        }
+      }
+    }
+  }
+
   // The usual price is the one that the whole histories give.
   claim every wholes: List<List<Revision>> {
     if are_histories(wholes, state, product, ids)
