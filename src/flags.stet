@@ -35,6 +35,7 @@ fn usual_label_price(revisions: [Revision], pack_size: Count, at: Moment) -> Tot
   var spells = List<usual.Spell>()
   proof before_first_label(revisions, pack_size, month_before(at))
   for index, revision in revisions {
+    // The spells account for all of the month before this revision.
     invariant usual.account_for(
       spells,
       timeline.done_before(revisions, index, month_before(at)),

@@ -102,7 +102,6 @@ pub fn history(sellers: [List<Revision>], order: Order, within: Span) -> History
       is_genuine(sellers, order, offered) and within.has(offered.period.span.from)
     }
 
-    invariant every offered in all { is_true_within(offered, sellers, order, within) }
     invariant every earlier in 0..seller {
       has_periods_of(all, sellers[earlier], earlier, order, within)
     }
@@ -130,9 +129,7 @@ fn periods_in(lowest: [Offered], within: Span) -> List<Period> {
   claim timeline.are_laid_out(result, within) and are_parts_of(result, lowest, within)
 
   var parts = List<Period>()
-  for index, shown in lowest {
-    invariant timeline.are_laid_out(parts, within) and are_parts_of(parts, lowest[..index], within)
-
+  for shown in lowest {
     span = shown.period.span.overlap(within)
     if not span.is_empty() { parts.push(Period { span, bill: shown.period.bill }) }
   }
@@ -170,12 +167,6 @@ pub proof fn same_bills_same_usual(
     at => lowest_price_at(a, order, at),
     at => lowest_price_at(b, order, at),
   )
-  prove every price: Int {
-    was_usual(a, order, within, price) == was_usual(b, order, within, price)
-  }
-
-  if history(a, order, within).usual is some(price) { prove was_usual(a, order, within, price) }
-  if history(b, order, within).usual is some(price) { prove was_usual(b, order, within, price) }
 }
 
 spec fn is_genuine(sellers: [List<Revision>], order: Order, offered: Offered) -> Bool {
@@ -237,6 +228,8 @@ fn lowest_over_time(take waiting: List<Offered>) -> List<Offered> {
   waiting.sort_by(offered => offered.period.span.from)
   var lowest = List<Offered>(), begun = Heap<Offered>()
   for index, offered in waiting {
+    // All is settled up to this period's start, and the heap holds every earlier one that outlasts
+    // it.
     invariant are_in_order(lowest) and end_by(lowest, start_of(waiting, index))
     invariant are_cheapest(lowest, waiting)
     invariant miss_nothing_before(lowest, waiting, start_of(waiting, index))
@@ -260,10 +253,6 @@ fn lowest_over_time(take waiting: List<Offered>) -> List<Offered> {
       invariant are_cheapest(lowest, waiting)
       invariant miss_nothing_before(lowest, waiting, at)
       invariant is_heap(begun.items(), is_cheaper)
-      invariant every each in begun.items() {
-        any i in 0..index + 1 { waiting[i] == each }
-      }
-
       invariant every i in 0..index + 1 {
         waiting[i].period.span.to <= at or begun.items().has(waiting[i])
       }
@@ -276,11 +265,6 @@ fn lowest_over_time(take waiting: List<Offered>) -> List<Offered> {
       }
 
       to = min(end, next_start else end)
-      prove every each in begun.items() { not is_cheaper(each, cheapest) }
-      prove every moment: Moment {
-        if at <= moment < to { is_cheapest_at(cheapest, waiting, moment) }
-      }
-
       append(edit lowest, cheapest, Span { from: at, to })
       at = to
     }

@@ -34,14 +34,8 @@ pub proof fn a_repost_changes_nothing(
   claim flags.find_shift(more, order, banner, present)
     == flags.find_shift(fewer, order, banner, present)
 
-  prove every at: Moment { look_alike(more, fewer, order, at) } by {
-    repost_is_unseen(more, fewer, index, order, at)
-  }
-
   prove every at: Moment {
     timeline.bill_at(more, order, at) == timeline.bill_at(fewer, order, at)
-  } by {
-    same_bill(more, fewer, order, at)
   }
 
   verdicts.same_bills_same_verdict(more, fewer, order, banner, present)
@@ -64,42 +58,5 @@ pub proof fn a_repost_changes_no_history(
   require every other in 0..more.size { other == seller or identical(more[other], fewer[other]) }
   claim market.history(more, order, within).usual == market.history(fewer, order, within).usual
 
-  prove every at: Moment {
-    timeline.bill_at(more[seller], order, at) == timeline.bill_at(fewer[seller], order, at)
-  } by {
-    repost_is_unseen(more[seller], fewer[seller], index, order, at)
-    same_bill(more[seller], fewer[seller], order, at)
-  }
-
   market.same_bills_same_usual(more, fewer, order, within)
-}
-
-spec fn look_alike(a: [Revision], b: [Revision], order: Order, at: Moment) -> Bool {
-  match (timeline.terms_at(a, at), timeline.terms_at(b, at)) {
-    (some(x), some(y)) => are_alike(x, y, order)
-    (none, none) => true
-    else => false
-  }
-}
-
-proof fn repost_is_unseen(
-  more: [Revision],
-  fewer: [Revision],
-  index: Size,
-  order: Order,
-  at: Moment,
-) {
-  require timeline.is_in_order(more) and timeline.is_in_order(fewer)
-  require has_repost(more, fewer, index, order)
-  claim look_alike(more, fewer, order, at)
-
-  if more.find_last_where(revision => revision.at <= at) is some(last) {
-    timeline.in_force(more, last, at)
-    timeline.in_force(fewer, if last < index { last } else { last - 1 }, at)
-  }
-}
-
-proof fn same_bill(a: [Revision], b: [Revision], order: Order, at: Moment) {
-  require look_alike(a, b, order, at)
-  claim timeline.bill_at(a, order, at) == timeline.bill_at(b, order, at)
 }

@@ -103,6 +103,7 @@ pub fn State.revisions_during(self, product: Str, seller: Str, span: Span) -> Li
     if @is_history(whole, product, seller) { timeline.terms_alike(result, whole, span) }
   }
 
+  // The walk starts with every post from before the span's end.
   prove every at: Moment {
     if at < span.to { is_before((product, seller, at), (product, seller, span.to)) }
   } by {
@@ -114,6 +115,7 @@ pub fn State.revisions_during(self, product: Str, seller: Str, span: Span) -> Li
       .under((product, seller))
       .before((product, seller, span.to))
       .reversed() {
+    // It goes from the newest, and skips none.
     invariant every j in 0..found.size {
       every i in 0..j { found[j].at < found[i].at }
     }
@@ -140,12 +142,6 @@ pub fn State.revisions_during(self, product: Str, seller: Str, span: Span) -> Li
 
   found.reverse()
   prove @covers(found, product, seller, span)
-  prove every whole: List<Revision> {
-    if @is_history(whole, product, seller) { timeline.terms_alike(found, whole, span) }
-  } by {
-    covering_is_enough(self, found, whole, product, seller, span)
-  }
-
   found
 }
 

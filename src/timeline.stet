@@ -132,6 +132,7 @@ pub fn periods(revisions: [Revision], order: Order, within: Span) -> List<Period
 
   var found = List<Period>()
   for index, revision in revisions {
+    // The periods are right for all of the span before this revision.
     invariant are_laid_out(found, done_before(revisions, index, within))
     invariant every period in found { is_true(period, revisions, order) }
     invariant miss_nothing(found, revisions, order, done_before(revisions, index, within))

@@ -22,6 +22,7 @@ proof fn same_stack(coupons: [Coupon], a: Basket, b: Basket) {
   require are_alike(coupons, a, b)
   claim best_stack(coupons, a) == best_stack(coupons, b)
 
+  // Each of the stack's three picks is the same.
   same_pick(coupons, :item, a, b, a.goods)
   same_pick(coupons, :cart, a, b, a.goods - best_of_kind(coupons, :item, a, a.goods).won)
   same_pick(coupons, :shipping, a, b, a.shipping)

@@ -45,12 +45,6 @@ proof fn next_label(
 
   span = timeline.span_of(revisions, index, month)
   if usual.spell(label_price(revisions[index], pack_size), span) is some(next) {
-    prove every at: Moment {
-      if span.has(at) { label_at(revisions, pack_size, at) == next.price }
-    } by {
-      timeline.in_force(revisions, index, at)
-    }
-
     usual.add_spell(lasted, next, month.from, span, at => label_at(revisions, pack_size, at))
   }
 }
@@ -77,13 +71,6 @@ proof fn rises_are_posts(revisions: [Revision], banner: Banner) {
     if rise_at(revisions, banner, at) is not none {
       any i in 1..revisions.size { revisions[i].at == at }
     }
-  }
-
-  prove every i in 1..revisions.size {
-    posted_rise(revisions, banner, i) == rise_at(revisions, banner, revisions[i].at)
-  } by {
-    timeline.in_force(revisions, i, revisions[i].at)
-    timeline.in_force(revisions, i - 1, revisions[i].at - 1us)
   }
 }
 

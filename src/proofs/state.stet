@@ -9,7 +9,7 @@ proof fn keys_go_by_time(product: Text, seller: Text, at: Moment, to: Moment) {
   claim is_before((product, seller, at), (product, seller, to))
 }
 
-// These revisions were really posted, and any other was after the span or was replaced before it.
+// These revisions were really posted, and any other came after the span or was replaced before it.
 spec fn State.covers(self, found: [Revision], product: Str, seller: Str, span: Span) -> Bool {
   timeline.is_in_order(found)
     and (every revision in found { @posted(product, seller, revision.at) == revision.terms })
@@ -18,16 +18,4 @@ spec fn State.covers(self, found: [Revision], product: Str, seller: Str, span: S
         any revision in found { revision.at == at or at < revision.at <= span.from }
       }
     }
-}
-
-proof fn covering_is_enough(
-  state: State,
-  found: [Revision],
-  whole: [Revision],
-  product: Str,
-  seller: Str,
-  span: Span,
-) {
-  require state.covers(found, product, seller, span) and state.is_history(whole, product, seller)
-  claim timeline.terms_alike(found, whole, span)
 }

@@ -20,7 +20,6 @@ proof fn steady_time(
       + if is_within(price, limit) { length(added) } else { 0 }
 
   if added.from < added.to {
-    prove added.has(added.to - 1us)
     steady_time(from, Span { from: added.from, to: added.to - 1us }, price_at, price, limit)
   }
 }
@@ -57,12 +56,6 @@ pub proof fn add_spell(
   claim account_for(lasted + [next], Span { from, to: span.to }, price_at)
 
   steady_time(from, span, price_at, next.price, none)
-  prove every limit: Int {
-    time_at_or_under(lasted + [next], limit)
-      == time_within(Span { from, to: span.to }, price_at, limit)
-  } by {
-    steady_time(from, span, price_at, next.price, limit)
-  }
 }
 
 // A spell for each period accounts for the span, if there was no price outside the periods.
@@ -94,7 +87,6 @@ pub proof fn add_periods(
     last = periods[n].span
     add_periods(lasted[..n], periods[..n], Span { from, to: last.from }, price_at)
     add_spell(lasted[..n], lasted[n], from, last, price_at)
-    prove lasted[..n] + [lasted[n]] == lasted
     add_gap(lasted, from, Span { from: last.to, to: within.to }, price_at)
   } else if from < within.to {
     add_gap(lasted, from, within, price_at)
@@ -126,7 +118,6 @@ proof fn same_time(span: Span, a: fn(Moment) -> Int?, b: fn(Moment) -> Int?, lim
   claim time_within(span, a, limit) == time_within(span, b, limit)
 
   if span.from < span.to {
-    prove span.has(span.to - 1us)
     same_time(Span { from: span.from, to: span.to - 1us }, a, b, limit)
   }
 }
@@ -156,6 +147,7 @@ pub proof fn median_by_time(lasted: [Spell], span: Span, price_at: fn(Moment) ->
     was_usual(span, price_at, price) == (median(lasted) == price)
   }
 
+  // The median is a usual price, and there can't be two.
   if median(lasted) is some(found) {
     prove every price: Int {
       if was_usual(span, price_at, price) { price == found }
