@@ -10,6 +10,8 @@ SPEC.md is a brief, so these were decided here. The owner may want other answers
 - **Is moving a price into shipping flagged without a sale?** No. Both flags belong to a sale.
 - **Who may sell?** Anyone who signs up. Nobody can correct or remove a price once it's posted, so a
   mistyped or dishonest one stays in the history, and can be the historic low however briefly it stood.
+- **What if the machine's clock is set back?** Times are the clock's, so until it catches up, a history
+  and a running sale's verdict go by the terms of that earlier time, while the offers show the latest.
 
 ## Rules that must always hold
 1. The delivered price is what I'd pay, to the won: goods and shipping, less the best coupons that I
