@@ -1,5 +1,6 @@
 // Checks the built server, for what a simulation can't show: real sockets and files, with
-// the largest amounts, and sellers who use a whole day's quota with as many coupons as they may.
+// the largest amounts, sellers who use a whole day's quota with as many coupons as they may, and
+// memory that fills up.
 import exec
 import json { Json }
 import settings
@@ -26,7 +27,7 @@ const daily_changes = 500
 const largest = 1_000_000_000
 
 // Starts the server, and waits until it says that it's ready.
-fn start() -> exec.Child {
+fn start(memory: Setting = "4G") -> exec.Child {
   program = settings.program("PROGRAM") else panic("PROGRAM isn't set")
   options = exec.Start {
     output: :pipe,
@@ -34,6 +35,7 @@ fn start() -> exec.Child {
     settings: [
       exec.EnvVar { name: "MODERATOR_NAME", value: "mod" },
       exec.EnvVar { name: "MODERATOR_PASSWORD", value: "mod password" },
+      exec.EnvVar { name: "STET_MEMORY", value: memory },
     ],
     overrides: exec.any_environment(),
   }
@@ -84,6 +86,34 @@ fn check(what: Literal, holds: Bool) {
   if not holds { panic("wrong: {what}") }
 }
 
+fn status_of(seller: web.Client, method: Literal, product: Str, body: Str) -> u16 {
+  sent = seller.send("/products/{product}/offer", web.Request { method, body: :json(body) })
+  :response(response) = sent else panic("the server didn't respond")
+  response.status
+}
+
+// A rival posts until there's no room. The cheapest seller of the product then sells out.
+fn sell_out_when_full(url: Url, product: Str) {
+  moderator = signed_in(url, "/login", "mod")
+  cheapest = signed_in(url, "/login", "seller{sellers - 1}")
+  rival = signed_in(url, "/join", "rival")
+  var other = "", posts = 0
+  loop {
+    if posts % daily_changes == 0 {
+      other = moderator.post_json<Created>("/products", `{"name":"Tea","unit":"bag"}`).id
+    }
+
+    posts += 1
+    status = status_of(rival, "PUT", other, json.encode(largest_terms(posts)))
+    if status == 507 { break }
+    check("a post while there's room", status == 200)
+  }
+
+  check("selling out with no room", status_of(cheapest, "PATCH", product, `{"stock":0}`) == 200)
+  offers = json.parse(moderator.get("/products/{product}/offers").body)
+  check("the offers that are left", offers.at("count").int() == sellers - 1)
+}
+
 fn main() {
   url = settings.url("URL") else panic("URL isn't set")
   var server = start()
@@ -117,6 +147,10 @@ fn main() {
     "the last flag",
     flags.at("flags").item(sellers - 1).at("raise").at("raised_price").int() > largest - sellers,
   )
+
+  _ = exec.stop(server, :kill, 0s)
+  server = start(memory: "64M")
+  sell_out_when_full(url, product)
 
   if exec.stop(server, :term, 10s) is not :exited(0) { panic("the server didn't stop cleanly") }
 }
