@@ -49,6 +49,7 @@ SPEC.md is a brief, so these were decided here. The owner may want other answers
 - A page of flags may be short or empty and still have a `next`, if it had many rows to read.
 - An offer runs one sale at a time, of up to 90 days.
 - In any 24 hours, an offer may have 500 changes and 20 sales, and a seller 50,000 changes. Past that
-  they get 429, but a change that sells an offer out is always taken.
+  they get 429, or 507 if the server is full. A change that sells an offer out has no quota, and may use
+  the reserve that a full server keeps. That's for small changes, so one with many coupons has to drop them.
 - Amounts go up to 1,000,000,000 won, quantities and pack sizes to 10,000, and an offer's coupons and a
   shopper's perks to 20.

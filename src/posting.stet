@@ -35,7 +35,7 @@ fn put(caller: SignedIn<Text>, request: Request, product: Str, terms: Terms) -> 
       state.offers.insert((product, tx.user_id), Offer { seller_name: seller.name })
     }
 
-    http.json_of(200, view(revise(edit state, tx, product, terms)))
+    http.json_of(200, view(revise(edit state, edit tx, product, terms)))
   })
 }
 
@@ -48,12 +48,12 @@ fn patch(
   database.write(request, caller, (state, tx) => {
     // allow(mass-assignment): Terms holds only what a seller chooses.
     terms = changes.applied_to(error.found(state.latest(product, tx.user_id)).terms)
-    http.json_of(200, view(revise(edit state, tx, product, terms)))
+    http.json_of(200, view(revise(edit state, edit tx, product, terms)))
   })
 }
 
 // Makes these the caller's terms, and returns the revision that's then in force.
-fn revise(edit state: State, tx: Tx, product: Str, terms: Terms) -> Revision {
+fn revise(edit state: State, edit tx: Tx, product: Str, terms: Terms) -> Revision {
   claim if succeeds {
     result.terms.value == terms and state.is_latest(result, product, tx.user_id)
   }
@@ -76,7 +76,9 @@ fn revise(edit state: State, tx: Tx, product: Str, terms: Terms) -> Revision {
   }
 
   // Refusing to hear that an offer has sold out would leave a price that nobody can pay.
-  if not sells_out and is_at_quota(state, product, tx.user_id, tx.now) {
+  if sells_out {
+    tx.allow_when_full()
+  } else if is_at_quota(state, product, tx.user_id, tx.now) {
     fail error.new(429, "You've posted too many changes in the last day.", code: "too_many_changes")
   }
 

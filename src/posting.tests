@@ -5,19 +5,18 @@ const start = Moment.from_seconds(1_000_000)
 const terms = Terms { price: 1_000_000, pack_size: 1, stock: 1, shipping: Shipping { fee: 0 } }
 
 test "past an offer's quota, it can only sell out until a day has passed" {
-  var state = State {}
-  tx = saved_state.fake_tx("ann", start)
+  var state = State {}, tx = saved_state.fake_tx("ann", start)
   for price in 1..=500 {
-    _ = revise(edit state, tx, "water", Terms { ..terms, price })
+    _ = revise(edit state, edit tx, "water", Terms { ..terms, price })
   }
 
-  expect revise(edit state, tx, "water", terms) fails error.Error { status: 429, .. }
-  expect revise(edit state, tx, "tea", terms).terms.value == terms
-  expect revise(edit state, tx, "water", Terms { ..terms, stock: 0 }).terms.stock == 0
-  expect revise(edit state, tx, "water", terms) fails error.Error { status: 429, .. }
+  expect revise(edit state, edit tx, "water", terms) fails error.Error { status: 429, .. }
+  expect revise(edit state, edit tx, "tea", terms).terms.value == terms
+  expect revise(edit state, edit tx, "water", Terms { ..terms, stock: 0 }).terms.stock == 0
+  expect revise(edit state, edit tx, "water", terms) fails error.Error { status: 429, .. }
   expect is_at_quota(state, "water", "ann", start + 24h - 1ms)
-  expect revise(edit state, saved_state.fake_tx("ann", start + 25h), "water", terms).terms.value
-    == terms
+  tx = saved_state.fake_tx("ann", start + 25h)
+  expect revise(edit state, edit tx, "water", terms).terms.value == terms
 }
 
 test "a seller's quota covers all of their offers, and nobody else's" {

@@ -109,7 +109,9 @@ fn sell_out_when_full(url: Url, product: Str) {
     check("a post while there's room", status == 200)
   }
 
-  check("selling out with no room", status_of(cheapest, "PATCH", product, `{"stock":0}`) == 200)
+  // The store's reserve is only for small rows, and these coupons are the largest.
+  sold_out = `{"stock":0,"coupons":[]}`
+  check("selling out with no room", status_of(cheapest, "PATCH", product, sold_out) == 200)
   offers = json.parse(moderator.get("/products/{product}/offers").body)
   check("the offers that are left", offers.at("count").int() == sellers - 1)
 }
