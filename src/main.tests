@@ -487,6 +487,23 @@ test "a sale is running until its end" {
   })
 }
 
+test "a running sale is judged by the latest terms, even if the clock was set back" {
+  with_server(() => {
+    (product, ann) = (add_product(), sign_up("ann"))
+    post_offer(ann, product, 10_000)
+    move_clock(day * 20)
+    change(ann, product, `{"price":8000}`)
+    sale = "/sales/{announce(ann, product, 20).text_at("id")}"
+    move_clock(each(2s, 1h))
+    change(ann, product, `{"stock":1}`)
+
+    move_clock(each(-5s, -30m, day * -40))
+    expect anonymous().get(sale).text_at("verdict") == "real"
+    change(ann, product, `{"stock":0}`)
+    expect anonymous().get(sale).text_at("verdict") == "unavailable"
+  })
+}
+
 test "a shift is looked for in one of the packs that a sale advertised" {
   with_server(() => {
     (product, ann) = (add_product(), sign_up("ann"))
