@@ -108,6 +108,14 @@ fn verdict_view(state: State, id: Str, sale: Sale, shopper: Shopper, present: Sp
     }
   }
 
+  // While it runs, its bill is the one in the list of offers, whenever those terms were posted.
+  claim every latest: Revision {
+    if result.is_running and state.is_latest(latest, sale.product, sale.seller) {
+      result.bill
+        == pricing.quote(latest.terms, asked, present.from).map(bill => views.bill_view(bill))
+    }
+  }
+
   Sale { product, seller, banner } = sale
   order = Order { quantity: shopper.quantity else banner.pack_size, perks: shopper.perk }
   revisions = state.revisions_during(product, seller, verdicts.needed_span(banner, present))
