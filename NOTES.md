@@ -11,7 +11,9 @@ SPEC.md is a brief, so these were decided here. The owner may want other answers
 - **Who may sell?** Anyone who signs up. Nobody can correct or remove a price once it's posted, so a
   mistyped or dishonest one stays in the history, and can be the historic low however briefly it stood.
 - **What if the machine's clock is set back?** Times are the clock's, so until it catches up, a history
-  and a running sale's verdict go by the terms of that earlier time, while the offers show the latest.
+  and the flags for shipping stop at that earlier time, and a sale that had ended since then runs again.
+  Offers and running sales go by the latest terms. If the clock was fast, an offer that changed then has
+  its later changes dated after that one, and they all count toward one day's quota until that day is over.
 
 ## Rules that must always hold
 1. The delivered price is what I'd pay, to the won: goods and shipping, less the best coupons that I

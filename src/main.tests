@@ -499,7 +499,9 @@ test "a running sale is judged by the latest terms, even if the clock was set ba
 
     move_clock(each(-5s, -30m, day * -40))
     expect anonymous().get(sale).text_at("verdict") == "real"
-    change(ann, product, `{"stock":0}`)
+
+    // A session that begins in the future is refused.
+    change(log_in("ann"), product, `{"stock":0}`)
     expect anonymous().get(sale).text_at("verdict") == "unavailable"
   })
 }

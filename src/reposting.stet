@@ -3,7 +3,7 @@ import ./flags
 import ./market
 import ./pricing { Order, Terms }
 import ./timeline { Revision, Span }
-import ./verdicts { Banner }
+import ./verdicts { Banner, Present }
 
 // The terms are the same, but perhaps for a change of stock that makes no difference to the order.
 spec fn are_alike(a: Terms, b: Terms, order: Order) -> Bool {
@@ -28,8 +28,11 @@ pub proof fn a_repost_changes_nothing(
 ) {
   require timeline.is_in_order(more) and timeline.is_in_order(fewer)
   require has_repost(more, fewer, index, order)
-  claim verdicts.judge(more, order, banner, present)
-    == verdicts.judge(fewer, order, banner, present)
+
+  spec with_repost = Present { at: present.from, terms: more[more.size - 1].terms }
+  spec without = Present { at: present.from, terms: fewer[fewer.size - 1].terms }
+  claim verdicts.judge(more, order, banner, with_repost)
+    == verdicts.judge(fewer, order, banner, without)
   claim flags.find_raise(more, banner) == flags.find_raise(fewer, banner)
   claim flags.find_shift(more, order, banner, present)
     == flags.find_shift(fewer, order, banner, present)
@@ -38,7 +41,7 @@ pub proof fn a_repost_changes_nothing(
     timeline.bill_at(more, order, at) == timeline.bill_at(fewer, order, at)
   }
 
-  verdicts.same_bills_same_verdict(more, fewer, order, banner, present)
+  verdicts.same_bills_same_verdict(more, fewer, order, banner, with_repost, without)
   flags.same_labels_same_raise(more, fewer, banner)
   flags.same_bills_same_shift(more, fewer, order, banner, present)
 }

@@ -6,8 +6,8 @@ import server/verbs { Verbs }
 import ./amounts { Count, Percent }
 import ./pricing { Order }
 import ./state { database, Sale, State }
-import ./timeline { Revision, Span }
-import ./verdicts { Banner }
+import ./timeline { Revision }
+import ./verdicts { Banner, Present }
 import ./views { BillView, Perks, SaleView }
 
 pub fn add_routes(edit router: http.Router<Text>) {
@@ -93,14 +93,17 @@ data VerdictView {
 
 VerdictView is Json { writes_null = true }
 
-fn verdict_view(state: State, id: Str, sale: Sale, shopper: Shopper, present: Span) -> VerdictView {
+fn verdict_view(state: State, id: Str, sale: Sale, shopper: Shopper, now: Moment) -> VerdictView {
   // It's the verdict that the seller's whole history gives, for this shopper's order.
   spec asked = Order { quantity: shopper.quantity else sale.banner.pack_size, perks: shopper.perk }
-  claim result.quantity == asked.quantity
-    and result.is_running == (present.from < sale.banner.ends_at)
+  claim result.quantity == asked.quantity and result.is_running == (now < sale.banner.ends_at)
   claim every whole: List<Revision> {
     if state.is_history(whole, sale.product, sale.seller)
-        and verdicts.judge(whole, asked, sale.banner, present) returns fair {
+        and state.latest(sale.product, sale.seller) is some(latest)
+        and verdicts.judge(whole, asked, sale.banner, Present {
+          at: now,
+          terms: latest.terms,
+        }) returns fair {
       result.verdict == fair.verdict.name
         and result.bill == fair.bill.map(bill => views.bill_view(bill))
         and result.usual == fair.usual
@@ -111,14 +114,15 @@ fn verdict_view(state: State, id: Str, sale: Sale, shopper: Shopper, present: Sp
   // While it runs, its bill is the one in the list of offers, whenever those terms were posted.
   claim every latest: Revision {
     if result.is_running and state.is_latest(latest, sale.product, sale.seller) {
-      result.bill
-        == pricing.quote(latest.terms, asked, present.from).map(bill => views.bill_view(bill))
+      result.bill == pricing.quote(latest.terms, asked, now).map(bill => views.bill_view(bill))
     }
   }
 
   Sale { product, seller, banner } = sale
+  latest = state.latest(product, seller) else panic("only an offer can have a sale")
+  present = Present { at: now, terms: latest.terms }
   order = Order { quantity: shopper.quantity else banner.pack_size, perks: shopper.perk }
-  revisions = state.revisions_during(product, seller, verdicts.needed_span(banner, present))
+  revisions = state.revisions_during(product, seller, verdicts.needed_span(banner))
   judged = verdicts.judge(revisions, order, banner, present)
   prove every whole: List<Revision> {
     if state.is_history(whole, product, seller)
@@ -126,12 +130,12 @@ fn verdict_view(state: State, id: Str, sale: Sale, shopper: Shopper, present: Sp
       fair == judged
     }
   } by {
-    verdicts.same_bills_same_verdict(revisions, whole, order, banner, present)
+    verdicts.same_bills_same_verdict(revisions, whole, order, banner, present, present)
   }
 
   VerdictView {
     sale: views.sale_view(state, id, sale),
-    is_running: present.from < banner.ends_at,
+    is_running: now < banner.ends_at,
     quantity: order.quantity,
     verdict: judged.verdict.name,
     bill: judged.bill.map(bill => views.bill_view(bill)),
@@ -141,9 +145,9 @@ fn verdict_view(state: State, id: Str, sale: Sale, shopper: Shopper, present: Sp
 }
 
 fn show(_: Anyone, request: Request, id: Str, shopper: Shopper) -> VerdictView {
-  present = views.present()
+  now = Clock.now()
   database.read(request, state => {
-    verdict_view(state, id, error.found(state.sales.get(id)), shopper, present)
+    verdict_view(state, id, error.found(state.sales.get(id)), shopper, now)
   })
 }
 
@@ -159,12 +163,12 @@ fn list(
   shopper: Shopper,
   query: PageQuery,
 ) -> SalesPage {
-  present = views.present()
+  now = Clock.now()
   database.read(request, state => {
     if not state.products.has(product) { fail error.not_found() }
     newest_first = state.sales.all_with_key(it => it.by_product, product).reversed()
     page = newest_first.page(query.cursor, query.limit, (id, sale) => {
-      verdict_view(state, id, sale, shopper, present)
+      verdict_view(state, id, sale, shopper, now)
     })
 
     SalesPage { sales: page.items, next: page.next }

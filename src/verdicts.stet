@@ -2,7 +2,7 @@
 part proofs/verdicts
 
 import ./amounts { Count, Percent }
-import ./pricing { Bill, Order, Total, Units }
+import ./pricing { Bill, Order, Terms, Total, Units }
 import ./timeline { Revision, Span }
 import ./usual { Spell }
 
@@ -21,6 +21,10 @@ pub type Verdict =
 
 // A usual price needs this much time in stock behind it.
 const least_history = 168h  // 7 days
+
+// The moment of a verdict, and the seller's latest terms. Those are the ones on offer even if their
+// time is still to come, as it is after a burst of posts, or if the clock was set back.
+pub data Present { at: Moment, terms: Frozen<Terms> }
 
 pub data Judgement { verdict: Verdict, bill: Bill? = none, usual: Total? = none }
 
@@ -74,14 +78,6 @@ spec fn worth_at(revisions: [Revision], order: Order, units: Units, at: Moment) 
   if bill.units <= units { bill.total() } else { bill.total() * units / bill.units }
 }
 
-pub spec fn judged_span(banner: Banner, present: Span) -> Span {
-  if present.from < banner.ends_at {
-    present
-  } else {
-    Span { from: banner.starts_at, to: banner.ends_at }
-  }
-}
-
 // The bill was due at this moment, and no earlier one in the span came to the same.
 spec fn is_first(bill: Bill, revisions: [Revision], order: Order, span: Span, at: Moment) -> Bool {
   span.has(at) and timeline.bill_at(revisions, order, at) == bill and every earlier: Moment {
@@ -115,6 +111,20 @@ spec fn is_usual_price(
     and usual.was_usual(month, at => worth_at(revisions, order, units, at), before)
 }
 
+spec fn is_sale_bill(
+  found: Bill?,
+  revisions: [Revision],
+  order: Order,
+  banner: Banner,
+  present: Present,
+) -> Bool {
+  if present.at < banner.ends_at {
+    return found == pricing.quote(present.terms, order, present.at)
+  }
+
+  is_usual_bill(found, revisions, order, Span { from: banner.starts_at, to: banner.ends_at })
+}
+
 spec fn verdict_for(bill: Bill?, usual_price: Total?, percent_off: Percent) -> Verdict {
   paid = bill?.total() else return :unavailable
   before = usual_price else return :unproven
@@ -126,9 +136,9 @@ pub spec fn is_fair(
   revisions: [Revision],
   order: Order,
   banner: Banner,
-  present: Span,
+  present: Present,
 ) -> Bool {
-  is_usual_bill(judged.bill, revisions, order, judged_span(banner, present))
+  is_sale_bill(judged.bill, revisions, order, banner, present)
     and judged.verdict == verdict_for(judged.bill, judged.usual, banner.percent_off)
     and if judged.bill is some(bill) {
       is_usual_price(judged.usual, revisions, order, bill.units, month_before(banner.starts_at))
@@ -160,21 +170,17 @@ fn earlier_prices(
 
 // A running sale is judged by what it costs now. One that's over is judged by its own usual bill,
 // so that a cut in its last minute doesn't clear it.
-fn sale_bill(revisions: [Revision], order: Order, banner: Banner, present: Span) -> Bill? {
+fn sale_bill(revisions: [Revision], order: Order, banner: Banner, present: Present) -> Bill? {
   proved require timeline.is_in_order(revisions)
-  claim is_usual_bill(result, revisions, order, judged_span(banner, present))
-  claim if result is some(bill) {
+  claim is_sale_bill(result, revisions, order, banner, present)
+  claim if result is some(bill) and banner.ends_at <= present.at {
     any at: Moment {
-      timeline.was_payable(revisions, order, at, bill)
-        and if present.from < banner.ends_at {
-          present.from <= at < present.to
-        } else {
-          banner.starts_at <= at < banner.ends_at
-        }
+      timeline.was_payable(revisions, order, at, bill) and banner.starts_at <= at < banner.ends_at
     }
   }
 
-  span = if present.from < banner.ends_at { present } else { banner.span() }
+  if present.at < banner.ends_at { return pricing.quote(present.terms, order, present.at) }
+  span = banner.span()
   periods = timeline.periods(revisions, order, span)
   lasted = usual.spells(periods, span, bill => bill.total())
   proof usual.add_periods(lasted, periods, span, at => cost_at(revisions, order, at))
@@ -185,15 +191,13 @@ fn sale_bill(revisions: [Revision], order: Order, banner: Banner, present: Span)
   period.bill
 }
 
-// The sale and the 30 days before it. A running sale's present is outside those only if the clock
-// was set back, or if the sale ends within this millisecond.
-pub fn needed_span(banner: Banner, present: Span) -> Span {
-  to = if present.from < banner.ends_at { max(banner.ends_at, present.to) } else { banner.ends_at }
-  Span { from: min(banner.starts_at - usual.window, present.from), to }
+// The sale and the 30 days before it.
+pub fn needed_span(banner: Banner) -> Span {
+  Span { from: banner.starts_at - usual.window, to: banner.ends_at }
 }
 
 // `revisions` have to cover `needed_span`.
-pub fn judge(revisions: [Revision], order: Order, banner: Banner, present: Span) -> Judgement {
+pub fn judge(revisions: [Revision], order: Order, banner: Banner, present: Present) -> Judgement {
   proved require timeline.is_in_order(revisions)
   claim is_fair(result, revisions, order, banner, present)
   claim if result.bill is some(bill) and result.usual is some(before) {
@@ -218,15 +222,21 @@ pub proof fn same_bills_same_verdict(
   b: [Revision],
   order: Order,
   banner: Banner,
-  present: Span,
+  now_a: Present,
+  now_b: Present,
 ) {
   require timeline.is_in_order(a) and timeline.is_in_order(b)
   require timeline.bill_alike(a, b, order, month_before(banner.starts_at))
-  require timeline.bill_alike(a, b, order, judged_span(banner, present))
-  claim judge(a, order, banner, present) == judge(b, order, banner, present)
+  require timeline.bill_alike(a, b, order, banner.span())
+  require now_a.at == now_b.at
+    and pricing.quote(now_a.terms, order, now_a.at) == pricing.quote(now_b.terms, order, now_b.at)
+  claim judge(a, order, banner, now_a) == judge(b, order, banner, now_b)
 
-  (of_a, of_b) = (judge(a, order, banner, present), judge(b, order, banner, present))
-  same_usual_bill(of_a.bill, of_b.bill, a, b, order, judged_span(banner, present))
+  (of_a, of_b) = (judge(a, order, banner, now_a), judge(b, order, banner, now_b))
+  if banner.ends_at <= now_a.at {
+    same_usual_bill(of_a.bill, of_b.bill, a, b, order, banner.span())
+  }
+
   if of_a.bill is some(bill) {
     same_usual_price(
       of_a.usual,

@@ -7,8 +7,9 @@ fn verdict(
   quantity: Count = 1,
   today: Int = 100,
 ) -> Verdict {
-  banner = stories.banner(claimed)
-  judge(stories.revisions(posts), Order { quantity }, banner, stories.present_on(today)).verdict
+  so_far = stories.revisions(posts.filter(((day, _)) => day <= today))
+  present = Present { at: stories.day(today), terms: so_far[so_far.size - 1].terms }
+  judge(so_far, Order { quantity }, stories.banner(claimed), present).verdict
 }
 
 test "a discount is real, overstated or fake by what it saves, to the nearest percent" {
