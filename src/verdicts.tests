@@ -66,3 +66,13 @@ test "a running sale is judged by its price now, and a past one by its usual pri
   expect verdict(gone, 50, today: 200) == :real
   expect verdict([(0, offer(10_000)), (100, sold_out(5_000))], 50, today: 200) == :unavailable
 }
+
+test "a short spell in a larger pack doesn't clear a finished sale" {
+  (before, bait) = (offer(20_000, pack_size: 12), offer(10_000, pack_size: 12))
+  first = [(0, before), (100, bait), (101, offer(10_000, pack_size: 6))]
+  expect verdict(first, 50, quantity: 6, today: 200) == :fake
+
+  (under, over) = (offer(9_999, pack_size: 6), offer(10_001, pack_size: 6))
+  between = [(0, before), (100, under), (104, bait), (105, over)]
+  expect verdict(between, 50, quantity: 6, today: 200) == :fake
+}
