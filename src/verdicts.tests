@@ -76,3 +76,31 @@ test "a short spell in a larger pack doesn't clear a finished sale" {
   between = [(0, before), (100, under), (104, bait), (105, over)]
   expect verdict(between, 50, quantity: 6, today: 200) == :fake
 }
+
+type Few = Int where 1 <= it <= 6
+
+data Drawn { price: Few, pack_size: Few, has_fee: Bool }
+
+// Any number of units that these orders bring divides this, so no share is rounded.
+const step = 27_720
+
+fn Drawn.terms(self) -> Terms {
+  offer(@price * step, fee: if @has_fee { step } else { 0 }, pack_size: @pack_size)
+}
+
+test "a finished sale gets the best verdict that it had for half of its days in stock" (
+  before: Drawn,
+  days: [Drawn?; 10],
+  claimed: Percent,
+  quantity: Few,
+) {
+  var posts: List<(Int, Terms)> = [(0, before.terms())]
+  for i, drawn in days { posts.push((100 + i, drawn?.terms() else sold_out(1))) }
+
+  best_first = List
+    .filled_by(10, i => verdict(posts, claimed, quantity, today: 100 + i))
+    .filter(daily => daily != :unavailable)
+    .sorted_by(daily => Int(daily))
+  expect verdict(posts, claimed, quantity, today: 200)
+    == (best_first.get((best_first.size - 1) / 2) else :unavailable)
+}
