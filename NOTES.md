@@ -42,6 +42,7 @@ SPEC.md is a brief, so these were decided here. The owner may want other answers
   for that span's last 30 days. If time is split evenly between two prices, the lower is the usual one.
 - The quantity is 1 by default. For a sale it's one pack, of the size when the banner went up.
 - A running sale is judged by its price now, and a finished one by its own median price while in stock.
+  For that median, a bill with fewer units than the order usually brought is scaled up to as many.
 - If an earlier price bought more units than the sale does, a verdict counts only their share of it.
 - A raise is measured on the label's price per unit, whatever the coupons and the stock. It's held
   against the usual label price before the first rise or before the sale, whichever is lower, and a

@@ -101,6 +101,18 @@ pub spec fn miss_nothing(
   }
 }
 
+// All that `periods` promises, for a function that's given them.
+pub spec fn are_periods(
+  found: [Period],
+  revisions: [Revision],
+  order: Order,
+  within: Span,
+) -> Bool {
+  are_laid_out(found, within)
+    and (every period in found { is_true(period, revisions, order) })
+    and miss_nothing(found, revisions, order, within)
+}
+
 pub proof fn in_force(revisions: [Revision], index: Size, at: Moment) {
   require is_in_order(revisions) and is_in_force(revisions, index, at)
   claim terms_at(revisions, at) == revisions[index].terms

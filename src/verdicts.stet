@@ -3,7 +3,7 @@ part proofs/verdicts
 
 import ./amounts { Count, Percent }
 import ./pricing { Bill, Order, Terms, Total, Units }
-import ./timeline { Revision, Span }
+import ./timeline { Period, Revision, Span }
 import ./usual { Spell }
 
 // What a seller advertised. `pack_size` is the offer's when the banner went up.
@@ -63,33 +63,72 @@ pub fn share_for(units: Units, amount: Total, bought: Units) -> Total {
   amount * min(units, bought) / bought
 }
 
+// What a bill would come to for `full` units, if it delivers fewer. No usual price is over the
+// largest Total, so amounts past that needn't be told apart.
+fn cost_in_full(bill: Bill, full: Units) -> Total {
+  claim result == scaled_up(bill, full)
+
+  min(bill.total() * full / min(bill.units, full), 20_000_000_000_000)
+}
+
 // The rules, as the claims know them. They go by what a shopper would have paid at each moment,
 // and use none of the code below.
 
 pub spec fn month_before(at: Moment) -> Span { Span { from: at - 30 * 24h, to: at } }
 
-spec fn cost_at(revisions: [Revision], order: Order, at: Moment) -> Int? {
-  timeline.bill_at(revisions, order, at)?.total()
+spec fn units_at(revisions: [Revision], order: Order, at: Moment) -> Int? {
+  timeline.bill_at(revisions, order, at)?.units
 }
 
-// The same, but of a bill that bought more than `units`, only their share.
+spec fn scaled_up(bill: Bill, full: Units) -> Int {
+  if bill.units >= full { return bill.total() }
+  min(bill.total() * full / bill.units, 20_000_000_000_000)
+}
+
+spec fn cost_at(revisions: [Revision], order: Order, full: Units, at: Moment) -> Int? {
+  scaled_up(try timeline.bill_at(revisions, order, at), full)
+}
+
+// What the order cost, but of a bill that bought more than `units`, only their share.
 spec fn worth_at(revisions: [Revision], order: Order, units: Units, at: Moment) -> Int? {
   bill = try timeline.bill_at(revisions, order, at)
   if bill.units <= units { bill.total() } else { bill.total() * units / bill.units }
 }
 
+// It's how many units the order usually brought in the span, or 1 if it could never be placed.
+spec fn is_usual_units(units: Units, revisions: [Revision], order: Order, span: Span) -> Bool {
+  if usual.time_priced(span, at => units_at(revisions, order, at)) == 0 { return units == 1 }
+  usual.was_usual(span, at => units_at(revisions, order, at), units)
+}
+
 // The bill was due at this moment, and no earlier one in the span came to the same.
-spec fn is_first(bill: Bill, revisions: [Revision], order: Order, span: Span, at: Moment) -> Bool {
+spec fn is_first(
+  bill: Bill,
+  revisions: [Revision],
+  order: Order,
+  full: Units,
+  span: Span,
+  at: Moment,
+) -> Bool {
   span.has(at) and timeline.bill_at(revisions, order, at) == bill and every earlier: Moment {
-    if span.from <= earlier < at { cost_at(revisions, order, earlier) != bill.total() }
+    if span.from <= earlier < at {
+      cost_at(revisions, order, full, earlier) != scaled_up(bill, full)
+    }
   }
 }
 
-// It's the first bill at the span's usual price, or none if the order could never be placed.
-spec fn is_usual_bill(found: Bill?, revisions: [Revision], order: Order, span: Span) -> Bool {
+// It's the first bill at the span's usual price for `full` units, or none if the order could never
+// be placed.
+spec fn is_usual_bill(
+  found: Bill?,
+  revisions: [Revision],
+  order: Order,
+  full: Units,
+  span: Span,
+) -> Bool {
   if found is some(bill) {
-    usual.was_usual(span, at => cost_at(revisions, order, at), bill.total())
-      and any at: Moment { is_first(bill, revisions, order, span, at) }
+    usual.was_usual(span, at => cost_at(revisions, order, full, at), scaled_up(bill, full))
+      and any at: Moment { is_first(bill, revisions, order, full, span, at) }
   } else {
     every at: Moment {
       if span.has(at) { timeline.bill_at(revisions, order, at) is none }
@@ -122,7 +161,13 @@ spec fn is_sale_bill(
     return found == pricing.quote(present.terms, order, present.at)
   }
 
-  is_usual_bill(found, revisions, order, Span { from: banner.starts_at, to: banner.ends_at })
+  any full: Units {
+    is_usual_units(full, revisions, order, month_before(banner.starts_at))
+      and is_usual_bill(found, revisions, order, full, Span {
+        from: banner.starts_at,
+        to: banner.ends_at,
+      })
+  }
 }
 
 spec fn verdict_for(bill: Bill?, usual_price: Total?, percent_off: Percent) -> Verdict {
@@ -147,47 +192,50 @@ pub spec fn is_fair(
     }
 }
 
-// What the order cost in the 30 days before the banner went up.
+// What the order cost in these periods, beside a bill that delivers `units`.
 fn earlier_prices(
+  periods: [Period],
   revisions: [Revision],
   order: Order,
-  banner: Banner,
+  month: Span,
   units: Units,
 ) -> List<Spell> {
-  proved require timeline.is_in_order(revisions)
-  claim usual.account_for(
-    result,
-    month_before(banner.starts_at),
-    at => worth_at(revisions, order, units, at),
-  )
+  proved require timeline.are_periods(periods, revisions, order, month)
+  claim usual.account_for(result, month, at => worth_at(revisions, order, units, at))
 
-  window = usual.window_before(banner.starts_at)
-  periods = timeline.periods(revisions, order, window)
-  lasted = usual.spells(periods, window, bill => share_for(units, bill.total(), bill.units))
-  proof usual.add_periods(lasted, periods, window, at => worth_at(revisions, order, units, at))
+  lasted = usual.spells(periods, month, bill => share_for(units, bill.total(), bill.units))
+  proof usual.add_periods(lasted, periods, month, at => worth_at(revisions, order, units, at))
   lasted
 }
 
-// A running sale is judged by what it costs now. One that's over is judged by its own usual bill,
-// so that a cut in its last minute doesn't clear it.
-fn sale_bill(revisions: [Revision], order: Order, banner: Banner, present: Present) -> Bill? {
+fn usual_units(periods: [Period], revisions: [Revision], order: Order, span: Span) -> Units {
+  proved require timeline.are_periods(periods, revisions, order, span)
+  claim is_usual_units(result, revisions, order, span)
+
+  lasted = usual.spells(periods, span, bill => bill.units)
+  proof usual.add_periods(lasted, periods, span, at => units_at(revisions, order, at))
+  Units(usual.median(lasted) else 1)
+}
+
+// A sale that's over is judged by its own usual bill, so that a cut in its last minute doesn't
+// clear it. Bills are compared for the `full` units that the order used to bring, or a smaller pack
+// would count as cheap.
+fn usual_bill(revisions: [Revision], order: Order, full: Units, span: Span) -> Bill? {
   proved require timeline.is_in_order(revisions)
-  claim is_sale_bill(result, revisions, order, banner, present)
-  claim if result is some(bill) and banner.ends_at <= present.at {
+  claim is_usual_bill(result, revisions, order, full, span)
+  claim if result is some(bill) {
     any at: Moment {
-      timeline.was_payable(revisions, order, at, bill) and banner.starts_at <= at < banner.ends_at
+      timeline.was_payable(revisions, order, at, bill) and span.has(at)
     }
   }
 
-  if present.at < banner.ends_at { return pricing.quote(present.terms, order, present.at) }
-  span = banner.span()
   periods = timeline.periods(revisions, order, span)
-  lasted = usual.spells(periods, span, bill => bill.total())
-  proof usual.add_periods(lasted, periods, span, at => cost_at(revisions, order, at))
+  lasted = usual.spells(periods, span, bill => cost_in_full(bill, full))
+  proof usual.add_periods(lasted, periods, span, at => cost_at(revisions, order, full, at))
   price = try usual.median(lasted)
-  period = periods.first_where(each => each.bill.total() == price)
+  period = periods.first_where(each => cost_in_full(each.bill, full) == price)
     else panic("a median is one of the prices")
-  prove is_first(period.bill, revisions, order, span, period.span.from)
+  prove is_first(period.bill, revisions, order, full, span, period.span.from)
   period.bill
 }
 
@@ -205,9 +253,16 @@ pub fn judge(revisions: [Revision], order: Order, banner: Banner, present: Prese
       and (result.verdict == :fake) == (bill.total() >= before)
   }
 
-  bill = sale_bill(revisions, order, banner, present)
-    else return Judgement { verdict: :unavailable }
-  earlier = earlier_prices(revisions, order, banner, bill.units)
+  month = usual.window_before(banner.starts_at)
+  periods = timeline.periods(revisions, order, month)
+  sale_bill = if present.at < banner.ends_at {
+    pricing.quote(present.terms, order, present.at)
+  } else {
+    usual_bill(revisions, order, usual_units(periods, revisions, order, month), banner.span())
+  }
+
+  bill = sale_bill else return Judgement { verdict: :unavailable }
+  earlier = earlier_prices(periods, revisions, order, month, bill.units)
   if earlier.sum(spell => spell.micros) < least_history.micros() {
     return Judgement { verdict: :unproven, bill }
   }
@@ -234,7 +289,7 @@ pub proof fn same_bills_same_verdict(
 
   (of_a, of_b) = (judge(a, order, banner, now_a), judge(b, order, banner, now_b))
   if banner.ends_at <= now_a.at {
-    same_usual_bill(of_a.bill, of_b.bill, a, b, order, banner.span())
+    same_sale_bill(of_a.bill, of_b.bill, a, b, order, banner, now_a, now_b)
   }
 
   if of_a.bill is some(bill) {

@@ -74,7 +74,7 @@ test "a short spell in a larger pack doesn't clear a finished sale" {
 
   (under, over) = (offer(9_999, pack_size: 6), offer(10_001, pack_size: 6))
   between = [(0, before), (100, under), (104, bait), (105, over)]
-  expect verdict(between, 50, quantity: 6, today: 200) == :fake
+  expect verdict(between, 50, quantity: 6, today: 200) == :overstated  // It saves 1 won.
 }
 
 type Few = Int where 1 <= it <= 6
