@@ -75,6 +75,19 @@ test "it's flagged whether shipping rose before the sale, during it or by losing
   expect shift([(0, before), (100, offer(7_000, fee: 3_000))])?.usual_shipping == 0
 }
 
+test "a whole pack's shipping is held against the whole pack's cut" {
+  (before, honest) = (offer(12_000, pack_size: 6), offer(9_000, fee: 300, pack_size: 6))
+  expect shift([(0, before), (100, honest)], quantity: each(1, 6, 7)) is none
+  expect shift([(0, offer(2_000)), (100, offer(1_500)), (101, honest)]) is none
+
+  // Each of these sheets costs under 1 won.
+  sheets = [
+    (0, offer(9_000, pack_size: 10_000)),
+    (100, offer(6_000, fee: 3_000, pack_size: 10_000)),
+  ]
+  expect shift(sheets) is not none
+}
+
 test "of several shifts, the first with the dearest shipping is shown" {
   posts = [
     (0, offer(10_000)),
