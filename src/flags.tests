@@ -100,3 +100,21 @@ test "of several shifts, the first with the dearest shipping is shown" {
 
   expect shift(posts)?.at == day(102)
 }
+
+type Few = Int where 1 <= it <= 12
+type Amount = Int where 0 <= it <= 40
+
+test "with one pack size, a shift is flagged exactly when the shopper loses half of their cut" (
+  pack_size: Count,
+  quantity: Few,
+  prices: (Amount, Amount),
+  fees: (Amount, Amount),
+) {
+  size = each(pack_size, 1 + pack_size % 12)
+  before = offer(1 + prices.0, fees.0, size)
+  after = offer(1 + prices.1, fees.1, size)
+  cut = quantity.ceil_div(size) * (before.price - after.price)
+  saved = cut + fees.0 - fees.1
+  expect (shift([(0, before), (100, after)], quantity) is not none)
+    == (cut > 0 and 2 * saved <= cut)
+}
