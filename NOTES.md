@@ -48,7 +48,7 @@ SPEC.md is a brief, so these were decided here. The owner may want other answers
   against the usual label price before the first rise or before the sale, whichever is lower, and a
   raise during the sale counts too.
 - A shipping shift is any time in a sale when dearer shipping took back at least half of the cut in the
-  goods, both after coupons that need no perk.
+  goods, both after coupons that need no perk. The cut is on all of the units that the order brings.
 - A page of flags may be short or empty and still have a `next`, if it had many rows to read.
 - An offer runs one sale at a time, of up to 90 days.
 - In any 24 hours, an offer may have 500 changes and 20 sales, and a seller 50,000 changes. Past that

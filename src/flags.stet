@@ -182,7 +182,7 @@ pub fn find_raise(revisions: [Revision], banner: Banner) -> Raise? {
   Raise { at, usual_price, raised_price }
 }
 
-// These are all after coupons, and the goods are for just the quantity that was ordered.
+// These are all after coupons. `usual_goods` is for as many units as `goods` bought.
 pub data Shift is Json {
   at: Moment,
   usual_goods: Int,
@@ -191,15 +191,16 @@ pub data Shift is Json {
   shipping: Int,
 }
 
-fn goods_for(order: Order, bill: Bill) -> Total {
-  verdicts.share_for(order.quantity, bill.goods_paid(), bill.units)
-}
+// Goods are compared by what this many units would cost. No bill has more, so no won is lost.
+const rate_units = 20_000
+
+fn goods_rate(bill: Bill) -> Total { bill.goods_paid() * rate_units / bill.units }
 
 // What a shift is, as the claims know it. This goes by the bill at each moment.
 
-spec fn goods_at(revisions: [Revision], order: Order, at: Moment) -> Int? {
+spec fn rate_at(revisions: [Revision], order: Order, at: Moment) -> Int? {
   bill = try timeline.bill_at(revisions, order, at)
-  (bill.goods - bill.savings.on_goods) * min(order.quantity, bill.units) / bill.units
+  (bill.goods - bill.savings.on_goods) * 20_000 / bill.units
 }
 
 spec fn shipping_at(revisions: [Revision], order: Order, at: Moment) -> Int? {
@@ -216,11 +217,15 @@ pub spec fn is_shift(
   present: Span,
 ) -> Bool {
   month = month_before(banner.starts_at)
-  usual.was_usual(month, at => goods_at(revisions, order, at), shift.usual_goods)
+  bill = timeline.bill_at(revisions, order, shift.at) else return false
+  (any rate: Int {
+    usual.was_usual(month, at => rate_at(revisions, order, at), rate)
+      and shift.usual_goods == (rate * bill.units + 19_999) / 20_000
+  })
     and usual.was_usual(month, at => shipping_at(revisions, order, at), shift.usual_shipping)
     and banner.starts_at <= shift.at < min(banner.ends_at, present.to)
-    and goods_at(revisions, order, shift.at) == shift.goods
-    and shipping_at(revisions, order, shift.at) == shift.shipping
+    and shift.goods == bill.goods - bill.savings.on_goods
+    and shift.shipping == bill.shipping - bill.savings.on_shipping
     and shift.goods < shift.usual_goods
     and 2 * (shift.shipping - shift.usual_shipping) >= shift.usual_goods - shift.goods
 }
@@ -252,13 +257,13 @@ pub fn find_shift(revisions: [Revision], order: Order, banner: Banner, present: 
 
   window = usual.window_before(banner.starts_at)
   earlier = timeline.periods(revisions, order, window)
-  goods_spells = usual.spells(earlier, window, bill => goods_for(order, bill))
+  rate_spells = usual.spells(earlier, window, bill => goods_rate(bill))
   shipping_spells = usual.spells(earlier, window, bill => bill.shipping_paid())
-  proof usual.add_periods(goods_spells, earlier, window, at => goods_at(revisions, order, at))
-  proof usual.median_by_time(goods_spells, window, at => goods_at(revisions, order, at))
+  proof usual.add_periods(rate_spells, earlier, window, at => rate_at(revisions, order, at))
+  proof usual.median_by_time(rate_spells, window, at => rate_at(revisions, order, at))
   proof usual.add_periods(shipping_spells, earlier, window, at => shipping_at(revisions, order, at))
   proof usual.median_by_time(shipping_spells, window, at => shipping_at(revisions, order, at))
-  usual_goods = try usual.median(goods_spells)
+  usual_rate = try usual.median(rate_spells)
   usual_shipping = try usual.median(shipping_spells)
 
   var worst: Shift? = none
@@ -278,7 +283,8 @@ pub fn find_shift(revisions: [Revision], order: Order, banner: Banner, present: 
       }
     }
 
-    (goods, shipping) = (goods_for(order, period.bill), period.bill.shipping_paid())
+    (goods, shipping) = (period.bill.goods_paid(), period.bill.shipping_paid())
+    usual_goods = (usual_rate * period.bill.units).ceil_div(rate_units)
     takes_back = 0 < usual_goods - goods <= 2 * (shipping - usual_shipping)
     if takes_back and shipping > (worst?.shipping else 0) {
       worst = Shift { at: period.span.from, usual_goods, goods, usual_shipping, shipping }

@@ -518,7 +518,7 @@ test "a shift is looked for in one of the packs that a sale advertised" {
     found = moderator.get("/flags")
     expect found.int_at("flags.0.shipping_shift.usual_goods") == 12_000
     expect found.int_at("flags.0.shipping_shift.goods") == 9_000
-    expect moderator.get("/flags?quantity=1").int_at("flags.0.shipping_shift.goods") == 1_500
+    expect moderator.get("/flags?quantity=1").body == found.body  // One unit takes a whole pack.
   })
 }
 

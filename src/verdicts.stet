@@ -56,7 +56,7 @@ fn grade(before: Total, paid: Total, claimed: Percent) -> Verdict {
 
 // What an earlier amount is worth beside an order that delivers `units`. If it bought more than
 // that, only their share counts, or a smaller pack would pass for a discount.
-pub fn share_for(units: Units, amount: Total, bought: Units) -> Total {
+fn share_for(units: Units, amount: Total, bought: Units) -> Total {
   claim result <= amount and result * bought <= amount * units
   claim if units >= bought { result == amount } else { (result + 1) * bought > amount * units }
 

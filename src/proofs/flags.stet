@@ -114,14 +114,24 @@ proof fn same_worst_shift(
   claim of_a == of_b
 
   month = month_before(banner.starts_at)
-  usual.same_prices(month, at => goods_at(a, order, at), at => goods_at(b, order, at))
+  usual.same_prices(month, at => rate_at(a, order, at), at => rate_at(b, order, at))
   usual.same_prices(month, at => shipping_at(a, order, at), at => shipping_at(b, order, at))
   prove every shift: Shift {
     is_shift(shift, a, order, banner, present) == is_shift(shift, b, order, banner, present)
   }
 
   if of_a is some(x) and of_b is some(y) {
-    usual.only_one_is_usual(month, at => goods_at(a, order, at), x.usual_goods, y.usual_goods)
+    prove every p: Int {
+      every q: Int {
+        if usual.was_usual(month, at => rate_at(a, order, at), p)
+            and usual.was_usual(month, at => rate_at(a, order, at), q) {
+          p == q
+        }
+      }
+    } by {
+      usual.only_one_is_usual(month, at => rate_at(a, order, at), p, q)
+    }
+
     usual.only_one_is_usual(
       month,
       at => shipping_at(a, order, at),
