@@ -522,6 +522,32 @@ test "a shift is looked for in one of the packs that a sale advertised" {
   })
 }
 
+test "a banner that goes up over another pack changes no verdict, and hides no flag" {
+  with_server(() => {
+    (product, ann, bo) = (add_product(), sign_up("ann"), sign_up("bo"))
+    post_offer(ann, product, 10_000)
+    post_offer(bo, product, 4_500, pack_size: 500)
+    move_clock(day * 20)
+
+    pack_size = each(100, 10_000)
+    post_offer(ann, product, 10_000 * pack_size, pack_size: pack_size)
+    sale = "/sales/{announce(ann, product, 30).text_at("id")}"
+    post_offer(ann, product, 7_000, fee: 3_000)
+
+    change(bo, product, `{"price":4990}`)  // It's still under 10 won a sheet.
+    post_offer(bo, product, 9)
+    expect announce(bo, product, 10).status() == 201
+    post_offer(bo, product, 4_490, pack_size: 500)
+
+    move_clock(each(1h, day * 365))
+    verdict = anonymous().get(sale)
+    expect verdict.text_at("verdict") == "fake" and verdict.int_at("quantity") == 1
+    found = log_in("mod").get("/flags")
+    expect found.int_at("flags.0.raise.raised_price") == 4_990
+    expect found.int_at("flags.1.shipping_shift.shipping") == 3_000
+  })
+}
+
 test "a seller can't become a moderator by asking, or by taking a name that's later given to one" {
   with_server(() => {
     asking = anonymous().post("/join", "name=ann&password=ann+password&role=1", :form)
