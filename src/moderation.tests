@@ -1,3 +1,4 @@
+import arrays
 import ./state { Offer, Sale }
 import ./stories { offer }
 
@@ -23,4 +24,31 @@ test "paging reaches every flagged sale once, however soon each page stops" {
   }
 
   expect found == ["e", "d", "a"]
+}
+
+type Few = Int where 1 <= it <= 20
+
+test "whatever pack the banner went up over, a sale has the flags of the one that it's sold in" (
+  announced: Count,
+  sold: Count,
+  prices: [Few; 3],
+  fee: Few,
+) {
+  var state = State {}
+  for revision in stories.revisions([
+    (0, offer(100 * prices[0], pack_size: sold)),
+    (95, offer(100 * prices[1], pack_size: sold)),
+    (101, offer(100 * prices[2], 100 * fee, sold)),
+  ]) {
+    state.revisions.insert(("water", "ann", revision.at), revision.terms)
+  }
+
+  present = stories.present_on(each(105, 200))
+  [honest, swapped] = arrays.map([sold, announced], size => {
+    sale = Sale { product: "water", seller: "ann", banner: stories.banner(50, size) }
+    examine(state, sale, none, present)
+  })
+
+  expect honest.raise is none or swapped.raise is not none
+  expect honest.shipping_shift is none or swapped.shipping_shift is not none
 }

@@ -118,6 +118,15 @@ fn verdict_view(state: State, id: Str, sale: Sale, shopper: Shopper, now: Moment
     }
   }
 
+  // Unless the shopper says otherwise, it's judged for a pack that's on offer.
+  claim every latest: Revision {
+    if result.is_running
+        and shopper.quantity is none
+        and state.is_latest(latest, sale.product, sale.seller) {
+      result.quantity == latest.terms.pack_size
+    }
+  }
+
   Sale { product, seller, banner } = sale
   latest = state.latest(product, seller) else panic("only an offer can have a sale")
   present = Present { at: now, terms: latest.terms }
