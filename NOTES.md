@@ -40,7 +40,9 @@ SPEC.md is a brief, so these were decided here. The owner may want other answers
 - Among equal offers, the seller who joined first leads. Among equal lows, the earliest is shown.
 - A history's low is for the span that's asked for, which by default is all of it. Its usual price is
   for that span's last 30 days. If time is split evenly between two prices, the lower is the usual one.
-- The quantity is 1 by default. For a sale it's one pack, of the size when the banner went up.
+- The quantity is 1 by default. For a verdict it's one pack, of the size on offer while the sale runs,
+  and then of its median size while in stock. Flags are looked for in the pack that the banner went up
+  over, and then in one of the median size so far. The banner's stands in if there was never any stock.
 - A running sale is judged by its price now, and a finished one by its own median price while in stock.
   For that median, a bill with fewer units than the order usually brought is scaled up to as many.
 - If an earlier price bought more units than the sale does, a verdict counts only their share of it.

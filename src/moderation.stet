@@ -4,9 +4,11 @@ import server/http { Request, Staff }
 import server/verbs { Verbs }
 import ./amounts { Count }
 import ./flags { Raise, Shift }
+import ./packs
 import ./pricing { Order }
 import ./state { database, Sale, State }
 import ./timeline { Revision, Span }
+import ./verdicts { Banner }
 import ./views { PageSize, SaleView }
 
 pub fn add_routes(edit router: http.Router<Text>) {
@@ -18,7 +20,7 @@ pub fn add_routes(edit router: http.Router<Text>) {
 // A page stops after it has read about this many rows, even if it has found nothing yet.
 const rows_per_page = 500_000
 
-// Without a quantity, shipping is checked for one of the packs that each sale advertised.
+// Without a quantity, shipping is checked for one pack.
 data FlagsQuery is http.Query {
   quantity: Count? = none,
   cursor: Text? = none,
@@ -60,7 +62,32 @@ fn flagged_sales(state: State, query: FlagsQuery, present: Span, max_rows: Int) 
 
 data Findings { raise: Raise?, shipping_shift: Shift?, revisions_read: Size }
 
+// Looks at the pack that the banner went up over, and at the one that the sale is usually sold in.
 fn examine(state: State, sale: Sale, quantity: Count?, present: Span) -> Findings {
+  claim if examine_pack(state, sale, quantity, present) returns announced
+      and packs.usual_size(state, sale, present.to) returns size
+      and examine_pack(state, in_packs_of(sale, size), quantity, present) returns sold {
+    result.raise == (announced.raise else sold.raise)
+      and result.shipping_shift == (announced.shipping_shift else sold.shipping_shift)
+  }
+
+  announced = examine_pack(state, sale, quantity, present)
+  size = packs.usual_size(state, sale, present.to)
+  if size == sale.banner.pack_size { return announced }
+
+  sold = examine_pack(state, in_packs_of(sale, size), quantity, present)
+  Findings {
+    raise: announced.raise else sold.raise,
+    shipping_shift: announced.shipping_shift else sold.shipping_shift,
+    revisions_read: announced.revisions_read + sold.revisions_read,
+  }
+}
+
+fn in_packs_of(sale: Sale, pack_size: Count) -> Sale {
+  Sale { ..sale, banner: Banner { ..sale.banner, pack_size } }
+}
+
+fn examine_pack(state: State, sale: Sale, quantity: Count?, present: Span) -> Findings {
   // They're the flags that the seller's whole history gives.
   spec asked = Order { quantity: quantity else sale.banner.pack_size, perks: [] }
   claim every whole: List<Revision> {

@@ -4,6 +4,7 @@ import json { Json }
 import server/http { Anyone, Created, Reply, Request, Response, SignedIn }
 import server/verbs { Verbs }
 import ./amounts { Count, Percent }
+import ./packs
 import ./pricing { Order }
 import ./state { database, Sale, State }
 import ./timeline { Revision }
@@ -78,13 +79,13 @@ fn end(caller: SignedIn<Text>, request: Request, id: Str) -> Response {
   })
 }
 
-// Without a quantity, each sale is judged for one of the packs that it advertised.
+// Without a quantity, each sale is judged for one of the packs that it's sold in.
 data Shopper is http.Query { quantity: Count? = none, perk: Perks = [] }
 
 data VerdictView {
   sale: SaleView,
   is_running: Bool,
-  quantity: Int,
+  quantity: Count,
   verdict: Text,
   bill: BillView?,
   usual: Int?,
@@ -94,9 +95,11 @@ data VerdictView {
 VerdictView is Json { writes_null = true }
 
 fn verdict_view(state: State, id: Str, sale: Sale, shopper: Shopper, now: Moment) -> VerdictView {
+  claim result.is_running == (now < sale.banner.ends_at)
+  claim if shopper.quantity is some(quantity) { result.quantity == quantity }
+
   // It's the verdict that the seller's whole history gives, for this shopper's order.
-  spec asked = Order { quantity: shopper.quantity else sale.banner.pack_size, perks: shopper.perk }
-  claim result.quantity == asked.quantity and result.is_running == (now < sale.banner.ends_at)
+  spec asked = Order { quantity: result.quantity, perks: shopper.perk }
   claim every whole: List<Revision> {
     if state.is_history(whole, sale.product, sale.seller)
         and state.latest(sale.product, sale.seller) is some(latest)
@@ -118,7 +121,8 @@ fn verdict_view(state: State, id: Str, sale: Sale, shopper: Shopper, now: Moment
     }
   }
 
-  // Unless the shopper says otherwise, it's judged for a pack that's on offer.
+  // Unless the shopper says otherwise, it's judged for the pack on offer, or once it's over, its
+  // usual one.
   claim every latest: Revision {
     if result.is_running
         and shopper.quantity is none
@@ -127,10 +131,17 @@ fn verdict_view(state: State, id: Str, sale: Sale, shopper: Shopper, now: Moment
     }
   }
 
+  claim if not result.is_running and shopper.quantity is none {
+    result.quantity == packs.usual_size(state, sale, now)
+  }
+
   Sale { product, seller, banner } = sale
   latest = state.latest(product, seller) else panic("only an offer can have a sale")
   present = Present { at: now, terms: latest.terms }
-  order = Order { quantity: shopper.quantity else banner.pack_size, perks: shopper.perk }
+  is_running = now < banner.ends_at
+  quantity = shopper.quantity
+    else if is_running { latest.terms.pack_size } else { packs.usual_size(state, sale, now) }
+  order = Order { quantity, perks: shopper.perk }
   revisions = state.revisions_during(product, seller, verdicts.needed_span(banner))
   judged = verdicts.judge(revisions, order, banner, present)
   prove every whole: List<Revision> {
@@ -144,8 +155,8 @@ fn verdict_view(state: State, id: Str, sale: Sale, shopper: Shopper, now: Moment
 
   VerdictView {
     sale: views.sale_view(state, id, sale),
-    is_running: now < banner.ends_at,
-    quantity: order.quantity,
+    is_running,
+    quantity,
     verdict: judged.verdict.name,
     bill: judged.bill.map(bill => views.bill_view(bill)),
     usual: judged.usual,
