@@ -3,13 +3,24 @@
 ## Open questions
 SPEC.md is a brief, so these were decided here. The owner may want other answers.
 - **What is "usual"?** The median delivered price of the 30 days before a sale, by time in stock. So
-  a price that a seller holds for more than half of that time becomes the usual one.
+  a price that a seller holds for more than half of that time becomes the usual one. Doubling a price 16
+  days ahead, or while sold out, earns a "real" 50% off and no flag. Other sellers' prices could count too.
 - **What is "just before a sale"?** The 14 days before it, and a raise is 5% or more.
+- **Is dearer shipping or a withdrawn coupon a raise?** No, only the label counts. A sale that just takes
+  such a rise back is called fake, but isn't flagged. The delivered price could be watched as well.
+- **Must a sale have stock for some time?** No. One that sold out after a moment is "real" once it's over.
 - **Is "20% off" true if it's 20% off the goods and the shipping fee stays?** No. A banner is held
   against the whole bill, so that one is overstated, and the verdict gives the true percentage.
-- **Is moving a price into shipping flagged without a sale?** No. Both flags belong to a sale.
+- **Is moving a price into shipping flagged without a sale?** No. Both flags belong to a sale, and a move
+  that's over 15 days old is the usual by then.
+- **Is every pack in a sale checked for flags?** No, only two (below), as each takes a pass over the
+  history. A size that's neither the banner's nor in stock for over half of the sale can escape.
 - **Who may sell?** Anyone who signs up. Nobody can correct or remove a price once it's posted, so a
   mistyped or dishonest one stays in the history, and can be the historic low however briefly it stood.
+  A new account starts a new history, may have a name that looks like another's, and has its own quota,
+  so strangers can fill the server (README.md, Size). Moderators could approve sellers instead.
+- **Are 500 changes a day enough?** Changes of stock count. A seller who posts one for each order can run
+  out, and then their old price stays on show, unless they sell the offer out.
 - **What if the machine's clock is set back?** Times are the clock's, so until it catches up, a history
   and the flags for shipping stop at that earlier time, and a sale that had ended since then runs again.
   Offers and running sales go by the latest terms. If the clock was fast, an offer that changed then has
@@ -57,4 +68,4 @@ SPEC.md is a brief, so these were decided here. The owner may want other answers
   they get 429, or 507 if the server is full. A change that sells an offer out has no quota, and may use
   the reserve that a full server keeps. That's for small changes, so one with many coupons has to drop them.
 - Amounts go up to 1,000,000,000 won, quantities and pack sizes to 10,000, and an offer's coupons and a
-  shopper's perks to 20.
+  shopper's perks to 20. A code or a perk has up to 64 bytes, and perks have to be spelled exactly alike.
