@@ -116,9 +116,6 @@ proof fn same_worst_shift(
   month = month_before(banner.starts_at)
   usual.same_prices(month, at => rate_at(a, order, at), at => rate_at(b, order, at))
   usual.same_prices(month, at => shipping_at(a, order, at), at => shipping_at(b, order, at))
-  prove every shift: Shift {
-    is_shift(shift, a, order, banner, present) == is_shift(shift, b, order, banner, present)
-  }
 
   if of_a is some(x) and of_b is some(y) {
     prove every p: Int {
