@@ -4,7 +4,7 @@
 SPEC.md is a brief, so these were decided here. The owner may want other answers.
 - **What is "usual"?** The median delivered price of the 30 days before a sale, by time in stock. So
   a price that a seller holds for more than half of that time becomes the usual one. Doubling a price 16
-  days ahead, or while sold out, earns a "real" 50% off and no flag. Other sellers' prices could count too.
+  days ahead earns a "real" 50% off and no flag. Other sellers' prices could count too.
 - **What is "just before a sale"?** The 14 days before it, and a raise is 5% or more.
 - **Is dearer shipping or a withdrawn coupon a raise?** No, only the label counts. A sale that just takes
   such a rise back is called fake, but isn't flagged. The delivered price could be watched as well.

@@ -1,4 +1,3 @@
-import arrays
 import ./state { Offer, Sale }
 import ./stories { offer }
 
@@ -26,6 +25,11 @@ test "paging reaches every flagged sale once, however soon each page stops" {
   expect found == ["e", "d", "a"]
 }
 
+fn findings(state: State, announced: Count, present: Span) -> Findings {
+  sale = Sale { product: "water", seller: "ann", banner: stories.banner(50, announced) }
+  examine(state, sale, none, present)
+}
+
 type Few = Int where 1 <= it <= 20
 
 test "whatever pack the banner went up over, a sale has the flags of the one that it's sold in" (
@@ -44,11 +48,7 @@ test "whatever pack the banner went up over, a sale has the flags of the one tha
   }
 
   present = stories.present_on(each(105, 200))
-  [honest, swapped] = arrays.map([sold, announced], size => {
-    sale = Sale { product: "water", seller: "ann", banner: stories.banner(50, size) }
-    examine(state, sale, none, present)
-  })
-
+  (honest, swapped) = (findings(state, sold, present), findings(state, announced, present))
   expect honest.raise is none or swapped.raise is not none
   expect honest.shipping_shift is none or swapped.shipping_shift is not none
 }
