@@ -61,6 +61,38 @@ fn change(seller: TestClient, product: Str, patch: Str) {
   expect seller.patch("{product}/offer", patch).status() == 200
 }
 
+fn approve(moderator: TestClient, name: Str) -> Reply {
+  moderator.post("/approvals", json.object().put("name", name).finish())
+}
+
+fn is_not_approved(reply: Reply) -> Bool {
+  reply.status() == 403 and reply.text_at("error") == "not_approved"
+}
+
+const bargain = `{"price":100,"pack_size":1,"stock":1,"shipping":{"fee":0}}`
+
+test "a stranger can't sell until a moderator approves them" {
+  with_server(() => {
+    (product, eve, moderator) = (add_product(), sign_up("eve"), log_in("mod"))
+    expect is_not_approved(eve.put("{product}/offer", bargain))
+    expect anonymous().get("{product}/offers").int_at("count") == 0
+
+    expect approve(anonymous(), "eve").status() == 401
+    expect approve(eve, "eve").status() == 403
+    expect approve(moderator, "nobody").status() == 404
+    first = approve(moderator, "eve")
+    expect first.status() == 200 and first.text_at("name") == "eve"
+    saved = stored_rows("approvals")
+    again = approve(moderator, "eve")
+    expect again.status() == 200 and again.body == first.body and stored_rows("approvals") == saved
+
+    kill()
+    start([])
+    expect eve.put("{product}/offer", bargain).status() == 200
+    expect anonymous().get("{product}/offers").json_at("lowest.seller") == first.body
+  })
+}
+
 test "a seller changes part of an offer, and posting the same terms again adds nothing" {
   with_server(() => {
     (product, ann) = (add_product(), sign_up("ann"))
