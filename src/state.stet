@@ -17,6 +17,14 @@ pub data Product { name: Name, unit: Name }
 // A seller has one offer of a product, whatever its pack size, so relisting can't shed a history.
 // The seller's name is copied here, since it never changes.
 pub data Offer { seller_name: Text }
+pub data OfferIndexes { by_seller: store.Index<Text> }
+
+pub OfferIndexes is store.Indexes<(Text, Text), Offer> {
+  fn add_keys(edit self, key: (Text, Text), _offer: Offer) { @by_seller.add(key.1) }
+}
+
+// A moderator has let this member sell.
+pub data Approval {}
 
 // A product's id, a seller's id, and the moment from which some terms applied.
 pub type RevisionKey = (Text, Text, Moment)
@@ -39,7 +47,10 @@ pub SaleIndexes is store.Indexes<Text, Sale> {
 
 pub type State {
   pub products: store.Table<Text, Product> = store.Table(),
-  pub offers: store.Table<(Text, Text), Offer> = store.Table(),  // by product and seller
+  pub approvals: store.Table<Text, Approval> = store.Table(),  // by member
+
+  // By product and seller.
+  pub offers: store.Table<(Text, Text), Offer, store.InMemory, OfferIndexes> = store.Table(),
   pub sales: store.Table<Text, Sale, store.InMemory, SaleIndexes> = store.Table(),
 
   // The terms are Frozen so that reading a long history doesn't copy its coupons.
@@ -48,6 +59,11 @@ pub type State {
 }
 
 pub State is store.Tables
+
+// An offer needs an approval, so a seller who has one without it was selling before there were any.
+pub fn State.is_approved(self, seller: Str) -> Bool {
+  @approvals.has(seller) or @offers.count_by(it => it.by_seller, seller) > 0
+}
 
 pub spec fn State.sells(self, product: Str, seller: Str) -> Bool {
   @offers.row((product, seller)) is not none
@@ -152,10 +168,34 @@ pub State is saved_state.Stored {
 
   fn rules(before: State, after: State, edit tx: Tx) {
     // A new table won't compile until it's listed here.
-    State { products, offers, sales, revisions } = after
+    State { products, approvals, offers, sales, revisions } = after
 
     by_moderator = products.all_changes(before.products, (_, _, _) => tx.role >= moderator_role)
     tx.guard_rule("only a moderator changes the catalog", by_moderator)
+
+    for_good = approvals.all_changes(before.approvals, (_, was, _) => {
+      was is none and tx.role >= moderator_role
+    })
+
+    tx.guard_rule("only a moderator approves a seller, and for good", for_good)
+
+    by_approved = offers.all_changes(
+      before.offers,
+      ((_, seller), _, _) => before.is_approved(seller),
+    )
+      and revisions.all_changes(
+        before.revisions,
+        ((_, seller, _), _, _) => before.is_approved(seller),
+      )
+      and sales.all_new_values(
+        before.sales,
+        sale => sale.seller,
+        seller => before.is_approved(seller),
+      )
+
+    kept_approved =
+      tx.keeps_rule("only an approved seller posts terms or puts up a banner", by_approved)
+    proved require kept_approved
 
     own_offers = offers.all_changes(before.offers, ((_, seller), was, _) => {
       was is none and seller == tx.user_id

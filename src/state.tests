@@ -18,9 +18,11 @@ fn sale(starts_at: Moment, ends_at: Moment, percent_off: amounts.Percent = 50) -
   }
 }
 
-// Whether the rules let `user_id` make this edit to a State in which Ann has water on sale.
+// Whether the rules let `user_id` make this edit to a State in which Ann has water on sale, from
+// before there were approvals, and Bo is approved.
 fn is_allowed(user_id: Str, make_edit: fn(edit State), role: Int = 0) -> Bool {
   var before = State {}
+  before.approvals.insert("bo", Approval {})
   before.offers.insert(("water", "ann"), Offer { seller_name: "Ann" })
   before.revisions.insert(("water", "ann", posted), terms())
   before.revisions.insert(("water", "ann", now + 1ms), terms())  // A burst of posts runs ahead.
@@ -35,6 +37,27 @@ test "only a moderator changes the catalog" {
   tea = Product { name: "Tea", unit: "bag" }
   expect is_allowed("mod", state => state.products.insert("tea", tea), role: moderator_role)
   expect not is_allowed("ann", state => state.products.insert("tea", tea))
+}
+
+test "only a moderator approves a seller, and for good" {
+  expect is_allowed(
+    "mod",
+    state => state.approvals.insert("eve", Approval {}),
+    role: moderator_role,
+  )
+  expect not is_allowed("eve", state => state.approvals.insert("eve", Approval {}))
+  expect not is_allowed("mod", state => state.approvals.remove("bo"), role: moderator_role)
+}
+
+test "only an approved seller posts terms or puts up a banner, whatever their role" {
+  (seller, is_approved) = each(("ann", true), ("bo", true), ("eve", false))
+  role = each(0, moderator_role)
+  (offer, banner) = (Offer { seller_name: seller }, Sale { ..sale(now, now + 1h), seller })
+  expect is_allowed(seller, state => state.offers.insert(("tea", seller), offer), role)
+    == is_approved
+  expect is_allowed(seller, state => state.revisions.insert(("tea", seller, now), terms()), role)
+    == is_approved
+  expect is_allowed(seller, state => state.sales.insert("new", banner), role) == is_approved
 }
 
 test "a seller can only add offers, and only their own" {
