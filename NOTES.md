@@ -15,10 +15,6 @@ SPEC.md is a brief, so these were decided here. The owner may want other answers
   that's over 15 days old is the usual by then.
 - **Is every pack in a sale checked for flags?** No, only two (below), as each takes a pass over the
   history. A size that's neither the banner's nor in stock for over half of the sale can escape.
-- **Who may sell?** Anyone who signs up. Nobody can correct or remove a price once it's posted, so a
-  mistyped or dishonest one stays in the history, and can be the historic low however briefly it stood.
-  A new account starts a new history, may have a name that looks like another's, and has its own quota,
-  so strangers can fill the server (README.md, Size). Moderators could approve sellers instead.
 - **Are 500 changes a day enough?** Changes of stock count. A seller who posts one for each order can run
   out, and then their old price stays on show, unless they sell the offer out.
 - **What if the machine's clock is set back?** Times are the clock's, so until it catches up, a history
@@ -36,8 +32,15 @@ SPEC.md is a brief, so these were decided here. The owner may want other answers
    could usually have paid before.
 6. Nobody can rewrite or backdate a history or a banner, or post in another seller's name.
 7. Only moderators see who has been flagged.
+8. Only an approved seller can add to a history or put up a banner.
 
 ## Other rules
+- Approval is permanent, and a moderator needs it to sell too. Whoever had an offer before there were
+  approvals counts as approved. Anyone else gets 403 `not_approved`, before any 404.
+- An approval matches a name as a login does, in any case. A name that looks like an email address isn't
+  confirmed to be its holder's.
+- Nobody can correct or remove a price once it's posted, so a mistyped or dishonest one stays in the
+  history, and can be the historic low however briefly it stood.
 - A seller has one offer of a product, with one pack size at a time. To withdraw it, they set its stock
   to 0. Accounts and products can't be renamed or deleted, and a seller's account name is public.
 - A change applies from when it arrives, and at least a millisecond after the offer's last one. Posting

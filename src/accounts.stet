@@ -1,5 +1,5 @@
-// Signing up and logging in. Every member may sell, and shoppers need no account. There's no route
-// to delete or rename an account, since either would let a seller shed their history.
+// Signing up and logging in. Anyone may join, and shoppers need no account. There's no route to
+// delete or rename an account, since either would let a seller shed their history.
 import server/http { Anyone, NoLimit, Request, Response, SignedIn }
 import server/members
 import server/verbs { Verbs }

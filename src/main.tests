@@ -13,13 +13,24 @@ fn with_server(scene: fn()) {
   scenarios.run(main, settings: ["MODERATOR_NAME=mod", "MODERATOR_PASSWORD=mod password"], scene)
 }
 
-fn sign_up(name: Str) -> TestClient {
+fn join(name: Str) -> TestClient {
   as_user(name).with_login(anonymous().post("/join", "name={name}&password={name}+password", :form))
 }
 
 fn log_in(name: Str) -> TestClient {
   as_user(name)
     .with_login(anonymous().post("/login", "name={name}&password={name}+password", :form))
+}
+
+fn approve(moderator: TestClient, name: Str) -> Reply {
+  moderator.post("/approvals", json.object().put("name", name).finish())
+}
+
+// Returns a new seller, who has been approved.
+fn sign_up(name: Str) -> TestClient {
+  seller = join(name)
+  expect approve(log_in("mod"), name).status() == 200
+  seller
 }
 
 // Returns the new product's path.
@@ -61,10 +72,6 @@ fn change(seller: TestClient, product: Str, patch: Str) {
   expect seller.patch("{product}/offer", patch).status() == 200
 }
 
-fn approve(moderator: TestClient, name: Str) -> Reply {
-  moderator.post("/approvals", json.object().put("name", name).finish())
-}
-
 fn is_not_approved(reply: Reply) -> Bool {
   reply.status() == 403 and reply.text_at("error") == "not_approved"
 }
@@ -73,7 +80,7 @@ const bargain = `{"price":100,"pack_size":1,"stock":1,"shipping":{"fee":0}}`
 
 test "a stranger can't sell until a moderator approves them" {
   with_server(() => {
-    (product, eve, moderator) = (add_product(), sign_up("eve"), log_in("mod"))
+    (product, eve, moderator) = (add_product(), join("eve"), log_in("mod"))
     expect is_not_approved(eve.put("{product}/offer", bargain))
     expect anonymous().get("{product}/offers").int_at("count") == 0
 
@@ -90,6 +97,53 @@ test "a stranger can't sell until a moderator approves them" {
     start([])
     expect eve.put("{product}/offer", bargain).status() == 200
     expect anonymous().get("{product}/offers").json_at("lowest.seller") == first.body
+  })
+}
+
+test "until then, nothing that they post is saved, even if they're a moderator" {
+  with_server(() => {
+    (product, _) = (add_product(), sign_up("ann"))
+    (name, stranger) = each(("eve", join("eve")), ("mod", log_in("mod")))
+    for path in [product, "/products/nothing"] {
+      expect is_not_approved(stranger.put("{path}/offer", bargain))
+      expect is_not_approved(stranger.patch("{path}/offer", `{"price":100}`))
+      expect is_not_approved(announce(stranger, path, 10))
+    }
+
+    for table in ["offers", "revisions", "sales"] { expect stored_rows(table).is_empty() }
+    expect approve(log_in("mod"), name).status() == 200
+    post_offer(stranger, product, 100)
+    change(stranger, product, `{"price":90}`)
+    expect announce(stranger, product, 10).status() == 201
+  })
+}
+
+fn login(name: Str) -> Text {
+  json.object().put("name", name).put("password", "a long password").finish()
+}
+
+test "an approval finds the account that logs in by that name, however it's typed" {
+  with_server(() => {
+    // The last is typed as separate letters, as a Mac may send it.
+    (name, typed) = each(
+      ("Ann", "aNN"),
+      ("ann", " ann "),
+      ("ann@example.com", "ann@example.com"),
+      ("한", "\u{1112}\u{1161}\u{11AB}"),
+    )
+
+    id = anonymous().post("/join", login(name)).text_at("id")
+    expect anonymous().post("/login", login(typed)).text_at("id") == id
+    approved = approve(log_in("mod"), typed)
+    expect approved.text_at("id") == id and approved.text_at("name") == name
+  })
+}
+
+test "approvals that arrive together are saved once" {
+  with_server(() => {
+    (_, moderator) = (join("eve"), log_in("mod"))
+    statuses = simulate(only: [], () => tasks.map_index(2, _ => approve(moderator, "eve").status()))
+    expect statuses == [200, 200] and stored_rows("approvals").size == 1
   })
 }
 
@@ -604,7 +658,7 @@ fn set_up_seller(name: Str) -> Customer {
   Customer {
     people: [seller],
     staff: [log_in("mod")],
-    staff_only: ["POST /products", "GET /flags"],
+    staff_only: ["POST /products", "POST /approvals", "GET /flags"],
     leavers: [(spare, spare.new_request("POST", "/logout", ""))],
   }
 }

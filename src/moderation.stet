@@ -1,20 +1,33 @@
-// The route by which moderators find sellers who rigged a sale.
+// The routes by which moderators approve sellers, and find those who rigged a sale.
+import error
 import json { Json }
-import server/http { Request, Staff }
+import server/http { Request, Response, Staff }
 import server/verbs { Verbs }
 import ./amounts { Count }
 import ./flags { Raise, Shift }
 import ./packs
 import ./pricing { Order }
-import ./state { database, Sale, State }
+import ./state { Approval, database, Sale, State }
 import ./timeline { Revision, Span }
 import ./verdicts { Banner }
-import ./views { PageSize, SaleView }
+import ./views { PageSize, SaleView, SellerView }
 
 pub fn add_routes(edit router: http.Router<Text>) {
   claim before http.Router.adds(_, route, _) { route.entry is :staff }
 
+  router.write("POST /approvals", approve)
   router.with(views.long_read, group => group.read("GET /flags", list))
+}
+
+data NewApproval is Json { name: Text }
+
+fn approve(caller: Staff<Text>, request: Request, new: NewApproval) -> Response {
+  database.write(request, caller, (state, tx) => {
+    // A name with an @ in it is only a login here, and `by_name` would wait for it to be confirmed.
+    member = error.found(tx.members.any_by_name(new.name))
+    if not state.is_approved(member.id) { state.approvals.insert(member.id, Approval {}) }
+    http.json_of(200, SellerView { id: member.id, name: member.name })
+  })
 }
 
 // A page stops after it has read about this many rows, even if it has found nothing yet.

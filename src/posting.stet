@@ -29,6 +29,7 @@ fn show(caller: SignedIn<Text>, product: Str) -> OfferView {
 
 fn put(caller: SignedIn<Text>, request: Request, product: Str, terms: Terms) -> Response {
   database.write(request, caller, (state, tx) => {
+    state.check_approved(tx.user_id)
     if not state.products.has(product) { fail error.not_found() }
     if not state.offers.has((product, tx.user_id)) {
       seller = tx.members.get(tx.user_id) else panic("a signed-in caller is a member")
@@ -46,6 +47,8 @@ fn patch(
   changes: http.Patch<Terms>,
 ) -> Response {
   database.write(request, caller, (state, tx) => {
+    state.check_approved(tx.user_id)
+
     // allow(mass-assignment): Terms holds only what a seller chooses.
     terms = changes.applied_to(error.found(state.latest(product, tx.user_id)).terms)
     http.json_of(200, view(revise(edit state, edit tx, product, terms)))

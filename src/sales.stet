@@ -27,6 +27,7 @@ data NewSale is Json { percent_off: Percent, ends_at: Moment }
 
 fn announce(caller: SignedIn<Text>, request: Request, product: Str, new: NewSale) -> Response {
   database.write(request, caller, (state, tx) => {
+    state.check_approved(tx.user_id)
     pack_size = error.found(state.latest(product, tx.user_id)).terms.pack_size
     if not (tx.now < new.ends_at <= tx.now + longest_sale) {
       fail error.with_field(

@@ -1,6 +1,7 @@
 // The stored data, and the rules that every change to it follows. All of it is public to read.
 part proofs/state
 
+import error
 import server/saved_state { Tx }
 import server/store
 import ./pricing { Terms }
@@ -63,6 +64,15 @@ pub State is store.Tables
 // An offer needs an approval, so a seller who has one without it was selling before there were any.
 pub fn State.is_approved(self, seller: Str) -> Bool {
   @approvals.has(seller) or @offers.count_by(it => it.by_seller, seller) > 0
+}
+
+pub fn State.check_approved(self, seller: Str) {
+  if not @is_approved(seller) {
+    fail error.forbidden(
+      "A moderator has to approve you before you can sell.",
+      code: "not_approved",
+    )
+  }
 }
 
 pub spec fn State.sells(self, product: Str, seller: Str) -> Bool {

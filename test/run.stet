@@ -54,6 +54,13 @@ fn signed_in(url: Url, path: Url, name: Str) -> web.Client {
   api
 }
 
+// Joins, and is approved to sell.
+fn new_seller(url: Url, moderator: web.Client, name: Str) -> web.Client {
+  seller = signed_in(url, "/join", name)
+  _ = moderator.post_json<Created>("/approvals", json.object().put("name", name).finish())
+  seller
+}
+
 fn perk(number: Int) -> Text { number.zero_pad(64) }
 
 // Each coupon needs a perk of its own. The best three take 19, 20 and 18 won off.
@@ -68,8 +75,8 @@ fn largest_terms(price: Int) -> Terms {
 }
 
 // Raises the price by steps to the largest, less `number` won, and then announces a sale.
-fn sell(url: Url, product: Str, number: Int) {
-  seller = signed_in(url, "/join", "seller{number}")
+fn sell(url: Url, moderator: web.Client, product: Str, number: Int) {
+  seller = new_seller(url, moderator, "seller{number}")
   for step in reverse 0..daily_changes {
     body = json.encode(largest_terms(largest - number - step * 1_000_000))
     _ = seller.request("/products/{product}/offer", web.Request {
@@ -96,7 +103,7 @@ fn status_of(seller: web.Client, method: Literal, product: Str, body: Str) -> u1
 fn sell_out_when_full(url: Url, product: Str) {
   moderator = signed_in(url, "/login", "mod")
   cheapest = signed_in(url, "/login", "seller{sellers - 1}")
-  rival = signed_in(url, "/join", "rival")
+  rival = new_seller(url, moderator, "rival")
   var other = "", posts = 0
   loop {
     if posts % daily_changes == 0 {
@@ -121,7 +128,7 @@ fn main() {
   var server = start()
   api = signed_in(url, "/login", "mod")
   product = api.post_json<Created>("/products", `{"name":"Water","unit":"bottle"}`).id
-  _ = tasks.map_index(sellers, number => sell(url, product, number))
+  _ = tasks.map_index(sellers, number => sell(url, api, product, number))
 
   _ = exec.stop(server, :kill, 0s)
   server = start()
