@@ -6,10 +6,8 @@ import json { Json }
 import settings
 import tasks
 import web
+import ./harness { Created, check, new_seller, signed_in, start, status_of }
 
-data Login is Json { name: Text, password: Text }
-data Session is Json { token: Text }
-data Created is Json { id: Text }
 data Off { won: Int }
 data Coupon { code: Text, kind: Text, off: Off, stacks: Bool, requires: Text }
 data Shipping { fee: Int, packs_per_parcel: Int }
@@ -25,41 +23,6 @@ data Terms is Json {
 const sellers = 8
 const daily_changes = 500
 const largest = 1_000_000_000
-
-// Starts the server, and waits until it says that it's ready.
-fn start(memory: Setting = "4G") -> exec.Child {
-  program = settings.program("PROGRAM") else panic("PROGRAM isn't set")
-  options = exec.Start {
-    output: :pipe,
-    error: :inherit,
-    settings: [
-      exec.EnvVar { name: "MODERATOR_NAME", value: "mod" },
-      exec.EnvVar { name: "MODERATOR_PASSWORD", value: "mod password" },
-      exec.EnvVar { name: "STET_MEMORY", value: memory },
-    ],
-    overrides: exec.any_environment(),
-  }
-
-  :started(server) = exec.start(program, options) else panic("the server didn't start")
-  if Exec.stream(server, :output)?.next() is none { panic("the server didn't start") }
-  server
-}
-
-// `path` is /join or /login.
-fn signed_in(url: Url, path: Url, name: Str) -> web.Client {
-  var api = web.Client { site: web.site(url) }
-  login = Login { name, password: "{name} password" }
-  token = api.post_json<Session>(path, json.encode(login)).token
-  api.auth = web.bearer_from_secret(copy token, url)
-  api
-}
-
-// Joins, and is approved to sell.
-fn new_seller(url: Url, moderator: web.Client, name: Str) -> web.Client {
-  seller = signed_in(url, "/join", name)
-  _ = moderator.post_json<Created>("/approvals", json.object().put("name", name).finish())
-  seller
-}
 
 fn perk(number: Int) -> Text { number.zero_pad(64) }
 
@@ -87,16 +50,6 @@ fn sell(url: Url, moderator: web.Client, product: Str, number: Int) {
 
   sale = json.object().put("percent_off", 50).put("ends_at", Clock.now() + 1h).finish()
   _ = seller.post_json<Created>("/products/{product}/sales", sale)
-}
-
-fn check(what: Literal, holds: Bool) {
-  if not holds { panic("wrong: {what}") }
-}
-
-fn status_of(seller: web.Client, method: Literal, product: Str, body: Str) -> u16 {
-  sent = seller.send("/products/{product}/offer", web.Request { method, body: :json(body) })
-  :response(response) = sent else panic("the server didn't respond")
-  response.status
 }
 
 // A rival posts until there's no room. The cheapest seller of the product then sells out.
