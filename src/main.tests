@@ -351,9 +351,14 @@ test "a seller's usual price goes by time in stock over 30 days, and not by post
   })
 }
 
-// The sale ends on 1 May 2027, which is 61 days after a scene starts.
-fn announce(seller: TestClient, product: Str, percent_off: Int) -> Reply {
-  body = json.object().put("percent_off", percent_off).put("ends_at", "2027-05-01T09:00:00Z")
+// By default the sale ends on 1 May 2027, which is 61 days after a scene starts.
+fn announce(
+  seller: TestClient,
+  product: Str,
+  percent_off: Int,
+  ends_on: Str = "2027-05-01",
+) -> Reply {
+  body = json.object().put("percent_off", percent_off).put("ends_at", "{ends_on}T09:00:00Z")
   seller.post("{product}/sales", body.finish())
 }
 
@@ -493,6 +498,32 @@ test "a verdict goes by all of the 30 days before the sale, and no more" {
     found = anonymous().get("{product}/sales")
     expect found.text_at("sales.0.verdict") == "real" and found.int_at("sales.0.usual") == 20_000
     expect found.text_at("sales.1.verdict") == "unproven"
+  })
+}
+
+test "a verdict goes by the lower of the usual prices of 30 and 60 days" {
+  with_server(() => {
+    // Ann charges the first price for 60 days, the second for `days`, and the third in the sale.
+    (prices, days, expected) = each(
+      ([10_000, 20_000, 10_000], 16, ("fake", 10_000, 0)),
+      ([10_000, 20_000, 10_000], 31, ("real", 20_000, 50)),
+      ([20_000, 10_000, 9_000], 16, ("overstated", 10_000, 10)),
+    )
+
+    product = add_product()
+    post_offer(sign_up("ann"), product, prices[0])
+    move_clock(day * 60)
+    post_offer(log_in("ann"), product, prices[1])
+    move_clock(day * days)
+    ann = log_in("ann")
+    post_offer(ann, product, prices[2])
+    sale = "/sales/{announce(ann, product, 50, ends_on: "2027-07-01").text_at("id")}"
+
+    move_clock(each(0s, day * 365))
+    found = anonymous().get(sale)
+    expect (found.text_at("verdict"), found.int_at("usual"), found.int_at("percent_saved"))
+      == expected
+    expect log_in("mod").get("/flags").int_at("flags.size") == 0
   })
 }
 
