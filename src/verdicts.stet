@@ -76,6 +76,8 @@ fn cost_in_full(bill: Bill, full: Units) -> Total {
 
 pub spec fn month_before(at: Moment) -> Span { Span { from: at - 30 * 24h, to: at } }
 
+spec fn two_months_before(at: Moment) -> Span { Span { from: at - 60 * 24h, to: at } }
+
 spec fn units_at(revisions: [Revision], order: Order, at: Moment) -> Int? {
   timeline.bill_at(revisions, order, at)?.units
 }
@@ -251,6 +253,19 @@ pub fn judge(revisions: [Revision], order: Order, banner: Banner, present: Prese
   claim if result.bill is some(bill) and result.usual is some(before) {
     (result.verdict == :real) == saves(before, bill.total(), banner.percent_off)
       and (result.verdict == :fake) == (bill.total() >= before)
+  }
+
+  // A shopper who's told that it's real saves that much on the medians of both 30 and 60 days.
+  claim every before: Int {
+    every span: Span {
+      if result.verdict == :real
+          and result.bill is some(bill)
+          and (span == month_before(banner.starts_at)
+            or span == two_months_before(banner.starts_at))
+          and usual.was_usual(span, at => worth_at(revisions, order, bill.units, at), before) {
+        saves(before, bill.total(), banner.percent_off)
+      }
+    }
   }
 
   month = usual.window_before(banner.starts_at)

@@ -104,3 +104,31 @@ test "a finished sale gets the best verdict that it had for half of its days in 
   expect verdict(posts, claimed, quantity, today: 200)
     == (best_first.get((best_first.size - 1) / 2) else :unavailable)
 }
+
+// The lower median of the days that had stock.
+fn median_day(prices: [Int?]) -> Int? {
+  in_stock = prices.filter_map(price => price).sorted()
+  in_stock.get((in_stock.size - 1) / 2)
+}
+
+type Days = Int where 1 <= it <= 25
+
+test "the usual price is the lower of the median days of the last 30 and the last 60" (
+  stretches: [(Few?, Days); 6],
+) {
+  var daily = List<Int?>()
+  for (drawn, days) in stretches { daily.grow_by(days, drawn.map(price => 1_000 * price)) }
+
+  var posts = List<(Int, Terms)>()
+  for i, price in daily {
+    posts.push((100 - daily.size + i, if price is some(won) { offer(won) } else { sold_out(1) }))
+  }
+
+  present = Present { at: stories.day(100), terms: Frozen.of(offer(500)) }
+  found = judge(stories.revisions(posts), Order { quantity: 1 }, stories.banner(50), present).usual
+  if daily.last_items(30).count(price => price is not none) < 7 {
+    expect found is none
+  } else {
+    expect found == [30, 60].filter_map(days => median_day(daily.last_items(days))).min()
+  }
+}
