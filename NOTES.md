@@ -2,9 +2,6 @@
 
 ## Open questions
 SPEC.md is a brief, so these were decided here. The owner may want other answers.
-- **What is "usual"?** The median delivered price of the 30 days before a sale, by time in stock. So
-  a price that a seller holds for more than half of that time becomes the usual one. Doubling a price 16
-  days ahead earns a "real" 50% off and no flag. Other sellers' prices could count too.
 - **What is "just before a sale"?** The 14 days before it, and a raise is 5% or more.
 - **Is dearer shipping or a withdrawn coupon a raise?** No, only the label counts. A sale that just takes
   such a rise back is called fake, but isn't flagged. The delivered price could be watched as well.
@@ -28,8 +25,8 @@ SPEC.md is a brief, so these were decided here. The owner may want other answers
 2. A price never counts on a coupon that I couldn't use, or on two that don't combine.
 3. The lowest offer is really the lowest, and an offer that was out of stock never sets a low.
 4. A seller's usual price depends on how long each price lasted, however often it was posted.
-5. A discount is never called real unless I'd save that much, to the nearest percent, on what I
-   could usually have paid before.
+5. A discount is never called real unless I'd save that much, to the nearest percent, on the median
+   prices of both the 30 and the 60 days before the sale.
 6. Nobody can rewrite or backdate a history or a banner, or post in another seller's name.
 7. Only moderators see who has been flagged.
 8. Only an approved seller can add to a history or put up a banner.
@@ -58,7 +55,8 @@ SPEC.md is a brief, so these were decided here. The owner may want other answers
   and then of its median size while in stock. Flags are looked for in the pack that the banner went up
   over, and then in one of the median size so far. The banner's stands in if there was never any stock.
 - A running sale is judged by its price now, and a finished one by its own median price while in stock.
-  For that median, a bill with fewer units than the order usually brought is scaled up to as many.
+  For that median, a bill with fewer units than the order usually brought in the 30 days before the
+  sale is scaled up to as many.
 - If an earlier price bought more units than the sale does, a verdict counts only their share of it.
 - A raise is measured on the label's price per unit, whatever the coupons and the stock. It's held
   against the usual label price before the first rise or before the sale, whichever is lower, and a

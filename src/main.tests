@@ -477,10 +477,10 @@ test "moderators alone see who rigged a sale, even once it's over" {
   })
 }
 
-test "a verdict goes by all of the 30 days before the sale, and no more" {
+test "a verdict's week in stock is counted over all of the 30 days before the sale, and no more" {
   with_server(() => {
     (product, ann, bo) = (add_product(), sign_up("ann"), sign_up("bo"))
-    for seller in [ann, bo] { post_offer(seller, product, 10_000) }
+    for seller in [ann, bo] { post_offer(seller, product, 30_000) }
     move_clock(day * 10)  // The 30 days start here, and only Ann has stock for their first 2 hours.
     change(bo, product, `{"stock":0}`)
     move_clock(2h)

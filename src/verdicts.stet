@@ -22,6 +22,9 @@ pub type Verdict =
 // A usual price needs this much time in stock behind it.
 const least_history = 168h  // 7 days
 
+// A verdict also takes the median of this long, so that a price can't be made usual in 16 days.
+const long_window = 1_440h  // 60 days
+
 // The moment of a verdict, and the seller's latest terms. Those are the ones on offer even if their
 // time is still to come, as it is after a burst of posts, or if the clock was set back.
 pub data Present { at: Moment, terms: Frozen<Terms> }
@@ -76,7 +79,7 @@ fn cost_in_full(bill: Bill, full: Units) -> Total {
 
 pub spec fn month_before(at: Moment) -> Span { Span { from: at - 30 * 24h, to: at } }
 
-spec fn two_months_before(at: Moment) -> Span { Span { from: at - 60 * 24h, to: at } }
+pub spec fn two_months_before(at: Moment) -> Span { Span { from: at - 60 * 24h, to: at } }
 
 spec fn units_at(revisions: [Revision], order: Order, at: Moment) -> Int? {
   timeline.bill_at(revisions, order, at)?.units
@@ -138,18 +141,33 @@ spec fn is_usual_bill(
   }
 }
 
-// It's the usual price of the month, or none if that had under 7 days in stock.
+// It's the median price of the 30 days before `start`, or that of the 60.
+spec fn is_median(
+  price: Int,
+  revisions: [Revision],
+  order: Order,
+  units: Units,
+  start: Moment,
+) -> Bool {
+  usual.was_usual(month_before(start), at => worth_at(revisions, order, units, at), price)
+    or usual.was_usual(two_months_before(start), at => worth_at(revisions, order, units, at), price)
+}
+
+// It's the lower of those medians, or none if the 30 days had under 7 in stock.
 spec fn is_usual_price(
   found: Total?,
   revisions: [Revision],
   order: Order,
   units: Units,
-  month: Span,
+  start: Moment,
 ) -> Bool {
-  in_stock = usual.time_priced(month, at => worth_at(revisions, order, units, at))
+  in_stock = usual.time_priced(month_before(start), at => worth_at(revisions, order, units, at))
   before = found else return in_stock < 7 * 86_400_000_000
   in_stock >= 7 * 86_400_000_000
-    and usual.was_usual(month, at => worth_at(revisions, order, units, at), before)
+    and is_median(before, revisions, order, units, start)
+    and every other: Int {
+      if is_median(other, revisions, order, units, start) { before <= other }
+    }
 }
 
 spec fn is_sale_bill(
@@ -172,9 +190,9 @@ spec fn is_sale_bill(
   }
 }
 
-spec fn verdict_for(bill: Bill?, usual_price: Total?, percent_off: Percent) -> Verdict {
+spec fn verdict_for(bill: Bill?, usual_total: Total?, percent_off: Percent) -> Verdict {
   paid = bill?.total() else return :unavailable
-  before = usual_price else return :unproven
+  before = usual_total else return :unproven
   if saves(before, paid, percent_off) { :real } else if paid < before { :overstated } else { :fake }
 }
 
@@ -188,7 +206,7 @@ pub spec fn is_fair(
   is_sale_bill(judged.bill, revisions, order, banner, present)
     and judged.verdict == verdict_for(judged.bill, judged.usual, banner.percent_off)
     and if judged.bill is some(bill) {
-      is_usual_price(judged.usual, revisions, order, bill.units, month_before(banner.starts_at))
+      is_usual_price(judged.usual, revisions, order, bill.units, banner.starts_at)
     } else {
       judged.usual is none
     }
@@ -208,6 +226,37 @@ fn earlier_prices(
   lasted = usual.spells(periods, month, bill => share_for(units, bill.total(), bill.units))
   proof usual.add_periods(lasted, periods, month, at => worth_at(revisions, order, units, at))
   lasted
+}
+
+// `periods` are those of the 30 days before `start`.
+fn usual_price(
+  periods: [Period],
+  revisions: [Revision],
+  order: Order,
+  start: Moment,
+  units: Units,
+) -> Total? {
+  proved require timeline.is_in_order(revisions)
+  proved require timeline.are_periods(periods, revisions, order, month_before(start))
+  claim is_usual_price(result, revisions, order, units, start)
+
+  month = usual.window_before(start)
+  recent = earlier_prices(periods, revisions, order, month, units)
+  if recent.sum(spell => spell.micros) < least_history.micros() { return none }
+
+  rest = Span { from: start - long_window, to: month.from }
+  older = earlier_prices(timeline.periods(revisions, order, rest), revisions, order, rest, units)
+  proof usual.add_spans(older, recent, rest, month, at => worth_at(revisions, order, units, at))
+  both = older + recent
+  proof usual.median_by_time(recent, month, at => worth_at(revisions, order, units, at))
+  proof usual.median_by_time(
+    both,
+    two_months_before(start),
+    at => worth_at(revisions, order, units, at),
+  )
+  of_month = usual.median(recent) else panic("a week of history has a price")
+  of_both = usual.median(both) else panic("a week of history has a price")
+  min(of_month, of_both)
 }
 
 fn usual_units(periods: [Period], revisions: [Revision], order: Order, span: Span) -> Units {
@@ -241,9 +290,9 @@ fn usual_bill(revisions: [Revision], order: Order, full: Units, span: Span) -> B
   period.bill
 }
 
-// The sale and the 30 days before it.
+// The sale and the 60 days before it.
 pub fn needed_span(banner: Banner) -> Span {
-  Span { from: banner.starts_at - usual.window, to: banner.ends_at }
+  Span { from: banner.starts_at - long_window, to: banner.ends_at }
 }
 
 // `revisions` have to cover `needed_span`.
@@ -257,14 +306,10 @@ pub fn judge(revisions: [Revision], order: Order, banner: Banner, present: Prese
 
   // A shopper who's told that it's real saves that much on the medians of both 30 and 60 days.
   claim every before: Int {
-    every span: Span {
-      if result.verdict == :real
-          and result.bill is some(bill)
-          and (span == month_before(banner.starts_at)
-            or span == two_months_before(banner.starts_at))
-          and usual.was_usual(span, at => worth_at(revisions, order, bill.units, at), before) {
-        saves(before, bill.total(), banner.percent_off)
-      }
+    if result.verdict == :real
+        and result.bill is some(bill)
+        and is_median(before, revisions, order, bill.units, banner.starts_at) {
+      saves(before, bill.total(), banner.percent_off)
     }
   }
 
@@ -277,12 +322,8 @@ pub fn judge(revisions: [Revision], order: Order, banner: Banner, present: Prese
   }
 
   bill = sale_bill else return Judgement { verdict: :unavailable }
-  earlier = earlier_prices(periods, revisions, order, month, bill.units)
-  if earlier.sum(spell => spell.micros) < least_history.micros() {
-    return Judgement { verdict: :unproven, bill }
-  }
-
-  before = usual.median(earlier) else panic("a week of history has a price")
+  before = usual_price(periods, revisions, order, banner.starts_at, bill.units)
+    else return Judgement { verdict: :unproven, bill }
   Judgement { verdict: grade(before, bill.total(), banner.percent_off), bill, usual: before }
 }
 
@@ -296,7 +337,7 @@ pub proof fn same_bills_same_verdict(
   now_b: Present,
 ) {
   require timeline.is_in_order(a) and timeline.is_in_order(b)
-  require timeline.bill_alike(a, b, order, month_before(banner.starts_at))
+  require timeline.bill_alike(a, b, order, two_months_before(banner.starts_at))
   require timeline.bill_alike(a, b, order, banner.span())
   require now_a.at == now_b.at
     and pricing.quote(now_a.terms, order, now_a.at) == pricing.quote(now_b.terms, order, now_b.at)
@@ -308,14 +349,6 @@ pub proof fn same_bills_same_verdict(
   }
 
   if of_a.bill is some(bill) {
-    same_usual_price(
-      of_a.usual,
-      of_b.usual,
-      a,
-      b,
-      order,
-      bill.units,
-      month_before(banner.starts_at),
-    )
+    same_usual_price(of_a.usual, of_b.usual, a, b, order, bill.units, banner.starts_at)
   }
 }

@@ -28,9 +28,14 @@ test "nor is one that nobody could buy at" {
   expect verdict([(0, offer(10_000)), (78, sold_out(20_000)), (100, offer(10_000))], 50) == :fake
 }
 
-test "nor is one from more than 30 days before" {
+test "nor is a dearer one from more than 30 days before" {
   expect verdict([(0, offer(20_000)), (85, offer(10_000))], 50) == :fake
   expect verdict([(0, offer(20_000)), (86, offer(10_000))], 50) == :real
+}
+
+test "a raised price becomes the usual one only once it's been held for over 30 days" {
+  expect verdict([(0, offer(10_000)), (70, offer(20_000)), (100, offer(10_000))], 50) == :fake
+  expect verdict([(0, offer(10_000)), (69, offer(20_000)), (100, offer(10_000))], 50) == :real
 }
 
 test "shipping and coupons count on both sides" {

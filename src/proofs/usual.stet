@@ -93,6 +93,38 @@ pub proof fn add_periods(
   }
 }
 
+// Spells that account for two spans, one after the other, account for the whole.
+pub proof fn add_spans(
+  earlier: [Spell],
+  later: [Spell],
+  first: Span,
+  second: Span,
+  price_at: fn(Moment) -> Int?,
+) {
+  require first.from <= first.to and first.to == second.from and second.from <= second.to
+  require account_for(earlier, first, price_at) and account_for(later, second, price_at)
+  claim account_for(earlier + later, Span { from: first.from, to: second.to }, price_at)
+
+  time_adds_up(first, second, price_at, none)
+  prove every limit: Int {
+    time_at_or_under(earlier + later, limit)
+      == time_within(Span { from: first.from, to: second.to }, price_at, limit)
+  } by {
+    time_adds_up(first, second, price_at, limit)
+  }
+}
+
+proof fn time_adds_up(first: Span, second: Span, price_at: fn(Moment) -> Int?, limit: Int?) {
+  require first.from <= first.to and first.to == second.from and second.from <= second.to
+  decreases length(second)
+  claim time_within(Span { from: first.from, to: second.to }, price_at, limit)
+    == time_within(first, price_at, limit) + time_within(second, price_at, limit)
+
+  if second.from < second.to {
+    time_adds_up(first, Span { from: second.from, to: second.to - 1us }, price_at, limit)
+  }
+}
+
 // What was usual in a span depends on nothing but the price at each of its moments.
 pub proof fn same_prices(span: Span, a: fn(Moment) -> Int?, b: fn(Moment) -> Int?) {
   require every at: Moment {

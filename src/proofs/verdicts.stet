@@ -85,15 +85,21 @@ proof fn same_usual_price(
   b: [Revision],
   order: Order,
   units: Units,
-  month: Span,
+  start: Moment,
 ) {
-  require timeline.bill_alike(a, b, order, month)
-  require is_usual_price(of_a, a, order, units, month)
-    and is_usual_price(of_b, b, order, units, month)
+  require timeline.bill_alike(a, b, order, two_months_before(start))
+  require is_usual_price(of_a, a, order, units, start)
+    and is_usual_price(of_b, b, order, units, start)
   claim of_a == of_b
 
-  usual.same_prices(month, at => worth_at(a, order, units, at), at => worth_at(b, order, units, at))
-  if of_a is some(x) and of_b is some(y) {
-    usual.only_one_is_usual(month, at => worth_at(a, order, units, at), x, y)
-  }
+  usual.same_prices(
+    month_before(start),
+    at => worth_at(a, order, units, at),
+    at => worth_at(b, order, units, at),
+  )
+  usual.same_prices(
+    two_months_before(start),
+    at => worth_at(a, order, units, at),
+    at => worth_at(b, order, units, at),
+  )
 }
