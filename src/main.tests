@@ -543,6 +543,55 @@ test "a raise is held against all of the 30 days before it" {
   })
 }
 
+test "a fee that's added just before a sale is a raise" {
+  with_server(() => {
+    product = add_product()
+    post_offer(sign_up("ann"), product, 10_000)
+    move_clock(day * 40)
+    ann = log_in("ann")
+    post_offer(ann, product, 10_000, fee: 5_000)
+    move_clock(day * 10)
+    post_offer(ann, product, 10_000)
+    expect anonymous().get("/sales/{announce(ann, product, 30).text_at("id")}").text_at("verdict")
+      == "fake"
+
+    found = log_in("mod").get(each("/flags", "/flags?quantity=10"))
+    expect first_raise(found) == (10_000, 15_000, "true")
+    expect found.json_at("flags.0.shipping_shift") == "null"
+  })
+}
+
+// The usual price, the raised one, and whether they're with shipping.
+fn first_raise(found: Reply) -> (Int, Int, Text)? {
+  if found.int_at("flags.size") == 0 { return none }
+  (
+    found.int_at("flags.0.raise.usual_price"),
+    found.int_at("flags.0.raise.raised_price"),
+    found.json_at("flags.0.raise.with_shipping"),
+  )
+}
+
+test "a raise with shipping needs 5% of the whole, and one of the label comes first" {
+  with_server(() => {
+    (price, fee) = each((10_000, 3_650), (10_000, 3_649), (10_500, 3_650))
+    product = add_product()
+    post_offer(sign_up("ann"), product, 10_000, fee: 3_000)
+    move_clock(day * 40)
+    ann = log_in("ann")
+    post_offer(ann, product, price, fee)
+    move_clock(day * 5)
+    post_offer(ann, product, 10_000, fee: 3_000)
+    expect announce(ann, product, 10).status() == 201
+
+    found = first_raise(log_in("mod").get("/flags"))
+    match (price, fee) {
+      (10_000, 3_650) => expect found == (13_000, 13_650, "true")
+      (10_000, 3_649) => expect found is none
+      else => expect found == (10_000, 10_500, "false")
+    }
+  })
+}
+
 const card_coupon =
   `{"coupons":[{"code":"CARD","kind":"cart","off":{"percent":10},"requires":"card"}]}`
 
