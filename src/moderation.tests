@@ -1,3 +1,6 @@
+import ./amounts { Won }
+import ./coupons { Coupon }
+import ./pricing { Shipping, Terms }
 import ./state { Offer, Sale }
 import ./stories { offer }
 
@@ -51,4 +54,64 @@ test "whatever pack the banner went up over, a sale has the flags of the one tha
   (honest, swapped) = (findings(state, sold, present), findings(state, announced, present))
   expect honest.raise is none or swapped.raise is not none
   expect honest.shipping_shift is none or swapped.shipping_shift is not none
+}
+
+data Drawn {
+  price: Few,
+  pack_size: Few,
+  fee: Few?,
+  packs_per_parcel: Few?,
+  free_from: Few?,
+  is_sold_out: Bool,
+  has_free_shipping_coupon: Bool,
+}
+
+fn Drawn.terms(self) -> Terms {
+  free = Coupon { code: "FREE", kind: :shipping, off: :percent(100) }
+  Terms {
+    price: 1_000 * @price,
+    pack_size: @pack_size,
+    stock: if @is_sold_out { 0 } else { 100 },
+    shipping: Shipping {
+      fee: 500 * (@fee else 0),
+      packs_per_parcel: @packs_per_parcel.map(packs => Count(packs)),
+      free_from: @free_from.map(least => Won(2_000 * least)),
+    },
+    coupons: if @has_free_shipping_coupon { [free] } else { [] },
+  }
+}
+
+// The label price of this many units, and the shipping on a shopper's bill if they're in stock.
+fn Drawn.asked_for(self, units: Count) -> (Int, Int) {
+  bill = pricing.quote(Terms { ..@terms(), stock: 100 }, Order { quantity: units }, stories.day(0))
+    else panic("it's in stock")
+  (1_000 * @price * units / @pack_size, bill.shipping)
+}
+
+test "a raise of 5% is found in either pack, on the label or else with shipping, however that rose" (
+  before: Drawn,
+  raised: Drawn,
+  announced: Few,
+) {
+  // The sale goes back to the first terms, which is a rise too if the others were lower.
+  var state = State {}
+  for revision in stories.revisions([
+    (0, before.terms()),
+    (95, raised.terms()),
+    (100, before.terms()),
+  ]) {
+    state.revisions.insert(("water", "ann", revision.at), revision.terms)
+  }
+
+  sold = if before.is_sold_out { announced } else { before.pack_size }
+  var labels = List<(Int, Int)>(), with_shipping = List<(Int, Int)>()
+  for units in [announced, sold] {
+    (was, now) = (before.asked_for(units), raised.asked_for(units))
+    labels.push((was.0, now.0))
+    with_shipping.push((was.0 + was.1, now.0 + now.1))
+  }
+
+  expected = (labels + with_shipping).filter(((was, now)) => 100 * now >= 105 * was).first()
+  found = findings(state, announced, stories.present_on(105)).raise
+  expect found.map(raise => (raise.usual_price, raise.raised_price)) == expected
 }
