@@ -3,8 +3,6 @@
 ## Open questions
 SPEC.md is a brief, so these were decided here. The owner may want other answers.
 - **What is "just before a sale"?** The 14 days before it, and a raise is 5% or more.
-- **Is dearer shipping or a withdrawn coupon a raise?** No, only the label counts. A sale that just takes
-  such a rise back is called fake, but isn't flagged. The delivered price could be watched as well.
 - **Must a sale have stock for some time?** No. One that sold out after a moment is "real" once it's over.
 - **Is "20% off" true if it's 20% off the goods and the shipping fee stays?** No. A banner is held
   against the whole bill, so that one is overstated, and the verdict gives the true percentage.
@@ -60,7 +58,10 @@ SPEC.md is a brief, so these were decided here. The owner may want other answers
 - If an earlier price bought more units than the sale does, a verdict counts only their share of it.
 - A raise is measured on the label's price per unit, whatever the coupons and the stock. It's held
   against the usual label price before the first rise or before the sale, whichever is lower, and a
-  raise during the sale counts too.
+  raise during the sale counts too. A withdrawn coupon isn't one.
+- If neither pack has such a raise, they're tried again in the same order, on the label price plus the
+  shipping that an order for that pack's units would be charged, before coupons and whatever the stock
+  or the `quantity` that's asked about. So a cut that loses free shipping can be a raise.
 - A shipping shift is any time in a sale when dearer shipping took back at least half of the cut in the
   goods, both after coupons that need no perk. The cut is on all of the units that the order brings.
 - A page of flags may be short or empty and still have a `next`, if it had many rows to read.

@@ -16,121 +16,167 @@ pub fn needed_span(banner: Banner) -> Span {
   Span { from: banner.starts_at - lead_up - usual.window, to: banner.ends_at }
 }
 
-// The price on the label, for a pack of this size. Coupons and stock are left out, since a seller
-// can raise the label behind a coupon, or while sold out, and then advertise against it.
-fn label_price(revision: Revision, pack_size: Count) -> Total {
+// The price on the label for a pack of this size, and if it's asked for, the shipping on an order
+// for that many units. Coupons and stock are left out, since a seller can raise either behind a
+// coupon, or while sold out, and then advertise against it.
+fn label_price(revision: Revision, pack_size: Count, with_shipping: Bool) -> Total {
+  spec added = if with_shipping { pricing.shipping_on(revision.terms, pack_size) } else { 0 }
   claim 0
-    <= revision.terms.price * pack_size - result * revision.terms.pack_size
+    <= revision.terms.price * pack_size - (result - added) * revision.terms.pack_size
     < revision.terms.pack_size
 
-  revision.terms.price * pack_size / revision.terms.pack_size
+  shipping = if with_shipping { revision.terms.shipping_for(pack_size) } else { 0 }
+  revision.terms.price * pack_size / revision.terms.pack_size + shipping
 }
 
-fn usual_label_price(revisions: [Revision], pack_size: Count, at: Moment) -> Total? {
+fn usual_label_price(
+  revisions: [Revision],
+  pack_size: Count,
+  with_shipping: Bool,
+  at: Moment,
+) -> Total? {
   proved require timeline.is_in_order(revisions)
   claim every price: Int {
-    was_usual_label(revisions, pack_size, at, price) == (result == price)
+    was_usual_label(revisions, pack_size, with_shipping, at, price) == (result == price)
   }
 
   var spells = List<usual.Spell>()
-  proof before_first_label(revisions, pack_size, month_before(at))
+  proof before_first_label(revisions, pack_size, with_shipping, month_before(at))
   for index, revision in revisions {
     // The spells account for all of the month before this revision.
     invariant usual.account_for(
       spells,
       timeline.done_before(revisions, index, month_before(at)),
-      moment => label_at(revisions, pack_size, moment),
+      moment => label_at(revisions, pack_size, with_shipping, moment),
     )
 
     span = timeline.span_of(revisions, index, usual.window_before(at))
-    proof next_label(spells, revisions, index, pack_size, month_before(at))
-    spells.push(usual.spell(label_price(revision, pack_size), span) else continue)
+    proof next_label(spells, revisions, index, pack_size, with_shipping, month_before(at))
+    spells.push(usual.spell(label_price(revision, pack_size, with_shipping), span) else continue)
   }
 
   proof usual.median_by_time(
     spells,
     month_before(at),
-    moment => label_at(revisions, pack_size, moment),
+    moment => label_at(revisions, pack_size, with_shipping, moment),
   )
   usual.median(spells)
 }
 
-pub data Raise is Json { at: Moment, usual_price: Int, raised_price: Int }
+// If it's `with_shipping`, both of its prices include shipping.
+pub data Raise is Json { at: Moment, usual_price: Int, raised_price: Int, with_shipping: Bool }
 
 // What a raise is, as the claims know it. This goes by the label at each moment, and not by posts.
 
-spec fn label_at(revisions: [Revision], pack_size: Count, at: Moment) -> Int? {
+spec fn label_at(revisions: [Revision], pack_size: Count, with_shipping: Bool, at: Moment) -> Int? {
   terms = try timeline.terms_at(revisions, at)
   terms.price * pack_size / terms.pack_size
+    + if with_shipping { pricing.shipping_on(terms, pack_size) } else { 0 }
 }
 
-spec fn was_usual_label(revisions: [Revision], pack_size: Count, at: Moment, price: Int) -> Bool {
-  usual.was_usual(month_before(at), moment => label_at(revisions, pack_size, moment), price)
+spec fn was_usual_label(
+  revisions: [Revision],
+  pack_size: Count,
+  with_shipping: Bool,
+  at: Moment,
+  price: Int,
+) -> Bool {
+  usual.was_usual(
+    month_before(at),
+    moment => label_at(revisions, pack_size, with_shipping, moment),
+    price,
+  )
 }
 
 // The price that the label went up to at this moment, if that's in a sale or the 14 days before it.
-spec fn rise_at(revisions: [Revision], banner: Banner, at: Moment) -> Int? {
-  was = try label_at(revisions, banner.pack_size, at - 1us)
-  price = try label_at(revisions, banner.pack_size, at)
+spec fn rise_at(revisions: [Revision], banner: Banner, with_shipping: Bool, at: Moment) -> Int? {
+  was = try label_at(revisions, banner.pack_size, with_shipping, at - 1us)
+  price = try label_at(revisions, banner.pack_size, with_shipping, at)
   if banner.starts_at - 14 * 24h <= at < banner.ends_at and price > was { price } else { none }
 }
 
-spec fn is_first_rise(revisions: [Revision], banner: Banner, first: Moment) -> Bool {
-  rise_at(revisions, banner, first) is not none and every at: Moment {
-    if rise_at(revisions, banner, at) is not none { first <= at }
+spec fn is_first_rise(
+  revisions: [Revision],
+  banner: Banner,
+  with_shipping: Bool,
+  first: Moment,
+) -> Bool {
+  rise_at(revisions, banner, with_shipping, first) is not none and every at: Moment {
+    if rise_at(revisions, banner, with_shipping, at) is not none { first <= at }
   }
 }
 
 // No rise went higher, or as high any earlier.
-spec fn is_peak(revisions: [Revision], banner: Banner, peak: Moment, highest: Int) -> Bool {
-  rise_at(revisions, banner, peak) == highest and every at: Moment {
-    if rise_at(revisions, banner, at) is some(price) {
+spec fn is_peak(
+  revisions: [Revision],
+  banner: Banner,
+  with_shipping: Bool,
+  peak: Moment,
+  highest: Int,
+) -> Bool {
+  rise_at(revisions, banner, with_shipping, peak) == highest and every at: Moment {
+    if rise_at(revisions, banner, with_shipping, at) is some(price) {
       price < highest or (price == highest and peak <= at)
     }
   }
 }
 
 // It's the lower of the usual label prices before the first rise and before the sale.
-spec fn is_baseline(revisions: [Revision], banner: Banner, first: Moment, price: Int) -> Bool {
+spec fn is_baseline(
+  revisions: [Revision],
+  banner: Banner,
+  with_shipping: Bool,
+  first: Moment,
+  price: Int,
+) -> Bool {
   (size, start, early) = (banner.pack_size, banner.starts_at, min(first, banner.starts_at))
-  (was_usual_label(revisions, size, early, price) or was_usual_label(revisions, size, start, price))
+  (was_usual_label(revisions, size, with_shipping, early, price)
+      or was_usual_label(revisions, size, with_shipping, start, price))
     and every other: Int {
-      if was_usual_label(revisions, size, early, other)
-          or was_usual_label(revisions, size, start, other) {
+      if was_usual_label(revisions, size, with_shipping, early, other)
+          or was_usual_label(revisions, size, with_shipping, start, other) {
         price <= other
       }
     }
 }
 
-pub spec fn is_raise(raise: Raise, revisions: [Revision], banner: Banner) -> Bool {
-  is_peak(revisions, banner, raise.at, raise.raised_price)
+pub spec fn is_raise(
+  raise: Raise,
+  revisions: [Revision],
+  banner: Banner,
+  with_shipping: Bool,
+) -> Bool {
+  raise.with_shipping == with_shipping
+    and is_peak(revisions, banner, with_shipping, raise.at, raise.raised_price)
     and 100 * raise.raised_price >= 105 * raise.usual_price
     and any first: Moment {
-      is_first_rise(revisions, banner, first)
-        and is_baseline(revisions, banner, first, raise.usual_price)
+      is_first_rise(revisions, banner, with_shipping, first)
+        and is_baseline(revisions, banner, with_shipping, first, raise.usual_price)
     }
 }
 
 // Finds a label price 5% or more over the usual one, reached in the lead-up to a sale. The sale
 // itself is watched too, or a seller could put up the banner first.
-pub fn find_raise(revisions: [Revision], banner: Banner) -> Raise? {
+pub fn find_raise(revisions: [Revision], banner: Banner, with_shipping: Bool) -> Raise? {
   proved require timeline.is_in_order(revisions)
-  claim every raise: Raise { is_raise(raise, revisions, banner) == (result == raise) }
+  claim every raise: Raise {
+    is_raise(raise, revisions, banner, with_shipping) == (result == raise)
+  }
 
   // A seller who never put their price up isn't accused of it.
   claim if result is not none {
     any i in 1..revisions.size {
       banner.starts_at - lead_up <= revisions[i].at < banner.ends_at
-        and label_price(revisions[i], banner.pack_size)
-          > label_price(revisions[i - 1], banner.pack_size)
+        and label_price(revisions[i], banner.pack_size, with_shipping)
+          > label_price(revisions[i - 1], banner.pack_size, with_shipping)
     }
   }
 
   // One who put it 5% over what was usual before the sale is, whatever else they did.
   claim every at: Moment {
     every before: Int {
-      if was_usual_label(revisions, banner.pack_size, banner.starts_at, before)
-          and rise_at(revisions, banner, at) is some(price)
+      if was_usual_label(revisions, banner.pack_size, with_shipping, banner.starts_at, before)
+          and rise_at(revisions, banner, with_shipping, at) is some(price)
           and 100 * price >= 105 * before {
         result is not none
       }
@@ -138,24 +184,24 @@ pub fn find_raise(revisions: [Revision], banner: Banner) -> Raise? {
   }
 
   size = banner.pack_size
-  proof rises_are_posts(revisions, banner)
+  proof rises_are_posts(revisions, banner, with_shipping)
   var first: Moment? = none, peak: (Total, Moment)? = none
   for i in 1..revisions.size {
     invariant (first is none) == (peak is none)
     invariant if first is some(moment) {
       any j in 1..i {
-        revisions[j].at == moment and posted_rise(revisions, banner, j) is not none
+        revisions[j].at == moment and posted_rise(revisions, banner, with_shipping, j) is not none
       }
     }
 
     invariant if peak is some((highest, moment)) {
       any j in 1..i {
-        revisions[j].at == moment and posted_rise(revisions, banner, j) == highest
+        revisions[j].at == moment and posted_rise(revisions, banner, with_shipping, j) == highest
       }
     }
 
     invariant every j in 1..i {
-      if posted_rise(revisions, banner, j) is some(rise) {
+      if posted_rise(revisions, banner, with_shipping, j) is some(rise) {
         first is some(earliest)
           and earliest <= revisions[j].at
           and peak is some((highest, moment))
@@ -163,9 +209,9 @@ pub fn find_raise(revisions: [Revision], banner: Banner) -> Raise? {
       }
     }
 
-    (at, price) = (revisions[i].at, label_price(revisions[i], size))
+    (at, price) = (revisions[i].at, label_price(revisions[i], size, with_shipping))
     is_watched = banner.starts_at - lead_up <= at < banner.ends_at
-    if not is_watched or price <= label_price(revisions[i - 1], size) { continue }
+    if not is_watched or price <= label_price(revisions[i - 1], size, with_shipping) { continue }
     if first is none { first = at }
     if price > (peak?.0 else 0) { peak = (price, at) }
   }
@@ -173,13 +219,16 @@ pub fn find_raise(revisions: [Revision], banner: Banner) -> Raise? {
   // In a short history, the raised price may be the usual one by the time of the sale. So this also
   // looks at what was usual before the first rise.
   (raised_price, at) = try peak
-  prove is_peak(revisions, banner, at, raised_price)
-  prove first is some(earliest) and is_first_rise(revisions, banner, earliest)
+  prove is_peak(revisions, banner, with_shipping, at, raised_price)
+  prove first is some(earliest) and is_first_rise(revisions, banner, with_shipping, earliest)
   moments = [min(try first, banner.starts_at), banner.starts_at]
-  usual_price = try moments.filter_map(moment => usual_label_price(revisions, size, moment)).min()
-  prove first is some(earliest) and is_baseline(revisions, banner, earliest, usual_price)
+  usual_price = try moments
+    .filter_map(moment => usual_label_price(revisions, size, with_shipping, moment))
+    .min()
+  prove first is some(earliest)
+    and is_baseline(revisions, banner, with_shipping, earliest, usual_price)
   if 100 * raised_price < 105 * usual_price { return none }
-  Raise { at, usual_price, raised_price }
+  Raise { at, usual_price, raised_price, with_shipping }
 }
 
 // These are all after coupons. `usual_goods` is for as many units as `goods` bought.
@@ -295,20 +344,33 @@ pub fn find_shift(revisions: [Revision], order: Order, banner: Banner, present: 
 }
 
 // The labels are the same at each moment from 30 days before the lead-up until the sale's end.
-pub spec fn label_alike(a: [Revision], b: [Revision], banner: Banner) -> Bool {
+pub spec fn label_alike(a: [Revision], b: [Revision], banner: Banner, with_shipping: Bool) -> Bool {
   every at: Moment {
     if banner.starts_at - 44 * 24h <= at < banner.ends_at {
-      label_at(a, banner.pack_size, at) == label_at(b, banner.pack_size, at)
+      label_at(a, banner.pack_size, with_shipping, at)
+        == label_at(b, banner.pack_size, with_shipping, at)
     }
   }
 }
 
-pub proof fn same_labels_same_raise(a: [Revision], b: [Revision], banner: Banner) {
-  require timeline.is_in_order(a) and timeline.is_in_order(b) and label_alike(a, b, banner)
-  claim find_raise(a, banner) == find_raise(b, banner)
+pub proof fn same_labels_same_raise(
+  a: [Revision],
+  b: [Revision],
+  banner: Banner,
+  with_shipping: Bool,
+) {
+  require timeline.is_in_order(a)
+    and timeline.is_in_order(b)
+    and label_alike(a, b, banner, with_shipping)
+  claim find_raise(a, banner, with_shipping) == find_raise(b, banner, with_shipping)
 
-  if find_raise(a, banner) is some(raise) { raise_carries_over(raise, a, b, banner) }
-  if find_raise(b, banner) is some(raise) { raise_carries_over(raise, b, a, banner) }
+  if find_raise(a, banner, with_shipping) is some(raise) {
+    raise_carries_over(raise, a, b, banner, with_shipping)
+  }
+
+  if find_raise(b, banner, with_shipping) is some(raise) {
+    raise_carries_over(raise, b, a, banner, with_shipping)
+  }
 }
 
 pub proof fn same_bills_same_shift(

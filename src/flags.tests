@@ -2,8 +2,8 @@ import ./coupons { Coupon }
 import ./pricing { Terms }
 import ./stories { day, offer, sold_out, with_coupon }
 
-fn raise(posts: [(Int, Terms)]) -> Raise? {
-  find_raise(stories.revisions(posts), stories.banner(50))
+fn raise(posts: [(Int, Terms)], with_shipping: Bool = false) -> Raise? {
+  find_raise(stories.revisions(posts), stories.banner(50), with_shipping)
 }
 
 fn shift(posts: [(Int, Terms)], quantity: Count = 1) -> Shift? {
@@ -29,7 +29,7 @@ test "an honest sale isn't flagged, nor is going back to the usual price" {
 
 test "a raise of 5% or more is flagged, from 14 days before a sale until it ends" {
   expect raise([(0, offer(10_000)), (86, offer(10_500)), (100, offer(9_000))])
-    == Raise { at: day(86), usual_price: 10_000, raised_price: 10_500 }
+    == Raise { at: day(86), usual_price: 10_000, raised_price: 10_500, with_shipping: false }
   expect raise([(0, offer(10_000)), (86, offer(10_499))]) is none
   expect raise([(0, offer(10_000)), (85, offer(20_000))]) is none
   expect raise([(0, offer(10_000)), (109, offer(20_000))]) is not none
@@ -49,6 +49,18 @@ test "a raise can't hide in small steps, or in a short history" {
 
   decoy = [(86, offer(20_000)), (87, offer(20_001)), (88, offer(10_000)), (99, offer(20_000))]
   expect raise(decoy)?.usual_price == 10_000
+}
+
+test "a raise with shipping is watched for as long, and a withdrawn coupon isn't one" {
+  (free, dear) = (offer(10_000), offer(10_000, fee: 500))
+  expect raise([(0, free), (86, dear)], with_shipping: true)
+    == Raise { at: day(86), usual_price: 10_000, raised_price: 10_500, with_shipping: true }
+  expect raise([(0, free), (86, dear)]) is none
+  expect raise([(0, free), (109, dear)], with_shipping: true) is not none
+  expect raise([(0, free), (each(85, 110), dear)], with_shipping: true) is none
+
+  waived = Terms { ..dear, coupons: [Coupon { code: "FREE", kind: :shipping, off: :percent(100) }] }
+  expect raise([(0, waived), (95, dear)], with_shipping: true) is none
 }
 
 test "shipping that takes back half of the cut is flagged" {

@@ -80,8 +80,20 @@ fn examine(state: State, sale: Sale, quantity: Count?, present: Span) -> Finding
   claim if examine_pack(state, sale, quantity, present) returns announced
       and packs.usual_size(state, sale, present.to) returns size
       and examine_pack(state, in_packs_of(sale, size), quantity, present) returns sold {
-    result.raise == (announced.raise else sold.raise)
-      and result.shipping_shift == (announced.shipping_shift else sold.shipping_shift)
+    result.shipping_shift == (announced.shipping_shift else sold.shipping_shift)
+  }
+
+  // A raise of the label in either pack is shown before any that's found with shipping.
+  claim every whole: List<Revision> {
+    if state.is_history(whole, sale.product, sale.seller)
+        and packs.usual_size(state, sale, present.to) returns size
+        and in_packs_of(sale, size) returns sold
+        and flags.find_raise(whole, sale.banner, with_shipping: false) returns first
+        and flags.find_raise(whole, sold.banner, with_shipping: false) returns second
+        and flags.find_raise(whole, sale.banner, with_shipping: true) returns third
+        and flags.find_raise(whole, sold.banner, with_shipping: true) returns fourth {
+      result.raise == (first else second else third else fourth)
+    }
   }
 
   announced = examine_pack(state, sale, quantity, present)
@@ -90,10 +102,15 @@ fn examine(state: State, sale: Sale, quantity: Count?, present: Span) -> Finding
 
   sold = examine_pack(state, in_packs_of(sale, size), quantity, present)
   Findings {
-    raise: announced.raise else sold.raise,
+    raise: of_label(announced.raise) else of_label(sold.raise) else announced.raise else sold.raise,
     shipping_shift: announced.shipping_shift else sold.shipping_shift,
     revisions_read: announced.revisions_read + sold.revisions_read,
   }
+}
+
+// The raise, unless it took shipping to find it.
+fn of_label(raise: Raise?) -> Raise? {
+  if (try raise).with_shipping { none } else { raise }
 }
 
 fn in_packs_of(sale: Sale, pack_size: Count) -> Sale {
@@ -105,25 +122,42 @@ fn examine_pack(state: State, sale: Sale, quantity: Count?, present: Span) -> Fi
   spec asked = Order { quantity: quantity else sale.banner.pack_size, perks: [] }
   claim every whole: List<Revision> {
     if state.is_history(whole, sale.product, sale.seller)
-        and flags.find_raise(whole, sale.banner) returns raise
+        and flags.find_raise(whole, sale.banner, with_shipping: false) returns on_label
+        and flags.find_raise(whole, sale.banner, with_shipping: true) returns shipped {
+      result.raise == (on_label else shipped)
+    }
+  }
+
+  claim every whole: List<Revision> {
+    if state.is_history(whole, sale.product, sale.seller)
         and flags.find_shift(whole, asked, sale.banner, present) returns shift {
-      result.raise == raise and result.shipping_shift == shift
+      result.shipping_shift == shift
     }
   }
 
   Sale { product, seller, banner } = sale
   revisions = state.revisions_during(product, seller, flags.needed_span(banner))
   order = Order { quantity: quantity else banner.pack_size }
-  raise = flags.find_raise(revisions, banner)
+  raise = flags.find_raise(revisions, banner, with_shipping: false)
+    else flags.find_raise(revisions, banner, with_shipping: true)
   shipping_shift = flags.find_shift(revisions, order, banner, present)
   prove every whole: List<Revision> {
     if state.is_history(whole, product, seller)
-        and flags.find_raise(whole, banner) returns whole_raise
-        and flags.find_shift(whole, order, banner, present) returns whole_shift {
-      whole_raise == raise and whole_shift == shipping_shift
+        and flags.find_raise(whole, banner, with_shipping: false) returns on_label
+        and flags.find_raise(whole, banner, with_shipping: true) returns shipped {
+      (on_label else shipped) == raise
     }
   } by {
-    flags.same_labels_same_raise(revisions, whole, banner)
+    flags.same_labels_same_raise(revisions, whole, banner, with_shipping: false)
+    flags.same_labels_same_raise(revisions, whole, banner, with_shipping: true)
+  }
+
+  prove every whole: List<Revision> {
+    if state.is_history(whole, product, seller)
+        and flags.find_shift(whole, order, banner, present) returns whole_shift {
+      whole_shift == shipping_shift
+    }
+  } by {
     flags.same_bills_same_shift(revisions, whole, order, banner, present)
   }
 

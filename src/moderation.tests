@@ -104,14 +104,15 @@ test "a raise of 5% is found in either pack, on the label or else with shipping,
   }
 
   sold = if before.is_sold_out { announced } else { before.pack_size }
-  var labels = List<(Int, Int)>(), with_shipping = List<(Int, Int)>()
+  var labels = List<(Int, Int, Bool)>(), with_shipping = List<(Int, Int, Bool)>()
   for units in [announced, sold] {
     (was, now) = (before.asked_for(units), raised.asked_for(units))
-    labels.push((was.0, now.0))
-    with_shipping.push((was.0 + was.1, now.0 + now.1))
+    labels.push((was.0, now.0, false))
+    with_shipping.push((was.0 + was.1, now.0 + now.1, true))
   }
 
-  expected = (labels + with_shipping).filter(((was, now)) => 100 * now >= 105 * was).first()
+  expected = (labels + with_shipping).filter(((was, now, _)) => 100 * now >= 105 * was).first()
   found = findings(state, announced, stories.present_on(105)).raise
-  expect found.map(raise => (raise.usual_price, raise.raised_price)) == expected
+  expect found.map(raise => (raise.usual_price, raise.raised_price, raise.with_shipping))
+    == expected
 }

@@ -66,6 +66,20 @@ fn Shipping.charge(self, packs: Count, goods: Subtotal) -> Subtotal {
   containers(packs, @packs_per_parcel else packs) * @fee
 }
 
+// The shipping on the fewest packs that hold this quantity.
+pub spec fn shipping_on(terms: Terms, quantity: Count) -> Int {
+  packs = (quantity + terms.pack_size - 1) / terms.pack_size
+  shipping_due(terms.shipping, packs, packs * terms.price)
+}
+
+// What an order would be charged for shipping before coupons, whatever the stock.
+pub fn Terms.shipping_for(self, quantity: Count) -> Subtotal {
+  claim result == shipping_on(self, quantity)
+
+  packs = containers(quantity, @pack_size)
+  @shipping.charge(packs, packs * @price)
+}
+
 spec fn has_best_coupons(bill: Bill, offered: [Coupon], order: Order, at: Moment) -> Bool {
   Bill { packs, goods, shipping, .. } = bill
   basket = Basket { packs, goods, shipping, perks: order.perks, at }
@@ -89,6 +103,8 @@ pub fn quote(terms: Terms, order: Order, at: Moment) -> Bill? {
       and bill.shipping == shipping_due(terms.shipping, bill.packs, bill.goods)
       and has_best_coupons(bill, terms.coupons, order, at)
   }
+
+  claim if result is some(bill) { bill.shipping == shipping_on(terms, order.quantity) }
 
   packs = containers(order.quantity, terms.pack_size)
   if packs > terms.stock { return none }

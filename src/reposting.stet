@@ -24,6 +24,7 @@ pub proof fn a_repost_changes_nothing(
   index: Size,
   order: Order,
   banner: Banner,
+  with_shipping: Bool,
   present: Span,
 ) {
   require timeline.is_in_order(more) and timeline.is_in_order(fewer)
@@ -33,7 +34,8 @@ pub proof fn a_repost_changes_nothing(
   spec without = Present { at: present.from, terms: fewer[fewer.size - 1].terms }
   claim verdicts.judge(more, order, banner, with_repost)
     == verdicts.judge(fewer, order, banner, without)
-  claim flags.find_raise(more, banner) == flags.find_raise(fewer, banner)
+  claim flags.find_raise(more, banner, with_shipping)
+    == flags.find_raise(fewer, banner, with_shipping)
   claim flags.find_shift(more, order, banner, present)
     == flags.find_shift(fewer, order, banner, present)
 
@@ -42,7 +44,7 @@ pub proof fn a_repost_changes_nothing(
   }
 
   verdicts.same_bills_same_verdict(more, fewer, order, banner, with_repost, without)
-  flags.same_labels_same_raise(more, fewer, banner)
+  flags.same_labels_same_raise(more, fewer, banner, with_shipping)
   flags.same_bills_same_shift(more, fewer, order, banner, present)
 }
 
