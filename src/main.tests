@@ -224,6 +224,23 @@ test "the last change wins even if the clock was set back" {
   })
 }
 
+test "a seller who has posted 500 changes of stock can still change their price" {
+  with_server(() => {
+    (product, ann) = (add_product(), sign_up("ann"))
+    offer = "{product}/offer"
+    expect ann.put(offer, `{"price":10000,"pack_size":1,"stock":1000,"shipping":{"fee":0}}`)
+        .status()
+      == 200
+    for sold in 1..=499 { change(ann, product, "\{\"stock\":{1_000 - sold}}") }
+    expect ann.patch(offer, `{"stock":500}`).status() == 429
+
+    for cut in 1..=100 { change(ann, product, "\{\"price\":{10_000 - cut}}") }
+    expect lowest(product) == ("ann", 9_900)
+    expect ann.patch(offer, `{"price":9000}`).status() == 429
+    change(ann, product, `{"stock":0}`)
+  })
+}
+
 // The seller and the delivered price of the lowest offer.
 fn lowest(product: Str, query: Str = "") -> (Text, Int) {
   reply = anonymous().get("{product}/offers?{query}")
