@@ -55,19 +55,32 @@ fn patch(
   })
 }
 
+// How many changes in a day it takes for this one to be refused, as the claims know it. The last
+// hundred are kept for those that do more than move a stock between two amounts above zero.
+spec fn quota_for(was: Revision?, terms: Terms) -> Int {
+  before = was?.terms else return 600
+  if before.stock > 0
+      and terms.stock > 0
+      and before.value == Terms { ..terms, stock: before.stock } {
+    500
+  } else {
+    600
+  }
+}
+
 // Makes these the caller's terms, and returns the revision that's then in force.
 fn revise(edit state: State, edit tx: Tx, product: Str, terms: Terms) -> Revision {
   claim if succeeds {
     result.terms.value == terms and state.is_latest(result, product, tx.user_id)
   }
 
-  // Only a quota turns a post away, and never one that sells an offer out.
-  claim if fails { is_at_quota(old state, product, tx.user_id, tx.now) }
-  claim if (old state).latest(product, tx.user_id) is some(was)
-      and was.terms.stock > 0
-      and terms.stock == 0 {
-    succeeds
-  }
+  // A post is turned away exactly if it's a change that's over a quota, and doesn't sell out.
+  spec was = (old state).latest(product, (old tx).user_id)
+  spec is_selling_out = was is some(before) and before.terms.stock > 0 and terms.stock == 0
+  spec is_over_quota = offer_changes(old state, product, (old tx).user_id, (old tx).now)
+      >= quota_for(was, terms)
+    or seller_changes(old state, (old tx).user_id, (old tx).now) >= 50_000
+  claim fails == (is_over_quota and not is_selling_out and was?.terms.value != terms)
 
   var at: Moment = tx.now, sells_out = false
   if state.latest(product, tx.user_id) is some(latest) {
@@ -91,8 +104,15 @@ fn revise(edit state: State, edit tx: Tx, product: Str, terms: Terms) -> Revisio
 }
 
 fn is_at_quota(state: State, product: Str, seller: Str, now: Moment) -> Bool {
-  since = now - 24h
-  of_offer = state.revisions.all().under((product, seller)).after((product, seller, since))
-  of_seller = state.revisions.all_by(it => it.by_seller).under(seller).after((seller, since))
-  of_offer.count() >= daily_changes_per_offer or of_seller.count() >= daily_changes_per_seller
+  offer_changes(state, product, seller, now) >= daily_changes_per_offer
+    or seller_changes(state, seller, now) >= daily_changes_per_seller
+}
+
+// These count the changes in the 24 hours before `now`.
+fn offer_changes(state: State, product: Str, seller: Str, now: Moment) -> Int {
+  state.revisions.all().under((product, seller)).after((product, seller, now - 24h)).count()
+}
+
+fn seller_changes(state: State, seller: Str, now: Moment) -> Int {
+  state.revisions.all_by(it => it.by_seller).under(seller).after((seller, now - 24h)).count()
 }
