@@ -10,8 +10,6 @@ SPEC.md is a brief, so these were decided here. The owner may want other answers
   that's over 15 days old is the usual by then.
 - **Is every pack in a sale checked for flags?** No, only two (below), as each takes a pass over the
   history. A size that's neither the banner's nor in stock for over half of the sale can escape.
-- **Are 500 changes a day enough?** Changes of stock count. A seller who posts one for each order can run
-  out, and then their old price stays on show, unless they sell the offer out.
 - **What if the machine's clock is set back?** Times are the clock's, so until it catches up, a history
   and the flags for shipping stop at that earlier time, and a sale that had ended since then runs again.
   Offers and running sales go by the latest terms. If the clock was fast, an offer that changed then has
@@ -66,8 +64,10 @@ SPEC.md is a brief, so these were decided here. The owner may want other answers
   goods, both after coupons that need no perk. The cut is on all of the units that the order brings.
 - A page of flags may be short or empty and still have a `next`, if it had many rows to read.
 - An offer runs one sale at a time, of up to 90 days.
-- In any 24 hours, an offer may have 500 changes and 20 sales, and a seller 50,000 changes. Past that
-  they get 429, or 507 if the server is full. A change that sells an offer out has no quota, and may use
-  the reserve that a full server keeps. That's for small changes, so one with many coupons has to drop them.
+- In any 24 hours, an offer may have 600 changes and 20 sales, and a seller 50,000 changes. Once an offer
+  has had 500, it can't have one that only moves its stock between two amounts above zero. Past those
+  limits they get 429, or 507 if the server is full.
+- A change that sells an offer out counts toward the quotas but is never refused by one, and may use the
+  reserve that a full server keeps. That's for small changes, so one with many coupons has to drop them.
 - Amounts go up to 1,000,000,000 won, quantities and pack sizes to 10,000, and an offer's coupons and a
   shopper's perks to 20. A code or a perk has up to 64 bytes, and perks have to be spelled exactly alike.

@@ -16,7 +16,8 @@ pub fn add_routes(edit router: http.Router<Text>) {
   router.write("PATCH /products/:product/offer", patch)
 }
 
-const daily_changes_per_offer = 500
+const daily_changes_per_offer = 600
+const kept_from_stock = 100  // So that posting each order's stock can't leave a stale price.
 const daily_changes_per_seller = 50_000
 
 data OfferView is Json { since: Moment, terms: Terms }
@@ -82,19 +83,21 @@ fn revise(edit state: State, edit tx: Tx, product: Str, terms: Terms) -> Revisio
     or seller_changes(old state, (old tx).user_id, (old tx).now) >= 50_000
   claim fails == (is_over_quota and not is_selling_out and was?.terms.value != terms)
 
-  var at: Moment = tx.now, sells_out = false
+  var at: Moment = tx.now, sells_out = false, only_moves_stock = false
   if state.latest(product, tx.user_id) is some(latest) {
     if latest.terms.value == terms { return latest }
 
     // Revisions stay in order when two share a millisecond, or the clock is set back.
     at = max(at, latest.at + 1ms)
     sells_out = latest.terms.stock > 0 and terms.stock == 0
+    only_moves_stock = min(latest.terms.stock, terms.stock) > 0
+      and terms == Terms { ..latest.terms.value, stock: terms.stock }
   }
 
   // Refusing to hear that an offer has sold out would leave a price that nobody can pay.
   if sells_out {
     tx.allow_when_full()
-  } else if is_at_quota(state, product, tx.user_id, tx.now) {
+  } else if is_at_quota(state, product, tx.user_id, tx.now, only_moves_stock) {
     fail error.new(429, "You've posted too many changes in the last day.", code: "too_many_changes")
   }
 
@@ -103,8 +106,15 @@ fn revise(edit state: State, edit tx: Tx, product: Str, terms: Terms) -> Revisio
   revision
 }
 
-fn is_at_quota(state: State, product: Str, seller: Str, now: Moment) -> Bool {
-  offer_changes(state, product, seller, now) >= daily_changes_per_offer
+fn is_at_quota(
+  state: State,
+  product: Str,
+  seller: Str,
+  now: Moment,
+  only_moves_stock: Bool = false,
+) -> Bool {
+  kept = if only_moves_stock { kept_from_stock } else { 0 }
+  offer_changes(state, product, seller, now) >= daily_changes_per_offer - kept
     or seller_changes(state, seller, now) >= daily_changes_per_seller
 }
 

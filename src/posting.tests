@@ -1,4 +1,5 @@
 import server/saved_state
+import ./coupons { Coupon }
 import ./pricing { Shipping }
 
 const start = Moment.from_seconds(1_000_000)
@@ -6,7 +7,7 @@ const terms = Terms { price: 1_000_000, pack_size: 1, stock: 1, shipping: Shippi
 
 test "past an offer's quota, it can only sell out until a day has passed" {
   var state = State {}, tx = saved_state.fake_tx("ann", start)
-  for price in 1..=500 {
+  for price in 1..=600 {
     _ = revise(edit state, edit tx, "water", Terms { ..terms, price })
   }
 
@@ -17,6 +18,34 @@ test "past an offer's quota, it can only sell out until a day has passed" {
   expect is_at_quota(state, "water", "ann", start + 24h - 1ms)
   tx = saved_state.fake_tx("ann", start + 25h)
   expect revise(edit state, edit tx, "water", terms).terms.value == terms
+}
+
+test "after 500 changes, only a move of the stock between two amounts above zero is refused" {
+  var state = State {}, tx = saved_state.fake_tx("ann", start)
+  for stock in 1..=500 {
+    _ = revise(edit state, edit tx, "water", Terms { ..terms, stock })
+  }
+
+  expect revise(edit state, edit tx, "water", Terms {
+    ..terms,
+    stock: each(1, 499, 501),
+  }) fails error.Error { status: 429, .. }
+
+  coupon = Coupon { code: "A", kind: :cart, off: :won(1) }
+  for allowed in [
+    Terms { ..terms, stock: 500 },  // This changes nothing.
+    Terms { ..terms, stock: 0 },
+    terms,
+    Terms { ..terms, stock: 2, price: 5 },
+    terms,
+    Terms { ..terms, pack_size: 2 },
+    terms,
+    Terms { ..terms, shipping: Shipping { fee: 0, free_from: 1 } },
+    terms,
+    Terms { ..terms, coupons: [coupon] },
+  ] {
+    expect revise(edit state, edit tx, "water", allowed).terms.value == allowed
+  }
 }
 
 test "a seller's quota covers all of their offers, and nobody else's" {

@@ -21,7 +21,7 @@ data Terms is Json {
 }
 
 const sellers = 8
-const daily_changes = 500
+const daily_changes = 600
 const largest = 1_000_000_000
 
 fn perk(number: Int) -> Text { number.zero_pad(64) }
