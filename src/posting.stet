@@ -83,6 +83,9 @@ fn revise(edit state: State, edit tx: Tx, product: Str, terms: Terms) -> Revisio
     or seller_changes(old state, (old tx).user_id, (old tx).now) >= 50_000
   claim fails == (is_over_quota and not is_selling_out and was?.terms.value != terms)
 
+  // A full server's reserve is for selling out, and any other post could use it up.
+  claim (Tx.allow_when_full called) == is_selling_out
+
   var at: Moment = tx.now, sells_out = false, only_moves_stock = false
   if state.latest(product, tx.user_id) is some(latest) {
     if latest.terms.value == terms { return latest }
