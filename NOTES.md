@@ -1,19 +1,9 @@
 # Notes
 
 ## Open questions
-SPEC.md is a brief, so these were decided here. The owner may want other answers.
-- **What is "just before a sale"?** The 14 days before it, and a raise is 5% or more.
-- **Must a sale have stock for some time?** No. One that sold out after a moment is "real" once it's over.
-- **Is "20% off" true if it's 20% off the goods and the shipping fee stays?** No. A banner is held
-  against the whole bill, so that one is overstated, and the verdict gives the true percentage.
-- **Is moving a price into shipping flagged without a sale?** No. Both flags belong to a sale, and a move
-  that's over 15 days old is the usual by then.
-- **Is every pack in a sale checked for flags?** No, only two (below), as each takes a pass over the
-  history. A size that's neither the banner's nor in stock for over half of the sale can escape.
-- **What if the machine's clock is set back?** Times are the clock's, so until it catches up, a history
-  and the flags for shipping stop at that earlier time, and a sale that had ended since then runs again.
-  Offers and running sales go by the latest terms. If the clock was fast, an offer that changed then has
-  its later changes dated after that one, and they all count toward one day's quota until that day is over.
+- **Should a moderator's own account sell?** It may, once it's approved. But the store lets a moderator's
+  small changes use a full server's reserve, so their own prices do, and could use up what's kept for
+  selling out. Until that's decided, have moderators sell from another account.
 
 ## Rules that must always hold
 1. The delivered price is what I'd pay, to the won: goods and shipping, less the best coupons that I
@@ -26,6 +16,7 @@ SPEC.md is a brief, so these were decided here. The owner may want other answers
 6. Nobody can rewrite or backdate a history or a banner, or post in another seller's name.
 7. Only moderators see who has been flagged.
 8. Only an approved seller can add to a history or put up a banner.
+9. Looking for a raise with shipping never takes away another flag, or changes its amounts.
 
 ## Other rules
 - Approval is permanent, and a moderator needs it to sell too. Whoever had an offer before there were
@@ -38,6 +29,10 @@ SPEC.md is a brief, so these were decided here. The owner may want other answers
   to 0. Accounts and products can't be renamed or deleted, and a seller's account name is public.
 - A change applies from when it arrives, and at least a millisecond after the offer's last one. Posting
   the same terms again saves nothing. A PATCH replaces the whole list of coupons.
+- Times are the clock's. If it's set back, then until it catches up, a history and the flags for a shift
+  stop at that earlier time, and a sale that had ended since then runs again. Offers and running sales go
+  by the latest terms. If the clock was fast, an offer that changed then has its later changes dated
+  after that one, and they all count toward one day's quota until that day is over.
 - A shopper buys whole packs from one seller, and no more of them than the quantity needs, even if more
   would earn a coupon or free shipping.
 - An item coupon comes off the order's goods once, and a cart coupon off what's left. Percentages are
@@ -50,13 +45,18 @@ SPEC.md is a brief, so these were decided here. The owner may want other answers
 - The quantity is 1 by default. For a verdict it's one pack, of the size on offer while the sale runs,
   and then of its median size while in stock. Flags are looked for in the pack that the banner went up
   over, and then in one of the median size so far. The banner's stands in if there was never any stock.
+  Any other size can escape.
+- A banner is held against the whole bill. So 20% off the goods is overstated if the shipping fee stays.
+- A sale needs no least time in stock. One that sold out after a moment can be real once it's over.
 - A running sale is judged by its price now, and a finished one by its own median price while in stock.
   For that median, a bill with fewer units than the order usually brought in the 30 days before the
   sale is scaled up to as many.
 - If an earlier price bought more units than the sale does, a verdict counts only their share of it.
-- A raise is measured on the label's price per unit, whatever the coupons and the stock. It's held
-  against the usual label price before the first rise or before the sale, whichever is lower, and a
-  raise during the sale counts too. A withdrawn coupon isn't one.
+- Both flags belong to a sale. Moving a price into shipping isn't flagged without one, and a move that's
+  over 15 days old is the usual by then.
+- A raise is 5% or more, from 14 days before a sale until it ends. It's measured on the label's price per
+  unit, whatever the coupons and the stock, so a withdrawn coupon isn't one. It's held against the usual
+  label price before the first rise or before the sale, whichever is lower.
 - If neither pack has such a raise, they're tried again in the same order, on the label price plus the
   shipping that an order for that pack's units would be charged, before coupons and whatever the stock
   or the `quantity` that's asked about. So a cut that loses free shipping can be a raise.
