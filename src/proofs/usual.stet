@@ -106,12 +106,6 @@ pub proof fn add_spans(
   claim account_for(earlier + later, Span { from: first.from, to: second.to }, price_at)
 
   time_adds_up(first, second, price_at, none)
-  prove every limit: Int {
-    time_at_or_under(earlier + later, limit)
-      == time_within(Span { from: first.from, to: second.to }, price_at, limit)
-  } by {
-    time_adds_up(first, second, price_at, limit)
-  }
 }
 
 proof fn time_adds_up(first: Span, second: Span, price_at: fn(Moment) -> Int?, limit: Int?) {
