@@ -1,9 +1,7 @@
 # Notes
 
 ## Open questions
-- **Should a moderator's own account sell?** It may, once it's approved. But the store lets a moderator's
-  small changes use a full server's reserve, so their own prices do, and could use up what's kept for
-  selling out. Until that's decided, have moderators sell from another account.
+None.
 
 ## Rules that must always hold
 1. The delivered price is what I'd pay, to the won: goods and shipping, less the best coupons that I
@@ -17,22 +15,36 @@
 7. Only moderators see who has been flagged.
 8. Only an approved seller can add to a history or put up a banner.
 9. Looking for a raise with shipping never takes away another flag, or changes its amounts.
+10. Struck time never gives me a lowest offer, a low, a usual price or a verdict's bill, unless I ask for
+    the history as posted. It changes nothing for another seller's own prices or verdicts.
+11. A strike erases nothing. Once it's withdrawn, every price, history and verdict is what it would have
+    been without it.
+12. A strike never adds, removes or changes a flag on a sale.
+13. Only moderators make, end or withdraw strikes, and never one against their own account. No strike is
+    removed, or changed in any other way.
 
 ## Other rules
 - Approval is permanent, and a moderator needs it to sell too. Whoever had an offer before there were
   approvals counts as approved. Anyone else gets 403 `not_approved`, before any 404.
 - An approval matches a name as a login does, in any case. A name that looks like an email address isn't
   confirmed to be its holder's.
-- Nobody can correct or remove a price once it's posted, so a mistyped or dishonest one stays in the
-  history, and can be the historic low however briefly it stood.
+- Nobody can correct or remove a price once it's posted, so a mistyped or dishonest one can be the
+  historic low however briefly it stood, until a moderator strikes its time.
+- Struck time counts as out of stock wherever a rule here speaks of stock, except for flags, quotas and a
+  history as posted. So it doesn't count toward the pack that a finished sale is judged for.
+- A moderator who strikes their own account gets 403 even with no offer, and a strike's bad times get 400
+  before any 404. A new sale gets 403 `struck` only if nothing else refuses it.
+- A strike that's ended still covers its first millisecond, and all of its time before it was made.
+- `GET /strikes` is empty for an unknown `seller` or `product`. With both, a strike has to match both.
 - A seller has one offer of a product, with one pack size at a time. To withdraw it, they set its stock
   to 0. Accounts and products can't be renamed or deleted, and a seller's account name is public.
 - A change applies from when it arrives, and at least a millisecond after the offer's last one. Posting
   the same terms again saves nothing. A PATCH replaces the whole list of coupons.
 - Times are the clock's. If it's set back, then until it catches up, a history and the flags for a shift
   stop at that earlier time, and a sale that had ended since then runs again. Offers and running sales go
-  by the latest terms. If the clock was fast, an offer that changed then has its later changes dated
-  after that one, and they all count toward one day's quota until that day is over.
+  by the latest terms, and a strike that was in force when it was made since then is still in force. If the
+  clock was fast, an offer that changed then has its later changes dated after that one, and they all
+  count toward one day's quota until that day is over.
 - A shopper buys whole packs from one seller, and no more of them than the quantity needs, even if more
   would earn a coupon or free shipping.
 - An item coupon comes off the order's goods once, and a cart coupon off what's left. Percentages are
