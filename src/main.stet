@@ -15,6 +15,7 @@ import ./posting
 import ./sales
 import ./shopping
 import ./state { database, moderator_role }
+import ./striking
 
 fn add_routes(edit router: http.Router<Text>) {
   accounts.add_routes(edit router)
@@ -23,6 +24,7 @@ fn add_routes(edit router: http.Router<Text>) {
   shopping.add_routes(edit router)
   sales.add_routes(edit router)
   moderation.add_routes(edit router)
+  striking.add_routes(edit router)
   router.health("/healthz", () => true)
 }
 

@@ -747,15 +747,130 @@ test "a seller can't become a moderator by asking, or by taking a name that's la
   })
 }
 
+fn id_of(name: Str) -> Text {
+  anonymous().post("/login", "name={name}&password={name}+password", :form).text_at("id")
+}
+
+// `product` is a path.
+fn strike_body(
+  seller: Str,
+  product: Str? = none,
+  from: Moment? = none,
+  to: Moment? = none,
+  reason: Str = "Orders were cancelled",
+) -> Text {
+  var body = json.object().put("seller", id_of(seller)).put("reason", reason)
+  if product is some(path) { body = body.put("product", path.trim_prefix("/products/")) }
+  if from is some(start) { body = body.put("from", start) }
+  if to is some(end) { body = body.put("to", end) }
+  body.finish()
+}
+
+// Returns the new strike's path.
+fn strike(seller: Str, product: Str? = none, from: Moment? = none, to: Moment? = none) -> Text {
+  made = log_in("mod").post("/strikes", strike_body(seller, product, from, to))
+  expect made.status() == 201
+  "/strikes/{made.text_at("id")}"
+}
+
+// The paths of the strikes on a page of the record.
+fn listed(page: Reply) -> List<Text> {
+  List.filled_by(page.int_at("strikes.size"), i => "/strikes/{page.text_at("strikes.{i}.id")}")
+}
+
+test "a strike is on the public record as it was made, even after a crash" {
+  with_server(() => {
+    (product, moderator) = (add_product(), log_in("mod"))
+    post_offer(sign_up("ann"), product, 100)
+    plain = moderator.post("/strikes", strike_body("ann"))
+    expect plain.status() == 201 and plain.text_at("reason") == "Orders were cancelled"
+    expect plain.text_at("seller.id") == id_of("ann") and plain.text_at("seller.name") == "ann"
+    expect plain.is_time_near("from", 0s) and plain.text_at("made_at") == plain.text_at("from")
+    for field in ["product", "to", "withdrawn_at"] { expect plain.json_at(field) == "null" }
+
+    reason = "값".repeat(200)
+    body = strike_body("ann", product, Moment.epoch(), Moment.epoch() + 1us, reason)
+    full = moderator.post("/strikes", body)
+    expect "/products/{full.text_at("product")}" == product and full.text_at("reason") == reason
+    expect full.text_at("from") == "1970-01-01T00:00:00.000Z" and full.is_time_near("made_at", 0s)
+    expect full.text_at("to") == "1970-01-01T00:00:00.000001Z"
+
+    kill()
+    start([])
+    expect anonymous().get("/strikes").json_at("strikes") == "[{full.body},{plain.body}]"
+  })
+}
+
+test "the record is narrowed by seller and by product, and comes in pages" {
+  with_server(() => {
+    (water, rice, ann, bo) = (add_product(), add_product(), sign_up("ann"), sign_up("bo"))
+    for product in [water, rice] { post_offer(ann, product, 100) }
+    post_offer(bo, water, 100)
+    (anns, anns_water) = (strike("ann"), strike("ann", water))
+    (bos, anns_rice) = (strike("bo"), strike("ann", rice))
+
+    (water_id, rice_id) = (water.trim_prefix("/products/"), rice.trim_prefix("/products/"))
+    cases: List<(Text, List<Text>)> = [
+      ("", [anns_rice, bos, anns_water, anns]),
+      ("seller={id_of("ann")}", [anns_rice, anns_water, anns]),
+      ("product={water_id}", [bos, anns_water, anns]),
+      ("product={rice_id}", [anns_rice, anns]),
+      ("product={water_id}&seller={id_of("bo")}", [bos]),
+      ("product={rice_id}&seller={id_of("bo")}", []),
+      ("product=nothing", []),
+      ("seller=nobody", []),
+    ]
+
+    for (query, expected) in cases {
+      expect listed(anonymous().get("/strikes?{query}")) == expected
+      var cursor = ""
+      for i in 0..expected.size {
+        page = anonymous().get("/strikes?{query}&limit=1&cursor={cursor}")
+        expect listed(page) == [expected[i]]
+        expect (page.json_at("next") == "null") == (i + 1 == expected.size)
+        if i + 1 < expected.size { cursor = page.text_at("next") }
+      }
+    }
+  })
+}
+
+test "a strike needs a moderator, a reason, an offer, and a time that has begun" {
+  with_server(() => {
+    (water, rice, ann, _) = (add_product(), add_product(), sign_up("ann"), sign_up("bo"))
+    post_offer(ann, water, 100)
+    expect anonymous().post("/strikes", strike_body("ann")).status() == 401
+    expect ann.post("/strikes", strike_body("ann")).status() == 403
+
+    (moderator, earlier) = (log_in("mod"), Clock.now() - 1h)
+    for (body, status) in [
+      (strike_body("ann", from: Clock.now() + day), 400),
+      (strike_body("ann", from: earlier, to: earlier), 400),
+      (strike_body("ann", to: earlier), 400),
+      (strike_body("ann", reason: "   "), 400),
+      (strike_body("ann", reason: "값".repeat(201)), 400),
+      (strike_body("ann", rice), 404),
+      (strike_body("ann", ""), 404),
+      (strike_body("bo"), 404),
+      (strike_body("mod"), 403),
+    ] {
+      expect moderator.post("/strikes", body).status() == status
+    }
+
+    expect moderator.post("/strikes", `{"seller":"nobody","reason":"Bait"}`).status() == 404
+    expect anonymous().get("/strikes").body == `{"strikes":[],"next":null}`
+  })
+}
+
 fn set_up_seller(name: Str) -> Customer {
   (product, seller, spare) = (add_product(), sign_up(name), log_in(name))
   post_offer(seller, product, 5_900, fee: 3_000)
   change(seller, product, `{"coupons":[{"code":"A","kind":"cart","off":{"percent":10}}]}`)
   expect announce(seller, product, 10).status() == 201
+  _ = strike(name, product, Clock.now() - 1h, Clock.now() - 1m)
   Customer {
     people: [seller],
     staff: [log_in("mod")],
-    staff_only: ["POST /products", "POST /approvals", "GET /flags"],
+    staff_only: ["POST /products", "POST /approvals", "GET /flags", "POST /strikes"],
     leavers: [(spare, spare.new_request("POST", "/logout", ""))],
   }
 }
@@ -763,13 +878,14 @@ fn set_up_seller(name: Str) -> Customer {
 test "no seller can change another's data, or use a moderator's routes" {
   set_time_limit(5m)
 
-  // The catalog and its prices are public, and any seller may offer any product.
+  // The catalog, its prices and the strikes are public, and any seller may offer any product.
   access_test.run(with_server, set_up_seller, [
     :shared("GET /products"),
     :shared("GET /products/:product/offers"),
     :shared("GET /products/:product/history"),
     :shared("GET /products/:product/sales"),
     :shared("GET /sales/:id"),
+    :shared("GET /strikes"),
     :shared_input("/products/:product/offer", "product"),
     :shared_input("POST /products/:product/sales", "product"),
   ])

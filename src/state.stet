@@ -5,6 +5,7 @@ import error
 import server/saved_state { Tx }
 import server/store
 import ./pricing { Terms }
+import ./strikes { Strike }
 import ./timeline { Revision, Span }
 import ./verdicts { Banner }
 
@@ -57,6 +58,8 @@ pub type State {
   // The terms are Frozen so that reading a long history doesn't copy its coupons.
   pub revisions: store.Table<RevisionKey, Frozen<Terms>, store.InMemory, RevisionIndexes> =
     store.Table(),
+
+  pub strikes: store.Table<Text, Strike> = store.Table(),
 }
 
 pub State is store.Tables
@@ -178,7 +181,7 @@ pub State is saved_state.Stored {
 
   fn rules(before: State, after: State, edit tx: Tx) {
     // A new table won't compile until it's listed here.
-    State { products, approvals, offers, sales, revisions } = after
+    State { products, approvals, offers, sales, revisions, strikes } = after
 
     by_moderator = products.all_changes(before.products, (_, _, _) => tx.role >= moderator_role)
     tx.guard_rule("only a moderator changes the catalog", by_moderator)
@@ -228,6 +231,22 @@ pub State is saved_state.Stored {
 
     kept_sales = tx.keeps_rule("a seller can only start their own sale, or cut it short", on_record)
     proved require kept_sales
+
+    impartial = strikes.all_changes(before.strikes, (_, _, is_now) => {
+      tx.role >= moderator_role and is_now?.seller != tx.user_id
+    })
+
+    tx.guard_rule("only a moderator saves a strike, and never one against themselves", impartial)
+
+    in_public = strikes.all_changes(before.strikes, (_, was, is_now) => {
+      was is none
+        and is_now is some(strike)
+        and strike.made_at == tx.now
+        and strike.withdrawn_at is none
+    })
+
+    kept_strikes = tx.keeps_rule("a strike is made now, and stays on record", in_public)
+    proved require kept_strikes
   }
 }
 

@@ -18,8 +18,18 @@ fn sale(starts_at: Moment, ends_at: Moment, percent_off: amounts.Percent = 50) -
   }
 }
 
+const made = Strike {
+  seller: "ann",
+  seller_name: "Ann",
+  product: "water",
+  from: now - 1h,
+  to: now + 1h,
+  reason: "Bait",
+  made_at: posted,
+}
+
 // Whether the rules let `user_id` make this edit to a State in which Ann has water on sale, from
-// before there were approvals, and Bo is approved.
+// before there were approvals, and Bo is approved. Her water is struck for another hour.
 fn is_allowed(user_id: Str, make_edit: fn(edit State), role: Int = 0) -> Bool {
   var before = State {}
   before.approvals.insert("bo", Approval {})
@@ -27,6 +37,7 @@ fn is_allowed(user_id: Str, make_edit: fn(edit State), role: Int = 0) -> Bool {
   before.revisions.insert(("water", "ann", posted), terms())
   before.revisions.insert(("water", "ann", now + 1ms), terms())  // A burst of posts runs ahead.
   before.sales.insert("running", sale(posted, now + 1h))
+  before.strikes.insert("made", made)
   var after = copy before, tx = saved_state.fake_tx(user_id, now, role)
   make_edit(edit after)
   saved_state.run_rules(before, after, edit tx)
@@ -93,4 +104,30 @@ test "a seller can only start their own sale, or cut it short" {
   expect not is_allowed("ann", state => state.sales.put("running", sale(posted, now + 2h)))
   expect not is_allowed("ann", state => state.sales.put("running", sale(posted, now, 10)))
   expect not is_allowed("ann", state => state.sales.remove("running"))
+}
+
+test "only a moderator saves a strike, and never one against themselves" {
+  new = Strike { ..made, made_at: now }
+  expect is_allowed("mod", state => state.strikes.insert("new", new), role: moderator_role)
+  expect not is_allowed("bo", state => state.strikes.insert("new", new))
+  expect not is_allowed("ann", state => state.strikes.insert("new", new), role: moderator_role)
+}
+
+fn may_save(id: Str, strike: Strike) -> Bool {
+  is_allowed("mod", state => state.strikes.put(id, strike), role: moderator_role)
+}
+
+test "a strike is made now, and stays on record" {
+  expect not may_save("new", made)
+  expect not may_save("new", Strike { ..made, made_at: now, withdrawn_at: now })
+  expect not is_allowed("mod", state => state.strikes.remove("made"), role: moderator_role)
+  for changed in [
+    Strike { ..made, seller: "bo" },
+    Strike { ..made, product: none },
+    Strike { ..made, from: posted },
+    Strike { ..made, reason: "A typo" },
+    Strike { ..made, made_at: now },
+  ] {
+    expect not may_save("made", changed)
+  }
 }
