@@ -1,6 +1,7 @@
 // These tests run the real server on a simulated network, disk and clock.
 import json
 import tasks
+import time
 import server/access_test { Customer }
 import server/request_search
 import server/scenarios {
@@ -861,6 +862,86 @@ test "a strike needs a moderator, a reason, an offer, and a time that has begun"
   })
 }
 
+// `action` is "end" or "withdraw".
+fn amend(strike: Str, action: Str) -> Reply {
+  amended = log_in("mod").post("{strike}/{action}", "")
+  expect amended.status() == 200
+  amended
+}
+
+fn moment(reply: Reply, field: Str) -> Moment {
+  time.parse(reply.text_at(field)) else panic("it isn't a time")
+}
+
+test "a strike is ended once and withdrawn once, and stays on the record" {
+  with_server(() => {
+    product = add_product()
+    post_offer(sign_up("ann"), product, 100)
+    to = each(none, some(Clock.now() + day * 7))
+    (first, second) = (strike("ann", to: to), strike("ann", to: to))
+    move_clock(1h)
+    ended = amend(first, "end")
+    expect ended.is_time_near("to", 0s) and ended.json_at("withdrawn_at") == "null"
+    withdrawn = amend(second, "withdraw")
+    expect withdrawn.is_time_near("withdrawn_at", 0s)
+    expect time.parse(withdrawn.json_at("to").trim_chars(`"`)) == to
+
+    move_clock(1h)
+    expect amend(first, "end").body == ended.body
+    for action in ["end", "withdraw"] { expect amend(second, action).body == withdrawn.body }
+    both = amend(first, "withdraw")
+    expect both.is_time_near("withdrawn_at", 0s) and both.text_at("to") == ended.text_at("to")
+    expect anonymous().get("/strikes").json_at("strikes") == "[{withdrawn.body},{both.body}]"
+  })
+}
+
+test "ending a strike keeps the time that it had covered, even if the clock was set back" {
+  with_server(() => {
+    product = add_product()
+    post_offer(sign_up("ann"), product, 100)
+    made = strike("ann", from: each(none, some(Clock.now() - day)))
+    move_clock(-1h)
+    ended = amend(made, "end")
+    expect moment(ended, "to") == max(moment(ended, "made_at"), moment(ended, "from") + 1ms)
+  })
+}
+
+test "only a moderator ends or withdraws a strike, and none decides their own case" {
+  with_server(() => {
+    (product, ann) = (add_product(), sign_up("ann"))
+    kill()
+    start(["MODERATOR_NAME=cy", "MODERATOR_PASSWORD=cy password"])
+    cy = log_in("cy")
+    expect approve(cy, "cy").status() == 200
+    for seller in [ann, cy] { post_offer(seller, product, 100) }
+    (anns, cys) = (strike("ann"), strike("cy"))
+    record = anonymous().get("/strikes").body
+
+    expect cy.post("/strikes", strike_body("cy")).status() == 403
+    for action in ["end", "withdraw"] {
+      expect anonymous().post("{anns}/{action}", "").status() == 401
+      for made in [anns, cys] { expect ann.post("{made}/{action}", "").status() == 403 }
+      expect cy.post("{cys}/{action}", "").status() == 403
+      expect cy.post("/strikes/nothing/{action}", "").status() == 404
+    }
+
+    expect anonymous().get("/strikes").body == record
+    expect cy.post("{anns}/end", "").status() == 200
+  })
+}
+
+test "a strike that's ended and withdrawn at once stays withdrawn" {
+  with_server(() => {
+    post_offer(sign_up("ann"), add_product(), 100)
+    (made, moderator) = (strike("ann"), log_in("mod"))
+    actions = ["withdraw", "end", "withdraw"]
+    replies =
+      simulate(only: [], () => tasks.map_index(3, i => moderator.post("{made}/{actions[i]}", "")))
+    expect replies.all(reply => reply.status() == 200) and replies[0].body == replies[2].body
+    expect anonymous().get("/strikes").json_at("strikes.0") == replies[0].body
+  })
+}
+
 fn set_up_seller(name: Str) -> Customer {
   (product, seller, spare) = (add_product(), sign_up(name), log_in(name))
   post_offer(seller, product, 5_900, fee: 3_000)
@@ -870,7 +951,7 @@ fn set_up_seller(name: Str) -> Customer {
   Customer {
     people: [seller],
     staff: [log_in("mod")],
-    staff_only: ["POST /products", "POST /approvals", "GET /flags", "POST /strikes"],
+    staff_only: ["POST /products", "POST /approvals", "GET /flags", "POST /strikes/*"],
     leavers: [(spare, spare.new_request("POST", "/logout", ""))],
   }
 }

@@ -239,13 +239,10 @@ pub State is saved_state.Stored {
     tx.guard_rule("only a moderator saves a strike, and never one against themselves", impartial)
 
     in_public = strikes.all_changes(before.strikes, (_, was, is_now) => {
-      was is none
-        and is_now is some(strike)
-        and strike.made_at == tx.now
-        and strike.withdrawn_at is none
+      is_now is some(strike) and may_save_strike(was, strike, tx.now)
     })
 
-    kept_strikes = tx.keeps_rule("a strike is made now, and stays on record", in_public)
+    kept_strikes = tx.keeps_rule("a strike can only be made now, ended or withdrawn", in_public)
     proved require kept_strikes
   }
 }
@@ -259,4 +256,14 @@ fn may_save_sale(was: Sale?, sale: Sale, user_id: Str, now: Moment) -> Bool {
     and now <= ends_at < earlier.banner.ends_at
     and earlier
       == Sale { ..sale, banner: Banner { ..sale.banner, ends_at: earlier.banner.ends_at } }
+}
+
+fn may_save_strike(was: Strike?, strike: Strike, now: Moment) -> Bool {
+  earlier = was else return strike.made_at == now and strike.withdrawn_at is none
+  if strike == earlier { return true }
+  if earlier.withdrawn_at is not none { return false }
+  if strike == Strike { ..earlier, withdrawn_at: now } { return true }
+
+  to = strike.to else return false
+  now <= to <= (earlier.to else to) and strike == Strike { ..earlier, to }
 }

@@ -28,6 +28,8 @@ const made = Strike {
   made_at: posted,
 }
 
+const withdrawn = Strike { ..made, withdrawn_at: posted }
+
 // Whether the rules let `user_id` make this edit to a State in which Ann has water on sale, from
 // before there were approvals, and Bo is approved. Her water is struck for another hour.
 fn is_allowed(user_id: Str, make_edit: fn(edit State), role: Int = 0) -> Bool {
@@ -38,6 +40,7 @@ fn is_allowed(user_id: Str, make_edit: fn(edit State), role: Int = 0) -> Bool {
   before.revisions.insert(("water", "ann", now + 1ms), terms())  // A burst of posts runs ahead.
   before.sales.insert("running", sale(posted, now + 1h))
   before.strikes.insert("made", made)
+  before.strikes.insert("withdrawn", withdrawn)
   var after = copy before, tx = saved_state.fake_tx(user_id, now, role)
   make_edit(edit after)
   saved_state.run_rules(before, after, edit tx)
@@ -107,17 +110,22 @@ test "a seller can only start their own sale, or cut it short" {
 }
 
 test "only a moderator saves a strike, and never one against themselves" {
-  new = Strike { ..made, made_at: now }
-  expect is_allowed("mod", state => state.strikes.insert("new", new), role: moderator_role)
-  expect not is_allowed("bo", state => state.strikes.insert("new", new))
-  expect not is_allowed("ann", state => state.strikes.insert("new", new), role: moderator_role)
+  (id, strike) = each(
+    ("new", Strike { ..made, made_at: now }),
+    ("made", Strike { ..made, to: now }),
+    ("made", Strike { ..made, withdrawn_at: now }),
+  )
+
+  expect may_save(id, strike)
+  expect not is_allowed("bo", state => state.strikes.put(id, strike))
+  expect not is_allowed("ann", state => state.strikes.put(id, strike), role: moderator_role)
 }
 
 fn may_save(id: Str, strike: Strike) -> Bool {
   is_allowed("mod", state => state.strikes.put(id, strike), role: moderator_role)
 }
 
-test "a strike is made now, and stays on record" {
+test "a strike can only be made now, ended or withdrawn" {
   expect not may_save("new", made)
   expect not may_save("new", Strike { ..made, made_at: now, withdrawn_at: now })
   expect not is_allowed("mod", state => state.strikes.remove("made"), role: moderator_role)
@@ -127,7 +135,19 @@ test "a strike is made now, and stays on record" {
     Strike { ..made, from: posted },
     Strike { ..made, reason: "A typo" },
     Strike { ..made, made_at: now },
+    Strike { ..made, to: now - 1ms },
+    Strike { ..made, to: now + 2h },
+    Strike { ..made, to: none },
+    Strike { ..made, to: now, from: posted },
+    Strike { ..made, withdrawn_at: now, to: now },
+    withdrawn,
   ] {
     expect not may_save("made", changed)
+  }
+
+  expect may_save("made", Strike { ..made, to: now })
+  expect may_save("made", Strike { ..made, withdrawn_at: now })
+  for changed in [made, Strike { ..withdrawn, to: now }, Strike { ..made, withdrawn_at: now }] {
+    expect not may_save("withdrawn", changed)
   }
 }

@@ -12,3 +12,13 @@ pub data Strike {
   made_at: Moment,
   withdrawn_at: Moment? = none,
 } where from <= made_at and (if to is some(end) { from < end } else { true })
+
+// Brings `to` forward to now. Time that it has already covered stays struck, even if that's only
+// its first millisecond, or the clock has been set back to before it was made.
+pub fn Strike.end(edit self, now: Moment) {
+  if @withdrawn_at is not none { return }
+  earliest = max(max(now, @made_at), @from + 1ms)
+  @to = min(@to else earliest, earliest)
+}
+
+pub fn Strike.withdraw(edit self, now: Moment) { @withdrawn_at = @withdrawn_at else now }

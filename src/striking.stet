@@ -11,6 +11,8 @@ pub fn add_routes(edit router: http.Router<Text>) {
   claim before http.Router.adds(_, route, _) { route.entry is :staff or not route.writes }
 
   router.write("POST /strikes", create)
+  router.write("POST /strikes/:id/end", end)
+  router.write("POST /strikes/:id/withdraw", withdraw)
   router.read("GET /strikes", list)
 }
 
@@ -58,7 +60,7 @@ fn create(caller: Staff<Text>, request: Request, new: NewStrike) -> Response {
       fail error.with_field(error.bad_request("A strike can't begin in the future."), "from")
     }
 
-    if to is some(end) and end <= from {
+    if to is some(until) and until <= from {
       fail error.with_field(error.bad_request("A strike has to end after it begins."), "to")
     }
 
@@ -67,6 +69,29 @@ fn create(caller: Staff<Text>, request: Request, new: NewStrike) -> Response {
     strike = Strike { seller, seller_name, product, from, to, reason, made_at: tx.now }
     state.strikes.insert(id, strike)
     Created(view(id, strike)).respond()
+  })
+}
+
+fn end(caller: Staff<Text>, request: Request, id: Str) -> Response {
+  amend(caller, request, id, (strike, now) => strike.end(now))
+}
+
+fn withdraw(caller: Staff<Text>, request: Request, id: Str) -> Response {
+  amend(caller, request, id, (strike, now) => strike.withdraw(now))
+}
+
+fn amend(
+  caller: Staff<Text>,
+  request: Request,
+  id: Str,
+  change: fn(edit Strike, Moment),
+) -> Response {
+  database.write(request, caller, (state, tx) => {
+    var strike = error.found(state.strikes.get(id))
+    check_impartial(tx.user_id, strike.seller)
+    change(edit strike, tx.now)
+    state.strikes.put(id, strike)
+    http.json_of(200, view(id, strike))
   })
 }
 
