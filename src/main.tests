@@ -942,6 +942,85 @@ test "a strike that's ended and withdrawn at once stays withdrawn" {
   })
 }
 
+// Ann sells water at 5,000 and rice at 20,000, and Bo water at 10,000. A day then passes.
+fn open_market() -> (Text, Text, TestClient) {
+  (water, rice, ann) = (add_product(), add_product(), sign_up("ann"))
+  post_offer(ann, water, 5_000)
+  post_offer(ann, rice, 20_000)
+  post_offer(sign_up("bo"), water, 10_000)
+  move_clock(day)
+  (water, rice, ann)
+}
+
+fn offer_count(product: Str) -> Int { anonymous().get("{product}/offers").int_at("count") }
+
+fn says_struck(reply: Reply) -> Bool {
+  expect reply.status() == 200
+  json.decode<Bool>(reply.json_at("struck"))
+}
+
+test "a strike on a seller takes all of their offers off the market, but lets them post" {
+  with_server(() => {
+    (water, rice, ann) = open_market()
+    expect not says_struck(ann.get("{water}/offer"))
+    made = strike("ann")
+    expect lowest(water) == ("bo", 10_000) and offer_count(water) == 1 and offer_count(rice) == 0
+    expect says_struck(ann.get("{water}/offer"))
+      and not says_struck(log_in("bo").get("{water}/offer"))
+
+    expect says_struck(ann.patch("{water}/offer", `{"price":9000}`))
+    tea = add_product()
+    expect says_struck(ann.put("{tea}/offer", bargain)) and offer_count(tea) == 0
+    refused = announce(ann, water, 10)
+    expect refused.status() == 403 and refused.text_at("error") == "struck"
+    expect stored_rows("sales").is_empty()
+
+    move_clock(day)
+    _ = amend(made, "end")
+    expect lowest(water) == ("ann", 9_000) and not says_struck(ann.get("{water}/offer"))
+    expect listed(anonymous().get("/strikes?product={tea.trim_prefix("/products/")}")) == [made]
+    expect listed(anonymous().get("/strikes?seller={id_of("bo")}")) == []
+  })
+}
+
+test "a strike on one offer leaves the others, and runs out by itself" {
+  with_server(() => {
+    (water, rice, ann) = open_market()
+    to = Clock.now() + day * 7
+    made = strike("ann", water, to: to)
+    expect lowest(rice) == ("ann", 20_000) and announce(ann, rice, 10).status() == 201
+    expect not says_struck(ann.patch("{rice}/offer", `{"stock":5}`))
+    move_clock(day * 6)
+    expect lowest(water) == ("bo", 10_000)
+    move_clock(day * 2)
+    expect lowest(water) == ("ann", 5_000)
+    expect moment(amend(made, "end"), "to") == to
+  })
+}
+
+test "an offer is struck until it's withdrawn, even if the clock was set back" {
+  with_server(() => {
+    (water, _, _) = open_market()
+    made = strike("ann", water)
+    _ = strike("bo", water, Clock.now() - 2m, Clock.now() - 1m)
+    move_clock(each(0s, -5s, -1h))
+    expect lowest(water) == ("bo", 10_000)
+    _ = amend(made, "withdraw")
+    expect lowest(water) == ("ann", 5_000)
+  })
+}
+
+test "a struck seller's sale that's wrong in another way is refused for that" {
+  with_server(() => {
+    (water, rice, ann) = open_market()
+    expect announce(ann, water, 10).status() == 201
+    _ = strike("ann")
+    expect announce(ann, add_product(), 10).status() == 404
+    expect announce(ann, rice, 10, ends_on: "2028-01-01").status() == 400
+    expect announce(ann, water, 10).status() == 409
+  })
+}
+
 fn set_up_seller(name: Str) -> Customer {
   (product, seller, spare) = (add_product(), sign_up(name), log_in(name))
   post_offer(seller, product, 5_900, fee: 3_000)

@@ -20,12 +20,19 @@ const daily_changes_per_offer = 600
 const kept_from_stock = 100  // So that posting each order's stock can't leave a stale price.
 const daily_changes_per_seller = 50_000
 
-data OfferView is Json { since: Moment, terms: Terms }
+data OfferView is Json { since: Moment, terms: Terms, struck: Bool }
 
-fn view(revision: Revision) -> OfferView { OfferView { since: revision.at, terms: revision.terms } }
+fn view(state: State, product: Str, seller: Str, latest: Revision, now: Moment) -> OfferView {
+  OfferView {
+    since: latest.at,
+    terms: latest.terms,
+    struck: state.is_struck_now(product, seller, now),
+  }
+}
 
 fn show(caller: SignedIn<Text>, product: Str) -> OfferView {
-  view(error.found(database.state().latest(product, caller.id)))
+  state = database.state()
+  view(state, product, caller.id, error.found(state.latest(product, caller.id)), Clock.now())
 }
 
 fn put(caller: SignedIn<Text>, request: Request, product: Str, terms: Terms) -> Response {
@@ -37,7 +44,8 @@ fn put(caller: SignedIn<Text>, request: Request, product: Str, terms: Terms) -> 
       state.offers.insert((product, tx.user_id), Offer { seller_name: seller.name })
     }
 
-    http.json_of(200, view(revise(edit state, edit tx, product, terms)))
+    latest = revise(edit state, edit tx, product, terms)
+    http.json_of(200, view(state, product, tx.user_id, latest, tx.now))
   })
 }
 
@@ -52,7 +60,8 @@ fn patch(
 
     // allow(mass-assignment): Terms holds only what a seller chooses.
     terms = changes.applied_to(error.found(state.latest(product, tx.user_id)).terms)
-    http.json_of(200, view(revise(edit state, edit tx, product, terms)))
+    latest = revise(edit state, edit tx, product, terms)
+    http.json_of(200, view(state, product, tx.user_id, latest, tx.now))
   })
 }
 

@@ -28,6 +28,8 @@ pub data Terms is Json {
   coupons: Coupons = [],
 }
 
+pub fn Terms.sold_out(self) -> Terms { Terms { ..self, stock: 0 } }
+
 // What a shopper wants, in the product's units, and the cards and memberships that they have.
 pub data Order { quantity: Count, perks: List<Label> = [] }
 

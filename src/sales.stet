@@ -37,6 +37,10 @@ fn announce(caller: SignedIn<Text>, request: Request, product: Str, new: NewSale
     }
 
     check_room_for_sale(state, product, tx.user_id, tx.now)
+    if state.is_struck_now(product, tx.user_id, tx.now) {
+      fail error.forbidden("A moderator has struck this offer.", code: "struck")
+    }
+
     banner = Banner {
       percent_off: new.percent_off,
       pack_size,

@@ -48,10 +48,15 @@ fn offers_view(state: State, product: Str, query: OffersQuery, now: Moment) -> O
     }
   }
 
-  // No seller of the product would charge less.
+  // No offer that's struck is the lowest, or is listed.
+  claim if result.lowest is some(lowest) { not state.is_struck(product, lowest.seller.id, now) }
+  claim every listed in result.offers { not state.is_struck(product, listed.seller.id, now) }
+
+  // No other seller of the product would charge less.
   claim every seller: Text {
     every latest: Revision {
       if state.sells(product, seller)
+          and not state.is_struck_now(product, seller, now)
           and state.is_latest(latest, product, seller)
           and pricing.quote(latest.terms, asked, now) is some(bill) {
         result.lowest is some(lowest) and lowest.bill.delivered <= bill.total()
@@ -61,10 +66,7 @@ fn offers_view(state: State, product: Str, query: OffersQuery, now: Moment) -> O
 
   order = Order { quantity: query.quantity, perks: query.perk }
   sellers = state.sellers(product)
-  offers = sellers.map(seller => {
-    (state.latest(product, seller) else panic("an offer is saved with its first terms")).terms
-  })
-
+  offers = sellers.map(seller => state.on_offer(product, seller, now))
   ranked = market.rank(offers, order, now).map(entry => OfferView {
     seller: views.seller_view(state, product, sellers[entry.seller]),
     bill: views.bill_view(entry.bill),

@@ -47,6 +47,20 @@ pub SaleIndexes is store.Indexes<Text, Sale> {
   }
 }
 
+// These leave out the strikes that were withdrawn.
+pub data StrikeIndexes { on_offer: store.Index<(Text, Text)>, on_seller: store.Index<Text> }
+
+pub StrikeIndexes is store.Indexes<Text, Strike> {
+  fn add_keys(edit self, _id: Text, strike: Strike) {
+    if strike.withdrawn_at is not none { return }
+    if strike.product is some(product) {
+      @on_offer.add((product, strike.seller))
+    } else {
+      @on_seller.add(strike.seller)
+    }
+  }
+}
+
 pub type State {
   pub products: store.Table<Text, Product> = store.Table(),
   pub approvals: store.Table<Text, Approval> = store.Table(),  // by member
@@ -59,7 +73,7 @@ pub type State {
   pub revisions: store.Table<RevisionKey, Frozen<Terms>, store.InMemory, RevisionIndexes> =
     store.Table(),
 
-  pub strikes: store.Table<Text, Strike> = store.Table(),
+  pub strikes: store.Table<Text, Strike, store.InMemory, StrikeIndexes> = store.Table(),
 }
 
 pub State is store.Tables
@@ -172,6 +186,56 @@ pub fn State.revisions_during(self, product: Str, seller: Str, span: Span) -> Li
   found.reverse()
   prove @covers(found, product, seller, span)
   found
+}
+
+// A strike on this offer covers this moment, and hasn't been withdrawn.
+pub spec fn State.is_struck(self, product: Str, seller: Str, at: Moment) -> Bool {
+  any id: Text {
+    @strikes.row(id) is some(strike)
+      and strikes.stands_on(strike, product, seller)
+      and strikes.is_in_time(strike, at)
+  }
+}
+
+// The strikes on this offer that haven't been withdrawn.
+fn State.strikes_on(self, product: Str, seller: Str) -> List<Strike> {
+  claim every strike in result {
+    strikes.stands_on(strike, product, seller) and any id: Text { @strikes.row(id) == strike }
+  }
+
+  claim every id: Text {
+    if @strikes.row(id) is some(strike) and strikes.stands_on(strike, product, seller) {
+      result.has(strike)
+    }
+  }
+
+  @strikes.all_with_key(it => it.on_offer, (product, seller)).values()
+    + @strikes.all_with_key(it => it.on_seller, seller).values()
+}
+
+// Setting the clock back to before a strike was made doesn't lift it, since the latest terms would
+// then be on offer.
+pub fn State.is_struck_now(self, product: Str, seller: Str, now: Moment) -> Bool {
+  claim if @is_struck(product, seller, now) { result }
+  claim result == any id: Text {
+    @strikes.row(id) is some(strike)
+      and strikes.stands_on(strike, product, seller)
+      and (strikes.is_in_time(strike, now)
+        or (now < strike.made_at and strikes.is_in_time(strike, strike.made_at)))
+  }
+
+  @strikes_on(product, seller)
+    .any(strike => strike.covers(now) or strike.covers(max(now, strike.made_at)))
+}
+
+// The seller's latest terms, which have no stock while the offer is struck.
+pub fn State.on_offer(self, product: Str, seller: Str, now: Moment) -> Frozen<Terms> {
+  latest = @latest(product, seller) else panic("an offer is saved with its first terms")
+  if @is_struck_now(product, seller, now) {
+    Frozen.of(latest.terms.sold_out())
+  } else {
+    latest.terms
+  }
 }
 
 pub const database = saved_state.Database<State>.new()

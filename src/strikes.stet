@@ -13,6 +13,24 @@ pub data Strike {
   withdrawn_at: Moment? = none,
 } where from <= made_at and (if to is some(end) { from < end } else { true })
 
+pub fn Strike.covers(self, at: Moment) -> Bool {
+  claim result == is_in_time(self, at)
+
+  if @to is some(end) and end <= at { return false }
+  @from <= at
+}
+
+pub spec fn is_in_time(strike: Strike, at: Moment) -> Bool {
+  strike.from <= at and (strike.to is none or strike.to is some(end) and at < end)
+}
+
+// It's against this offer, and hasn't been withdrawn.
+pub spec fn stands_on(strike: Strike, product: Str, seller: Str) -> Bool {
+  strike.withdrawn_at is none
+    and strike.seller == seller
+    and (strike.product is none or strike.product == product)
+}
+
 // Brings `to` forward to now. Time that it has already covered stays struck, even if that's only
 // its first millisecond, or the clock has been set back to before it was made.
 pub fn Strike.end(edit self, now: Moment) {
