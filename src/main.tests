@@ -954,6 +954,14 @@ fn open_market() -> (Text, Text, TestClient) {
 
 fn offer_count(product: Str) -> Int { anonymous().get("{product}/offers").int_at("count") }
 
+// The seller and the delivered price of each period of a history.
+fn periods(product: Str, query: Str = "") -> List<(Text, Int)> {
+  history = anonymous().get("{product}/history?{query}")
+  List.filled_by(history.int_at("periods.size"), i => {
+    (history.text_at("periods.{i}.seller.name"), history.int_at("periods.{i}.bill.delivered"))
+  })
+}
+
 fn says_struck(reply: Reply) -> Bool {
   expect reply.status() == 200
   json.decode<Bool>(reply.json_at("struck"))
@@ -977,6 +985,7 @@ test "a strike on a seller takes all of their offers off the market, but lets th
 
     move_clock(day)
     _ = amend(made, "end")
+    expect periods(water) == [("ann", 5_000), ("bo", 10_000), ("ann", 9_000)]
     expect lowest(water) == ("ann", 9_000) and not says_struck(ann.get("{water}/offer"))
     expect listed(anonymous().get("/strikes?product={tea.trim_prefix("/products/")}")) == [made]
     expect listed(anonymous().get("/strikes?seller={id_of("bo")}")) == []
@@ -1018,6 +1027,92 @@ test "a struck seller's sale that's wrong in another way is refused for that" {
     expect announce(ann, add_product(), 10).status() == 404
     expect announce(ann, rice, 10, ends_on: "2028-01-01").status() == 400
     expect announce(ann, water, 10).status() == 409
+  })
+}
+
+// Posts a price, and returns the time from which it applies.
+fn post_price(name: Str, product: Str, price: Int, fee: Int = 0, pack_size: Int = 1) -> Moment {
+  seller = log_in(name)
+  post_offer(seller, product, price, fee, pack_size)
+  moment(seller.get("{product}/offer"), "since")
+}
+
+// Ann charges 10,000 and Bo 10,500, but for a minute on day 20, Ann posts 100. It's then day 25.
+// Returns the product, and the times of her three posts.
+fn mistype() -> (Text, Moment, Moment, Moment) {
+  (product, _, _) = (add_product(), sign_up("ann"), sign_up("bo"))
+  first = post_price("ann", product, 10_000)
+  _ = post_price("bo", product, 10_500)
+  move_clock(day * 20)
+  typo = post_price("ann", product, 100)
+  move_clock(1m)
+  mended = post_price("ann", product, 10_000)
+  move_clock(day * 5)
+  (product, first, typo, mended)
+}
+
+fn low(product: Str, query: Str = "") -> (Int, Moment) {
+  history = anonymous().get("{product}/history?{query}")
+  (history.int_at("low.bill.delivered"), moment(history, "low.at"))
+}
+
+test "a mistyped price that's struck sets no low, except in the history as posted" {
+  with_server(() => {
+    (product, first, typo, mended) = mistype()
+    expect low(product) == (100, typo)
+    _ = strike("ann", product, typo, mended)
+    expect periods(product) == [("ann", 10_000), ("bo", 10_500), ("ann", 10_000)]
+    history = anonymous().get("{product}/history")
+    expect (moment(history, "periods.1.from"), moment(history, "periods.1.to")) == (typo, mended)
+    expect low(product) == (10_000, first) and low(product, "as_posted=false") == (10_000, first)
+    expect periods(product, "seller={id_of("ann")}") == [("ann", 10_000), ("ann", 10_000)]
+    expect periods(product, "seller={id_of("bo")}") == [("bo", 10_500)]
+
+    expect low(product, "as_posted=true") == (100, typo)
+    expect periods(product, "as_posted=true") == [("ann", 10_000), ("ann", 100), ("ann", 10_000)]
+  })
+}
+
+test "what a strike leaves of a price's time still counts" {
+  with_server(() => {
+    (product, _, typo, mended) = mistype()
+    _ = strike("ann", product, typo, mended - 1ms)
+    expect low(product) == (100, mended - 1ms)
+  })
+}
+
+test "time is struck until every strike on it is withdrawn" {
+  with_server(() => {
+    (product, first, typo, mended) = mistype()
+    (one, other) = (
+      strike("ann", product, typo, mended),
+      strike("ann", each(none, some(product[..])), typo, mended),
+    )
+    withdrawn = amend(one, "withdraw")
+    expect low(product) == (10_000, first)
+    also_withdrawn = amend(other, "withdraw")
+    expect low(product) == (100, typo)
+
+    kill()
+    start([])
+    expect low(product) == (100, typo)
+    record = anonymous().get("/strikes")
+    expect listed(record) == [other, one]
+    expect moment(record, "strikes.0.withdrawn_at") == moment(also_withdrawn, "withdrawn_at")
+    expect moment(record, "strikes.1.withdrawn_at") == moment(withdrawn, "withdrawn_at")
+  })
+}
+
+test "struck time doesn't count toward a history's usual price" {
+  with_server(() => {
+    (product, _) = (add_product(), sign_up("ann"))
+    _ = post_price("ann", product, 10_000)
+    move_clock(day * 10)
+    bait = post_price("ann", product, 100)
+    move_clock(day * 15)
+    _ = strike("ann", from: bait + day * 2, to: bait + day * 8)
+    expect anonymous().get("{product}/history").int_at("usual") == 10_000
+    expect anonymous().get("{product}/history?as_posted=true").int_at("usual") == 100
   })
 }
 

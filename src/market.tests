@@ -2,6 +2,8 @@
 // coupons. The numbers are small so that prices tie and conditions are met at their edges.
 import ./coupons { Coupon, Kind }
 import ./pricing { Shipping }
+import ./state { State }
+import ./strikes { Strike }
 
 const last_second = 40
 
@@ -32,6 +34,34 @@ data Post {
   per_parcel: Few?,
   free_from: Small?,
   coupons: [DrawnCoupon?; 4],
+}
+
+data DrawnStrike {
+  seller: Few,
+  is_for_water: Bool?,  // Or else it's for another product, or if this is none, for them all.
+  from: Second,
+  length: Small?,
+  is_withdrawn: Bool,
+}
+
+fn DrawnStrike.covers(self, seller: Int, at: Int) -> Bool {
+  not @is_withdrawn
+    and @seller - 1 == seller
+    and @is_for_water != false
+    and @from <= at <= @from + (@length else last_second)
+}
+
+fn DrawnStrike.strike(self) -> Strike {
+  Strike {
+    seller: "{@seller - 1}",
+    seller_name: "",
+    product: @is_for_water.map(is_water => Text(if is_water { "water" } else { "tea" })),
+    from: second(@from),
+    to: @length.map(length => second(@from + length + 1)),
+    reason: "Bait",
+    made_at: second(last_second),
+    withdrawn_at: if @is_withdrawn { second(last_second) } else { none },
+  }
 }
 
 // What the model charges for one order, or none if it's out of stock.
@@ -101,19 +131,24 @@ fn Post.terms(self) -> Terms {
 
 test "a history agrees with the model at every second" (
   posts: List<Post>,
+  struck: List<DrawnStrike>,
   extra: Small,
   has_card: Bool,
   from: Second,
 ) {
-  var sellers = List.filled(3, List<Revision>()), posted = List.filled(3, List<(Int, Post)>())
+  var state = State {}, posted = List.filled(3, List<(Int, Post)>())
   for post in posts {
     at = (posted[post.seller - 1].last()?.0 else 0) + post.delay * post.delay
     posted[post.seller - 1].push((at, post))
-    sellers[post.seller - 1].push(Revision { at: second(at), terms: Frozen.of(post.terms()) })
+    state.revisions.insert(("water", "{post.seller - 1}", second(at)), Frozen.of(post.terms()))
   }
+
+  for id, drawn in struck { state.strikes.insert("{id}", drawn.strike()) }
 
   order = Order { quantity: extra + 1, perks: if has_card { ["card"] } else { [] } }
   span = Span { from: second(from), to: second(last_second) }
+  as_posted = each(true, false)
+  sellers = List.filled_by(3, seller => state.counted_during("water", "{seller}", span, as_posted))
   found = history(sellers, order, span)
 
   var paid = List<(Int, Int)>()  // The lowest price at each second that had one, and that second.
@@ -121,6 +156,7 @@ test "a history agrees with the model at every second" (
     var prices = List<(Int, Int)>()
     for seller, log in posted {
       (_, post) = log.last_where(((since, _)) => since <= at) else continue
+      if not as_posted and struck.any(drawn => drawn.covers(seller, at)) { continue }
       if model_price(post, extra + 1, has_card, at) is some(price) { prices.push((price, seller)) }
     }
 

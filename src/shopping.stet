@@ -86,6 +86,7 @@ data HistoryQuery is http.Query {
   from: Moment = Moment.epoch(),
   to: Moment? = none,
   limit: HistorySize = 500,
+  as_posted: Bool = false,  // This ignores strikes.
 }
 
 data PeriodView is Json { from: Moment, to: Moment, seller: SellerView, bill: BillView }
@@ -125,15 +126,16 @@ fn compared(state: State, product: Str, wanted: Text?) -> List<Text> {
   state.sellers(product).filter(seller => wanted is none or wanted == seller)
 }
 
-// These are the whole stored histories of those sellers.
+// These are the whole stored histories of those sellers, as posted or without their struck time.
 spec fn are_histories(
   wholes: [List<Revision>],
   state: State,
   product: Str,
   sellers: [Text],
+  as_posted: Bool,
 ) -> Bool {
   wholes.size == sellers.size
-    and every i, seller in sellers { state.is_history(wholes[i], product, seller) }
+    and every i, seller in sellers { state.is_counted(wholes[i], product, seller, as_posted) }
 }
 
 // At this moment the named seller charged this bill.
@@ -159,7 +161,7 @@ fn history_view(state: State, product: Str, query: HistoryQuery, present: Span) 
 
   // The low was really charged, and nobody charged this shopper less at any moment of the span.
   claim every wholes: List<List<Revision>> {
-    if are_histories(wholes, state, product, ids) and result.low is some(low) {
+    if are_histories(wholes, state, product, ids, query.as_posted) and result.low is some(low) {
       so_far.has(low.at) and charged(wholes, ids, low.seller, low.bill, asked, low.at)
     }
   }
@@ -167,7 +169,7 @@ fn history_view(state: State, product: Str, query: HistoryQuery, present: Span) 
   claim every wholes: List<List<Revision>> {
     every whole in wholes {
       every at: Moment {
-        if are_histories(wholes, state, product, ids)
+        if are_histories(wholes, state, product, ids, query.as_posted)
             and so_far.has(at)
             and timeline.bill_at(whole, asked, at) is some(bill) {
           result.low is some(low) and low.bill.delivered <= bill.total()
@@ -180,7 +182,8 @@ fn history_view(state: State, product: Str, query: HistoryQuery, present: Span) 
   claim every wholes: List<List<Revision>> {
     every period in result.periods {
       every at: Moment {
-        if are_histories(wholes, state, product, ids) and period.from <= at < period.to {
+        if are_histories(wholes, state, product, ids, query.as_posted)
+            and period.from <= at < period.to {
           charged(wholes, ids, period.seller, period.bill, asked, at) and every whole in wholes {
             if timeline.bill_at(whole, asked, at) is some(bill) {
               period.bill.delivered <= bill.total()
@@ -191,9 +194,22 @@ fn history_view(state: State, product: Str, query: HistoryQuery, present: Span) 
     }
   }
 
+  // Struck time gives no low and no period, unless the history was asked for as posted.
+  claim if result.low is some(low) {
+    query.as_posted or not state.is_struck(product, low.seller.id, low.at)
+  }
+
+  claim every period in result.periods {
+    every at: Moment {
+      if period.from <= at < period.to {
+        query.as_posted or not state.is_struck(product, period.seller.id, at)
+      }
+    }
+  }
+
   // The usual price is the one that the whole histories give.
   claim every wholes: List<List<Revision>> {
-    if are_histories(wholes, state, product, ids)
+    if are_histories(wholes, state, product, ids, query.as_posted)
         and market.history(wholes, asked, so_far) returns full {
       result.usual == full.usual
     }
@@ -202,16 +218,16 @@ fn history_view(state: State, product: Str, query: HistoryQuery, present: Span) 
   order = Order { quantity: query.quantity, perks: query.perk }
   span = Span { from: query.from, to: min(query.to else present.to, present.to) }
   sellers = compared(state, product, query.seller)
-  revisions = sellers.map(seller => state.revisions_during(product, seller, span))
+  revisions = sellers.map(seller => state.counted_during(product, seller, span, query.as_posted))
   history = market.history(revisions, order, span)
   prove every wholes: List<List<Revision>> {
-    if are_histories(wholes, state, product, sellers) {
+    if are_histories(wholes, state, product, sellers, query.as_posted) {
       every i in 0..sellers.size { timeline.bill_alike(revisions[i], wholes[i], order, span) }
     }
   }
 
   prove every wholes: List<List<Revision>> {
-    if are_histories(wholes, state, product, sellers)
+    if are_histories(wholes, state, product, sellers, query.as_posted)
         and market.history(wholes, order, span) returns full {
       history.usual == full.usual
     }

@@ -4,7 +4,7 @@ part proofs/state
 import error
 import server/saved_state { Tx }
 import server/store
-import ./pricing { Terms }
+import ./pricing { Order, Terms }
 import ./strikes { Strike }
 import ./timeline { Revision, Span }
 import ./verdicts { Banner }
@@ -236,6 +236,50 @@ pub fn State.on_offer(self, product: Str, seller: Str, now: Moment) -> Frozen<Te
   } else {
     latest.terms
   }
+}
+
+// This is the offer's whole history, and unless it's `as_posted`, is out of stock in struck time.
+pub spec fn State.is_counted(
+  self,
+  whole: [Revision],
+  product: Str,
+  seller: Str,
+  as_posted: Bool,
+) -> Bool {
+  if as_posted { return @is_history(whole, product, seller) }
+  timeline.is_in_order(whole) and any posted: List<Revision> {
+    @is_history(posted, product, seller) and every at: Moment {
+      strikes.counts_right(whole, posted, at, @is_struck(product, seller, at))
+    }
+  }
+}
+
+// The span's revisions, which unless they're `as_posted`, are out of stock in struck time.
+pub fn State.counted_during(
+  self,
+  product: Str,
+  seller: Str,
+  span: Span,
+  as_posted: Bool,
+) -> List<Revision> {
+  claim timeline.is_in_order(result)
+  claim every whole: List<Revision> {
+    if @is_counted(whole, product, seller, as_posted) {
+      every order: Order { timeline.bill_alike(result, whole, order, span) }
+    }
+  }
+
+  claim every at: Moment {
+    if not as_posted and span.has(at) and @is_struck(product, seller, at) {
+      every order: Order { timeline.bill_at(result, order, at) is none }
+    }
+  }
+
+  posted = @revisions_during(product, seller, span)
+  if as_posted { return posted }
+  struck = @strikes_on(product, seller)
+    .map(strike => Span { from: strike.from, to: strike.to else span.to })
+  strikes.strike_out(posted, struck, span)
 }
 
 pub const database = saved_state.Database<State>.new()

@@ -1,4 +1,6 @@
 // Time in which a moderator found that nobody could buy what a seller had posted.
+import ./pricing { Order }
+import ./timeline { Revision, Span }
 
 pub type Reason = Text where not it.is_blank() and it.char_count() <= 200
 
@@ -40,3 +42,53 @@ pub fn Strike.end(edit self, now: Moment) {
 }
 
 pub fn Strike.withdraw(edit self, now: Moment) { @withdrawn_at = @withdrawn_at else now }
+
+// At this moment, `counted` charged what was posted, or had nothing to buy if it's struck.
+pub spec fn counts_right(
+  counted: [Revision],
+  posted: [Revision],
+  at: Moment,
+  is_struck: Bool,
+) -> Bool {
+  every order: Order {
+    timeline.bill_at(counted, order, at)
+      == if is_struck { none } else { timeline.bill_at(posted, order, at) }
+  }
+}
+
+// A history of `within` that's out of stock in the struck spans, and otherwise as it was posted.
+pub fn strike_out(
+  take posted: List<Revision>,
+  take struck: List<Span>,
+  within: Span,
+) -> List<Revision> {
+  proved require timeline.is_in_order(posted)
+  claim timeline.is_in_order(result)
+  claim every at: Moment {
+    if within.has(at) {
+      counts_right(result, old posted, at, any span in old struck { span.has(at) })
+    }
+  }
+
+  if posted.is_empty() or struck.is_empty() { return posted }
+  struck.sort_by(span => span.from)
+  sold_out = Frozen.of(posted[0].terms.sold_out())  // Any terms without stock will do.
+  var counted = List<Revision>(), next = 0
+  for index, revision in posted {
+    var rest = timeline.span_of(posted, index, within)
+    while not rest.is_empty() {
+      span = struck.get(next) else Span { from: within.to, to: within.to }
+      if span.to <= rest.from {
+        next += 1
+      } else if span.from <= rest.from {
+        counted.push(Revision { at: rest.from, terms: sold_out })
+        rest.from = span.to
+      } else {
+        counted.push(Revision { at: rest.from, terms: revision.terms })
+        rest.from = span.from
+      }
+    }
+  }
+
+  counted
+}
