@@ -1116,6 +1116,116 @@ test "struck time doesn't count toward a history's usual price" {
   })
 }
 
+// Ann puts up a banner for a week. Returns the sale's path and its start.
+fn week_of_sale(product: Str, percent_off: Int) -> (Text, Moment) {
+  body = json.object().put("percent_off", percent_off).put("ends_at", Clock.now() + day * 7)
+  sale = log_in("ann").post("{product}/sales", body.finish())
+  ("/sales/{sale.text_at("id")}", moment(sale, "starts_at"))
+}
+
+// A sale's verdict, bill, usual price and percent saved.
+fn verdict(sale: Str) -> (Text, Int?, Int?, Int?) {
+  found = anonymous().get(sale)
+  (
+    found.text_at("verdict"),
+    if found.json_at("bill") == "null" { none } else { found.int_at("bill.delivered") },
+    found.json_at("usual").to_int(),
+    found.json_at("percent_saved").to_int(),
+  )
+}
+
+test "a finished sale is judged by its time that isn't struck" {
+  with_server(() => {
+    (product, _) = (add_product(), sign_up("ann"))
+    _ = post_price("ann", product, 10_000)
+    move_clock(day * 40)
+    _ = post_price("ann", product, 5_000)
+    (sale, starts_at) = week_of_sale(product, 50)
+    move_clock(day * 4)
+    _ = post_price("ann", product, 9_000)
+    move_clock(day * 4)
+    expect verdict(sale) == ("real", 5_000, 10_000, 50)
+
+    two_days = strike("ann", product, starts_at, starts_at + day * 2)
+    expect verdict(sale) == ("overstated", 9_000, 10_000, 10)
+    all_week = strike("ann", product, starts_at, starts_at + day * 7)
+    expect verdict(sale) == ("unavailable", none, none, none)
+    expect anonymous().get("{product}/sales").json_at("sales.0") == anonymous().get(sale).body
+
+    for made in [two_days, all_week] { _ = amend(made, "withdraw") }
+    expect verdict(sale) == ("real", 5_000, 10_000, 50)
+  })
+}
+
+test "struck time doesn't count toward a verdict's usual price, but a raise from it is flagged" {
+  with_server(() => {
+    (product, _) = (add_product(), sign_up("ann"))
+    _ = post_price("ann", product, 10_000)
+    move_clock(day * 60)
+    typo = post_price("ann", product, 1_000)
+    move_clock(day * 16)
+    mended = post_price("ann", product, 8_000)
+    (sale, _) = week_of_sale(product, 20)
+    flags = log_in("mod").get("/flags")
+    expect verdict(sale) == ("fake", 8_000, 1_000, 0)
+      and first_raise(flags) == (1_000, 8_000, "false")
+
+    _ = strike("ann", product, typo, mended)
+    expect verdict(sale) == ("real", 8_000, 10_000, 20)
+    expect log_in("mod").get("/flags").body == flags.body
+    _ = strike("ann", product, typo - day * 8, typo)
+    expect verdict(sale) == ("unproven", 8_000, none, none)
+    expect log_in("mod").get("/flags").body == flags.body
+  })
+}
+
+test "a running sale that's struck is unavailable, and keeps its flag" {
+  with_server(() => {
+    (product, _) = (add_product(), sign_up("ann"))
+    first = post_price("ann", product, 10_000)
+    move_clock(day * 40)
+    _ = post_price("ann", product, 7_000, fee: 3_000)
+    (sale, _) = week_of_sale(product, 30)
+    expect verdict(sale) == ("fake", 10_000, 10_000, 0)
+    flags = log_in("mod").get("/flags")
+    for (field, won) in [
+      ("usual_goods", 10_000),
+      ("goods", 7_000),
+      ("usual_shipping", 0),
+      ("shipping", 3_000),
+    ] {
+      expect flags.int_at("flags.0.shipping_shift.{field}") == won
+    }
+
+    _ = strike("ann", from: first - 1h)
+    expect verdict(sale) == ("unavailable", none, none, none)
+    expect anonymous().get(sale).json_at("is_running") == "true"
+    expect anonymous().get("{product}/history").json_at("low") == "null"
+    expect log_in("mod").get("/flags").body == flags.body
+  })
+}
+
+test "a strike changes the pack that a finished sale is judged for, but not the one that's flagged" {
+  with_server(() => {
+    (product, _) = (add_product(), sign_up("ann"))
+    _ = post_price("ann", product, 10_000)
+    move_clock(day * 40)
+    _ = post_price("ann", product, 900_000, pack_size: 100)
+    (sale, _) = week_of_sale(product, 10)
+    move_clock(day * 2)
+    swapped = post_price("ann", product, 7_000, fee: 3_000)
+    move_clock(day * 6)
+    flags = log_in("mod").get("/flags")
+    expect flags.int_at("flags.0.shipping_shift.shipping") == 3_000
+    expect anonymous().get(sale).int_at("quantity") == 1
+
+    _ = strike("ann", from: swapped)
+    expect anonymous().get(sale).int_at("quantity") == 100
+    expect verdict(sale) == ("real", 900_000, 1_000_000, 10)
+    expect log_in("mod").get("/flags").body == flags.body
+  })
+}
+
 fn set_up_seller(name: Str) -> Customer {
   (product, seller, spare) = (add_product(), sign_up(name), log_in(name))
   post_offer(seller, product, 5_900, fee: 3_000)

@@ -76,9 +76,10 @@ fn flagged_sales(state: State, query: FlagsQuery, present: Span, max_rows: Int) 
 data Findings { raise: Raise?, shipping_shift: Shift?, revisions_read: Size }
 
 // Looks at the pack that the banner went up over, and at the one that the sale is usually sold in.
+// Flags go by what was posted, and ignore strikes.
 fn examine(state: State, sale: Sale, quantity: Count?, present: Span) -> Findings {
   claim if examine_pack(state, sale, quantity, present) returns announced
-      and packs.usual_size(state, sale, present.to) returns size
+      and packs.usual_size(state, sale, present.to, as_posted: true) returns size
       and examine_pack(state, in_packs_of(sale, size), quantity, present) returns sold {
     result.shipping_shift == (announced.shipping_shift else sold.shipping_shift)
   }
@@ -86,7 +87,7 @@ fn examine(state: State, sale: Sale, quantity: Count?, present: Span) -> Finding
   // A raise of the label in either pack is shown before any that's found with shipping.
   claim every whole: List<Revision> {
     if state.is_history(whole, sale.product, sale.seller)
-        and packs.usual_size(state, sale, present.to) returns size
+        and packs.usual_size(state, sale, present.to, as_posted: true) returns size
         and in_packs_of(sale, size) returns sold
         and flags.find_raise(whole, sale.banner, with_shipping: false) returns first
         and flags.find_raise(whole, sold.banner, with_shipping: false) returns second
@@ -97,7 +98,7 @@ fn examine(state: State, sale: Sale, quantity: Count?, present: Span) -> Finding
   }
 
   announced = examine_pack(state, sale, quantity, present)
-  size = packs.usual_size(state, sale, present.to)
+  size = packs.usual_size(state, sale, present.to, as_posted: true)
   if size == sale.banner.pack_size { return announced }
 
   sold = examine_pack(state, in_packs_of(sale, size), quantity, present)

@@ -13,10 +13,11 @@ spec fn size_at(revisions: [Revision], at: Moment) -> Int? {
 }
 
 // The median by time in stock of the sale before `until`, or with no such time, the banner's.
-pub fn usual_size(state: State, sale: Sale, until: Moment) -> Count {
+// Struck time counts only if it's `as_posted`.
+pub fn usual_size(state: State, sale: Sale, until: Moment, as_posted: Bool) -> Count {
   spec so_far = Span { from: sale.banner.starts_at, to: min(sale.banner.ends_at, until) }
   claim every whole: List<Revision> {
-    if state.is_history(whole, sale.product, sale.seller) {
+    if state.is_counted(whole, sale.product, sale.seller, as_posted) {
       if usual.time_priced(so_far, at => size_at(whole, at)) == 0 {
         result == sale.banner.pack_size
       } else {
@@ -27,7 +28,7 @@ pub fn usual_size(state: State, sale: Sale, until: Moment) -> Count {
 
   Sale { product, seller, banner } = sale
   span = Span { from: banner.starts_at, to: min(banner.ends_at, until) }
-  revisions = state.revisions_during(product, seller, span)
+  revisions = state.counted_during(product, seller, span, as_posted)
 
   // An order for one unit brings one pack.
   periods = timeline.periods(revisions, Order { quantity: 1 }, span)
@@ -38,7 +39,7 @@ pub fn usual_size(state: State, sale: Sale, until: Moment) -> Count {
 
   proof usual.add_periods(lasted, periods, span, at => size_at(revisions, at))
   prove every whole: List<Revision> {
-    if state.is_history(whole, product, seller) {
+    if state.is_counted(whole, product, seller, as_posted) {
       usual.time_priced(span, at => size_at(whole, at))
           == usual.time_priced(span, at => size_at(revisions, at))
         and every size: Int {

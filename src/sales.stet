@@ -103,15 +103,13 @@ fn verdict_view(state: State, id: Str, sale: Sale, shopper: Shopper, now: Moment
   claim result.is_running == (now < sale.banner.ends_at)
   claim if shopper.quantity is some(quantity) { result.quantity == quantity }
 
-  // It's the verdict that the seller's whole history gives, for this shopper's order.
+  // It's the verdict that the seller's whole history gives without its struck time, for this
+  // shopper's order.
   spec asked = Order { quantity: result.quantity, perks: shopper.perk }
   claim every whole: List<Revision> {
-    if state.is_history(whole, sale.product, sale.seller)
-        and state.latest(sale.product, sale.seller) is some(latest)
-        and verdicts.judge(whole, asked, sale.banner, Present {
-          at: now,
-          terms: latest.terms,
-        }) returns fair {
+    if state.is_counted(whole, sale.product, sale.seller, as_posted: false)
+        and state.on_offer(sale.product, sale.seller, now) returns terms
+        and verdicts.judge(whole, asked, sale.banner, Present { at: now, terms }) returns fair {
       result.verdict == fair.verdict.name
         and result.bill == fair.bill.map(bill => views.bill_view(bill))
         and result.usual == fair.usual
@@ -122,7 +120,25 @@ fn verdict_view(state: State, id: Str, sale: Sale, shopper: Shopper, now: Moment
   // While it runs, its bill is the one in the list of offers, whenever those terms were posted.
   claim every latest: Revision {
     if result.is_running and state.is_latest(latest, sale.product, sale.seller) {
-      result.bill == pricing.quote(latest.terms, asked, now).map(bill => views.bill_view(bill))
+      if state.is_struck_now(sale.product, sale.seller, now) {
+        result.bill is none
+      } else {
+        result.bill == pricing.quote(latest.terms, asked, now).map(bill => views.bill_view(bill))
+      }
+    }
+  }
+
+  // Once it's over, its bill was due at a moment of the sale that isn't struck.
+  claim if not result.is_running and result.bill is some(shown) {
+    every posted: List<Revision> {
+      if state.is_history(posted, sale.product, sale.seller) {
+        any at: Moment {
+          sale.banner.starts_at <= at < sale.banner.ends_at
+            and not state.is_struck(sale.product, sale.seller, at)
+            and timeline.bill_at(posted, asked, at) is some(bill)
+            and shown == views.bill_view(bill)
+        }
+      }
     }
   }
 
@@ -137,20 +153,24 @@ fn verdict_view(state: State, id: Str, sale: Sale, shopper: Shopper, now: Moment
   }
 
   claim if not result.is_running and shopper.quantity is none {
-    result.quantity == packs.usual_size(state, sale, now)
+    result.quantity == packs.usual_size(state, sale, now, as_posted: false)
   }
 
   Sale { product, seller, banner } = sale
-  latest = state.latest(product, seller) else panic("only an offer can have a sale")
-  present = Present { at: now, terms: latest.terms }
+  present = Present { at: now, terms: state.on_offer(product, seller, now) }
   is_running = now < banner.ends_at
   quantity = shopper.quantity
-    else if is_running { latest.terms.pack_size } else { packs.usual_size(state, sale, now) }
+    else if is_running {
+      present.terms.pack_size
+    } else {
+      packs.usual_size(state, sale, now, as_posted: false)
+    }
+
   order = Order { quantity, perks: shopper.perk }
-  revisions = state.revisions_during(product, seller, verdicts.needed_span(banner))
+  revisions = state.counted_during(product, seller, verdicts.needed_span(banner), as_posted: false)
   judged = verdicts.judge(revisions, order, banner, present)
   prove every whole: List<Revision> {
-    if state.is_history(whole, product, seller)
+    if state.is_counted(whole, product, seller, as_posted: false)
         and verdicts.judge(whole, order, banner, present) returns fair {
       fair == judged
     }

@@ -269,6 +269,14 @@ pub fn State.counted_during(
     }
   }
 
+  claim every whole: List<Revision> {
+    every at: Moment {
+      if @is_history(whole, product, seller) and span.has(at) {
+        strikes.counts_right(result, whole, at, not as_posted and @is_struck(product, seller, at))
+      }
+    }
+  }
+
   claim every at: Moment {
     if not as_posted and span.has(at) and @is_struck(product, seller, at) {
       every order: Order { timeline.bill_at(result, order, at) is none }
