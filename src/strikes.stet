@@ -1,4 +1,6 @@
 // Time in which a moderator found that nobody could buy what a seller had posted.
+part proofs/strikes
+
 import ./pricing { Order }
 import ./timeline { Revision, Span }
 
@@ -75,18 +77,38 @@ pub fn strike_out(
   sold_out = Frozen.of(posted[0].terms.sold_out())  // Any terms without stock will do.
   var counted = List<Revision>(), next = 0
   for index, revision in posted {
+    // The history is right for all of the span before this revision.
+    invariant is_swept(counted, posted, struck, next, timeline.done_before(posted, index, within))
+
     var rest = timeline.span_of(posted, index, within)
+    prove every at: Moment {
+      if rest.has(at) { timeline.terms_at(posted, at) == revision.terms }
+    } by {
+      timeline.in_force(posted, index, at)
+    }
+
+    spec whole = rest
     while not rest.is_empty() {
-      span = struck.get(next) else Span { from: within.to, to: within.to }
+      invariant whole.from <= rest.from
+        and rest.to == whole.to
+        and (rest.from <= rest.to or rest == whole)
+      invariant is_swept(counted, posted, struck, next, Span {
+        from: within.from,
+        to: min(rest.from, rest.to),
+      })
+
+      span = struck.get(next) else Span { from: rest.to, to: rest.to }
       if span.to <= rest.from {
         next += 1
-      } else if span.from <= rest.from {
-        counted.push(Revision { at: rest.from, terms: sold_out })
-        rest.from = span.to
-      } else {
-        counted.push(Revision { at: rest.from, terms: revision.terms })
-        rest.from = span.from
+        continue
       }
+
+      is_struck = span.from <= rest.from
+      to = min(if is_struck { span.to } else { span.from }, rest.to)
+      added = Revision { at: rest.from, terms: if is_struck { sold_out } else { revision.terms } }
+      proof add_stretch(counted, posted, struck, next, within.from, added, to, is_struck)
+      counted.push(added)
+      rest.from = to
     }
   }
 
