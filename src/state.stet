@@ -290,6 +290,27 @@ pub fn State.counted_during(
   strikes.strike_out(posted, struck, span)
 }
 
+// A strike that's withdrawn, or is on another seller or product, leaves an offer as it was posted.
+pub proof fn other_strikes_change_nothing(
+  state: State,
+  whole: List<Revision>,
+  product: Text,
+  seller: Text,
+  now: Moment,
+) {
+  require state.is_history(whole, product, seller)
+  require every id: Text {
+    if state.strikes.row(id) is some(strike) {
+      strike.withdrawn_at is not none
+        or strike.seller != seller
+        or (strike.product is some(named) and named != product)
+    }
+  }
+
+  claim state.is_counted(whole, product, seller, as_posted: false)
+  claim not state.is_struck_now(product, seller, now)
+}
+
 pub const database = saved_state.Database<State>.new()
 
 pub State is saved_state.Stored {

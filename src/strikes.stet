@@ -38,6 +38,12 @@ pub spec fn stands_on(strike: Strike, product: Str, seller: Str) -> Bool {
 // Brings `to` forward to now. Time that it has already covered stays struck, even if that's only
 // its first millisecond, or the clock has been set back to before it was made.
 pub fn Strike.end(edit self, now: Moment) {
+  claim every at: Moment {
+    if at < now or at < @made_at { is_in_time(self, at) == is_in_time(old self, at) }
+  }
+
+  claim if @withdrawn_at is none and @made_at + 1ms <= now { @to is some(to) and to <= now }
+
   if @withdrawn_at is not none { return }
   earliest = max(max(now, @made_at), @from + 1ms)
   @to = min(@to else earliest, earliest)
