@@ -52,7 +52,23 @@ fn sell(url: Url, moderator: web.Client, product: Str, number: Int) {
   _ = seller.post_json<Created>("/products/{product}/sales", sale)
 }
 
-// A rival posts until there's no room. The cheapest seller of the product then sells out.
+fn low_of(api: web.Client, product: Str, as_posted: Bool = false) -> Int {
+  history = api.get("/products/{product}/history?quantity=10000&limit=5000&as_posted={as_posted}")
+  json.parse(history.body).at("low").at("bill").at("delivered").int()
+}
+
+// Strikes all that the seller of the lowest offer ever posted, for the longest reason.
+fn strike_lowest(moderator: web.Client, product: Str) -> Text {
+  offers = json.parse(moderator.get("/products/{product}/offers").body)
+  strike = json.object()
+    .put("seller", offers.at("lowest").at("seller").at("id").text())
+    .put("from", Moment.epoch())
+    .put("reason", "\u{1F4B8}".repeat(200))
+  moderator.post_json<Created>("/strikes", strike.finish()).id
+}
+
+// A rival posts until there's no room. The cheapest seller of the product then sells out, and the
+// next is struck.
 fn sell_out_when_full(url: Url, product: Str) {
   moderator = signed_in(url, "/login", "mod")
   cheapest = signed_in(url, "/login", "seller{sellers - 1}")
@@ -74,6 +90,10 @@ fn sell_out_when_full(url: Url, product: Str) {
   check("selling out with no room", status_of(cheapest, "PATCH", product, sold_out) == 200)
   offers = json.parse(moderator.get("/products/{product}/offers").body)
   check("the offers that are left", offers.at("count").int() == sellers - 1)
+
+  _ = strike_lowest(moderator, product)
+  left = json.parse(moderator.get("/products/{product}/offers").body)
+  check("a strike with no room", left.at("count").int() == sellers - 2)
 }
 
 fn main() {
@@ -94,8 +114,7 @@ fn main() {
   )
   check("the lowest offer", offers.at("lowest").at("bill").at("delivered").int() == cheapest - 57)
 
-  history = json.parse(api.get("/products/{product}/history?quantity=10000&limit=5000").body)
-  low = history.at("low").at("bill").at("delivered").int()
+  low = low_of(api, product)
   check("the historic low", low == cheapest - (daily_changes - 1) * 1_000_000 * 10_000)
 
   sales = json.parse(api.get("/products/{product}/sales?quantity=10000").body)
@@ -109,6 +128,12 @@ fn main() {
     "the last flag",
     flags.at("flags").item(sellers - 1).at("raise").at("raised_price").int() > largest - sellers,
   )
+
+  strike = strike_lowest(api, product)
+  check("the next seller's low", low_of(api, product) == low + 10_000)
+  check("the low as posted", low_of(api, product, as_posted: true) == low)
+  _ = api.post_json<Created>("/strikes/{strike}/withdraw", "\{}")
+  check("the low once it's withdrawn", low_of(api, product) == low)
 
   _ = exec.stop(server, :kill, 0s)
   server = start(memory: "64M")
