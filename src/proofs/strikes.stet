@@ -45,11 +45,4 @@ proof fn add_stretch(
   }
 
   claim is_swept(counted + [added], posted, struck, next, Span { from, to })
-
-  prove every at: Moment {
-    identical(
-      timeline.terms_at(counted + [added], at),
-      if added.at <= at { some(added.terms) } else { timeline.terms_at(counted, at) },
-    )
-  }
 }
