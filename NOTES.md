@@ -42,9 +42,10 @@ None.
   the same terms again saves nothing. A PATCH replaces the whole list of coupons.
 - Times are the clock's. If it's set back, then until it catches up, a history and the flags for a shift
   stop at that earlier time, and a sale that had ended since then runs again. Offers and running sales go
-  by the latest terms, and a strike that was in force when it was made since then is still in force. If the
-  clock was fast, an offer that changed then has its later changes dated after that one, and they all
-  count toward one day's quota until that day is over.
+  by the latest terms. If the clock was fast, an offer that changed then has its later changes dated
+  after that one, and they all count toward one day's quota until that day is over.
+- If the clock is set back to before a strike was made, and the strike was in force then, the offer stays
+  struck until the clock catches up, even if the strike is ended. Withdrawing it lifts it at once.
 - A shopper buys whole packs from one seller, and no more of them than the quantity needs, even if more
   would earn a coupon or free shipping.
 - An item coupon comes off the order's goods once, and a cart coupon off what's left. Percentages are
