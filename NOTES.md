@@ -1,7 +1,10 @@
 # Notes
 
 ## Open questions
-None.
+- Should anyone but a moderator see a sale's flags beside its verdict? The ticket that put them there says
+  that each verdict has them, but verdicts are public, and rule 7 keeps flags to moderators. The ticket
+  doesn't name that rule, and its cases are all read by a moderator, so the rule stands. To show flags to
+  shoppers, or to a sale's own seller, the owner would have to change rule 7.
 
 ## Rules that must always hold
 1. The delivered price is what I'd pay, to the won: goods and shipping, less the best coupons that I
@@ -22,6 +25,7 @@ None.
 12. A strike never adds, removes or changes a flag on a sale.
 13. Only moderators make, end or withdraw strikes, and never one against their own account. No strike is
     removed, or changed in any other way.
+14. Wherever I read a sale's flags, they're the same for the same `quantity`.
 
 ## Other rules
 - Approval is permanent, and a moderator needs it to sell too. Whoever had an offer before there were
@@ -76,6 +80,12 @@ None.
 - A shipping shift is any time in a sale when dearer shipping took back at least half of the cut in the
   goods, both after coupons that need no perk. The cut is on all of the units that the order brings.
 - A page of flags may be short or empty and still have a `next`, if it had many rows to read.
+- For anyone but a moderator, even the sale's own seller, a verdict has no `raise` or `shipping_shift`.
+  They're left out, since null would say that the sale has none. `flagged=true` gets 401, or 403 if
+  they're signed in, unless the product is unknown.
+- The flags beside a verdict go by the request's `quantity`, and not by the one that the verdict was judged
+  for, or by a `perk`. So a sale can be `real` and have a flag.
+- With `flagged=true`, a page has the flagged ones among the next `limit` sales of the product.
 - An offer runs one sale at a time, of up to 90 days.
 - In any 24 hours, an offer may have 600 changes and 20 sales, and a seller 50,000 changes. Once an offer
   has had 500, it can't have one that only moves its stock between two amounts above zero. Past those
