@@ -1116,10 +1116,10 @@ test "struck time doesn't count toward a history's usual price" {
   })
 }
 
-// Ann puts up a banner for a week. Returns the sale's path and its start.
-fn week_of_sale(product: Str, percent_off: Int) -> (Text, Moment) {
+// Puts up a banner for a week. Returns the sale's path and its start.
+fn week_of_sale(product: Str, percent_off: Int, seller: Str = "ann") -> (Text, Moment) {
   body = json.object().put("percent_off", percent_off).put("ends_at", Clock.now() + day * 7)
-  sale = log_in("ann").post("{product}/sales", body.finish())
+  sale = log_in(seller).post("{product}/sales", body.finish())
   ("/sales/{sale.text_at("id")}", moment(sale, "starts_at"))
 }
 
@@ -1223,6 +1223,127 @@ test "a strike changes the pack that a finished sale is judged for, but not the 
     expect anonymous().get(sale).int_at("quantity") == 100
     expect verdict(sale) == ("real", 900_000, 1_000_000, 10)
     expect log_in("mod").get("/flags").body == flags.body
+  })
+}
+
+// The paths of a product and of its three sales, and the flags that two of them should have.
+data Complaint { product: Text, anns: Text, bos: Text, cys: Text, raise: Text, shift: Text }
+
+// All three charge 10,000 for 40 days. Ann then charges 15,000 for 5. Cy moves 3,000 into shipping
+// that's free from 20,000, Bo takes an honest 20% off, and Ann goes to 10,500. They put up their
+// banners in that order, and a day passes.
+fn three_sales(cys_coupons: Str = "[]") -> Complaint {
+  product = add_product()
+  for name in ["ann", "bo", "cy"] { post_offer(sign_up(name), product, 10_000) }
+  move_clock(day * 40)
+  raised_at = post_price("ann", product, 15_000)
+  move_clock(day * 5)
+
+  change(log_in("cy"), product, """
+    \{"price": 7000, "shipping": \{"fee": 3000, "free_from": 20000}, "coupons": {cys_coupons}}
+    """)
+  (cys, shifted_at) = week_of_sale(product, 30, "cy")
+  _ = post_price("bo", product, 8_000)
+  (bos, _) = week_of_sale(product, 20, "bo")
+  _ = post_price("ann", product, 10_500)
+  (anns, _) = week_of_sale(product, 30)
+  move_clock(day)
+
+  raise = json.object()
+    .put("at", raised_at)
+    .put("usual_price", 10_000)
+    .put("raised_price", 15_000)
+    .put("with_shipping", false)
+  shift = json.object()
+    .put("at", shifted_at)
+    .put("usual_goods", 10_000)
+    .put("goods", 7_000)
+    .put("usual_shipping", 0)
+    .put("shipping", 3_000)
+  Complaint { product, anns, bos, cys, raise: raise.finish(), shift: shift.finish() }
+}
+
+// A sale's verdict, raise and shift, as a moderator reads them.
+fn moderated(sale: Str) -> (Text, Text, Text) {
+  found = log_in("mod").get(sale)
+  (found.text_at("verdict"), found.json_at("raise"), found.json_at("shipping_shift"))
+}
+
+test "a moderator sees a sale's flags beside its verdict, for the quantity that's asked about" {
+  with_server(() => {
+    Complaint { product, anns, bos, cys, raise, shift } = three_sales()
+    moderator = log_in("mod")
+    expect moderated(anns) == ("fake", raise, "null")
+    expect moderator.get(anns).int_at("usual") == 10_000
+    expect moderated(bos) == ("real", "null", "null")
+    expect moderated(cys) == ("fake", "null", shift)
+
+    expect moderated("{cys}?quantity=3") == ("real", "null", "null")
+    three = moderator.get("{cys}?quantity=3")
+    expect three.int_at("bill.delivered") == 21_000 and three.int_at("usual") == 30_000
+
+    flags = moderator.get("/flags")
+    expect flags.json_at("flags.0.raise") == raise
+    expect flags.json_at("flags.1.shipping_shift") == shift
+    for query in ["", "quantity=3"] {
+      page = moderator.get("{product}/sales?{query}")
+      expect page.int_at("sales.size") == 3
+      for i, sale in [anns, bos, cys] {
+        expect page.json_at("sales.{i}") == moderator.get("{sale}?{query}").body
+      }
+    }
+  })
+}
+
+test "a perk that makes a sale real doesn't hide its shift" {
+  with_server(() => {
+    Complaint { cys, shift, .. } =
+      three_sales(`[{"code":"CARD","kind":"shipping","off":{"percent":100},"requires":"card"}]`)
+    expect moderated("{cys}?perk=card") == ("real", "null", shift)
+    expect log_in("mod").get("{cys}?perk=card").int_at("bill.delivered") == 7_000
+  })
+}
+
+test "without a quantity, a sale's flags aren't for the one that its verdict was judged for" {
+  with_server(() => {
+    Complaint { product, cys, shift, .. } = three_sales()
+    change(log_in("cy"), product, `{"price":21000,"pack_size":3}`)
+    move_clock(1h)
+    expect moderated(cys) == ("real", "null", shift)
+    expect log_in("mod").get(cys).int_at("quantity") == 3
+    expect moderated("{cys}?quantity=3") == ("real", "null", "null")
+    expect verdict("{cys}?quantity=3") == verdict(cys)
+  })
+}
+
+test "a sale that's struck has its flag beside its verdict" {
+  with_server(() => {
+    Complaint { product, cys, shift, .. } = three_sales()
+    _ = strike("cy", product, Moment.epoch())
+    expect moderated(cys) == ("unavailable", "null", shift)
+  })
+}
+
+test "anyone else gets the same verdict with no word of flags, even the sale's seller" {
+  with_server(() => {
+    stale = log_in("mod")
+    Complaint { product, anns, bos, cys, .. } = three_sales()
+    (moderator, gone) = (log_in("mod"), log_in("mod"))
+    expect gone.post("/logout", "").status() == 204
+    made_up = ["Bearer nonsense", "Bearer", "Basic bW9kOm1vZCBwYXNzd29yZA==", "x y z"].map(
+      credential => anonymous().with_header("authorization", credential)
+    )
+
+    for reader in [anonymous(), log_in("ann"), join("eve"), stale, gone] + made_up {
+      page = reader.get("{product}/sales")
+      for i, sale in [anns, bos, cys] {
+        (public, _) = moderator.get(sale).body.cut_text(`,"raise":`)
+        expect reader.get(sale).body == public + "}" and page.json_at("sales.{i}") == public + "}"
+      }
+    }
+
+    // No cache may hand a moderator's reply to one of them.
+    expect moderator.get(anns).header("cache-control") == "no-store"
   })
 }
 

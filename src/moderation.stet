@@ -1,13 +1,13 @@
 // The routes by which moderators approve sellers, and find those who rigged a sale.
 import error
 import json { Json }
-import server/http { Request, Response, Staff }
+import server/http { IfSignedIn, Request, Response, Staff }
 import server/verbs { Verbs }
 import ./amounts { Count }
 import ./flags { Raise, Shift }
 import ./packs
 import ./pricing { Order }
-import ./state { Approval, database, Sale, State }
+import ./state { Approval, database, moderator_role, Sale, State }
 import ./timeline { Revision, Span }
 import ./verdicts { Banner }
 import ./views { PageSize, SaleView, SellerView }
@@ -73,7 +73,22 @@ fn flagged_sales(state: State, query: FlagsQuery, present: Span, max_rows: Int) 
   FlagsPage { flags: found }
 }
 
-data Findings { raise: Raise?, shipping_shift: Shift?, revisions_read: Size }
+// A sale's flags for a public route, or none if its reader may not see them.
+pub fn flags_for(
+  reader: IfSignedIn<Text>,
+  state: State,
+  sale: Sale,
+  quantity: Count?,
+  present: Span,
+) -> Findings? {
+  claim (result is not none) == (reader.caller is some(caller) and caller.role >= moderator_role)
+  claim if result is some(found) { found == examine(state, sale, quantity, present) }
+
+  if (try reader.caller).role < moderator_role { return none }
+  examine(state, sale, quantity, present)
+}
+
+pub data Findings { raise: Raise?, shipping_shift: Shift?, revisions_read: Size }
 
 // Looks at the pack that the banner went up over, and at the one that the sale is usually sold in.
 // Flags go by what was posted, and ignore strikes.

@@ -1,9 +1,12 @@
 // The routes by which sellers advertise discounts, and shoppers get verdicts on them.
 import error
+import format { Flat }
 import json { Json }
-import server/http { Anyone, Created, Reply, Request, Response, SignedIn }
+import server/http { Created, IfSignedIn, Reply, Request, Response, SignedIn }
 import server/verbs { Verbs }
 import ./amounts { Count, Percent }
+import ./flags { Raise, Shift }
+import ./moderation
 import ./packs
 import ./pricing { Order }
 import ./state { database, Sale, State }
@@ -189,20 +192,41 @@ fn verdict_view(state: State, id: Str, sale: Sale, shopper: Shopper, now: Moment
   }
 }
 
-fn show(_: Anyone, request: Request, id: Str, shopper: Shopper) -> VerdictView {
+// A verdict, and for a moderator its sale's flags. For anyone else they're left out, since null
+// says that the sale has none.
+data Report { verdict: Flat<VerdictView>, raise: Raise??, shipping_shift: Shift?? }
+Report is Json { writes_null = true }
+
+fn report(
+  reader: IfSignedIn<Text>,
+  state: State,
+  id: Str,
+  sale: Sale,
+  shopper: Shopper,
+  now: Moment,
+) -> Report {
+  found = moderation.flags_for(reader, state, sale, shopper.quantity, views.present_at(now))
+  Report {
+    verdict: Flat(verdict_view(state, id, sale, shopper, now)),
+    raise: found.map(findings => findings.raise),
+    shipping_shift: found.map(findings => findings.shipping_shift),
+  }
+}
+
+fn show(reader: IfSignedIn<Text>, request: Request, id: Str, shopper: Shopper) -> Report {
   now = Clock.now()
   database.read(request, state => {
-    verdict_view(state, id, error.found(state.sales.get(id)), shopper, now)
+    report(reader, state, id, error.found(state.sales.get(id)), shopper, now)
   })
 }
 
 type SalesPerPage = Int where 1 <= it <= 50
 data PageQuery is http.Query { cursor: Text = "", limit: SalesPerPage = 20 }
-data SalesPage { sales: List<VerdictView>, next: Text? }
+data SalesPage { sales: List<Report>, next: Text? }
 SalesPage is Json { writes_null = true }
 
 fn list(
-  _: Anyone,
+  reader: IfSignedIn<Text>,
   request: Request,
   product: Str,
   shopper: Shopper,
@@ -213,7 +237,7 @@ fn list(
     if not state.products.has(product) { fail error.not_found() }
     newest_first = state.sales.all_with_key(it => it.by_product, product).reversed()
     page = newest_first.page(query.cursor, query.limit, (id, sale) => {
-      verdict_view(state, id, sale, shopper, now)
+      report(reader, state, id, sale, shopper, now)
     })
 
     SalesPage { sales: page.items, next: page.next }

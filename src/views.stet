@@ -13,8 +13,10 @@ pub type Perks = List<Label> where it.size <= 20
 pub const long_read = http.Options { slow: :cut, memory: 1 << 30 }
 
 // The current millisecond, which is the last that can have a revision in it.
-pub fn present() -> Span {
-  from = Clock.now().round_down(1ms)
+pub fn present() -> Span { present_at(Clock.now()) }
+
+pub fn present_at(now: Moment) -> Span {
+  from = now.round_down(1ms)
   Span { from, to: from + 1ms }
 }
 
