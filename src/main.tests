@@ -1321,6 +1321,7 @@ test "a sale that's struck has its flag beside its verdict" {
     Complaint { product, cys, shift, .. } = three_sales()
     _ = strike("cy", product, Moment.epoch())
     expect moderated(cys) == ("unavailable", "null", shift)
+    expect all_sales("{product}/sales?flagged=true").has(cys)
   })
 }
 
@@ -1344,6 +1345,75 @@ test "anyone else gets the same verdict with no word of flags, even the sale's s
 
     // No cache may hand a moderator's reply to one of them.
     expect moderator.get(anns).header("cache-control") == "no-store"
+  })
+}
+
+// The paths of the sales on a page.
+fn sales_on(page: Reply) -> List<Text> {
+  List.filled_by(page.int_at("sales.size"), i => "/sales/{page.text_at("sales.{i}.sale.id")}")
+}
+
+// Follows `next` to the end, as a moderator. `path` has a query.
+fn all_sales(path: Str) -> List<Text> {
+  moderator = log_in("mod")
+  var found = List<Text>(), cursor = ""
+  loop {
+    page = moderator.get("{path}&cursor={cursor}")
+    found.append(sales_on(page))
+    if page.json_at("next") == "null" { return found }
+    cursor = page.text_at("next")
+  }
+}
+
+test "a moderator lists a product's flagged sales, even once they're over" {
+  with_server(() => {
+    Complaint { product, anns, bos, cys, .. } = three_sales()
+    other = add_product()
+    _ = post_price("bo", other, 10_000)
+    move_clock(1h)
+    _ = post_price("bo", other, 20_000)
+    (elsewhere, _) = week_of_sale(other, 50, "bo")
+
+    move_clock(each(0s, day * 7))
+    moderator = log_in("mod")
+    all = moderator.get("{product}/sales")
+    expect sales_on(all) == [anns, bos, cys]
+    expect moderator.get("{product}/sales?flagged=false").body == all.body
+
+    flagged = moderator.get("{product}/sales?flagged=true")
+    expect flagged.json_at("sales") == "[{all.json_at("sales.0")},{all.json_at("sales.2")}]"
+    expect flagged.json_at("next") == "null"
+    for limit in 1..=3 {
+      expect all_sales("{product}/sales?flagged=true&limit={limit}") == [anns, cys]
+    }
+
+    expect sales_on(moderator.get("{product}/sales?flagged=true&limit=1")) == [anns]
+    expect sales_on(moderator.get("{product}/sales?flagged=true&quantity=3")) == [anns]
+    expect sales_on(moderator.get("{other}/sales?flagged=true")) == [elsewhere]
+  })
+}
+
+test "a list of flagged sales needs a truth value and a product, and may be empty" {
+  with_server(() => {
+    (product, moderator) = (add_product(), log_in("mod"))
+    for reader in [moderator, anonymous()] {
+      expect reader.get("{product}/sales?flagged=maybe").status() == 400
+      expect reader.get("/products/nothing/sales?flagged=true").status() == 404
+    }
+
+    expect moderator.get("{product}/sales?flagged=true").body == `{"sales":[],"next":null}`
+  })
+}
+
+test "nobody else can list flagged sales, and their refusal doesn't say if there are any" {
+  with_server(() => {
+    (product, empty) = (three_sales().product, add_product())
+    for (reader, status) in [(anonymous(), 401), (log_in("ann"), 403), (join("eve"), 403)] {
+      refused = reader.get("{product}/sales?flagged=true")
+      expect refused.status() == status
+      expect reader.get("{empty}/sales?flagged=true").body == refused.body
+      expect reader.get("{product}/sales?flagged=false").body == reader.get("{product}/sales").body
+    }
   })
 }
 

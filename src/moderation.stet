@@ -84,7 +84,7 @@ pub fn flags_for(
   claim (result is not none) == (reader.caller is some(caller) and caller.role >= moderator_role)
   claim if result is some(found) { found == examine(state, sale, quantity, present) }
 
-  if (try reader.caller).role < moderator_role { return none }
+  if not views.is_moderator(reader) { return none }
   examine(state, sale, quantity, present)
 }
 

@@ -197,6 +197,8 @@ fn verdict_view(state: State, id: Str, sale: Sale, shopper: Shopper, now: Moment
 data Report { verdict: Flat<VerdictView>, raise: Raise??, shipping_shift: Shift?? }
 Report is Json { writes_null = true }
 
+fn Report.is_flagged(self) -> Bool { @raise is some(some(_)) or @shipping_shift is some(some(_)) }
+
 fn report(
   reader: IfSignedIn<Text>,
   state: State,
@@ -221,7 +223,7 @@ fn show(reader: IfSignedIn<Text>, request: Request, id: Str, shopper: Shopper) -
 }
 
 type SalesPerPage = Int where 1 <= it <= 50
-data PageQuery is http.Query { cursor: Text = "", limit: SalesPerPage = 20 }
+data PageQuery is http.Query { cursor: Text = "", limit: SalesPerPage = 20, flagged: Bool = false }
 data SalesPage { sales: List<Report>, next: Text? }
 SalesPage is Json { writes_null = true }
 
@@ -235,11 +237,24 @@ fn list(
   now = Clock.now()
   database.read(request, state => {
     if not state.products.has(product) { fail error.not_found() }
+    if query.flagged { check_may_filter(reader) }
     newest_first = state.sales.all_with_key(it => it.by_product, product).reversed()
     page = newest_first.page(query.cursor, query.limit, (id, sale) => {
       report(reader, state, id, sale, shopper, now)
     })
 
-    SalesPage { sales: page.items, next: page.next }
+    // Filtering a page, and not the walk, keeps a request's work to `limit` sales.
+    sales = page.items.filter(item => not query.flagged or item.is_flagged())
+    SalesPage { sales, next: page.next }
   })
+}
+
+// Being on a list of flagged sales gives a flag away, even without its amounts.
+fn check_may_filter(reader: IfSignedIn<Text>) {
+  if views.is_moderator(reader) { return }
+  if reader.caller is none {
+    fail error.new(401, "Sign in as a moderator to list flagged sales.")
+  }
+
+  fail error.forbidden("Only a moderator can list flagged sales.")
 }

@@ -1,9 +1,9 @@
 // The parts of requests and replies that several routes share.
 import json { Json }
-import server/http
+import server/http { IfSignedIn }
 import ./coupons { Label }
 import ./pricing { Bill }
-import ./state { Sale, State }
+import ./state { moderator_role, Sale, State }
 import ./timeline { Span }
 
 pub type PageSize = Int where 1 <= it <= 200
@@ -18,6 +18,10 @@ pub fn present() -> Span { present_at(Clock.now()) }
 pub fn present_at(now: Moment) -> Span {
   from = now.round_down(1ms)
   Span { from, to: from + 1ms }
+}
+
+pub fn is_moderator(reader: IfSignedIn<Text>) -> Bool {
+  reader.caller is some(caller) and caller.role >= moderator_role
 }
 
 pub data SellerView is Json { id: Text, name: Text }
