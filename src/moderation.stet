@@ -53,6 +53,13 @@ fn list(_: Staff<Text>, request: Request, query: FlagsQuery) -> FlagsPage {
 
 // Goes through the sales from the newest. The cursor is the id of the last one that was looked at.
 fn flagged_sales(state: State, query: FlagsQuery, present: Span, max_rows: Int) -> FlagsPage {
+  // They're the flags that flags_for gives for that sale.
+  claim every flag in result.flags {
+    state.sales.row(flag.sale.id) is some(sale)
+      and flag.raise == examine(state, sale, query.quantity, present).raise
+      and flag.shipping_shift == examine(state, sale, query.quantity, present).shipping_shift
+  }
+
   var found = List<FlagView>(), rows_read = 0, last_seen: Text? = none
   for row in state.sales.all().before(query.cursor).reversed() {
     if found.size == query.limit or rows_read >= max_rows {

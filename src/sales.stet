@@ -199,6 +199,8 @@ Report is Json { writes_null = true }
 
 fn Report.is_flagged(self) -> Bool { @raise is some(some(_)) or @shipping_shift is some(some(_)) }
 
+spec fn Report.says_nothing_of_flags(self) -> Bool { @raise is none and @shipping_shift is none }
+
 fn report(
   reader: IfSignedIn<Text>,
   state: State,
@@ -207,6 +209,17 @@ fn report(
   shopper: Shopper,
   now: Moment,
 ) -> Report {
+  claim views.is_moderator(reader) or result.says_nothing_of_flags()
+
+  // The verdict is the same whoever reads it.
+  claim result.verdict.value == verdict_view(state, id, sale, shopper, now)
+
+  // The flags go by the quantity that was asked about, and not by the verdict's, or by a perk.
+  claim if moderation.flags_for(reader, state, sale, shopper.quantity, views.present_at(now))
+      is some(found) {
+    result.raise == some(found.raise) and result.shipping_shift == some(found.shipping_shift)
+  }
+
   found = moderation.flags_for(reader, state, sale, shopper.quantity, views.present_at(now))
   Report {
     verdict: Flat(verdict_view(state, id, sale, shopper, now)),
@@ -216,6 +229,8 @@ fn report(
 }
 
 fn show(reader: IfSignedIn<Text>, request: Request, id: Str, shopper: Shopper) -> Report {
+  claim if succeeds { views.is_moderator(reader) or result.says_nothing_of_flags() }
+
   now = Clock.now()
   database.read(request, state => {
     report(reader, state, id, error.found(state.sales.get(id)), shopper, now)
@@ -237,16 +252,38 @@ fn list(
   now = Clock.now()
   database.read(request, state => {
     if not state.products.has(product) { fail error.not_found() }
-    if query.flagged { check_may_filter(reader) }
-    newest_first = state.sales.all_with_key(it => it.by_product, product).reversed()
-    page = newest_first.page(query.cursor, query.limit, (id, sale) => {
-      report(reader, state, id, sale, shopper, now)
-    })
-
-    // Filtering a page, and not the walk, keeps a request's work to `limit` sales.
-    sales = page.items.filter(item => not query.flagged or item.is_flagged())
-    SalesPage { sales, next: page.next }
+    sales_page(reader, state, product, shopper, query, now)
   })
+}
+
+fn sales_page(
+  reader: IfSignedIn<Text>,
+  state: State,
+  product: Str,
+  shopper: Shopper,
+  query: PageQuery,
+  now: Moment,
+) -> SalesPage {
+  // Only a moderator learns of a flag, from a sale's fields or from which sales are listed.
+  claim fails == (query.flagged and not views.is_moderator(reader))
+  claim if succeeds and not views.is_moderator(reader) {
+    every item in result.sales { item.says_nothing_of_flags() }
+  }
+
+  claim if succeeds and query.flagged {
+    every item in result.sales {
+      item.raise is some(some(_)) or item.shipping_shift is some(some(_))
+    }
+  }
+
+  if query.flagged { check_may_filter(reader) }
+  newest_first = state.sales.all_with_key(it => it.by_product, product).reversed()
+  page = newest_first.page<(Text, Sale)>(query.cursor, query.limit, (id, sale) => (id, sale))
+  reports = page.items.map(((id, sale)) => report(reader, state, id, sale, shopper, now))
+
+  // Filtering a page, and not the walk, keeps a request's work to `limit` sales.
+  sales = reports.filter(item => not query.flagged or item.is_flagged())
+  SalesPage { sales, next: page.next }
 }
 
 // Being on a list of flagged sales gives a flag away, even without its amounts.
