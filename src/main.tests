@@ -1348,6 +1348,16 @@ test "anyone else gets the same verdict with no word of flags, even the sale's s
   })
 }
 
+test "those who read a sale at once each get their own reply" {
+  with_server(() => {
+    anns = three_sales().anns
+    readers = [log_in("mod"), anonymous(), log_in("ann"), log_in("mod")]
+    shown =
+      simulate(only: [], () => tasks.map_index(4, i => readers[i].get(anns).contains("raise")))
+    expect shown == [true, false, false, true]
+  })
+}
+
 // The paths of the sales on a page.
 fn sales_on(page: Reply) -> List<Text> {
   List.filled_by(page.int_at("sales.size"), i => "/sales/{page.text_at("sales.{i}.sale.id")}")

@@ -129,6 +129,20 @@ fn main() {
     flags.at("flags").item(sellers - 1).at("raise").at("raised_price").int() > largest - sellers,
   )
 
+  flagged: Url = "/products/{product}/sales?flagged=true&limit=50&quantity=10000"
+  reports = json.parse(api.get(flagged).body)
+  for i in 0..sellers {
+    beside = reports.at("sales").item(i).at("raise").json()
+    check("the raise beside a verdict", beside == flags.at("flags").item(i).at("raise").json())
+  }
+
+  shopper = web.Client { site: web.site(url) }
+  public = json.parse(shopper.get("/products/{product}/sales?limit=50").body)
+  check(
+    "no raise for a shopper",
+    public.at("sales").item(0).at("raise").at("at").opt_text() is none,
+  )
+
   strike = strike_lowest(api, product)
   check("the next seller's low", low_of(api, product) == low + 10_000)
   check("the low as posted", low_of(api, product, as_posted: true) == low)
