@@ -1350,8 +1350,12 @@ test "anyone else gets the same verdict with no word of flags, even the sale's s
 
 test "those who read a sale at once each get their own reply" {
   with_server(() => {
-    anns = three_sales().anns
-    readers = [log_in("mod"), anonymous(), log_in("ann"), log_in("mod")]
+    (product, ann, moderator) = (add_product(), sign_up("ann"), log_in("mod"))
+    post_offer(ann, product, 10_000)
+    move_clock(1h)
+    post_offer(ann, product, 15_000)
+    anns = "/sales/{announce(ann, product, 30).text_at("id")}"
+    readers = [moderator, anonymous(), ann, moderator]
     shown =
       simulate(only: [], () => tasks.map_index(4, i => readers[i].get(anns).contains("raise")))
     expect shown == [true, false, false, true]
