@@ -59,3 +59,70 @@ the seller has long charged 10,000 for a pack of 1, with plenty of stock and no 
    and a sale that then runs at 20,000 ends with a bill of 9,000 that nobody could pay.
 9. **A moderator can withdraw a strike on their own shop,** if it's the second account that README.md
    advises. `GET /strikes` doesn't say who made or withdrew one.
+
+## 2027-01-09, at aa224bc
+A second look, where the review above didn't go. One bug in flags, and more gaps. No price was wrong, and
+no data was lost.
+
+### What was tried
+Everything ran on the built server. For cases that take days, an uncommitted copy saved backdated posts and
+banners, and the unchanged server then opened that folder.
+- 1,500 random 90-day stories with packs, timed coupons, perks and strikes. All 6,000 verdicts, with their
+  `percent_saved` and both flags, agreed with a separate model of README.md and NOTES.md.
+- Data from three older builds opens. Going back to one from before strikes is refused if a strike is saved.
+- SIGTERM and a kill among 40 writers, and a journal at a file size limit: no acknowledged post was lost.
+  A damaged or missing journal stops it starting, a folder that's swapped in use gets 503, and a link works.
+- Idempotency keys: reused, shared by two sellers, sent 16 times at once, and kept over a restart.
+- Empty and foreign cursors, perks with commas and control characters, times at the years 0 and 10000,
+  malformed coupons, and names that look alike.
+- A seller's whole quota, and 64 readers at once of a history of 3.5 million changes, while posts went on
+  being saved. Seven 90-day sales with the most posts and timed coupons made a page of flags take 5.5 s.
+
+### Bug: a larger pack that ships for less a unit is flagged as a shipping shift
+- **Input:** post a pack of 6 at 5,000, with stock, a `fee` of 3,000 and `packs_per_parcel` 1. Announce 19%
+  off, and then change to a pack of 12 at 8,000 with a `fee` of 5,000. Read the sale or `GET /flags` as a
+  moderator, with no `quantity`. A moment between the steps is enough.
+- **Right answer:** no `shipping_shift`. SPEC.md flags those who "moved the difference into shipping", and
+  this seller cut both. Twelve units were 10,000 plus 6,000, and are now 8,000 plus 5,000. With 99 days of
+  the old terms, the verdict is `real`.
+- **It gave:** `usual_goods` 10,000, `goods` 8,000, `usual_shipping` 3,000 and `shipping` 5,000, as if shipping
+  took back the whole cut. But 10,000 of goods never shipped for 3,000. If the pack is changed just before
+  the banner instead, there's no flag.
+- NOTES.md's rule can be read to allow this, since an order for 6 now pays more shipping, for 12 units.
+  So its wording may have to change too.
+
+### Gaps for the owner to decide
+Each follows from the written rules or the server library, and each was seen. The worst are first. Unless it
+says otherwise, the seller has long charged 10,000 for a pack of 1, with plenty of stock and no fee.
+
+1. **A strike can turn a `fake` sale into a `real` one.** Charge 20,000 for 15 days, and then 10,000 under a
+   50% banner. It's `fake`. Once a moderator strikes the time at 10,000 before that, it's `real`, with no flag.
+   Nothing warns the moderator that the strike helps the seller.
+2. **A moderator whose password leaks can't be shut out.** No route changes a password or removes a role.
+   After a restart with another `MODERATOR_PASSWORD`, the old one still logs in and the new one gets 401. Their
+   token also outlasts a restart with another `MODERATOR_NAME`. A seller can't change a password either.
+3. **Conditions can hide the usual price.** Each of these makes 10,000 a `real` 50% off, with no flag:
+   - Before the sale, the label was 20,000, with a standing 50% coupon that `requires` a membership. The
+     verdict ignores it unless the shopper names that perk, even if anyone can join for free.
+   - The same coupon had `min_packs` 2 instead. With `quantity=3` it's `fake`.
+   - The label was 10,000, with a fee of 10,000 that was free from 10,001. With `quantity=3` it's `fake`.
+4. **Some moves into shipping never reach a moderator.** Each of these is `fake`, with no flag:
+   - A standing coupon took 3,000 off. Drop it, and charge 7,000 plus a fee of 3,000 under a 30% banner, so
+     that the shopper pays 43% more. At 6,999 it would be flagged.
+   - Go from 12 for 10,000 plus 6,000 a pack to 6 for 3,000 plus 5,000 a pack, and then announce 40% off.
+     Only a larger `quantity`, such as 12, finds the shift.
+   - Go to 7,000 plus a fee of 3,000, and announce 30% off 16 days later.
+5. **Honest sellers get a `raise`.**
+   - The bug's seller also gets one `with_shipping`, from 8,000 to 9,000. That's half of the new pack's label
+     plus all of its shipping, which nobody could pay.
+   - Run a 20-day sale at 8,000, go back to 10,000, and announce another sale a week later. Going back is
+     flagged as 8,000 to 10,000.
+   - Mistype a new offer as 1,000 for a minute, correct it to 10,000, and run a `real` sale ten days later.
+     It's flagged as 1,000 to 10,000 for good, even once that minute is struck.
+6. **Stock updates can still leave a stale price.** A seller with 120 offers posted some 416 changes of stock
+   to each, which is 50,000 in all. A change of price then got 429, and the old price stayed the lowest. Only
+   an offer's quota keeps room for prices. Also, after 100,000 unchanged posts with an `idempotency-key` each,
+   a sell-out with a key got 429, though one without a key worked.
+7. **A popular product's history gets too slow without any abuse.** With 100 sellers who each changed a price
+   every 15 minutes for a year, it took 13 s, even with `limit=1`. Of 64 readers at once, 63 got 503 or 504.
+   With a `from` of 90 days ago, one reader took 2.6 s.
