@@ -5,7 +5,8 @@ import time
 import server/access_test { Customer }
 import server/request_search
 import server/scenarios {
-  Reply, TestClient, anonymous, as_user, day, kill, move_clock, start, stored_rows, wait,
+  Reply, TestClient, anonymous, as_user, checkpoint, day, kill, move_clock, start, stored_rows,
+  wait,
 }
 
 with scenarios
@@ -1428,6 +1429,58 @@ test "nobody else can list flagged sales, and their refusal doesn't say if there
       expect reader.get("{empty}/sales?flagged=true").body == refused.body
       expect reader.get("{product}/sales?flagged=false").body == reader.get("{product}/sales").body
     }
+  })
+}
+
+const replacing_mod: List<Text> = [
+  "REMOVE_MODERATOR=MOD",
+  "MODERATOR_NAME=mod2",
+  "MODERATOR_PASSWORD=mod2 password",
+]
+
+test "a moderator who's removed is refused with any token, for good, and what they did stays" {
+  with_server(() => {
+    (product, ann, stolen) = (add_product(), sign_up("ann"), log_in("mod"))
+    post_offer(ann, product, 10_000)
+    (sale, _) = week_of_sale(product, 10)
+    made = strike("ann", product)
+
+    start(replacing_mod)
+    for former in [stolen, log_in("mod")] {
+      expect former.get("/flags").status() == 403
+      expect former.post("/strikes", strike_body("ann")).status() == 403
+      expect approve(former, "mod").status() == 403
+      expect former.post("/products", `{"name":"Tea","unit":"bag"}`).status() == 403
+      verdict = former.get(sale)
+      expect verdict.status() == 200
+      expect not verdict.contains("raise") and not verdict.contains("shipping_shift")
+    }
+
+    expect says_struck(ann.patch("{product}/offer", `{"price":9000}`))
+    expect log_in("mod2").post("{made}/withdraw", "").status() == 200
+    expect lowest(product) == ("ann", 9_000)
+
+    start(replacing_mod)
+    expect log_in("mod2").get("/flags").status() == 200
+    kill()
+    start(["REMOVE_MODERATOR=", "MODERATOR_NAME=mod", "MODERATOR_PASSWORD=mod password"])
+    for former in [stolen, log_in("mod")] { expect former.get("/flags").status() == 403 }
+  })
+}
+
+test "removing an ordinary account changes nothing, and an unknown one stops the server" {
+  with_server(() => {
+    (product, ann, moderator) = (add_product(), sign_up("ann"), log_in("mod"))
+    accounts = stored_rows("kit_people")
+    start(["REMOVE_MODERATOR=ann"])
+    expect accounts.size == 2 and stored_rows("kit_people") == accounts
+    post_offer(ann, product, 10_000)
+    expect moderator.get("/flags").status() == 200
+
+    kill()
+    since = checkpoint()
+    start(["REMOVE_MODERATOR=nobody"])
+    expect since.exit_codes() == [2] and since.was_logged("REMOVE_MODERATOR")
   })
 }
 
