@@ -5,8 +5,8 @@ import time
 import server/access_test { Customer }
 import server/request_search
 import server/scenarios {
-  Reply, TestClient, anonymous, as_user, checkpoint, day, kill, move_clock, start, stored_rows,
-  wait,
+  Reply, TestClient, anonymous, as_user, checkpoint, day, fill_in_path, kill, move_clock,
+  served_routes, start, stored_rows, wait,
 }
 
 with scenarios
@@ -1465,6 +1465,38 @@ test "a moderator who's removed is refused with any token, for good, and what th
     kill()
     start(["REMOVE_MODERATOR=", "MODERATOR_NAME=mod", "MODERATOR_PASSWORD=mod password"])
     for former in [stolen, log_in("mod")] { expect former.get("/flags").status() == 403 }
+  })
+}
+
+// This finds new routes by itself.
+test "on every route, a moderator who's removed gets what an ordinary account gets" {
+  with_server(() => {
+    name = each("mod", "boss@example.com", "한")
+    start(["MODERATOR_NAME={name}", "MODERATOR_PASSWORD={name} password"])
+    (product, ann, eve) = (add_product(), sign_up("ann"), join("eve"))
+    post_offer(ann, product, 10_000)
+    (sale, _) = week_of_sale(product, 10)
+    post_offer(ann, product, 20_000)
+    ids = [product, sale, strike("ann")].map(path => copy (path.cut_last('/').1 else path))
+
+    // A repeat with its key would get the saved reply.
+    (stolen, body) = (log_in(name), strike_body("ann"))
+    keyed = stolen.with_header("idempotency-key", "once")
+    expect keyed.post("/strikes", body).status() == 201
+
+    start(["REMOVE_MODERATOR= {name.upper_ascii()} "])
+    expect keyed.post("/strikes", body).status() == 403
+    formers = [stolen, log_in(name)]
+    for (method, pattern) in served_routes().filter(((_, pattern)) => pattern != "/logout") {
+      for path in fill_in_path(pattern, ids).flat_map(path => [path, path + "?flagged=true"]) {
+        sent = if method == "GET" { "" } else { "\{}" }
+        ordinary = eve.call(method, path, sent)
+        for former in formers {
+          reply = former.call(method, path, sent)
+          expect reply.status() == ordinary.status() and not reply.contains("raise")
+        }
+      }
+    }
   })
 }
 
