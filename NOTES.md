@@ -26,12 +26,15 @@
 13. Only moderators make, end or withdraw strikes, and never one against their own account. No strike is
     removed, or changed in any other way.
 14. Wherever I read a sale's flags, they're the same for the same `quantity`.
+15. A moderator who has been removed can do nothing that only moderators may, with any token, however old.
 
 ## Other rules
 - Approval is permanent, and a moderator needs it to sell too. Whoever had an offer before there were
   approvals counts as approved. Anyone else gets 403 `not_approved`, before any 404.
 - An approval matches a name as a login does, in any case. A name that looks like an email address isn't
   confirmed to be its holder's.
+- `REMOVE_MODERATOR` applies after `MODERATOR_NAME`. So a new moderator is added even if the other name then
+  stops the start, and a new account that both name is made as an ordinary one.
 - Nobody can correct or remove a price once it's posted, so a mistyped or dishonest one can be the
   historic low however briefly it stood, until a moderator strikes its time.
 - Struck time counts as out of stock wherever a rule here speaks of stock, except for flags, quotas and a

@@ -1,7 +1,9 @@
 // Signing up and logging in. Anyone may join, and shoppers need no account. There's no route to
 // delete or rename an account, since either would let a seller shed their history.
+import settings
 import server/http { Anyone, NoLimit, Request, Response, SignedIn }
 import server/members
+import server/rules
 import server/verbs { Verbs }
 import ./state { database }
 
@@ -26,4 +28,16 @@ fn log_in(_: Anyone<NoLimit>, request: Request) -> Response {
 
 fn log_out(caller: SignedIn<Text>, request: Request) -> Response {
   members.log_out(request, caller, database)
+}
+
+// Makes this account an ordinary one. Its sessions can stay, since each request reads the role.
+pub fn remove_moderator(name: Str) {
+  member = database.members().any_by_name(name)
+    else fail settings.invalid("REMOVE_MODERATOR", "no account has that name")
+  if member.role == 0 { return }
+
+  database.change(rules.no_caller(), (_, tx) => {
+    tx.allow_when_full()  // Otherwise a thief could keep the role by filling the server.
+    members.set_role(edit tx, member.id, 0, members.allowed_by_app(), database)
+  })
 }

@@ -36,12 +36,16 @@ fn main() {
   system.private_file_modes()  // so that this machine's other users can't read what it saves
   host = settings.host("HOST") else "127.0.0.1"
   port = settings.port("PORT") else 8080
+  removed_moderator = settings.text("REMOVE_MODERATOR") else ""
   http_config = http.Config { max_body: 65_536, staff_role: moderator_role }
 
   // Check the settings first, since opening the data may upgrade it, and that can't be undone.
   http_config.validate(host)
   with saved_state.Store = database.open() {
     members.add_admin_from_env("MODERATOR_NAME", "MODERATOR_PASSWORD", database, moderator_role)
+
+    // This comes second, so that it wins if both settings name one account.
+    if not removed_moderator.is_empty() { accounts.remove_moderator(removed_moderator) }
     cores.each(config.core_count(port), _ => {
       http.serve(
         host,

@@ -1500,6 +1500,28 @@ test "on every route, a moderator who's removed gets what an ordinary account ge
   })
 }
 
+test "an account that's added and removed at one start is an ordinary one" {
+  with_server(() => {
+    start(["REMOVE_MODERATOR=cy", "MODERATOR_NAME=cy", "MODERATOR_PASSWORD=cy password"])
+    expect log_in("cy").get("/flags").status() == 403
+    expect log_in("mod").get("/flags").status() == 200
+  })
+}
+
+test "whatever fails while a moderator is removed, they're never served as one" {
+  with_server(() => {
+    stolen = log_in("mod")
+    kill()
+    reply = simulate(() => {
+      start(["REMOVE_MODERATOR=mod"])
+      stolen.get("/flags")
+    })
+
+    expect reply.end is not :status(200)
+    expect stolen.get("/flags").status() == 403
+  })
+}
+
 test "removing an ordinary account changes nothing, and an unknown one stops the server" {
   with_server(() => {
     (product, ann, moderator) = (add_product(), sign_up("ann"), log_in("mod"))

@@ -9,7 +9,7 @@ data Session is Json { token: Text }
 pub data Created is Json { id: Text }
 
 // Starts the server, and waits until it says that it's ready.
-pub fn start(memory: Setting = "4G") -> exec.Child {
+pub fn start(memory: Setting = "4G", removed_moderator: Setting = "") -> exec.Child {
   program = settings.program("PROGRAM") else panic("PROGRAM isn't set")
   options = exec.Start {
     output: :pipe,
@@ -17,6 +17,7 @@ pub fn start(memory: Setting = "4G") -> exec.Child {
     settings: [
       exec.EnvVar { name: "MODERATOR_NAME", value: "mod" },
       exec.EnvVar { name: "MODERATOR_PASSWORD", value: "mod password" },
+      exec.EnvVar { name: "REMOVE_MODERATOR", value: removed_moderator },
       exec.EnvVar { name: "STET_MEMORY", value: memory },
     ],
     overrides: exec.any_environment(),

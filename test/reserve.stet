@@ -1,5 +1,5 @@
 // Fills the built server's memory with posts that are small enough for its reserve, to check that
-// they leave the reserve for selling out.
+// they leave the reserve for selling out, and for removing a moderator.
 import exec
 import settings
 import tasks
@@ -33,7 +33,7 @@ fn fill(seller: web.Client, method: Literal, products: [Text]) {
 
 fn main() {
   url = settings.url("URL") else panic("URL isn't set")
-  server = start(memory: "64M")
+  var server = start(memory: "64M")
   moderator = signed_in(url, "/login", "mod")
   ann = new_seller(url, moderator, "ann")
   var products = List<Text>()
@@ -51,6 +51,12 @@ fn main() {
   for product in products {
     check("selling out with no room", status_of(ann, "PATCH", product, `{"stock":0}`) == 200)
   }
+
+  _ = exec.stop(server, :kill, 0s)
+  server = start(memory: "64M", removed_moderator: "mod")
+  :response(flags) =
+    moderator.send("/flags", web.Request {}) else panic("the server didn't respond")
+  check("removing a moderator with no room", flags.status == 403)
 
   if exec.stop(server, :term, 10s) is not :exited(0) { panic("the server didn't stop cleanly") }
 }
