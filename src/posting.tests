@@ -61,3 +61,19 @@ test "a seller's quota covers all of their offers, and nobody else's" {
   expect is_at_quota(state, "water", "ann", start + 24h - 1ms)
   expect not is_at_quota(state, "water", "ann", start + 25h)
 }
+
+test "after 50,000 changes of stock to 120 offers, a seller can still post 10,000 prices" {
+  var state = State {}, tx = saved_state.fake_tx("cy", start)
+  for n in 0..50_000 {
+    _ = revise(edit state, edit tx, "{n % 120}", Terms { ..terms, stock: 1_000 - n / 120 })
+  }
+
+  expect revise(edit state, edit tx, "0", terms) fails error.Error { status: 429, .. }
+  for n in 0..10_000 {
+    _ = revise(edit state, edit tx, "{n % 120}", Terms { ..terms, price: 12_000 + n })
+    expect state.on_offer("{n % 120}", "cy", start).price == 12_000 + n
+  }
+
+  expect revise(edit state, edit tx, "0", terms) fails error.Error { status: 429, .. }
+  expect revise(edit state, edit tx, "0", Terms { ..terms, stock: 0 }).terms.stock == 0
+}
