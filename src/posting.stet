@@ -65,17 +65,10 @@ fn patch(
   })
 }
 
-// How many changes in a day it takes for this one to be refused, as the claims know it. The last
-// hundred are kept for those that do more than move a stock between two amounts above zero.
-spec fn quota_for(was: Revision?, terms: Terms) -> Int {
-  before = was?.terms else return 600
-  if before.stock > 0
-      and terms.stock > 0
-      and before.value == Terms { ..terms, stock: before.stock } {
-    500
-  } else {
-    600
-  }
+// It only moves a stock between two amounts above zero, as the claims know it.
+spec fn is_stock_move(was: Revision?, terms: Terms) -> Bool {
+  before = was?.terms else return false
+  before.stock > 0 and terms.stock > 0 and before.value == Terms { ..terms, stock: before.stock }
 }
 
 // Makes these the caller's terms, and returns the revision that's then in force.
@@ -87,9 +80,14 @@ fn revise(edit state: State, edit tx: Tx, product: Str, terms: Terms) -> Revisio
   // A post is turned away exactly if it's a change that's over a quota, and doesn't sell out.
   spec was = (old state).latest(product, (old tx).user_id)
   spec is_selling_out = was is some(before) and before.terms.stock > 0 and terms.stock == 0
-  spec is_over_quota = offer_changes(old state, product, (old tx).user_id, (old tx).now)
-      >= quota_for(was, terms)
-    or seller_changes(old state, (old tx).user_id, (old tx).now) >= 50_000
+  spec of_offer = offer_changes(old state, product, (old tx).user_id, (old tx).now)
+  spec of_seller = seller_changes(old state, (old tx).user_id, (old tx).now)
+  spec is_over_quota = if is_stock_move(was, terms) {
+    of_offer >= 500 or of_seller >= 50_000
+  } else {
+    of_offer >= 600 or of_seller >= 60_000
+  }
+
   claim fails == (is_over_quota and not is_selling_out and was?.terms.value != terms)
 
   // A full server's reserve is for selling out, and any other post could use it up.
