@@ -90,9 +90,9 @@
   for, or by a `perk`. So a sale can be `real` and have a flag.
 - With `flagged=true`, a page has the flagged ones among the next `limit` sales of the product.
 - An offer runs one sale at a time, of up to 90 days.
-- In any 24 hours, an offer may have 600 changes and 20 sales, and a seller 50,000 changes. Once an offer
-  has had 500, it can't have one that only moves its stock between two amounts above zero. Past those
-  limits they get 429, or 507 if the server is full.
+- In any 24 hours, an offer may have 600 changes and 20 sales, and a seller 60,000 changes. Once an offer
+  has had 500, or its seller 50,000, it can't have one that only moves its stock between two amounts above
+  zero. Past those limits they get 429, or 507 if the server is full.
 - A change that sells an offer out counts toward the quotas but is never refused by one, and may use the
   reserve that a full server keeps. That's for small changes, so one with many coupons has to drop them.
 - Amounts go up to 1,000,000,000 won, quantities and pack sizes to 10,000, and an offer's coupons and a

@@ -16,9 +16,11 @@ pub fn add_routes(edit router: http.Router<Text>) {
   router.write("PATCH /products/:product/offer", patch)
 }
 
-const daily_changes_per_offer = 600
-const kept_from_stock = 100  // So that posting each order's stock can't leave a stale price.
-const daily_changes_per_seller = 50_000
+// How many changes in a day it takes for another to be refused. A move of stock is refused sooner,
+// so that posting each order's stock can't leave a stale price.
+data Quota { per_offer: Int, per_seller: Int }
+const for_stock_moves = Quota { per_offer: 500, per_seller: 50_000 }
+const for_other_changes = Quota { per_offer: 600, per_seller: 60_000 }
 
 data OfferView is Json { since: Moment, terms: Terms, struck: Bool }
 
@@ -123,9 +125,9 @@ fn is_at_quota(
   now: Moment,
   only_moves_stock: Bool = false,
 ) -> Bool {
-  kept = if only_moves_stock { kept_from_stock } else { 0 }
-  offer_changes(state, product, seller, now) >= daily_changes_per_offer - kept
-    or seller_changes(state, seller, now) >= daily_changes_per_seller
+  quota = if only_moves_stock { for_stock_moves } else { for_other_changes }
+  offer_changes(state, product, seller, now) >= quota.per_offer
+    or seller_changes(state, seller, now) >= quota.per_seller
 }
 
 // These count the changes in the 24 hours before `now`.

@@ -49,17 +49,18 @@ test "after 500 changes, only a move of the stock between two amounts above zero
 }
 
 test "a seller's quota covers all of their offers, and nobody else's" {
+  (changes, only_moves_stock) = each((50_000, true), (60_000, false))
   var state = State {}
-  for product in 1..50_000 {
+  for product in 1..changes {
     state.revisions.insert(("{product}", "ann", start), Frozen.of(terms))
   }
 
-  expect not is_at_quota(state, "water", "ann", start)
+  expect not is_at_quota(state, "water", "ann", start, only_moves_stock)
   state.revisions.insert(("tea", "ann", start), Frozen.of(terms))
-  expect is_at_quota(state, "water", "ann", start)
-  expect not is_at_quota(state, "water", "bo", start)
-  expect is_at_quota(state, "water", "ann", start + 24h - 1ms)
-  expect not is_at_quota(state, "water", "ann", start + 25h)
+  expect is_at_quota(state, "water", "ann", start, only_moves_stock)
+  expect not is_at_quota(state, "water", "bo", start, only_moves_stock)
+  expect is_at_quota(state, "water", "ann", start + 24h - 1ms, only_moves_stock)
+  expect not is_at_quota(state, "water", "ann", start + 25h, only_moves_stock)
 }
 
 test "after 50,000 changes of stock to 120 offers, a seller can still post 10,000 prices" {
