@@ -1538,6 +1538,56 @@ test "removing an ordinary account changes nothing, and an unknown one stops the
   })
 }
 
+type TimeField =
+  | strike_from
+  | strike_to
+  | put_starts_at
+  | put_ends_at
+  | patch_starts_at
+  | patch_ends_at
+
+// Sends a time about Ann's offer. Returns the time that comes back, or none for a 400 that saves
+// nothing.
+fn send_time(product: Str, field: TimeField, sent: Str) -> Text? {
+  name = field.name.cut('_').1 else panic("it has a route and a name")
+  coupons =
+    "\"coupons\":[\{\"code\":\"A\",\"kind\":\"cart\",\"off\":\{\"won\":1},\"{name}\":\"{sent}\"}]"
+  saved = stored_rows("strikes") + stored_rows("revisions")
+  (reply, at) = match field {
+    :strike_from | :strike_to => {
+      body = json.object().put("seller", id_of("ann")).put("reason", "Bait").put(name, sent)
+      (log_in("mod").post("/strikes", body.finish()), name)
+    }
+    :put_starts_at | :put_ends_at => {
+      body = "{bargain.trim_suffix("}")},{coupons}}"
+      (log_in("ann").put("{product}/offer", body), "terms.coupons.0.{name}")
+    }
+    :patch_starts_at | :patch_ends_at => {
+      (log_in("ann").patch("{product}/offer", "\{{coupons}}"), "terms.coupons.0.{name}")
+    }
+  }
+
+  if reply.status() != 400 { return reply.text_at(at) }
+  expect stored_rows("strikes") + stored_rows("revisions") == saved
+  none
+}
+
+test "a time that's outside the years 0000 to 9999 in UTC is refused" {
+  with_server(() => {
+    product = add_product()
+    post_offer(sign_up("ann"), product, 100)
+    for field in [TimeField.strike_to, :put_ends_at, :patch_ends_at] {
+      expect send_time(product, field, "9999-12-31T23:59:59-09:00") is none
+      expect send_time(product, field, "+010000-01-01T08:59:59.000Z") is none
+      expect send_time(product, field, "9999-12-31T23:59:59+09:00") == "9999-12-31T14:59:59.000Z"
+    }
+
+    for field in [TimeField.strike_from, :put_starts_at, :patch_starts_at] {
+      expect send_time(product, field, "0000-01-01T00:00:00+09:00") is none
+    }
+  })
+}
+
 fn set_up_seller(name: Str) -> Customer {
   (product, seller, spare) = (add_product(), sign_up(name), log_in(name))
   post_offer(seller, product, 5_900, fee: 3_000)
