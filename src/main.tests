@@ -1588,6 +1588,49 @@ test "a time that's outside the years 0000 to 9999 in UTC is refused" {
   })
 }
 
+test "wherever a time is sent, it comes back in RFC 3339, or is refused if it can't" {
+  with_server(() => {
+    product = add_product()
+    post_offer(sign_up("ann"), product, 100)
+    field = each(TimeField.all)
+
+    // Each edge of the years is tried from both sides, in zones that are behind UTC and ahead of
+    // it.
+    for local in [
+      "0000-01-01T00:00:00",
+      "0000-01-01T00:00:59.999999",
+      "0000-01-01T00:01:00",
+      "9999-12-31T23:58:59.999999",
+      "9999-12-31T23:59:00",
+      "9999-12-31T23:59:59.999999",
+    ] {
+      for (zone, ahead) in [
+        ("Z", 0m),
+        ("+00:01", 1m),
+        ("-00:01", -1m),
+        ("+23:59", 1_439m),
+        ("-23:59", -1_439m),
+      ] {
+        meant = (time.parse("{local}Z") else panic("it's a time")) - ahead
+        suits_strike = match field {
+          :strike_from => meant < Clock.now()
+          :strike_to => meant > Clock.now()
+          else => true
+        }
+
+        expected = if suits_strike and time.parse("{meant}") is not none {
+          some("{meant}")
+        } else {
+          none
+        }
+
+        expect send_time(product, field, "{local}{zone}") == expected
+        expect send_time(product, field, "{meant}") == expected
+      }
+    }
+  })
+}
+
 fn set_up_seller(name: Str) -> Customer {
   (product, seller, spare) = (add_product(), sign_up(name), log_in(name))
   post_offer(seller, product, 5_900, fee: 3_000)
