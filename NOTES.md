@@ -59,6 +59,8 @@
   rounded down to the won, and what a coupon can't use is lost.
 - `min_spend` and `free_from` look at the goods before any coupon.
 - A coupon is valid from `starts_at` until just before `ends_at`, so never if those are out of order.
+- A time outside the years 0000 to 9999 that's already saved is still shown, as in `+010000-01-01T08:59:59.000Z`.
+  Its strike can be ended or withdrawn. A PATCH without `coupons` keeps its coupon, but sending that again gets 400.
 - Among equal offers, the seller who joined first leads. Among equal lows, the earliest is shown.
 - A history's low is for the span that's asked for, which by default is all of it. Its usual price is
   for that span's last 30 days. If time is split evenly between two prices, the lower is the usual one.

@@ -7,6 +7,7 @@ import server/verbs { Verbs }
 import ./pricing { Terms }
 import ./state { database, Offer, State }
 import ./timeline { Revision }
+import ./times { SentTime }
 
 pub fn add_routes(edit router: http.Router<Text>) {
   router.read("GET /products/:product/offer", show)
@@ -38,6 +39,7 @@ fn show(caller: SignedIn<Text>, product: Str) -> OfferView {
 }
 
 fn put(caller: SignedIn<Text>, request: Request, product: Str, terms: Terms) -> Response {
+  check_coupon_times(terms)
   database.write(request, caller, (state, tx) => {
     state.check_approved(tx.user_id)
     if not state.products.has(product) { fail error.not_found() }
@@ -59,12 +61,29 @@ fn patch(
 ) -> Response {
   database.write(request, caller, (state, tx) => {
     state.check_approved(tx.user_id)
+    current = error.found(state.latest(product, tx.user_id)).terms
+
+    // Only the coupons that are sent are checked, so that an old one can't block a sell-out.
+    // allow(mass-assignment): this isn't saved.
+    check_coupon_times(changes.applied_to(Terms { ..current.value, coupons: [] }))
 
     // allow(mass-assignment): Terms holds only what a seller chooses.
-    terms = changes.applied_to(error.found(state.latest(product, tx.user_id)).terms)
+    terms = changes.applied_to(current)
     latest = revise(edit state, edit tx, product, terms)
     http.json_of(200, view(state, product, tx.user_id, latest, tx.now))
   })
+}
+
+fn check_coupon_times(sent: Terms) {
+  for coupon in sent.coupons {
+    for at in [coupon.starts_at, coupon.ends_at].filter_map(slot => slot) {
+      _ = error.check_field(
+        "coupons",
+        SentTime.of(at),
+        "must have times in the years 0000 to 9999, in UTC",
+      )
+    }
+  }
 }
 
 // It only moves a stock between two amounts above zero, as the claims know it.

@@ -5,6 +5,7 @@ import server/http { Anyone, Created, Reply, Request, Response, Staff }
 import server/verbs { Verbs }
 import ./state { database, State }
 import ./strikes { Reason, Strike }
+import ./times { SentTime }
 import ./views { PageSize, SellerView }
 
 pub fn add_routes(edit router: http.Router<Text>) {
@@ -47,8 +48,8 @@ data NewStrike is Json {
   seller: Text,
   reason: Reason,
   product: Text? = none,
-  from: Moment? = none,
-  to: Moment? = none,
+  from: SentTime? = none,
+  to: SentTime? = none,
 }
 
 fn create(caller: Staff<Text>, request: Request, new: NewStrike) -> Response {
