@@ -611,6 +611,26 @@ test "a raise with shipping needs 5% of the whole, and one of the label comes fi
   })
 }
 
+test "the 5% goes by exact prices, though the ones that are shown are rounded down" {
+  with_server(() => {
+    // Each is a pack's size and its price.
+    (before, after, expected) = each(
+      ((500, 4_990), (1, 10), none),
+      ((6, 5_999), (1, 1_049), none),
+      ((6, 5_999), (1, 1_050), some((999, 1_050))),
+      ((3, 1_000), (1, 350), some((333, 350))),
+    )
+
+    (product, _) = (add_product(), sign_up("ann"))
+    _ = post_price("ann", product, before.1, pack_size: before.0)
+    move_clock(day * 40)
+    _ = post_price("ann", product, after.1, pack_size: after.0)
+    _ = week_of_sale(product, 10)
+    move_clock(day)
+    expect first_raise(log_in("mod").get("/flags")).map(raise => (raise.0, raise.1)) == expected
+  })
+}
+
 const card_coupon =
   `{"coupons":[{"code":"CARD","kind":"cart","off":{"percent":10},"requires":"card"}]}`
 
