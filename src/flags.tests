@@ -1,5 +1,5 @@
 import ./coupons { Coupon }
-import ./pricing { Terms }
+import ./pricing { Price, Terms }
 import ./stories { day, offer, sold_out, with_coupon }
 
 fn raise(posts: [(Int, Terms)], with_shipping: Bool = false) -> Raise? {
@@ -61,6 +61,27 @@ test "a raise with shipping is watched for as long, and a withdrawn coupon isn't
 
   waived = Terms { ..dear, coupons: [Coupon { code: "FREE", kind: :shipping, off: :percent(100) }] }
   expect raise([(0, waived), (95, dear)], with_shipping: true) is none
+}
+
+type Modest = Int where 1 <= it <= 90_000
+
+test "between any two packs, a raise begins at the first price that's 5% more a unit" (
+  sizes: [Count; 3],
+  price: Modest,
+  fee: Modest,
+) {
+  with_shipping = each(false, true)
+  (before, after) = (sizes[0], sizes[1])
+  (announced, shipping) = if with_shipping { (after, Int(fee)) } else { (sizes[2], 0) }
+  least = (105 * (price * after + shipping * before)).ceil_div(100 * before)
+  asked = Price.of(least - each(0, 1)) else return
+  posts = [(0, offer(price, fee, before)), (99, offer(asked, 0, after))]
+  found = find_raise(stories.revisions(posts), stories.banner(50, announced), with_shipping)
+  expect (found is not none) == (asked == least)
+  if found is some(raise) {
+    expect raise.usual_price == price * announced / before + shipping
+    expect raise.raised_price == asked * announced / after
+  }
 }
 
 test "shipping that takes back half of the cut is flagged" {

@@ -81,11 +81,21 @@ fn Drawn.terms(self) -> Terms {
   }
 }
 
-// The label price of this many units, and the shipping on a shopper's bill if they're in stock.
-fn Drawn.asked_for(self, units: Count) -> (Int, Int) {
+// An exact amount of won.
+data Fraction { over: Int, under: Int }
+
+fn Fraction.is_raised_to(self, other: Fraction) -> Bool {
+  100 * other.over * @under >= 105 * @over * other.under
+}
+
+fn Fraction.shown(self) -> Int { @over / @under }
+
+// The label price of this many units, and with it any shipping on a shopper's bill.
+fn Drawn.asked_for(self, units: Count, with_shipping: Bool) -> Fraction {
   bill = pricing.quote(Terms { ..@terms(), stock: 100 }, Order { quantity: units }, stories.day(0))
     else panic("it's in stock")
-  (1_000 * @price * units / @pack_size, bill.shipping)
+  shipping = if with_shipping { bill.shipping } else { 0 }
+  Fraction { over: bill.goods * units + shipping * bill.units, under: bill.units }
 }
 
 test "a raise of 5% is found in either pack, on the label or else with shipping, however that rose" (
@@ -104,15 +114,15 @@ test "a raise of 5% is found in either pack, on the label or else with shipping,
   }
 
   sold = if before.is_sold_out { announced } else { before.pack_size }
-  var labels = List<(Int, Int, Bool)>(), with_shipping = List<(Int, Int, Bool)>()
-  for units in [announced, sold] {
-    (was, now) = (before.asked_for(units), raised.asked_for(units))
-    labels.push((was.0, now.0, false))
-    with_shipping.push((was.0 + was.1, now.0 + now.1, true))
+  var raises = List<(Int, Int, Bool)>()
+  for with_shipping in [false, true] {
+    for units in [announced, sold] {
+      (was, now) = (before.asked_for(units, with_shipping), raised.asked_for(units, with_shipping))
+      if was.is_raised_to(now) { raises.push((was.shown(), now.shown(), with_shipping)) }
+    }
   }
 
-  expected = (labels + with_shipping).filter(((was, now, _)) => 100 * now >= 105 * was).first()
   found = findings(state, announced, stories.present_on(105)).raise
   expect found.map(raise => (raise.usual_price, raise.raised_price, raise.with_shipping))
-    == expected
+    == raises.first()
 }
