@@ -27,6 +27,7 @@
     removed, or changed in any other way.
 14. Wherever I read a sale's flags, they're the same for the same `quantity`.
 15. A moderator who has been removed can do nothing that only moderators may, with any token, however old.
+16. Nobody is flagged for a raise of under 5% a unit.
 
 ## Other rules
 - Approval is permanent, and a moderator needs it to sell too. Whoever had an offer before there were
@@ -79,6 +80,8 @@
 - A raise is 5% or more, from 14 days before a sale until it ends. It's measured on the label's price per
   unit, whatever the coupons and the stock, so a withdrawn coupon isn't one. It's held against the usual
   label price before the first rise or before the sale, whichever is lower.
+- That 5% goes by exact prices, and only the amounts that are shown are rounded down, so they may be under 5%
+  apart. If they are in the banner's pack, and the median pack has such a raise too, that one is shown.
 - If neither pack has such a raise, they're tried again in the same order, on the label price plus the
   shipping that an order for that pack's units would be charged, before coupons and whatever the stock
   or the `quantity` that's asked about. So a cut that loses free shipping can be a raise.

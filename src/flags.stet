@@ -4,7 +4,8 @@ part proofs/flags
 
 import json { Json }
 import ./amounts { Count }
-import ./pricing { Bill, Order, Total }
+import ./exact { Amount }
+import ./pricing { Bill, Order, Terms, Total }
 import ./timeline { Revision, Span }
 import ./usual
 import ./verdicts { Banner, month_before }
@@ -19,14 +20,12 @@ pub fn needed_span(banner: Banner) -> Span {
 // The price on the label for a pack of this size, and if it's asked for, the shipping on an order
 // for that many units. Coupons and stock are left out, since a seller can raise either behind a
 // coupon, or while sold out, and then advertise against it.
-fn label_price(revision: Revision, pack_size: Count, with_shipping: Bool) -> Total {
-  spec added = if with_shipping { pricing.shipping_on(revision.terms, pack_size) } else { 0 }
-  claim 0
-    <= revision.terms.price * pack_size - (result - added) * revision.terms.pack_size
-    < revision.terms.pack_size
+fn label_price(revision: Revision, pack_size: Count, with_shipping: Bool) -> Amount {
+  claim result == label_of(revision.terms, pack_size, with_shipping)
 
-  shipping = if with_shipping { revision.terms.shipping_for(pack_size) } else { 0 }
-  revision.terms.price * pack_size / revision.terms.pack_size + shipping
+  terms = revision.terms
+  shipping = if with_shipping { terms.shipping_for(pack_size) } else { 0 }
+  exact.share(terms.price * pack_size + shipping * terms.pack_size, terms.pack_size)
 }
 
 fn usual_label_price(
@@ -34,9 +33,9 @@ fn usual_label_price(
   pack_size: Count,
   with_shipping: Bool,
   at: Moment,
-) -> Total? {
+) -> Amount? {
   proved require timeline.is_in_order(revisions)
-  claim every price: Int {
+  claim every price: i128 {
     was_usual_label(revisions, pack_size, with_shipping, at, price) == (result == price)
   }
 
@@ -68,10 +67,14 @@ pub data Raise is Json { at: Moment, usual_price: Int, raised_price: Int, with_s
 
 // What a raise is, as the claims know it. This goes by the label at each moment, and not by posts.
 
+// This is in trillionths of a won.
+spec fn label_of(terms: Terms, pack_size: Count, with_shipping: Bool) -> Int {
+  shipping = if with_shipping { pricing.shipping_on(terms, pack_size) } else { 0 }
+  (terms.price * pack_size + shipping * terms.pack_size) * 1_000_000_000_000 / terms.pack_size
+}
+
 spec fn label_at(revisions: [Revision], pack_size: Count, with_shipping: Bool, at: Moment) -> Int? {
-  terms = try timeline.terms_at(revisions, at)
-  terms.price * pack_size / terms.pack_size
-    + if with_shipping { pricing.shipping_on(terms, pack_size) } else { 0 }
+  label_of(try timeline.terms_at(revisions, at), pack_size, with_shipping)
 }
 
 spec fn was_usual_label(
@@ -132,7 +135,7 @@ spec fn is_baseline(
   (size, start, early) = (banner.pack_size, banner.starts_at, min(first, banner.starts_at))
   (was_usual_label(revisions, size, with_shipping, early, price)
       or was_usual_label(revisions, size, with_shipping, start, price))
-    and every other: Int {
+    and every other: i128 {
       if was_usual_label(revisions, size, with_shipping, early, other)
           or was_usual_label(revisions, size, with_shipping, start, other) {
         price <= other
@@ -146,12 +149,16 @@ pub spec fn is_raise(
   banner: Banner,
   with_shipping: Bool,
 ) -> Bool {
+  raised = rise_at(revisions, banner, with_shipping, raise.at) else return false
   raise.with_shipping == with_shipping
-    and is_peak(revisions, banner, with_shipping, raise.at, raise.raised_price)
-    and 100 * raise.raised_price >= 105 * raise.usual_price
+    and is_peak(revisions, banner, with_shipping, raise.at, raised)
+    and raise.raised_price == raised / 1_000_000_000_000
     and any first: Moment {
-      is_first_rise(revisions, banner, with_shipping, first)
-        and is_baseline(revisions, banner, with_shipping, first, raise.usual_price)
+      is_first_rise(revisions, banner, with_shipping, first) and any before: i128 {
+        is_baseline(revisions, banner, with_shipping, first, before)
+          and raise.usual_price == before / 1_000_000_000_000
+          and exact.is_5_percent_more(raised, before)
+      }
     }
 }
 
@@ -174,10 +181,10 @@ pub fn find_raise(revisions: [Revision], banner: Banner, with_shipping: Bool) ->
 
   // One who put it 5% over what was usual before the sale is, whatever else they did.
   claim every at: Moment {
-    every before: Int {
+    every before: i128 {
       if was_usual_label(revisions, banner.pack_size, with_shipping, banner.starts_at, before)
           and rise_at(revisions, banner, with_shipping, at) is some(price)
-          and 100 * price >= 105 * before {
+          and exact.is_5_percent_more(price, before) {
         result is not none
       }
     }
@@ -185,7 +192,7 @@ pub fn find_raise(revisions: [Revision], banner: Banner, with_shipping: Bool) ->
 
   size = banner.pack_size
   proof rises_are_posts(revisions, banner, with_shipping)
-  var first: Moment? = none, peak: (Total, Moment)? = none
+  var first: Moment? = none, peak: (Amount, Moment)? = none
   for i in 1..revisions.size {
     invariant (first is none) == (peak is none)
     invariant if first is some(moment) {
@@ -227,8 +234,13 @@ pub fn find_raise(revisions: [Revision], banner: Banner, with_shipping: Bool) ->
     .min()
   prove first is some(earliest)
     and is_baseline(revisions, banner, with_shipping, earliest, usual_price)
-  if 100 * raised_price < 105 * usual_price { return none }
-  Raise { at, usual_price, raised_price, with_shipping }
+  if not exact.is_5_percent_over(raised_price, usual_price) { return none }
+  Raise {
+    at,
+    usual_price: exact.whole_won(usual_price),
+    raised_price: exact.whole_won(raised_price),
+    with_shipping,
+  }
 }
 
 // These are all after coupons. `usual_goods` is for as many units as `goods` bought.
@@ -312,8 +324,8 @@ pub fn find_shift(revisions: [Revision], order: Order, banner: Banner, present: 
   proof usual.median_by_time(rate_spells, window, at => rate_at(revisions, order, at))
   proof usual.add_periods(shipping_spells, earlier, window, at => shipping_at(revisions, order, at))
   proof usual.median_by_time(shipping_spells, window, at => shipping_at(revisions, order, at))
-  usual_rate = try usual.median(rate_spells)
-  usual_shipping = try usual.median(shipping_spells)
+  usual_rate = Total(try usual.median(rate_spells))
+  usual_shipping = Total(try usual.median(shipping_spells))
 
   var worst: Shift? = none
   so_far = Span { from: banner.starts_at, to: min(banner.ends_at, present.to) }

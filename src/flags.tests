@@ -135,13 +135,13 @@ test "of several shifts, the first with the dearest shipping is shown" {
 }
 
 type Few = Int where 1 <= it <= 12
-type Amount = Int where 0 <= it <= 40
+type Small = Int where 0 <= it <= 40
 
 test "with one pack size, a shift is flagged exactly when the shopper loses half of their cut" (
   pack_size: Count,
   quantity: Few,
-  prices: (Amount, Amount),
-  fees: (Amount, Amount),
+  prices: (Small, Small),
+  fees: (Small, Small),
 ) {
   size = each(pack_size, 1 + pack_size % 12)
   before = offer(1 + prices.0, fees.0, size)

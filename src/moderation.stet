@@ -115,7 +115,7 @@ fn examine(state: State, sale: Sale, quantity: Count?, present: Span) -> Finding
         and flags.find_raise(whole, sold.banner, with_shipping: false) returns second
         and flags.find_raise(whole, sale.banner, with_shipping: true) returns third
         and flags.find_raise(whole, sold.banner, with_shipping: true) returns fourth {
-      result.raise == (first else second else third else fourth)
+      result.raise == (clearer(first, second) else clearer(third, fourth))
     }
   }
 
@@ -125,10 +125,22 @@ fn examine(state: State, sale: Sale, quantity: Count?, present: Span) -> Finding
 
   sold = examine_pack(state, in_packs_of(sale, size), quantity, present)
   Findings {
-    raise: of_label(announced.raise) else of_label(sold.raise) else announced.raise else sold.raise,
+    raise: clearer(of_label(announced.raise), of_label(sold.raise))
+      else clearer(announced.raise, sold.raise),
     shipping_shift: announced.shipping_shift else sold.shipping_shift,
     revisions_read: announced.revisions_read + sold.revisions_read,
   }
+}
+
+// The first of two packs' raises, unless rounding hides its 5%, as when 9 won goes to 9.98.
+fn clearer(first: Raise?, second: Raise?) -> Raise? {
+  claim (result is none) == (first is none and second is none)
+  claim result == first or result == second
+
+  shown = first else return second
+  is_clear =
+    shown.raised_price > shown.usual_price and 100 * shown.raised_price >= 105 * shown.usual_price
+  if is_clear { first } else { second else first }
 }
 
 // The raise, unless it took shipping to find it.

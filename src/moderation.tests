@@ -122,6 +122,11 @@ test "a raise of 5% is found in either pack, on the label or else with shipping,
     }
   }
 
+  // Of two raises of a kind, the second is shown if the first's amounts are under 5% apart.
+  if raises is [first, second, ..] and first.2 == second.2 and 100 * first.1 < 105 * first.0 {
+    _ = raises.remove(0)
+  }
+
   found = findings(state, announced, stories.present_on(105)).raise
   expect found.map(raise => (raise.usual_price, raise.raised_price, raise.with_shipping))
     == raises.first()

@@ -3,7 +3,8 @@
 // it.
 part proofs/usual
 
-import ./pricing { Bill, Total }
+import ./exact { Amount }
+import ./pricing { Bill }
 import ./timeline { Period, Span }
 
 pub const window = 720h  // 30 days
@@ -11,17 +12,17 @@ pub const window = 720h  // 30 days
 // The time that's looked at to find what was usual at this moment.
 pub fn window_before(at: Moment) -> Span { Span { from: at - window, to: at } }
 
-// A price, and how long it lasted.
-pub data Spell { price: Total, micros: Micros }
+// A price, in whole won or in exact amounts, and how long it lasted.
+pub data Spell { price: Amount, micros: Micros }
 pub type Micros = Int where it > 0
 
-pub fn spell(price: Total, span: Span) -> Spell? {
+pub fn spell(price: Amount, span: Span) -> Spell? {
   Spell { price, micros: try Micros.of(span.to.micros() - span.from.micros()) }
 }
 
 // The time that the periods spent within a span, each with the amount that `price` reads from its
 // bill.
-pub fn spells(periods: [Period], within: Span, price: fn(Bill) -> Total) -> List<Spell> {
+pub fn spells(periods: [Period], within: Span, price: fn(Bill) -> Amount) -> List<Spell> {
   claim if timeline.are_laid_out(periods, within) {
     result.size == periods.size and every i, period in periods {
       result[i].price == price(period.bill) and result[i].micros == length(period.span)
@@ -73,17 +74,17 @@ pub spec fn was_usual(span: Span, price_at: fn(Moment) -> Int?, price: Int) -> B
 
 // The spells add up to the time that was spent at each price.
 pub spec fn account_for(lasted: [Spell], span: Span, price_at: fn(Moment) -> Int?) -> Bool {
-  lasted.sum(each => each.micros) == time_priced(span, price_at) and every limit: Int {
+  lasted.sum(each => each.micros) == time_priced(span, price_at) and every limit: i128 {
     time_at_or_under(lasted, limit) == time_within(span, price_at, limit)
   }
 }
 
 // Returns none if there are no spells.
-pub fn median(lasted: [Spell]) -> Total? {
+pub fn median(lasted: [Spell]) -> Amount? {
   claim (result is none) == lasted.is_empty()
   claim if result is some(price) { is_usual(lasted, price) }
 
-  var high: Int = (try lasted.max_by(each => each.price)).price, low = 0
+  var high: i128 = (try lasted.max_by(each => each.price)).price, low: i128 = 0
   whole = lasted.sum(each => each.micros)
   while low < high {
     invariant 2 * time_at_or_under(lasted, low - 1) < whole <= 2 * time_at_or_under(lasted, high)
@@ -100,7 +101,7 @@ pub fn median(lasted: [Spell]) -> Total? {
 // however that time was cut up or ordered.
 pub proof fn only_time_counts(a: [Spell], b: [Spell]) {
   require a.sum(each => each.micros) == b.sum(each => each.micros)
-  require every price: Int { time_at_or_under(a, price) == time_at_or_under(b, price) }
+  require every price: i128 { time_at_or_under(a, price) == time_at_or_under(b, price) }
   claim median(a) == median(b)
 }
 

@@ -256,7 +256,7 @@ fn usual_price(
   )
   of_month = usual.median(recent) else panic("a week of history has a price")
   of_both = usual.median(both) else panic("a week of history has a price")
-  min(of_month, of_both)
+  Total(min(of_month, of_both))
 }
 
 fn usual_units(periods: [Period], revisions: [Revision], order: Order, span: Span) -> Units {

@@ -33,7 +33,7 @@ pub proof fn add_gap(lasted: [Spell], from: Moment, gap: Span, price_at: fn(Mome
   claim account_for(lasted, Span { from, to: gap.to }, price_at)
 
   steady_time(from, gap, price_at, none, none)
-  prove every limit: Int {
+  prove every limit: i128 {
     time_at_or_under(lasted, limit) == time_within(Span { from, to: gap.to }, price_at, limit)
   } by {
     steady_time(from, gap, price_at, none, limit)
@@ -126,10 +126,10 @@ pub proof fn same_prices(span: Span, a: fn(Moment) -> Int?, b: fn(Moment) -> Int
   }
 
   claim time_priced(span, a) == time_priced(span, b)
-  claim every price: Int { was_usual(span, a, price) == was_usual(span, b, price) }
+  claim every price: i128 { was_usual(span, a, price) == was_usual(span, b, price) }
 
   same_time(span, a, b, none)
-  prove every price: Int { was_usual(span, a, price) == was_usual(span, b, price) } by {
+  prove every price: i128 { was_usual(span, a, price) == was_usual(span, b, price) } by {
     same_time(span, a, b, price - 1)
     same_time(span, a, b, price)
   }
@@ -169,13 +169,13 @@ proof fn higher_limit(span: Span, price_at: fn(Moment) -> Int?, low: Int, high: 
 // The median of spells that account for a span is its one usual price, if it has any.
 pub proof fn median_by_time(lasted: [Spell], span: Span, price_at: fn(Moment) -> Int?) {
   require account_for(lasted, span, price_at)
-  claim every price: Int {
+  claim every price: i128 {
     was_usual(span, price_at, price) == (median(lasted) == price)
   }
 
   // The median is a usual price, and there can't be two.
   if median(lasted) is some(found) {
-    prove every price: Int {
+    prove every price: i128 {
       if was_usual(span, price_at, price) { price == found }
     } by {
       only_one_is_usual(span, price_at, price, found)
