@@ -1337,6 +1337,62 @@ test "without a quantity, a sale's flags aren't for the one that its verdict was
   })
 }
 
+// Bo sells 6 at 5,000 for 99 days, announces 19% off, and a minute later sells 12 at 8,000. A day
+// then passes. Returns the sale's path.
+fn move_to_twelve(old_shipping: Str, new_fee: Int) -> Text {
+  (product, bo) = (add_product(), sign_up("bo"))
+  terms = "\{\"price\":5000,\"pack_size\":6,\"stock\":100,\"shipping\":{old_shipping}}"
+  expect bo.put("{product}/offer", terms).status() == 200
+  move_clock(day * 99)
+  (sale, _) = week_of_sale(product, 19, "bo")
+  move_clock(1m)
+  patch = "\{\"price\":8000,\"pack_size\":12,\"shipping\":\{\"fee\":{new_fee}}}"
+  change(log_in("bo"), product, patch)
+  move_clock(day)
+  sale
+}
+
+// A shift's usual goods, goods, usual shipping and shipping, of a fake sale that has no raise.
+fn shifted(sale: Str) -> List<Int> {
+  found = log_in("mod").get(sale)
+  expect found.text_at("verdict") == "fake" and found.json_at("raise") == "null"
+  fields = ["usual_goods", "goods", "usual_shipping", "shipping"]
+  fields.map(field => found.int_at("shipping_shift.{field}"))
+}
+
+test "a larger pack that cuts both goods and shipping isn't flagged" {
+  with_server(() => {
+    sale = move_to_twelve(`{"fee":3000,"packs_per_parcel":1}`, 5_000)
+    move_clock(each(0s, day * 7))
+    expect verdict(sale) == ("real", 13_000, 16_000, 19)
+    for query in ["", "quantity=6", "quantity=12"] {
+      expect moderated("{sale}?{query}") == ("real", "null", "null")
+      expect log_in("mod").get("/flags?{query}").int_at("flags.size") == 0
+    }
+  })
+}
+
+test "a larger pack has a shift only for the orders whose units ship for more" {
+  with_server(() => {
+    sale = move_to_twelve(`{"fee":3000}`, 5_000)
+    for query in ["", "quantity=12"] {
+      expect shifted("{sale}?{query}") == [10_000, 8_000, 3_000, 5_000]
+    }
+
+    (_, raise, shift) = moderated("{sale}?quantity=6")
+    expect raise == "null" and shift == "null"
+  })
+}
+
+test "a larger pack that no longer ships free has a shift, and no raise" {
+  with_server(() => {
+    sale = move_to_twelve(`{"fee":0}`, 2_000)
+    for query in ["", "quantity=6"] {
+      expect shifted("{sale}?{query}") == [10_000, 8_000, 0, 2_000]
+    }
+  })
+}
+
 test "a sale that's struck has its flag beside its verdict" {
   with_server(() => {
     Complaint { product, cys, shift, .. } = three_sales()
