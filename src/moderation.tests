@@ -1,6 +1,7 @@
+import arrays
 import ./amounts { Won }
 import ./coupons { Coupon }
-import ./pricing { Shipping, Terms }
+import ./pricing { Bill, Shipping, Terms }
 import ./state { Offer, Sale }
 import ./stories { offer }
 
@@ -90,12 +91,26 @@ fn Fraction.is_raised_to(self, other: Fraction) -> Bool {
 
 fn Fraction.shown(self) -> Int { @over / @under }
 
+fn Drawn.bill(self, units: Count) -> Bill {
+  pricing.quote(Terms { ..@terms(), stock: 100 }, Order { quantity: units }, stories.day(0))
+    else panic("it's in stock")
+}
+
 // The label price of this many units, and with it any shipping on a shopper's bill.
 fn Drawn.asked_for(self, units: Count, with_shipping: Bool) -> Fraction {
-  bill = pricing.quote(Terms { ..@terms(), stock: 100 }, Order { quantity: units }, stories.day(0))
-    else panic("it's in stock")
+  bill = @bill(units)
   shipping = if with_shipping { bill.shipping } else { 0 }
   Fraction { over: bill.goods * units + shipping * bill.units, under: bill.units }
+}
+
+// Both that price and the cost of each unit that the order brings went up by 5%.
+fn Drawn.is_raised_to(self, other: Drawn, units: Count, with_shipping: Bool) -> Bool {
+  [was, now] = arrays.map([@bill(units), other.bill(units)], bill => {
+    Fraction { over: bill.goods + if with_shipping { bill.shipping } else { 0 }, under: bill.units }
+  })
+
+  was.is_raised_to(now)
+    and @asked_for(units, with_shipping).is_raised_to(other.asked_for(units, with_shipping))
 }
 
 test "a raise of 5% is found in either pack, on the label or else with shipping, however that rose" (
@@ -118,7 +133,9 @@ test "a raise of 5% is found in either pack, on the label or else with shipping,
   for with_shipping in [false, true] {
     for units in [announced, sold] {
       (was, now) = (before.asked_for(units, with_shipping), raised.asked_for(units, with_shipping))
-      if was.is_raised_to(now) { raises.push((was.shown(), now.shown(), with_shipping)) }
+      if before.is_raised_to(raised, units, with_shipping) {
+        raises.push((was.shown(), now.shown(), with_shipping))
+      }
     }
   }
 
@@ -130,4 +147,54 @@ test "a raise of 5% is found in either pack, on the label or else with shipping,
   found = findings(state, announced, stories.present_on(105)).raise
   expect found.map(raise => (raise.usual_price, raise.raised_price, raise.with_shipping))
     == raises.first()
+}
+
+// The seller has long had the first terms in stock, and posts the others on days 95, 99 and 103.
+fn story(before: Drawn, later: [Drawn; 3]) -> List<Revision> {
+  posts = List.filled_by(3, i => (95 + 4 * Int(i), later[i].terms()))
+  stories.revisions([(0, Terms { ..before.terms(), stock: 100 })] + posts)
+}
+
+test "a raise with shipping is the dearest post that costs 5% more a unit, whatever is around it" (
+  before: Drawn,
+  later: [Drawn; 3],
+  units: Few,
+) {
+  var expected: Raise? = none, highest = Fraction { over: 0, under: 1 }
+  for i, post in later {
+    asked = post.asked_for(units, with_shipping: true)
+    if before.is_raised_to(post, units, with_shipping: true)
+        and asked.over * highest.under > highest.over * asked.under {
+      highest = asked
+      expected = Raise {
+        at: stories.day(95 + 4 * i),
+        usual_price: before.asked_for(units, with_shipping: true).shown(),
+        raised_price: asked.shown(),
+        with_shipping: true,
+      }
+    }
+  }
+
+  banner = stories.banner(50, units)
+  expect flags.find_raise(story(before, later), banner, with_shipping: true) == expected
+}
+
+test "a shift is the dearest shipping that took back half of a cut, and costs more a unit" (
+  before: Drawn,
+  later: [Drawn; 3],
+  quantity: Few,
+) {
+  was = before.bill(quantity)
+  shifts = later[1..]
+    .filter(post => not post.is_sold_out)
+    .map(post => post.bill(quantity))
+    .filter(bill => {
+      cut = (was.goods * 20_000 / was.units * bill.units).ceil_div(20_000) - bill.goods
+      0 < cut <= 2 * (bill.shipping_paid() - was.shipping_paid())
+        and bill.shipping_paid() * was.units > was.shipping_paid() * bill.units
+    })
+
+  (order, banner) = (Order { quantity }, stories.banner(50))
+  found = flags.find_shift(story(before, later), order, banner, stories.present_on(200))
+  expect found?.shipping == shifts.map(bill => Int(bill.shipping_paid())).max()
 }
