@@ -85,8 +85,11 @@
 - If neither pack has such a raise, they're tried again in the same order, on the label price plus the
   shipping that an order for that pack's units would be charged, before coupons and whatever the stock
   or the `quantity` that's asked about. So a cut that loses free shipping can be a raise.
+  Of the prices from the first rise on, it's the highest that also costs 5% more than usual for each unit
+  that the order brings. That usual is taken over the same 30 days, and is also the lower of the two.
 - A shipping shift is any time in a sale when dearer shipping took back at least half of the cut in the
   goods, both after coupons that need no perk. The cut is on all of the units that the order brings.
+  Shipping also has to cost more than usual for each of those units.
 - A page of flags may be short or empty and still have a `next`, if it had many rows to read.
 - For anyone but a moderator, even the sale's own seller, a verdict has no `raise` or `shipping_shift`.
   They're left out, since null would say that the sale has none. `flagged=true` gets 401, or 403 if

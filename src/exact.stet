@@ -7,7 +7,13 @@ pub type Amount = i128 where 0 <= it <= 20_000_000_000_000 * per_won
 pub const per_won = 1_000_000_000_000
 
 // One unit's share of this many won.
-pub fn share(won: Int, units: Units) -> Amount { i128(won) * per_won / units }
+pub fn share(won: Int, units: Units) -> Amount {
+  claim result == share_of(won, units)
+
+  i128(won) * per_won / units
+}
+
+pub spec fn share_of(won: Int, units: Int) -> Int { won * 1_000_000_000_000 / max(units, 1) }
 
 pub fn whole_won(amount: Amount) -> Total { Total(amount / per_won) }
 

@@ -17,47 +17,55 @@ pub fn needed_span(banner: Banner) -> Span {
   Span { from: banner.starts_at - lead_up - usual.window, to: banner.ends_at }
 }
 
-// The price on the label for a pack of this size, and if it's asked for, the shipping on an order
-// for that many units. Coupons and stock are left out, since a seller can raise either behind a
-// coupon, or while sold out, and then advertise against it.
-fn label_price(revision: Revision, pack_size: Count, with_shipping: Bool) -> Amount {
-  claim result == label_of(revision.terms, pack_size, with_shipping)
+// The ways to price an order when looking for a raise. Coupons and stock are left out, since a
+// seller can raise a price behind a coupon, or while sold out, and then advertise against it.
+type Measure =
+  | label     // The label's price for just the units that were ordered.
+  | shipped   // That, and all of the order's shipping.
+  | per_unit  // The label and the shipping together, for each unit that the order brings.
 
-  terms = revision.terms
-  shipping = if with_shipping { terms.shipping_for(pack_size) } else { 0 }
-  exact.share(terms.price * pack_size + shipping * terms.pack_size, terms.pack_size)
+fn shown(with_shipping: Bool) -> Measure {
+  if with_shipping { :shipped } else { :label }
 }
 
-fn usual_label_price(
-  revisions: [Revision],
-  pack_size: Count,
-  with_shipping: Bool,
-  at: Moment,
-) -> Amount? {
+fn price_by(revision: Revision, quantity: Count, measure: Measure) -> Amount {
+  claim result == measured(revision.terms, quantity, measure)
+
+  terms = revision.terms
+  if measure is :label { return exact.share(terms.price * quantity, terms.pack_size) }
+  (packs, shipping) = (quantity.ceil_div(terms.pack_size), terms.shipping_for(quantity))
+  if measure is :shipped {
+    exact.share(terms.price * quantity + shipping * terms.pack_size, terms.pack_size)
+  } else {
+    exact.share(packs * terms.price + shipping, packs * terms.pack_size)
+  }
+}
+
+fn usual_price_by(revisions: [Revision], quantity: Count, measure: Measure, at: Moment) -> Amount? {
   proved require timeline.is_in_order(revisions)
   claim every price: i128 {
-    was_usual_label(revisions, pack_size, with_shipping, at, price) == (result == price)
+    was_usual_price(revisions, quantity, measure, at, price) == (result == price)
   }
 
   var spells = List<usual.Spell>()
-  proof before_first_label(revisions, pack_size, with_shipping, month_before(at))
+  proof before_first_label(revisions, quantity, measure, month_before(at))
   for index, revision in revisions {
     // The spells account for all of the month before this revision.
     invariant usual.account_for(
       spells,
       timeline.done_before(revisions, index, month_before(at)),
-      moment => label_at(revisions, pack_size, with_shipping, moment),
+      moment => price_at(revisions, quantity, measure, moment),
     )
 
     span = timeline.span_of(revisions, index, usual.window_before(at))
-    proof next_label(spells, revisions, index, pack_size, with_shipping, month_before(at))
-    spells.push(usual.spell(label_price(revision, pack_size, with_shipping), span) else continue)
+    proof next_label(spells, revisions, index, quantity, measure, month_before(at))
+    spells.push(usual.spell(price_by(revision, quantity, measure), span) else continue)
   }
 
   proof usual.median_by_time(
     spells,
     month_before(at),
-    moment => label_at(revisions, pack_size, with_shipping, moment),
+    moment => price_at(revisions, quantity, measure, moment),
   )
   usual.median(spells)
 }
@@ -65,82 +73,130 @@ fn usual_label_price(
 // If it's `with_shipping`, both of its prices include shipping.
 pub data Raise is Json { at: Moment, usual_price: Int, raised_price: Int, with_shipping: Bool }
 
-// What a raise is, as the claims know it. This goes by the label at each moment, and not by posts.
+// What a raise is held against, from the first rise on. A larger pack's shipping is for more units
+// than were ordered, so a raise with shipping also has to be 5% over `per_unit`.
+data Baseline { first_rise: Moment, price: Amount, per_unit: Amount? }
 
-// This is in trillionths of a won.
-spec fn label_of(terms: Terms, pack_size: Count, with_shipping: Bool) -> Int {
-  shipping = if with_shipping { pricing.shipping_on(terms, pack_size) } else { 0 }
-  (terms.price * pack_size + shipping * terms.pack_size) * 1_000_000_000_000 / terms.pack_size
+// What a raise is, as the claims know it. This goes by the terms at each moment, and not by posts.
+
+spec fn measured(terms: Terms, quantity: Count, measure: Measure) -> Int {
+  Terms { price, pack_size, .. } = terms
+  (packs, shipping) = ((quantity + pack_size - 1) / pack_size, pricing.shipping_on(terms, quantity))
+  match measure {
+    :label => exact.share_of(price * quantity, pack_size)
+    :shipped => exact.share_of(price * quantity + shipping * pack_size, pack_size)
+    :per_unit => exact.share_of(packs * price + shipping, packs * pack_size)
+  }
 }
 
-spec fn label_at(revisions: [Revision], pack_size: Count, with_shipping: Bool, at: Moment) -> Int? {
-  label_of(try timeline.terms_at(revisions, at), pack_size, with_shipping)
+spec fn price_at(revisions: [Revision], quantity: Count, measure: Measure, at: Moment) -> Int? {
+  measured(try timeline.terms_at(revisions, at), quantity, measure)
 }
 
-spec fn was_usual_label(
+spec fn was_usual_price(
   revisions: [Revision],
-  pack_size: Count,
-  with_shipping: Bool,
+  quantity: Count,
+  measure: Measure,
   at: Moment,
   price: Int,
 ) -> Bool {
-  usual.was_usual(
-    month_before(at),
-    moment => label_at(revisions, pack_size, with_shipping, moment),
-    price,
-  )
+  usual.was_usual(month_before(at), moment => price_at(revisions, quantity, measure, moment), price)
 }
 
-// The price that the label went up to at this moment, if that's in a sale or the 14 days before it.
-spec fn rise_at(revisions: [Revision], banner: Banner, with_shipping: Bool, at: Moment) -> Int? {
-  was = try label_at(revisions, banner.pack_size, with_shipping, at - 1us)
-  price = try label_at(revisions, banner.pack_size, with_shipping, at)
-  if banner.starts_at - 14 * 24h <= at < banner.ends_at and price > was { price } else { none }
+// The price went up at this moment, which is in a sale or the 14 days before it.
+spec fn rose_at(revisions: [Revision], banner: Banner, measure: Measure, at: Moment) -> Bool {
+  was = price_at(revisions, banner.pack_size, measure, at - 1us) else return false
+  price = price_at(revisions, banner.pack_size, measure, at) else return false
+  banner.starts_at - 14 * 24h <= at < banner.ends_at and price > was
 }
 
 spec fn is_first_rise(
   revisions: [Revision],
   banner: Banner,
-  with_shipping: Bool,
+  measure: Measure,
   first: Moment,
 ) -> Bool {
-  rise_at(revisions, banner, with_shipping, first) is not none and every at: Moment {
-    if rise_at(revisions, banner, with_shipping, at) is not none { first <= at }
+  rose_at(revisions, banner, measure, first) and every at: Moment {
+    if rose_at(revisions, banner, measure, at) { first <= at }
   }
 }
 
-// No rise went higher, or as high any earlier.
-spec fn is_peak(
+// It's the lower of the usual prices before the first rise and before the sale.
+spec fn is_lower_usual(
   revisions: [Revision],
   banner: Banner,
-  with_shipping: Bool,
-  peak: Moment,
-  highest: Int,
-) -> Bool {
-  rise_at(revisions, banner, with_shipping, peak) == highest and every at: Moment {
-    if rise_at(revisions, banner, with_shipping, at) is some(price) {
-      price < highest or (price == highest and peak <= at)
-    }
-  }
-}
-
-// It's the lower of the usual label prices before the first rise and before the sale.
-spec fn is_baseline(
-  revisions: [Revision],
-  banner: Banner,
-  with_shipping: Bool,
+  measure: Measure,
   first: Moment,
   price: Int,
 ) -> Bool {
   (size, start, early) = (banner.pack_size, banner.starts_at, min(first, banner.starts_at))
-  (was_usual_label(revisions, size, with_shipping, early, price)
-      or was_usual_label(revisions, size, with_shipping, start, price))
+  (was_usual_price(revisions, size, measure, early, price)
+      or was_usual_price(revisions, size, measure, start, price))
     and every other: i128 {
-      if was_usual_label(revisions, size, with_shipping, early, other)
-          or was_usual_label(revisions, size, with_shipping, start, other) {
+      if was_usual_price(revisions, size, measure, early, other)
+          or was_usual_price(revisions, size, measure, start, other) {
         price <= other
       }
     }
+}
+
+spec fn is_baseline(
+  base: Baseline,
+  revisions: [Revision],
+  banner: Banner,
+  with_shipping: Bool,
+) -> Bool {
+  is_first_rise(revisions, banner, shown(with_shipping), base.first_rise)
+    and is_lower_usual(revisions, banner, shown(with_shipping), base.first_rise, base.price)
+    and if base.per_unit is some(cost) {
+      with_shipping and is_lower_usual(revisions, banner, :per_unit, base.first_rise, cost)
+    } else {
+      not with_shipping
+    }
+}
+
+// The price at this moment, if it's from the first rise until the sale's end, and 5% over the
+// baseline.
+spec fn raised_at(
+  base: Baseline,
+  revisions: [Revision],
+  banner: Banner,
+  with_shipping: Bool,
+  at: Moment,
+) -> Int? {
+  price = try price_at(revisions, banner.pack_size, shown(with_shipping), at)
+  cost = try price_at(revisions, banner.pack_size, :per_unit, at)
+  if base.per_unit is some(before) and not exact.is_5_percent_more(cost, before) { return none }
+  is_watched = base.first_rise <= at < banner.ends_at
+  if is_watched and exact.is_5_percent_more(price, base.price) { price } else { none }
+}
+
+// No raised price was higher, or as high any earlier.
+spec fn is_peak(
+  raise: Raise,
+  base: Baseline,
+  revisions: [Revision],
+  banner: Banner,
+  with_shipping: Bool,
+) -> Bool {
+  highest = raised_at(base, revisions, banner, with_shipping, raise.at) else return false
+  raise.with_shipping == with_shipping
+    and raise.usual_price == base.price / 1_000_000_000_000
+    and raise.raised_price == highest / 1_000_000_000_000
+    and every at: Moment {
+      if raised_at(base, revisions, banner, with_shipping, at) is some(price) {
+        price < highest or (price == highest and raise.at <= at)
+      }
+    }
+}
+
+// The price at this moment was 5% over the usual one before the sale.
+spec fn is_over_usual(revisions: [Revision], banner: Banner, measure: Measure, at: Moment) -> Bool {
+  price = price_at(revisions, banner.pack_size, measure, at) else return false
+  any before: i128 {
+    was_usual_price(revisions, banner.pack_size, measure, banner.starts_at, before)
+      and exact.is_5_percent_more(price, before)
+  }
 }
 
 pub spec fn is_raise(
@@ -149,21 +205,80 @@ pub spec fn is_raise(
   banner: Banner,
   with_shipping: Bool,
 ) -> Bool {
-  raised = rise_at(revisions, banner, with_shipping, raise.at) else return false
-  raise.with_shipping == with_shipping
-    and is_peak(revisions, banner, with_shipping, raise.at, raised)
-    and raise.raised_price == raised / 1_000_000_000_000
-    and any first: Moment {
-      is_first_rise(revisions, banner, with_shipping, first) and any before: i128 {
-        is_baseline(revisions, banner, with_shipping, first, before)
-          and raise.usual_price == before / 1_000_000_000_000
-          and exact.is_5_percent_more(raised, before)
-      }
-    }
+  any base: Baseline {
+    is_baseline(base, revisions, banner, with_shipping)
+      and is_peak(raise, base, revisions, banner, with_shipping)
+  }
 }
 
-// Finds a label price 5% or more over the usual one, reached in the lead-up to a sale. The sale
-// itself is watched too, or a seller could put up the banner first.
+fn first_rise(revisions: [Revision], banner: Banner, measure: Measure) -> Moment? {
+  proved require timeline.is_in_order(revisions)
+  claim if result is some(first) {
+    is_first_rise(revisions, banner, measure, first) and any i in 1..revisions.size {
+      revisions[i].at == first and is_posted_rise(revisions, banner, measure, i)
+    }
+  } else {
+    every at: Moment { not rose_at(revisions, banner, measure, at) }
+  }
+
+  proof rises_are_posts(revisions, banner, measure)
+  size = banner.pack_size
+  for i in 1..revisions.size {
+    invariant every j in 1..i { not is_posted_rise(revisions, banner, measure, j) }
+
+    at = revisions[i].at
+    if banner.starts_at - lead_up <= at < banner.ends_at
+        and price_by(revisions[i], size, measure) > price_by(revisions[i - 1], size, measure) {
+      return at
+    }
+  }
+
+  none
+}
+
+// In a short history, a raised price may be the usual one by the time of the sale. So this also
+// looks at what was usual before the first rise.
+fn lower_usual(revisions: [Revision], banner: Banner, measure: Measure, first: Moment) -> Amount? {
+  proved require timeline.is_in_order(revisions)
+  claim every price: i128 {
+    is_lower_usual(revisions, banner, measure, first, price) == (result == price)
+  }
+
+  [min(first, banner.starts_at), banner.starts_at]
+    .filter_map(moment => usual_price_by(revisions, banner.pack_size, measure, moment))
+    .min()
+}
+
+fn find_baseline(revisions: [Revision], banner: Banner, with_shipping: Bool) -> Baseline? {
+  proved require timeline.is_in_order(revisions)
+  claim every base: Baseline {
+    is_baseline(base, revisions, banner, with_shipping) == (result == base)
+  }
+
+  first = try first_rise(revisions, banner, shown(with_shipping))
+  price = try lower_usual(revisions, banner, shown(with_shipping), first)
+  if not with_shipping { return Baseline { first_rise: first, price, per_unit: none } }
+  Baseline {
+    first_rise: first,
+    price,
+    per_unit: try lower_usual(revisions, banner, :per_unit, first),
+  }
+}
+
+// The post's price, if it's a raised one.
+fn raised_by(revision: Revision, base: Baseline, banner: Banner, with_shipping: Bool) -> Amount? {
+  if not (base.first_rise <= revision.at < banner.ends_at) { return none }
+  if base.per_unit is some(before)
+      and not exact.is_5_percent_over(price_by(revision, banner.pack_size, :per_unit), before) {
+    return none
+  }
+
+  price = price_by(revision, banner.pack_size, shown(with_shipping))
+  if exact.is_5_percent_over(price, base.price) { price } else { none }
+}
+
+// Finds a price 5% or more over the usual one, reached in the lead-up to a sale. The sale itself is
+// watched too, or a seller could put up the banner first.
 pub fn find_raise(revisions: [Revision], banner: Banner, with_shipping: Bool) -> Raise? {
   proved require timeline.is_in_order(revisions)
   claim every raise: Raise {
@@ -174,70 +289,32 @@ pub fn find_raise(revisions: [Revision], banner: Banner, with_shipping: Bool) ->
   claim if result is not none {
     any i in 1..revisions.size {
       banner.starts_at - lead_up <= revisions[i].at < banner.ends_at
-        and label_price(revisions[i], banner.pack_size, with_shipping)
-          > label_price(revisions[i - 1], banner.pack_size, with_shipping)
+        and price_by(revisions[i], banner.pack_size, shown(with_shipping))
+          > price_by(revisions[i - 1], banner.pack_size, shown(with_shipping))
     }
   }
 
   // One who put it 5% over what was usual before the sale is, whatever else they did.
   claim every at: Moment {
-    every before: i128 {
-      if was_usual_label(revisions, banner.pack_size, with_shipping, banner.starts_at, before)
-          and rise_at(revisions, banner, with_shipping, at) is some(price)
-          and exact.is_5_percent_more(price, before) {
-        result is not none
-      }
+    if rose_at(revisions, banner, shown(with_shipping), at)
+        and is_over_usual(revisions, banner, shown(with_shipping), at)
+        and (not with_shipping or is_over_usual(revisions, banner, :per_unit, at)) {
+      result is not none
     }
   }
 
-  size = banner.pack_size
-  proof rises_are_posts(revisions, banner, with_shipping)
-  var first: Moment? = none, peak: (Amount, Moment)? = none
-  for i in 1..revisions.size {
-    invariant (first is none) == (peak is none)
-    invariant if first is some(moment) {
-      any j in 1..i {
-        revisions[j].at == moment and posted_rise(revisions, banner, with_shipping, j) is not none
-      }
-    }
-
-    invariant if peak is some((highest, moment)) {
-      any j in 1..i {
-        revisions[j].at == moment and posted_rise(revisions, banner, with_shipping, j) == highest
-      }
-    }
-
-    invariant every j in 1..i {
-      if posted_rise(revisions, banner, with_shipping, j) is some(rise) {
-        first is some(earliest)
-          and earliest <= revisions[j].at
-          and peak is some((highest, moment))
-          and (rise < highest or (rise == highest and moment <= revisions[j].at))
-      }
-    }
-
-    (at, price) = (revisions[i].at, label_price(revisions[i], size, with_shipping))
-    is_watched = banner.starts_at - lead_up <= at < banner.ends_at
-    if not is_watched or price <= label_price(revisions[i - 1], size, with_shipping) { continue }
-    if first is none { first = at }
-    if price > (peak?.0 else 0) { peak = (price, at) }
+  // Every post after the first rise counts, or a larger pack could hide a raise that follows it.
+  base = try find_baseline(revisions, banner, with_shipping)
+  var peak: (Amount, Moment)? = none
+  for revision in revisions {
+    price = raised_by(revision, base, banner, with_shipping) else continue
+    if price > (peak?.0 else 0) { peak = (price, revision.at) }
   }
 
-  // In a short history, the raised price may be the usual one by the time of the sale. So this also
-  // looks at what was usual before the first rise.
   (raised_price, at) = try peak
-  prove is_peak(revisions, banner, with_shipping, at, raised_price)
-  prove first is some(earliest) and is_first_rise(revisions, banner, with_shipping, earliest)
-  moments = [min(try first, banner.starts_at), banner.starts_at]
-  usual_price = try moments
-    .filter_map(moment => usual_label_price(revisions, size, with_shipping, moment))
-    .min()
-  prove first is some(earliest)
-    and is_baseline(revisions, banner, with_shipping, earliest, usual_price)
-  if not exact.is_5_percent_over(raised_price, usual_price) { return none }
   Raise {
     at,
-    usual_price: exact.whole_won(usual_price),
+    usual_price: exact.whole_won(base.price),
     raised_price: exact.whole_won(raised_price),
     with_shipping,
   }
@@ -257,6 +334,9 @@ const rate_units = 20_000
 
 fn goods_rate(bill: Bill) -> Total { bill.goods_paid() * rate_units / bill.units }
 
+// A larger pack's shipping is for more units, so a shift also has to cost more for each of them.
+fn unit_shipping(bill: Bill) -> Amount { exact.share(bill.shipping_paid(), bill.units) }
+
 // What a shift is, as the claims know it. This goes by the bill at each moment.
 
 spec fn rate_at(revisions: [Revision], order: Order, at: Moment) -> Int? {
@@ -269,7 +349,13 @@ spec fn shipping_at(revisions: [Revision], order: Order, at: Moment) -> Int? {
   bill.shipping - bill.savings.on_shipping
 }
 
-// Its amounts are true, it's in the sale so far, and shipping took back at least half of a cut.
+spec fn unit_shipping_at(revisions: [Revision], order: Order, at: Moment) -> Int? {
+  bill = try timeline.bill_at(revisions, order, at)
+  exact.share_of(bill.shipping - bill.savings.on_shipping, bill.units)
+}
+
+// Its amounts are true, it's in the sale so far, and shipping that cost more for each unit took
+// back at least half of a cut.
 pub spec fn is_shift(
   shift: Shift,
   revisions: [Revision],
@@ -284,6 +370,10 @@ pub spec fn is_shift(
       and shift.usual_goods == (rate * bill.units + 19_999) / 20_000
   })
     and usual.was_usual(month, at => shipping_at(revisions, order, at), shift.usual_shipping)
+    and (any before: i128 {
+      usual.was_usual(month, at => unit_shipping_at(revisions, order, at), before)
+        and before < exact.share_of(shift.shipping, bill.units)
+    })
     and banner.starts_at <= shift.at < min(banner.ends_at, present.to)
     and shift.goods == bill.goods - bill.savings.on_goods
     and shift.shipping == bill.shipping - bill.savings.on_shipping
@@ -320,12 +410,21 @@ pub fn find_shift(revisions: [Revision], order: Order, banner: Banner, present: 
   earlier = timeline.periods(revisions, order, window)
   rate_spells = usual.spells(earlier, window, bill => goods_rate(bill))
   shipping_spells = usual.spells(earlier, window, bill => bill.shipping_paid())
+  unit_spells = usual.spells(earlier, window, bill => unit_shipping(bill))
   proof usual.add_periods(rate_spells, earlier, window, at => rate_at(revisions, order, at))
   proof usual.median_by_time(rate_spells, window, at => rate_at(revisions, order, at))
   proof usual.add_periods(shipping_spells, earlier, window, at => shipping_at(revisions, order, at))
   proof usual.median_by_time(shipping_spells, window, at => shipping_at(revisions, order, at))
+  proof usual.add_periods(
+    unit_spells,
+    earlier,
+    window,
+    at => unit_shipping_at(revisions, order, at),
+  )
+  proof usual.median_by_time(unit_spells, window, at => unit_shipping_at(revisions, order, at))
   usual_rate = Total(try usual.median(rate_spells))
   usual_shipping = Total(try usual.median(shipping_spells))
+  usual_per_unit = try usual.median(unit_spells)
 
   var worst: Shift? = none
   so_far = Span { from: banner.starts_at, to: min(banner.ends_at, present.to) }
@@ -347,7 +446,9 @@ pub fn find_shift(revisions: [Revision], order: Order, banner: Banner, present: 
     (goods, shipping) = (period.bill.goods_paid(), period.bill.shipping_paid())
     usual_goods = (usual_rate * period.bill.units).ceil_div(rate_units)
     takes_back = 0 < usual_goods - goods <= 2 * (shipping - usual_shipping)
-    if takes_back and shipping > (worst?.shipping else 0) {
+    if takes_back
+        and shipping > (worst?.shipping else 0)
+        and unit_shipping(period.bill) > usual_per_unit {
       worst = Shift { at: period.span.from, usual_goods, goods, usual_shipping, shipping }
     }
   }
@@ -355,12 +456,13 @@ pub fn find_shift(revisions: [Revision], order: Order, banner: Banner, present: 
   worst
 }
 
-// The labels are the same at each moment from 30 days before the lead-up until the sale's end.
-pub spec fn label_alike(a: [Revision], b: [Revision], banner: Banner, with_shipping: Bool) -> Bool {
+// The prices are the same at each moment from 30 days before the lead-up until the sale's end.
+pub spec fn label_alike(a: [Revision], b: [Revision], banner: Banner) -> Bool {
   every at: Moment {
-    if banner.starts_at - 44 * 24h <= at < banner.ends_at {
-      label_at(a, banner.pack_size, with_shipping, at)
-        == label_at(b, banner.pack_size, with_shipping, at)
+    every measure: Measure {
+      if banner.starts_at - 44 * 24h <= at < banner.ends_at {
+        price_at(a, banner.pack_size, measure, at) == price_at(b, banner.pack_size, measure, at)
+      }
     }
   }
 }
@@ -371,9 +473,7 @@ pub proof fn same_labels_same_raise(
   banner: Banner,
   with_shipping: Bool,
 ) {
-  require timeline.is_in_order(a)
-    and timeline.is_in_order(b)
-    and label_alike(a, b, banner, with_shipping)
+  require timeline.is_in_order(a) and timeline.is_in_order(b) and label_alike(a, b, banner)
   claim find_raise(a, banner, with_shipping) == find_raise(b, banner, with_shipping)
 
   if find_raise(a, banner, with_shipping) is some(raise) {

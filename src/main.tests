@@ -1365,8 +1365,10 @@ test "a larger pack that cuts both goods and shipping isn't flagged" {
     sale = move_to_twelve(`{"fee":3000,"packs_per_parcel":1}`, 5_000)
     move_clock(each(0s, day * 7))
     expect verdict(sale) == ("real", 13_000, 16_000, 19)
-    for query in ["", "quantity=6", "quantity=12"] {
-      expect moderated("{sale}?{query}") == ("real", "null", "null")
+
+    // An order for 6 now has to pay for 12.
+    for (query, judged) in [("", "real"), ("quantity=6", "fake"), ("quantity=12", "real")] {
+      expect moderated("{sale}?{query}") == (judged, "null", "null")
       expect log_in("mod").get("/flags?{query}").int_at("flags.size") == 0
     }
   })

@@ -1,24 +1,19 @@
 // From a seller's posts to the label that stood at each moment.
 part of flags
 
-proof fn before_first_label(
-  revisions: [Revision],
-  pack_size: Count,
-  with_shipping: Bool,
-  month: Span,
-) {
+proof fn before_first_label(revisions: [Revision], quantity: Count, measure: Measure, month: Span) {
   require timeline.is_in_order(revisions)
   claim usual.account_for(
     [],
     timeline.done_before(revisions, 0, month),
-    at => label_at(revisions, pack_size, with_shipping, at),
+    at => price_at(revisions, quantity, measure, at),
   )
 
   usual.add_periods(
     [],
     [],
     timeline.done_before(revisions, 0, month),
-    at => label_at(revisions, pack_size, with_shipping, at),
+    at => price_at(revisions, quantity, measure, at),
   )
 }
 
@@ -26,19 +21,19 @@ proof fn next_label(
   lasted: [usual.Spell],
   revisions: [Revision],
   index: Size,
-  pack_size: Count,
-  with_shipping: Bool,
+  quantity: Count,
+  measure: Measure,
   month: Span,
 ) {
   require timeline.is_in_order(revisions) and index < revisions.size
   require usual.account_for(
     lasted,
     timeline.done_before(revisions, index, month),
-    at => label_at(revisions, pack_size, with_shipping, at),
+    at => price_at(revisions, quantity, measure, at),
   )
   claim usual.account_for(
     if usual.spell(
-      label_price(revisions[index], pack_size, with_shipping),
+      price_by(revisions[index], quantity, measure),
       timeline.span_of(revisions, index, month),
     ) is some(next) {
       lasted + [next]
@@ -46,50 +41,71 @@ proof fn next_label(
       lasted
     },
     timeline.done_before(revisions, index + 1, month),
-    at => label_at(revisions, pack_size, with_shipping, at),
+    at => price_at(revisions, quantity, measure, at),
   )
 
   span = timeline.span_of(revisions, index, month)
-  if usual.spell(label_price(revisions[index], pack_size, with_shipping), span) is some(next) {
+  if usual.spell(price_by(revisions[index], quantity, measure), span) is some(next) {
     usual.add_spell(
       lasted,
       next,
       month.from,
       span,
-      at => label_at(revisions, pack_size, with_shipping, at),
+      at => price_at(revisions, quantity, measure, at),
     )
   }
 }
 
-// The price that this post put the label up to, if it did so while that's watched.
-spec fn posted_rise(
+// This post put the price up, while that's watched.
+spec fn is_posted_rise(
   revisions: [Revision],
   banner: Banner,
-  with_shipping: Bool,
+  measure: Measure,
   index: Int,
-) -> Int? {
-  was = label_price(try revisions.get(index - 1), banner.pack_size, with_shipping)
-  revision = try revisions.get(index)
-  price = label_price(revision, banner.pack_size, with_shipping)
-  if banner.starts_at - lead_up <= revision.at < banner.ends_at and price > was {
-    price
-  } else {
-    none
-  }
+) -> Bool {
+  earlier = revisions.get(index - 1) else return false
+  revision = revisions.get(index) else return false
+  banner.starts_at - lead_up <= revision.at < banner.ends_at
+    and price_by(revision, banner.pack_size, measure) > price_by(earlier, banner.pack_size, measure)
 }
 
-proof fn rises_are_posts(revisions: [Revision], banner: Banner, with_shipping: Bool) {
+proof fn rises_are_posts(revisions: [Revision], banner: Banner, measure: Measure) {
   require timeline.is_in_order(revisions)
   claim every i in 1..revisions.size {
-    posted_rise(revisions, banner, with_shipping, i)
-      == rise_at(revisions, banner, with_shipping, revisions[i].at)
+    is_posted_rise(revisions, banner, measure, i)
+      == rose_at(revisions, banner, measure, revisions[i].at)
   }
 
   claim every at: Moment {
-    if rise_at(revisions, banner, with_shipping, at) is not none {
+    if rose_at(revisions, banner, measure, at) {
       any i in 1..revisions.size { revisions[i].at == at }
     }
   }
+}
+
+proof fn same_lower_usual(
+  a: [Revision],
+  b: [Revision],
+  banner: Banner,
+  measure: Measure,
+  first: Moment,
+  price: Amount,
+) {
+  require label_alike(a, b, banner) and banner.starts_at - 14 * 24h <= first
+  require is_lower_usual(a, banner, measure, first, price)
+  claim is_lower_usual(b, banner, measure, first, price)
+
+  size = banner.pack_size
+  usual.same_prices(
+    month_before(min(first, banner.starts_at)),
+    at => price_at(a, size, measure, at),
+    at => price_at(b, size, measure, at),
+  )
+  usual.same_prices(
+    month_before(banner.starts_at),
+    at => price_at(a, size, measure, at),
+    at => price_at(b, size, measure, at),
+  )
 }
 
 proof fn raise_carries_over(
@@ -99,31 +115,28 @@ proof fn raise_carries_over(
   banner: Banner,
   with_shipping: Bool,
 ) {
-  require label_alike(a, b, banner, with_shipping) and is_raise(raise, a, banner, with_shipping)
+  require label_alike(a, b, banner) and is_raise(raise, a, banner, with_shipping)
   claim is_raise(raise, b, banner, with_shipping)
 
-  size = banner.pack_size
+  measure = shown(with_shipping)
   prove every at: Moment {
-    rise_at(a, banner, with_shipping, at) == rise_at(b, banner, with_shipping, at)
+    rose_at(a, banner, measure, at) == rose_at(b, banner, measure, at)
   }
 
-  prove every first: Moment {
-    if is_first_rise(a, banner, with_shipping, first)
-        and is_baseline(a, banner, with_shipping, first, raise.usual_price) {
-      is_first_rise(b, banner, with_shipping, first)
-        and is_baseline(b, banner, with_shipping, first, raise.usual_price)
+  prove every base: Baseline {
+    if is_baseline(base, a, banner, with_shipping)
+        and is_peak(raise, base, a, banner, with_shipping) {
+      is_baseline(base, b, banner, with_shipping) and is_peak(raise, base, b, banner, with_shipping)
     }
   } by {
-    usual.same_prices(
-      month_before(min(first, banner.starts_at)),
-      at => label_at(a, size, with_shipping, at),
-      at => label_at(b, size, with_shipping, at),
-    )
-    usual.same_prices(
-      month_before(banner.starts_at),
-      at => label_at(a, size, with_shipping, at),
-      at => label_at(b, size, with_shipping, at),
-    )
+    same_lower_usual(a, b, banner, measure, base.first_rise, base.price)
+    if base.per_unit is some(cost) {
+      same_lower_usual(a, b, banner, :per_unit, base.first_rise, cost)
+    }
+
+    prove every at: Moment {
+      raised_at(base, a, banner, with_shipping, at) == raised_at(base, b, banner, with_shipping, at)
+    }
   }
 }
 
@@ -145,6 +158,11 @@ proof fn same_worst_shift(
   month = month_before(banner.starts_at)
   usual.same_prices(month, at => rate_at(a, order, at), at => rate_at(b, order, at))
   usual.same_prices(month, at => shipping_at(a, order, at), at => shipping_at(b, order, at))
+  usual.same_prices(
+    month,
+    at => unit_shipping_at(a, order, at),
+    at => unit_shipping_at(b, order, at),
+  )
 
   if of_a is some(x) and of_b is some(y) {
     prove every p: Int {
