@@ -91,10 +91,44 @@ pub fn median(lasted: [Spell]) -> Amount? {
 
     middle = (low + high) / 2
     covered = lasted.sum(each => if each.price <= middle { each.micros } else { 0 })
-    if 2 * covered >= whole { high = middle } else { low = middle + 1 }
+
+    // Moving a bound on to the nearest price saves searching the gaps, which are wide in exact
+    // amounts.
+    if 2 * covered >= whole {
+      high = highest_price(lasted, low, middle)
+    } else {
+      low = lowest_price(lasted, middle + 1, high)
+    }
   }
 
   low
+}
+
+// The highest price in this range, or else its start.
+fn highest_price(lasted: [Spell], from: i128, to: i128) -> i128 {
+  require from <= to
+  claim from <= result <= to and time_at_or_under(lasted, result) == time_at_or_under(lasted, to)
+
+  var highest = from
+  for each in lasted {
+    if highest < each.price <= to { highest = each.price }
+  }
+
+  highest
+}
+
+// The lowest price in this range, or else its end.
+fn lowest_price(lasted: [Spell], from: i128, to: i128) -> i128 {
+  require from <= to
+  claim from <= result <= to
+    and time_at_or_under(lasted, result - 1) == time_at_or_under(lasted, from - 1)
+
+  var lowest = to
+  for each in lasted {
+    if from <= each.price < lowest { lowest = each.price }
+  }
+
+  lowest
 }
 
 // If two histories spent the same time at or under each price, their usual prices are the same,
