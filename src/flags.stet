@@ -244,15 +244,19 @@ fn lower_usual(revisions: [Revision], banner: Banner, measure: Measure, first: M
     is_lower_usual(revisions, banner, measure, first, price) == (result == price)
   }
 
-  [min(first, banner.starts_at), banner.starts_at]
-    .filter_map(moment => usual_price_by(revisions, banner.pack_size, measure, moment))
-    .min()
+  early = usual_price_by(revisions, banner.pack_size, measure, min(first, banner.starts_at))
+  late = usual_price_by(revisions, banner.pack_size, measure, banner.starts_at)
+  min(early else return late, late else return early)
 }
 
 fn find_baseline(revisions: [Revision], banner: Banner, with_shipping: Bool) -> Baseline? {
   proved require timeline.is_in_order(revisions)
   claim every base: Baseline {
     is_baseline(base, revisions, banner, with_shipping) == (result == base)
+  }
+
+  claim if result is some(base) {
+    any revision in revisions { revision.at == base.first_rise }
   }
 
   first = try first_rise(revisions, banner, shown(with_shipping))
@@ -306,18 +310,36 @@ pub fn find_raise(revisions: [Revision], banner: Banner, with_shipping: Bool) ->
   // Every post after the first rise counts, or a larger pack could hide a raise that follows it.
   base = try find_baseline(revisions, banner, with_shipping)
   var peak: (Amount, Moment)? = none
-  for revision in revisions {
+  proof raises_are_posts(base, revisions, banner, with_shipping)
+  for index, revision in revisions {
+    invariant if peak is some((highest, moment)) {
+      any seen in revisions[..index] {
+        seen.at == moment and raised_by(seen, base, banner, with_shipping) == highest
+      }
+    }
+
+    invariant every seen in revisions[..index] {
+      if raised_by(seen, base, banner, with_shipping) is some(price) {
+        peak is some((highest, moment))
+          and (price < highest or (price == highest and moment <= seen.at))
+      }
+    }
+
     price = raised_by(revision, base, banner, with_shipping) else continue
-    if price > (peak?.0 else 0) { peak = (price, revision.at) }
+    if price > (peak?.0 else -1) { peak = (price, revision.at) }
   }
 
   (raised_price, at) = try peak
-  Raise {
+  raise = Raise {
     at,
     usual_price: exact.whole_won(base.price),
     raised_price: exact.whole_won(raised_price),
     with_shipping,
   }
+
+  prove raised_at(base, revisions, banner, with_shipping, at) == raised_price
+  prove is_peak(raise, base, revisions, banner, with_shipping)
+  raise
 }
 
 // These are all after coupons. `usual_goods` is for as many units as `goods` bought.
@@ -422,6 +444,8 @@ pub fn find_shift(revisions: [Revision], order: Order, banner: Banner, present: 
     at => unit_shipping_at(revisions, order, at),
   )
   proof usual.median_by_time(unit_spells, window, at => unit_shipping_at(revisions, order, at))
+  prove every spell in rate_spells { spell.price <= 20_000_000_000_000 }
+  prove every spell in shipping_spells { spell.price <= 20_000_000_000_000 }
   usual_rate = Total(try usual.median(rate_spells))
   usual_shipping = Total(try usual.median(shipping_spells))
   usual_per_unit = try usual.median(unit_spells)

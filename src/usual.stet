@@ -83,6 +83,9 @@ pub spec fn account_for(lasted: [Spell], span: Span, price_at: fn(Moment) -> Int
 pub fn median(lasted: [Spell]) -> Amount? {
   claim (result is none) == lasted.is_empty()
   claim if result is some(price) { is_usual(lasted, price) }
+  claim if result is some(price) {
+    any each in lasted { price <= each.price }
+  }
 
   var high: i128 = (try lasted.max_by(each => each.price)).price, low: i128 = 0
   whole = lasted.sum(each => each.micros)

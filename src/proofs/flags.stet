@@ -83,6 +83,29 @@ proof fn rises_are_posts(revisions: [Revision], banner: Banner, measure: Measure
   }
 }
 
+// Each moment has the raised price of a post that's no later.
+proof fn raises_are_posts(
+  base: Baseline,
+  revisions: [Revision],
+  banner: Banner,
+  with_shipping: Bool,
+) {
+  require timeline.is_in_order(revisions)
+  require any revision in revisions { revision.at == base.first_rise }
+  claim every revision in revisions {
+    raised_at(base, revisions, banner, with_shipping, revision.at)
+      == raised_by(revision, base, banner, with_shipping)
+  }
+
+  claim every at: Moment {
+    if raised_at(base, revisions, banner, with_shipping, at) is some(price) {
+      any revision in revisions {
+        revision.at <= at and raised_by(revision, base, banner, with_shipping) == price
+      }
+    }
+  }
+}
+
 proof fn same_lower_usual(
   a: [Revision],
   b: [Revision],
