@@ -1,11 +1,11 @@
 // The two tricks that moderators hear about: raising a price just before a sale, and moving a
 // sale's cut into shipping.
-part proofs/flags
+part proofs/flags, proofs/fair_raises
 
 import json { Json }
 import ./amounts { Count }
 import ./exact { Amount }
-import ./pricing { Bill, Order, Terms, Total }
+import ./pricing { Bill, Order, Terms, Total, Units }
 import ./timeline { Revision, Span }
 import ./usual
 import ./verdicts { Banner, month_before }

@@ -72,6 +72,12 @@ pub spec fn was_usual(span: Span, price_at: fn(Moment) -> Int?, price: Int) -> B
     <= 2 * time_within(span, price_at, price)
 }
 
+// There was an amount for some of the span, and for at least half of that time it was within the
+// limit.
+pub spec fn was_mostly_within(span: Span, amount_at: fn(Moment) -> Int?, limit: Int) -> Bool {
+  0 < time_priced(span, amount_at) <= 2 * time_within(span, amount_at, limit)
+}
+
 // The spells add up to the time that was spent at each price.
 pub spec fn account_for(lasted: [Spell], span: Span, price_at: fn(Moment) -> Int?) -> Bool {
   lasted.sum(each => each.micros) == time_priced(span, price_at) and every limit: i128 {

@@ -182,3 +182,43 @@ pub proof fn median_by_time(lasted: [Spell], span: Span, price_at: fn(Moment) ->
     }
   }
 }
+
+// What's true of each price up to the usual one is true for at least half of the time.
+pub proof fn holds_mostly(
+  span: Span,
+  price_at: fn(Moment) -> Int?,
+  price: Int,
+  amount_at: fn(Moment) -> Int?,
+  limit: Int,
+) {
+  require was_usual(span, price_at, price)
+  require every at: Moment {
+    (price_at(at) is none) == (amount_at(at) is none)
+      and (not is_within(price_at(at), price) or is_within(amount_at(at), limit))
+  }
+
+  claim was_mostly_within(span, amount_at, limit)
+
+  no_less_time(span, price_at, price, amount_at, limit)
+}
+
+proof fn no_less_time(
+  span: Span,
+  a: fn(Moment) -> Int?,
+  a_limit: Int,
+  b: fn(Moment) -> Int?,
+  b_limit: Int,
+) {
+  require every at: Moment {
+    (a(at) is none) == (b(at) is none)
+      and (not is_within(a(at), a_limit) or is_within(b(at), b_limit))
+  }
+
+  decreases length(span)
+  claim time_priced(span, a) == time_priced(span, b)
+  claim time_within(span, a, a_limit) <= time_within(span, b, b_limit)
+
+  if span.from < span.to {
+    no_less_time(Span { from: span.from, to: span.to - 1us }, a, a_limit, b, b_limit)
+  }
+}
