@@ -63,6 +63,31 @@ test "a raise with shipping is watched for as long, and a withdrawn coupon isn't
   expect raise([(0, waived), (95, dear)], with_shipping: true) is none
 }
 
+test "a larger pack that's cheaper a unit doesn't hide a raise with shipping, before it or after" {
+  (larger, dearer) = (offer(30_000, fee: 9_000, pack_size: 4), offer(10_000, fee: 1_000))
+  (first, second, raised_on) = each((larger, dearer, 96), (dearer, larger, 95))
+  expect raise([(0, offer(10_000)), (95, first), (96, second)], with_shipping: true)
+    == Raise { at: day(raised_on), usual_price: 10_000, raised_price: 11_000, with_shipping: true }
+}
+
+test "the largest amounts are flagged exactly" {
+  most = 1_000_000_000
+  shipping = pricing.Shipping { fee: most, packs_per_parcel: 1 }
+  dearest = Terms { price: most, pack_size: 1, stock: most, shipping }
+  before = offer(most, pack_size: 9_999)
+  revisions = stories.revisions([(0, before), (99, dearest)])
+  expect find_raise(revisions, stories.banner(50, 10_000), with_shipping: true) == Raise {
+    at: day(99),
+    usual_price: 1_000_100_010,
+    raised_price: 20_000 * most,
+    with_shipping: true,
+  }
+
+  cut = Terms { ..dearest, price: 1 }
+  expect shift([(0, Terms { ..offer(most), stock: most }), (99, cut)], 10_000)?.shipping
+    == 10_000 * most
+}
+
 type Modest = Int where 1 <= it <= 90_000
 
 test "between any two packs, a raise begins at the first price that's 5% more a unit" (
