@@ -1,11 +1,5 @@
 # Notes
 
-## Open questions
-- Should anyone but a moderator see a sale's flags beside its verdict? The ticket that put them there says
-  that each verdict has them, but verdicts are public, and rule 7 keeps flags to moderators. The ticket
-  doesn't name that rule, and its cases are all read by a moderator, so the rule stands. To show flags to
-  shoppers, or to a sale's own seller, the owner would have to change rule 7.
-
 ## Rules that must always hold
 1. The delivered price is what I'd pay, to the won: goods and shipping, less the best coupons that I
    could use. It's never below zero.

@@ -1,4 +1,6 @@
 # Reviews
+Both bugs below have since been mended, and so have the second review's gap 2 for moderators, the first case of
+its gap 5, and the stale price in its gap 6. The owner has decided that the other gaps stay as built.
 
 ## 2027-01-09, at 5fa29f0
 One small bug, and some known gaps for the owner to decide. No price was wrong, and no flag leaked.
