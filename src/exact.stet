@@ -30,14 +30,9 @@ pub proof fn shares_compare_exactly(a: Int, a_units: Units, b: Int, b_units: Uni
     == (100 * a * b_units >= 105 * b * a_units)
   claim share_of(a, a_units) / 1_000_000_000_000 == a / a_units
 
+  // Over a common denominator, each share is within one step of its fraction.
   (x, y, both) = (share_of(a, a_units), share_of(b, b_units), a_units * b_units)
-  prove 1 <= both <= 400_000_000
-  prove x * a_units <= a * per_won < (x + 1) * a_units
-  prove y * b_units <= b * per_won < (y + 1) * b_units
   prove x * both <= a * b_units * per_won < x * both + both
   prove y * both <= b * a_units * per_won < y * both + both
-  prove (a / a_units) * per_won * a_units <= a * per_won < (a / a_units + 1) * per_won * a_units
   prove (a / a_units) * per_won <= x < (a / a_units + 1) * per_won
-  prove (x > y) == (x * both >= y * both + both)
-  prove is_5_percent_more(x, y) == (100 * (x * both + both) > 105 * (y * both))
 }

@@ -224,8 +224,6 @@ fn first_rise(revisions: [Revision], banner: Banner, measure: Measure) -> Moment
   proof rises_are_posts(revisions, banner, measure)
   size = banner.pack_size
   for i in 1..revisions.size {
-    invariant every j in 1..i { not is_posted_rise(revisions, banner, measure, j) }
-
     at = revisions[i].at
     if banner.starts_at - lead_up <= at < banner.ends_at
         and price_by(revisions[i], size, measure) > price_by(revisions[i - 1], size, measure) {

@@ -183,6 +183,7 @@ fn examine_pack(state: State, sale: Sale, quantity: Count?, present: Span) -> Fi
       (on_label else shipped) == raise
     }
   } by {
+    // Each kind of raise is the same as in the whole history.
     flags.same_labels_same_raise(revisions, whole, banner, with_shipping: false)
     flags.same_labels_same_raise(revisions, whole, banner, with_shipping: true)
   }

@@ -156,10 +156,6 @@ proof fn raise_carries_over(
     if base.per_unit is some(cost) {
       same_lower_usual(a, b, banner, :per_unit, base.first_rise, cost)
     }
-
-    prove every at: Moment {
-      raised_at(base, a, banner, with_shipping, at) == raised_at(base, b, banner, with_shipping, at)
-    }
   }
 }
 
