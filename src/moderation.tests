@@ -1,4 +1,3 @@
-import arrays
 import ./amounts { Won }
 import ./coupons { Coupon }
 import ./pricing { Bill, Shipping, Terms }
@@ -103,14 +102,15 @@ fn Drawn.asked_for(self, units: Count, with_shipping: Bool) -> Fraction {
   Fraction { over: bill.goods * units + shipping * bill.units, under: bill.units }
 }
 
-// Both that price and the cost of each unit that the order brings went up by 5%.
-fn Drawn.is_raised_to(self, other: Drawn, units: Count, with_shipping: Bool) -> Bool {
-  [was, now] = arrays.map([@bill(units), other.bill(units)], bill => {
-    Fraction { over: bill.goods + if with_shipping { bill.shipping } else { 0 }, under: bill.units }
-  })
+// What each unit that the order brings costs.
+fn Drawn.each_unit(self, units: Count, with_shipping: Bool) -> Fraction {
+  bill = @bill(units)
+  Fraction { over: bill.goods + if with_shipping { bill.shipping } else { 0 }, under: bill.units }
+}
 
-  was.is_raised_to(now)
-    and @asked_for(units, with_shipping).is_raised_to(other.asked_for(units, with_shipping))
+fn Drawn.is_raised_to(self, other: Drawn, units: Count, with_shipping: Bool) -> Bool {
+  @asked_for(units, with_shipping).is_raised_to(other.asked_for(units, with_shipping))
+    and @each_unit(units, with_shipping).is_raised_to(other.each_unit(units, with_shipping))
 }
 
 test "a raise of 5% is found in either pack, on the label or else with shipping, however that rose" (
