@@ -8,37 +8,16 @@ import server/scenarios {
   Reply, TestClient, anonymous, as_user, checkpoint, day, fill_in_path, kill, move_clock,
   served_routes, start, stored_rows, wait,
 }
+import ./scenes/steps {
+  add_product, amend, announce, approve, bargain, change, delivered_prices, first_raise, id_of,
+  join, listed, log_in, lowest, moment, periods, post_offer, post_price, says_struck, sign_up,
+  strike, strike_body, verdict, week_of_sale,
+}
 
 with scenarios
 
-fn with_server(scene: fn()) {
+pub fn with_server(scene: fn()) {
   scenarios.run(main, settings: ["MODERATOR_NAME=mod", "MODERATOR_PASSWORD=mod password"], scene)
-}
-
-fn join(name: Str) -> TestClient {
-  as_user(name).with_login(anonymous().post("/join", "name={name}&password={name}+password", :form))
-}
-
-fn log_in(name: Str) -> TestClient {
-  as_user(name)
-    .with_login(anonymous().post("/login", "name={name}&password={name}+password", :form))
-}
-
-fn approve(moderator: TestClient, name: Str) -> Reply {
-  moderator.post("/approvals", json.object().put("name", name).finish())
-}
-
-// Returns a new seller, who has been approved.
-fn sign_up(name: Str) -> TestClient {
-  seller = join(name)
-  expect approve(log_in("mod"), name).status() == 200
-  seller
-}
-
-// Returns the new product's path.
-fn add_product() -> Text {
-  id = log_in("mod").post("/products", `{"name":"생수 2L","unit":"병"}`).text_at("id")
-  "/products/{id}"
 }
 
 test "moderators add products, and anyone can page through them after a crash" {
@@ -59,26 +38,9 @@ test "moderators add products, and anyone can page through them after a crash" {
   })
 }
 
-// Posts all of an offer's terms, with 100 packs in stock.
-fn post_offer(seller: TestClient, product: Str, price: Int, fee: Int = 0, pack_size: Int = 1) {
-  body = json.object()
-    .put("price", price)
-    .put("pack_size", pack_size)
-    .put("stock", 100)
-    .object("shipping", json.object().put("fee", fee))
-
-  expect seller.put("{product}/offer", body.finish()).status() == 200
-}
-
-fn change(seller: TestClient, product: Str, patch: Str) {
-  expect seller.patch("{product}/offer", patch).status() == 200
-}
-
 fn is_not_approved(reply: Reply) -> Bool {
   reply.status() == 403 and reply.text_at("error") == "not_approved"
 }
-
-const bargain = `{"price":100,"pack_size":1,"stock":1,"shipping":{"fee":0}}`
 
 test "a stranger can't sell until a moderator approves them" {
   with_server(() => {
@@ -243,12 +205,6 @@ test "a seller who has posted 500 changes of stock can still change their price"
   })
 }
 
-// The seller and the delivered price of the lowest offer.
-fn lowest(product: Str, query: Str = "") -> (Text, Int) {
-  reply = anonymous().get("{product}/offers?{query}")
-  (reply.text_at("lowest.seller.name"), reply.int_at("lowest.bill.delivered"))
-}
-
 test "the lowest offer depends on shipping, the quantity and the stock" {
   with_server(() => {
     (product, ann, bo) = (add_product(), sign_up("ann"), sign_up("bo"))
@@ -304,10 +260,6 @@ test "a coupon counts for those who can use it, until it ends" {
     wait(6h)  // It's now just past midnight in Korea.
     expect lowest(product, "perk=card") == ("bo", 9_500)
   })
-}
-
-fn delivered_prices(history: Reply) -> List<Int> {
-  List.filled_by(history.int_at("periods.size"), i => history.int_at("periods.{i}.bill.delivered"))
 }
 
 test "the history follows the lowest offer, and one that's out of stock sets no low" {
@@ -368,17 +320,6 @@ test "a seller's usual price goes by time in stock over 30 days, and not by post
     move_clock(day * 2)
     expect anonymous().get("{product}/history").json_at("usual") == "null"
   })
-}
-
-// By default the sale ends on 1 May 2027, which is 61 days after a scene starts.
-fn announce(
-  seller: TestClient,
-  product: Str,
-  percent_off: Int,
-  ends_on: Str = "2027-05-01",
-) -> Reply {
-  body = json.object().put("percent_off", percent_off).put("ends_at", "{ends_on}T09:00:00Z")
-  seller.post("{product}/sales", body.finish())
 }
 
 test "shoppers get a verdict on each sale, for their own order, even once it's over" {
@@ -580,16 +521,6 @@ test "a fee that's added just before a sale is a raise" {
   })
 }
 
-// The usual price, the raised one, and whether they're with shipping.
-fn first_raise(found: Reply) -> (Int, Int, Text)? {
-  if found.int_at("flags.size") == 0 { return none }
-  (
-    found.int_at("flags.0.raise.usual_price"),
-    found.int_at("flags.0.raise.raised_price"),
-    found.json_at("flags.0.raise.with_shipping"),
-  )
-}
-
 test "a raise with shipping needs 5% of the whole, and one of the label comes first" {
   with_server(() => {
     (price, fee) = each((10_000, 3_650), (10_000, 3_649), (10_500, 3_650))
@@ -769,37 +700,6 @@ test "a seller can't become a moderator by asking, or by taking a name that's la
   })
 }
 
-fn id_of(name: Str) -> Text {
-  anonymous().post("/login", "name={name}&password={name}+password", :form).text_at("id")
-}
-
-// `product` is a path.
-fn strike_body(
-  seller: Str,
-  product: Str? = none,
-  from: Moment? = none,
-  to: Moment? = none,
-  reason: Str = "Orders were cancelled",
-) -> Text {
-  var body = json.object().put("seller", id_of(seller)).put("reason", reason)
-  if product is some(path) { body = body.put("product", path.trim_prefix("/products/")) }
-  if from is some(start) { body = body.put("from", start) }
-  if to is some(end) { body = body.put("to", end) }
-  body.finish()
-}
-
-// Returns the new strike's path.
-fn strike(seller: Str, product: Str? = none, from: Moment? = none, to: Moment? = none) -> Text {
-  made = log_in("mod").post("/strikes", strike_body(seller, product, from, to))
-  expect made.status() == 201
-  "/strikes/{made.text_at("id")}"
-}
-
-// The paths of the strikes on a page of the record.
-fn listed(page: Reply) -> List<Text> {
-  List.filled_by(page.int_at("strikes.size"), i => "/strikes/{page.text_at("strikes.{i}.id")}")
-}
-
 test "a strike is on the public record as it was made, even after a crash" {
   with_server(() => {
     (product, moderator) = (add_product(), log_in("mod"))
@@ -883,17 +783,6 @@ test "a strike needs a moderator, a reason, an offer, and a time that has begun"
   })
 }
 
-// `action` is "end" or "withdraw".
-fn amend(strike: Str, action: Str) -> Reply {
-  amended = log_in("mod").post("{strike}/{action}", "")
-  expect amended.status() == 200
-  amended
-}
-
-fn moment(reply: Reply, field: Str) -> Moment {
-  time.parse(reply.text_at(field)) else panic("it isn't a time")
-}
-
 test "a strike is ended once and withdrawn once, and stays on the record" {
   with_server(() => {
     product = add_product()
@@ -975,19 +864,6 @@ fn open_market() -> (Text, Text, TestClient) {
 
 fn offer_count(product: Str) -> Int { anonymous().get("{product}/offers").int_at("count") }
 
-// The seller and the delivered price of each period of a history.
-fn periods(product: Str, query: Str = "") -> List<(Text, Int)> {
-  history = anonymous().get("{product}/history?{query}")
-  List.filled_by(history.int_at("periods.size"), i => {
-    (history.text_at("periods.{i}.seller.name"), history.int_at("periods.{i}.bill.delivered"))
-  })
-}
-
-fn says_struck(reply: Reply) -> Bool {
-  expect reply.status() == 200
-  json.decode<Bool>(reply.json_at("struck"))
-}
-
 test "a strike on a seller takes all of their offers off the market, but lets them post" {
   with_server(() => {
     (water, rice, ann) = open_market()
@@ -1049,13 +925,6 @@ test "a struck seller's sale that's wrong in another way is refused for that" {
     expect announce(ann, rice, 10, ends_on: "2028-01-01").status() == 400
     expect announce(ann, water, 10).status() == 409
   })
-}
-
-// Posts a price, and returns the time from which it applies.
-fn post_price(name: Str, product: Str, price: Int, fee: Int = 0, pack_size: Int = 1) -> Moment {
-  seller = log_in(name)
-  post_offer(seller, product, price, fee, pack_size)
-  moment(seller.get("{product}/offer"), "since")
 }
 
 // Ann charges 10,000 and Bo 10,500, but for a minute on day 20, Ann posts 100. It's then day 25.
@@ -1135,24 +1004,6 @@ test "struck time doesn't count toward a history's usual price" {
     expect anonymous().get("{product}/history").int_at("usual") == 10_000
     expect anonymous().get("{product}/history?as_posted=true").int_at("usual") == 100
   })
-}
-
-// Puts up a banner for a week. Returns the sale's path and its start.
-fn week_of_sale(product: Str, percent_off: Int, seller: Str = "ann") -> (Text, Moment) {
-  body = json.object().put("percent_off", percent_off).put("ends_at", Clock.now() + day * 7)
-  sale = log_in(seller).post("{product}/sales", body.finish())
-  ("/sales/{sale.text_at("id")}", moment(sale, "starts_at"))
-}
-
-// A sale's verdict, bill, usual price and percent saved.
-fn verdict(sale: Str) -> (Text, Int?, Int?, Int?) {
-  found = anonymous().get(sale)
-  (
-    found.text_at("verdict"),
-    if found.json_at("bill") == "null" { none } else { found.int_at("bill.delivered") },
-    found.json_at("usual").to_int(),
-    found.json_at("percent_saved").to_int(),
-  )
 }
 
 test "a finished sale is judged by its time that isn't struck" {

@@ -1,0 +1,167 @@
+// The steps that scenes on several topics share. A product, a sale or a strike is known by its
+// path.
+import json
+import time
+import server/scenarios { Reply, TestClient, anonymous, as_user, day }
+
+// Accounts.
+
+pub fn join(name: Str) -> TestClient {
+  as_user(name).with_login(anonymous().post("/join", "name={name}&password={name}+password", :form))
+}
+
+pub fn log_in(name: Str) -> TestClient {
+  as_user(name)
+    .with_login(anonymous().post("/login", "name={name}&password={name}+password", :form))
+}
+
+pub fn id_of(name: Str) -> Text {
+  anonymous().post("/login", "name={name}&password={name}+password", :form).text_at("id")
+}
+
+pub fn approve(moderator: TestClient, name: Str) -> Reply {
+  moderator.post("/approvals", json.object().put("name", name).finish())
+}
+
+// Returns a new seller, who has been approved.
+pub fn sign_up(name: Str) -> TestClient {
+  seller = join(name)
+  expect approve(log_in("mod"), name).status() == 200
+  seller
+}
+
+// Selling.
+
+// Returns the new product's path.
+pub fn add_product() -> Text {
+  id = log_in("mod").post("/products", `{"name":"생수 2L","unit":"병"}`).text_at("id")
+  "/products/{id}"
+}
+
+pub const bargain = `{"price":100,"pack_size":1,"stock":1,"shipping":{"fee":0}}`
+
+// Posts all of an offer's terms, with 100 packs in stock.
+pub fn post_offer(seller: TestClient, product: Str, price: Int, fee: Int = 0, pack_size: Int = 1) {
+  body = json.object()
+    .put("price", price)
+    .put("pack_size", pack_size)
+    .put("stock", 100)
+    .object("shipping", json.object().put("fee", fee))
+
+  expect seller.put("{product}/offer", body.finish()).status() == 200
+}
+
+// Posts a price, and returns the time from which it applies.
+pub fn post_price(name: Str, product: Str, price: Int, fee: Int = 0, pack_size: Int = 1) -> Moment {
+  seller = log_in(name)
+  post_offer(seller, product, price, fee, pack_size)
+  moment(seller.get("{product}/offer"), "since")
+}
+
+pub fn change(seller: TestClient, product: Str, patch: Str) {
+  expect seller.patch("{product}/offer", patch).status() == 200
+}
+
+// By default the sale ends on 1 May 2027, which is 61 days after a scene starts.
+pub fn announce(
+  seller: TestClient,
+  product: Str,
+  percent_off: Int,
+  ends_on: Str = "2027-05-01",
+) -> Reply {
+  body = json.object().put("percent_off", percent_off).put("ends_at", "{ends_on}T09:00:00Z")
+  seller.post("{product}/sales", body.finish())
+}
+
+// Puts up a banner for a week. Returns the sale's path and its start.
+pub fn week_of_sale(product: Str, percent_off: Int, seller: Str = "ann") -> (Text, Moment) {
+  body = json.object().put("percent_off", percent_off).put("ends_at", Clock.now() + day * 7)
+  sale = log_in(seller).post("{product}/sales", body.finish())
+  ("/sales/{sale.text_at("id")}", moment(sale, "starts_at"))
+}
+
+// Strikes.
+
+// `product` is a path.
+pub fn strike_body(
+  seller: Str,
+  product: Str? = none,
+  from: Moment? = none,
+  to: Moment? = none,
+  reason: Str = "Orders were cancelled",
+) -> Text {
+  var body = json.object().put("seller", id_of(seller)).put("reason", reason)
+  if product is some(path) { body = body.put("product", path.trim_prefix("/products/")) }
+  if from is some(start) { body = body.put("from", start) }
+  if to is some(end) { body = body.put("to", end) }
+  body.finish()
+}
+
+// Returns the new strike's path.
+pub fn strike(seller: Str, product: Str? = none, from: Moment? = none, to: Moment? = none) -> Text {
+  made = log_in("mod").post("/strikes", strike_body(seller, product, from, to))
+  expect made.status() == 201
+  "/strikes/{made.text_at("id")}"
+}
+
+// `action` is "end" or "withdraw".
+pub fn amend(strike: Str, action: Str) -> Reply {
+  amended = log_in("mod").post("{strike}/{action}", "")
+  expect amended.status() == 200
+  amended
+}
+
+// Reading replies.
+
+pub fn moment(reply: Reply, field: Str) -> Moment {
+  time.parse(reply.text_at(field)) else panic("it isn't a time")
+}
+
+// The seller and the delivered price of the lowest offer.
+pub fn lowest(product: Str, query: Str = "") -> (Text, Int) {
+  reply = anonymous().get("{product}/offers?{query}")
+  (reply.text_at("lowest.seller.name"), reply.int_at("lowest.bill.delivered"))
+}
+
+pub fn delivered_prices(history: Reply) -> List<Int> {
+  List.filled_by(history.int_at("periods.size"), i => history.int_at("periods.{i}.bill.delivered"))
+}
+
+// The seller and the delivered price of each period of a history.
+pub fn periods(product: Str, query: Str = "") -> List<(Text, Int)> {
+  history = anonymous().get("{product}/history?{query}")
+  List.filled_by(history.int_at("periods.size"), i => {
+    (history.text_at("periods.{i}.seller.name"), history.int_at("periods.{i}.bill.delivered"))
+  })
+}
+
+// A sale's verdict, bill, usual price and percent saved.
+pub fn verdict(sale: Str) -> (Text, Int?, Int?, Int?) {
+  found = anonymous().get(sale)
+  (
+    found.text_at("verdict"),
+    if found.json_at("bill") == "null" { none } else { found.int_at("bill.delivered") },
+    found.json_at("usual").to_int(),
+    found.json_at("percent_saved").to_int(),
+  )
+}
+
+// The usual price, the raised one, and whether they're with shipping.
+pub fn first_raise(found: Reply) -> (Int, Int, Text)? {
+  if found.int_at("flags.size") == 0 { return none }
+  (
+    found.int_at("flags.0.raise.usual_price"),
+    found.int_at("flags.0.raise.raised_price"),
+    found.json_at("flags.0.raise.with_shipping"),
+  )
+}
+
+pub fn says_struck(reply: Reply) -> Bool {
+  expect reply.status() == 200
+  json.decode<Bool>(reply.json_at("struck"))
+}
+
+// The paths of the strikes on a page of the record.
+pub fn listed(page: Reply) -> List<Text> {
+  List.filled_by(page.int_at("strikes.size"), i => "/strikes/{page.text_at("strikes.{i}.id")}")
+}
