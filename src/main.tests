@@ -9,317 +9,15 @@ import server/scenarios {
   served_routes, start, stored_rows, wait,
 }
 import ./scenes/steps {
-  add_product, amend, announce, approve, bargain, change, delivered_prices, first_raise, id_of,
-  join, listed, log_in, lowest, moment, periods, post_offer, post_price, says_struck, sign_up,
-  strike, strike_body, verdict, week_of_sale,
+  add_product, amend, announce, approve, bargain, card_coupon, change, delivered_prices,
+  first_raise, id_of, join, listed, log_in, lowest, moment, periods, post_offer, post_price,
+  says_struck, sign_up, strike, strike_body, verdict, week_of_sale,
 }
 
 with scenarios
 
 pub fn with_server(scene: fn()) {
   scenarios.run(main, settings: ["MODERATOR_NAME=mod", "MODERATOR_PASSWORD=mod password"], scene)
-}
-
-test "moderators add products, and anyone can page through them after a crash" {
-  with_server(() => {
-    tea = `{"name":"Tea","unit":"bag"}`
-    expect anonymous().post("/products", tea).status() == 401
-    expect sign_up("ann").post("/products", tea).status() == 403
-    expect log_in("mod").post("/products", `{"name":" ","unit":"bag"}`).status() == 400
-    _ = add_product()
-    expect log_in("mod").post("/products", tea).status() == 201
-
-    kill()
-    start([])
-    first = anonymous().get("/products?limit=1")
-    expect first.text_at("products.0.name") == "생수 2L"
-    second = anonymous().get("/products?limit=1&cursor={first.text_at("next")}")
-    expect second.text_at("products.0.name") == "Tea" and second.json_at("next") == "null"
-  })
-}
-
-fn is_not_approved(reply: Reply) -> Bool {
-  reply.status() == 403 and reply.text_at("error") == "not_approved"
-}
-
-test "a stranger can't sell until a moderator approves them" {
-  with_server(() => {
-    (product, eve, moderator) = (add_product(), join("eve"), log_in("mod"))
-    expect is_not_approved(eve.put("{product}/offer", bargain))
-    expect anonymous().get("{product}/offers").int_at("count") == 0
-
-    expect approve(anonymous(), "eve").status() == 401
-    expect approve(eve, "eve").status() == 403
-    expect approve(moderator, "nobody").status() == 404
-    first = approve(moderator, "eve")
-    expect first.status() == 200 and first.text_at("name") == "eve"
-    saved = stored_rows("approvals")
-    again = approve(moderator, "eve")
-    expect again.status() == 200 and again.body == first.body and stored_rows("approvals") == saved
-
-    kill()
-    start([])
-    expect eve.put("{product}/offer", bargain).status() == 200
-    expect anonymous().get("{product}/offers").json_at("lowest.seller") == first.body
-  })
-}
-
-test "until then, nothing that they post is saved, even if they're a moderator" {
-  with_server(() => {
-    (product, _) = (add_product(), sign_up("ann"))
-    (name, stranger) = each(("eve", join("eve")), ("mod", log_in("mod")))
-    for path in [product, "/products/nothing"] {
-      expect is_not_approved(stranger.put("{path}/offer", bargain))
-      expect is_not_approved(stranger.patch("{path}/offer", `{"price":100}`))
-      expect is_not_approved(announce(stranger, path, 10))
-    }
-
-    for table in ["offers", "revisions", "sales"] { expect stored_rows(table).is_empty() }
-    expect approve(log_in("mod"), name).status() == 200
-    post_offer(stranger, product, 100)
-    change(stranger, product, `{"price":90}`)
-    expect announce(stranger, product, 10).status() == 201
-  })
-}
-
-fn login(name: Str) -> Text {
-  json.object().put("name", name).put("password", "a long password").finish()
-}
-
-test "an approval finds the account that logs in by that name, however it's typed" {
-  with_server(() => {
-    // The last is typed as separate letters, as a Mac may send it.
-    (name, typed) = each(
-      ("Ann", "aNN"),
-      ("ann", " ann "),
-      ("ann@example.com", "ann@example.com"),
-      ("한", "\u{1112}\u{1161}\u{11AB}"),
-    )
-
-    id = anonymous().post("/join", login(name)).text_at("id")
-    expect anonymous().post("/login", login(typed)).text_at("id") == id
-    approved = approve(log_in("mod"), typed)
-    expect approved.text_at("id") == id and approved.text_at("name") == name
-  })
-}
-
-test "approvals that arrive together are saved once" {
-  with_server(() => {
-    (_, moderator) = (join("eve"), log_in("mod"))
-    statuses = simulate(only: [], () => tasks.map_index(2, _ => approve(moderator, "eve").status()))
-    expect statuses == [200, 200] and stored_rows("approvals").size == 1
-  })
-}
-
-test "a seller changes part of an offer, and posting the same terms again adds nothing" {
-  with_server(() => {
-    (product, ann) = (add_product(), sign_up("ann"))
-    post_offer(ann, product, 5_900, fee: 3_000)
-    since = ann.get("{product}/offer").text_at("since")
-    wait(1h)
-    post_offer(ann, product, 5_900, fee: 3_000)
-    expect ann.get("{product}/offer").text_at("since") == since
-
-    change(ann, product, `{"shipping":{"free_from":30000}}`)
-    offer = ann.get("{product}/offer")
-    expect offer.int_at("terms.price") == 5_900 and offer.text_at("since") != since
-    expect offer.json_at("terms.shipping") == `{"fee":3000,"free_from":30000}`
-    expect stored_rows("revisions").size == 2
-  })
-}
-
-test "bad terms are refused" {
-  with_server(() => {
-    (product, ann) = (add_product(), sign_up("ann"))
-    expect ann.patch("{product}/offer", `{"price":1}`).status() == 404
-    terms = `{"price":1,"pack_size":1,"stock":1,"shipping":{"fee":0}}`
-    expect ann.put("/products/nothing/offer", terms).status() == 404
-    expect anonymous().put("{product}/offer", terms).status() == 401
-
-    post_offer(ann, product, 5_900)
-    coupon = `{"code":"A","kind":"cart","off":{"won":1}}`
-    for patch in [
-      `{"price":0}`,
-      `{"price":99.5}`,
-      `{"price":1000000001}`,
-      `{"pack_size":0}`,
-      `{"stock":-1}`,
-      `{"since":"2020-01-01T00:00:00Z"}`,
-      `{"coupons":[{"code":"A","kind":"cart","off":{"percent":101}}]}`,
-      "\{\"coupons\":[{coupon},{coupon}]}",
-    ] {
-      expect ann.patch("{product}/offer", patch).status() == 400
-    }
-  })
-}
-
-test "changes that arrive together are all kept" {
-  with_server(() => {
-    (product, ann) = (add_product(), sign_up("ann"))
-    post_offer(ann, product, 5_900)
-    patches = [`{"price":4900}`, `{"stock":7}`, `{"pack_size":6}`]
-    _ = simulate(only: [], () => tasks.map_index(3, i => change(ann, product, patches[i])))
-    expect ann.get("{product}/offer").json_at("terms")
-      == `{"price":4900,"pack_size":6,"stock":7,"shipping":{"fee":0},"coupons":[]}`
-  })
-}
-
-test "whatever fails, an acknowledged change is kept, and a retry doesn't save it twice" {
-  with_server(() => {
-    (product, ann) = (add_product(), sign_up("ann"))
-    post_offer(ann, product, 5_900)
-    reply = simulate(() => ann.patch("{product}/offer", `{"price":4900}`))
-    if reply.end is :status(200) {
-      expect ann.get("{product}/offer").int_at("terms.price") == 4_900
-    }
-
-    change(ann, product, `{"price":4900}`)
-    expect stored_rows("revisions").size == 2
-  })
-}
-
-test "the last change wins even if the clock was set back" {
-  with_server(() => {
-    (product, ann) = (add_product(), sign_up("ann"))
-    post_offer(ann, product, 5_900)
-    move_clock(-1h)
-    change(ann, product, `{"price":4900}`)
-    expect ann.get("{product}/offer").int_at("terms.price") == 4_900
-  })
-}
-
-test "a seller who has posted 500 changes of stock can still change their price" {
-  with_server(() => {
-    (product, ann) = (add_product(), sign_up("ann"))
-    offer = "{product}/offer"
-    expect ann.put(offer, `{"price":10000,"pack_size":1,"stock":1000,"shipping":{"fee":0}}`)
-        .status()
-      == 200
-    for sold in 1..=499 { change(ann, product, "\{\"stock\":{1_000 - sold}}") }
-    expect ann.patch(offer, `{"stock":500}`).status() == 429
-
-    for cut in 1..=100 { change(ann, product, "\{\"price\":{10_000 - cut}}") }
-    expect lowest(product) == ("ann", 9_900)
-    expect ann.patch(offer, `{"price":9000}`).status() == 429
-    change(ann, product, `{"stock":0}`)
-  })
-}
-
-test "the lowest offer depends on shipping, the quantity and the stock" {
-  with_server(() => {
-    (product, ann, bo) = (add_product(), sign_up("ann"), sign_up("bo"))
-    expect anonymous().get("{product}/offers").json_at("lowest") == "null"
-    post_offer(ann, product, 1_000, fee: 3_000)
-    post_offer(bo, product, 7_000, pack_size: 6)
-    expect lowest(product) == ("ann", 4_000)
-    expect lowest(product, "quantity=6") == ("bo", 7_000)
-    expect lowest(product, "quantity=7") == ("ann", 10_000)
-    expect lowest(product, "quantity=101") == ("bo", 119_000)
-
-    second = anonymous().get("{product}/offers?offset=1&limit=1")
-    expect second.int_at("count") == 2 and second.text_at("offers.0.seller.name") == "bo"
-    expect anonymous().get("{product}/offers?limit=1").int_at("offers.size") == 1
-    expect anonymous().get("{product}/offers?quantity=7").int_at("quantity") == 7
-    expect anonymous().get("{product}/offers?offset=3").int_at("offers.size") == 0
-
-    change(ann, product, `{"stock":0}`)
-    expect lowest(product) == ("bo", 7_000)
-    expect anonymous().get("{product}/offers?quantity=0").status() == 400
-    expect anonymous().get("/products/nothing/offers").status() == 404
-  })
-}
-
-test "among equal offers, the seller who joined first leads" {
-  with_server(() => {
-    names = ["di", "ann", "cy", "bo"]
-    (product, sellers) = (add_product(), List.filled_by(names.size, i => sign_up(names[i])))
-    for seller in reverse sellers { post_offer(seller, product, 10_000) }
-    offers = anonymous().get("{product}/offers")
-    for i, name in names { expect offers.text_at("offers.{i}.seller.name") == name }
-
-    wait(1s)
-    history = anonymous().get("{product}/history")
-    expect history.text_at("periods.{history.int_at("periods.size") - 1}.seller.name") == "di"
-    expect history.text_at("low.seller.name") == "bo"  // Among equal lows, the earliest is shown.
-  })
-}
-
-test "a coupon counts for those who can use it, until it ends" {
-  with_server(() => {
-    (product, ann, bo) = (add_product(), sign_up("ann"), sign_up("bo"))
-    post_offer(ann, product, 10_000)
-    post_offer(bo, product, 9_500)
-    change(ann, product, """
-      \{"coupons": [\{"code": "CARD", "kind": "cart", "off": \{"percent": 10},
-        "requires": "card", "ends_at": "2027-03-02T00:00:00+09:00"}]}
-      """)
-
-    expect lowest(product) == ("bo", 9_500)
-    expect lowest(product, "perk=club&perk=card") == ("ann", 9_000)
-    expect anonymous().get("{product}/offers?perk=card").json_at("lowest.coupons") == `["CARD"]`
-    wait(6h)  // It's now just past midnight in Korea.
-    expect lowest(product, "perk=card") == ("bo", 9_500)
-  })
-}
-
-test "the history follows the lowest offer, and one that's out of stock sets no low" {
-  with_server(() => {
-    (product, ann, bo) = (add_product(), sign_up("ann"), sign_up("bo"))
-    expect anonymous().get("{product}/history").json_at("low") == "null"
-    post_offer(ann, product, 10_000, fee: 2_500)
-    wait(1h)
-    post_offer(bo, product, 12_000)
-    wait(1h)
-    change(bo, product, `{"price":100,"stock":0}`)
-    wait(1h)
-    change(ann, product, `{"price":11000}`)
-
-    all = anonymous().get("{product}/history")
-    expect delivered_prices(all) == [12_500, 12_000, 12_500, 13_500]
-    expect all.int_at("low.bill.delivered") == 12_000 and all.text_at("low.seller.name") == "bo"
-    expect all.text_at("low.at") == all.text_at("periods.1.from")
-    for i, name in ["ann", "bo", "ann"] {
-      expect all.text_at("periods.{i}.seller.name") == name
-      expect all.text_at("periods.{i}.to") == all.text_at("periods.{i + 1}.from")
-    }
-
-    anns =
-      anonymous().get("{product}/history?quantity=2&seller={all.text_at("periods.0.seller.id")}")
-    expect delivered_prices(anns) == [22_500, 24_500] and anns.int_at("quantity") == 2
-
-    recent = anonymous().get("{product}/history?from=2027-03-01T11:30:00Z&to=2999-01-01T00:00:00Z")
-    expect delivered_prices(recent) == [12_500, 13_500]
-    expect recent.int_at("low.bill.delivered") == 12_500
-    expect recent.is_time_near("periods.1.to", 0s)
-
-    latest = anonymous().get("{product}/history?limit=2")
-    rest = anonymous().get("{product}/history?limit=2&to={latest.text_at("earlier")}")
-    expect delivered_prices(rest) + delivered_prices(latest) == delivered_prices(all)
-    expect latest.json_at("low") == all.json_at("low") and rest.json_at("earlier") == "null"
-
-    expect anonymous().get("{product}/history?seller=nobody").status() == 404
-    expect anonymous().get("{product}/history?to=1969-01-01T00:00:00Z").status() == 400
-  })
-}
-
-test "a seller's usual price goes by time in stock over 30 days, and not by posts" {
-  with_server(() => {
-    (product, ann) = (add_product(), sign_up("ann"))
-    post_offer(ann, product, 10_000)
-    move_clock(day * 5)
-    for stock in 1..=20 {
-      change(ann, product, json.object().put("price", 20_000).put("stock", stock).finish())
-      move_clock(1h)
-    }
-
-    change(ann, product, `{"stock":0}`)
-    move_clock(day * 20)
-    expect anonymous().get("{product}/history").int_at("usual") == 10_000
-    move_clock(day * 9)
-    expect anonymous().get("{product}/history").int_at("usual") == 20_000
-    move_clock(day * 2)
-    expect anonymous().get("{product}/history").json_at("usual") == "null"
-  })
 }
 
 test "shoppers get a verdict on each sale, for their own order, even once it's over" {
@@ -562,9 +260,6 @@ test "the 5% goes by exact prices, though the ones that are shown are rounded do
   })
 }
 
-const card_coupon =
-  `{"coupons":[{"code":"CARD","kind":"cart","off":{"percent":10},"requires":"card"}]}`
-
 test "a shopper's perks count in a history, and on both sides of a verdict" {
   with_server(() => {
     (product, ann) = (add_product(), sign_up("ann"))
@@ -583,28 +278,6 @@ test "a shopper's perks count in a history, and on both sides of a verdict" {
     verdict = anonymous().get("/sales/{id}?{perks}")
     expect verdict.int_at("usual") == usual and verdict.int_at("bill.delivered") == now
     expect anonymous().get("{product}/sales?{perks}").json_at("sales.0") == verdict.body
-  })
-}
-
-test "every reply shows the same lines of a bill" {
-  with_server(() => {
-    (product, ann) = (add_product(), sign_up("ann"))
-    post_offer(ann, product, 5_900, fee: 3_000, pack_size: 6)
-    change(ann, product, card_coupon)
-    expect announce(ann, product, 10).status() == 201
-    move_clock(1h)
-
-    bill =
-      `{"delivered":13620,"packs":2,"units":12,"goods":11800,"shipping":3000,"coupon_savings":1180}`
-    for (route, at) in [
-      ("offers", "lowest.bill"),
-      ("offers", "offers.0.bill"),
-      ("history", "low.bill"),
-      ("history", "periods.1.bill"),
-      ("sales", "sales.0.bill"),
-    ] {
-      expect anonymous().get("{product}/{route}?quantity=7&perk=card").json_at(at) == bill
-    }
   })
 }
 

@@ -40,6 +40,9 @@ pub fn add_product() -> Text {
 
 pub const bargain = `{"price":100,"pack_size":1,"stock":1,"shipping":{"fee":0}}`
 
+pub const card_coupon =
+  `{"coupons":[{"code":"CARD","kind":"cart","off":{"percent":10},"requires":"card"}]}`
+
 // Posts all of an offer's terms, with 100 packs in stock.
 pub fn post_offer(seller: TestClient, product: Str, price: Int, fee: Int = 0, pack_size: Int = 1) {
   body = json.object()
