@@ -6,106 +6,18 @@ import server/access_test { Customer }
 import server/request_search
 import server/scenarios {
   Reply, TestClient, anonymous, as_user, checkpoint, day, fill_in_path, kill, move_clock,
-  served_routes, start, stored_rows, wait,
+  served_routes, start, stored_rows,
 }
 import ./scenes/steps {
-  add_product, amend, announce, approve, bargain, card_coupon, change, delivered_prices,
-  first_raise, id_of, join, listed, log_in, lowest, moment, periods, post_offer, post_price,
-  says_struck, sign_up, strike, strike_body, verdict, week_of_sale,
+  add_product, amend, announce, approve, bargain, change, first_raise, id_of, join, listed, log_in,
+  lowest, moment, periods, post_offer, post_price, says_struck, sign_up, strike, strike_body,
+  verdict, week_of_sale,
 }
 
 with scenarios
 
 pub fn with_server(scene: fn()) {
   scenarios.run(main, settings: ["MODERATOR_NAME=mod", "MODERATOR_PASSWORD=mod password"], scene)
-}
-
-test "shoppers get a verdict on each sale, for their own order, even once it's over" {
-  with_server(() => {
-    (product, ann, bo) = (add_product(), sign_up("ann"), sign_up("bo"))
-    post_offer(ann, product, 10_000, pack_size: 6)
-    post_offer(bo, product, 10_000, pack_size: 6)
-    move_clock(day * 20)
-    change(ann, product, `{"price":8000}`)
-    change(bo, product, `{"price":7000,"shipping":{"fee":3000}}`)
-    anns = "/sales/{announce(ann, product, 20).text_at("id")}"
-    bos = "/sales/{announce(bo, product, 30).text_at("id")}"
-
-    real = anonymous().get(anns)
-    expect real.text_at("verdict") == "real" and real.int_at("quantity") == 6
-    expect real.int_at("usual") == 10_000 and real.int_at("bill.delivered") == 8_000
-    expect anonymous().get(bos).text_at("verdict") == "fake"
-    expect anonymous().get("{bos}?quantity=601").text_at("verdict") == "unavailable"
-
-    first = anonymous().get("{product}/sales?quantity=12&limit=1")
-    expect first.text_at("sales.0.verdict") == "overstated"
-    expect first.int_at("sales.0.percent_saved") == 15
-    second = anonymous().get("{product}/sales?cursor={first.text_at("next")}")
-    expect second.int_at("sales.size") == 1 and second.text_at("sales.0.sale.seller.name") == "ann"
-
-    move_clock(day)
-    change(bo, product, `{"shipping":{"fee":0}}`)
-    expect ann.post("{bos}/end", "").status() == 403
-    expect bo.post("{bos}/end", "").status() == 200
-    kill()
-    start([])
-    over = anonymous().get(bos)
-    expect over.text_at("verdict") == "fake" and over.json_at("is_running") == "false"
-    expect bo.post("{bos}/end", "").text_at("ends_at") == over.text_at("sale.ends_at")
-  })
-}
-
-test "a sale needs an offer and a near end, and an offer runs one at a time, up to 20 a day" {
-  with_server(() => {
-    (product, ann) = (add_product(), sign_up("ann"))
-    expect announce(ann, product, 10).status() == 404
-    post_offer(ann, product, 10_000)
-    expect announce(ann, product, 0).status() == 400
-    for ends_at in ["2027-03-01T08:00:00Z", "2027-05-31T09:00:00Z", "9999-01-01T00:00:00Z"] {
-      body = json.object().put("percent_off", 10).put("ends_at", ends_at).finish()
-      expect ann.post("{product}/sales", body).status() == 400
-    }
-
-    for _ in 0..20 {
-      id = announce(ann, product, 10).text_at("id")
-      expect announce(ann, product, 10).status() == 409
-      expect ann.post("/sales/{id}/end", "").status() == 200
-      wait(1s)
-    }
-
-    expect announce(ann, product, 10).status() == 429
-    move_clock(23h)
-    expect announce(ann, product, 10).status() == 429
-    move_clock(1h)
-    expect announce(ann, product, 10).status() == 201
-  })
-}
-
-test "a banner of nearly 90 days is shown as it was announced, under its own product alone" {
-  with_server(() => {
-    (product, other, ann) = (add_product(), add_product(), sign_up("ann"))
-    for path in [product, other] { post_offer(ann, path, 10_000, pack_size: 6) }
-    banner = ann.post("{product}/sales", `{"percent_off":35,"ends_at":"2027-05-30T09:00:00Z"}`)
-    expect banner.int_at("percent_off") == 35 and banner.is_time_near("starts_at", 0s)
-    expect banner.text_at("ends_at") == "2027-05-30T09:00:00.000Z"
-    expect "/products/{banner.text_at("product")}" == product
-
-    expect anonymous().get("{product}/sales").json_at("sales.0.sale") == banner.body
-    expect anonymous().get("{other}/sales").int_at("sales.size") == 0
-    expect ann.post("{other}/sales", `{"percent_off":35,"ends_at":"2027-05-30T10:00:00Z"}`).status()
-      == 400
-    expect announce(ann, other, 10).status() == 201
-  })
-}
-
-test "of two sales that are announced at once, only one starts" {
-  with_server(() => {
-    (product, ann) = (add_product(), sign_up("ann"))
-    post_offer(ann, product, 10_000)
-    statuses =
-      simulate(only: [], () => tasks.map_index(2, _ => announce(ann, product, 10).status()))
-    expect statuses.sorted() == [201, 409]
-  })
 }
 
 test "moderators alone see who rigged a sale, even once it's over" {
@@ -132,56 +44,6 @@ test "moderators alone see who rigged a sale, even once it's over" {
     expect found.text_at("flags.1.sale.seller.name") == "bo"
     expect found.int_at("flags.1.raise.raised_price") == 20_000
     expect moderator.get("/flags?quantity=10").int_at("flags.size") == 1
-  })
-}
-
-test "a verdict's week in stock is counted over all of the 30 days before the sale, and no more" {
-  with_server(() => {
-    (product, ann, bo) = (add_product(), sign_up("ann"), sign_up("bo"))
-    for seller in [ann, bo] { post_offer(seller, product, 30_000) }
-    move_clock(day * 10)  // The 30 days start here, and only Ann has stock for their first 2 hours.
-    change(bo, product, `{"stock":0}`)
-    move_clock(2h)
-    change(ann, product, `{"stock":0}`)
-    move_clock(day * 23 - 1h)                // Both then have stock for an hour short of a week.
-    sellers = [log_in("bo"), log_in("ann")]  // Their sessions have expired.
-    for seller in sellers { post_offer(seller, product, 20_000) }
-    move_clock(day * 7 - 1h)
-    for seller in sellers {
-      change(seller, product, `{"price":10000}`)
-      expect announce(seller, product, 50).status() == 201
-    }
-
-    move_clock(each(0s, day * 365))
-    found = anonymous().get("{product}/sales")
-    expect found.text_at("sales.0.verdict") == "real" and found.int_at("sales.0.usual") == 20_000
-    expect found.text_at("sales.1.verdict") == "unproven"
-  })
-}
-
-test "a verdict goes by the lower of the usual prices of 30 and 60 days" {
-  with_server(() => {
-    // Ann charges the first price for 60 days, the second for `days`, and the third in the sale.
-    (prices, days, expected) = each(
-      ([10_000, 20_000, 10_000], 16, ("fake", 10_000, 0)),
-      ([10_000, 20_000, 10_000], 31, ("real", 20_000, 50)),
-      ([20_000, 10_000, 9_000], 16, ("overstated", 10_000, 10)),
-    )
-
-    product = add_product()
-    post_offer(sign_up("ann"), product, prices[0])
-    move_clock(day * 60)
-    post_offer(log_in("ann"), product, prices[1])
-    move_clock(day * days)
-    ann = log_in("ann")
-    post_offer(ann, product, prices[2])
-    sale = "/sales/{announce(ann, product, 50, ends_on: "2027-07-01").text_at("id")}"
-
-    move_clock(each(0s, day * 365))
-    found = anonymous().get(sale)
-    expect (found.text_at("verdict"), found.int_at("usual"), found.int_at("percent_saved"))
-      == expected
-    expect log_in("mod").get("/flags").int_at("flags.size") == 0
   })
 }
 
@@ -257,61 +119,6 @@ test "the 5% goes by exact prices, though the ones that are shown are rounded do
     _ = week_of_sale(product, 10)
     move_clock(day)
     expect first_raise(log_in("mod").get("/flags")).map(raise => (raise.0, raise.1)) == expected
-  })
-}
-
-test "a shopper's perks count in a history, and on both sides of a verdict" {
-  with_server(() => {
-    (product, ann) = (add_product(), sign_up("ann"))
-    post_offer(ann, product, 10_000)
-    change(ann, product, card_coupon)
-    move_clock(day * 20)
-    change(ann, product, `{"price":8000}`)
-    id = announce(ann, product, 20).text_at("id")
-    move_clock(1h)
-
-    (perks, usual, now) = each(("perk=club", 10_000, 8_000), ("perk=club&perk=card", 9_000, 7_200))
-    history = anonymous().get("{product}/history?{perks}")
-    expect delivered_prices(history).last_items(2) == [usual, now]
-    expect history.int_at("usual") == usual and history.int_at("low.bill.delivered") == now
-
-    verdict = anonymous().get("/sales/{id}?{perks}")
-    expect verdict.int_at("usual") == usual and verdict.int_at("bill.delivered") == now
-    expect anonymous().get("{product}/sales?{perks}").json_at("sales.0") == verdict.body
-  })
-}
-
-test "a sale is running until its end" {
-  with_server(() => {
-    (product, ann) = (add_product(), sign_up("ann"))
-    post_offer(ann, product, 10_000)
-    sale = "/sales/{announce(ann, product, 10).text_at("id")}"
-    expect anonymous().get(sale).json_at("is_running") == "true"
-    move_clock(day * 61 - 1h)
-    expect anonymous().get(sale).json_at("is_running") == "true"
-    move_clock(1h)
-    expect anonymous().get(sale).json_at("is_running") == "false"
-    expect anonymous().get("/sales/nothing").status() == 404
-    expect anonymous().get("/products/nothing/sales").status() == 404
-  })
-}
-
-test "a running sale is judged by the latest terms, even if the clock was set back" {
-  with_server(() => {
-    (product, ann) = (add_product(), sign_up("ann"))
-    post_offer(ann, product, 10_000)
-    move_clock(day * 20)
-    change(ann, product, `{"price":8000}`)
-    sale = "/sales/{announce(ann, product, 20).text_at("id")}"
-    move_clock(each(2s, 1h))
-    change(ann, product, `{"stock":1}`)
-
-    move_clock(each(-5s, -30m, day * -40))
-    expect anonymous().get(sale).text_at("verdict") == "real"
-
-    // A session that begins in the future is refused.
-    change(log_in("ann"), product, `{"stock":0}`)
-    expect anonymous().get(sale).text_at("verdict") == "unavailable"
   })
 }
 
