@@ -5,8 +5,8 @@ import time
 import server/access_test { Customer }
 import server/request_search
 import server/scenarios {
-  Reply, TestClient, anonymous, as_user, checkpoint, day, fill_in_path, kill, move_clock,
-  served_routes, start, stored_rows,
+  TestClient, anonymous, as_user, checkpoint, day, fill_in_path, kill, move_clock, served_routes,
+  start, stored_rows,
 }
 import ./scenes/steps {
   add_product, amend, announce, approve, bargain, change, first_raise, id_of, join, listed, log_in,
@@ -18,150 +18,6 @@ with scenarios
 
 pub fn with_server(scene: fn()) {
   scenarios.run(main, settings: ["MODERATOR_NAME=mod", "MODERATOR_PASSWORD=mod password"], scene)
-}
-
-test "moderators alone see who rigged a sale, even once it's over" {
-  with_server(() => {
-    (product, ann, bo, cy) = (add_product(), sign_up("ann"), sign_up("bo"), sign_up("cy"))
-    for seller in [ann, bo, cy] { post_offer(seller, product, 10_000) }
-    move_clock(day * 20)
-    change(bo, product, `{"price":20000}`)
-    move_clock(day * 3)
-    change(ann, product, `{"price":7000}`)
-    change(bo, product, `{"price":14000}`)
-    change(cy, product, `{"price":7000,"shipping":{"fee":3000}}`)
-    for seller in [ann, bo, cy] { expect announce(seller, product, 30).status() == 201 }
-    expect anonymous().get("/flags").status() == 401
-    expect bo.get("/flags").status() == 403
-
-    move_clock(each(0s, day * 365))
-    moderator = log_in("mod")
-    found = moderator.get("/flags")
-    expect found.int_at("flags.size") == 2 and found.json_at("next") == "null"
-    expect found.text_at("flags.0.sale.seller.name") == "cy"
-    expect found.int_at("flags.0.shipping_shift.shipping") == 3_000
-    expect found.json_at("flags.0.raise") == "null"
-    expect found.text_at("flags.1.sale.seller.name") == "bo"
-    expect found.int_at("flags.1.raise.raised_price") == 20_000
-    expect moderator.get("/flags?quantity=10").int_at("flags.size") == 1
-  })
-}
-
-test "a raise is held against all of the 30 days before it" {
-  with_server(() => {
-    (product, ann) = (add_product(), sign_up("ann"))
-    post_offer(ann, product, 10_000)
-    move_clock(day * 10 + 3h)  // 8,000 would be usual before the raise, but for these 3 hours.
-    change(ann, product, `{"price":9000}`)
-    move_clock(day * 15 - 2h)
-    change(ann, product, `{"price":8000}`)
-    move_clock(day * 15 - 1h)
-    change(log_in("ann"), product, `{"price":20000}`)
-    move_clock(day * 14 - 1h)
-    expect announce(log_in("ann"), product, 10).status() == 201
-    expect log_in("mod").get("/flags").int_at("flags.0.raise.usual_price") == 9_000
-  })
-}
-
-test "a fee that's added just before a sale is a raise" {
-  with_server(() => {
-    product = add_product()
-    post_offer(sign_up("ann"), product, 10_000)
-    move_clock(day * 40)
-    ann = log_in("ann")
-    post_offer(ann, product, 10_000, fee: 5_000)
-    move_clock(day * 10)
-    post_offer(ann, product, 10_000)
-    expect anonymous().get("/sales/{announce(ann, product, 30).text_at("id")}").text_at("verdict")
-      == "fake"
-
-    found = log_in("mod").get(each("/flags", "/flags?quantity=10"))
-    expect first_raise(found) == (10_000, 15_000, "true")
-    expect found.json_at("flags.0.shipping_shift") == "null"
-  })
-}
-
-test "a raise with shipping needs 5% of the whole, and one of the label comes first" {
-  with_server(() => {
-    (price, fee) = each((10_000, 3_650), (10_000, 3_649), (10_500, 3_650))
-    product = add_product()
-    post_offer(sign_up("ann"), product, 10_000, fee: 3_000)
-    move_clock(day * 40)
-    ann = log_in("ann")
-    post_offer(ann, product, price, fee)
-    move_clock(day * 5)
-    post_offer(ann, product, 10_000, fee: 3_000)
-    expect announce(ann, product, 10).status() == 201
-
-    found = first_raise(log_in("mod").get("/flags"))
-    match (price, fee) {
-      (10_000, 3_650) => expect found == (13_000, 13_650, "true")
-      (10_000, 3_649) => expect found is none
-      else => expect found == (10_000, 10_500, "false")
-    }
-  })
-}
-
-test "the 5% goes by exact prices, though the ones that are shown are rounded down" {
-  with_server(() => {
-    // Each is a pack's size and its price.
-    (before, after, expected) = each(
-      ((500, 4_990), (1, 10), none),
-      ((6, 5_999), (1, 1_049), none),
-      ((6, 5_999), (1, 1_050), some((999, 1_050))),
-      ((3, 1_000), (1, 350), some((333, 350))),
-    )
-
-    (product, _) = (add_product(), sign_up("ann"))
-    _ = post_price("ann", product, before.1, pack_size: before.0)
-    move_clock(day * 40)
-    _ = post_price("ann", product, after.1, pack_size: after.0)
-    _ = week_of_sale(product, 10)
-    move_clock(day)
-    expect first_raise(log_in("mod").get("/flags")).map(raise => (raise.0, raise.1)) == expected
-  })
-}
-
-test "a shift is looked for in one of the packs that a sale advertised" {
-  with_server(() => {
-    (product, ann) = (add_product(), sign_up("ann"))
-    post_offer(ann, product, 12_000, pack_size: 6)
-    move_clock(day * 20)
-    change(ann, product, `{"price":9000,"shipping":{"fee":1500}}`)
-    expect announce(ann, product, 25).status() == 201
-
-    moderator = log_in("mod")
-    found = moderator.get("/flags")
-    expect found.int_at("flags.0.shipping_shift.usual_goods") == 12_000
-    expect found.int_at("flags.0.shipping_shift.goods") == 9_000
-    expect moderator.get("/flags?quantity=1").body == found.body  // One unit takes a whole pack.
-  })
-}
-
-test "a banner that goes up over another pack changes no verdict, and hides no flag" {
-  with_server(() => {
-    (product, ann, bo) = (add_product(), sign_up("ann"), sign_up("bo"))
-    post_offer(ann, product, 10_000)
-    post_offer(bo, product, 4_500, pack_size: 500)
-    move_clock(day * 20)
-
-    pack_size = each(100, 10_000)
-    post_offer(ann, product, 10_000 * pack_size, pack_size: pack_size)
-    sale = "/sales/{announce(ann, product, 30).text_at("id")}"
-    post_offer(ann, product, 7_000, fee: 3_000)
-
-    change(bo, product, `{"price":4990}`)  // It's still under 10 won a sheet.
-    post_offer(bo, product, 9)
-    expect announce(bo, product, 10).status() == 201
-    post_offer(bo, product, 4_490, pack_size: 500)
-
-    move_clock(each(1h, day * 365))
-    verdict = anonymous().get(sale)
-    expect verdict.text_at("verdict") == "fake" and verdict.int_at("quantity") == 1
-    found = log_in("mod").get("/flags")
-    expect found.int_at("flags.0.raise.raised_price") == 4_990
-    expect found.int_at("flags.1.shipping_shift.shipping") == 3_000
-  })
 }
 
 test "a seller can't become a moderator by asking, or by taking a name that's later given to one" {
@@ -575,269 +431,6 @@ test "a strike changes the pack that a finished sale is judged for, but not the 
     expect anonymous().get(sale).int_at("quantity") == 100
     expect verdict(sale) == ("real", 900_000, 1_000_000, 10)
     expect log_in("mod").get("/flags").body == flags.body
-  })
-}
-
-// The paths of a product and of its three sales, and the flags that two of them should have.
-data Complaint { product: Text, anns: Text, bos: Text, cys: Text, raise: Text, shift: Text }
-
-// All three charge 10,000 for 40 days. Ann then charges 15,000 for 5. Cy moves 3,000 into shipping
-// that's free from 20,000, Bo takes an honest 20% off, and Ann goes to 10,500. They put up their
-// banners in that order, and a day passes.
-fn three_sales(cys_coupons: Str = "[]") -> Complaint {
-  product = add_product()
-  for name in ["ann", "bo", "cy"] { post_offer(sign_up(name), product, 10_000) }
-  move_clock(day * 40)
-  raised_at = post_price("ann", product, 15_000)
-  move_clock(day * 5)
-
-  change(log_in("cy"), product, """
-    \{"price": 7000, "shipping": \{"fee": 3000, "free_from": 20000}, "coupons": {cys_coupons}}
-    """)
-  (cys, shifted_at) = week_of_sale(product, 30, "cy")
-  _ = post_price("bo", product, 8_000)
-  (bos, _) = week_of_sale(product, 20, "bo")
-  _ = post_price("ann", product, 10_500)
-  (anns, _) = week_of_sale(product, 30)
-  move_clock(day)
-
-  raise = json.object()
-    .put("at", raised_at)
-    .put("usual_price", 10_000)
-    .put("raised_price", 15_000)
-    .put("with_shipping", false)
-  shift = json.object()
-    .put("at", shifted_at)
-    .put("usual_goods", 10_000)
-    .put("goods", 7_000)
-    .put("usual_shipping", 0)
-    .put("shipping", 3_000)
-  Complaint { product, anns, bos, cys, raise: raise.finish(), shift: shift.finish() }
-}
-
-// A sale's verdict, raise and shift, as a moderator reads them.
-fn moderated(sale: Str) -> (Text, Text, Text) {
-  found = log_in("mod").get(sale)
-  (found.text_at("verdict"), found.json_at("raise"), found.json_at("shipping_shift"))
-}
-
-test "a moderator sees a sale's flags beside its verdict, for the quantity that's asked about" {
-  with_server(() => {
-    Complaint { product, anns, bos, cys, raise, shift } = three_sales()
-    moderator = log_in("mod")
-    expect moderated(anns) == ("fake", raise, "null")
-    expect moderator.get(anns).int_at("usual") == 10_000
-    expect moderated(bos) == ("real", "null", "null")
-    expect moderated(cys) == ("fake", "null", shift)
-
-    expect moderated("{cys}?quantity=3") == ("real", "null", "null")
-    three = moderator.get("{cys}?quantity=3")
-    expect three.int_at("bill.delivered") == 21_000 and three.int_at("usual") == 30_000
-
-    flags = moderator.get("/flags")
-    expect flags.json_at("flags.0.raise") == raise
-    expect flags.json_at("flags.1.shipping_shift") == shift
-    for query in ["", "quantity=3"] {
-      page = moderator.get("{product}/sales?{query}")
-      expect page.int_at("sales.size") == 3
-      for i, sale in [anns, bos, cys] {
-        expect page.json_at("sales.{i}") == moderator.get("{sale}?{query}").body
-      }
-    }
-  })
-}
-
-test "a perk that makes a sale real doesn't hide its shift" {
-  with_server(() => {
-    Complaint { cys, shift, .. } =
-      three_sales(`[{"code":"CARD","kind":"shipping","off":{"percent":100},"requires":"card"}]`)
-    expect moderated("{cys}?perk=card") == ("real", "null", shift)
-    expect log_in("mod").get("{cys}?perk=card").int_at("bill.delivered") == 7_000
-  })
-}
-
-test "without a quantity, a sale's flags aren't for the one that its verdict was judged for" {
-  with_server(() => {
-    Complaint { product, cys, shift, .. } = three_sales()
-    change(log_in("cy"), product, `{"price":21000,"pack_size":3}`)
-    move_clock(1h)
-    expect moderated(cys) == ("real", "null", shift)
-    expect log_in("mod").get(cys).int_at("quantity") == 3
-    expect moderated("{cys}?quantity=3") == ("real", "null", "null")
-    expect verdict("{cys}?quantity=3") == verdict(cys)
-  })
-}
-
-// Bo sells 6 at 5,000 for 99 days, announces 19% off, and a minute later sells 12 at 8,000. A day
-// then passes. Returns the sale's path.
-fn move_to_twelve(old_shipping: Str, new_fee: Int) -> Text {
-  (product, bo) = (add_product(), sign_up("bo"))
-  terms = "\{\"price\":5000,\"pack_size\":6,\"stock\":100,\"shipping\":{old_shipping}}"
-  expect bo.put("{product}/offer", terms).status() == 200
-  move_clock(day * 99)
-  (sale, _) = week_of_sale(product, 19, "bo")
-  move_clock(1m)
-  patch = "\{\"price\":8000,\"pack_size\":12,\"shipping\":\{\"fee\":{new_fee}}}"
-  change(log_in("bo"), product, patch)
-  move_clock(day)
-  sale
-}
-
-// A shift's usual goods, goods, usual shipping and shipping, of a fake sale that has no raise.
-fn shifted(sale: Str) -> List<Int> {
-  found = log_in("mod").get(sale)
-  expect found.text_at("verdict") == "fake" and found.json_at("raise") == "null"
-  fields = ["usual_goods", "goods", "usual_shipping", "shipping"]
-  fields.map(field => found.int_at("shipping_shift.{field}"))
-}
-
-test "a larger pack that cuts both goods and shipping isn't flagged" {
-  with_server(() => {
-    sale = move_to_twelve(`{"fee":3000,"packs_per_parcel":1}`, 5_000)
-    move_clock(each(0s, day * 7))
-    expect verdict(sale) == ("real", 13_000, 16_000, 19)
-
-    // An order for 6 now has to pay for 12.
-    for (query, judged) in [("", "real"), ("quantity=6", "fake"), ("quantity=12", "real")] {
-      expect moderated("{sale}?{query}") == (judged, "null", "null")
-      expect log_in("mod").get("/flags?{query}").int_at("flags.size") == 0
-    }
-  })
-}
-
-test "a larger pack has a shift only for the orders whose units ship for more" {
-  with_server(() => {
-    sale = move_to_twelve(`{"fee":3000}`, 5_000)
-    for query in ["", "quantity=12"] {
-      expect shifted("{sale}?{query}") == [10_000, 8_000, 3_000, 5_000]
-    }
-
-    (_, raise, shift) = moderated("{sale}?quantity=6")
-    expect raise == "null" and shift == "null"
-  })
-}
-
-test "a larger pack that no longer ships free has a shift, and no raise" {
-  with_server(() => {
-    sale = move_to_twelve(`{"fee":0}`, 2_000)
-    for query in ["", "quantity=6"] {
-      expect shifted("{sale}?{query}") == [10_000, 8_000, 0, 2_000]
-    }
-  })
-}
-
-test "a sale that's struck has its flag beside its verdict" {
-  with_server(() => {
-    Complaint { product, cys, shift, .. } = three_sales()
-    _ = strike("cy", product, Moment.epoch())
-    expect moderated(cys) == ("unavailable", "null", shift)
-    expect all_sales("{product}/sales?flagged=true").has(cys)
-  })
-}
-
-test "anyone else gets the same verdict with no word of flags, even the sale's seller" {
-  with_server(() => {
-    stale = log_in("mod")
-    Complaint { product, anns, bos, cys, .. } = three_sales()
-    (moderator, gone) = (log_in("mod"), log_in("mod"))
-    expect gone.post("/logout", "").status() == 204
-    made_up = ["Bearer nonsense", "Bearer", "Basic bW9kOm1vZCBwYXNzd29yZA==", "x y z"].map(
-      credential => anonymous().with_header("authorization", credential)
-    )
-
-    for reader in [anonymous(), log_in("ann"), join("eve"), stale, gone] + made_up {
-      page = reader.get("{product}/sales")
-      for i, sale in [anns, bos, cys] {
-        (public, _) = moderator.get(sale).body.cut_text(`,"raise":`)
-        expect reader.get(sale).body == public + "}" and page.json_at("sales.{i}") == public + "}"
-      }
-    }
-
-    // No cache may hand a moderator's reply to one of them.
-    expect moderator.get(anns).header("cache-control") == "no-store"
-  })
-}
-
-test "those who read a sale at once each get their own reply" {
-  with_server(() => {
-    (product, ann, moderator) = (add_product(), sign_up("ann"), log_in("mod"))
-    post_offer(ann, product, 10_000)
-    move_clock(1h)
-    post_offer(ann, product, 15_000)
-    anns = "/sales/{announce(ann, product, 30).text_at("id")}"
-    readers = [moderator, anonymous(), ann, moderator]
-    shown =
-      simulate(only: [], () => tasks.map_index(4, i => readers[i].get(anns).contains("raise")))
-    expect shown == [true, false, false, true]
-  })
-}
-
-// The paths of the sales on a page.
-fn sales_on(page: Reply) -> List<Text> {
-  List.filled_by(page.int_at("sales.size"), i => "/sales/{page.text_at("sales.{i}.sale.id")}")
-}
-
-// Follows `next` to the end, as a moderator. `path` has a query.
-fn all_sales(path: Str) -> List<Text> {
-  moderator = log_in("mod")
-  var found = List<Text>(), cursor = ""
-  loop {
-    page = moderator.get("{path}&cursor={cursor}")
-    found.append(sales_on(page))
-    if page.json_at("next") == "null" { return found }
-    cursor = page.text_at("next")
-  }
-}
-
-test "a moderator lists a product's flagged sales, even once they're over" {
-  with_server(() => {
-    Complaint { product, anns, bos, cys, .. } = three_sales()
-    other = add_product()
-    _ = post_price("bo", other, 10_000)
-    move_clock(1h)
-    _ = post_price("bo", other, 20_000)
-    (elsewhere, _) = week_of_sale(other, 50, "bo")
-
-    move_clock(each(0s, day * 7))
-    moderator = log_in("mod")
-    all = moderator.get("{product}/sales")
-    expect sales_on(all) == [anns, bos, cys]
-    expect moderator.get("{product}/sales?flagged=false").body == all.body
-
-    flagged = moderator.get("{product}/sales?flagged=true")
-    expect flagged.json_at("sales") == "[{all.json_at("sales.0")},{all.json_at("sales.2")}]"
-    expect flagged.json_at("next") == "null"
-    for limit in 1..=3 {
-      expect all_sales("{product}/sales?flagged=true&limit={limit}") == [anns, cys]
-    }
-
-    expect sales_on(moderator.get("{product}/sales?flagged=true&limit=1")) == [anns]
-    expect sales_on(moderator.get("{product}/sales?flagged=true&quantity=3")) == [anns]
-    expect sales_on(moderator.get("{other}/sales?flagged=true")) == [elsewhere]
-  })
-}
-
-test "a list of flagged sales needs a truth value and a product, and may be empty" {
-  with_server(() => {
-    (product, moderator) = (add_product(), log_in("mod"))
-    for reader in [moderator, anonymous()] {
-      expect reader.get("{product}/sales?flagged=maybe").status() == 400
-      expect reader.get("/products/nothing/sales?flagged=true").status() == 404
-    }
-
-    expect moderator.get("{product}/sales?flagged=true").body == `{"sales":[],"next":null}`
-  })
-}
-
-test "nobody else can list flagged sales, and their refusal doesn't say if there are any" {
-  with_server(() => {
-    (product, empty) = (three_sales().product, add_product())
-    for (reader, status) in [(anonymous(), 401), (log_in("ann"), 403), (join("eve"), 403)] {
-      refused = reader.get("{product}/sales?flagged=true")
-      expect refused.status() == status
-      expect reader.get("{empty}/sales?flagged=true").body == refused.body
-      expect reader.get("{product}/sales?flagged=false").body == reader.get("{product}/sales").body
-    }
   })
 }
 

@@ -149,6 +149,12 @@ pub fn verdict(sale: Str) -> (Text, Int?, Int?, Int?) {
   )
 }
 
+// A sale's verdict, raise and shift, as a moderator reads them.
+pub fn moderated(sale: Str) -> (Text, Text, Text) {
+  found = log_in("mod").get(sale)
+  (found.text_at("verdict"), found.json_at("raise"), found.json_at("shipping_shift"))
+}
+
 // The usual price, the raised one, and whether they're with shipping.
 pub fn first_raise(found: Reply) -> (Int, Int, Text)? {
   if found.int_at("flags.size") == 0 { return none }

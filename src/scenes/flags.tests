@@ -1,0 +1,184 @@
+// Which sales have a raise or a shift, and with what amounts.
+import server/scenarios { anonymous, day, move_clock }
+import ../main { with_server }
+import ./steps {
+  add_product, announce, change, first_raise, log_in, moderated, post_offer, post_price, sign_up,
+  verdict, week_of_sale,
+}
+
+with scenarios
+
+test "a raise is held against all of the 30 days before it" {
+  with_server(() => {
+    (product, ann) = (add_product(), sign_up("ann"))
+    post_offer(ann, product, 10_000)
+    move_clock(day * 10 + 3h)  // 8,000 would be usual before the raise, but for these 3 hours.
+    change(ann, product, `{"price":9000}`)
+    move_clock(day * 15 - 2h)
+    change(ann, product, `{"price":8000}`)
+    move_clock(day * 15 - 1h)
+    change(log_in("ann"), product, `{"price":20000}`)
+    move_clock(day * 14 - 1h)
+    expect announce(log_in("ann"), product, 10).status() == 201
+    expect log_in("mod").get("/flags").int_at("flags.0.raise.usual_price") == 9_000
+  })
+}
+
+test "a fee that's added just before a sale is a raise" {
+  with_server(() => {
+    product = add_product()
+    post_offer(sign_up("ann"), product, 10_000)
+    move_clock(day * 40)
+    ann = log_in("ann")
+    post_offer(ann, product, 10_000, fee: 5_000)
+    move_clock(day * 10)
+    post_offer(ann, product, 10_000)
+    expect anonymous().get("/sales/{announce(ann, product, 30).text_at("id")}").text_at("verdict")
+      == "fake"
+
+    found = log_in("mod").get(each("/flags", "/flags?quantity=10"))
+    expect first_raise(found) == (10_000, 15_000, "true")
+    expect found.json_at("flags.0.shipping_shift") == "null"
+  })
+}
+
+test "a raise with shipping needs 5% of the whole, and one of the label comes first" {
+  with_server(() => {
+    (price, fee) = each((10_000, 3_650), (10_000, 3_649), (10_500, 3_650))
+    product = add_product()
+    post_offer(sign_up("ann"), product, 10_000, fee: 3_000)
+    move_clock(day * 40)
+    ann = log_in("ann")
+    post_offer(ann, product, price, fee)
+    move_clock(day * 5)
+    post_offer(ann, product, 10_000, fee: 3_000)
+    expect announce(ann, product, 10).status() == 201
+
+    found = first_raise(log_in("mod").get("/flags"))
+    match (price, fee) {
+      (10_000, 3_650) => expect found == (13_000, 13_650, "true")
+      (10_000, 3_649) => expect found is none
+      else => expect found == (10_000, 10_500, "false")
+    }
+  })
+}
+
+test "the 5% goes by exact prices, though the ones that are shown are rounded down" {
+  with_server(() => {
+    // Each is a pack's size and its price.
+    (before, after, expected) = each(
+      ((500, 4_990), (1, 10), none),
+      ((6, 5_999), (1, 1_049), none),
+      ((6, 5_999), (1, 1_050), some((999, 1_050))),
+      ((3, 1_000), (1, 350), some((333, 350))),
+    )
+
+    (product, _) = (add_product(), sign_up("ann"))
+    _ = post_price("ann", product, before.1, pack_size: before.0)
+    move_clock(day * 40)
+    _ = post_price("ann", product, after.1, pack_size: after.0)
+    _ = week_of_sale(product, 10)
+    move_clock(day)
+    expect first_raise(log_in("mod").get("/flags")).map(raise => (raise.0, raise.1)) == expected
+  })
+}
+
+test "a shift is looked for in one of the packs that a sale advertised" {
+  with_server(() => {
+    (product, ann) = (add_product(), sign_up("ann"))
+    post_offer(ann, product, 12_000, pack_size: 6)
+    move_clock(day * 20)
+    change(ann, product, `{"price":9000,"shipping":{"fee":1500}}`)
+    expect announce(ann, product, 25).status() == 201
+
+    moderator = log_in("mod")
+    found = moderator.get("/flags")
+    expect found.int_at("flags.0.shipping_shift.usual_goods") == 12_000
+    expect found.int_at("flags.0.shipping_shift.goods") == 9_000
+    expect moderator.get("/flags?quantity=1").body == found.body  // One unit takes a whole pack.
+  })
+}
+
+test "a banner that goes up over another pack changes no verdict, and hides no flag" {
+  with_server(() => {
+    (product, ann, bo) = (add_product(), sign_up("ann"), sign_up("bo"))
+    post_offer(ann, product, 10_000)
+    post_offer(bo, product, 4_500, pack_size: 500)
+    move_clock(day * 20)
+
+    pack_size = each(100, 10_000)
+    post_offer(ann, product, 10_000 * pack_size, pack_size: pack_size)
+    sale = "/sales/{announce(ann, product, 30).text_at("id")}"
+    post_offer(ann, product, 7_000, fee: 3_000)
+
+    change(bo, product, `{"price":4990}`)  // It's still under 10 won a sheet.
+    post_offer(bo, product, 9)
+    expect announce(bo, product, 10).status() == 201
+    post_offer(bo, product, 4_490, pack_size: 500)
+
+    move_clock(each(1h, day * 365))
+    verdict = anonymous().get(sale)
+    expect verdict.text_at("verdict") == "fake" and verdict.int_at("quantity") == 1
+    found = log_in("mod").get("/flags")
+    expect found.int_at("flags.0.raise.raised_price") == 4_990
+    expect found.int_at("flags.1.shipping_shift.shipping") == 3_000
+  })
+}
+
+// Bo sells 6 at 5,000 for 99 days, announces 19% off, and a minute later sells 12 at 8,000. A day
+// then passes. Returns the sale's path.
+fn move_to_twelve(old_shipping: Str, new_fee: Int) -> Text {
+  (product, bo) = (add_product(), sign_up("bo"))
+  terms = "\{\"price\":5000,\"pack_size\":6,\"stock\":100,\"shipping\":{old_shipping}}"
+  expect bo.put("{product}/offer", terms).status() == 200
+  move_clock(day * 99)
+  (sale, _) = week_of_sale(product, 19, "bo")
+  move_clock(1m)
+  patch = "\{\"price\":8000,\"pack_size\":12,\"shipping\":\{\"fee\":{new_fee}}}"
+  change(log_in("bo"), product, patch)
+  move_clock(day)
+  sale
+}
+
+// A shift's usual goods, goods, usual shipping and shipping, of a fake sale that has no raise.
+fn shifted(sale: Str) -> List<Int> {
+  found = log_in("mod").get(sale)
+  expect found.text_at("verdict") == "fake" and found.json_at("raise") == "null"
+  fields = ["usual_goods", "goods", "usual_shipping", "shipping"]
+  fields.map(field => found.int_at("shipping_shift.{field}"))
+}
+
+test "a larger pack that cuts both goods and shipping isn't flagged" {
+  with_server(() => {
+    sale = move_to_twelve(`{"fee":3000,"packs_per_parcel":1}`, 5_000)
+    move_clock(each(0s, day * 7))
+    expect verdict(sale) == ("real", 13_000, 16_000, 19)
+
+    // An order for 6 now has to pay for 12.
+    for (query, judged) in [("", "real"), ("quantity=6", "fake"), ("quantity=12", "real")] {
+      expect moderated("{sale}?{query}") == (judged, "null", "null")
+      expect log_in("mod").get("/flags?{query}").int_at("flags.size") == 0
+    }
+  })
+}
+
+test "a larger pack has a shift only for the orders whose units ship for more" {
+  with_server(() => {
+    sale = move_to_twelve(`{"fee":3000}`, 5_000)
+    for query in ["", "quantity=12"] {
+      expect shifted("{sale}?{query}") == [10_000, 8_000, 3_000, 5_000]
+    }
+
+    (_, raise, shift) = moderated("{sale}?quantity=6")
+    expect raise == "null" and shift == "null"
+  })
+}
+
+test "a larger pack that no longer ships free has a shift, and no raise" {
+  with_server(() => {
+    sale = move_to_twelve(`{"fee":0}`, 2_000)
+    for query in ["", "quantity=6"] {
+      expect shifted("{sale}?{query}") == [10_000, 8_000, 0, 2_000]
+    }
+  })
+}
