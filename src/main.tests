@@ -3,7 +3,7 @@
 import server/access_test { Customer }
 import server/request_search
 import server/scenarios
-import ./scenes/steps { add_product, announce, change, log_in, post_offer, sign_up, strike }
+import ./scenes/steps { add_product, announce, change, log_in, new_seller, post_offer, strike }
 
 with scenarios
 
@@ -12,7 +12,7 @@ pub fn with_server(scene: fn()) {
 }
 
 fn set_up_seller(name: Str) -> Customer {
-  (product, seller, spare) = (add_product(), sign_up(name), log_in(name))
+  (product, seller, spare) = (add_product(), new_seller(name), log_in(name))
   post_offer(seller, product, 5_900, fee: 3_000)
   change(seller, product, `{"coupons":[{"code":"A","kind":"cart","off":{"percent":10}}]}`)
   expect announce(seller, product, 10).status() == 201

@@ -4,7 +4,7 @@ import tasks
 import server/scenarios { Reply, anonymous, kill, start, stored_rows }
 import ../main { with_server }
 import ./steps {
-  add_product, announce, approve, bargain, change, join, log_in, post_offer, sign_up,
+  add_product, announce, approve, bargain, change, join, log_in, new_seller, post_offer,
 }
 
 with scenarios
@@ -37,7 +37,7 @@ test "a stranger can't sell until a moderator approves them" {
 
 test "until then, nothing that they post is saved, even if they're a moderator" {
   with_server(() => {
-    (product, _) = (add_product(), sign_up("ann"))
+    (product, _) = (add_product(), new_seller("ann"))
     (name, stranger) = each(("eve", join("eve")), ("mod", log_in("mod")))
     for path in [product, "/products/nothing"] {
       expect is_not_approved(stranger.put("{path}/offer", bargain))
@@ -53,7 +53,8 @@ test "until then, nothing that they post is saved, even if they're a moderator" 
   })
 }
 
-fn login(name: Str) -> Text {
+// The password is the same for every spelling of a name.
+fn credentials(name: Str) -> Text {
   json.object().put("name", name).put("password", "a long password").finish()
 }
 
@@ -67,8 +68,8 @@ test "an approval finds the account that logs in by that name, however it's type
       ("한", "\u{1112}\u{1161}\u{11AB}"),
     )
 
-    id = anonymous().post("/join", login(name)).text_at("id")
-    expect anonymous().post("/login", login(typed)).text_at("id") == id
+    id = anonymous().post("/join", credentials(name)).text_at("id")
+    expect anonymous().post("/login", credentials(typed)).text_at("id") == id
     approved = approve(log_in("mod"), typed)
     expect approved.text_at("id") == id and approved.text_at("name") == name
   })

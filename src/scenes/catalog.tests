@@ -1,7 +1,7 @@
 // Adding products and listing them.
 import server/scenarios { anonymous, kill, start }
 import ../main { with_server }
-import ./steps { add_product, log_in, sign_up }
+import ./steps { add_product, log_in, new_seller }
 
 with scenarios
 
@@ -9,7 +9,7 @@ test "moderators add products, and anyone can page through them after a crash" {
   with_server(() => {
     tea = `{"name":"Tea","unit":"bag"}`
     expect anonymous().post("/products", tea).status() == 401
-    expect sign_up("ann").post("/products", tea).status() == 403
+    expect new_seller("ann").post("/products", tea).status() == 403
     expect log_in("mod").post("/products", `{"name":" ","unit":"bag"}`).status() == 400
     _ = add_product()
     expect log_in("mod").post("/products", tea).status() == 201

@@ -2,15 +2,15 @@
 import server/scenarios { anonymous, day, move_clock }
 import ../main { with_server }
 import ./steps {
-  add_product, announce, change, first_raise, log_in, moderated, post_offer, post_price, sign_up,
-  verdict, week_of_sale,
+  add_product, announce, change, first_raise, log_in, moderated, new_seller, post_offer, verdict,
+  week_of_sale,
 }
 
 with scenarios
 
 test "a raise is held against all of the 30 days before it" {
   with_server(() => {
-    (product, ann) = (add_product(), sign_up("ann"))
+    (product, ann) = (add_product(), new_seller("ann"))
     post_offer(ann, product, 10_000)
     move_clock(day * 10 + 3h)  // 8,000 would be usual before the raise, but for these 3 hours.
     change(ann, product, `{"price":9000}`)
@@ -27,7 +27,7 @@ test "a raise is held against all of the 30 days before it" {
 test "a fee that's added just before a sale is a raise" {
   with_server(() => {
     product = add_product()
-    post_offer(sign_up("ann"), product, 10_000)
+    post_offer(new_seller("ann"), product, 10_000)
     move_clock(day * 40)
     ann = log_in("ann")
     post_offer(ann, product, 10_000, fee: 5_000)
@@ -46,7 +46,7 @@ test "a raise with shipping needs 5% of the whole, and one of the label comes fi
   with_server(() => {
     (price, fee) = each((10_000, 3_650), (10_000, 3_649), (10_500, 3_650))
     product = add_product()
-    post_offer(sign_up("ann"), product, 10_000, fee: 3_000)
+    post_offer(new_seller("ann"), product, 10_000, fee: 3_000)
     move_clock(day * 40)
     ann = log_in("ann")
     post_offer(ann, product, price, fee)
@@ -73,10 +73,10 @@ test "the 5% goes by exact prices, though the ones that are shown are rounded do
       ((3, 1_000), (1, 350), some((333, 350))),
     )
 
-    (product, _) = (add_product(), sign_up("ann"))
-    _ = post_price("ann", product, before.1, pack_size: before.0)
+    (product, _) = (add_product(), new_seller("ann"))
+    post_offer(log_in("ann"), product, before.1, pack_size: before.0)
     move_clock(day * 40)
-    _ = post_price("ann", product, after.1, pack_size: after.0)
+    post_offer(log_in("ann"), product, after.1, pack_size: after.0)
     _ = week_of_sale(product, 10)
     move_clock(day)
     expect first_raise(log_in("mod").get("/flags")).map(raise => (raise.0, raise.1)) == expected
@@ -85,7 +85,7 @@ test "the 5% goes by exact prices, though the ones that are shown are rounded do
 
 test "a shift is looked for in one of the packs that a sale advertised" {
   with_server(() => {
-    (product, ann) = (add_product(), sign_up("ann"))
+    (product, ann) = (add_product(), new_seller("ann"))
     post_offer(ann, product, 12_000, pack_size: 6)
     move_clock(day * 20)
     change(ann, product, `{"price":9000,"shipping":{"fee":1500}}`)
@@ -101,7 +101,7 @@ test "a shift is looked for in one of the packs that a sale advertised" {
 
 test "a banner that goes up over another pack changes no verdict, and hides no flag" {
   with_server(() => {
-    (product, ann, bo) = (add_product(), sign_up("ann"), sign_up("bo"))
+    (product, ann, bo) = (add_product(), new_seller("ann"), new_seller("bo"))
     post_offer(ann, product, 10_000)
     post_offer(bo, product, 4_500, pack_size: 500)
     move_clock(day * 20)
@@ -128,7 +128,7 @@ test "a banner that goes up over another pack changes no verdict, and hides no f
 // Bo sells 6 at 5,000 for 99 days, announces 19% off, and a minute later sells 12 at 8,000. A day
 // then passes. Returns the sale's path.
 fn move_to_twelve(old_shipping: Str, new_fee: Int) -> Text {
-  (product, bo) = (add_product(), sign_up("bo"))
+  (product, bo) = (add_product(), new_seller("bo"))
   terms = "\{\"price\":5000,\"pack_size\":6,\"stock\":100,\"shipping\":{old_shipping}}"
   expect bo.put("{product}/offer", terms).status() == 200
   move_clock(day * 99)

@@ -2,13 +2,13 @@
 import json
 import server/scenarios { anonymous, day, move_clock, wait }
 import ../main { with_server }
-import ./steps { add_product, change, delivered_prices, post_offer, sign_up }
+import ./steps { add_product, change, delivered_prices, new_seller, post_offer }
 
 with scenarios
 
 test "the history follows the lowest offer, and one that's out of stock sets no low" {
   with_server(() => {
-    (product, ann, bo) = (add_product(), sign_up("ann"), sign_up("bo"))
+    (product, ann, bo) = (add_product(), new_seller("ann"), new_seller("bo"))
     expect anonymous().get("{product}/history").json_at("low") == "null"
     post_offer(ann, product, 10_000, fee: 2_500)
     wait(1h)
@@ -48,7 +48,7 @@ test "the history follows the lowest offer, and one that's out of stock sets no 
 
 test "a seller's usual price goes by time in stock over 30 days, and not by posts" {
   with_server(() => {
-    (product, ann) = (add_product(), sign_up("ann"))
+    (product, ann) = (add_product(), new_seller("ann"))
     post_offer(ann, product, 10_000)
     move_clock(day * 5)
     for stock in 1..=20 {

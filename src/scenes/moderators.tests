@@ -4,8 +4,8 @@ import server/scenarios {
 }
 import ../main { with_server }
 import ./steps {
-  add_product, approve, join, log_in, lowest, post_offer, says_struck, sign_up, strike, strike_body,
-  week_of_sale,
+  add_product, approve, join, log_in, lowest, new_seller, post_offer, says_struck, strike,
+  strike_body, week_of_sale,
 }
 
 with scenarios
@@ -15,7 +15,7 @@ test "a seller can't become a moderator by asking, or by taking a name that's la
     asking = anonymous().post("/join", "name=ann&password=ann+password&role=1", :form)
     expect as_user("ann").with_login(asking).get("/flags").status() == 403
 
-    _ = sign_up("bo")
+    _ = new_seller("bo")
     kill()
     start(["MODERATOR_NAME=bo", "MODERATOR_PASSWORD=bo password"])
     expect log_in("bo").get("/flags").status() == 403
@@ -34,7 +34,7 @@ const replacing_mod: List<Text> = [
 
 test "a moderator who's removed is refused with any token, for good, and what they did stays" {
   with_server(() => {
-    (product, ann, stolen) = (add_product(), sign_up("ann"), log_in("mod"))
+    (product, ann, stolen) = (add_product(), new_seller("ann"), log_in("mod"))
     post_offer(ann, product, 10_000)
     (sale, _) = week_of_sale(product, 10)
     made = strike("ann", product)
@@ -67,7 +67,7 @@ test "on every route, a moderator who's removed gets what an ordinary account ge
   with_server(() => {
     name = each("mod", "boss@example.com", "한")
     start(["MODERATOR_NAME={name}", "MODERATOR_PASSWORD={name} password"])
-    (product, ann, eve) = (add_product(), sign_up("ann"), join("eve"))
+    (product, ann, eve) = (add_product(), new_seller("ann"), join("eve"))
     post_offer(ann, product, 10_000)
     (sale, _) = week_of_sale(product, 10)
     post_offer(ann, product, 20_000)
@@ -118,7 +118,7 @@ test "whatever fails while a moderator is removed, they're never served as one" 
 
 test "removing an ordinary account changes nothing, and an unknown one stops the server" {
   with_server(() => {
-    (product, ann, moderator) = (add_product(), sign_up("ann"), log_in("mod"))
+    (product, ann, moderator) = (add_product(), new_seller("ann"), log_in("mod"))
     accounts = stored_rows("kit_people")
     start(["REMOVE_MODERATOR=ann"])
     expect accounts.size == 2 and stored_rows("kit_people") == accounts

@@ -1,13 +1,13 @@
 // The offers that a shopper sees now, and their bills.
 import server/scenarios { anonymous, move_clock, wait }
 import ../main { with_server }
-import ./steps { add_product, announce, card_coupon, change, lowest, post_offer, sign_up }
+import ./steps { add_product, announce, card_coupon, change, lowest, new_seller, post_offer }
 
 with scenarios
 
 test "the lowest offer depends on shipping, the quantity and the stock" {
   with_server(() => {
-    (product, ann, bo) = (add_product(), sign_up("ann"), sign_up("bo"))
+    (product, ann, bo) = (add_product(), new_seller("ann"), new_seller("bo"))
     expect anonymous().get("{product}/offers").json_at("lowest") == "null"
     post_offer(ann, product, 1_000, fee: 3_000)
     post_offer(bo, product, 7_000, pack_size: 6)
@@ -32,7 +32,7 @@ test "the lowest offer depends on shipping, the quantity and the stock" {
 test "among equal offers, the seller who joined first leads" {
   with_server(() => {
     names = ["di", "ann", "cy", "bo"]
-    (product, sellers) = (add_product(), List.filled_by(names.size, i => sign_up(names[i])))
+    (product, sellers) = (add_product(), List.filled_by(names.size, i => new_seller(names[i])))
     for seller in reverse sellers { post_offer(seller, product, 10_000) }
     offers = anonymous().get("{product}/offers")
     for i, name in names { expect offers.text_at("offers.{i}.seller.name") == name }
@@ -46,7 +46,7 @@ test "among equal offers, the seller who joined first leads" {
 
 test "a coupon counts for those who can use it, until it ends" {
   with_server(() => {
-    (product, ann, bo) = (add_product(), sign_up("ann"), sign_up("bo"))
+    (product, ann, bo) = (add_product(), new_seller("ann"), new_seller("bo"))
     post_offer(ann, product, 10_000)
     post_offer(bo, product, 9_500)
     change(ann, product, """
@@ -64,7 +64,7 @@ test "a coupon counts for those who can use it, until it ends" {
 
 test "every reply shows the same lines of a bill" {
   with_server(() => {
-    (product, ann) = (add_product(), sign_up("ann"))
+    (product, ann) = (add_product(), new_seller("ann"))
     post_offer(ann, product, 5_900, fee: 3_000, pack_size: 6)
     change(ann, product, card_coupon)
     expect announce(ann, product, 10).status() == 201

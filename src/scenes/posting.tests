@@ -2,13 +2,13 @@
 import tasks
 import server/scenarios { anonymous, move_clock, stored_rows, wait }
 import ../main { with_server }
-import ./steps { add_product, change, lowest, post_offer, sign_up }
+import ./steps { add_product, change, lowest, new_seller, post_offer }
 
 with scenarios
 
 test "a seller changes part of an offer, and posting the same terms again adds nothing" {
   with_server(() => {
-    (product, ann) = (add_product(), sign_up("ann"))
+    (product, ann) = (add_product(), new_seller("ann"))
     post_offer(ann, product, 5_900, fee: 3_000)
     since = ann.get("{product}/offer").text_at("since")
     wait(1h)
@@ -25,7 +25,7 @@ test "a seller changes part of an offer, and posting the same terms again adds n
 
 test "bad terms are refused" {
   with_server(() => {
-    (product, ann) = (add_product(), sign_up("ann"))
+    (product, ann) = (add_product(), new_seller("ann"))
     expect ann.patch("{product}/offer", `{"price":1}`).status() == 404
     terms = `{"price":1,"pack_size":1,"stock":1,"shipping":{"fee":0}}`
     expect ann.put("/products/nothing/offer", terms).status() == 404
@@ -50,7 +50,7 @@ test "bad terms are refused" {
 
 test "changes that arrive together are all kept" {
   with_server(() => {
-    (product, ann) = (add_product(), sign_up("ann"))
+    (product, ann) = (add_product(), new_seller("ann"))
     post_offer(ann, product, 5_900)
     patches = [`{"price":4900}`, `{"stock":7}`, `{"pack_size":6}`]
     _ = simulate(only: [], () => tasks.map_index(3, i => change(ann, product, patches[i])))
@@ -61,7 +61,7 @@ test "changes that arrive together are all kept" {
 
 test "whatever fails, an acknowledged change is kept, and a retry doesn't save it twice" {
   with_server(() => {
-    (product, ann) = (add_product(), sign_up("ann"))
+    (product, ann) = (add_product(), new_seller("ann"))
     post_offer(ann, product, 5_900)
     reply = simulate(() => ann.patch("{product}/offer", `{"price":4900}`))
     if reply.end is :status(200) {
@@ -75,7 +75,7 @@ test "whatever fails, an acknowledged change is kept, and a retry doesn't save i
 
 test "the last change wins even if the clock was set back" {
   with_server(() => {
-    (product, ann) = (add_product(), sign_up("ann"))
+    (product, ann) = (add_product(), new_seller("ann"))
     post_offer(ann, product, 5_900)
     move_clock(-1h)
     change(ann, product, `{"price":4900}`)
@@ -85,7 +85,7 @@ test "the last change wins even if the clock was set back" {
 
 test "a seller who has posted 500 changes of stock can still change their price" {
   with_server(() => {
-    (product, ann) = (add_product(), sign_up("ann"))
+    (product, ann) = (add_product(), new_seller("ann"))
     offer = "{product}/offer"
     expect ann.put(offer, `{"price":10000,"pack_size":1,"stock":1000,"shipping":{"fee":0}}`)
         .status()

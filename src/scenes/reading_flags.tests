@@ -4,8 +4,8 @@ import tasks
 import server/scenarios { Reply, anonymous, day, move_clock }
 import ../main { with_server }
 import ./steps {
-  add_product, announce, change, join, log_in, moderated, post_offer, post_price, sign_up, strike,
-  verdict, week_of_sale,
+  add_product, announce, change, join, log_in, moderated, new_seller, post_offer, strike, verdict,
+  week_of_sale,
 }
 
 with scenarios
@@ -18,18 +18,18 @@ data Complaint { product: Text, anns: Text, bos: Text, cys: Text, raise: Text, s
 // banners in that order, and a day passes.
 fn three_sales(cys_coupons: Str = "[]") -> Complaint {
   product = add_product()
-  for name in ["ann", "bo", "cy"] { post_offer(sign_up(name), product, 10_000) }
+  for name in ["ann", "bo", "cy"] { post_offer(new_seller(name), product, 10_000) }
   move_clock(day * 40)
-  raised_at = post_price("ann", product, 15_000)
+  raised_at = post_offer(log_in("ann"), product, 15_000)
   move_clock(day * 5)
 
   change(log_in("cy"), product, """
     \{"price": 7000, "shipping": \{"fee": 3000, "free_from": 20000}, "coupons": {cys_coupons}}
     """)
   (cys, shifted_at) = week_of_sale(product, 30, "cy")
-  _ = post_price("bo", product, 8_000)
+  post_offer(log_in("bo"), product, 8_000)
   (bos, _) = week_of_sale(product, 20, "bo")
-  _ = post_price("ann", product, 10_500)
+  post_offer(log_in("ann"), product, 10_500)
   (anns, _) = week_of_sale(product, 30)
   move_clock(day)
 
@@ -66,7 +66,7 @@ fn all_sales(path: Str) -> List<Text> {
 
 test "moderators alone see who rigged a sale, even once it's over" {
   with_server(() => {
-    (product, ann, bo, cy) = (add_product(), sign_up("ann"), sign_up("bo"), sign_up("cy"))
+    (product, ann, bo, cy) = (add_product(), new_seller("ann"), new_seller("bo"), new_seller("cy"))
     for seller in [ann, bo, cy] { post_offer(seller, product, 10_000) }
     move_clock(day * 20)
     change(bo, product, `{"price":20000}`)
@@ -172,7 +172,7 @@ test "anyone else gets the same verdict with no word of flags, even the sale's s
 
 test "those who read a sale at once each get their own reply" {
   with_server(() => {
-    (product, ann, moderator) = (add_product(), sign_up("ann"), log_in("mod"))
+    (product, ann, moderator) = (add_product(), new_seller("ann"), log_in("mod"))
     post_offer(ann, product, 10_000)
     move_clock(1h)
     post_offer(ann, product, 15_000)
@@ -188,9 +188,9 @@ test "a moderator lists a product's flagged sales, even once they're over" {
   with_server(() => {
     Complaint { product, anns, bos, cys, .. } = three_sales()
     other = add_product()
-    _ = post_price("bo", other, 10_000)
+    post_offer(log_in("bo"), other, 10_000)
     move_clock(1h)
-    _ = post_price("bo", other, 20_000)
+    post_offer(log_in("bo"), other, 20_000)
     (elsewhere, _) = week_of_sale(other, 50, "bo")
 
     move_clock(each(0s, day * 7))

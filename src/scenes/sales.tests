@@ -3,13 +3,13 @@ import json
 import tasks
 import server/scenarios { anonymous, day, move_clock, wait }
 import ../main { with_server }
-import ./steps { add_product, announce, post_offer, sign_up }
+import ./steps { add_product, announce, new_seller, post_offer }
 
 with scenarios
 
 test "a sale needs an offer and a near end, and an offer runs one at a time, up to 20 a day" {
   with_server(() => {
-    (product, ann) = (add_product(), sign_up("ann"))
+    (product, ann) = (add_product(), new_seller("ann"))
     expect announce(ann, product, 10).status() == 404
     post_offer(ann, product, 10_000)
     expect announce(ann, product, 0).status() == 400
@@ -35,7 +35,7 @@ test "a sale needs an offer and a near end, and an offer runs one at a time, up 
 
 test "a banner of nearly 90 days is shown as it was announced, under its own product alone" {
   with_server(() => {
-    (product, other, ann) = (add_product(), add_product(), sign_up("ann"))
+    (product, other, ann) = (add_product(), add_product(), new_seller("ann"))
     for path in [product, other] { post_offer(ann, path, 10_000, pack_size: 6) }
     banner = ann.post("{product}/sales", `{"percent_off":35,"ends_at":"2027-05-30T09:00:00Z"}`)
     expect banner.int_at("percent_off") == 35 and banner.is_time_near("starts_at", 0s)
@@ -52,7 +52,7 @@ test "a banner of nearly 90 days is shown as it was announced, under its own pro
 
 test "of two sales that are announced at once, only one starts" {
   with_server(() => {
-    (product, ann) = (add_product(), sign_up("ann"))
+    (product, ann) = (add_product(), new_seller("ann"))
     post_offer(ann, product, 10_000)
     statuses =
       simulate(only: [], () => tasks.map_index(2, _ => announce(ann, product, 10).status()))
@@ -62,7 +62,7 @@ test "of two sales that are announced at once, only one starts" {
 
 test "a sale is running until its end" {
   with_server(() => {
-    (product, ann) = (add_product(), sign_up("ann"))
+    (product, ann) = (add_product(), new_seller("ann"))
     post_offer(ann, product, 10_000)
     sale = "/sales/{announce(ann, product, 10).text_at("id")}"
     expect anonymous().get(sale).json_at("is_running") == "true"

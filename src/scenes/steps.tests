@@ -6,25 +6,24 @@ import server/scenarios { Reply, TestClient, anonymous, as_user, day }
 
 // Accounts.
 
-pub fn join(name: Str) -> TestClient {
-  as_user(name).with_login(anonymous().post("/join", "name={name}&password={name}+password", :form))
+// `path` is /join or /login.
+fn send_password(path: Str, name: Str) -> Reply {
+  anonymous().post(path, "name={name}&password={name}+password", :form)
 }
 
-pub fn log_in(name: Str) -> TestClient {
-  as_user(name)
-    .with_login(anonymous().post("/login", "name={name}&password={name}+password", :form))
-}
+pub fn join(name: Str) -> TestClient { as_user(name).with_login(send_password("/join", name)) }
 
-pub fn id_of(name: Str) -> Text {
-  anonymous().post("/login", "name={name}&password={name}+password", :form).text_at("id")
-}
+// A scene that lets a month pass has to log in again, since a session expires.
+pub fn log_in(name: Str) -> TestClient { as_user(name).with_login(send_password("/login", name)) }
+
+pub fn id_of(name: Str) -> Text { send_password("/login", name).text_at("id") }
 
 pub fn approve(moderator: TestClient, name: Str) -> Reply {
   moderator.post("/approvals", json.object().put("name", name).finish())
 }
 
-// Returns a new seller, who has been approved.
-pub fn sign_up(name: Str) -> TestClient {
+// Joins, and is approved to sell.
+pub fn new_seller(name: Str) -> TestClient {
   seller = join(name)
   expect approve(log_in("mod"), name).status() == 200
   seller
@@ -43,22 +42,23 @@ pub const bargain = `{"price":100,"pack_size":1,"stock":1,"shipping":{"fee":0}}`
 pub const card_coupon =
   `{"coupons":[{"code":"CARD","kind":"cart","off":{"percent":10},"requires":"card"}]}`
 
-// Posts all of an offer's terms, with 100 packs in stock.
-pub fn post_offer(seller: TestClient, product: Str, price: Int, fee: Int = 0, pack_size: Int = 1) {
+// Posts all of an offer's terms, with 100 packs in stock. Returns the time from which they apply.
+pub fn post_offer(
+  seller: TestClient,
+  product: Str,
+  price: Int,
+  fee: Int = 0,
+  pack_size: Int = 1,
+) -> ignorable Moment {
   body = json.object()
     .put("price", price)
     .put("pack_size", pack_size)
     .put("stock", 100)
     .object("shipping", json.object().put("fee", fee))
 
-  expect seller.put("{product}/offer", body.finish()).status() == 200
-}
-
-// Posts a price, and returns the time from which it applies.
-pub fn post_price(name: Str, product: Str, price: Int, fee: Int = 0, pack_size: Int = 1) -> Moment {
-  seller = log_in(name)
-  post_offer(seller, product, price, fee, pack_size)
-  moment(seller.get("{product}/offer"), "since")
+  posted = seller.put("{product}/offer", body.finish())
+  expect posted.status() == 200
+  moment(posted, "since")
 }
 
 pub fn change(seller: TestClient, product: Str, patch: Str) {

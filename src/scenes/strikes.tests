@@ -4,7 +4,7 @@ import time
 import server/scenarios { anonymous, day, kill, move_clock, start }
 import ../main { with_server }
 import ./steps {
-  add_product, amend, approve, id_of, listed, log_in, moment, post_offer, sign_up, strike,
+  add_product, amend, approve, id_of, listed, log_in, moment, new_seller, post_offer, strike,
   strike_body,
 }
 
@@ -13,7 +13,7 @@ with scenarios
 test "a strike is on the public record as it was made, even after a crash" {
   with_server(() => {
     (product, moderator) = (add_product(), log_in("mod"))
-    post_offer(sign_up("ann"), product, 100)
+    post_offer(new_seller("ann"), product, 100)
     plain = moderator.post("/strikes", strike_body("ann"))
     expect plain.status() == 201 and plain.text_at("reason") == "Orders were cancelled"
     expect plain.text_at("seller.id") == id_of("ann") and plain.text_at("seller.name") == "ann"
@@ -35,7 +35,7 @@ test "a strike is on the public record as it was made, even after a crash" {
 
 test "the record is narrowed by seller and by product, and comes in pages" {
   with_server(() => {
-    (water, rice, ann, bo) = (add_product(), add_product(), sign_up("ann"), sign_up("bo"))
+    (water, rice, ann, bo) = (add_product(), add_product(), new_seller("ann"), new_seller("bo"))
     for product in [water, rice] { post_offer(ann, product, 100) }
     post_offer(bo, water, 100)
     (anns, anns_water) = (strike("ann"), strike("ann", water))
@@ -68,7 +68,7 @@ test "the record is narrowed by seller and by product, and comes in pages" {
 
 test "a strike needs a moderator, a reason, an offer, and a time that has begun" {
   with_server(() => {
-    (water, rice, ann, _) = (add_product(), add_product(), sign_up("ann"), sign_up("bo"))
+    (water, rice, ann, _) = (add_product(), add_product(), new_seller("ann"), new_seller("bo"))
     post_offer(ann, water, 100)
     expect anonymous().post("/strikes", strike_body("ann")).status() == 401
     expect ann.post("/strikes", strike_body("ann")).status() == 403
@@ -96,7 +96,7 @@ test "a strike needs a moderator, a reason, an offer, and a time that has begun"
 test "a strike is ended once and withdrawn once, and stays on the record" {
   with_server(() => {
     product = add_product()
-    post_offer(sign_up("ann"), product, 100)
+    post_offer(new_seller("ann"), product, 100)
     to = each(none, some(Clock.now() + day * 7))
     (first, second) = (strike("ann", to: to), strike("ann", to: to))
     move_clock(1h)
@@ -118,7 +118,7 @@ test "a strike is ended once and withdrawn once, and stays on the record" {
 test "ending a strike keeps the time that it had covered, even if the clock was set back" {
   with_server(() => {
     product = add_product()
-    post_offer(sign_up("ann"), product, 100)
+    post_offer(new_seller("ann"), product, 100)
     made = strike("ann", from: each(none, some(Clock.now() - day)))
     move_clock(-1h)
     ended = amend(made, "end")
@@ -128,7 +128,7 @@ test "ending a strike keeps the time that it had covered, even if the clock was 
 
 test "only a moderator ends or withdraws a strike, and none decides their own case" {
   with_server(() => {
-    (product, ann) = (add_product(), sign_up("ann"))
+    (product, ann) = (add_product(), new_seller("ann"))
     kill()
     start(["MODERATOR_NAME=cy", "MODERATOR_PASSWORD=cy password"])
     cy = log_in("cy")
@@ -152,7 +152,7 @@ test "only a moderator ends or withdraws a strike, and none decides their own ca
 
 test "a strike that's ended and withdrawn at once stays withdrawn" {
   with_server(() => {
-    post_offer(sign_up("ann"), add_product(), 100)
+    post_offer(new_seller("ann"), add_product(), 100)
     (made, moderator) = (strike("ann"), log_in("mod"))
     actions = ["withdraw", "end", "withdraw"]
     replies =

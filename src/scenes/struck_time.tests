@@ -3,17 +3,17 @@ import server/scenarios { TestClient, anonymous, day, kill, move_clock, start, s
 import ../main { with_server }
 import ./steps {
   add_product, amend, announce, bargain, first_raise, id_of, listed, log_in, lowest, moment,
-  periods, post_offer, post_price, says_struck, sign_up, strike, verdict, week_of_sale,
+  new_seller, periods, post_offer, says_struck, strike, verdict, week_of_sale,
 }
 
 with scenarios
 
 // Ann sells water at 5,000 and rice at 20,000, and Bo water at 10,000. A day then passes.
 fn open_market() -> (Text, Text, TestClient) {
-  (water, rice, ann) = (add_product(), add_product(), sign_up("ann"))
+  (water, rice, ann) = (add_product(), add_product(), new_seller("ann"))
   post_offer(ann, water, 5_000)
   post_offer(ann, rice, 20_000)
-  post_offer(sign_up("bo"), water, 10_000)
+  post_offer(new_seller("bo"), water, 10_000)
   move_clock(day)
   (water, rice, ann)
 }
@@ -23,13 +23,13 @@ fn offer_count(product: Str) -> Int { anonymous().get("{product}/offers").int_at
 // Ann charges 10,000 and Bo 10,500, but for a minute on day 20, Ann posts 100. It's then day 25.
 // Returns the product, and the times of her three posts.
 fn mistype() -> (Text, Moment, Moment, Moment) {
-  (product, _, _) = (add_product(), sign_up("ann"), sign_up("bo"))
-  first = post_price("ann", product, 10_000)
-  _ = post_price("bo", product, 10_500)
+  (product, _, _) = (add_product(), new_seller("ann"), new_seller("bo"))
+  first = post_offer(log_in("ann"), product, 10_000)
+  post_offer(log_in("bo"), product, 10_500)
   move_clock(day * 20)
-  typo = post_price("ann", product, 100)
+  typo = post_offer(log_in("ann"), product, 100)
   move_clock(1m)
-  mended = post_price("ann", product, 10_000)
+  mended = post_offer(log_in("ann"), product, 10_000)
   move_clock(day * 5)
   (product, first, typo, mended)
 }
@@ -151,10 +151,10 @@ test "time is struck until every strike on it is withdrawn" {
 
 test "struck time doesn't count toward a history's usual price" {
   with_server(() => {
-    (product, _) = (add_product(), sign_up("ann"))
-    _ = post_price("ann", product, 10_000)
+    (product, _) = (add_product(), new_seller("ann"))
+    post_offer(log_in("ann"), product, 10_000)
     move_clock(day * 10)
-    bait = post_price("ann", product, 100)
+    bait = post_offer(log_in("ann"), product, 100)
     move_clock(day * 15)
     _ = strike("ann", from: bait + day * 2, to: bait + day * 8)
     expect anonymous().get("{product}/history").int_at("usual") == 10_000
@@ -164,13 +164,13 @@ test "struck time doesn't count toward a history's usual price" {
 
 test "a finished sale is judged by its time that isn't struck" {
   with_server(() => {
-    (product, _) = (add_product(), sign_up("ann"))
-    _ = post_price("ann", product, 10_000)
+    (product, _) = (add_product(), new_seller("ann"))
+    post_offer(log_in("ann"), product, 10_000)
     move_clock(day * 40)
-    _ = post_price("ann", product, 5_000)
+    post_offer(log_in("ann"), product, 5_000)
     (sale, starts_at) = week_of_sale(product, 50)
     move_clock(day * 4)
-    _ = post_price("ann", product, 9_000)
+    post_offer(log_in("ann"), product, 9_000)
     move_clock(day * 4)
     expect verdict(sale) == ("real", 5_000, 10_000, 50)
 
@@ -187,12 +187,12 @@ test "a finished sale is judged by its time that isn't struck" {
 
 test "struck time doesn't count toward a verdict's usual price, but a raise from it is flagged" {
   with_server(() => {
-    (product, _) = (add_product(), sign_up("ann"))
-    _ = post_price("ann", product, 10_000)
+    (product, _) = (add_product(), new_seller("ann"))
+    post_offer(log_in("ann"), product, 10_000)
     move_clock(day * 60)
-    typo = post_price("ann", product, 1_000)
+    typo = post_offer(log_in("ann"), product, 1_000)
     move_clock(day * 16)
-    mended = post_price("ann", product, 8_000)
+    mended = post_offer(log_in("ann"), product, 8_000)
     (sale, _) = week_of_sale(product, 20)
     flags = log_in("mod").get("/flags")
     expect verdict(sale) == ("fake", 8_000, 1_000, 0)
@@ -209,10 +209,10 @@ test "struck time doesn't count toward a verdict's usual price, but a raise from
 
 test "a running sale that's struck is unavailable, and keeps its flag" {
   with_server(() => {
-    (product, _) = (add_product(), sign_up("ann"))
-    first = post_price("ann", product, 10_000)
+    (product, _) = (add_product(), new_seller("ann"))
+    first = post_offer(log_in("ann"), product, 10_000)
     move_clock(day * 40)
-    _ = post_price("ann", product, 7_000, fee: 3_000)
+    post_offer(log_in("ann"), product, 7_000, fee: 3_000)
     (sale, _) = week_of_sale(product, 30)
     expect verdict(sale) == ("fake", 10_000, 10_000, 0)
     flags = log_in("mod").get("/flags")
@@ -235,13 +235,13 @@ test "a running sale that's struck is unavailable, and keeps its flag" {
 
 test "a strike changes the pack that a finished sale is judged for, but not the one that's flagged" {
   with_server(() => {
-    (product, _) = (add_product(), sign_up("ann"))
-    _ = post_price("ann", product, 10_000)
+    (product, _) = (add_product(), new_seller("ann"))
+    post_offer(log_in("ann"), product, 10_000)
     move_clock(day * 40)
-    _ = post_price("ann", product, 900_000, pack_size: 100)
+    post_offer(log_in("ann"), product, 900_000, pack_size: 100)
     (sale, _) = week_of_sale(product, 10)
     move_clock(day * 2)
-    swapped = post_price("ann", product, 7_000, fee: 3_000)
+    swapped = post_offer(log_in("ann"), product, 7_000, fee: 3_000)
     move_clock(day * 6)
     flags = log_in("mod").get("/flags")
     expect flags.int_at("flags.0.shipping_shift.shipping") == 3_000

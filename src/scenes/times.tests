@@ -3,7 +3,7 @@ import json
 import time
 import server/scenarios { stored_rows }
 import ../main { with_server }
-import ./steps { add_product, bargain, id_of, log_in, post_offer, sign_up }
+import ./steps { add_product, bargain, id_of, log_in, new_seller, post_offer }
 
 with scenarios
 
@@ -44,7 +44,7 @@ fn send_time(product: Str, field: TimeField, sent: Str) -> Text? {
 test "a time that's outside the years 0000 to 9999 in UTC is refused" {
   with_server(() => {
     product = add_product()
-    post_offer(sign_up("ann"), product, 100)
+    post_offer(new_seller("ann"), product, 100)
     for field in [TimeField.strike_to, :put_ends_at, :patch_ends_at] {
       expect send_time(product, field, "9999-12-31T23:59:59-09:00") is none
       expect send_time(product, field, "+010000-01-01T08:59:59.000Z") is none
@@ -60,7 +60,7 @@ test "a time that's outside the years 0000 to 9999 in UTC is refused" {
 test "wherever a time is sent, it comes back in RFC 3339, or is refused if it can't" {
   with_server(() => {
     product = add_product()
-    post_offer(sign_up("ann"), product, 100)
+    post_offer(new_seller("ann"), product, 100)
     field = each(TimeField.all)
 
     // Each edge of the years is tried from both sides, in zones that are behind UTC and ahead of

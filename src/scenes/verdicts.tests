@@ -2,14 +2,14 @@
 import server/scenarios { anonymous, day, kill, move_clock, start }
 import ../main { with_server }
 import ./steps {
-  add_product, announce, card_coupon, change, delivered_prices, log_in, post_offer, sign_up,
+  add_product, announce, card_coupon, change, delivered_prices, log_in, new_seller, post_offer,
 }
 
 with scenarios
 
 test "shoppers get a verdict on each sale, for their own order, even once it's over" {
   with_server(() => {
-    (product, ann, bo) = (add_product(), sign_up("ann"), sign_up("bo"))
+    (product, ann, bo) = (add_product(), new_seller("ann"), new_seller("bo"))
     post_offer(ann, product, 10_000, pack_size: 6)
     post_offer(bo, product, 10_000, pack_size: 6)
     move_clock(day * 20)
@@ -44,7 +44,7 @@ test "shoppers get a verdict on each sale, for their own order, even once it's o
 
 test "a verdict's week in stock is counted over all of the 30 days before the sale, and no more" {
   with_server(() => {
-    (product, ann, bo) = (add_product(), sign_up("ann"), sign_up("bo"))
+    (product, ann, bo) = (add_product(), new_seller("ann"), new_seller("bo"))
     for seller in [ann, bo] { post_offer(seller, product, 30_000) }
     move_clock(day * 10)  // The 30 days start here, and only Ann has stock for their first 2 hours.
     change(bo, product, `{"stock":0}`)
@@ -76,7 +76,7 @@ test "a verdict goes by the lower of the usual prices of 30 and 60 days" {
     )
 
     product = add_product()
-    post_offer(sign_up("ann"), product, prices[0])
+    post_offer(new_seller("ann"), product, prices[0])
     move_clock(day * 60)
     post_offer(log_in("ann"), product, prices[1])
     move_clock(day * days)
@@ -94,7 +94,7 @@ test "a verdict goes by the lower of the usual prices of 30 and 60 days" {
 
 test "a shopper's perks count in a history, and on both sides of a verdict" {
   with_server(() => {
-    (product, ann) = (add_product(), sign_up("ann"))
+    (product, ann) = (add_product(), new_seller("ann"))
     post_offer(ann, product, 10_000)
     change(ann, product, card_coupon)
     move_clock(day * 20)
@@ -115,7 +115,7 @@ test "a shopper's perks count in a history, and on both sides of a verdict" {
 
 test "a running sale is judged by the latest terms, even if the clock was set back" {
   with_server(() => {
-    (product, ann) = (add_product(), sign_up("ann"))
+    (product, ann) = (add_product(), new_seller("ann"))
     post_offer(ann, product, 10_000)
     move_clock(day * 20)
     change(ann, product, `{"price":8000}`)
