@@ -2,7 +2,7 @@
 // route, and those on a single topic are in scenes/.
 import server/access_test { Customer }
 import server/request_search
-import server/scenarios
+import server/scenarios { day }
 import ./scenes/steps { add_product, announce, change, log_in, new_seller, post_offer, strike }
 
 with scenarios
@@ -15,7 +15,7 @@ fn set_up_seller(name: Str) -> Customer {
   (product, seller, spare) = (add_product(), new_seller(name), log_in(name))
   post_offer(seller, product, 5_900, fee: 3_000)
   change(seller, product, `{"coupons":[{"code":"A","kind":"cart","off":{"percent":10}}]}`)
-  expect announce(seller, product, 10).status() == 201
+  expect announce(seller, product, 10, lasts: day * 61).status() == 201
   _ = strike(name, product, Clock.now() - 1h, Clock.now() - 1m)
   Customer {
     people: [seller],

@@ -2,8 +2,8 @@
 import server/scenarios { anonymous, day, move_clock }
 import ../main { with_server }
 import ./steps {
-  add_product, announce, change, first_raise, log_in, moderated, new_seller, post_offer, verdict,
-  week_of_sale,
+  add_product, announce, change, first_raise, log_in, moderated, new_seller, post_offer, sale_path,
+  verdict,
 }
 
 with scenarios
@@ -33,8 +33,7 @@ test "a fee that's added just before a sale is a raise" {
     post_offer(ann, product, 10_000, fee: 5_000)
     move_clock(day * 10)
     post_offer(ann, product, 10_000)
-    expect anonymous().get("/sales/{announce(ann, product, 30).text_at("id")}").text_at("verdict")
-      == "fake"
+    expect anonymous().get(sale_path(announce(ann, product, 30))).text_at("verdict") == "fake"
 
     found = log_in("mod").get(each("/flags", "/flags?quantity=10"))
     expect first_raise(found) == (10_000, 15_000, "true")
@@ -77,7 +76,7 @@ test "the 5% goes by exact prices, though the ones that are shown are rounded do
     post_offer(log_in("ann"), product, before.1, pack_size: before.0)
     move_clock(day * 40)
     post_offer(log_in("ann"), product, after.1, pack_size: after.0)
-    _ = week_of_sale(product, 10)
+    expect announce(log_in("ann"), product, 10).status() == 201
     move_clock(day)
     expect first_raise(log_in("mod").get("/flags")).map(raise => (raise.0, raise.1)) == expected
   })
@@ -108,7 +107,7 @@ test "a banner that goes up over another pack changes no verdict, and hides no f
 
     pack_size = each(100, 10_000)
     post_offer(ann, product, 10_000 * pack_size, pack_size: pack_size)
-    sale = "/sales/{announce(ann, product, 30).text_at("id")}"
+    sale = sale_path(announce(ann, product, 30))
     post_offer(ann, product, 7_000, fee: 3_000)
 
     change(bo, product, `{"price":4990}`)  // It's still under 10 won a sheet.
@@ -132,7 +131,7 @@ fn move_to_twelve(old_shipping: Str, new_fee: Int) -> Text {
   terms = "\{\"price\":5000,\"pack_size\":6,\"stock\":100,\"shipping\":{old_shipping}}"
   expect bo.put("{product}/offer", terms).status() == 200
   move_clock(day * 99)
-  (sale, _) = week_of_sale(product, 19, "bo")
+  sale = sale_path(announce(log_in("bo"), product, 19))
   move_clock(1m)
   patch = "\{\"price\":8000,\"pack_size\":12,\"shipping\":\{\"fee\":{new_fee}}}"
   change(log_in("bo"), product, patch)

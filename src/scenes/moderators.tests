@@ -4,8 +4,8 @@ import server/scenarios {
 }
 import ../main { with_server }
 import ./steps {
-  add_product, approve, join, log_in, lowest, new_seller, post_offer, says_struck, strike,
-  strike_body, week_of_sale,
+  add_product, announce, approve, join, log_in, lowest, new_seller, post_offer, sale_path,
+  says_struck, strike, strike_body,
 }
 
 with scenarios
@@ -36,7 +36,7 @@ test "a moderator who's removed is refused with any token, for good, and what th
   with_server(() => {
     (product, ann, stolen) = (add_product(), new_seller("ann"), log_in("mod"))
     post_offer(ann, product, 10_000)
-    (sale, _) = week_of_sale(product, 10)
+    sale = sale_path(announce(ann, product, 10))
     made = strike("ann", product)
 
     start(replacing_mod)
@@ -69,7 +69,7 @@ test "on every route, a moderator who's removed gets what an ordinary account ge
     start(["MODERATOR_NAME={name}", "MODERATOR_PASSWORD={name} password"])
     (product, ann, eve) = (add_product(), new_seller("ann"), join("eve"))
     post_offer(ann, product, 10_000)
-    (sale, _) = week_of_sale(product, 10)
+    sale = sale_path(announce(ann, product, 10))
     post_offer(ann, product, 20_000)
     ids = [product, sale, strike("ann")].map(path => copy (path.cut_last('/').1 else path))
 

@@ -4,8 +4,8 @@ import tasks
 import server/scenarios { Reply, anonymous, day, move_clock }
 import ../main { with_server }
 import ./steps {
-  add_product, announce, change, join, log_in, moderated, new_seller, post_offer, strike, verdict,
-  week_of_sale,
+  add_product, announce, change, join, log_in, moderated, moment, new_seller, post_offer, sale_path,
+  strike, verdict,
 }
 
 with scenarios
@@ -26,11 +26,12 @@ fn three_sales(cys_coupons: Str = "[]") -> Complaint {
   change(log_in("cy"), product, """
     \{"price": 7000, "shipping": \{"fee": 3000, "free_from": 20000}, "coupons": {cys_coupons}}
     """)
-  (cys, shifted_at) = week_of_sale(product, 30, "cy")
+  announced = announce(log_in("cy"), product, 30)
+  (cys, shifted_at) = (sale_path(announced), moment(announced, "starts_at"))
   post_offer(log_in("bo"), product, 8_000)
-  (bos, _) = week_of_sale(product, 20, "bo")
+  bos = sale_path(announce(log_in("bo"), product, 20))
   post_offer(log_in("ann"), product, 10_500)
-  (anns, _) = week_of_sale(product, 30)
+  anns = sale_path(announce(log_in("ann"), product, 30))
   move_clock(day)
 
   raise = json.object()
@@ -176,7 +177,7 @@ test "those who read a sale at once each get their own reply" {
     post_offer(ann, product, 10_000)
     move_clock(1h)
     post_offer(ann, product, 15_000)
-    anns = "/sales/{announce(ann, product, 30).text_at("id")}"
+    anns = sale_path(announce(ann, product, 30))
     readers = [moderator, anonymous(), ann, moderator]
     shown =
       simulate(only: [], () => tasks.map_index(4, i => readers[i].get(anns).contains("raise")))
@@ -191,7 +192,7 @@ test "a moderator lists a product's flagged sales, even once they're over" {
     post_offer(log_in("bo"), other, 10_000)
     move_clock(1h)
     post_offer(log_in("bo"), other, 20_000)
-    (elsewhere, _) = week_of_sale(other, 50, "bo")
+    elsewhere = sale_path(announce(log_in("bo"), other, 50))
 
     move_clock(each(0s, day * 7))
     moderator = log_in("mod")

@@ -3,7 +3,7 @@ import json
 import tasks
 import server/scenarios { anonymous, day, move_clock, wait }
 import ../main { with_server }
-import ./steps { add_product, announce, new_seller, post_offer }
+import ./steps { add_product, announce, new_seller, post_offer, sale_path }
 
 with scenarios
 
@@ -19,9 +19,9 @@ test "a sale needs an offer and a near end, and an offer runs one at a time, up 
     }
 
     for _ in 0..20 {
-      id = announce(ann, product, 10).text_at("id")
+      sale = sale_path(announce(ann, product, 10))
       expect announce(ann, product, 10).status() == 409
-      expect ann.post("/sales/{id}/end", "").status() == 200
+      expect ann.post("{sale}/end", "").status() == 200
       wait(1s)
     }
 
@@ -64,7 +64,7 @@ test "a sale is running until its end" {
   with_server(() => {
     (product, ann) = (add_product(), new_seller("ann"))
     post_offer(ann, product, 10_000)
-    sale = "/sales/{announce(ann, product, 10).text_at("id")}"
+    sale = sale_path(announce(ann, product, 10, lasts: day * 61))
     expect anonymous().get(sale).json_at("is_running") == "true"
     move_clock(day * 61 - 1h)
     expect anonymous().get(sale).json_at("is_running") == "true"

@@ -65,22 +65,19 @@ pub fn change(seller: TestClient, product: Str, patch: Str) {
   expect seller.patch("{product}/offer", patch).status() == 200
 }
 
-// By default the sale ends on 1 May 2027, which is 61 days after a scene starts.
 pub fn announce(
   seller: TestClient,
   product: Str,
   percent_off: Int,
-  ends_on: Str = "2027-05-01",
+  lasts: Duration = day * 7,
 ) -> Reply {
-  body = json.object().put("percent_off", percent_off).put("ends_at", "{ends_on}T09:00:00Z")
+  body = json.object().put("percent_off", percent_off).put("ends_at", Clock.now() + lasts)
   seller.post("{product}/sales", body.finish())
 }
 
-// Puts up a banner for a week. Returns the sale's path and its start.
-pub fn week_of_sale(product: Str, percent_off: Int, seller: Str = "ann") -> (Text, Moment) {
-  body = json.object().put("percent_off", percent_off).put("ends_at", Clock.now() + day * 7)
-  sale = log_in(seller).post("{product}/sales", body.finish())
-  ("/sales/{sale.text_at("id")}", moment(sale, "starts_at"))
+pub fn sale_path(announced: Reply) -> Text {
+  expect announced.status() == 201
+  "/sales/{announced.text_at("id")}"
 }
 
 // Strikes.

@@ -3,7 +3,7 @@ import server/scenarios { TestClient, anonymous, day, kill, move_clock, start, s
 import ../main { with_server }
 import ./steps {
   add_product, amend, announce, bargain, first_raise, id_of, listed, log_in, lowest, moment,
-  new_seller, periods, post_offer, says_struck, strike, verdict, week_of_sale,
+  new_seller, periods, post_offer, sale_path, says_struck, strike, verdict,
 }
 
 with scenarios
@@ -97,7 +97,7 @@ test "a struck seller's sale that's wrong in another way is refused for that" {
     expect announce(ann, water, 10).status() == 201
     _ = strike("ann")
     expect announce(ann, add_product(), 10).status() == 404
-    expect announce(ann, rice, 10, ends_on: "2028-01-01").status() == 400
+    expect announce(ann, rice, 10, lasts: day * 300).status() == 400
     expect announce(ann, water, 10).status() == 409
   })
 }
@@ -168,7 +168,8 @@ test "a finished sale is judged by its time that isn't struck" {
     post_offer(log_in("ann"), product, 10_000)
     move_clock(day * 40)
     post_offer(log_in("ann"), product, 5_000)
-    (sale, starts_at) = week_of_sale(product, 50)
+    announced = announce(log_in("ann"), product, 50)
+    (sale, starts_at) = (sale_path(announced), moment(announced, "starts_at"))
     move_clock(day * 4)
     post_offer(log_in("ann"), product, 9_000)
     move_clock(day * 4)
@@ -193,7 +194,7 @@ test "struck time doesn't count toward a verdict's usual price, but a raise from
     typo = post_offer(log_in("ann"), product, 1_000)
     move_clock(day * 16)
     mended = post_offer(log_in("ann"), product, 8_000)
-    (sale, _) = week_of_sale(product, 20)
+    sale = sale_path(announce(log_in("ann"), product, 20))
     flags = log_in("mod").get("/flags")
     expect verdict(sale) == ("fake", 8_000, 1_000, 0)
       and first_raise(flags) == (1_000, 8_000, "false")
@@ -213,7 +214,7 @@ test "a running sale that's struck is unavailable, and keeps its flag" {
     first = post_offer(log_in("ann"), product, 10_000)
     move_clock(day * 40)
     post_offer(log_in("ann"), product, 7_000, fee: 3_000)
-    (sale, _) = week_of_sale(product, 30)
+    sale = sale_path(announce(log_in("ann"), product, 30))
     expect verdict(sale) == ("fake", 10_000, 10_000, 0)
     flags = log_in("mod").get("/flags")
     for (field, won) in [
@@ -239,7 +240,7 @@ test "a strike changes the pack that a finished sale is judged for, but not the 
     post_offer(log_in("ann"), product, 10_000)
     move_clock(day * 40)
     post_offer(log_in("ann"), product, 900_000, pack_size: 100)
-    (sale, _) = week_of_sale(product, 10)
+    sale = sale_path(announce(log_in("ann"), product, 10))
     move_clock(day * 2)
     swapped = post_offer(log_in("ann"), product, 7_000, fee: 3_000)
     move_clock(day * 6)

@@ -3,6 +3,7 @@ import server/scenarios { anonymous, day, kill, move_clock, start }
 import ../main { with_server }
 import ./steps {
   add_product, announce, card_coupon, change, delivered_prices, log_in, new_seller, post_offer,
+  sale_path,
 }
 
 with scenarios
@@ -15,8 +16,8 @@ test "shoppers get a verdict on each sale, for their own order, even once it's o
     move_clock(day * 20)
     change(ann, product, `{"price":8000}`)
     change(bo, product, `{"price":7000,"shipping":{"fee":3000}}`)
-    anns = "/sales/{announce(ann, product, 20).text_at("id")}"
-    bos = "/sales/{announce(bo, product, 30).text_at("id")}"
+    anns = sale_path(announce(ann, product, 20))
+    bos = sale_path(announce(bo, product, 30))
 
     real = anonymous().get(anns)
     expect real.text_at("verdict") == "real" and real.int_at("quantity") == 6
@@ -82,7 +83,7 @@ test "a verdict goes by the lower of the usual prices of 30 and 60 days" {
     move_clock(day * days)
     ann = log_in("ann")
     post_offer(ann, product, prices[2])
-    sale = "/sales/{announce(ann, product, 50, ends_on: "2027-07-01").text_at("id")}"
+    sale = sale_path(announce(ann, product, 50))
 
     move_clock(each(0s, day * 365))
     found = anonymous().get(sale)
@@ -99,7 +100,7 @@ test "a shopper's perks count in a history, and on both sides of a verdict" {
     change(ann, product, card_coupon)
     move_clock(day * 20)
     change(ann, product, `{"price":8000}`)
-    id = announce(ann, product, 20).text_at("id")
+    sale = sale_path(announce(ann, product, 20))
     move_clock(1h)
 
     (perks, usual, now) = each(("perk=club", 10_000, 8_000), ("perk=club&perk=card", 9_000, 7_200))
@@ -107,7 +108,7 @@ test "a shopper's perks count in a history, and on both sides of a verdict" {
     expect delivered_prices(history).last_items(2) == [usual, now]
     expect history.int_at("usual") == usual and history.int_at("low.bill.delivered") == now
 
-    verdict = anonymous().get("/sales/{id}?{perks}")
+    verdict = anonymous().get("{sale}?{perks}")
     expect verdict.int_at("usual") == usual and verdict.int_at("bill.delivered") == now
     expect anonymous().get("{product}/sales?{perks}").json_at("sales.0") == verdict.body
   })
@@ -119,7 +120,7 @@ test "a running sale is judged by the latest terms, even if the clock was set ba
     post_offer(ann, product, 10_000)
     move_clock(day * 20)
     change(ann, product, `{"price":8000}`)
-    sale = "/sales/{announce(ann, product, 20).text_at("id")}"
+    sale = sale_path(announce(ann, product, 20))
     move_clock(each(2s, 1h))
     change(ann, product, `{"stock":1}`)
 
