@@ -1,7 +1,9 @@
 // The offers that a shopper sees now, and their bills.
 import server/scenarios { anonymous, move_clock, wait }
 import ../main { with_server }
-import ./steps { add_product, announce, card_coupon, change, lowest, new_seller, post_offer }
+import ./steps {
+  add_product, announce, card_coupon, change, history, lowest, new_seller, post_offer,
+}
 
 with scenarios
 
@@ -38,9 +40,9 @@ test "among equal offers, the seller who joined first leads" {
     for i, name in names { expect offers.text_at("offers.{i}.seller.name") == name }
 
     wait(1s)
-    history = anonymous().get("{product}/history")
-    expect history.text_at("periods.{history.int_at("periods.size") - 1}.seller.name") == "di"
-    expect history.text_at("low.seller.name") == "bo"  // Among equal lows, the earliest is shown.
+    found = history(product)
+    expect found.text_at("periods.{found.int_at("periods.size") - 1}.seller.name") == "di"
+    expect found.text_at("low.seller.name") == "bo"  // Among equal lows, the earliest is shown.
   })
 }
 

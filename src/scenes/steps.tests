@@ -113,6 +113,10 @@ pub fn amend(strike: Str, action: Str) -> Reply {
 
 // Reading replies.
 
+pub fn history(product: Str, query: Str = "") -> Reply {
+  anonymous().get("{product}/history?{query}")
+}
+
 pub fn moment(reply: Reply, field: Str) -> Moment {
   time.parse(reply.text_at(field)) else panic("it isn't a time")
 }
@@ -123,13 +127,8 @@ pub fn lowest(product: Str, query: Str = "") -> (Text, Int) {
   (reply.text_at("lowest.seller.name"), reply.int_at("lowest.bill.delivered"))
 }
 
-pub fn delivered_prices(history: Reply) -> List<Int> {
-  List.filled_by(history.int_at("periods.size"), i => history.int_at("periods.{i}.bill.delivered"))
-}
-
 // The seller and the delivered price of each period of a history.
-pub fn periods(product: Str, query: Str = "") -> List<(Text, Int)> {
-  history = anonymous().get("{product}/history?{query}")
+pub fn periods(history: Reply) -> List<(Text, Int)> {
   List.filled_by(history.int_at("periods.size"), i => {
     (history.text_at("periods.{i}.seller.name"), history.int_at("periods.{i}.bill.delivered"))
   })
@@ -168,6 +167,6 @@ pub fn says_struck(reply: Reply) -> Bool {
 }
 
 // The paths of the strikes on a page of the record.
-pub fn listed(page: Reply) -> List<Text> {
+pub fn strikes_on(page: Reply) -> List<Text> {
   List.filled_by(page.int_at("strikes.size"), i => "/strikes/{page.text_at("strikes.{i}.id")}")
 }

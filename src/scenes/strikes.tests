@@ -4,8 +4,8 @@ import time
 import server/scenarios { anonymous, day, kill, move_clock, start }
 import ../main { with_server }
 import ./steps {
-  add_product, amend, approve, id_of, listed, log_in, moment, new_seller, post_offer, strike,
-  strike_body,
+  add_product, amend, approve, id_of, log_in, moment, new_seller, post_offer, strike, strike_body,
+  strikes_on,
 }
 
 with scenarios
@@ -54,11 +54,11 @@ test "the record is narrowed by seller and by product, and comes in pages" {
     ]
 
     for (query, expected) in cases {
-      expect listed(anonymous().get("/strikes?{query}")) == expected
+      expect strikes_on(anonymous().get("/strikes?{query}")) == expected
       var cursor = ""
       for i in 0..expected.size {
         page = anonymous().get("/strikes?{query}&limit=1&cursor={cursor}")
-        expect listed(page) == [expected[i]]
+        expect strikes_on(page) == [expected[i]]
         expect (page.json_at("next") == "null") == (i + 1 == expected.size)
         if i + 1 < expected.size { cursor = page.text_at("next") }
       }

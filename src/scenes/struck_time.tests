@@ -2,8 +2,8 @@
 import server/scenarios { TestClient, anonymous, day, kill, move_clock, start, stored_rows }
 import ../main { with_server }
 import ./steps {
-  add_product, amend, announce, bargain, first_raise, id_of, listed, log_in, lowest, moment,
-  new_seller, periods, post_offer, sale_path, says_struck, strike, verdict,
+  add_product, amend, announce, bargain, first_raise, history, id_of, log_in, lowest, moment,
+  new_seller, periods, post_offer, sale_path, says_struck, strike, strikes_on, verdict,
 }
 
 with scenarios
@@ -35,8 +35,8 @@ fn mistype() -> (Text, Moment, Moment, Moment) {
 }
 
 fn low(product: Str, query: Str = "") -> (Int, Moment) {
-  history = anonymous().get("{product}/history?{query}")
-  (history.int_at("low.bill.delivered"), moment(history, "low.at"))
+  found = history(product, query)
+  (found.int_at("low.bill.delivered"), moment(found, "low.at"))
 }
 
 test "a strike on a seller takes all of their offers off the market, but lets them post" {
@@ -57,10 +57,10 @@ test "a strike on a seller takes all of their offers off the market, but lets th
 
     move_clock(day)
     _ = amend(made, "end")
-    expect periods(water) == [("ann", 5_000), ("bo", 10_000), ("ann", 9_000)]
+    expect periods(history(water)) == [("ann", 5_000), ("bo", 10_000), ("ann", 9_000)]
     expect lowest(water) == ("ann", 9_000) and not says_struck(ann.get("{water}/offer"))
-    expect listed(anonymous().get("/strikes?product={tea.trim_prefix("/products/")}")) == [made]
-    expect listed(anonymous().get("/strikes?seller={id_of("bo")}")) == []
+    expect strikes_on(anonymous().get("/strikes?product={tea.trim_prefix("/products/")}")) == [made]
+    expect strikes_on(anonymous().get("/strikes?seller={id_of("bo")}")) == []
   })
 }
 
@@ -107,15 +107,16 @@ test "a mistyped price that's struck sets no low, except in the history as poste
     (product, first, typo, mended) = mistype()
     expect low(product) == (100, typo)
     _ = strike("ann", product, typo, mended)
-    expect periods(product) == [("ann", 10_000), ("bo", 10_500), ("ann", 10_000)]
-    history = anonymous().get("{product}/history")
-    expect (moment(history, "periods.1.from"), moment(history, "periods.1.to")) == (typo, mended)
+    expect periods(history(product)) == [("ann", 10_000), ("bo", 10_500), ("ann", 10_000)]
+    found = history(product)
+    expect (moment(found, "periods.1.from"), moment(found, "periods.1.to")) == (typo, mended)
     expect low(product) == (10_000, first) and low(product, "as_posted=false") == (10_000, first)
-    expect periods(product, "seller={id_of("ann")}") == [("ann", 10_000), ("ann", 10_000)]
-    expect periods(product, "seller={id_of("bo")}") == [("bo", 10_500)]
+    expect periods(history(product, "seller={id_of("ann")}")) == [("ann", 10_000), ("ann", 10_000)]
+    expect periods(history(product, "seller={id_of("bo")}")) == [("bo", 10_500)]
 
     expect low(product, "as_posted=true") == (100, typo)
-    expect periods(product, "as_posted=true") == [("ann", 10_000), ("ann", 100), ("ann", 10_000)]
+    expect periods(history(product, "as_posted=true"))
+      == [("ann", 10_000), ("ann", 100), ("ann", 10_000)]
   })
 }
 
@@ -143,7 +144,7 @@ test "time is struck until every strike on it is withdrawn" {
     start([])
     expect low(product) == (100, typo)
     record = anonymous().get("/strikes")
-    expect listed(record) == [other, one]
+    expect strikes_on(record) == [other, one]
     expect moment(record, "strikes.0.withdrawn_at") == moment(also_withdrawn, "withdrawn_at")
     expect moment(record, "strikes.1.withdrawn_at") == moment(withdrawn, "withdrawn_at")
   })
@@ -157,8 +158,8 @@ test "struck time doesn't count toward a history's usual price" {
     bait = post_offer(log_in("ann"), product, 100)
     move_clock(day * 15)
     _ = strike("ann", from: bait + day * 2, to: bait + day * 8)
-    expect anonymous().get("{product}/history").int_at("usual") == 10_000
-    expect anonymous().get("{product}/history?as_posted=true").int_at("usual") == 100
+    expect history(product).int_at("usual") == 10_000
+    expect history(product, "as_posted=true").int_at("usual") == 100
   })
 }
 
@@ -229,7 +230,7 @@ test "a running sale that's struck is unavailable, and keeps its flag" {
     _ = strike("ann", from: first - 1h)
     expect verdict(sale) == ("unavailable", none, none, none)
     expect anonymous().get(sale).json_at("is_running") == "true"
-    expect anonymous().get("{product}/history").json_at("low") == "null"
+    expect history(product).json_at("low") == "null"
     expect log_in("mod").get("/flags").body == flags.body
   })
 }

@@ -2,7 +2,7 @@
 import server/scenarios { anonymous, day, kill, move_clock, start }
 import ../main { with_server }
 import ./steps {
-  add_product, announce, card_coupon, change, delivered_prices, log_in, new_seller, post_offer,
+  add_product, announce, card_coupon, change, history, log_in, new_seller, periods, post_offer,
   sale_path,
 }
 
@@ -104,9 +104,9 @@ test "a shopper's perks count in a history, and on both sides of a verdict" {
     move_clock(1h)
 
     (perks, usual, now) = each(("perk=club", 10_000, 8_000), ("perk=club&perk=card", 9_000, 7_200))
-    history = anonymous().get("{product}/history?{perks}")
-    expect delivered_prices(history).last_items(2) == [usual, now]
-    expect history.int_at("usual") == usual and history.int_at("low.bill.delivered") == now
+    found = history(product, "{perks}")
+    expect periods(found).last_items(2) == [("ann", usual), ("ann", now)]
+    expect found.int_at("usual") == usual and found.int_at("low.bill.delivered") == now
 
     verdict = anonymous().get("{sale}?{perks}")
     expect verdict.int_at("usual") == usual and verdict.int_at("bill.delivered") == now
