@@ -2,11 +2,17 @@
 import server/scenarios { anonymous, day, move_clock }
 import ../main { with_server }
 import ./steps {
-  add_product, announce, change, first_raise, log_in, moderated, new_seller, post_offer, sale_path,
-  verdict,
+  Flags, Raise, Shift, add_product, announce, change, flags_in, log_in, new_seller, post_offer,
+  sale_path, verdict,
 }
 
 with scenarios
+
+// Each sale's flags in `GET /flags`.
+fn listed_flags(query: Str = "") -> List<Flags> {
+  page = log_in("mod").get("/flags?{query}")
+  List.filled_by(page.int_at("flags.size"), i => flags_in(page, "flags.{i}."))
+}
 
 test "a raise is held against all of the 30 days before it" {
   with_server(() => {
@@ -30,14 +36,13 @@ test "a fee that's added just before a sale is a raise" {
     post_offer(new_seller("ann"), product, 10_000)
     move_clock(day * 40)
     ann = log_in("ann")
-    post_offer(ann, product, 10_000, fee: 5_000)
+    at = post_offer(ann, product, 10_000, fee: 5_000)
     move_clock(day * 10)
     post_offer(ann, product, 10_000)
     expect anonymous().get(sale_path(announce(ann, product, 30))).text_at("verdict") == "fake"
 
-    found = log_in("mod").get(each("/flags", "/flags?quantity=10"))
-    expect first_raise(found) == (10_000, 15_000, "true")
-    expect found.json_at("flags.0.shipping_shift") == "null"
+    raise = Raise { at, usual_price: 10_000, raised_price: 15_000, with_shipping: true }
+    expect listed_flags(each("", "quantity=10")) == [Flags { raise }]
   })
 }
 
@@ -48,16 +53,23 @@ test "a raise with shipping needs 5% of the whole, and one of the label comes fi
     post_offer(new_seller("ann"), product, 10_000, fee: 3_000)
     move_clock(day * 40)
     ann = log_in("ann")
-    post_offer(ann, product, price, fee)
+    at = post_offer(ann, product, price, fee)
     move_clock(day * 5)
     post_offer(ann, product, 10_000, fee: 3_000)
     expect announce(ann, product, 10).status() == 201
 
-    found = first_raise(log_in("mod").get("/flags"))
-    match (price, fee) {
-      (10_000, 3_650) => expect found == (13_000, 13_650, "true")
-      (10_000, 3_649) => expect found is none
-      else => expect found == (10_000, 10_500, "false")
+    expect listed_flags() == match (price, fee) {
+      (10_000, 3_650) => [
+        Flags {
+          raise: Raise { at, usual_price: 13_000, raised_price: 13_650, with_shipping: true },
+        },
+      ]
+      (10_000, 3_649) => []
+      else => [
+        Flags {
+          raise: Raise { at, usual_price: 10_000, raised_price: 10_500, with_shipping: false },
+        },
+      ]
     }
   })
 }
@@ -75,10 +87,15 @@ test "the 5% goes by exact prices, though the ones that are shown are rounded do
     (product, _) = (add_product(), new_seller("ann"))
     post_offer(log_in("ann"), product, before.1, pack_size: before.0)
     move_clock(day * 40)
-    post_offer(log_in("ann"), product, after.1, pack_size: after.0)
+    at = post_offer(log_in("ann"), product, after.1, pack_size: after.0)
     expect announce(log_in("ann"), product, 10).status() == 201
     move_clock(day)
-    expect first_raise(log_in("mod").get("/flags")).map(raise => (raise.0, raise.1)) == expected
+    if expected is some((usual_price, raised_price)) {
+      raise = Raise { at, usual_price, raised_price, with_shipping: false }
+      expect listed_flags() == [Flags { raise }]
+    } else {
+      expect listed_flags() == []
+    }
   })
 }
 
@@ -125,8 +142,8 @@ test "a banner that goes up over another pack changes no verdict, and hides no f
 }
 
 // Bo sells 6 at 5,000 for 99 days, announces 19% off, and a minute later sells 12 at 8,000. A day
-// then passes. Returns the sale's path.
-fn move_to_twelve(old_shipping: Str, new_fee: Int) -> Text {
+// then passes. Returns the sale's path, and the time of that change.
+fn move_to_twelve(old_shipping: Str, new_fee: Int) -> (Text, Moment) {
   (product, bo) = (add_product(), new_seller("bo"))
   terms = "\{\"price\":5000,\"pack_size\":6,\"stock\":100,\"shipping\":{old_shipping}}"
   expect bo.put("{product}/offer", terms).status() == 200
@@ -134,50 +151,46 @@ fn move_to_twelve(old_shipping: Str, new_fee: Int) -> Text {
   sale = sale_path(announce(log_in("bo"), product, 19))
   move_clock(1m)
   patch = "\{\"price\":8000,\"pack_size\":12,\"shipping\":\{\"fee\":{new_fee}}}"
-  change(log_in("bo"), product, patch)
+  at = change(log_in("bo"), product, patch)
   move_clock(day)
-  sale
-}
-
-// A shift's usual goods, goods, usual shipping and shipping, of a fake sale that has no raise.
-fn shifted(sale: Str) -> List<Int> {
-  found = log_in("mod").get(sale)
-  expect found.text_at("verdict") == "fake" and found.json_at("raise") == "null"
-  fields = ["usual_goods", "goods", "usual_shipping", "shipping"]
-  fields.map(field => found.int_at("shipping_shift.{field}"))
+  (sale, at)
 }
 
 test "a larger pack that cuts both goods and shipping isn't flagged" {
   with_server(() => {
-    sale = move_to_twelve(`{"fee":3000,"packs_per_parcel":1}`, 5_000)
+    (sale, _) = move_to_twelve(`{"fee":3000,"packs_per_parcel":1}`, 5_000)
     move_clock(each(0s, day * 7))
     expect verdict(sale) == ("real", 13_000, 16_000, 19)
 
     // An order for 6 now has to pay for 12.
     for (query, judged) in [("", "real"), ("quantity=6", "fake"), ("quantity=12", "real")] {
-      expect moderated("{sale}?{query}") == (judged, "null", "null")
-      expect log_in("mod").get("/flags?{query}").int_at("flags.size") == 0
+      found = log_in("mod").get("{sale}?{query}")
+      expect found.text_at("verdict") == judged and flags_in(found) == Flags {}
+      expect listed_flags(query) == []
     }
   })
 }
 
 test "a larger pack has a shift only for the orders whose units ship for more" {
   with_server(() => {
-    sale = move_to_twelve(`{"fee":3000}`, 5_000)
+    (sale, at) = move_to_twelve(`{"fee":3000}`, 5_000)
+    shift = Shift { at, usual_goods: 10_000, goods: 8_000, usual_shipping: 3_000, shipping: 5_000 }
     for query in ["", "quantity=12"] {
-      expect shifted("{sale}?{query}") == [10_000, 8_000, 3_000, 5_000]
+      found = log_in("mod").get("{sale}?{query}")
+      expect found.text_at("verdict") == "fake" and flags_in(found) == Flags { shift }
     }
 
-    (_, raise, shift) = moderated("{sale}?quantity=6")
-    expect raise == "null" and shift == "null"
+    expect flags_in(log_in("mod").get("{sale}?quantity=6")) == Flags {}
   })
 }
 
 test "a larger pack that no longer ships free has a shift, and no raise" {
   with_server(() => {
-    sale = move_to_twelve(`{"fee":0}`, 2_000)
+    (sale, at) = move_to_twelve(`{"fee":0}`, 2_000)
+    shift = Shift { at, usual_goods: 10_000, goods: 8_000, usual_shipping: 0, shipping: 2_000 }
     for query in ["", "quantity=6"] {
-      expect shifted("{sale}?{query}") == [10_000, 8_000, 0, 2_000]
+      found = log_in("mod").get("{sale}?{query}")
+      expect found.text_at("verdict") == "fake" and flags_in(found) == Flags { shift }
     }
   })
 }

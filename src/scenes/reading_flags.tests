@@ -1,22 +1,21 @@
 // Where flags are shown, and to whom.
-import json
 import tasks
 import server/scenarios { Reply, anonymous, day, move_clock }
 import ../main { with_server }
 import ./steps {
-  add_product, announce, change, join, log_in, moderated, moment, new_seller, post_offer, sale_path,
-  strike, verdict,
+  Flags, Raise, Shift, add_product, announce, change, flags_in, join, log_in, moment, new_seller,
+  post_offer, sale_path, strike, verdict,
 }
 
 with scenarios
 
 // The paths of a product and of its three sales, and the flags that two of them should have.
-data Complaint { product: Text, anns: Text, bos: Text, cys: Text, raise: Text, shift: Text }
+data ThreeSales { product: Text, anns: Text, bos: Text, cys: Text, raise: Raise, shift: Shift }
 
 // All three charge 10,000 for 40 days. Ann then charges 15,000 for 5. Cy moves 3,000 into shipping
 // that's free from 20,000, Bo takes an honest 20% off, and Ann goes to 10,500. They put up their
 // banners in that order, and a day passes.
-fn three_sales(cys_coupons: Str = "[]") -> Complaint {
+fn three_sales(cys_coupons: Str = "[]") -> ThreeSales {
   product = add_product()
   for name in ["ann", "bo", "cy"] { post_offer(new_seller(name), product, 10_000) }
   move_clock(day * 40)
@@ -34,18 +33,16 @@ fn three_sales(cys_coupons: Str = "[]") -> Complaint {
   anns = sale_path(announce(log_in("ann"), product, 30))
   move_clock(day)
 
-  raise = json.object()
-    .put("at", raised_at)
-    .put("usual_price", 10_000)
-    .put("raised_price", 15_000)
-    .put("with_shipping", false)
-  shift = json.object()
-    .put("at", shifted_at)
-    .put("usual_goods", 10_000)
-    .put("goods", 7_000)
-    .put("usual_shipping", 0)
-    .put("shipping", 3_000)
-  Complaint { product, anns, bos, cys, raise: raise.finish(), shift: shift.finish() }
+  raise = Raise { at: raised_at, usual_price: 10_000, raised_price: 15_000, with_shipping: false }
+  shift = Shift {
+    at: shifted_at,
+    usual_goods: 10_000,
+    goods: 7_000,
+    usual_shipping: 0,
+    shipping: 3_000,
+  }
+
+  ThreeSales { product, anns, bos, cys, raise, shift }
 }
 
 // The paths of the sales on a page.
@@ -94,20 +91,25 @@ test "moderators alone see who rigged a sale, even once it's over" {
 
 test "a moderator sees a sale's flags beside its verdict, for the quantity that's asked about" {
   with_server(() => {
-    Complaint { product, anns, bos, cys, raise, shift } = three_sales()
+    ThreeSales { product, anns, bos, cys, raise, shift } = three_sales()
     moderator = log_in("mod")
-    expect moderated(anns) == ("fake", raise, "null")
-    expect moderator.get(anns).int_at("usual") == 10_000
-    expect moderated(bos) == ("real", "null", "null")
-    expect moderated(cys) == ("fake", "null", shift)
+    for (sale, judged, expected) in [
+      (anns, "fake", Flags { raise }),
+      (bos, "real", Flags {}),
+      (cys, "fake", Flags { shift }),
+    ] {
+      found = moderator.get(sale)
+      expect found.text_at("verdict") == judged and flags_in(found) == expected
+      expect found.int_at("usual") == 10_000
+    }
 
-    expect moderated("{cys}?quantity=3") == ("real", "null", "null")
     three = moderator.get("{cys}?quantity=3")
+    expect three.text_at("verdict") == "real" and flags_in(three) == Flags {}
     expect three.int_at("bill.delivered") == 21_000 and three.int_at("usual") == 30_000
 
     flags = moderator.get("/flags")
-    expect flags.json_at("flags.0.raise") == raise
-    expect flags.json_at("flags.1.shipping_shift") == shift
+    expect flags_in(flags, "flags.0.") == Flags { raise }
+    expect flags_in(flags, "flags.1.") == Flags { shift }
     for query in ["", "quantity=3"] {
       page = moderator.get("{product}/sales?{query}")
       expect page.int_at("sales.size") == 3
@@ -120,30 +122,33 @@ test "a moderator sees a sale's flags beside its verdict, for the quantity that'
 
 test "a perk that makes a sale real doesn't hide its shift" {
   with_server(() => {
-    Complaint { cys, shift, .. } =
+    ThreeSales { cys, shift, .. } =
       three_sales(`[{"code":"CARD","kind":"shipping","off":{"percent":100},"requires":"card"}]`)
-    expect moderated("{cys}?perk=card") == ("real", "null", shift)
-    expect log_in("mod").get("{cys}?perk=card").int_at("bill.delivered") == 7_000
+    found = log_in("mod").get("{cys}?perk=card")
+    expect found.text_at("verdict") == "real" and flags_in(found) == Flags { shift }
+    expect found.int_at("bill.delivered") == 7_000
   })
 }
 
 test "without a quantity, a sale's flags aren't for the one that its verdict was judged for" {
   with_server(() => {
-    Complaint { product, cys, shift, .. } = three_sales()
+    ThreeSales { product, cys, shift, .. } = three_sales()
     change(log_in("cy"), product, `{"price":21000,"pack_size":3}`)
     move_clock(1h)
-    expect moderated(cys) == ("real", "null", shift)
-    expect log_in("mod").get(cys).int_at("quantity") == 3
-    expect moderated("{cys}?quantity=3") == ("real", "null", "null")
+    (plain, three) = (log_in("mod").get(cys), log_in("mod").get("{cys}?quantity=3"))
+    expect plain.text_at("verdict") == "real" and flags_in(plain) == Flags { shift }
+    expect plain.int_at("quantity") == 3
+    expect three.text_at("verdict") == "real" and flags_in(three) == Flags {}
     expect verdict("{cys}?quantity=3") == verdict(cys)
   })
 }
 
 test "a sale that's struck has its flag beside its verdict" {
   with_server(() => {
-    Complaint { product, cys, shift, .. } = three_sales()
+    ThreeSales { product, cys, shift, .. } = three_sales()
     _ = strike("cy", product, Moment.epoch())
-    expect moderated(cys) == ("unavailable", "null", shift)
+    found = log_in("mod").get(cys)
+    expect found.text_at("verdict") == "unavailable" and flags_in(found) == Flags { shift }
     expect all_sales("{product}/sales?flagged=true").has(cys)
   })
 }
@@ -151,7 +156,7 @@ test "a sale that's struck has its flag beside its verdict" {
 test "anyone else gets the same verdict with no word of flags, even the sale's seller" {
   with_server(() => {
     stale = log_in("mod")
-    Complaint { product, anns, bos, cys, .. } = three_sales()
+    ThreeSales { product, anns, bos, cys, .. } = three_sales()
     (moderator, gone) = (log_in("mod"), log_in("mod"))
     expect gone.post("/logout", "").status() == 204
     made_up = ["Bearer nonsense", "Bearer", "Basic bW9kOm1vZCBwYXNzd29yZA==", "x y z"].map(
@@ -187,7 +192,7 @@ test "those who read a sale at once each get their own reply" {
 
 test "a moderator lists a product's flagged sales, even once they're over" {
   with_server(() => {
-    Complaint { product, anns, bos, cys, .. } = three_sales()
+    ThreeSales { product, anns, bos, cys, .. } = three_sales()
     other = add_product()
     post_offer(log_in("bo"), other, 10_000)
     move_clock(1h)

@@ -1,6 +1,6 @@
 // The steps that scenes on several topics share. A product, a sale or a strike is known by its
 // path.
-import json
+import json { Json }
 import time
 import server/scenarios { Reply, TestClient, anonymous, as_user, day }
 
@@ -61,8 +61,11 @@ pub fn post_offer(
   moment(posted, "since")
 }
 
-pub fn change(seller: TestClient, product: Str, patch: Str) {
-  expect seller.patch("{product}/offer", patch).status() == 200
+// Changes some of an offer's terms. Returns the time from which they apply.
+pub fn change(seller: TestClient, product: Str, patch: Str) -> ignorable Moment {
+  changed = seller.patch("{product}/offer", patch)
+  expect changed.status() == 200
+  moment(changed, "since")
 }
 
 pub fn announce(
@@ -145,20 +148,25 @@ pub fn verdict(sale: Str) -> (Text, Int?, Int?, Int?) {
   )
 }
 
-// A sale's verdict, raise and shift, as a moderator reads them.
-pub fn moderated(sale: Str) -> (Text, Text, Text) {
-  found = log_in("mod").get(sale)
-  (found.text_at("verdict"), found.json_at("raise"), found.json_at("shipping_shift"))
+// These are declared again here, so that a change to the server's replies can't go unnoticed.
+pub data Raise is Json { at: Moment, usual_price: Int, raised_price: Int, with_shipping: Bool }
+
+pub data Shift is Json {
+  at: Moment,
+  usual_goods: Int,
+  goods: Int,
+  usual_shipping: Int,
+  shipping: Int,
 }
 
-// The usual price, the raised one, and whether they're with shipping.
-pub fn first_raise(found: Reply) -> (Int, Int, Text)? {
-  if found.int_at("flags.size") == 0 { return none }
-  (
-    found.int_at("flags.0.raise.usual_price"),
-    found.int_at("flags.0.raise.raised_price"),
-    found.json_at("flags.0.raise.with_shipping"),
-  )
+pub data Flags { raise: Raise? = none, shift: Shift? = none }
+
+// The flags beside a moderator's verdict, or those of a list's item such as "flags.0.".
+pub fn flags_in(reply: Reply, item: Str = "") -> Flags {
+  Flags {
+    raise: json.decode_strict<Raise?>(reply.json_at("{item}raise")),
+    shift: json.decode_strict<Shift?>(reply.json_at("{item}shipping_shift")),
+  }
 }
 
 pub fn says_struck(reply: Reply) -> Bool {

@@ -2,8 +2,8 @@
 import server/scenarios { TestClient, anonymous, day, kill, move_clock, start, stored_rows }
 import ../main { with_server }
 import ./steps {
-  add_product, amend, announce, bargain, first_raise, history, id_of, log_in, lowest, moment,
-  new_seller, periods, post_offer, sale_path, says_struck, strike, strikes_on, verdict,
+  Raise, Shift, add_product, amend, announce, bargain, flags_in, history, id_of, log_in, lowest,
+  moment, new_seller, periods, post_offer, sale_path, says_struck, strike, strikes_on, verdict,
 }
 
 with scenarios
@@ -198,7 +198,8 @@ test "struck time doesn't count toward a verdict's usual price, but a raise from
     sale = sale_path(announce(log_in("ann"), product, 20))
     flags = log_in("mod").get("/flags")
     expect verdict(sale) == ("fake", 8_000, 1_000, 0)
-      and first_raise(flags) == (1_000, 8_000, "false")
+    expect flags_in(flags, "flags.0.").raise
+      == Raise { at: mended, usual_price: 1_000, raised_price: 8_000, with_shipping: false }
 
     _ = strike("ann", product, typo, mended)
     expect verdict(sale) == ("real", 8_000, 10_000, 20)
@@ -218,14 +219,8 @@ test "a running sale that's struck is unavailable, and keeps its flag" {
     sale = sale_path(announce(log_in("ann"), product, 30))
     expect verdict(sale) == ("fake", 10_000, 10_000, 0)
     flags = log_in("mod").get("/flags")
-    for (field, won) in [
-      ("usual_goods", 10_000),
-      ("goods", 7_000),
-      ("usual_shipping", 0),
-      ("shipping", 3_000),
-    ] {
-      expect flags.int_at("flags.0.shipping_shift.{field}") == won
-    }
+    expect flags_in(flags, "flags.0.").shift
+      is some(Shift { usual_goods: 10_000, goods: 7_000, usual_shipping: 0, shipping: 3_000, .. })
 
     _ = strike("ann", from: first - 1h)
     expect verdict(sale) == ("unavailable", none, none, none)
