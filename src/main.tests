@@ -1,14 +1,18 @@
-// A scene runs the real server on a simulated network, disk and clock. The ones here try every
-// route, and those on a single topic are in scenes/.
+// A scene runs the real server on a simulated network, disk and clock. The ones here are about
+// the server as a whole, and those on a single topic are in scenes/.
 import server/access_test { Customer }
 import server/request_search
-import server/scenarios { day }
+import server/scenarios { anonymous, day }
 import ./scenes/steps { add_product, announce, change, log_in, new_seller, post_offer, strike }
 
 with scenarios
 
 pub fn with_server(scene: fn()) {
   scenarios.run(main, settings: ["MODERATOR_NAME=mod", "MODERATOR_PASSWORD=mod password"], scene)
+}
+
+test "anyone can ask whether the server is up" {
+  with_server(() => { expect anonymous().get("/healthz").status() == 200 })
 }
 
 fn set_up_seller(name: Str) -> Customer {

@@ -2,8 +2,8 @@
 import server/scenarios { anonymous, day, move_clock }
 import ../main { with_server }
 import ./steps {
-  Flags, Raise, Shift, add_product, announce, change, flags_in, log_in, new_seller, post_offer,
-  sale_path, verdict,
+  Flags, Raise, Shift, add_product, announce, change, flags_in, log_in, moment, new_seller,
+  post_offer, sale_path, verdict,
 }
 
 with scenarios
@@ -192,5 +192,73 @@ test "a larger pack that no longer ships free has a shift, and no raise" {
       found = log_in("mod").get("{sale}?{query}")
       expect found.text_at("verdict") == "fake" and flags_in(found) == Flags { shift }
     }
+  })
+}
+
+test "a shift's usual goods are rounded down at a rate for 20,000 units, and then up to the won" {
+  with_server(() => {
+    product = add_product()
+    post_offer(new_seller("ann"), product, 5_000, pack_size: 333)
+    post_offer(new_seller("bo"), product, 1_000, pack_size: 3)
+    move_clock(day * 40)
+    (ann, bo) = (log_in("ann"), log_in("bo"))
+    anns = sale_path(announce(ann, product, 20))
+    move_clock(1m)
+    at = post_offer(ann, product, 12_000, fee: 3_000, pack_size: 1_000)
+    post_offer(bo, product, 200, fee: 100)
+    bos = announce(bo, product, 20)
+    move_clock(day)
+
+    // In exact fractions these would be 15,015.015 and 333.33.
+    moderator = log_in("mod")
+    expect flags_in(moderator.get(anns)) == Flags {
+      shift: Shift { at, usual_goods: 15_015, goods: 12_000, usual_shipping: 0, shipping: 3_000 },
+    }
+
+    expect flags_in(moderator.get(sale_path(bos))) == Flags {
+      shift: Shift {
+        at: moment(bos, "starts_at"),
+        usual_goods: 334,
+        goods: 200,
+        usual_shipping: 0,
+        shipping: 100,
+      },
+    }
+  })
+}
+
+test "a larger pack that adds a fee and cuts nothing has a raise with shipping, and no shift" {
+  with_server(() => {
+    product = add_product()
+    post_offer(new_seller("ann"), product, 6_000, pack_size: 6)
+    move_clock(day * 40)
+    ann = log_in("ann")
+    sale = sale_path(announce(ann, product, 10))
+    move_clock(1m)
+    at = post_offer(ann, product, 12_000, fee: 2_000, pack_size: 12)
+    move_clock(day)
+
+    expect verdict(sale) == ("fake", 14_000, 12_000, 0)
+    raise = Raise { at, usual_price: 6_000, raised_price: 8_000, with_shipping: true }
+    for query in ["", "quantity=12"] {
+      expect flags_in(log_in("mod").get("{sale}?{query}")) == Flags { raise }
+    }
+  })
+}
+
+test "a raise with shipping that only the median pack has is shown" {
+  with_server(() => {
+    product = add_product()
+    post_offer(new_seller("ann"), product, 10_000)
+    move_clock(day * 40)
+    ann = log_in("ann")
+    post_offer(ann, product, 1_000_000, pack_size: 100)
+    sale = sale_path(announce(ann, product, 10))
+    move_clock(1m)
+    at = post_offer(ann, product, 10_000, fee: 1_000)
+    move_clock(day)
+
+    expect flags_in(log_in("mod").get(sale)).raise
+      == Raise { at, usual_price: 10_000, raised_price: 11_000, with_shipping: true }
   })
 }

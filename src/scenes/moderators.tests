@@ -4,7 +4,7 @@ import server/scenarios {
 }
 import ../main { with_server }
 import ./steps {
-  add_product, announce, approve, join, log_in, lowest, new_seller, post_offer, sale_path,
+  add_product, announce, approve, change, join, log_in, lowest, new_seller, post_offer, sale_path,
   says_struck, strike, strike_body,
 }
 
@@ -129,5 +129,33 @@ test "removing an ordinary account changes nothing, and an unknown one stops the
     since = checkpoint()
     start(["REMOVE_MODERATOR=nobody"])
     expect since.exit_codes() == [2] and since.was_logged("REMOVE_MODERATOR")
+  })
+}
+
+test "a new moderator is added even if the name to remove then stops the start" {
+  with_server(() => {
+    kill()
+    since = checkpoint()
+    start(["REMOVE_MODERATOR=nobody", "MODERATOR_NAME=mod2", "MODERATOR_PASSWORD=mod2 password"])
+    expect since.exit_codes() == [2]
+
+    start(["REMOVE_MODERATOR=", "MODERATOR_NAME=mod", "MODERATOR_PASSWORD=mod password"])
+    for name in ["mod", "mod2"] { expect log_in(name).get("/flags").status() == 200 }
+  })
+}
+
+test "a moderator who's removed can still sell, until they're struck" {
+  with_server(() => {
+    (product, ann, former) = (add_product(), new_seller("ann"), log_in("mod"))
+    start(["MODERATOR_NAME=mod2", "MODERATOR_PASSWORD=mod2 password"])
+    expect approve(former, "mod").status() == 200
+    post_offer(former, product, 9_000)
+    post_offer(ann, product, 10_000)
+
+    start(["REMOVE_MODERATOR=mod"])
+    change(former, product, `{"price":8000}`)
+    expect lowest(product) == ("mod", 8_000)
+    expect log_in("mod2").post("/strikes", strike_body("mod")).status() == 201
+    expect lowest(product) == ("ann", 10_000)
   })
 }

@@ -85,3 +85,32 @@ test "every reply shows the same lines of a bill" {
     }
   })
 }
+
+test "a shopper buys no more packs than they need, even if more would cost less" {
+  with_server(() => {
+    (product, ann) = (add_product(), new_seller("ann"))
+    post_offer(ann, product, 2_900, fee: 3_000)
+    change(ann, product, `{"shipping":{"free_from":5000}}`)
+    expect lowest(product, "quantity=1") == ("ann", 5_900)
+    expect lowest(product, "quantity=2") == ("ann", 5_800)
+  })
+}
+
+test "a shopper may name 20 perks, which have to be spelled exactly" {
+  with_server(() => {
+    (product, ann) = (add_product(), new_seller("ann"))
+    post_offer(ann, product, 10_000)
+    change(
+      ann,
+      product,
+      `{"coupons":[{"code":"A","kind":"cart","off":{"won":100},"requires":"card"}]}`,
+    )
+    expect lowest(product, "perk=card") == ("ann", 9_900)
+    expect lowest(product, "perk=Card") == ("ann", 10_000)
+
+    for (count, status) in [(20, 200), (21, 400)] {
+      perks = List.filled_by(count, i => "perk=club{i}").join("&")
+      expect anonymous().get("{product}/offers?{perks}").status() == status
+    }
+  })
+}

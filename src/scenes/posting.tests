@@ -2,7 +2,7 @@
 import tasks
 import server/scenarios { anonymous, move_clock, stored_rows, wait }
 import ../main { with_server }
-import ./steps { add_product, change, lowest, new_seller, post_offer }
+import ./steps { add_product, bargain, change, lowest, new_seller, post_offer }
 
 with scenarios
 
@@ -97,5 +97,23 @@ test "a seller who has posted 500 changes of stock can still change their price"
     expect lowest(product) == ("ann", 9_900)
     expect ann.patch(offer, `{"price":9000}`).status() == 429
     change(ann, product, `{"stock":0}`)
+  })
+}
+
+test "terms may have 20 coupons, and a code 64 bytes" {
+  with_server(() => {
+    (product, ann) = (add_product(), new_seller("ann"))
+    cases: List<(List<Text>, Int)> = [
+      (List.filled_by(20, i => "C{i}"), 200),
+      (List.filled_by(21, i => "C{i}"), 400),
+      (["가".repeat(21)], 200),
+      (["가".repeat(22)], 400),
+    ]
+
+    for (codes, status) in cases {
+      coupons = codes.map(code => "\{\"code\":\"{code}\",\"kind\":\"cart\",\"off\":\{\"won\":1}}")
+      terms = "{bargain.trim_suffix("}")},\"coupons\":[{coupons.join(",")}]}"
+      expect ann.put("{product}/offer", terms).status() == status
+    }
   })
 }

@@ -74,3 +74,11 @@ test "a sale is running until its end" {
     expect anonymous().get("/products/nothing/sales").status() == 404
   })
 }
+
+test "a page has up to 50 of a product's sales" {
+  with_server(() => {
+    product = add_product()
+    expect anonymous().get("{product}/sales?limit=50").status() == 200
+    expect anonymous().get("{product}/sales?limit=51").status() == 400
+  })
+}

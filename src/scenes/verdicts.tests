@@ -3,7 +3,7 @@ import server/scenarios { anonymous, day, kill, move_clock, start }
 import ../main { with_server }
 import ./steps {
   add_product, announce, card_coupon, change, history, log_in, new_seller, periods, post_offer,
-  sale_path,
+  sale_path, verdict,
 }
 
 with scenarios
@@ -130,5 +130,32 @@ test "a running sale is judged by the latest terms, even if the clock was set ba
     // A session that begins in the future is refused.
     change(log_in("ann"), product, `{"stock":0}`)
     expect anonymous().get(sale).text_at("verdict") == "unavailable"
+  })
+}
+
+// README.md gives this as a limit of verdicts.
+test "a finished sale that had several pack sizes can be real though it was mostly fake" {
+  with_server(() => {
+    product = add_product()
+    post_offer(new_seller("ann"), product, 10_000)
+    move_clock(day * 70)
+    post_offer(log_in("ann"), product, 30_000, pack_size: 6)
+    move_clock(day * 25)
+    ann = log_in("ann")
+    post_offer(ann, product, 12_000, pack_size: 6)
+    sale = sale_path(announce(ann, product, 30, lasts: day * 9)) + "?quantity=1"
+
+    move_clock(day * 2)
+    expect verdict(sale).0 == "fake"
+    move_clock(day * 2)
+    post_offer(ann, product, 3_500)
+    move_clock(12h)
+    expect verdict(sale).0 == "real"
+    move_clock(12h)
+    post_offer(ann, product, 5_000)
+    move_clock(day * 2)
+    expect verdict(sale).0 == "fake"
+    move_clock(day * 2)
+    expect verdict(sale) == ("real", 3_500, 5_000, 30)
   })
 }
