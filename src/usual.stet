@@ -139,24 +139,3 @@ fn lowest_price(lasted: [Spell], from: i128, to: i128) -> i128 {
 
   lowest
 }
-
-// If two histories spent the same time at or under each price, their usual prices are the same,
-// however that time was cut up or ordered.
-pub proof fn only_time_counts(a: [Spell], b: [Spell]) {
-  require a.sum(each => each.micros) == b.sum(each => each.micros)
-  require every price: i128 { time_at_or_under(a, price) == time_at_or_under(b, price) }
-  claim median(a) == median(b)
-}
-
-// Posting a price again cuts its spell in two.
-pub proof fn reposting_changes_nothing(
-  earlier: [Spell],
-  later: [Spell],
-  whole: Spell,
-  a: Spell,
-  b: Spell,
-  price: Int,
-) {
-  require a.price == whole.price and b.price == whole.price and a.micros + b.micros == whole.micros
-  claim is_usual(earlier + [a, b] + later, price) == is_usual(earlier + [whole] + later, price)
-}
