@@ -68,7 +68,9 @@ pub data History { low: Offered?, lowest: List<Offered>, usual: Total? }
 pub fn history(sellers: [List<Revision>], order: Order, within: Span) -> History {
   proved require every revisions in sellers { timeline.is_in_order(revisions) }
   claim if result.low is some(low) {
-    is_genuine(sellers, order, low) and within.has(low.period.span.from)
+    low.seller < sellers.size
+      and within.has(low.period.span.from)
+      and timeline.bill_at(sellers[low.seller], order, low.period.span.from) == low.period.bill
   }
 
   // No seller ever charged less in the span, or as little any earlier.
@@ -99,7 +101,7 @@ pub fn history(sellers: [List<Revision>], order: Order, within: Span) -> History
     }
 
     invariant every offered in all {
-      is_genuine(sellers, order, offered) and within.has(offered.period.span.from)
+      is_true_within(offered, sellers, order, within) and not offered.period.span.is_empty()
     }
 
     invariant every earlier in 0..seller {
@@ -167,12 +169,6 @@ pub proof fn same_bills_same_usual(
     at => lowest_price_at(a, order, at),
     at => lowest_price_at(b, order, at),
   )
-}
-
-spec fn is_genuine(sellers: [List<Revision>], order: Order, offered: Offered) -> Bool {
-  Period { span, bill } = offered.period
-  offered.seller < sellers.size
-    and timeline.was_payable(sellers[offered.seller], order, span.from, bill)
 }
 
 // This was that seller's bill at this moment. Any other seller was dearer, or as dear and later.

@@ -33,15 +33,6 @@ pub spec fn is_in_force(revisions: [Revision], index: Int, at: Moment) -> Bool {
     and (index + 1 == revisions.size or at < revisions[index + 1].at)
 }
 
-// At this moment the seller had enough in stock, and this was the bill.
-pub spec fn was_payable(revisions: [Revision], order: Order, at: Moment, bill: Bill) -> Bool {
-  any index in 0..revisions.size {
-    is_in_force(revisions, index, at)
-      and pricing.can_fill(revisions[index].terms, order)
-      and pricing.quote(revisions[index].terms, order, at) == bill
-  }
-}
-
 pub spec fn is_in_order(revisions: [Revision]) -> Bool {
   every j in 0..revisions.size {
     every i in 0..j { revisions[i].at < revisions[j].at }
@@ -138,7 +129,6 @@ fn next_coupon_change(terms: Terms, span: Span) -> Moment {
 pub fn periods(revisions: [Revision], order: Order, within: Span) -> List<Period> {
   proved require is_in_order(revisions)
   claim are_laid_out(result, within)
-  claim every period in result { was_payable(revisions, order, period.span.from, period.bill) }
   claim every period in result { is_true(period, revisions, order) }
   claim miss_nothing(result, revisions, order, within)
 

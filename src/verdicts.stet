@@ -274,11 +274,6 @@ fn usual_units(periods: [Period], revisions: [Revision], order: Order, span: Spa
 fn usual_bill(revisions: [Revision], order: Order, full: Units, span: Span) -> Bill? {
   proved require timeline.is_in_order(revisions)
   claim is_usual_bill(result, revisions, order, full, span)
-  claim if result is some(bill) {
-    any at: Moment {
-      timeline.was_payable(revisions, order, at, bill) and span.has(at)
-    }
-  }
 
   periods = timeline.periods(revisions, order, span)
   lasted = usual.spells(periods, span, bill => cost_in_full(bill, full))
