@@ -1,11 +1,11 @@
-// Signing up and logging in. Anyone may join, and shoppers need no account. There's no route to
-// delete or rename an account, since either would let a seller shed their history.
+// Signing up, logging in and roles. Anyone may join, and shoppers need no account. There's no route
+// to delete or rename an account, since either would let a seller shed their history.
 import settings
-import server/http { Anyone, NoLimit, Request, Response, SignedIn }
+import server/http { Anyone, IfSignedIn, NoLimit, Request, Response, SignedIn }
 import server/members
 import server/rules
 import server/verbs { Verbs }
-import ./state { database }
+import ./state { database, moderator_role }
 
 pub fn add_routes(edit router: http.Router<Text>) {
   router.write("POST /logout", log_out)
@@ -28,6 +28,10 @@ fn log_in(_: Anyone<NoLimit>, request: Request) -> Response {
 
 fn log_out(caller: SignedIn<Text>, request: Request) -> Response {
   members.log_out(request, caller, database)
+}
+
+pub fn is_moderator(reader: IfSignedIn<Text>) -> Bool {
+  reader.caller is some(caller) and caller.role >= moderator_role
 }
 
 // Makes this account an ordinary one. Its sessions can stay, since each request reads the role.

@@ -381,7 +381,7 @@ pub spec fn is_shift(
   revisions: [Revision],
   order: Order,
   banner: Banner,
-  present: Span,
+  until: Moment,
 ) -> Bool {
   month = month_before(banner.starts_at)
   bill = timeline.bill_at(revisions, order, shift.at) else return false
@@ -394,7 +394,7 @@ pub spec fn is_shift(
       usual.was_usual(month, at => unit_shipping_at(revisions, order, at), before)
         and before < exact.share_of(shift.shipping, bill.units)
     })
-    and banner.starts_at <= shift.at < min(banner.ends_at, present.to)
+    and banner.starts_at <= shift.at < min(banner.ends_at, until)
     and shift.goods == bill.goods - bill.savings.on_goods
     and shift.shipping == bill.shipping - bill.savings.on_shipping
     and shift.goods < shift.usual_goods
@@ -407,11 +407,11 @@ pub spec fn is_worst_shift(
   revisions: [Revision],
   order: Order,
   banner: Banner,
-  present: Span,
+  until: Moment,
 ) -> Bool {
-  (if found is some(worst) { is_shift(worst, revisions, order, banner, present) } else { true })
+  (if found is some(worst) { is_shift(worst, revisions, order, banner, until) } else { true })
     and every shift: Shift {
-      if is_shift(shift, revisions, order, banner, present) {
+      if is_shift(shift, revisions, order, banner, until) {
         found is some(worst) and (shift.shipping, worst.at) <= (worst.shipping, shift.at)
       }
     }
@@ -419,9 +419,9 @@ pub spec fn is_worst_shift(
 
 // Finds a time in the sale so far at which the goods cost less than usual, and dearer shipping took
 // back at least half of that. Of several, it's the first with the dearest shipping.
-pub fn find_shift(revisions: [Revision], order: Order, banner: Banner, present: Span) -> Shift? {
+pub fn find_shift(revisions: [Revision], order: Order, banner: Banner, until: Moment) -> Shift? {
   proved require timeline.is_in_order(revisions)
-  claim is_worst_shift(result, revisions, order, banner, present)
+  claim is_worst_shift(result, revisions, order, banner, until)
   claim if result is some(shift) {
     shift.goods < shift.usual_goods and shift.shipping > shift.usual_shipping
   }
@@ -449,17 +449,17 @@ pub fn find_shift(revisions: [Revision], order: Order, banner: Banner, present: 
   usual_per_unit = try usual.median(unit_spells)
 
   var worst: Shift? = none
-  so_far = Span { from: banner.starts_at, to: min(banner.ends_at, present.to) }
+  so_far = Span { from: banner.starts_at, to: min(banner.ends_at, until) }
   during = timeline.periods(revisions, order, so_far)
   for index, period in during {
     invariant if worst is some(shift) {
-      is_shift(shift, revisions, order, banner, present)
+      is_shift(shift, revisions, order, banner, until)
         and any seen in during[..index] { seen.span.from == shift.at }
     }
 
     invariant every seen in during[..index] {
       every shift: Shift {
-        if seen.span.has(shift.at) and is_shift(shift, revisions, order, banner, present) {
+        if seen.span.has(shift.at) and is_shift(shift, revisions, order, banner, until) {
           worst is some(found) and (shift.shipping, found.at) <= (found.shipping, shift.at)
         }
       }
@@ -512,20 +512,20 @@ pub proof fn same_bills_same_shift(
   b: [Revision],
   order: Order,
   banner: Banner,
-  present: Span,
+  until: Moment,
 ) {
   require timeline.is_in_order(a) and timeline.is_in_order(b)
   require timeline.bill_alike(a, b, order, month_before(banner.starts_at))
   require timeline.bill_alike(a, b, order, banner.span())
-  claim find_shift(a, order, banner, present) == find_shift(b, order, banner, present)
+  claim find_shift(a, order, banner, until) == find_shift(b, order, banner, until)
 
   same_worst_shift(
-    find_shift(a, order, banner, present),
-    find_shift(b, order, banner, present),
+    find_shift(a, order, banner, until),
+    find_shift(b, order, banner, until),
     a,
     b,
     order,
     banner,
-    present,
+    until,
   )
 }

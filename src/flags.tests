@@ -11,7 +11,7 @@ fn shift(posts: [(Int, Terms)], quantity: Count = 1) -> Shift? {
     stories.revisions(posts),
     Order { quantity },
     stories.banner(50),
-    stories.present_on(200),
+    stories.day(200) + 1ms,
   )
 }
 

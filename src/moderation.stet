@@ -3,12 +3,14 @@ import error
 import json { Json }
 import server/http { IfSignedIn, Request, Response, Staff }
 import server/verbs { Verbs }
+import ./accounts
 import ./amounts { Count }
 import ./flags { Raise, Shift }
 import ./packs
 import ./pricing { Order }
 import ./state { Approval, database, moderator_role, Sale, State }
-import ./timeline { Revision, Span }
+import ./timeline { Revision }
+import ./times
 import ./verdicts { Banner }
 import ./views { PageSize, SaleView, SellerView }
 
@@ -47,17 +49,17 @@ data FlagsPage { flags: List<FlagView> = [], next: Text? = none }
 FlagsPage is Json { writes_null = true }
 
 fn list(_: Staff<Text>, request: Request, query: FlagsQuery) -> FlagsPage {
-  present = views.present()
-  database.read(request, state => flagged_sales(state, query, present, rows_per_page))
+  until = times.end_of_millisecond(Clock.now())
+  database.read(request, state => flagged_sales(state, query, until, rows_per_page))
 }
 
 // Goes through the sales from the newest. The cursor is the id of the last one that was looked at.
-fn flagged_sales(state: State, query: FlagsQuery, present: Span, max_rows: Int) -> FlagsPage {
+fn flagged_sales(state: State, query: FlagsQuery, until: Moment, max_rows: Int) -> FlagsPage {
   // They're the flags that flags_for gives for that sale.
   claim every flag in result.flags {
     state.sales.row(flag.sale.id) is some(sale)
-      and flag.raise == examine(state, sale, query.quantity, present).raise
-      and flag.shipping_shift == examine(state, sale, query.quantity, present).shipping_shift
+      and flag.raise == examine(state, sale, query.quantity, until).raise
+      and flag.shipping_shift == examine(state, sale, query.quantity, until).shipping_shift
   }
 
   var found = List<FlagView>(), rows_read = 0, last_seen: Text? = none
@@ -67,8 +69,7 @@ fn flagged_sales(state: State, query: FlagsQuery, present: Span, max_rows: Int) 
     }
 
     (id, sale) = (row.key(), row.value())
-    Findings { raise, shipping_shift, revisions_read } =
-      examine(state, sale, query.quantity, present)
+    Findings { raise, shipping_shift, revisions_read } = examine(state, sale, query.quantity, until)
     if raise is not none or shipping_shift is not none {
       found.push(FlagView { sale: views.sale_view(state, id, sale), raise, shipping_shift })
     }
@@ -86,30 +87,30 @@ pub fn flags_for(
   state: State,
   sale: Sale,
   quantity: Count?,
-  present: Span,
+  until: Moment,
 ) -> Findings? {
   claim (result is not none) == (reader.caller is some(caller) and caller.role >= moderator_role)
-  claim if result is some(found) { found == examine(state, sale, quantity, present) }
+  claim if result is some(found) { found == examine(state, sale, quantity, until) }
 
-  if not views.is_moderator(reader) { return none }
-  examine(state, sale, quantity, present)
+  if not accounts.is_moderator(reader) { return none }
+  examine(state, sale, quantity, until)
 }
 
 pub data Findings { raise: Raise?, shipping_shift: Shift?, revisions_read: Size }
 
 // Looks at the pack that the banner went up over, and at the one that the sale is usually sold in.
 // Flags go by what was posted, and ignore strikes.
-fn examine(state: State, sale: Sale, quantity: Count?, present: Span) -> Findings {
-  claim if examine_pack(state, sale, quantity, present) returns announced
-      and packs.usual_size(state, sale, present.to, as_posted: true) returns size
-      and examine_pack(state, in_packs_of(sale, size), quantity, present) returns sold {
+fn examine(state: State, sale: Sale, quantity: Count?, until: Moment) -> Findings {
+  claim if examine_pack(state, sale, quantity, until) returns announced
+      and packs.usual_size(state, sale, until, as_posted: true) returns size
+      and examine_pack(state, in_packs_of(sale, size), quantity, until) returns sold {
     result.shipping_shift == (announced.shipping_shift else sold.shipping_shift)
   }
 
   // A raise of the label in either pack is shown before any that's found with shipping.
   claim every whole: List<Revision> {
     if state.is_history(whole, sale.product, sale.seller)
-        and packs.usual_size(state, sale, present.to, as_posted: true) returns size
+        and packs.usual_size(state, sale, until, as_posted: true) returns size
         and in_packs_of(sale, size) returns sold
         and flags.find_raise(whole, sale.banner, with_shipping: false) returns first
         and flags.find_raise(whole, sold.banner, with_shipping: false) returns second
@@ -119,11 +120,11 @@ fn examine(state: State, sale: Sale, quantity: Count?, present: Span) -> Finding
     }
   }
 
-  announced = examine_pack(state, sale, quantity, present)
-  size = packs.usual_size(state, sale, present.to, as_posted: true)
+  announced = examine_pack(state, sale, quantity, until)
+  size = packs.usual_size(state, sale, until, as_posted: true)
   if size == sale.banner.pack_size { return announced }
 
-  sold = examine_pack(state, in_packs_of(sale, size), quantity, present)
+  sold = examine_pack(state, in_packs_of(sale, size), quantity, until)
   Findings {
     raise: clearer(of_label(announced.raise), of_label(sold.raise))
       else clearer(announced.raise, sold.raise),
@@ -152,7 +153,7 @@ fn in_packs_of(sale: Sale, pack_size: Count) -> Sale {
   Sale { ..sale, banner: Banner { ..sale.banner, pack_size } }
 }
 
-fn examine_pack(state: State, sale: Sale, quantity: Count?, present: Span) -> Findings {
+fn examine_pack(state: State, sale: Sale, quantity: Count?, until: Moment) -> Findings {
   // They're the flags that the seller's whole history gives.
   spec asked = Order { quantity: quantity else sale.banner.pack_size, perks: [] }
   claim every whole: List<Revision> {
@@ -165,7 +166,7 @@ fn examine_pack(state: State, sale: Sale, quantity: Count?, present: Span) -> Fi
 
   claim every whole: List<Revision> {
     if state.is_history(whole, sale.product, sale.seller)
-        and flags.find_shift(whole, asked, sale.banner, present) returns shift {
+        and flags.find_shift(whole, asked, sale.banner, until) returns shift {
       result.shipping_shift == shift
     }
   }
@@ -175,7 +176,7 @@ fn examine_pack(state: State, sale: Sale, quantity: Count?, present: Span) -> Fi
   order = Order { quantity: quantity else banner.pack_size }
   raise = flags.find_raise(revisions, banner, with_shipping: false)
     else flags.find_raise(revisions, banner, with_shipping: true)
-  shipping_shift = flags.find_shift(revisions, order, banner, present)
+  shipping_shift = flags.find_shift(revisions, order, banner, until)
   prove every whole: List<Revision> {
     if state.is_history(whole, product, seller)
         and flags.find_raise(whole, banner, with_shipping: false) returns on_label
@@ -190,11 +191,11 @@ fn examine_pack(state: State, sale: Sale, quantity: Count?, present: Span) -> Fi
 
   prove every whole: List<Revision> {
     if state.is_history(whole, product, seller)
-        and flags.find_shift(whole, order, banner, present) returns whole_shift {
+        and flags.find_shift(whole, order, banner, until) returns whole_shift {
       whole_shift == shipping_shift
     }
   } by {
-    flags.same_bills_same_shift(revisions, whole, order, banner, present)
+    flags.same_bills_same_shift(revisions, whole, order, banner, until)
   }
 
   Findings { raise, shipping_shift, revisions_read: revisions.size }

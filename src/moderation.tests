@@ -19,7 +19,7 @@ test "paging reaches every flagged sale once, however soon each page stops" {
   max_rows = each(1, 4, 100)
   var query = FlagsQuery { limit: each(1, 2, 50) }, found = List<Text>()
   loop {
-    page = flagged_sales(state, query, stories.present_on(100), max_rows)
+    page = flagged_sales(state, query, stories.day(100) + 1ms, max_rows)
     expect page.flags.size <= min(query.limit, max_rows)
     found.append(page.flags.map(flag => copy flag.sale.seller.name))
     query.cursor = page.next else break
@@ -28,9 +28,9 @@ test "paging reaches every flagged sale once, however soon each page stops" {
   expect found == ["e", "d", "a"]
 }
 
-fn findings(state: State, announced: Count, present: Span) -> Findings {
+fn findings(state: State, announced: Count, until: Moment) -> Findings {
   sale = Sale { product: "water", seller: "ann", banner: stories.banner(50, announced) }
-  examine(state, sale, none, present)
+  examine(state, sale, none, until)
 }
 
 type Few = Int where 1 <= it <= 20
@@ -50,8 +50,8 @@ test "whatever pack the banner went up over, a sale has the flags of the one tha
     state.revisions.insert(("water", "ann", revision.at), revision.terms)
   }
 
-  present = stories.present_on(each(105, 200))
-  (honest, swapped) = (findings(state, sold, present), findings(state, announced, present))
+  until = stories.day(each(105, 200)) + 1ms
+  (honest, swapped) = (findings(state, sold, until), findings(state, announced, until))
   expect honest.raise is none or swapped.raise is not none
   expect honest.shipping_shift is none or swapped.shipping_shift is not none
 }
@@ -144,7 +144,7 @@ test "a raise of 5% is found in either pack, on the label or else with shipping,
     _ = raises.remove(0)
   }
 
-  found = findings(state, announced, stories.present_on(105)).raise
+  found = findings(state, announced, stories.day(105) + 1ms).raise
   expect found.map(raise => (raise.usual_price, raise.raised_price, raise.with_shipping))
     == raises.first()
 }
@@ -195,6 +195,6 @@ test "a shift is the dearest shipping that took back half of a cut, and costs mo
     })
 
   (order, banner) = (Order { quantity }, stories.banner(50))
-  found = flags.find_shift(story(before, later), order, banner, stories.present_on(200))
+  found = flags.find_shift(story(before, later), order, banner, stories.day(200) + 1ms)
   expect found?.shipping == shifts.map(bill => Int(bill.shipping_paid())).max()
 }

@@ -25,19 +25,20 @@ pub proof fn a_repost_changes_nothing(
   order: Order,
   banner: Banner,
   with_shipping: Bool,
-  present: Span,
+  now: Moment,
+  until: Moment,
 ) {
   require timeline.is_in_order(more) and timeline.is_in_order(fewer)
   require has_repost(more, fewer, index, order)
 
-  spec with_repost = Present { at: present.from, terms: more[more.size - 1].terms }
-  spec without = Present { at: present.from, terms: fewer[fewer.size - 1].terms }
+  spec with_repost = Present { at: now, terms: more[more.size - 1].terms }
+  spec without = Present { at: now, terms: fewer[fewer.size - 1].terms }
   claim verdicts.judge(more, order, banner, with_repost)
     == verdicts.judge(fewer, order, banner, without)
   claim flags.find_raise(more, banner, with_shipping)
     == flags.find_raise(fewer, banner, with_shipping)
-  claim flags.find_shift(more, order, banner, present)
-    == flags.find_shift(fewer, order, banner, present)
+  claim flags.find_shift(more, order, banner, until)
+    == flags.find_shift(fewer, order, banner, until)
 
   prove every at: Moment {
     timeline.bill_at(more, order, at) == timeline.bill_at(fewer, order, at)
@@ -45,7 +46,7 @@ pub proof fn a_repost_changes_nothing(
 
   verdicts.same_bills_same_verdict(more, fewer, order, banner, with_repost, without)
   flags.same_labels_same_raise(more, fewer, banner, with_shipping)
-  flags.same_bills_same_shift(more, fewer, order, banner, present)
+  flags.same_bills_same_shift(more, fewer, order, banner, until)
 }
 
 // Nor does it change the usual price in a history, of that seller alone or of them all.

@@ -4,6 +4,7 @@ import format { Flat }
 import json { Json }
 import server/http { Created, IfSignedIn, Reply, Request, Response, SignedIn }
 import server/verbs { Verbs }
+import ./accounts
 import ./amounts { Count, Percent }
 import ./flags { Raise, Shift }
 import ./moderation
@@ -11,6 +12,7 @@ import ./packs
 import ./pricing { Order }
 import ./state { database, Sale, State }
 import ./timeline { Revision }
+import ./times
 import ./verdicts { Banner, Present }
 import ./views { BillView, Perks, SaleView }
 
@@ -209,18 +211,23 @@ fn report(
   shopper: Shopper,
   now: Moment,
 ) -> Report {
-  claim views.is_moderator(reader) or result.says_nothing_of_flags()
+  claim accounts.is_moderator(reader) or result.says_nothing_of_flags()
 
   // The verdict is the same whoever reads it.
   claim result.verdict.value == verdict_view(state, id, sale, shopper, now)
 
   // The flags go by the quantity that was asked about, and not by the verdict's, or by a perk.
-  claim if moderation.flags_for(reader, state, sale, shopper.quantity, views.present_at(now))
-      is some(found) {
+  claim if moderation.flags_for(
+    reader,
+    state,
+    sale,
+    shopper.quantity,
+    times.end_of_millisecond(now),
+  ) is some(found) {
     result.raise == some(found.raise) and result.shipping_shift == some(found.shipping_shift)
   }
 
-  found = moderation.flags_for(reader, state, sale, shopper.quantity, views.present_at(now))
+  found = moderation.flags_for(reader, state, sale, shopper.quantity, times.end_of_millisecond(now))
   Report {
     verdict: Flat(verdict_view(state, id, sale, shopper, now)),
     raise: found.map(findings => findings.raise),
@@ -229,7 +236,9 @@ fn report(
 }
 
 fn show(reader: IfSignedIn<Text>, request: Request, id: Str, shopper: Shopper) -> Report {
-  claim if succeeds { views.is_moderator(reader) or result.says_nothing_of_flags() }
+  claim if succeeds {
+    accounts.is_moderator(reader) or result.says_nothing_of_flags()
+  }
 
   now = Clock.now()
   database.read(request, state => {
@@ -265,8 +274,8 @@ fn sales_page(
   now: Moment,
 ) -> SalesPage {
   // Only a moderator learns of a flag, from a sale's fields or from which sales are listed.
-  claim fails == (query.flagged and not views.is_moderator(reader))
-  claim if succeeds and not views.is_moderator(reader) {
+  claim fails == (query.flagged and not accounts.is_moderator(reader))
+  claim if succeeds and not accounts.is_moderator(reader) {
     every item in result.sales { item.says_nothing_of_flags() }
   }
 
@@ -288,7 +297,7 @@ fn sales_page(
 
 // Being on a list of flagged sales gives a flag away, even without its amounts.
 fn check_may_filter(reader: IfSignedIn<Text>) {
-  if views.is_moderator(reader) { return }
+  if accounts.is_moderator(reader) { return }
   if reader.caller is none {
     fail error.new(401, "Sign in as a moderator to list flagged sales.")
   }

@@ -8,6 +8,7 @@ import ./market
 import ./pricing { Order }
 import ./state { database, State }
 import ./timeline { Revision, Span }
+import ./times
 import ./views { BillView, PageSize, Perks, SellerView }
 
 pub fn add_routes(edit router: http.Router<Text>) {
@@ -106,14 +107,14 @@ HistoryView is Json { writes_null = true }
 
 fn show_history(_: Anyone, request: Request, product: Str, query: HistoryQuery) -> HistoryView {
   if query.to is some(to) and to < query.from { fail error.bad_request("`to` is before `from`.") }
-  present = views.present()
+  until = times.end_of_millisecond(Clock.now())
   database.read(request, state => {
     if not state.products.has(product) { fail error.not_found() }
     if query.seller is some(seller) and not state.offers.has((product, seller)) {
       fail error.not_found()
     }
 
-    history_view(state, product, query, present)
+    history_view(state, product, query, until)
   })
 }
 
@@ -154,9 +155,9 @@ spec fn charged(
   }
 }
 
-fn history_view(state: State, product: Str, query: HistoryQuery, present: Span) -> HistoryView {
+fn history_view(state: State, product: Str, query: HistoryQuery, until: Moment) -> HistoryView {
   spec asked = Order { quantity: query.quantity, perks: query.perk }
-  spec so_far = Span { from: query.from, to: min(query.to else present.to, present.to) }
+  spec so_far = Span { from: query.from, to: min(query.to else until, until) }
   spec ids = compared(state, product, query.seller)
 
   // The low was really charged, and nobody charged this shopper less at any moment of the span.
@@ -216,7 +217,7 @@ fn history_view(state: State, product: Str, query: HistoryQuery, present: Span) 
   }
 
   order = Order { quantity: query.quantity, perks: query.perk }
-  span = Span { from: query.from, to: min(query.to else present.to, present.to) }
+  span = Span { from: query.from, to: min(query.to else until, until) }
   sellers = compared(state, product, query.seller)
   revisions = sellers.map(seller => state.counted_during(product, seller, span, query.as_posted))
   history = market.history(revisions, order, span)

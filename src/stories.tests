@@ -2,12 +2,10 @@
 import ./amounts { Count, Percent, Won }
 import ./coupons { Coupon }
 import ./pricing { Price, Shipping, Terms }
-import ./timeline { Revision, Span }
+import ./timeline { Revision }
 import ./verdicts { Banner }
 
 pub fn day(n: Int) -> Moment { Moment.from_seconds(n * 86_400) }
-
-pub fn present_on(n: Int) -> Span { Span { from: day(n), to: day(n) + 1ms } }
 
 pub fn offer(price: Price, fee: Won = 0, pack_size: Count = 1) -> Terms {
   Terms { price, pack_size, stock: 100, shipping: Shipping { fee } }

@@ -1,28 +1,15 @@
 // The parts of requests and replies that several routes share.
 import json { Json }
-import server/http { IfSignedIn }
+import server/http
 import ./coupons { Label }
 import ./pricing { Bill }
-import ./state { moderator_role, Sale, State }
-import ./timeline { Span }
+import ./state { Sale, State }
 
 pub type PageSize = Int where 1 <= it <= 200
 pub type Perks = List<Label> where it.size <= 20
 
 // For the routes that work through histories, which may be years long.
 pub const long_read = http.Options { slow: :cut, memory: 1 << 30 }
-
-// The current millisecond, which is the last that can have a revision in it.
-pub fn present() -> Span { present_at(Clock.now()) }
-
-pub fn present_at(now: Moment) -> Span {
-  from = now.round_down(1ms)
-  Span { from, to: from + 1ms }
-}
-
-pub fn is_moderator(reader: IfSignedIn<Text>) -> Bool {
-  reader.caller is some(caller) and caller.role >= moderator_role
-}
 
 pub data SellerView is Json { id: Text, name: Text }
 

@@ -166,12 +166,12 @@ proof fn same_worst_shift(
   b: [Revision],
   order: Order,
   banner: Banner,
-  present: Span,
+  until: Moment,
 ) {
   require timeline.bill_alike(a, b, order, month_before(banner.starts_at))
   require timeline.bill_alike(a, b, order, banner.span())
-  require is_worst_shift(of_a, a, order, banner, present)
-    and is_worst_shift(of_b, b, order, banner, present)
+  require is_worst_shift(of_a, a, order, banner, until)
+    and is_worst_shift(of_b, b, order, banner, until)
   claim of_a == of_b
 
   month = month_before(banner.starts_at)
