@@ -47,7 +47,7 @@ fn usual_price_by(revisions: [Revision], quantity: Count, measure: Measure, at: 
     was_usual_price(revisions, quantity, measure, at, price) == (result == price)
   }
 
-  var spells = List<usual.Spell>()
+  var spells = List<usual.Spell<Amount>>()
   proof before_first_label(revisions, quantity, measure, month_before(at))
   for index, revision in revisions {
     // The spells account for all of the month before this revision.
@@ -442,10 +442,8 @@ pub fn find_shift(revisions: [Revision], order: Order, banner: Banner, until: Mo
     at => unit_shipping_at(revisions, order, at),
   )
   proof usual.median_by_time(unit_spells, window, at => unit_shipping_at(revisions, order, at))
-  prove every spell in rate_spells { spell.price <= 20_000_000_000_000 }
-  prove every spell in shipping_spells { spell.price <= 20_000_000_000_000 }
-  usual_rate = Total(try usual.median(rate_spells))
-  usual_shipping = Total(try usual.median(shipping_spells))
+  usual_rate = try usual.median(rate_spells)
+  usual_shipping = try usual.median(shipping_spells)
   usual_per_unit = try usual.median(unit_spells)
 
   var worst: Shift? = none

@@ -122,7 +122,7 @@ pub fn history(sellers: [List<Revision>], order: Order, within: Span) -> History
   proof lowest_prices_are_shown(lowest, sellers, order, within)
   proof usual.add_periods(lasted, recent, month, at => lowest_price_at(sellers, order, at))
   proof usual.median_by_time(lasted, month, at => lowest_price_at(sellers, order, at))
-  History { low, lowest, usual: usual.median(lasted).map(price => Total(price)) }
+  History { low, lowest, usual: usual.median(lasted) }
 }
 
 // The parts of these periods that are in the span.

@@ -32,7 +32,7 @@ pub fn usual_size(state: State, sale: Sale, until: Moment, as_posted: Bool) -> C
 
   // An order for one unit brings one pack.
   periods = timeline.periods(revisions, Order { quantity: 1 }, span)
-  lasted = usual.spells(periods, span, bill => bill.units)
+  lasted = usual.spells(periods, span, bill => Count(bill.units))
   prove every at: Moment {
     timeline.bill_at(revisions, Order { quantity: 1 }, at)?.units == size_at(revisions, at)
   }
@@ -51,5 +51,5 @@ pub fn usual_size(state: State, sale: Sale, until: Moment, as_posted: Bool) -> C
     usual.same_prices(span, at => size_at(whole, at), at => size_at(revisions, at))
   }
 
-  Count(usual.median(lasted) else banner.pack_size)
+  usual.median(lasted) else banner.pack_size
 }

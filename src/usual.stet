@@ -1,9 +1,8 @@
 // A usual price is the median by time: the lowest price at or under which half of the time was
 // spent. Unlike a mean, it's a price that was really asked, and a short spike or dip doesn't move
-// it.
+// it. A usual pack size, or count of units, is found in the same way.
 part proofs/usual
 
-import ./exact { Amount }
 import ./pricing { Bill }
 import ./timeline { Period, Span }
 
@@ -12,31 +11,46 @@ pub const window = 720h  // 30 days
 // The time that's looked at to find what was usual at this moment.
 pub fn window_before(at: Moment) -> Span { Span { from: at - window, to: at } }
 
-// A price, in whole won or in exact amounts, and how long it lasted.
-pub data Spell { price: Amount, micros: Micros }
-pub type Micros = Int where it > 0
+// What a median can be taken of, such as a price in won or a count of units.
+pub trait Measured { number(self) -> i128 }
 
-pub fn spell(price: Amount, span: Span) -> Spell? {
-  Spell { price, micros: try Micros.of(span.to.micros() - span.from.micros()) }
+pub Int is Measured {
+  fn number(self) -> i128 { self }
 }
 
-// The time that the periods spent within a span, each with the amount that `price` reads from its
-// bill.
-pub fn spells(periods: [Period], within: Span, price: fn(Bill) -> Amount) -> List<Spell> {
+pub i128 is Measured {
+  fn number(self) -> i128 { self }
+}
+
+// A value, and how long it lasted.
+pub data Spell<T> { value: T, micros: Micros }
+pub type Micros = Int where it > 0
+
+pub fn spell<T: Plain>(value: T, span: Span) -> Spell<T>? {
+  Spell { value, micros: try Micros.of(span.to.micros() - span.from.micros()) }
+}
+
+// The time that the periods spent within a span, each with the value that `read_from` takes from
+// its bill.
+pub fn spells<T: Plain + Equal>(
+  periods: [Period],
+  within: Span,
+  read_from: fn(Bill) -> T,
+) -> List<Spell<T>> {
   claim if timeline.are_laid_out(periods, within) {
     result.size == periods.size and every i, period in periods {
-      result[i].price == price(period.bill) and result[i].micros == length(period.span)
+      result[i].value == read_from(period.bill) and result[i].micros == length(period.span)
     }
   }
 
-  periods.filter_map(period => spell(price(period.bill), period.span.overlap(within)))
+  periods.filter_map(period => spell(read_from(period.bill), period.span.overlap(within)))
 }
 
-spec fn time_at_or_under(lasted: [Spell], price: Int) -> Int {
-  lasted.sum(each => if each.price <= price { each.micros } else { 0 })
+spec fn time_at_or_under<T: Measured + Plain>(lasted: [Spell<T>], price: Int) -> Int {
+  lasted.sum(each => if each.value.number() <= price { each.micros } else { 0 })
 }
 
-pub spec fn is_usual(lasted: [Spell], price: Int) -> Bool {
+pub spec fn is_usual<T: Measured + Plain>(lasted: [Spell<T>], price: Int) -> Bool {
   whole = lasted.sum(each => each.micros)
   2 * time_at_or_under(lasted, price - 1) < whole <= 2 * time_at_or_under(lasted, price)
 }
@@ -79,62 +93,70 @@ pub spec fn was_mostly_within(span: Span, amount_at: fn(Moment) -> Int?, limit: 
 }
 
 // The spells add up to the time that was spent at each price.
-pub spec fn account_for(lasted: [Spell], span: Span, price_at: fn(Moment) -> Int?) -> Bool {
+pub spec fn account_for<T: Measured + Plain>(
+  lasted: [Spell<T>],
+  span: Span,
+  price_at: fn(Moment) -> Int?,
+) -> Bool {
   lasted.sum(each => each.micros) == time_priced(span, price_at) and every limit: i128 {
     time_at_or_under(lasted, limit) == time_within(span, price_at, limit)
   }
 }
 
 // Returns none if there are no spells.
-pub fn median(lasted: [Spell]) -> Amount? {
+pub fn median<T: Measured + Plain>(lasted: [Spell<T>]) -> T? {
   claim (result is none) == lasted.is_empty()
-  claim if result is some(price) { is_usual(lasted, price) }
-  claim if result is some(price) {
-    any each in lasted { price <= each.price }
+  claim if result is some(value) { is_usual(lasted, value.number()) }
+  claim if result is some(value) {
+    any each in lasted { each.value.number() == value.number() }
   }
 
-  var high: i128 = (try lasted.max_by(each => each.price)).price, low: i128 = 0
+  var low = (try lasted.min_by(each => each.value.number())).value
+  var high = (try lasted.max_by(each => each.value.number())).value
   whole = lasted.sum(each => each.micros)
-  while low < high {
-    invariant 2 * time_at_or_under(lasted, low - 1) < whole <= 2 * time_at_or_under(lasted, high)
+  while low.number() < high.number() {
+    invariant 2 * time_at_or_under(lasted, low.number() - 1)
+      < whole
+      <= 2 * time_at_or_under(lasted, high.number())
 
-    middle = (low + high) / 2
-    covered = lasted.sum(each => if each.price <= middle { each.micros } else { 0 })
+    middle = low.number() + (high.number() - low.number()) / 2
+    covered = lasted.sum(each => if each.value.number() <= middle { each.micros } else { 0 })
 
-    // Moving a bound on to the nearest price saves searching the gaps, which are wide in exact
-    // amounts.
+    // Moving a bound on to the nearest value saves searching the gaps, which are wide in exact
+    // prices.
     if 2 * covered >= whole {
-      high = highest_price(lasted, low, middle)
+      high = highest_up_to(lasted, middle, low)
     } else {
-      low = lowest_price(lasted, middle + 1, high)
+      low = lowest_above(lasted, middle, high)
     }
   }
 
   low
 }
 
-// The highest price in this range, or else its start.
-fn highest_price(lasted: [Spell], from: i128, to: i128) -> i128 {
-  require from <= to
-  claim from <= result <= to and time_at_or_under(lasted, result) == time_at_or_under(lasted, to)
+// The highest value that's at most `limit`, or `least` if that's higher.
+fn highest_up_to<T: Measured + Plain>(lasted: [Spell<T>], limit: i128, least: T) -> T {
+  require least.number() <= limit
+  claim least.number() <= result.number() <= limit
+    and time_at_or_under(lasted, result.number()) == time_at_or_under(lasted, limit)
 
-  var highest = from
+  var highest = least
   for each in lasted {
-    if highest < each.price <= to { highest = each.price }
+    if highest.number() < each.value.number() <= limit { highest = each.value }
   }
 
   highest
 }
 
-// The lowest price in this range, or else its end.
-fn lowest_price(lasted: [Spell], from: i128, to: i128) -> i128 {
-  require from <= to
-  claim from <= result <= to
-    and time_at_or_under(lasted, result - 1) == time_at_or_under(lasted, from - 1)
+// The lowest value that's over `limit`, or `most` if that's lower.
+fn lowest_above<T: Measured + Plain>(lasted: [Spell<T>], limit: i128, most: T) -> T {
+  require limit < most.number()
+  claim limit < result.number() <= most.number()
+    and time_at_or_under(lasted, result.number() - 1) == time_at_or_under(lasted, limit)
 
-  var lowest = to
+  var lowest = most
   for each in lasted {
-    if from <= each.price < lowest { lowest = each.price }
+    if limit < each.value.number() < lowest.number() { lowest = each.value }
   }
 
   lowest

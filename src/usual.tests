@@ -1,5 +1,7 @@
+import ./exact { Amount }
+
 fn usual(lasted: [(Amount, Micros)]) -> Amount? {
-  median(lasted.map(((price, micros)) => Spell { price, micros }))
+  median(lasted.map(((price, micros)) => Spell { value: price, micros }))
 }
 
 test "the usual price is the median by time" {

@@ -219,7 +219,7 @@ fn earlier_prices(
   order: Order,
   month: Span,
   units: Units,
-) -> List<Spell> {
+) -> List<Spell<Total>> {
   proved require timeline.are_periods(periods, revisions, order, month)
   claim usual.account_for(result, month, at => worth_at(revisions, order, units, at))
 
@@ -256,7 +256,7 @@ fn usual_price(
   )
   of_month = usual.median(recent) else panic("a week of history has a price")
   of_both = usual.median(both) else panic("a week of history has a price")
-  Total(min(of_month, of_both))
+  min(of_month, of_both)
 }
 
 fn usual_units(periods: [Period], revisions: [Revision], order: Order, span: Span) -> Units {
@@ -265,7 +265,7 @@ fn usual_units(periods: [Period], revisions: [Revision], order: Order, span: Spa
 
   lasted = usual.spells(periods, span, bill => bill.units)
   proof usual.add_periods(lasted, periods, span, at => units_at(revisions, order, at))
-  Units(usual.median(lasted) else 1)
+  usual.median(lasted) else 1
 }
 
 // A sale that's over is judged by its own usual bill, so that a cut in its last minute doesn't

@@ -3,13 +3,13 @@ part of flags
 
 proof fn before_first_label(revisions: [Revision], quantity: Count, measure: Measure, month: Span) {
   require timeline.is_in_order(revisions)
-  claim usual.account_for(
+  claim usual.account_for<Amount>(
     [],
     timeline.done_before(revisions, 0, month),
     at => price_at(revisions, quantity, measure, at),
   )
 
-  usual.add_periods(
+  usual.add_periods<Amount>(
     [],
     [],
     timeline.done_before(revisions, 0, month),
@@ -18,7 +18,7 @@ proof fn before_first_label(revisions: [Revision], quantity: Count, measure: Mea
 }
 
 proof fn next_label(
-  lasted: [usual.Spell],
+  lasted: [usual.Spell<Amount>],
   revisions: [Revision],
   index: Size,
   quantity: Count,

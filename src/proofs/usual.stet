@@ -24,7 +24,12 @@ proof fn steady_time(
   }
 }
 
-pub proof fn add_gap(lasted: [Spell], from: Moment, gap: Span, price_at: fn(Moment) -> Int?) {
+pub proof fn add_gap<T: Measured + Plain>(
+  lasted: [Spell<T>],
+  from: Moment,
+  gap: Span,
+  price_at: fn(Moment) -> Int?,
+) {
   require from <= gap.from <= gap.to and account_for(lasted, Span { from, to: gap.from }, price_at)
   require every at: Moment {
     if gap.has(at) { price_at(at) is none }
@@ -40,9 +45,9 @@ pub proof fn add_gap(lasted: [Spell], from: Moment, gap: Span, price_at: fn(Mome
   }
 }
 
-pub proof fn add_spell(
-  lasted: [Spell],
-  next: Spell,
+pub proof fn add_spell<T: Measured + Plain>(
+  lasted: [Spell<T>],
+  next: Spell<T>,
   from: Moment,
   span: Span,
   price_at: fn(Moment) -> Int?,
@@ -50,17 +55,17 @@ pub proof fn add_spell(
   require from <= span.from and account_for(lasted, Span { from, to: span.from }, price_at)
   require next.micros == length(span)
   require every at: Moment {
-    if span.has(at) { price_at(at) == next.price }
+    if span.has(at) { price_at(at) == next.value.number() }
   }
 
   claim account_for(lasted + [next], Span { from, to: span.to }, price_at)
 
-  steady_time(from, span, price_at, next.price, none)
+  steady_time(from, span, price_at, next.value.number(), none)
 }
 
 // A spell for each period accounts for the span, if there was no price outside the periods.
-pub proof fn add_periods(
-  lasted: [Spell],
+pub proof fn add_periods<T: Measured + Plain>(
+  lasted: [Spell<T>],
   periods: [Period],
   within: Span,
   price_at: fn(Moment) -> Int?,
@@ -68,7 +73,7 @@ pub proof fn add_periods(
   require timeline.are_laid_out(periods, within) and lasted.size == periods.size
   require every i, period in periods {
     lasted[i].micros == length(period.span) and every at: Moment {
-      if period.span.has(at) { price_at(at) == lasted[i].price }
+      if period.span.has(at) { price_at(at) == lasted[i].value.number() }
     }
   }
 
@@ -94,9 +99,9 @@ pub proof fn add_periods(
 }
 
 // Spells that account for two spans, one after the other, account for the whole.
-pub proof fn add_spans(
-  earlier: [Spell],
-  later: [Spell],
+pub proof fn add_spans<T: Measured + Plain>(
+  earlier: [Spell<T>],
+  later: [Spell<T>],
   first: Span,
   second: Span,
   price_at: fn(Moment) -> Int?,
@@ -167,14 +172,18 @@ proof fn higher_limit(span: Span, price_at: fn(Moment) -> Int?, low: Int, high: 
 }
 
 // The median of spells that account for a span is its one usual price, if it has any.
-pub proof fn median_by_time(lasted: [Spell], span: Span, price_at: fn(Moment) -> Int?) {
+pub proof fn median_by_time<T: Measured + Plain>(
+  lasted: [Spell<T>],
+  span: Span,
+  price_at: fn(Moment) -> Int?,
+) {
   require account_for(lasted, span, price_at)
   claim every price: i128 {
-    was_usual(span, price_at, price) == (median(lasted) == price)
+    was_usual(span, price_at, price) == (median(lasted)?.number() == price)
   }
 
   // The median is a usual price, and there can't be two.
-  if median(lasted) is some(found) {
+  if median(lasted)?.number() is some(found) {
     prove every price: i128 {
       if was_usual(span, price_at, price) { price == found }
     } by {
