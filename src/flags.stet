@@ -1,11 +1,10 @@
-// The two tricks that moderators hear about: raising a price just before a sale, and moving a
-// sale's cut into shipping.
+// Finding that a seller raised a price just before a sale.
 part proofs/flags, proofs/fair_raises
 
 import json { Json }
 import ./amounts { Count }
 import ./exact { Amount }
-import ./pricing { Bill, Order, Terms, Total, Units }
+import ./pricing { Terms, Units }
 import ./timeline { Revision, Span }
 import ./usual
 import ./verdicts { Banner, month_before }
@@ -340,142 +339,6 @@ pub fn find_raise(revisions: [Revision], banner: Banner, with_shipping: Bool) ->
   raise
 }
 
-// These are all after coupons. `usual_goods` is for as many units as `goods` bought.
-pub data Shift is Json {
-  at: Moment,
-  usual_goods: Int,
-  goods: Int,
-  usual_shipping: Int,
-  shipping: Int,
-}
-
-// Goods are compared by what this many units would cost. No bill has more, so no won is lost.
-const rate_units = 20_000
-
-fn goods_rate(bill: Bill) -> Total { bill.goods_paid() * rate_units / bill.units }
-
-// A larger pack's shipping is for more units, so a shift also has to cost more for each of them.
-fn unit_shipping(bill: Bill) -> Amount { exact.share(bill.shipping_paid(), bill.units) }
-
-// What a shift is, as the claims know it. This goes by the bill at each moment.
-
-spec fn rate_at(revisions: [Revision], order: Order, at: Moment) -> Int? {
-  bill = try timeline.bill_at(revisions, order, at)
-  (bill.goods - bill.savings.on_goods) * 20_000 / bill.units
-}
-
-spec fn shipping_at(revisions: [Revision], order: Order, at: Moment) -> Int? {
-  bill = try timeline.bill_at(revisions, order, at)
-  bill.shipping - bill.savings.on_shipping
-}
-
-spec fn unit_shipping_at(revisions: [Revision], order: Order, at: Moment) -> Int? {
-  bill = try timeline.bill_at(revisions, order, at)
-  exact.share_of(bill.shipping - bill.savings.on_shipping, bill.units)
-}
-
-// Its amounts are true, it's in the sale so far, and shipping that cost more for each unit took
-// back at least half of a cut.
-pub spec fn is_shift(
-  shift: Shift,
-  revisions: [Revision],
-  order: Order,
-  banner: Banner,
-  until: Moment,
-) -> Bool {
-  month = month_before(banner.starts_at)
-  bill = timeline.bill_at(revisions, order, shift.at) else return false
-  (any rate: Int {
-    usual.was_usual(month, at => rate_at(revisions, order, at), rate)
-      and shift.usual_goods == (rate * bill.units + 19_999) / 20_000
-  })
-    and usual.was_usual(month, at => shipping_at(revisions, order, at), shift.usual_shipping)
-    and (any before: i128 {
-      usual.was_usual(month, at => unit_shipping_at(revisions, order, at), before)
-        and before < exact.share_of(shift.shipping, bill.units)
-    })
-    and banner.starts_at <= shift.at < min(banner.ends_at, until)
-    and shift.goods == bill.goods - bill.savings.on_goods
-    and shift.shipping == bill.shipping - bill.savings.on_shipping
-    and shift.goods < shift.usual_goods
-    and 2 * (shift.shipping - shift.usual_shipping) >= shift.usual_goods - shift.goods
-}
-
-// It's the first shift with the dearest shipping, or none if there was no shift.
-pub spec fn is_worst_shift(
-  found: Shift?,
-  revisions: [Revision],
-  order: Order,
-  banner: Banner,
-  until: Moment,
-) -> Bool {
-  (if found is some(worst) { is_shift(worst, revisions, order, banner, until) } else { true })
-    and every shift: Shift {
-      if is_shift(shift, revisions, order, banner, until) {
-        found is some(worst) and (shift.shipping, worst.at) <= (worst.shipping, shift.at)
-      }
-    }
-}
-
-// Finds a time in the sale so far at which the goods cost less than usual, and dearer shipping took
-// back at least half of that. Of several, it's the first with the dearest shipping.
-pub fn find_shift(revisions: [Revision], order: Order, banner: Banner, until: Moment) -> Shift? {
-  proved require timeline.is_in_order(revisions)
-  claim is_worst_shift(result, revisions, order, banner, until)
-  claim if result is some(shift) {
-    shift.goods < shift.usual_goods and shift.shipping > shift.usual_shipping
-  }
-
-  window = usual.window_before(banner.starts_at)
-  earlier = timeline.periods(revisions, order, window)
-  rate_spells = usual.spells(earlier, window, bill => goods_rate(bill))
-  shipping_spells = usual.spells(earlier, window, bill => bill.shipping_paid())
-  unit_spells = usual.spells(earlier, window, bill => unit_shipping(bill))
-  proof usual.add_periods(rate_spells, earlier, window, at => rate_at(revisions, order, at))
-  proof usual.median_by_time(rate_spells, window, at => rate_at(revisions, order, at))
-  proof usual.add_periods(shipping_spells, earlier, window, at => shipping_at(revisions, order, at))
-  proof usual.median_by_time(shipping_spells, window, at => shipping_at(revisions, order, at))
-  proof usual.add_periods(
-    unit_spells,
-    earlier,
-    window,
-    at => unit_shipping_at(revisions, order, at),
-  )
-  proof usual.median_by_time(unit_spells, window, at => unit_shipping_at(revisions, order, at))
-  usual_rate = try usual.median(rate_spells)
-  usual_shipping = try usual.median(shipping_spells)
-  usual_per_unit = try usual.median(unit_spells)
-
-  var worst: Shift? = none
-  so_far = Span { from: banner.starts_at, to: min(banner.ends_at, until) }
-  during = timeline.periods(revisions, order, so_far)
-  for index, period in during {
-    invariant if worst is some(shift) {
-      is_shift(shift, revisions, order, banner, until)
-        and any seen in during[..index] { seen.span.from == shift.at }
-    }
-
-    invariant every seen in during[..index] {
-      every shift: Shift {
-        if seen.span.has(shift.at) and is_shift(shift, revisions, order, banner, until) {
-          worst is some(found) and (shift.shipping, found.at) <= (found.shipping, shift.at)
-        }
-      }
-    }
-
-    (goods, shipping) = (period.bill.goods_paid(), period.bill.shipping_paid())
-    usual_goods = (usual_rate * period.bill.units).ceil_div(rate_units)
-    takes_back = 0 < usual_goods - goods <= 2 * (shipping - usual_shipping)
-    if takes_back
-        and shipping > (worst?.shipping else 0)
-        and unit_shipping(period.bill) > usual_per_unit {
-      worst = Shift { at: period.span.from, usual_goods, goods, usual_shipping, shipping }
-    }
-  }
-
-  worst
-}
-
 // The prices are the same at each moment from 30 days before the lead-up until the sale's end.
 pub spec fn label_alike(a: [Revision], b: [Revision], banner: Banner) -> Bool {
   every at: Moment {
@@ -503,27 +366,4 @@ pub proof fn same_labels_same_raise(
   if find_raise(b, banner, with_shipping) is some(raise) {
     raise_carries_over(raise, b, a, banner, with_shipping)
   }
-}
-
-pub proof fn same_bills_same_shift(
-  a: [Revision],
-  b: [Revision],
-  order: Order,
-  banner: Banner,
-  until: Moment,
-) {
-  require timeline.is_in_order(a) and timeline.is_in_order(b)
-  require timeline.bill_alike(a, b, order, month_before(banner.starts_at))
-  require timeline.bill_alike(a, b, order, banner.span())
-  claim find_shift(a, order, banner, until) == find_shift(b, order, banner, until)
-
-  same_worst_shift(
-    find_shift(a, order, banner, until),
-    find_shift(b, order, banner, until),
-    a,
-    b,
-    order,
-    banner,
-    until,
-  )
 }

@@ -5,9 +5,10 @@ import server/http { IfSignedIn, Request, Response, Staff }
 import server/verbs { Verbs }
 import ./accounts
 import ./amounts { Count }
-import ./flags { Raise, Shift }
+import ./flags { Raise }
 import ./packs
 import ./pricing { Order }
+import ./shifts { Shift }
 import ./state { Approval, database, moderator_role, Sale, State }
 import ./timeline { Revision }
 import ./times
@@ -166,7 +167,7 @@ fn examine_pack(state: State, sale: Sale, quantity: Count?, until: Moment) -> Fi
 
   claim every whole: List<Revision> {
     if state.is_history(whole, sale.product, sale.seller)
-        and flags.find_shift(whole, asked, sale.banner, until) returns shift {
+        and shifts.find(whole, asked, sale.banner, until) returns shift {
       result.shipping_shift == shift
     }
   }
@@ -176,7 +177,7 @@ fn examine_pack(state: State, sale: Sale, quantity: Count?, until: Moment) -> Fi
   order = Order { quantity: quantity else banner.pack_size }
   raise = flags.find_raise(revisions, banner, with_shipping: false)
     else flags.find_raise(revisions, banner, with_shipping: true)
-  shipping_shift = flags.find_shift(revisions, order, banner, until)
+  shipping_shift = shifts.find(revisions, order, banner, until)
   prove every whole: List<Revision> {
     if state.is_history(whole, product, seller)
         and flags.find_raise(whole, banner, with_shipping: false) returns on_label
@@ -191,11 +192,11 @@ fn examine_pack(state: State, sale: Sale, quantity: Count?, until: Moment) -> Fi
 
   prove every whole: List<Revision> {
     if state.is_history(whole, product, seller)
-        and flags.find_shift(whole, order, banner, until) returns whole_shift {
+        and shifts.find(whole, order, banner, until) returns whole_shift {
       whole_shift == shipping_shift
     }
   } by {
-    flags.same_bills_same_shift(revisions, whole, order, banner, until)
+    shifts.same_bills_same_shift(revisions, whole, order, banner, until)
   }
 
   Findings { raise, shipping_shift, revisions_read: revisions.size }

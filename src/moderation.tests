@@ -185,7 +185,7 @@ test "a shift is the dearest shipping that took back half of a cut, and costs mo
   quantity: Few,
 ) {
   was = before.bill(quantity)
-  shifts = later[1..]
+  bills = later[1..]
     .filter(post => not post.is_sold_out)
     .map(post => post.bill(quantity))
     .filter(bill => {
@@ -195,6 +195,6 @@ test "a shift is the dearest shipping that took back half of a cut, and costs mo
     })
 
   (order, banner) = (Order { quantity }, stories.banner(50))
-  found = flags.find_shift(story(before, later), order, banner, stories.day(200) + 1ms)
-  expect found?.shipping == shifts.map(bill => Int(bill.shipping_paid())).max()
+  found = shifts.find(story(before, later), order, banner, stories.day(200) + 1ms)
+  expect found?.shipping == bills.map(bill => Int(bill.shipping_paid())).max()
 }

@@ -2,6 +2,7 @@
 import ./flags
 import ./market
 import ./pricing { Order, Terms }
+import ./shifts
 import ./timeline { Revision, Span }
 import ./verdicts { Banner, Present }
 
@@ -37,8 +38,7 @@ pub proof fn a_repost_changes_nothing(
     == verdicts.judge(fewer, order, banner, without)
   claim flags.find_raise(more, banner, with_shipping)
     == flags.find_raise(fewer, banner, with_shipping)
-  claim flags.find_shift(more, order, banner, until)
-    == flags.find_shift(fewer, order, banner, until)
+  claim shifts.find(more, order, banner, until) == shifts.find(fewer, order, banner, until)
 
   prove every at: Moment {
     timeline.bill_at(more, order, at) == timeline.bill_at(fewer, order, at)
@@ -46,7 +46,7 @@ pub proof fn a_repost_changes_nothing(
 
   verdicts.same_bills_same_verdict(more, fewer, order, banner, with_repost, without)
   flags.same_labels_same_raise(more, fewer, banner, with_shipping)
-  flags.same_bills_same_shift(more, fewer, order, banner, until)
+  shifts.same_bills_same_shift(more, fewer, order, banner, until)
 }
 
 // Nor does it change the usual price in a history, of that seller alone or of them all.

@@ -6,10 +6,11 @@ import server/http { Created, IfSignedIn, Reply, Request, Response, SignedIn }
 import server/verbs { Verbs }
 import ./accounts
 import ./amounts { Count, Percent }
-import ./flags { Raise, Shift }
+import ./flags { Raise }
 import ./moderation
 import ./packs
 import ./pricing { Order }
+import ./shifts { Shift }
 import ./state { database, Sale, State }
 import ./timeline { Revision }
 import ./times
