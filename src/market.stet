@@ -120,8 +120,7 @@ pub fn history(sellers: [List<Revision>], order: Order, within: Span) -> History
   recent = periods_in(lowest, month)
   lasted = usual.spells(recent, month, bill => bill.total())
   proof lowest_prices_are_shown(lowest, sellers, order, within)
-  proof usual.add_periods(lasted, recent, month, at => lowest_price_at(sellers, order, at))
-  proof usual.median_by_time(lasted, month, at => lowest_price_at(sellers, order, at))
+  proof usual.median_of_periods(lasted, recent, month, at => lowest_price_at(sellers, order, at))
   History { low, lowest, usual: usual.median(lasted) }
 }
 

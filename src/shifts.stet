@@ -2,9 +2,10 @@
 part specs/shifts, proofs/shifts
 
 import json { Json }
+import ./amounts { Subtotal }
 import ./exact { Amount }
 import ./pricing { Bill, Order, Total }
-import ./timeline { Revision, Span }
+import ./timeline { Period, Revision, Span }
 import ./usual
 import ./verdicts { Banner, month_before }
 
@@ -17,16 +18,8 @@ pub data Shift is Json {
   shipping: Int,
 }
 
-// Goods are compared by what this many units would cost. No bill has more, so no won is lost.
-const rate_units = 20_000
-
-fn goods_rate(bill: Bill) -> Total { bill.goods_paid() * rate_units / bill.units }
-
-// A larger pack's shipping is for more units, so a shift also has to cost more for each of them.
-fn unit_shipping(bill: Bill) -> Amount { exact.share(bill.shipping_paid(), bill.units) }
-
-// Finds a time in the sale so far at which the goods cost less than usual, and dearer shipping took
-// back at least half of that. Of several, it's the first with the dearest shipping.
+// Finds a time in the sale, before `until`, at which the goods cost less than usual, and dearer
+// shipping took back at least half of that. Of several, it's the first with the dearest shipping.
 pub fn find(revisions: [Revision], order: Order, banner: Banner, until: Moment) -> Shift? {
   proved require timeline.is_in_order(revisions)
   claim is_worst_shift(result, revisions, order, banner, until)
@@ -34,29 +27,10 @@ pub fn find(revisions: [Revision], order: Order, banner: Banner, until: Moment) 
     shift.goods < shift.usual_goods and shift.shipping > shift.usual_shipping
   }
 
-  window = usual.window_before(banner.starts_at)
-  earlier = timeline.periods(revisions, order, window)
-  rate_spells = usual.spells(earlier, window, bill => goods_rate(bill))
-  shipping_spells = usual.spells(earlier, window, bill => bill.shipping_paid())
-  unit_spells = usual.spells(earlier, window, bill => unit_shipping(bill))
-  proof usual.add_periods(rate_spells, earlier, window, at => rate_at(revisions, order, at))
-  proof usual.median_by_time(rate_spells, window, at => rate_at(revisions, order, at))
-  proof usual.add_periods(shipping_spells, earlier, window, at => shipping_at(revisions, order, at))
-  proof usual.median_by_time(shipping_spells, window, at => shipping_at(revisions, order, at))
-  proof usual.add_periods(
-    unit_spells,
-    earlier,
-    window,
-    at => unit_shipping_at(revisions, order, at),
-  )
-  proof usual.median_by_time(unit_spells, window, at => unit_shipping_at(revisions, order, at))
-  usual_rate = try usual.median(rate_spells)
-  usual_shipping = try usual.median(shipping_spells)
-  usual_per_unit = try usual.median(unit_spells)
-
-  var worst: Shift? = none
+  before = try usual_costs(revisions, order, banner.starts_at)
   so_far = Span { from: banner.starts_at, to: min(banner.ends_at, until) }
   during = timeline.periods(revisions, order, so_far)
+  var worst: Shift? = none
   for index, period in during {
     invariant if worst is some(shift) {
       is_shift(shift, revisions, order, banner, until)
@@ -71,15 +45,56 @@ pub fn find(revisions: [Revision], order: Order, banner: Banner, until: Moment) 
       }
     }
 
-    (goods, shipping) = (period.bill.goods_paid(), period.bill.shipping_paid())
-    usual_goods = (usual_rate * period.bill.units).ceil_div(rate_units)
-    takes_back = 0 < usual_goods - goods <= 2 * (shipping - usual_shipping)
-    if takes_back
-        and shipping > (worst?.shipping else 0)
-        and unit_shipping(period.bill) > usual_per_unit {
-      worst = Shift { at: period.span.from, usual_goods, goods, usual_shipping, shipping }
+    if period.bill.shipping_paid() > (worst?.shipping else 0) {
+      worst = shift_in(period, before) else worst
     }
   }
 
   worst
 }
+
+fn shift_in(period: Period, before: Costs) -> Shift? {
+  bill = period.bill
+  (goods, shipping) = (bill.goods_paid(), bill.shipping_paid())
+  usual_goods = (before.goods_rate * bill.units).ceil_div(rate_units)
+  if not (0 < usual_goods - goods <= 2 * (shipping - before.shipping)) { return none }
+
+  // A larger pack's shipping is for more units, so it also has to cost more for each of them.
+  if unit_shipping(bill) <= before.unit_shipping { return none }
+  Shift { at: period.span.from, usual_goods, goods, usual_shipping: before.shipping, shipping }
+}
+
+// What a bill in the sale is held against. Each of these is a median of its own.
+data Costs { goods_rate: Total, shipping: Subtotal, unit_shipping: Amount }
+
+// Returns none if the order couldn't be placed in the 30 days before `start`.
+fn usual_costs(revisions: [Revision], order: Order, start: Moment) -> Costs? {
+  proved require timeline.is_in_order(revisions)
+  claim are_usual(result, revisions, order, month_before(start))
+
+  month = usual.window_before(start)
+  periods = timeline.periods(revisions, order, month)
+  rates = usual.spells(periods, month, bill => goods_rate(bill))
+  fees = usual.spells(periods, month, bill => bill.shipping_paid())
+  unit_fees = usual.spells(periods, month, bill => unit_shipping(bill))
+  proof usual.median_of_periods(rates, periods, month, at => rate_at(revisions, order, at))
+  proof usual.median_of_periods(fees, periods, month, at => shipping_at(revisions, order, at))
+  proof usual.median_of_periods(
+    unit_fees,
+    periods,
+    month,
+    at => unit_shipping_at(revisions, order, at),
+  )
+  Costs {
+    goods_rate: try usual.median(rates),
+    shipping: try usual.median(fees),
+    unit_shipping: try usual.median(unit_fees),
+  }
+}
+
+// Goods are compared by what this many units would cost. No bill has more, so no won is lost.
+const rate_units = 20_000
+
+fn goods_rate(bill: Bill) -> Total { bill.goods_paid() * rate_units / bill.units }
+
+fn unit_shipping(bill: Bill) -> Amount { exact.share(bill.shipping_paid(), bill.units) }

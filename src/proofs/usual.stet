@@ -192,6 +192,35 @@ pub proof fn median_by_time<T: Measured + Plain>(
   }
 }
 
+// So is the median of a spell for each period, if there was no price outside the periods.
+pub proof fn median_of_periods<T: Measured + Plain>(
+  lasted: [Spell<T>],
+  periods: [Period],
+  within: Span,
+  price_at: fn(Moment) -> Int?,
+) {
+  require timeline.are_laid_out(periods, within) and lasted.size == periods.size
+  require every i, period in periods {
+    lasted[i].micros == length(period.span) and every at: Moment {
+      if period.span.has(at) { price_at(at) == lasted[i].value.number() }
+    }
+  }
+
+  require every at: Moment {
+    if within.has(at) and price_at(at) is not none {
+      any period in periods { period.span.has(at) }
+    }
+  }
+
+  claim account_for(lasted, within, price_at)
+  claim every price: i128 {
+    was_usual(within, price_at, price) == (median(lasted)?.number() == price)
+  }
+
+  add_periods(lasted, periods, within, price_at)
+  median_by_time(lasted, within, price_at)
+}
+
 // What's true of each price up to the usual one is true for at least half of the time.
 pub proof fn holds_mostly(
   span: Span,

@@ -16,6 +16,21 @@ spec fn unit_shipping_at(revisions: [Revision], order: Order, at: Moment) -> Int
   exact.share_of(bill.shipping - bill.savings.on_shipping, bill.units)
 }
 
+// It's the one usual value in the span.
+spec fn is_the_usual(found: Int, span: Span, value_at: fn(Moment) -> Int?) -> Bool {
+  usual.was_usual(span, value_at, found) and every other: i128 {
+    if usual.was_usual(span, value_at, other) { other == found }
+  }
+}
+
+// They're what was usual in the span, or none if nothing was.
+spec fn are_usual(found: Costs?, revisions: [Revision], order: Order, span: Span) -> Bool {
+  costs = found else return usual.time_priced(span, at => rate_at(revisions, order, at)) == 0
+  is_the_usual(costs.goods_rate, span, at => rate_at(revisions, order, at))
+    and is_the_usual(costs.shipping, span, at => shipping_at(revisions, order, at))
+    and is_the_usual(costs.unit_shipping, span, at => unit_shipping_at(revisions, order, at))
+}
+
 // Its amounts are true, it's in the sale so far, and shipping that cost more for each unit took
 // back at least half of a cut.
 pub spec fn is_shift(
