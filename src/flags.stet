@@ -3,7 +3,7 @@ part proofs/flags, proofs/fair_raises
 
 import json { Json }
 import ./amounts { Count }
-import ./exact { Amount }
+import ./exact { Trillionths }
 import ./pricing { Terms, Units }
 import ./timeline { Revision, Span }
 import ./usual
@@ -27,7 +27,7 @@ fn shown(with_shipping: Bool) -> Measure {
   if with_shipping { :shipped } else { :label }
 }
 
-fn price_by(revision: Revision, quantity: Count, measure: Measure) -> Amount {
+fn price_by(revision: Revision, quantity: Count, measure: Measure) -> Trillionths {
   claim result == measured(revision.terms, quantity, measure)
 
   terms = revision.terms
@@ -40,13 +40,18 @@ fn price_by(revision: Revision, quantity: Count, measure: Measure) -> Amount {
   }
 }
 
-fn usual_price_by(revisions: [Revision], quantity: Count, measure: Measure, at: Moment) -> Amount? {
+fn usual_price_by(
+  revisions: [Revision],
+  quantity: Count,
+  measure: Measure,
+  at: Moment,
+) -> Trillionths? {
   proved require timeline.is_in_order(revisions)
   claim every price: i128 {
     was_usual_price(revisions, quantity, measure, at, price) == (result == price)
   }
 
-  var spells = List<usual.Spell<Amount>>()
+  var spells = List<usual.Spell<Trillionths>>()
   proof before_first_label(revisions, quantity, measure, month_before(at))
   for index, revision in revisions {
     // The spells account for all of the month before this revision.
@@ -74,7 +79,7 @@ pub data Raise is Json { at: Moment, usual_price: Int, raised_price: Int, with_s
 
 // What a raise is held against, from the first rise on. A larger pack's shipping is for more units
 // than were ordered, so a raise with shipping also has to be 5% over `per_unit`.
-data Baseline { first_rise: Moment, price: Amount, per_unit: Amount? }
+data Baseline { first_rise: Moment, price: Trillionths, per_unit: Trillionths? }
 
 // What a raise is, as the claims know it. This goes by the terms at each moment, and not by posts.
 
@@ -235,7 +240,12 @@ fn first_rise(revisions: [Revision], banner: Banner, measure: Measure) -> Moment
 
 // In a short history, a raised price may be the usual one by the time of the sale. So this also
 // looks at what was usual before the first rise.
-fn lower_usual(revisions: [Revision], banner: Banner, measure: Measure, first: Moment) -> Amount? {
+fn lower_usual(
+  revisions: [Revision],
+  banner: Banner,
+  measure: Measure,
+  first: Moment,
+) -> Trillionths? {
   proved require timeline.is_in_order(revisions)
   claim every price: i128 {
     is_lower_usual(revisions, banner, measure, first, price) == (result == price)
@@ -267,7 +277,12 @@ fn find_baseline(revisions: [Revision], banner: Banner, with_shipping: Bool) -> 
 }
 
 // The post's price, if it's a raised one.
-fn raised_by(revision: Revision, base: Baseline, banner: Banner, with_shipping: Bool) -> Amount? {
+fn raised_by(
+  revision: Revision,
+  base: Baseline,
+  banner: Banner,
+  with_shipping: Bool,
+) -> Trillionths? {
   if not (base.first_rise <= revision.at < banner.ends_at) { return none }
   if base.per_unit is some(before)
       and not exact.is_5_percent_over(price_by(revision, banner.pack_size, :per_unit), before) {
@@ -306,7 +321,7 @@ pub fn find_raise(revisions: [Revision], banner: Banner, with_shipping: Bool) ->
 
   // Every post after the first rise counts, or a larger pack could hide a raise that follows it.
   base = try find_baseline(revisions, banner, with_shipping)
-  var peak: (Amount, Moment)? = none
+  var peak: (Trillionths, Moment)? = none
   proof raises_are_posts(base, revisions, banner, with_shipping)
   for index, revision in revisions {
     invariant if peak is some((highest, moment)) {

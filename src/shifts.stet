@@ -3,8 +3,8 @@ part specs/shifts, proofs/shifts
 
 import json { Json }
 import ./amounts { Subtotal }
-import ./exact { Amount }
-import ./pricing { Bill, Order, Total }
+import ./exact { Trillionths }
+import ./pricing { Bill, Order, Total, Units }
 import ./timeline { Period, Revision, Span }
 import ./usual
 import ./verdicts { Banner, month_before }
@@ -56,7 +56,7 @@ pub fn find(revisions: [Revision], order: Order, banner: Banner, until: Moment) 
 fn shift_in(period: Period, before: Costs) -> Shift? {
   bill = period.bill
   (goods, shipping) = (bill.goods_paid(), bill.shipping_paid())
-  usual_goods = (before.goods_rate * bill.units).ceil_div(rate_units)
+  usual_goods = cost_at_rate(before.goods_rate, bill.units)
   if not (0 < usual_goods - goods <= 2 * (shipping - before.shipping)) { return none }
 
   // A larger pack's shipping is for more units, so it also has to cost more for each of them.
@@ -65,7 +65,7 @@ fn shift_in(period: Period, before: Costs) -> Shift? {
 }
 
 // What a bill in the sale is held against. Each of these is a median of its own.
-data Costs { goods_rate: Total, shipping: Subtotal, unit_shipping: Amount }
+data Costs { goods_rate: Rate, shipping: Subtotal, unit_shipping: Trillionths }
 
 // Returns none if the order couldn't be placed in the 30 days before `start`.
 fn usual_costs(revisions: [Revision], order: Order, start: Moment) -> Costs? {
@@ -92,9 +92,18 @@ fn usual_costs(revisions: [Revision], order: Order, start: Moment) -> Costs? {
   }
 }
 
-// Goods are compared by what this many units would cost. No bill has more, so no won is lost.
+// What `rate_units` units of the goods would cost, rounded down to the won. No bill has more units,
+// so a bill's own come back to just what it paid.
+//
+// This is coarser than `exact.share`, which can't stand in for it, since its rounding shows in
+// `usual_goods`. A pack of 333 at 5,000 makes 1,000 units 15,015, where a share that's rounded up
+// would make them 15,016. A pack of 3 at 1,000 makes one 334, and not the 333 of one rounded down.
+type Rate = Total
 const rate_units = 20_000
 
-fn goods_rate(bill: Bill) -> Total { bill.goods_paid() * rate_units / bill.units }
+fn goods_rate(bill: Bill) -> Rate { bill.goods_paid() * rate_units / bill.units }
 
-fn unit_shipping(bill: Bill) -> Amount { exact.share(bill.shipping_paid(), bill.units) }
+// It's rounded up to the won.
+fn cost_at_rate(rate: Rate, units: Units) -> Int { (rate * units).ceil_div(rate_units) }
+
+fn unit_shipping(bill: Bill) -> Trillionths { exact.share(bill.shipping_paid(), bill.units) }

@@ -1,6 +1,6 @@
-import ./exact { Amount }
+import ./exact { Trillionths }
 
-fn usual(lasted: [(Amount, Micros)]) -> Amount? {
+fn usual(lasted: [(Trillionths, Micros)]) -> Trillionths? {
   median(lasted.map(((price, micros)) => Spell { value: price, micros }))
 }
 
@@ -17,7 +17,7 @@ test "a thousand short posts don't outweigh one long one" {
   expect usual(List.filled(1_000, (20_000, 1)) + [(10_000, 1_001)]) == 10_000
 }
 
-test "the usual price is one that was asked" (prices: List<(Amount, u8)>) {
+test "the usual price is one that was asked" (prices: List<(Trillionths, u8)>) {
   if usual(prices.map(((price, length)) => (price, Int(length) + 1))) is some(found) {
     expect prices.any(((price, _)) => price == found)
   }

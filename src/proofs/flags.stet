@@ -3,13 +3,13 @@ part of flags
 
 proof fn before_first_label(revisions: [Revision], quantity: Count, measure: Measure, month: Span) {
   require timeline.is_in_order(revisions)
-  claim usual.account_for<Amount>(
+  claim usual.account_for<Trillionths>(
     [],
     timeline.done_before(revisions, 0, month),
     at => price_at(revisions, quantity, measure, at),
   )
 
-  usual.add_periods<Amount>(
+  usual.add_periods<Trillionths>(
     [],
     [],
     timeline.done_before(revisions, 0, month),
@@ -18,7 +18,7 @@ proof fn before_first_label(revisions: [Revision], quantity: Count, measure: Mea
 }
 
 proof fn next_label(
-  lasted: [usual.Spell<Amount>],
+  lasted: [usual.Spell<Trillionths>],
   revisions: [Revision],
   index: Size,
   quantity: Count,
@@ -112,7 +112,7 @@ proof fn same_lower_usual(
   banner: Banner,
   measure: Measure,
   first: Moment,
-  price: Amount,
+  price: Trillionths,
 ) {
   require label_alike(a, b, banner) and banner.starts_at - 14 * 24h <= first
   require is_lower_usual(a, banner, measure, first, price)
