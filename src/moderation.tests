@@ -3,6 +3,7 @@ import ./coupons { Coupon }
 import ./pricing { Bill, Shipping, Terms }
 import ./state { Offer, Sale }
 import ./stories { offer }
+import ./raises
 
 test "paging reaches every flagged sale once, however soon each page stops" {
   var state = State {}
@@ -129,24 +130,24 @@ test "a raise of 5% is found in either pack, on the label or else with shipping,
   }
 
   sold = if before.is_sold_out { announced } else { before.pack_size }
-  var raises = List<(Int, Int, Bool)>()
+  var expected = List<(Int, Int, Bool)>()
   for with_shipping in [false, true] {
     for units in [announced, sold] {
       (was, now) = (before.asked_for(units, with_shipping), raised.asked_for(units, with_shipping))
       if before.is_raised_to(raised, units, with_shipping) {
-        raises.push((was.shown(), now.shown(), with_shipping))
+        expected.push((was.shown(), now.shown(), with_shipping))
       }
     }
   }
 
   // Of two raises of a kind, the second is shown if the first's amounts are under 5% apart.
-  if raises is [first, second, ..] and first.2 == second.2 and 100 * first.1 < 105 * first.0 {
-    _ = raises.remove(0)
+  if expected is [first, second, ..] and first.2 == second.2 and 100 * first.1 < 105 * first.0 {
+    _ = expected.remove(0)
   }
 
   found = findings(state, announced, stories.day(105) + 1ms).raise
   expect found.map(raise => (raise.usual_price, raise.raised_price, raise.with_shipping))
-    == raises.first()
+    == expected.first()
 }
 
 // The seller has long had the first terms in stock, and posts the others on days 95, 99 and 103.
@@ -176,7 +177,7 @@ test "a raise with shipping is the dearest post that costs 5% more a unit, whate
   }
 
   banner = stories.banner(50, units)
-  expect flags.find_raise(story(before, later), banner, with_shipping: true) == expected
+  expect raises.find(story(before, later), banner, with_shipping: true) == expected
 }
 
 test "a shift is the dearest shipping that took back half of a cut, and costs more a unit" (

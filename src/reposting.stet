@@ -1,5 +1,5 @@
 // Proves that a seller gains nothing by posting often. Nothing here is run.
-import ./flags
+import ./raises
 import ./market
 import ./pricing { Order, Terms }
 import ./shifts
@@ -36,8 +36,7 @@ pub proof fn a_repost_changes_nothing(
   spec without = Present { at: now, terms: fewer[fewer.size - 1].terms }
   claim verdicts.judge(more, order, banner, with_repost)
     == verdicts.judge(fewer, order, banner, without)
-  claim flags.find_raise(more, banner, with_shipping)
-    == flags.find_raise(fewer, banner, with_shipping)
+  claim raises.find(more, banner, with_shipping) == raises.find(fewer, banner, with_shipping)
   claim shifts.find(more, order, banner, until) == shifts.find(fewer, order, banner, until)
 
   prove every at: Moment {
@@ -45,7 +44,7 @@ pub proof fn a_repost_changes_nothing(
   }
 
   verdicts.same_bills_same_verdict(more, fewer, order, banner, with_repost, without)
-  flags.same_labels_same_raise(more, fewer, banner, with_shipping)
+  raises.same_prices_same_raise(more, fewer, banner, with_shipping)
   shifts.same_bills_same_shift(more, fewer, order, banner, until)
 }
 

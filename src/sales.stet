@@ -6,7 +6,7 @@ import server/http { Created, IfSignedIn, Reply, Request, Response, SignedIn }
 import server/verbs { Verbs }
 import ./accounts
 import ./amounts { Count, Percent }
-import ./flags { Raise }
+import ./raises { Raise }
 import ./moderation
 import ./packs
 import ./pricing { Order }

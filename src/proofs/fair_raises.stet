@@ -1,5 +1,5 @@
 // Nobody is flagged for a raise of under 5% a unit. This says so in plain fractions.
-part of flags
+part of raises
 
 // What the label and any shipping come to for an order, and how many units it brings.
 spec fn cost_of(terms: Terms, quantity: Count, with_shipping: Bool) -> (Int, Int) {

@@ -1,5 +1,5 @@
 // Finding that a seller raised a price just before a sale.
-part proofs/flags, proofs/fair_raises
+part specs/raises, proofs/raises, proofs/fair_raises
 
 import json { Json }
 import ./amounts { Count }
@@ -52,7 +52,7 @@ fn usual_price_by(
   }
 
   var spells = List<usual.Spell<Trillionths>>()
-  proof before_first_label(revisions, quantity, measure, month_before(at))
+  proof before_first_post(revisions, quantity, measure, month_before(at))
   for index, revision in revisions {
     // The spells account for all of the month before this revision.
     invariant usual.account_for(
@@ -62,7 +62,7 @@ fn usual_price_by(
     )
 
     span = timeline.span_of(revisions, index, usual.window_before(at))
-    proof next_label(spells, revisions, index, quantity, measure, month_before(at))
+    proof add_post(spells, revisions, index, quantity, measure, month_before(at))
     spells.push(usual.spell(price_by(revision, quantity, measure), span) else continue)
   }
 
@@ -80,140 +80,6 @@ pub data Raise is Json { at: Moment, usual_price: Int, raised_price: Int, with_s
 // What a raise is held against, from the first rise on. A larger pack's shipping is for more units
 // than were ordered, so a raise with shipping also has to be 5% over `per_unit`.
 data Baseline { first_rise: Moment, price: Trillionths, per_unit: Trillionths? }
-
-// What a raise is, as the claims know it. This goes by the terms at each moment, and not by posts.
-
-spec fn measured(terms: Terms, quantity: Count, measure: Measure) -> Int {
-  Terms { price, pack_size, .. } = terms
-  (packs, shipping) = ((quantity + pack_size - 1) / pack_size, pricing.shipping_on(terms, quantity))
-  match measure {
-    :label => exact.share_of(price * quantity, pack_size)
-    :shipped => exact.share_of(price * quantity + shipping * pack_size, pack_size)
-    :per_unit => exact.share_of(packs * price + shipping, packs * pack_size)
-  }
-}
-
-spec fn price_at(revisions: [Revision], quantity: Count, measure: Measure, at: Moment) -> Int? {
-  measured(try timeline.terms_at(revisions, at), quantity, measure)
-}
-
-spec fn was_usual_price(
-  revisions: [Revision],
-  quantity: Count,
-  measure: Measure,
-  at: Moment,
-  price: Int,
-) -> Bool {
-  usual.was_usual(month_before(at), moment => price_at(revisions, quantity, measure, moment), price)
-}
-
-// The price went up at this moment, which is in a sale or the 14 days before it.
-spec fn rose_at(revisions: [Revision], banner: Banner, measure: Measure, at: Moment) -> Bool {
-  was = price_at(revisions, banner.pack_size, measure, at - 1us) else return false
-  price = price_at(revisions, banner.pack_size, measure, at) else return false
-  banner.starts_at - 14 * 24h <= at < banner.ends_at and price > was
-}
-
-spec fn is_first_rise(
-  revisions: [Revision],
-  banner: Banner,
-  measure: Measure,
-  first: Moment,
-) -> Bool {
-  rose_at(revisions, banner, measure, first) and every at: Moment {
-    if rose_at(revisions, banner, measure, at) { first <= at }
-  }
-}
-
-// It's the lower of the usual prices before the first rise and before the sale.
-spec fn is_lower_usual(
-  revisions: [Revision],
-  banner: Banner,
-  measure: Measure,
-  first: Moment,
-  price: Int,
-) -> Bool {
-  (size, start, early) = (banner.pack_size, banner.starts_at, min(first, banner.starts_at))
-  (was_usual_price(revisions, size, measure, early, price)
-      or was_usual_price(revisions, size, measure, start, price))
-    and every other: i128 {
-      if was_usual_price(revisions, size, measure, early, other)
-          or was_usual_price(revisions, size, measure, start, other) {
-        price <= other
-      }
-    }
-}
-
-spec fn is_baseline(
-  base: Baseline,
-  revisions: [Revision],
-  banner: Banner,
-  with_shipping: Bool,
-) -> Bool {
-  is_first_rise(revisions, banner, shown(with_shipping), base.first_rise)
-    and is_lower_usual(revisions, banner, shown(with_shipping), base.first_rise, base.price)
-    and if base.per_unit is some(cost) {
-      with_shipping and is_lower_usual(revisions, banner, :per_unit, base.first_rise, cost)
-    } else {
-      not with_shipping
-    }
-}
-
-// The price at this moment, if it's from the first rise until the sale's end, and 5% over the
-// baseline.
-spec fn raised_at(
-  base: Baseline,
-  revisions: [Revision],
-  banner: Banner,
-  with_shipping: Bool,
-  at: Moment,
-) -> Int? {
-  price = try price_at(revisions, banner.pack_size, shown(with_shipping), at)
-  cost = try price_at(revisions, banner.pack_size, :per_unit, at)
-  if base.per_unit is some(before) and not exact.is_5_percent_more(cost, before) { return none }
-  is_watched = base.first_rise <= at < banner.ends_at
-  if is_watched and exact.is_5_percent_more(price, base.price) { price } else { none }
-}
-
-// No raised price was higher, or as high any earlier.
-spec fn is_peak(
-  raise: Raise,
-  base: Baseline,
-  revisions: [Revision],
-  banner: Banner,
-  with_shipping: Bool,
-) -> Bool {
-  highest = raised_at(base, revisions, banner, with_shipping, raise.at) else return false
-  raise.with_shipping == with_shipping
-    and raise.usual_price == base.price / 1_000_000_000_000
-    and raise.raised_price == highest / 1_000_000_000_000
-    and every at: Moment {
-      if raised_at(base, revisions, banner, with_shipping, at) is some(price) {
-        price < highest or (price == highest and raise.at <= at)
-      }
-    }
-}
-
-// The price at this moment was 5% over the usual one before the sale.
-spec fn is_over_usual(revisions: [Revision], banner: Banner, measure: Measure, at: Moment) -> Bool {
-  price = price_at(revisions, banner.pack_size, measure, at) else return false
-  any before: i128 {
-    was_usual_price(revisions, banner.pack_size, measure, banner.starts_at, before)
-      and exact.is_5_percent_more(price, before)
-  }
-}
-
-pub spec fn is_raise(
-  raise: Raise,
-  revisions: [Revision],
-  banner: Banner,
-  with_shipping: Bool,
-) -> Bool {
-  any base: Baseline {
-    is_baseline(base, revisions, banner, with_shipping)
-      and is_peak(raise, base, revisions, banner, with_shipping)
-  }
-}
 
 fn first_rise(revisions: [Revision], banner: Banner, measure: Measure) -> Moment? {
   proved require timeline.is_in_order(revisions)
@@ -295,7 +161,7 @@ fn raised_by(
 
 // Finds a price 5% or more over the usual one, reached in the lead-up to a sale. The sale itself is
 // watched too, or a seller could put up the banner first.
-pub fn find_raise(revisions: [Revision], banner: Banner, with_shipping: Bool) -> Raise? {
+pub fn find(revisions: [Revision], banner: Banner, with_shipping: Bool) -> Raise? {
   proved require timeline.is_in_order(revisions)
   claim every raise: Raise {
     is_raise(raise, revisions, banner, with_shipping) == (result == raise)
@@ -352,33 +218,4 @@ pub fn find_raise(revisions: [Revision], banner: Banner, with_shipping: Bool) ->
   prove raised_at(base, revisions, banner, with_shipping, at) == raised_price
   prove is_peak(raise, base, revisions, banner, with_shipping)
   raise
-}
-
-// The prices are the same at each moment from 30 days before the lead-up until the sale's end.
-pub spec fn label_alike(a: [Revision], b: [Revision], banner: Banner) -> Bool {
-  every at: Moment {
-    every measure: Measure {
-      if banner.starts_at - 44 * 24h <= at < banner.ends_at {
-        price_at(a, banner.pack_size, measure, at) == price_at(b, banner.pack_size, measure, at)
-      }
-    }
-  }
-}
-
-pub proof fn same_labels_same_raise(
-  a: [Revision],
-  b: [Revision],
-  banner: Banner,
-  with_shipping: Bool,
-) {
-  require timeline.is_in_order(a) and timeline.is_in_order(b) and label_alike(a, b, banner)
-  claim find_raise(a, banner, with_shipping) == find_raise(b, banner, with_shipping)
-
-  if find_raise(a, banner, with_shipping) is some(raise) {
-    raise_carries_over(raise, a, b, banner, with_shipping)
-  }
-
-  if find_raise(b, banner, with_shipping) is some(raise) {
-    raise_carries_over(raise, b, a, banner, with_shipping)
-  }
 }

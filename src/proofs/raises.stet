@@ -1,7 +1,8 @@
-// From a seller's posts to the label that stood at each moment.
-part of flags
+// From a seller's posts to the price that stood at each moment, and why two histories with the same
+// prices have the same raise.
+part of raises
 
-proof fn before_first_label(revisions: [Revision], quantity: Count, measure: Measure, month: Span) {
+proof fn before_first_post(revisions: [Revision], quantity: Count, measure: Measure, month: Span) {
   require timeline.is_in_order(revisions)
   claim usual.account_for<Trillionths>(
     [],
@@ -17,7 +18,7 @@ proof fn before_first_label(revisions: [Revision], quantity: Count, measure: Mea
   )
 }
 
-proof fn next_label(
+proof fn add_post(
   lasted: [usual.Spell<Trillionths>],
   revisions: [Revision],
   index: Size,
@@ -106,6 +107,24 @@ proof fn raises_are_posts(
   }
 }
 
+pub proof fn same_prices_same_raise(
+  a: [Revision],
+  b: [Revision],
+  banner: Banner,
+  with_shipping: Bool,
+) {
+  require timeline.is_in_order(a) and timeline.is_in_order(b) and prices_alike(a, b, banner)
+  claim find(a, banner, with_shipping) == find(b, banner, with_shipping)
+
+  if find(a, banner, with_shipping) is some(raise) {
+    raise_carries_over(raise, a, b, banner, with_shipping)
+  }
+
+  if find(b, banner, with_shipping) is some(raise) {
+    raise_carries_over(raise, b, a, banner, with_shipping)
+  }
+}
+
 proof fn same_lower_usual(
   a: [Revision],
   b: [Revision],
@@ -114,7 +133,7 @@ proof fn same_lower_usual(
   first: Moment,
   price: Trillionths,
 ) {
-  require label_alike(a, b, banner) and banner.starts_at - 14 * 24h <= first
+  require prices_alike(a, b, banner) and banner.starts_at - 14 * 24h <= first
   require is_lower_usual(a, banner, measure, first, price)
   claim is_lower_usual(b, banner, measure, first, price)
 
@@ -138,7 +157,7 @@ proof fn raise_carries_over(
   banner: Banner,
   with_shipping: Bool,
 ) {
-  require label_alike(a, b, banner) and is_raise(raise, a, banner, with_shipping)
+  require prices_alike(a, b, banner) and is_raise(raise, a, banner, with_shipping)
   claim is_raise(raise, b, banner, with_shipping)
 
   measure = shown(with_shipping)

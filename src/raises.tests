@@ -3,7 +3,7 @@ import ./pricing { Price, Terms }
 import ./stories { day, offer, sold_out, with_coupon }
 
 fn raise(posts: [(Int, Terms)], with_shipping: Bool = false) -> Raise? {
-  find_raise(stories.revisions(posts), stories.banner(50), with_shipping)
+  find(stories.revisions(posts), stories.banner(50), with_shipping)
 }
 
 test "an honest sale isn't flagged, nor is going back to the usual price" {
@@ -67,7 +67,7 @@ test "the largest amounts are flagged exactly" {
   dearest = Terms { price: most, pack_size: 1, stock: most, shipping }
   before = offer(most, pack_size: 9_999)
   revisions = stories.revisions([(0, before), (99, dearest)])
-  expect find_raise(revisions, stories.banner(50, 10_000), with_shipping: true) == Raise {
+  expect find(revisions, stories.banner(50, 10_000), with_shipping: true) == Raise {
     at: day(99),
     usual_price: 1_000_100_010,
     raised_price: 20_000 * most,
@@ -88,7 +88,7 @@ test "between any two packs, a raise begins at the first price that's 5% more a 
   least = (105 * (price * after + shipping * before)).ceil_div(100 * before)
   asked = Price.of(least - each(0, 1)) else return
   posts = [(0, offer(price, fee, before)), (99, offer(asked, 0, after))]
-  found = find_raise(stories.revisions(posts), stories.banner(50, announced), with_shipping)
+  found = find(stories.revisions(posts), stories.banner(50, announced), with_shipping)
   expect (found is not none) == (asked == least)
   if found is some(raise) {
     expect raise.usual_price == price * announced / before + shipping
