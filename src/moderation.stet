@@ -113,10 +113,10 @@ fn examine(state: State, sale: Sale, quantity: Count?, until: Moment) -> Finding
     if state.is_history(whole, sale.product, sale.seller)
         and packs.usual_size(state, sale, until, as_posted: true) returns size
         and in_packs_of(sale, size) returns sold
-        and raises.find(whole, sale.banner, with_shipping: false) returns first
-        and raises.find(whole, sold.banner, with_shipping: false) returns second
-        and raises.find(whole, sale.banner, with_shipping: true) returns third
-        and raises.find(whole, sold.banner, with_shipping: true) returns fourth {
+        and raises.find(whole, sale.banner, :on_label) returns first
+        and raises.find(whole, sold.banner, :on_label) returns second
+        and raises.find(whole, sale.banner, :with_shipping) returns third
+        and raises.find(whole, sold.banner, :with_shipping) returns fourth {
       result.raise == (clearer(first, second) else clearer(third, fourth))
     }
   }
@@ -159,8 +159,8 @@ fn examine_pack(state: State, sale: Sale, quantity: Count?, until: Moment) -> Fi
   spec asked = Order { quantity: quantity else sale.banner.pack_size, perks: [] }
   claim every whole: List<Revision> {
     if state.is_history(whole, sale.product, sale.seller)
-        and raises.find(whole, sale.banner, with_shipping: false) returns on_label
-        and raises.find(whole, sale.banner, with_shipping: true) returns shipped {
+        and raises.find(whole, sale.banner, :on_label) returns on_label
+        and raises.find(whole, sale.banner, :with_shipping) returns shipped {
       result.raise == (on_label else shipped)
     }
   }
@@ -175,19 +175,19 @@ fn examine_pack(state: State, sale: Sale, quantity: Count?, until: Moment) -> Fi
   Sale { product, seller, banner } = sale
   revisions = state.revisions_during(product, seller, raises.needed_span(banner))
   order = Order { quantity: quantity else banner.pack_size }
-  raise = raises.find(revisions, banner, with_shipping: false)
-    else raises.find(revisions, banner, with_shipping: true)
+  raise =
+    raises.find(revisions, banner, :on_label) else raises.find(revisions, banner, :with_shipping)
   shipping_shift = shifts.find(revisions, order, banner, until)
   prove every whole: List<Revision> {
     if state.is_history(whole, product, seller)
-        and raises.find(whole, banner, with_shipping: false) returns on_label
-        and raises.find(whole, banner, with_shipping: true) returns shipped {
+        and raises.find(whole, banner, :on_label) returns on_label
+        and raises.find(whole, banner, :with_shipping) returns shipped {
       (on_label else shipped) == raise
     }
   } by {
     // Each kind of raise is the same as in the whole history.
-    raises.same_prices_same_raise(revisions, whole, banner, with_shipping: false)
-    raises.same_prices_same_raise(revisions, whole, banner, with_shipping: true)
+    raises.same_prices_same_raise(revisions, whole, banner, :on_label)
+    raises.same_prices_same_raise(revisions, whole, banner, :with_shipping)
   }
 
   prove every whole: List<Revision> {

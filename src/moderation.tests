@@ -177,7 +177,7 @@ test "a raise with shipping is the dearest post that costs 5% more a unit, whate
   }
 
   banner = stories.banner(50, units)
-  expect raises.find(story(before, later), banner, with_shipping: true) == expected
+  expect raises.find(story(before, later), banner, :with_shipping) == expected
 }
 
 test "a shift is the dearest shipping that took back half of a cut, and costs more a unit" (

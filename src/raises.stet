@@ -9,11 +9,14 @@ import ./timeline { Revision, Span }
 import ./usual
 import ./verdicts { Banner, month_before }
 
-const lead_up = 336h  // 14 days
+// If it's `with_shipping`, both of its prices include shipping.
+pub data Raise is Json { at: Moment, usual_price: Int, raised_price: Int, with_shipping: Bool }
 
-// The revisions that are passed to this module have to cover this span.
-pub fn needed_span(banner: Banner) -> Span {
-  Span { from: banner.starts_at - lead_up - usual.window, to: banner.ends_at }
+// A raise has to be 5% by both of its kind's measures, and its amounts are those of the first. They
+// differ with shipping, since a larger pack's shipping is for more units than were ordered.
+pub table Kind  | shown: Measure | by_unit: Measure {
+  on_label      | :label         | :label
+  with_shipping | :shipped       | :per_unit
 }
 
 // The ways to price an order when looking for a raise. Coupons and stock are left out, since a
@@ -23,63 +26,106 @@ type Measure =
   | shipped   // That, and all of the order's shipping.
   | per_unit  // The label and the shipping together, for each unit that the order brings.
 
-fn shown(with_shipping: Bool) -> Measure {
-  if with_shipping { :shipped } else { :label }
+const lead_up = 336h  // 14 days
+
+// The revisions that are passed to this module have to cover this span.
+pub fn needed_span(banner: Banner) -> Span {
+  Span { from: banner.starts_at - lead_up - usual.window, to: banner.ends_at }
 }
 
-fn price_by(revision: Revision, quantity: Count, measure: Measure) -> Trillionths {
-  claim result == measured(revision.terms, quantity, measure)
-
-  terms = revision.terms
-  if measure is :label { return exact.share(terms.price * quantity, terms.pack_size) }
-  (packs, shipping) = (quantity.ceil_div(terms.pack_size), terms.shipping_for(quantity))
-  if measure is :shipped {
-    exact.share(terms.price * quantity + shipping * terms.pack_size, terms.pack_size)
-  } else {
-    exact.share(packs * terms.price + shipping, packs * terms.pack_size)
-  }
-}
-
-fn usual_price_by(
-  revisions: [Revision],
-  quantity: Count,
-  measure: Measure,
-  at: Moment,
-) -> Trillionths? {
+// Finds a price 5% or more over the usual one, reached in the lead-up to a sale. The sale itself is
+// watched too, or a seller could put up the banner first.
+pub fn find(revisions: [Revision], banner: Banner, kind: Kind) -> Raise? {
   proved require timeline.is_in_order(revisions)
-  claim every price: i128 {
-    was_usual_price(revisions, quantity, measure, at, price) == (result == price)
+  claim every raise: Raise {
+    is_raise(raise, revisions, banner, kind) == (result == raise)
   }
 
-  var spells = List<usual.Spell<Trillionths>>()
-  proof before_first_post(revisions, quantity, measure, month_before(at))
+  // A seller who never put their price up isn't accused of it.
+  claim if result is not none {
+    any i in 1..revisions.size {
+      banner.starts_at - lead_up <= revisions[i].at < banner.ends_at
+        and price_by(revisions[i], banner.pack_size, kind.shown)
+          > price_by(revisions[i - 1], banner.pack_size, kind.shown)
+    }
+  }
+
+  // One who put it 5% over what was usual before the sale is, whatever else they did.
+  claim every at: Moment {
+    if rose_at(revisions, banner, kind.shown, at)
+        and is_over_usual(revisions, banner, kind.shown, at)
+        and is_over_usual(revisions, banner, kind.by_unit, at) {
+      result is not none
+    }
+  }
+
+  // Every post after the first rise counts, or a larger pack could hide a raise that follows it.
+  base = try find_baseline(revisions, banner, kind)
+  var peak: (Trillionths, Moment)? = none
+  proof raises_are_posts(base, revisions, banner, kind)
   for index, revision in revisions {
-    // The spells account for all of the month before this revision.
-    invariant usual.account_for(
-      spells,
-      timeline.done_before(revisions, index, month_before(at)),
-      moment => price_at(revisions, quantity, measure, moment),
-    )
+    invariant if peak is some((highest, moment)) {
+      any seen in revisions[..index] {
+        seen.at == moment and raised_by(seen, base, banner, kind) == highest
+      }
+    }
 
-    span = timeline.span_of(revisions, index, usual.window_before(at))
-    proof add_post(spells, revisions, index, quantity, measure, month_before(at))
-    spells.push(usual.spell(price_by(revision, quantity, measure), span) else continue)
+    invariant every seen in revisions[..index] {
+      if raised_by(seen, base, banner, kind) is some(price) {
+        peak is some((highest, moment))
+          and (price < highest or (price == highest and moment <= seen.at))
+      }
+    }
+
+    price = raised_by(revision, base, banner, kind) else continue
+    if price > (peak?.0 else -1) { peak = (price, revision.at) }
   }
 
-  proof usual.median_by_time(
-    spells,
-    month_before(at),
-    moment => price_at(revisions, quantity, measure, moment),
-  )
-  usual.median(spells)
+  (raised_price, at) = try peak
+  raise = Raise {
+    at,
+    usual_price: exact.whole_won(base.shown),
+    raised_price: exact.whole_won(raised_price),
+    with_shipping: kind == :with_shipping,
+  }
+
+  prove raised_at(base, revisions, banner, kind, at) == raised_price
+  prove is_peak(raise, base, revisions, banner, kind)
+  raise
 }
 
-// If it's `with_shipping`, both of its prices include shipping.
-pub data Raise is Json { at: Moment, usual_price: Int, raised_price: Int, with_shipping: Bool }
+// The post's price, if it's a raised one.
+fn raised_by(revision: Revision, base: Baseline, banner: Banner, kind: Kind) -> Trillionths? {
+  if not (base.first_rise <= revision.at < banner.ends_at) { return none }
+  price = price_by(revision, banner.pack_size, kind.shown)
+  is_raised = exact.is_5_percent_over(price, base.shown)
+    and exact.is_5_percent_over(price_by(revision, banner.pack_size, kind.by_unit), base.by_unit)
+  if is_raised { price } else { none }
+}
 
-// What a raise is held against, from the first rise on. A larger pack's shipping is for more units
-// than were ordered, so a raise with shipping also has to be 5% over `per_unit`.
-data Baseline { first_rise: Moment, price: Trillionths, per_unit: Trillionths? }
+// What a raise is held against, from the first rise on, by each of its kind's measures.
+data Baseline { first_rise: Moment, shown: Trillionths, by_unit: Trillionths }
+
+fn find_baseline(revisions: [Revision], banner: Banner, kind: Kind) -> Baseline? {
+  proved require timeline.is_in_order(revisions)
+  claim every base: Baseline {
+    is_baseline(base, revisions, banner, kind) == (result == base)
+  }
+
+  claim if result is some(base) {
+    any revision in revisions { revision.at == base.first_rise }
+  }
+
+  first = try first_rise(revisions, banner, kind.shown)
+  shown = try lower_usual(revisions, banner, kind.shown, first)
+  by_unit = if kind.by_unit == kind.shown {
+    shown
+  } else {
+    try lower_usual(revisions, banner, kind.by_unit, first)
+  }
+
+  Baseline { first_rise: first, shown, by_unit }
+}
 
 fn first_rise(revisions: [Revision], banner: Banner, measure: Measure) -> Moment? {
   proved require timeline.is_in_order(revisions)
@@ -122,100 +168,49 @@ fn lower_usual(
   min(early else return late, late else return early)
 }
 
-fn find_baseline(revisions: [Revision], banner: Banner, with_shipping: Bool) -> Baseline? {
-  proved require timeline.is_in_order(revisions)
-  claim every base: Baseline {
-    is_baseline(base, revisions, banner, with_shipping) == (result == base)
-  }
-
-  claim if result is some(base) {
-    any revision in revisions { revision.at == base.first_rise }
-  }
-
-  first = try first_rise(revisions, banner, shown(with_shipping))
-  price = try lower_usual(revisions, banner, shown(with_shipping), first)
-  if not with_shipping { return Baseline { first_rise: first, price, per_unit: none } }
-  Baseline {
-    first_rise: first,
-    price,
-    per_unit: try lower_usual(revisions, banner, :per_unit, first),
-  }
-}
-
-// The post's price, if it's a raised one.
-fn raised_by(
-  revision: Revision,
-  base: Baseline,
-  banner: Banner,
-  with_shipping: Bool,
+fn usual_price_by(
+  revisions: [Revision],
+  quantity: Count,
+  measure: Measure,
+  at: Moment,
 ) -> Trillionths? {
-  if not (base.first_rise <= revision.at < banner.ends_at) { return none }
-  if base.per_unit is some(before)
-      and not exact.is_5_percent_over(price_by(revision, banner.pack_size, :per_unit), before) {
-    return none
+  proved require timeline.is_in_order(revisions)
+  claim every price: i128 {
+    was_usual_price(revisions, quantity, measure, at, price) == (result == price)
   }
 
-  price = price_by(revision, banner.pack_size, shown(with_shipping))
-  if exact.is_5_percent_over(price, base.price) { price } else { none }
+  var spells = List<usual.Spell<Trillionths>>()
+  proof before_first_post(revisions, quantity, measure, month_before(at))
+  for index, revision in revisions {
+    // The spells account for all of the month before this revision.
+    invariant usual.account_for(
+      spells,
+      timeline.done_before(revisions, index, month_before(at)),
+      moment => price_at(revisions, quantity, measure, moment),
+    )
+
+    span = timeline.span_of(revisions, index, usual.window_before(at))
+    proof add_post(spells, revisions, index, quantity, measure, month_before(at))
+    spells.push(usual.spell(price_by(revision, quantity, measure), span) else continue)
+  }
+
+  proof usual.median_by_time(
+    spells,
+    month_before(at),
+    moment => price_at(revisions, quantity, measure, moment),
+  )
+  usual.median(spells)
 }
 
-// Finds a price 5% or more over the usual one, reached in the lead-up to a sale. The sale itself is
-// watched too, or a seller could put up the banner first.
-pub fn find(revisions: [Revision], banner: Banner, with_shipping: Bool) -> Raise? {
-  proved require timeline.is_in_order(revisions)
-  claim every raise: Raise {
-    is_raise(raise, revisions, banner, with_shipping) == (result == raise)
+fn price_by(revision: Revision, quantity: Count, measure: Measure) -> Trillionths {
+  claim result == measured(revision.terms, quantity, measure)
+
+  terms = revision.terms
+  if measure is :label { return exact.share(terms.price * quantity, terms.pack_size) }
+  (packs, shipping) = (quantity.ceil_div(terms.pack_size), terms.shipping_for(quantity))
+  if measure is :shipped {
+    exact.share(terms.price * quantity + shipping * terms.pack_size, terms.pack_size)
+  } else {
+    exact.share(packs * terms.price + shipping, packs * terms.pack_size)
   }
-
-  // A seller who never put their price up isn't accused of it.
-  claim if result is not none {
-    any i in 1..revisions.size {
-      banner.starts_at - lead_up <= revisions[i].at < banner.ends_at
-        and price_by(revisions[i], banner.pack_size, shown(with_shipping))
-          > price_by(revisions[i - 1], banner.pack_size, shown(with_shipping))
-    }
-  }
-
-  // One who put it 5% over what was usual before the sale is, whatever else they did.
-  claim every at: Moment {
-    if rose_at(revisions, banner, shown(with_shipping), at)
-        and is_over_usual(revisions, banner, shown(with_shipping), at)
-        and (not with_shipping or is_over_usual(revisions, banner, :per_unit, at)) {
-      result is not none
-    }
-  }
-
-  // Every post after the first rise counts, or a larger pack could hide a raise that follows it.
-  base = try find_baseline(revisions, banner, with_shipping)
-  var peak: (Trillionths, Moment)? = none
-  proof raises_are_posts(base, revisions, banner, with_shipping)
-  for index, revision in revisions {
-    invariant if peak is some((highest, moment)) {
-      any seen in revisions[..index] {
-        seen.at == moment and raised_by(seen, base, banner, with_shipping) == highest
-      }
-    }
-
-    invariant every seen in revisions[..index] {
-      if raised_by(seen, base, banner, with_shipping) is some(price) {
-        peak is some((highest, moment))
-          and (price < highest or (price == highest and moment <= seen.at))
-      }
-    }
-
-    price = raised_by(revision, base, banner, with_shipping) else continue
-    if price > (peak?.0 else -1) { peak = (price, revision.at) }
-  }
-
-  (raised_price, at) = try peak
-  raise = Raise {
-    at,
-    usual_price: exact.whole_won(base.price),
-    raised_price: exact.whole_won(raised_price),
-    with_shipping,
-  }
-
-  prove raised_at(base, revisions, banner, with_shipping, at) == raised_price
-  prove is_peak(raise, base, revisions, banner, with_shipping)
-  raise
 }

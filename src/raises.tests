@@ -2,8 +2,8 @@ import ./coupons { Coupon }
 import ./pricing { Price, Terms }
 import ./stories { day, offer, sold_out, with_coupon }
 
-fn raise(posts: [(Int, Terms)], with_shipping: Bool = false) -> Raise? {
-  find(stories.revisions(posts), stories.banner(50), with_shipping)
+fn raise(posts: [(Int, Terms)], kind: Kind = :on_label) -> Raise? {
+  find(stories.revisions(posts), stories.banner(50), kind)
 }
 
 test "an honest sale isn't flagged, nor is going back to the usual price" {
@@ -44,20 +44,20 @@ test "a raise can't hide in small steps, or in a short history" {
 
 test "a raise with shipping is watched for as long, and a withdrawn coupon isn't one" {
   (free, dear) = (offer(10_000), offer(10_000, fee: 500))
-  expect raise([(0, free), (86, dear)], with_shipping: true)
+  expect raise([(0, free), (86, dear)], :with_shipping)
     == Raise { at: day(86), usual_price: 10_000, raised_price: 10_500, with_shipping: true }
   expect raise([(0, free), (86, dear)]) is none
-  expect raise([(0, free), (109, dear)], with_shipping: true) is not none
-  expect raise([(0, free), (each(85, 110), dear)], with_shipping: true) is none
+  expect raise([(0, free), (109, dear)], :with_shipping) is not none
+  expect raise([(0, free), (each(85, 110), dear)], :with_shipping) is none
 
   waived = Terms { ..dear, coupons: [Coupon { code: "FREE", kind: :shipping, off: :percent(100) }] }
-  expect raise([(0, waived), (95, dear)], with_shipping: true) is none
+  expect raise([(0, waived), (95, dear)], :with_shipping) is none
 }
 
 test "a larger pack that's cheaper a unit doesn't hide a raise with shipping, before it or after" {
   (larger, dearer) = (offer(30_000, fee: 9_000, pack_size: 4), offer(10_000, fee: 1_000))
   (first, second, raised_on) = each((larger, dearer, 96), (dearer, larger, 95))
-  expect raise([(0, offer(10_000)), (95, first), (96, second)], with_shipping: true)
+  expect raise([(0, offer(10_000)), (95, first), (96, second)], :with_shipping)
     == Raise { at: day(raised_on), usual_price: 10_000, raised_price: 11_000, with_shipping: true }
 }
 
@@ -67,7 +67,7 @@ test "the largest amounts are flagged exactly" {
   dearest = Terms { price: most, pack_size: 1, stock: most, shipping }
   before = offer(most, pack_size: 9_999)
   revisions = stories.revisions([(0, before), (99, dearest)])
-  expect find(revisions, stories.banner(50, 10_000), with_shipping: true) == Raise {
+  expect find(revisions, stories.banner(50, 10_000), :with_shipping) == Raise {
     at: day(99),
     usual_price: 1_000_100_010,
     raised_price: 20_000 * most,
@@ -82,13 +82,13 @@ test "between any two packs, a raise begins at the first price that's 5% more a 
   price: Modest,
   fee: Modest,
 ) {
-  with_shipping = each(false, true)
+  kind = each(Kind.all)
   (before, after) = (sizes[0], sizes[1])
-  (announced, shipping) = if with_shipping { (after, Int(fee)) } else { (sizes[2], 0) }
+  (announced, shipping) = if kind == :with_shipping { (after, Int(fee)) } else { (sizes[2], 0) }
   least = (105 * (price * after + shipping * before)).ceil_div(100 * before)
   asked = Price.of(least - each(0, 1)) else return
   posts = [(0, offer(price, fee, before)), (99, offer(asked, 0, after))]
-  found = find(stories.revisions(posts), stories.banner(50, announced), with_shipping)
+  found = find(stories.revisions(posts), stories.banner(50, announced), kind)
   expect (found is not none) == (asked == least)
   if found is some(raise) {
     expect raise.usual_price == price * announced / before + shipping

@@ -2,8 +2,8 @@
 part of raises
 
 // What the label and any shipping come to for an order, and how many units it brings.
-spec fn cost_of(terms: Terms, quantity: Count, with_shipping: Bool) -> (Int, Int) {
-  if not with_shipping { return (terms.price, terms.pack_size) }
+spec fn cost_of(terms: Terms, quantity: Count, kind: Kind) -> (Int, Int) {
+  if kind == :on_label { return (terms.price, terms.pack_size) }
   packs = (quantity + terms.pack_size - 1) / terms.pack_size
   (packs * terms.price + pricing.shipping_on(terms, quantity), packs * terms.pack_size)
 }
@@ -13,11 +13,11 @@ spec fn short_of_5_percent(
   raised: Terms,
   revisions: [Revision],
   quantity: Count,
-  with_shipping: Bool,
+  kind: Kind,
   at: Moment,
 ) -> Int? {
-  (was, was_units) = cost_of(try timeline.terms_at(revisions, at), quantity, with_shipping)
-  (cost, units) = cost_of(raised, quantity, with_shipping)
+  (was, was_units) = cost_of(try timeline.terms_at(revisions, at), quantity, kind)
+  (cost, units) = cost_of(raised, quantity, kind)
   105 * was * units - 100 * cost * was_units
 }
 
@@ -27,50 +27,46 @@ pub proof fn a_raise_is_5_percent_a_unit(
   raise: Raise,
   revisions: [Revision],
   banner: Banner,
-  with_shipping: Bool,
+  kind: Kind,
 ) {
-  require is_raise(raise, revisions, banner, with_shipping)
+  require is_raise(raise, revisions, banner, kind)
   claim timeline.terms_at(revisions, raise.at) is some(raised) and any end: Moment {
     banner.starts_at - 14 * 24h <= end <= banner.starts_at
       and usual.was_mostly_within(
         month_before(end),
-        at => short_of_5_percent(raised, revisions, banner.pack_size, with_shipping, at),
+        at => short_of_5_percent(raised, revisions, banner.pack_size, kind, at),
         0,
       )
   }
 
   raised = timeline.terms_at(revisions, raise.at) else return
   size = banner.pack_size
-  measure = by_unit(with_shipping)
+  measure = kind.by_unit
   prove every end: Moment {
     every before: i128 {
       if was_usual_price(revisions, size, measure, end, before)
           and exact.is_5_percent_more(measured(raised, size, measure), before) {
         usual.was_mostly_within(
           month_before(end),
-          at => short_of_5_percent(raised, revisions, size, with_shipping, at),
+          at => short_of_5_percent(raised, revisions, size, kind, at),
           0,
         )
       }
     }
   } by {
-    mostly_cheaper(raised, revisions, size, with_shipping, measure, end, before)
+    mostly_cheaper(raised, revisions, size, kind, measure, end, before)
   }
 }
 
-spec fn by_unit(with_shipping: Bool) -> Measure {
-  if with_shipping { :per_unit } else { :label }
-}
-
-proof fn five_percent_a_unit(raised: Terms, was: Terms, quantity: Count, with_shipping: Bool) {
-  spec now = cost_of(raised, quantity, with_shipping)
-  spec before = cost_of(was, quantity, with_shipping)
+proof fn five_percent_a_unit(raised: Terms, was: Terms, quantity: Count, kind: Kind) {
+  spec now = cost_of(raised, quantity, kind)
+  spec before = cost_of(was, quantity, kind)
   claim exact.is_5_percent_more(
-    measured(raised, quantity, by_unit(with_shipping)),
-    measured(was, quantity, by_unit(with_shipping)),
+    measured(raised, quantity, kind.by_unit),
+    measured(was, quantity, kind.by_unit),
   ) == (100 * now.0 * before.1 >= 105 * before.0 * now.1)
 
-  if with_shipping {
+  if kind == :with_shipping {
     exact.shares_compare_exactly(now.0, Units(now.1), before.0, Units(before.1))
   } else {
     exact.shares_compare_exactly(
@@ -86,30 +82,29 @@ proof fn mostly_cheaper(
   raised: Terms,
   revisions: [Revision],
   quantity: Count,
-  with_shipping: Bool,
+  kind: Kind,
   measure: Measure,
   end: Moment,
   before: i128,
 ) {
-  require measure == by_unit(with_shipping)
+  require measure == kind.by_unit
 
   require was_usual_price(revisions, quantity, measure, end, before)
   require exact.is_5_percent_more(measured(raised, quantity, measure), before)
 
   claim usual.was_mostly_within(
     month_before(end),
-    at => short_of_5_percent(raised, revisions, quantity, with_shipping, at),
+    at => short_of_5_percent(raised, revisions, quantity, kind, at),
     0,
   )
 
   prove every at: Moment {
     if price_at(revisions, quantity, measure, at) is some(price) and price <= before {
-      short_of_5_percent(raised, revisions, quantity, with_shipping, at) is some(short)
-        and short <= 0
+      short_of_5_percent(raised, revisions, quantity, kind, at) is some(short) and short <= 0
     }
   } by {
     if timeline.terms_at(revisions, at) is some(was) {
-      five_percent_a_unit(raised, was, quantity, with_shipping)
+      five_percent_a_unit(raised, was, quantity, kind)
     }
   }
 
@@ -117,7 +112,7 @@ proof fn mostly_cheaper(
     month_before(end),
     at => price_at(revisions, quantity, measure, at),
     before,
-    at => short_of_5_percent(raised, revisions, quantity, with_shipping, at),
+    at => short_of_5_percent(raised, revisions, quantity, kind, at),
     0,
   )
 }

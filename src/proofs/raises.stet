@@ -85,44 +85,29 @@ proof fn rises_are_posts(revisions: [Revision], banner: Banner, measure: Measure
 }
 
 // Each moment has the raised price of a post that's no later.
-proof fn raises_are_posts(
-  base: Baseline,
-  revisions: [Revision],
-  banner: Banner,
-  with_shipping: Bool,
-) {
+proof fn raises_are_posts(base: Baseline, revisions: [Revision], banner: Banner, kind: Kind) {
   require timeline.is_in_order(revisions)
   require any revision in revisions { revision.at == base.first_rise }
   claim every revision in revisions {
-    raised_at(base, revisions, banner, with_shipping, revision.at)
-      == raised_by(revision, base, banner, with_shipping)
+    raised_at(base, revisions, banner, kind, revision.at) == raised_by(revision, base, banner, kind)
   }
 
   claim every at: Moment {
-    if raised_at(base, revisions, banner, with_shipping, at) is some(price) {
+    if raised_at(base, revisions, banner, kind, at) is some(price) {
       any revision in revisions {
-        revision.at <= at and raised_by(revision, base, banner, with_shipping) == price
+        revision.at <= at and raised_by(revision, base, banner, kind) == price
       }
     }
   }
 }
 
-pub proof fn same_prices_same_raise(
-  a: [Revision],
-  b: [Revision],
-  banner: Banner,
-  with_shipping: Bool,
-) {
+pub proof fn same_prices_same_raise(a: [Revision], b: [Revision], banner: Banner, kind: Kind) {
   require timeline.is_in_order(a) and timeline.is_in_order(b) and prices_alike(a, b, banner)
-  claim find(a, banner, with_shipping) == find(b, banner, with_shipping)
+  claim find(a, banner, kind) == find(b, banner, kind)
 
-  if find(a, banner, with_shipping) is some(raise) {
-    raise_carries_over(raise, a, b, banner, with_shipping)
-  }
+  if find(a, banner, kind) is some(raise) { raise_carries_over(raise, a, b, banner, kind) }
 
-  if find(b, banner, with_shipping) is some(raise) {
-    raise_carries_over(raise, b, a, banner, with_shipping)
-  }
+  if find(b, banner, kind) is some(raise) { raise_carries_over(raise, b, a, banner, kind) }
 }
 
 proof fn same_lower_usual(
@@ -155,25 +140,22 @@ proof fn raise_carries_over(
   a: [Revision],
   b: [Revision],
   banner: Banner,
-  with_shipping: Bool,
+  kind: Kind,
 ) {
-  require prices_alike(a, b, banner) and is_raise(raise, a, banner, with_shipping)
-  claim is_raise(raise, b, banner, with_shipping)
+  require prices_alike(a, b, banner) and is_raise(raise, a, banner, kind)
+  claim is_raise(raise, b, banner, kind)
 
-  measure = shown(with_shipping)
+  measure = kind.shown
   prove every at: Moment {
     rose_at(a, banner, measure, at) == rose_at(b, banner, measure, at)
   }
 
   prove every base: Baseline {
-    if is_baseline(base, a, banner, with_shipping)
-        and is_peak(raise, base, a, banner, with_shipping) {
-      is_baseline(base, b, banner, with_shipping) and is_peak(raise, base, b, banner, with_shipping)
+    if is_baseline(base, a, banner, kind) and is_peak(raise, base, a, banner, kind) {
+      is_baseline(base, b, banner, kind) and is_peak(raise, base, b, banner, kind)
     }
   } by {
-    same_lower_usual(a, b, banner, measure, base.first_rise, base.price)
-    if base.per_unit is some(cost) {
-      same_lower_usual(a, b, banner, :per_unit, base.first_rise, cost)
-    }
+    same_lower_usual(a, b, banner, measure, base.first_rise, base.shown)
+    same_lower_usual(a, b, banner, kind.by_unit, base.first_rise, base.by_unit)
   }
 }

@@ -62,19 +62,10 @@ spec fn is_lower_usual(
     }
 }
 
-spec fn is_baseline(
-  base: Baseline,
-  revisions: [Revision],
-  banner: Banner,
-  with_shipping: Bool,
-) -> Bool {
-  is_first_rise(revisions, banner, shown(with_shipping), base.first_rise)
-    and is_lower_usual(revisions, banner, shown(with_shipping), base.first_rise, base.price)
-    and if base.per_unit is some(cost) {
-      with_shipping and is_lower_usual(revisions, banner, :per_unit, base.first_rise, cost)
-    } else {
-      not with_shipping
-    }
+spec fn is_baseline(base: Baseline, revisions: [Revision], banner: Banner, kind: Kind) -> Bool {
+  is_first_rise(revisions, banner, kind.shown, base.first_rise)
+    and is_lower_usual(revisions, banner, kind.shown, base.first_rise, base.shown)
+    and is_lower_usual(revisions, banner, kind.by_unit, base.first_rise, base.by_unit)
 }
 
 // The price at this moment, if it's from the first rise until the sale's end, and 5% over the
@@ -83,14 +74,14 @@ spec fn raised_at(
   base: Baseline,
   revisions: [Revision],
   banner: Banner,
-  with_shipping: Bool,
+  kind: Kind,
   at: Moment,
 ) -> Int? {
-  price = try price_at(revisions, banner.pack_size, shown(with_shipping), at)
-  cost = try price_at(revisions, banner.pack_size, :per_unit, at)
-  if base.per_unit is some(before) and not exact.is_5_percent_more(cost, before) { return none }
+  price = try price_at(revisions, banner.pack_size, kind.shown, at)
+  cost = try price_at(revisions, banner.pack_size, kind.by_unit, at)
+  if not exact.is_5_percent_more(cost, base.by_unit) { return none }
   is_watched = base.first_rise <= at < banner.ends_at
-  if is_watched and exact.is_5_percent_more(price, base.price) { price } else { none }
+  if is_watched and exact.is_5_percent_more(price, base.shown) { price } else { none }
 }
 
 // No raised price was higher, or as high any earlier.
@@ -99,14 +90,14 @@ spec fn is_peak(
   base: Baseline,
   revisions: [Revision],
   banner: Banner,
-  with_shipping: Bool,
+  kind: Kind,
 ) -> Bool {
-  highest = raised_at(base, revisions, banner, with_shipping, raise.at) else return false
-  raise.with_shipping == with_shipping
-    and raise.usual_price == base.price / 1_000_000_000_000
+  highest = raised_at(base, revisions, banner, kind, raise.at) else return false
+  raise.with_shipping == (kind == :with_shipping)
+    and raise.usual_price == base.shown / 1_000_000_000_000
     and raise.raised_price == highest / 1_000_000_000_000
     and every at: Moment {
-      if raised_at(base, revisions, banner, with_shipping, at) is some(price) {
+      if raised_at(base, revisions, banner, kind, at) is some(price) {
         price < highest or (price == highest and raise.at <= at)
       }
     }
@@ -121,15 +112,9 @@ spec fn is_over_usual(revisions: [Revision], banner: Banner, measure: Measure, a
   }
 }
 
-pub spec fn is_raise(
-  raise: Raise,
-  revisions: [Revision],
-  banner: Banner,
-  with_shipping: Bool,
-) -> Bool {
+pub spec fn is_raise(raise: Raise, revisions: [Revision], banner: Banner, kind: Kind) -> Bool {
   any base: Baseline {
-    is_baseline(base, revisions, banner, with_shipping)
-      and is_peak(raise, base, revisions, banner, with_shipping)
+    is_baseline(base, revisions, banner, kind) and is_peak(raise, base, revisions, banner, kind)
   }
 }
 
