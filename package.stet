@@ -7,7 +7,8 @@ limits src/main.stet
   // `including` lets an operator link a subfolder to another disk, which they name in MORE_DATA.
   may edit ($DATA or data) including $MORE_DATA
   // Flags are worked out only behind the moderators' routes, or by flags_for, which checks the caller.
-  only src/moderation may use src/raises.stet, src/shifts.stet
+  only src/flags may use src/raises.stet, src/shifts.stet
+  only src/moderation may use src/flags.stet
   only src/main may use src/moderation.stet except src/moderation.flags_for
   only src/sales may use src/moderation.flags_for
   // Every change is proved to keep the rules in src/state.stet.

@@ -7,10 +7,13 @@ import ./exact { Trillionths }
 import ./pricing { Terms, Units }
 import ./timeline { Revision, Span }
 import ./usual
-import ./verdicts { Banner, month_before }
+import ./verdicts { month_before }
 
 // If it's `with_shipping`, both of its prices include shipping.
 pub data Raise is Json { at: Moment, usual_price: Int, raised_price: Int, with_shipping: Bool }
+
+// What to look for: a raise of this kind around a sale, in an order for a pack of this size.
+pub data Search { sale: Span, pack_size: Count, kind: Kind } where sale.from < sale.to
 
 // A raise has to be 5% by both of its kind's measures, and its amounts are those of the first. They
 // differ with shipping, since a larger pack's shipping is for more units than were ordered.
@@ -29,55 +32,53 @@ type Measure =
 const lead_up = 336h  // 14 days
 
 // The revisions that are passed to this module have to cover this span.
-pub fn needed_span(banner: Banner) -> Span {
-  Span { from: banner.starts_at - lead_up - usual.window, to: banner.ends_at }
+pub fn needed_span(sale: Span) -> Span {
+  Span { from: sale.from - lead_up - usual.window, to: sale.to }
 }
 
 // Finds a price 5% or more over the usual one, reached in the lead-up to a sale. The sale itself is
 // watched too, or a seller could put up the banner first.
-pub fn find(revisions: [Revision], banner: Banner, kind: Kind) -> Raise? {
+pub fn find(revisions: [Revision], search: Search) -> Raise? {
   proved require timeline.is_in_order(revisions)
-  claim every raise: Raise {
-    is_raise(raise, revisions, banner, kind) == (result == raise)
-  }
+  claim every raise: Raise { is_raise(raise, revisions, search) == (result == raise) }
 
   // A seller who never put their price up isn't accused of it.
   claim if result is not none {
     any i in 1..revisions.size {
-      banner.starts_at - lead_up <= revisions[i].at < banner.ends_at
-        and price_by(revisions[i], banner.pack_size, kind.shown)
-          > price_by(revisions[i - 1], banner.pack_size, kind.shown)
+      search.sale.from - lead_up <= revisions[i].at < search.sale.to
+        and price_by(revisions[i], search.pack_size, search.kind.shown)
+          > price_by(revisions[i - 1], search.pack_size, search.kind.shown)
     }
   }
 
   // One who put it 5% over what was usual before the sale is, whatever else they did.
   claim every at: Moment {
-    if rose_at(revisions, banner, kind.shown, at)
-        and is_over_usual(revisions, banner, kind.shown, at)
-        and is_over_usual(revisions, banner, kind.by_unit, at) {
+    if rose_at(revisions, search, search.kind.shown, at)
+        and is_over_usual(revisions, search, search.kind.shown, at)
+        and is_over_usual(revisions, search, search.kind.by_unit, at) {
       result is not none
     }
   }
 
   // Every post after the first rise counts, or a larger pack could hide a raise that follows it.
-  base = try find_baseline(revisions, banner, kind)
+  base = try find_baseline(revisions, search)
   var peak: (Trillionths, Moment)? = none
-  proof raises_are_posts(base, revisions, banner, kind)
+  proof raises_are_posts(base, revisions, search)
   for index, revision in revisions {
     invariant if peak is some((highest, moment)) {
       any seen in revisions[..index] {
-        seen.at == moment and raised_by(seen, base, banner, kind) == highest
+        seen.at == moment and raised_by(seen, base, search) == highest
       }
     }
 
     invariant every seen in revisions[..index] {
-      if raised_by(seen, base, banner, kind) is some(price) {
+      if raised_by(seen, base, search) is some(price) {
         peak is some((highest, moment))
           and (price < highest or (price == highest and moment <= seen.at))
       }
     }
 
-    price = raised_by(revision, base, banner, kind) else continue
+    price = raised_by(revision, base, search) else continue
     if price > (peak?.0 else -1) { peak = (price, revision.at) }
   }
 
@@ -86,62 +87,63 @@ pub fn find(revisions: [Revision], banner: Banner, kind: Kind) -> Raise? {
     at,
     usual_price: exact.whole_won(base.shown),
     raised_price: exact.whole_won(raised_price),
-    with_shipping: kind == :with_shipping,
+    with_shipping: search.kind == :with_shipping,
   }
 
-  prove raised_at(base, revisions, banner, kind, at) == raised_price
-  prove is_peak(raise, base, revisions, banner, kind)
+  prove raised_at(base, revisions, search, at) == raised_price
+  prove is_peak(raise, base, revisions, search)
   raise
 }
 
 // The post's price, if it's a raised one.
-fn raised_by(revision: Revision, base: Baseline, banner: Banner, kind: Kind) -> Trillionths? {
-  if not (base.first_rise <= revision.at < banner.ends_at) { return none }
-  price = price_by(revision, banner.pack_size, kind.shown)
+fn raised_by(revision: Revision, base: Baseline, search: Search) -> Trillionths? {
+  if not (base.first_rise <= revision.at < search.sale.to) { return none }
+  price = price_by(revision, search.pack_size, search.kind.shown)
   is_raised = exact.is_5_percent_over(price, base.shown)
-    and exact.is_5_percent_over(price_by(revision, banner.pack_size, kind.by_unit), base.by_unit)
+    and exact.is_5_percent_over(
+      price_by(revision, search.pack_size, search.kind.by_unit),
+      base.by_unit,
+    )
   if is_raised { price } else { none }
 }
 
 // What a raise is held against, from the first rise on, by each of its kind's measures.
 data Baseline { first_rise: Moment, shown: Trillionths, by_unit: Trillionths }
 
-fn find_baseline(revisions: [Revision], banner: Banner, kind: Kind) -> Baseline? {
+fn find_baseline(revisions: [Revision], search: Search) -> Baseline? {
   proved require timeline.is_in_order(revisions)
-  claim every base: Baseline {
-    is_baseline(base, revisions, banner, kind) == (result == base)
-  }
+  claim every base: Baseline { is_baseline(base, revisions, search) == (result == base) }
 
   claim if result is some(base) {
     any revision in revisions { revision.at == base.first_rise }
   }
 
-  first = try first_rise(revisions, banner, kind.shown)
-  shown = try lower_usual(revisions, banner, kind.shown, first)
-  by_unit = if kind.by_unit == kind.shown {
+  first = try first_rise(revisions, search, search.kind.shown)
+  shown = try lower_usual(revisions, search, search.kind.shown, first)
+  by_unit = if search.kind.by_unit == search.kind.shown {
     shown
   } else {
-    try lower_usual(revisions, banner, kind.by_unit, first)
+    try lower_usual(revisions, search, search.kind.by_unit, first)
   }
 
   Baseline { first_rise: first, shown, by_unit }
 }
 
-fn first_rise(revisions: [Revision], banner: Banner, measure: Measure) -> Moment? {
+fn first_rise(revisions: [Revision], search: Search, measure: Measure) -> Moment? {
   proved require timeline.is_in_order(revisions)
   claim if result is some(first) {
-    is_first_rise(revisions, banner, measure, first) and any i in 1..revisions.size {
-      revisions[i].at == first and is_posted_rise(revisions, banner, measure, i)
+    is_first_rise(revisions, search, measure, first) and any i in 1..revisions.size {
+      revisions[i].at == first and is_posted_rise(revisions, search, measure, i)
     }
   } else {
-    every at: Moment { not rose_at(revisions, banner, measure, at) }
+    every at: Moment { not rose_at(revisions, search, measure, at) }
   }
 
-  proof rises_are_posts(revisions, banner, measure)
-  size = banner.pack_size
+  proof rises_are_posts(revisions, search, measure)
+  size = search.pack_size
   for i in 1..revisions.size {
     at = revisions[i].at
-    if banner.starts_at - lead_up <= at < banner.ends_at
+    if search.sale.from - lead_up <= at < search.sale.to
         and price_by(revisions[i], size, measure) > price_by(revisions[i - 1], size, measure) {
       return at
     }
@@ -154,17 +156,17 @@ fn first_rise(revisions: [Revision], banner: Banner, measure: Measure) -> Moment
 // looks at what was usual before the first rise.
 fn lower_usual(
   revisions: [Revision],
-  banner: Banner,
+  search: Search,
   measure: Measure,
   first: Moment,
 ) -> Trillionths? {
   proved require timeline.is_in_order(revisions)
   claim every price: i128 {
-    is_lower_usual(revisions, banner, measure, first, price) == (result == price)
+    is_lower_usual(revisions, search, measure, first, price) == (result == price)
   }
 
-  early = usual_price_by(revisions, banner.pack_size, measure, min(first, banner.starts_at))
-  late = usual_price_by(revisions, banner.pack_size, measure, banner.starts_at)
+  early = usual_price_by(revisions, search.pack_size, measure, min(first, search.sale.from))
+  late = usual_price_by(revisions, search.pack_size, measure, search.sale.from)
   min(early else return late, late else return early)
 }
 

@@ -2,8 +2,12 @@ import ./coupons { Coupon }
 import ./pricing { Price, Terms }
 import ./stories { day, offer, sold_out, with_coupon }
 
+fn search_in(pack_size: Count, kind: Kind) -> Search {
+  Search { sale: stories.banner(50).span(), pack_size, kind }
+}
+
 fn raise(posts: [(Int, Terms)], kind: Kind = :on_label) -> Raise? {
-  find(stories.revisions(posts), stories.banner(50), kind)
+  find(stories.revisions(posts), search_in(1, kind))
 }
 
 test "an honest sale isn't flagged, nor is going back to the usual price" {
@@ -67,7 +71,7 @@ test "the largest amounts are flagged exactly" {
   dearest = Terms { price: most, pack_size: 1, stock: most, shipping }
   before = offer(most, pack_size: 9_999)
   revisions = stories.revisions([(0, before), (99, dearest)])
-  expect find(revisions, stories.banner(50, 10_000), :with_shipping) == Raise {
+  expect find(revisions, search_in(10_000, :with_shipping)) == Raise {
     at: day(99),
     usual_price: 1_000_100_010,
     raised_price: 20_000 * most,
@@ -88,7 +92,7 @@ test "between any two packs, a raise begins at the first price that's 5% more a 
   least = (105 * (price * after + shipping * before)).ceil_div(100 * before)
   asked = Price.of(least - each(0, 1)) else return
   posts = [(0, offer(price, fee, before)), (99, offer(asked, 0, after))]
-  found = find(stories.revisions(posts), stories.banner(50, announced), kind)
+  found = find(stories.revisions(posts), search_in(announced, kind))
   expect (found is not none) == (asked == least)
   if found is some(raise) {
     expect raise.usual_price == price * announced / before + shipping

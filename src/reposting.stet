@@ -25,7 +25,7 @@ pub proof fn a_repost_changes_nothing(
   index: Size,
   order: Order,
   banner: Banner,
-  kind: raises.Kind,
+  search: raises.Search,
   now: Moment,
   until: Moment,
 ) {
@@ -36,7 +36,7 @@ pub proof fn a_repost_changes_nothing(
   spec without = Present { at: now, terms: fewer[fewer.size - 1].terms }
   claim verdicts.judge(more, order, banner, with_repost)
     == verdicts.judge(fewer, order, banner, without)
-  claim raises.find(more, banner, kind) == raises.find(fewer, banner, kind)
+  claim raises.find(more, search) == raises.find(fewer, search)
   claim shifts.find(more, order, banner, until) == shifts.find(fewer, order, banner, until)
 
   prove every at: Moment {
@@ -44,7 +44,7 @@ pub proof fn a_repost_changes_nothing(
   }
 
   verdicts.same_bills_same_verdict(more, fewer, order, banner, with_repost, without)
-  raises.same_prices_same_raise(more, fewer, banner, kind)
+  raises.same_prices_same_raise(more, fewer, search)
   shifts.same_bills_same_shift(more, fewer, order, banner, until)
 }
 

@@ -23,38 +23,33 @@ spec fn short_of_5_percent(
 
 // At the time of a raise, a unit cost 5% more than it had for at least half of some 30 days, which
 // ended at the sale or in the 14 days before it.
-pub proof fn a_raise_is_5_percent_a_unit(
-  raise: Raise,
-  revisions: [Revision],
-  banner: Banner,
-  kind: Kind,
-) {
-  require is_raise(raise, revisions, banner, kind)
+pub proof fn a_raise_is_5_percent_a_unit(raise: Raise, revisions: [Revision], search: Search) {
+  require is_raise(raise, revisions, search)
   claim timeline.terms_at(revisions, raise.at) is some(raised) and any end: Moment {
-    banner.starts_at - 14 * 24h <= end <= banner.starts_at
+    search.sale.from - 14 * 24h <= end <= search.sale.from
       and usual.was_mostly_within(
         month_before(end),
-        at => short_of_5_percent(raised, revisions, banner.pack_size, kind, at),
+        at => short_of_5_percent(raised, revisions, search.pack_size, search.kind, at),
         0,
       )
   }
 
   raised = timeline.terms_at(revisions, raise.at) else return
-  size = banner.pack_size
-  measure = kind.by_unit
+  size = search.pack_size
+  measure = search.kind.by_unit
   prove every end: Moment {
     every before: i128 {
       if was_usual_price(revisions, size, measure, end, before)
           and exact.is_5_percent_more(measured(raised, size, measure), before) {
         usual.was_mostly_within(
           month_before(end),
-          at => short_of_5_percent(raised, revisions, size, kind, at),
+          at => short_of_5_percent(raised, revisions, size, search.kind, at),
           0,
         )
       }
     }
   } by {
-    mostly_cheaper(raised, revisions, size, kind, measure, end, before)
+    mostly_cheaper(raised, revisions, size, search.kind, measure, end, before)
   }
 }
 

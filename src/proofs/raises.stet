@@ -60,102 +60,96 @@ proof fn add_post(
 // This post put the price up, while that's watched.
 spec fn is_posted_rise(
   revisions: [Revision],
-  banner: Banner,
+  search: Search,
   measure: Measure,
   index: Int,
 ) -> Bool {
   earlier = revisions.get(index - 1) else return false
   revision = revisions.get(index) else return false
-  banner.starts_at - lead_up <= revision.at < banner.ends_at
-    and price_by(revision, banner.pack_size, measure) > price_by(earlier, banner.pack_size, measure)
+  search.sale.from - lead_up <= revision.at < search.sale.to
+    and price_by(revision, search.pack_size, measure) > price_by(earlier, search.pack_size, measure)
 }
 
-proof fn rises_are_posts(revisions: [Revision], banner: Banner, measure: Measure) {
+proof fn rises_are_posts(revisions: [Revision], search: Search, measure: Measure) {
   require timeline.is_in_order(revisions)
   claim every i in 1..revisions.size {
-    is_posted_rise(revisions, banner, measure, i)
-      == rose_at(revisions, banner, measure, revisions[i].at)
+    is_posted_rise(revisions, search, measure, i)
+      == rose_at(revisions, search, measure, revisions[i].at)
   }
 
   claim every at: Moment {
-    if rose_at(revisions, banner, measure, at) {
+    if rose_at(revisions, search, measure, at) {
       any i in 1..revisions.size { revisions[i].at == at }
     }
   }
 }
 
 // Each moment has the raised price of a post that's no later.
-proof fn raises_are_posts(base: Baseline, revisions: [Revision], banner: Banner, kind: Kind) {
+proof fn raises_are_posts(base: Baseline, revisions: [Revision], search: Search) {
   require timeline.is_in_order(revisions)
   require any revision in revisions { revision.at == base.first_rise }
   claim every revision in revisions {
-    raised_at(base, revisions, banner, kind, revision.at) == raised_by(revision, base, banner, kind)
+    raised_at(base, revisions, search, revision.at) == raised_by(revision, base, search)
   }
 
   claim every at: Moment {
-    if raised_at(base, revisions, banner, kind, at) is some(price) {
+    if raised_at(base, revisions, search, at) is some(price) {
       any revision in revisions {
-        revision.at <= at and raised_by(revision, base, banner, kind) == price
+        revision.at <= at and raised_by(revision, base, search) == price
       }
     }
   }
 }
 
-pub proof fn same_prices_same_raise(a: [Revision], b: [Revision], banner: Banner, kind: Kind) {
-  require timeline.is_in_order(a) and timeline.is_in_order(b) and prices_alike(a, b, banner)
-  claim find(a, banner, kind) == find(b, banner, kind)
+pub proof fn same_prices_same_raise(a: [Revision], b: [Revision], search: Search) {
+  require timeline.is_in_order(a) and timeline.is_in_order(b) and prices_alike(a, b, search)
+  claim find(a, search) == find(b, search)
 
-  if find(a, banner, kind) is some(raise) { raise_carries_over(raise, a, b, banner, kind) }
+  if find(a, search) is some(raise) { raise_carries_over(raise, a, b, search) }
 
-  if find(b, banner, kind) is some(raise) { raise_carries_over(raise, b, a, banner, kind) }
+  if find(b, search) is some(raise) { raise_carries_over(raise, b, a, search) }
 }
 
 proof fn same_lower_usual(
   a: [Revision],
   b: [Revision],
-  banner: Banner,
+  search: Search,
   measure: Measure,
   first: Moment,
   price: Trillionths,
 ) {
-  require prices_alike(a, b, banner) and banner.starts_at - 14 * 24h <= first
-  require is_lower_usual(a, banner, measure, first, price)
-  claim is_lower_usual(b, banner, measure, first, price)
+  require prices_alike(a, b, search) and search.sale.from - 14 * 24h <= first
+  require is_lower_usual(a, search, measure, first, price)
+  claim is_lower_usual(b, search, measure, first, price)
 
-  size = banner.pack_size
+  size = search.pack_size
   usual.same_prices(
-    month_before(min(first, banner.starts_at)),
+    month_before(min(first, search.sale.from)),
     at => price_at(a, size, measure, at),
     at => price_at(b, size, measure, at),
   )
   usual.same_prices(
-    month_before(banner.starts_at),
+    month_before(search.sale.from),
     at => price_at(a, size, measure, at),
     at => price_at(b, size, measure, at),
   )
 }
 
-proof fn raise_carries_over(
-  raise: Raise,
-  a: [Revision],
-  b: [Revision],
-  banner: Banner,
-  kind: Kind,
-) {
-  require prices_alike(a, b, banner) and is_raise(raise, a, banner, kind)
-  claim is_raise(raise, b, banner, kind)
+proof fn raise_carries_over(raise: Raise, a: [Revision], b: [Revision], search: Search) {
+  require prices_alike(a, b, search) and is_raise(raise, a, search)
+  claim is_raise(raise, b, search)
 
-  measure = kind.shown
+  measure = search.kind.shown
   prove every at: Moment {
-    rose_at(a, banner, measure, at) == rose_at(b, banner, measure, at)
+    rose_at(a, search, measure, at) == rose_at(b, search, measure, at)
   }
 
   prove every base: Baseline {
-    if is_baseline(base, a, banner, kind) and is_peak(raise, base, a, banner, kind) {
-      is_baseline(base, b, banner, kind) and is_peak(raise, base, b, banner, kind)
+    if is_baseline(base, a, search) and is_peak(raise, base, a, search) {
+      is_baseline(base, b, search) and is_peak(raise, base, b, search)
     }
   } by {
-    same_lower_usual(a, b, banner, measure, base.first_rise, base.shown)
-    same_lower_usual(a, b, banner, kind.by_unit, base.first_rise, base.by_unit)
+    same_lower_usual(a, b, search, measure, base.first_rise, base.shown)
+    same_lower_usual(a, b, search, search.kind.by_unit, base.first_rise, base.by_unit)
   }
 }

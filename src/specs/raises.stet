@@ -26,32 +26,32 @@ spec fn was_usual_price(
 }
 
 // The price went up at this moment, which is in a sale or the 14 days before it.
-spec fn rose_at(revisions: [Revision], banner: Banner, measure: Measure, at: Moment) -> Bool {
-  was = price_at(revisions, banner.pack_size, measure, at - 1us) else return false
-  price = price_at(revisions, banner.pack_size, measure, at) else return false
-  banner.starts_at - 14 * 24h <= at < banner.ends_at and price > was
+spec fn rose_at(revisions: [Revision], search: Search, measure: Measure, at: Moment) -> Bool {
+  was = price_at(revisions, search.pack_size, measure, at - 1us) else return false
+  price = price_at(revisions, search.pack_size, measure, at) else return false
+  search.sale.from - 14 * 24h <= at < search.sale.to and price > was
 }
 
 spec fn is_first_rise(
   revisions: [Revision],
-  banner: Banner,
+  search: Search,
   measure: Measure,
   first: Moment,
 ) -> Bool {
-  rose_at(revisions, banner, measure, first) and every at: Moment {
-    if rose_at(revisions, banner, measure, at) { first <= at }
+  rose_at(revisions, search, measure, first) and every at: Moment {
+    if rose_at(revisions, search, measure, at) { first <= at }
   }
 }
 
 // It's the lower of the usual prices before the first rise and before the sale.
 spec fn is_lower_usual(
   revisions: [Revision],
-  banner: Banner,
+  search: Search,
   measure: Measure,
   first: Moment,
   price: Int,
 ) -> Bool {
-  (size, start, early) = (banner.pack_size, banner.starts_at, min(first, banner.starts_at))
+  (size, start, early) = (search.pack_size, search.sale.from, min(first, search.sale.from))
   (was_usual_price(revisions, size, measure, early, price)
       or was_usual_price(revisions, size, measure, start, price))
     and every other: i128 {
@@ -62,68 +62,56 @@ spec fn is_lower_usual(
     }
 }
 
-spec fn is_baseline(base: Baseline, revisions: [Revision], banner: Banner, kind: Kind) -> Bool {
-  is_first_rise(revisions, banner, kind.shown, base.first_rise)
-    and is_lower_usual(revisions, banner, kind.shown, base.first_rise, base.shown)
-    and is_lower_usual(revisions, banner, kind.by_unit, base.first_rise, base.by_unit)
+spec fn is_baseline(base: Baseline, revisions: [Revision], search: Search) -> Bool {
+  is_first_rise(revisions, search, search.kind.shown, base.first_rise)
+    and is_lower_usual(revisions, search, search.kind.shown, base.first_rise, base.shown)
+    and is_lower_usual(revisions, search, search.kind.by_unit, base.first_rise, base.by_unit)
 }
 
 // The price at this moment, if it's from the first rise until the sale's end, and 5% over the
 // baseline.
-spec fn raised_at(
-  base: Baseline,
-  revisions: [Revision],
-  banner: Banner,
-  kind: Kind,
-  at: Moment,
-) -> Int? {
-  price = try price_at(revisions, banner.pack_size, kind.shown, at)
-  cost = try price_at(revisions, banner.pack_size, kind.by_unit, at)
+spec fn raised_at(base: Baseline, revisions: [Revision], search: Search, at: Moment) -> Int? {
+  price = try price_at(revisions, search.pack_size, search.kind.shown, at)
+  cost = try price_at(revisions, search.pack_size, search.kind.by_unit, at)
   if not exact.is_5_percent_more(cost, base.by_unit) { return none }
-  is_watched = base.first_rise <= at < banner.ends_at
+  is_watched = base.first_rise <= at < search.sale.to
   if is_watched and exact.is_5_percent_more(price, base.shown) { price } else { none }
 }
 
 // No raised price was higher, or as high any earlier.
-spec fn is_peak(
-  raise: Raise,
-  base: Baseline,
-  revisions: [Revision],
-  banner: Banner,
-  kind: Kind,
-) -> Bool {
-  highest = raised_at(base, revisions, banner, kind, raise.at) else return false
-  raise.with_shipping == (kind == :with_shipping)
+spec fn is_peak(raise: Raise, base: Baseline, revisions: [Revision], search: Search) -> Bool {
+  highest = raised_at(base, revisions, search, raise.at) else return false
+  raise.with_shipping == (search.kind == :with_shipping)
     and raise.usual_price == base.shown / 1_000_000_000_000
     and raise.raised_price == highest / 1_000_000_000_000
     and every at: Moment {
-      if raised_at(base, revisions, banner, kind, at) is some(price) {
+      if raised_at(base, revisions, search, at) is some(price) {
         price < highest or (price == highest and raise.at <= at)
       }
     }
 }
 
 // The price at this moment was 5% over the usual one before the sale.
-spec fn is_over_usual(revisions: [Revision], banner: Banner, measure: Measure, at: Moment) -> Bool {
-  price = price_at(revisions, banner.pack_size, measure, at) else return false
+spec fn is_over_usual(revisions: [Revision], search: Search, measure: Measure, at: Moment) -> Bool {
+  price = price_at(revisions, search.pack_size, measure, at) else return false
   any before: i128 {
-    was_usual_price(revisions, banner.pack_size, measure, banner.starts_at, before)
+    was_usual_price(revisions, search.pack_size, measure, search.sale.from, before)
       and exact.is_5_percent_more(price, before)
   }
 }
 
-pub spec fn is_raise(raise: Raise, revisions: [Revision], banner: Banner, kind: Kind) -> Bool {
+pub spec fn is_raise(raise: Raise, revisions: [Revision], search: Search) -> Bool {
   any base: Baseline {
-    is_baseline(base, revisions, banner, kind) and is_peak(raise, base, revisions, banner, kind)
+    is_baseline(base, revisions, search) and is_peak(raise, base, revisions, search)
   }
 }
 
 // The prices are the same at each moment from 30 days before the lead-up until the sale's end.
-pub spec fn prices_alike(a: [Revision], b: [Revision], banner: Banner) -> Bool {
+pub spec fn prices_alike(a: [Revision], b: [Revision], search: Search) -> Bool {
   every at: Moment {
     every measure: Measure {
-      if banner.starts_at - 44 * 24h <= at < banner.ends_at {
-        price_at(a, banner.pack_size, measure, at) == price_at(b, banner.pack_size, measure, at)
+      if search.sale.from - 44 * 24h <= at < search.sale.to {
+        price_at(a, search.pack_size, measure, at) == price_at(b, search.pack_size, measure, at)
       }
     }
   }
