@@ -114,39 +114,42 @@ fn revise(edit state: State, edit tx: Tx, product: Str, terms: Terms) -> Revisio
   // A full server's reserve is for selling out, and any other post could use it up.
   claim (Tx.allow_when_full called) == is_selling_out
 
-  var at: Moment = tx.now, sells_out = false, only_moves_stock = false
-  if state.latest(product, tx.user_id) is some(latest) {
-    if latest.terms.value == terms { return latest }
+  latest = state.latest(product, tx.user_id)
+  match change_from(latest, terms) {
+    :same(current) => return current
 
-    // Revisions stay in order when two share a millisecond, or the clock is set back.
-    at = max(at, latest.at + 1ms)
-    sells_out = latest.terms.stock > 0 and terms.stock == 0
-    only_moves_stock = min(latest.terms.stock, terms.stock) > 0
-      and terms == Terms { ..latest.terms.value, stock: terms.stock }
+    // Refusing to hear that an offer has sold out would leave a price that nobody can pay.
+    :sell_out => tx.allow_when_full()
+    :stock_move => check_quota(state, product, tx.user_id, tx.now, for_stock_moves)
+    :other => check_quota(state, product, tx.user_id, tx.now, for_other_changes)
   }
 
-  // Refusing to hear that an offer has sold out would leave a price that nobody can pay.
-  if sells_out {
-    tx.allow_when_full()
-  } else if is_at_quota(state, product, tx.user_id, tx.now, only_moves_stock) {
-    fail error.new(429, "You've posted too many changes in the last day.", code: "too_many_changes")
-  }
-
+  // Revisions stay in order when two share a millisecond, or the clock is set back.
+  at = if latest is some(last) { max(tx.now, last.at + 1ms) } else { tx.now }
   revision = Revision { at, terms: Frozen.of(terms) }
   state.revisions.insert((product, tx.user_id, at), revision.terms)
   revision
 }
 
-fn is_at_quota(
-  state: State,
-  product: Str,
-  seller: Str,
-  now: Moment,
-  only_moves_stock: Bool = false,
-) -> Bool {
-  quota = if only_moves_stock { for_stock_moves } else { for_other_changes }
-  offer_changes(state, product, seller, now) >= quota.per_offer
-    or seller_changes(state, seller, now) >= quota.per_seller
+type Change =
+  | same(Revision)  // The offer has these terms already.
+  | sell_out        // Its stock goes to zero, whatever else changes.
+  | stock_move      // Only its stock changes, between two amounts above zero.
+  | other           // This includes an offer's first terms.
+
+fn change_from(latest: Revision?, terms: Terms) -> Change {
+  current = latest else return :other
+  if current.terms.value == terms { return :same(current) }
+  if current.terms.stock == 0 { return :other }
+  if terms.stock == 0 { return :sell_out }
+  if terms == Terms { ..current.terms.value, stock: terms.stock } { :stock_move } else { :other }
+}
+
+fn check_quota(state: State, product: Str, seller: Str, now: Moment, quota: Quota) {
+  if offer_changes(state, product, seller, now) >= quota.per_offer
+      or seller_changes(state, seller, now) >= quota.per_seller {
+    fail error.new(429, "You've posted too many changes in the last day.", code: "too_many_changes")
+  }
 }
 
 // These count the changes in the 24 hours before `now`.

@@ -15,7 +15,13 @@ test "past an offer's quota, it can only sell out until a day has passed" {
   expect revise(edit state, edit tx, "tea", terms).terms.value == terms
   expect revise(edit state, edit tx, "water", Terms { ..terms, stock: 0 }).terms.stock == 0
   expect revise(edit state, edit tx, "water", terms) fails error.Error { status: 429, .. }
-  expect is_at_quota(state, "water", "ann", start + 24h - 1ms)
+  expect check_quota(
+    state,
+    "water",
+    "ann",
+    start + 24h - 1ms,
+    for_other_changes,
+  ) fails error.Error { status: 429, .. }
   tx = saved_state.fake_tx("ann", start + 25h)
   expect revise(edit state, edit tx, "water", terms).terms.value == terms
 }
@@ -49,18 +55,22 @@ test "after 500 changes, only a move of the stock between two amounts above zero
 }
 
 test "a seller's quota covers all of their offers, and nobody else's" {
-  (changes, only_moves_stock) = each((50_000, true), (60_000, false))
+  (changes, quota) = each((50_000, for_stock_moves), (60_000, for_other_changes))
   var state = State {}
   for product in 1..changes {
     state.revisions.insert(("{product}", "ann", start), Frozen.of(terms))
   }
 
-  expect not is_at_quota(state, "water", "ann", start, only_moves_stock)
+  expect check_quota(state, "water", "ann", start, quota) succeeds
   state.revisions.insert(("tea", "ann", start), Frozen.of(terms))
-  expect is_at_quota(state, "water", "ann", start, only_moves_stock)
-  expect not is_at_quota(state, "water", "bo", start, only_moves_stock)
-  expect is_at_quota(state, "water", "ann", start + 24h - 1ms, only_moves_stock)
-  expect not is_at_quota(state, "water", "ann", start + 25h, only_moves_stock)
+  expect check_quota(state, "water", "ann", start, quota) fails error.Error { status: 429, .. }
+  expect check_quota(state, "water", "bo", start, quota) succeeds
+  expect check_quota(state, "water", "ann", start + 24h - 1ms, quota) fails error.Error {
+    status: 429,
+    ..,
+  }
+
+  expect check_quota(state, "water", "ann", start + 25h, quota) succeeds
 }
 
 test "after 50,000 changes of stock to 120 offers, a seller can still post 10,000 prices" {
