@@ -7,7 +7,7 @@ import server/verbs { Verbs }
 import ./pricing { Terms }
 import ./state { database, Offer, State }
 import ./timeline { Revision }
-import ./times { SentTime }
+import ./times
 
 pub fn add_routes(edit router: http.Router<Text>) {
   router.read("GET /products/:product/offer", show)
@@ -76,13 +76,8 @@ fn patch(
 
 fn check_coupon_times(sent: Terms) {
   for coupon in sent.coupons {
-    for at in [coupon.starts_at, coupon.ends_at].filter_map(slot => slot) {
-      _ = error.check_field(
-        "coupons",
-        SentTime.of(at),
-        "must have times in the years 0000 to 9999, in UTC",
-      )
-    }
+    times.check_sent("coupons", coupon.starts_at)
+    times.check_sent("coupons", coupon.ends_at)
   }
 }
 

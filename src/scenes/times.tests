@@ -99,3 +99,18 @@ test "wherever a time is sent, it comes back in RFC 3339, or is refused if it ca
     }
   })
 }
+
+test "a refusal names the field and the years" {
+  with_server(() => {
+    (product, ann) = (add_product(), new_seller("ann"))
+    post_offer(ann, product, 100)
+    late = "9999-12-31T23:59:59-09:00"
+    strike = json.object().put("seller", id_of("ann")).put("reason", "Bait").put("to", late)
+    expect log_in("mod").post("/strikes", strike.finish()).text_at("message")
+      == "to: must be in the years 0000 to 9999, in UTC"
+
+    coupon = "\{\"code\":\"A\",\"kind\":\"cart\",\"off\":\{\"won\":1},\"ends_at\":\"{late}\"}"
+    expect ann.patch("{product}/offer", "\{\"coupons\":[{coupon}]}").text_at("message")
+      == "coupons: must have times in the years 0000 to 9999, in UTC"
+  })
+}
