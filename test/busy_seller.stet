@@ -1,10 +1,8 @@
 // Uses all of a seller's quota for a day on the built server, first on stock and then on prices.
-import exec
 import json
-import settings
 import tasks
 import web
-import ./harness { Created, check, new_seller, signed_in, start, status_of }
+import ./harness { add_product, check, log_in, new_seller, offer_path, start, status_of, stop }
 
 const offers = 120
 const first_terms = `{"price":10000,"pack_size":1,"stock":1000,"shipping":{"fee":0}}`
@@ -14,33 +12,35 @@ fn count_down(seller: web.Client, products: [Text], changes: Int, field: Literal
   _ = tasks.map_index(offers, offer => {
     for n in offer..changes by offers {
       patch = json.object().put(field, from - n / offers).finish()
-      check("a change within the quota", status_of(seller, "PATCH", products[offer], patch) == 200)
+      check(
+        "a change within the quota",
+        status_of(seller, "PATCH", offer_path(products[offer]), patch) == 200,
+      )
     }
   })
 }
 
 fn main() {
-  url = settings.url("URL") else panic("URL isn't set")
   server = start()
-  moderator = signed_in(url, "/login", "mod")
-  cy = new_seller(url, moderator, "cy")
+  moderator = log_in("mod")
+  cy = new_seller(moderator, "cy")
   var products = List<Text>()
   for _ in 0..offers {
-    product = moderator.post_json<Created>("/products", `{"name":"Tea","unit":"bag"}`).id
-    check("the first terms", status_of(cy, "PUT", product, first_terms) == 200)
+    product = add_product(moderator)
+    check("the first terms", status_of(cy, "PUT", offer_path(product), first_terms) == 200)
     products.push(product)
   }
 
   tea = products[0]
   count_down(cy, products, 50_000 - offers, "stock", from: 999)
-  check("another move of stock", status_of(cy, "PATCH", tea, `{"stock":1}`) == 429)
-  check("a new price", status_of(cy, "PATCH", tea, `{"price":12000}`) == 200)
+  check("another move of stock", status_of(cy, "PATCH", offer_path(tea), `{"stock":1}`) == 429)
+  check("a new price", status_of(cy, "PATCH", offer_path(tea), `{"price":12000}`) == 200)
   shown = json.parse(moderator.get("/products/{tea}/offers").body)
   check("the price that's shown", shown.at("lowest").at("bill").at("delivered").int() == 12_000)
 
   count_down(cy, products, 9_999, "price", from: 11_999)
-  check("another new price", status_of(cy, "PATCH", tea, `{"price":13000}`) == 429)
-  check("selling out", status_of(cy, "PATCH", tea, `{"stock":0}`) == 200)
+  check("another new price", status_of(cy, "PATCH", offer_path(tea), `{"price":13000}`) == 429)
+  check("selling out", status_of(cy, "PATCH", offer_path(tea), `{"stock":0}`) == 200)
 
-  if exec.stop(server, :term, 10s) is not :exited(0) { panic("the server didn't stop cleanly") }
+  stop(server)
 }

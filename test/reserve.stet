@@ -1,10 +1,10 @@
 // Fills the built server's memory with posts that are small enough for its reserve, to check that
 // they leave the reserve for selling out, and for removing a moderator.
-import exec
-import settings
 import tasks
 import web
-import ./harness { Created, check, new_seller, signed_in, start, status_of }
+import ./harness {
+  add_product, check, kill, log_in, new_seller, offer_path, start, status_of, stop,
+}
 
 const rivals = 32
 const daily_changes = 600
@@ -22,7 +22,7 @@ fn small_terms(price: Int) -> Text {
 fn fill(seller: web.Client, method: Literal, products: [Text]) {
   for product in products {
     for price in 1..daily_changes {
-      status = status_of(seller, method, product, small_terms(price))
+      status = status_of(seller, method, offer_path(product), small_terms(price))
       if status == 507 { return }
       if status != 200 { panic("a post got {status} while there was room") }
     }
@@ -32,31 +32,31 @@ fn fill(seller: web.Client, method: Literal, products: [Text]) {
 }
 
 fn main() {
-  url = settings.url("URL") else panic("URL isn't set")
   var server = start(memory: "64M")
-  moderator = signed_in(url, "/login", "mod")
-  ann = new_seller(url, moderator, "ann")
+  moderator = log_in("mod")
+  ann = new_seller(moderator, "ann")
   var products = List<Text>()
   for _ in 0..offers {
-    product = moderator.post_json<Created>("/products", `{"name":"Tea","unit":"bag"}`).id
-    check("the first terms", status_of(ann, "PUT", product, small_terms(10_000)) == 200)
+    product = add_product(moderator)
+    check("the first terms", status_of(ann, "PUT", offer_path(product), small_terms(10_000)) == 200)
     products.push(product)
   }
 
-  others = List.filled_by(rivals, number => new_seller(url, moderator, "rival{number}"))
+  others = List.filled_by(rivals, number => new_seller(moderator, "rival{number}"))
   _ = tasks.map_index(rivals, number => fill(others[number], "PUT", products))
 
   // Ann's new price is refused too, once she's taken any room that has been freed since.
   fill(ann, "PATCH", products)
   for product in products {
-    check("selling out with no room", status_of(ann, "PATCH", product, `{"stock":0}`) == 200)
+    check(
+      "selling out with no room",
+      status_of(ann, "PATCH", offer_path(product), `{"stock":0}`) == 200,
+    )
   }
 
-  _ = exec.stop(server, :kill, 0s)
+  kill(server)
   server = start(memory: "64M", removed_moderator: "mod")
-  :response(flags) =
-    moderator.send("/flags", web.Request {}) else panic("the server didn't respond")
-  check("removing a moderator with no room", flags.status == 403)
+  check("removing a moderator with no room", status_of(moderator, "GET", "/flags") == 403)
 
-  if exec.stop(server, :term, 10s) is not :exited(0) { panic("the server didn't stop cleanly") }
+  stop(server)
 }

@@ -1,12 +1,13 @@
 // Checks the built server, for what a simulation can't show: real sockets and files, with
 // the largest amounts, sellers who use a whole day's quota with as many coupons as they may, and
 // memory that fills up.
-import exec
 import json { Json }
-import settings
 import tasks
 import web
-import ./harness { Created, check, new_seller, signed_in, start, status_of }
+import ./harness {
+  Created, add_product, anonymous, check, kill, log_in, new_seller, offer_path, start, status_of,
+  stop,
+}
 
 data Off { won: Int }
 data Coupon { code: Text, kind: Text, off: Off, stacks: Bool, requires: Text }
@@ -38,8 +39,8 @@ fn largest_terms(price: Int) -> Terms {
 }
 
 // Raises the price by steps to the largest, less `number` won, and then announces a sale.
-fn sell(url: Url, moderator: web.Client, product: Str, number: Int) {
-  seller = new_seller(url, moderator, "seller{number}")
+fn sell(moderator: web.Client, product: Str, number: Int) {
+  seller = new_seller(moderator, "seller{number}")
   for step in reverse 0..daily_changes {
     body = json.encode(largest_terms(largest - number - step * 1_000_000))
     _ = seller.request("/products/{product}/offer", web.Request {
@@ -69,25 +70,26 @@ fn strike_lowest(moderator: web.Client, product: Str) -> Text {
 
 // A rival posts until there's no room. The cheapest seller of the product then sells out, and the
 // next is struck.
-fn sell_out_when_full(url: Url, product: Str) {
-  moderator = signed_in(url, "/login", "mod")
-  cheapest = signed_in(url, "/login", "seller{sellers - 1}")
-  rival = new_seller(url, moderator, "rival")
+fn sell_out_when_full(product: Str) {
+  moderator = log_in("mod")
+  cheapest = log_in("seller{sellers - 1}")
+  rival = new_seller(moderator, "rival")
   var other = "", posts = 0
   loop {
-    if posts % daily_changes == 0 {
-      other = moderator.post_json<Created>("/products", `{"name":"Tea","unit":"bag"}`).id
-    }
+    if posts % daily_changes == 0 { other = add_product(moderator) }
 
     posts += 1
-    status = status_of(rival, "PUT", other, json.encode(largest_terms(posts)))
+    status = status_of(rival, "PUT", offer_path(other), json.encode(largest_terms(posts)))
     if status == 507 { break }
     check("a post while there's room", status == 200)
   }
 
   // The store's reserve is only for small rows, and these coupons are the largest.
   sold_out = `{"stock":0,"coupons":[]}`
-  check("selling out with no room", status_of(cheapest, "PATCH", product, sold_out) == 200)
+  check(
+    "selling out with no room",
+    status_of(cheapest, "PATCH", offer_path(product), sold_out) == 200,
+  )
   offers = json.parse(moderator.get("/products/{product}/offers").body)
   check("the offers that are left", offers.at("count").int() == sellers - 1)
 
@@ -97,13 +99,12 @@ fn sell_out_when_full(url: Url, product: Str) {
 }
 
 fn main() {
-  url = settings.url("URL") else panic("URL isn't set")
   var server = start()
-  api = signed_in(url, "/login", "mod")
-  product = api.post_json<Created>("/products", `{"name":"Water","unit":"bottle"}`).id
-  _ = tasks.map_index(sellers, number => sell(url, api, product, number))
+  api = log_in("mod")
+  product = add_product(api)
+  _ = tasks.map_index(sellers, number => sell(api, product, number))
 
-  _ = exec.stop(server, :kill, 0s)
+  kill(server)
   server = start()
 
   cheapest = (2 * largest - (sellers - 1)) * 10_000
@@ -136,7 +137,7 @@ fn main() {
     check("the raise beside a verdict", beside == flags.at("flags").item(i).at("raise").json())
   }
 
-  shopper = web.Client { site: web.site(url) }
+  shopper = anonymous()
   public = json.parse(shopper.get("/products/{product}/sales?limit=50").body)
   check(
     "no raise for a shopper",
@@ -149,9 +150,9 @@ fn main() {
   _ = api.post_json<Created>("/strikes/{strike}/withdraw", "\{}")
   check("the low once it's withdrawn", low_of(api, product) == low)
 
-  _ = exec.stop(server, :kill, 0s)
+  kill(server)
   server = start(memory: "64M")
-  sell_out_when_full(url, product)
+  sell_out_when_full(product)
 
-  if exec.stop(server, :term, 10s) is not :exited(0) { panic("the server didn't stop cleanly") }
+  stop(server)
 }
