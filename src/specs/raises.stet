@@ -1,6 +1,10 @@
 // What a raise is, as the claims know it. This goes by the terms at each moment, and not by posts.
 part of raises
 
+// These specs read Kind's table, as the code does, so a slip there mustn't change both.
+claim Kind.on_label.shown == :label and Kind.on_label.by_unit == :label
+claim Kind.with_shipping.shown == :shipped and Kind.with_shipping.by_unit == :per_unit
+
 spec fn measured(terms: Terms, quantity: Count, measure: Measure) -> Int {
   Terms { price, pack_size, .. } = terms
   (packs, shipping) = ((quantity + pack_size - 1) / pack_size, pricing.shipping_on(terms, quantity))
