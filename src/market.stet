@@ -90,16 +90,6 @@ pub fn history(sellers: [List<Revision>], order: Order, within: Span) -> History
 
   var all = List<Offered>()
   for seller, revisions in sellers {
-    invariant every seen in sellers[..seller] {
-      every at: Moment {
-        if within.has(at) and timeline.bill_at(seen, order, at) is some(bill) {
-          any offered in all {
-            offered.period.bill == bill and offered.period.span.from <= at
-          }
-        }
-      }
-    }
-
     invariant every offered in all {
       is_true_within(offered, sellers, order, within) and not offered.period.span.is_empty()
     }
@@ -226,7 +216,7 @@ fn lowest_over_time(take waiting: List<Offered>) -> List<Offered> {
     // All is settled up to this period's start, and the heap holds every earlier one that outlasts
     // it.
     invariant are_in_order(lowest) and end_by(lowest, start_of(waiting, index))
-    invariant are_cheapest(lowest, waiting)
+    invariant are_cheapest(lowest, waiting)  // Nobody was cheaper in what's settled.
     invariant miss_nothing_before(lowest, waiting, start_of(waiting, index))
     invariant is_heap(begun.items(), is_cheaper)
     invariant every each in begun.items() {

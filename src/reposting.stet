@@ -1,7 +1,7 @@
 // Proves that a seller gains nothing by posting often. Nothing here is run.
-import ./raises
 import ./market
 import ./pricing { Order, Terms }
+import ./raises
 import ./shifts
 import ./timeline { Revision, Span }
 import ./verdicts { Banner, Present }

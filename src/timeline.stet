@@ -136,10 +136,12 @@ pub fn periods(revisions: [Revision], order: Order, within: Span) -> List<Period
   for index, revision in revisions {
     // The periods are right for all of the span before this revision.
     invariant are_laid_out(found, done_before(revisions, index, within))
-    invariant every period in found { is_true(period, revisions, order) }
+    invariant every period in found { is_true(period, revisions, order) }  // at each moment
     invariant miss_nothing(found, revisions, order, done_before(revisions, index, within))
 
     var rest = span_of(revisions, index, within)
+
+    // These terms are the ones in force for all of it.
     prove every at: Moment {
       if rest.has(at) { terms_at(revisions, at) == revision.terms }
     } by {

@@ -25,7 +25,7 @@ proof fn same_stack(coupons: [Coupon], a: Basket, b: Basket) {
   // Each of the stack's three picks is the same.
   same_pick(coupons, :item, a, b, a.goods)
   same_pick(coupons, :cart, a, b, a.goods - best_of_kind(coupons, :item, a, a.goods).won)
-  same_pick(coupons, :shipping, a, b, a.shipping)
+  same_pick(coupons, :shipping, a, b, a.shipping)  // This one doesn't depend on the others.
 }
 
 proof fn same_savings(coupons: [Coupon], a: Basket, b: Basket) {

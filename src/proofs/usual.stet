@@ -91,6 +91,8 @@ pub proof fn add_periods<T: Measured + Plain>(
     n = periods.size - 1
     last = periods[n].span
     add_periods(lasted[..n], periods[..n], Span { from, to: last.from }, price_at)
+
+    // The last period adds its spell, and the time after it adds nothing.
     add_spell(lasted[..n], lasted[n], from, last, price_at)
     add_gap(lasted, from, Span { from: last.to, to: within.to }, price_at)
   } else if from < within.to {
